@@ -1,0 +1,3 @@
+# pours
+
+Links a building site's concrete deliveries to the laboratory's cube results. SPEC.md has the brief.
