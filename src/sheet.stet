@@ -1,0 +1,60 @@
+// Reads the CSV files that people keep in spreadsheets.
+import csv
+import unicode
+
+// What's wrong with a file, and the line that it's on.
+pub data Mistake { line: Int, message: Text }
+
+// A record, and the line that it was read from.
+pub data Row<T> { line: Int, cells: T }
+
+// A name that a person typed. Names that have the same key mean the same thing.
+pub data Name { text: Text, key: Text }
+
+pub fn Name.new(typed: Str) -> Name {
+  text = unicode.trim(typed).words().list().join(" ")
+  Name { key: unicode.name_key(text), text }
+}
+
+// Reads the name in a cell that has to be filled in.
+pub fn Row.name(self, column: Str, typed: Str) -> Name {
+  name = Name(typed)
+  if name.key.is_empty() { fail @mistake("{column} is blank") }
+  name
+}
+
+pub fn Row.mistake(self, take message: Text) -> Mistake { Mistake { line: @line, message } }
+
+// Returns the rows that aren't blank. Every field of T needs a column unless it's in `optional`,
+// so that a misspelled heading can't turn a rule off.
+pub fn read<T: csv.Csv + Owned>(text: Str, optional: [Str] = []) -> List<Row<T>> {
+  read_rows<T>(text, optional) catch e {
+    fail match e {
+      Mistake(mistake) => mistake
+      csv.ParseError(error) => Mistake { line: error.line, message: "{error.kind.message()}" }
+      csv.RecordError(error) => Mistake {
+        line: error.line,
+        message: "{error.column}: {error.message}",
+      }
+    }
+  }
+}
+
+fn read_rows<T: csv.Csv + Owned>(text: Str, optional: [Str]) -> List<Row<T>> {
+  var reader = csv.named_reader(text, ',')
+  reader.rename_columns(heading => Name(heading).key.replace(" ", "_"))
+  for column in csv.column_names<T>() {
+    if not reader.names.has(column) and not optional.has(column) {
+      fail Mistake { line: 1, message: "there's no column called {column}" }
+    }
+  }
+
+  options = csv.RecordOptions { allow_missing: optional, trim_cells: true }
+  var rows = List<Row<T>>()
+  while reader.next() {
+    if reader.row.all(cell => cell.is_blank()) { continue }
+    rows.push(Row { line: reader.line, cells: reader.decode<T>(options) })
+  }
+
+  rows
+}
