@@ -1,0 +1,74 @@
+// The site's log of truckloads.
+import csv
+import time { Date, TimeOfDay }
+import ./mixes { Mix, Volume }
+import ./sheet { Name, Row }
+
+pub data Load {
+  ticket: Name,
+  date: Date,
+  time: TimeOfDay?,
+  mix: Mix,
+  volume: Volume,
+  parts: List<Name>,
+}
+
+data Cells { ticket: Text, date: Date, time: Text?, mix: Text, m3: Volume, parts: Text }
+
+Cells is csv.Csv
+
+// Reads the log, and returns its loads by mix, and for each mix in the order they were delivered.
+pub fn read(text: Str, known_mixes: Map<Text, Mix>) -> List<Load> {
+  var loads = List<Load>()
+  var ticket_lines = Map<(Text, Date), Int>(), timed_pours = Map<(Text, Date), Bool>()
+  for row in sheet.read<Cells>(text, optional: ["time"]) {
+    load = read_load(row, known_mixes)
+    first_line = ticket_lines.get_or_insert((load.ticket.key, load.date), row.line)
+    if first_line != row.line {
+      fail row.mistake("ticket {load.ticket.text} of {load.date} is already on line {first_line}")
+    }
+
+    // Loads with and without a time can't be put in order.
+    has_time = load.time is not none
+    if timed_pours.get_or_insert((load.mix.name.key, load.date), has_time) != has_time {
+      fail row.mistake("give a time for all loads of {load.mix.name.text} on {load.date}, or none")
+    }
+
+    loads.push(load)
+  }
+
+  // The sort is stable, so the log's order settles ties.
+  loads.sort_by(load => (load.mix.name.key[..], load.date, load.time?.ms_since_midnight() else 0))
+  loads
+}
+
+fn read_load(row: Row<Cells>, known_mixes: Map<Text, Mix>) -> Load {
+  cells = row.cells
+  ticket = row.name("ticket", cells.ticket)
+  if ticket.text.has('?') or ticket.text.has('*') {
+    fail row.mistake("ticket {ticket.text} has a ? or a *, which only a sample's label may have")
+  }
+
+  mix_name = row.name("mix", cells.mix)
+  mix = known_mixes.get(mix_name.key) else fail row.mistake("mix {mix_name.text} has no rules")
+
+  var parts = List<Name>()
+  for typed in cells.parts.split(';') {
+    part = Name(typed)
+    if not part.key.is_empty() and not parts.any(other => other.key == part.key) {
+      parts.push(part)
+    }
+  }
+
+  if parts.is_empty() { fail row.mistake("parts is blank") }
+
+  Load { ticket, date: cells.date, time: read_time(row), mix, volume: cells.m3, parts }
+}
+
+// Spreadsheets leave the 0 off 09:30.
+fn read_time(row: Row<Cells>) -> TimeOfDay? {
+  typed = try row.cells.time
+  TimeOfDay.parse(typed)
+    else TimeOfDay.parse("0{typed}")
+    else fail row.mistake("time: must be a time such as 14:30")
+}

@@ -1,0 +1,58 @@
+import ./fixtures { loads_of, test_mixes }
+
+fn timed_loads_of(rows: Str) -> List<Load> {
+  read("ticket,date,time,mix,m3,parts\n" + rows, test_mixes())
+}
+
+fn mistake_in(rows: Str) -> Text {
+  _ = loads_of(rows) catch e { return "{e.line}: {e.message}" }
+  "no mistake"
+}
+
+test "a load may go into several parts, and each is named once" {
+  [load] = loads_of("T1,2027-03-01,a,7.5, Slab  1; Column 2;slab 1;") else panic("one load")
+  expect load.parts.map(part => part.text) == ["Slab 1", "Column 2"]
+  expect load.mix.name.text == "A" and load.volume == 7.5
+}
+
+test "loads are ordered by mix, date and time, and then as they were logged" {
+  loads = timed_loads_of("""
+    6,2027-03-01,,B,8,P
+    5,2027-03-01,,B,8,P
+    4,2027-03-02,07:00,A,8,P
+    3,2027-03-01,10:00,A,8,P
+    2,2027-03-01,10:00,A,8,P
+    1,2027-03-01,9:30,A,8,P
+    """)
+  expect loads.map(load => load.ticket.text) == ["1", "3", "2", "4", "6", "5"]
+}
+
+test "refuses a time that it can't read" {
+  expect timed_loads_of("1,2027-03-01,2pm,A,8,P") fails sheet.Mistake {
+    line: 2,
+    message: "time: must be a time such as 14:30",
+  }
+}
+
+test "a pour can't have loads both with and without a time" {
+  expect timed_loads_of("1,2027-03-01,09:30,A,8,P\n2,2027-03-01,,A,8,P") fails sheet.Mistake {
+    line: 3,
+    message: "give a time for all loads of A on 2027-03-01, or none",
+  }
+}
+
+test "a load can't be logged twice, but another day may reuse its ticket" {
+  expect mistake_in("t1,2027-03-01,A,8,P\nT1,2027-03-01,B,8,Q")
+    == "3: ticket T1 of 2027-03-01 is already on line 2"
+  expect loads_of("T1,2027-03-01,A,8,P\nT1,2027-03-02,A,8,P").size == 2
+}
+
+test "refuses a load that can't be judged" {
+  expect mistake_in("1,2027-03-01,Z,8,P") == "2: mix Z has no rules"
+  expect mistake_in("1,2027-03-01,A,8, ; ") == "2: parts is blank"
+  expect mistake_in(",2027-03-01,A,8,P") == "2: ticket is blank"
+  expect mistake_in("1,2027-02-30,A,8,P").starts_with("2: date: must be a date")
+  expect mistake_in("1,2027-03-01,A,-8,P") == "2: m3: must be more than 0 and at most 100000"
+  expect mistake_in("1?,2027-03-01,A,8,P")
+    == "2: ticket 1? has a ? or a *, which only a sample's label may have"
+}

@@ -1,0 +1,20 @@
+// Small files for the tests, which only have to write the rows.
+import ./deliveries { Load }
+import ./mixes { Mix }
+
+pub const rules_heading =
+  "mix,run_loads,run_m3,final_age,latest_age,cubes,min_result,consecutive,min_mean\n"
+
+pub const log_heading = "ticket,date,mix,m3,parts\n"
+
+// A and B have runs of 2 loads, and V has runs of 20 m3. G has a rule for 3 consecutive results.
+pub const rules = rules_heading + """
+  A,2,,28,30,1,30,,
+  B,2,,28,30,1,40,,
+  V,,20,28,30,2,30,,
+  G,2,,28,30,1,30,3,35
+  """
+
+pub fn test_mixes() -> Map<Text, Mix> { mixes.read(rules) }
+
+pub fn loads_of(rows: Str) -> List<Load> { deliveries.read(log_heading + rows, test_mixes()) }
