@@ -1,0 +1,57 @@
+// Cuts each pour, which is one mix on one date, into the runs of loads that each need a sample.
+import time { Date }
+import ./deliveries { Load }
+import ./mixes { CubicMetres, Mix }
+
+// The loads that one sample may stand for. A truck that's over the volume limit is a run by itself.
+pub type Run {
+  pub readonly mix: Mix,
+  pub readonly date: Date,
+  pub readonly loads: List<Load>,
+  pub readonly volume: CubicMetres,
+}
+  claim @loads.size >= 1
+  claim every load in @loads { load.mix == @mix and load.date == @date }
+  claim @volume == @loads.sum(load => load.volume)
+  claim if @mix.run_limit.loads is some(most) { @loads.size <= most }
+  claim if @mix.run_limit.volume is some(most) { @volume <= most or @loads.size == 1 }
+
+fn Run.new(load: Load) -> Run {
+  Run { mix: load.mix, date: load.date, loads: [load], volume: load.volume }
+}
+
+fn Run.has_room_for(self, load: Load) -> Bool {
+  if load.mix != @mix or load.date != @date { return false }
+  if @mix.run_limit.loads is some(most) and @loads.size >= most { return false }
+  if @mix.run_limit.volume is some(most) and @volume + load.volume > most { return false }
+  true
+}
+
+fn Run.add(edit self, load: Load) {
+  proved require @has_room_for(load)
+
+  @loads.push(load)
+  @volume += load.volume
+}
+
+// Takes the loads in the order that `deliveries.read` gives, and fills each run before the next.
+pub fn split(loads: [Load]) -> List<Run> {
+  // No load is lost, repeated or moved.
+  claim result.flat_map(run => run.loads) == loads
+
+  var runs = List<Run>()
+  var current = Run(loads.first() else return runs)
+  for at in 1..loads.size {
+    invariant runs.flat_map(run => run.loads) + current.loads == loads[..at]
+
+    load = loads[at]
+    if current.has_room_for(load) {
+      current.add(load)
+    } else {
+      runs.push(replace(edit current, Run(load)))
+    }
+  }
+
+  runs.push(current)
+  runs
+}
