@@ -1,0 +1,94 @@
+// What a sample's cubes say about its concrete.
+import ./mixes { Days, FinalTest, Mpa, Strength }
+
+// A cube has no strength until it's crushed. Until then, `age` is when that's planned.
+pub data Cube { age: Days, strength: Strength? }
+
+// A sample is `missed` if the laboratory went past the final age without a final result.
+pub type Outcome = passed | failed | awaiting | missed
+
+fn is_final(cube: Cube, final: FinalTest) -> Bool { final.age <= cube.age <= final.latest_age }
+
+// The strengths of the cubes that were crushed at the final age.
+fn final_strengths(cubes: [Cube], final: FinalTest) -> List<Strength> {
+  cubes.filter(cube => is_final(cube, final)).filter_map(cube => cube.strength)
+}
+
+// The strengths of the cubes that were crushed after the final age.
+pub fn late_strengths(cubes: [Cube], final: FinalTest) -> List<Strength> {
+  cubes.filter(cube => cube.age > final.latest_age).filter_map(cube => cube.strength)
+}
+
+fn has_final_cube_due(cubes: [Cube], final: FinalTest) -> Bool {
+  cubes.any(cube => is_final(cube, final) and cube.strength is none)
+}
+
+// Rounds down, so that rounding never turns a failure into a pass.
+pub fn mean(strengths: [Strength]) -> Mpa? {
+  if strengths.is_empty() { return none }
+  Mpa.units(strengths.sum(strength => strength.units) / strengths.size)
+}
+
+// The mean of the final cubes, once there are enough of them and no more are due.
+pub fn final_result(cubes: [Cube], final: FinalTest) -> Mpa? {
+  strengths = final_strengths(cubes, final)
+  if strengths.size < final.cubes or has_final_cube_due(cubes, final) { return none }
+  mean(strengths)
+}
+
+// Concrete gains strength with age. So a low early cube proves nothing, and nor does a high late
+// one, but a low late one does.
+pub fn outcome(cubes: [Cube], final: FinalTest) -> Outcome {
+  claim (result is :failed) == is_weak(cubes, final)
+  claim if result is :passed {
+    crushed_on_time(cubes, final).size >= final.cubes
+      and crushed_on_time(cubes, final).sum(s => s.units)
+        >= final.min_result.units * crushed_on_time(cubes, final).size
+  }
+
+  // However strong its early cubes are, a sample that has no others is still awaited.
+  claim if cubes.all(cube => cube.age < final.age) { result is :awaiting }
+
+  late = late_strengths(cubes, final)
+  if mean(final_strengths(cubes, final)) is some(so_far) and so_far < final.min_result {
+    :failed
+  } else if late.any(strength => strength < final.min_result) {
+    :failed
+  } else if final_result(cubes, final) is not none {
+    :passed
+  } else if late.is_empty() or has_final_cube_due(cubes, final) {
+    :awaiting
+  } else {
+    :missed
+  }
+}
+
+pub spec fn crushed_on_time(cubes: [Cube], final: FinalTest) -> [Strength] {
+  cubes.filter(cube => final.age <= cube.age <= final.latest_age).filter_map(cube => cube.strength)
+}
+
+// The final cubes average under the minimum, exactly, or a later cube is under it.
+pub spec fn is_weak(cubes: [Cube], final: FinalTest) -> Bool {
+  on_time = crushed_on_time(cubes, final)
+  on_time.sum(s => s.units) < final.min_result.units * on_time.size or any cube in cubes {
+    cube.age > final.latest_age and cube.strength is some(s) and s < final.min_result
+  }
+}
+
+// Wherever an early cube is listed, and whatever its strength, it makes no difference.
+pub proof fn early_cube_changes_nothing(
+  before: [Cube],
+  early: Cube,
+  after: [Cube],
+  final: FinalTest,
+) {
+  require early.age < final.age, before.size + after.size < 1 << 48
+
+  claim outcome(before + [early] + after, final) == outcome(before + after, final)
+  claim final_result(before + [early] + after, final) == final_result(before + after, final)
+
+  prove final_strengths(before + [early] + after, final) == final_strengths(before + after, final)
+  prove late_strengths(before + [early] + after, final) == late_strengths(before + after, final)
+  prove has_final_cube_due(before + [early] + after, final)
+    == has_final_cube_due(before + after, final)
+}

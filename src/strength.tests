@@ -1,0 +1,35 @@
+const two_cubes = FinalTest { age: 28, latest_age: 30, cubes: 2, min_result: 30 }
+
+fn cubes_of(tests: [(Days, Strength?)]) -> List<Cube> {
+  tests.map(((age, strength)) => Cube { age, strength })
+}
+
+fn outcome_of(tests: [(Days, Strength?)]) -> Outcome { outcome(cubes_of(tests), two_cubes) }
+
+test "the mean of the final cubes decides, and the minimum itself passes" {
+  expect outcome_of([(28, 29), (30, 31)]) == :passed
+  expect outcome_of([(28, 29), (30, 30.99)]) == :failed
+  expect final_result(cubes_of([(28, 29), (30, 30.99)]), two_cubes) == 29.99
+}
+
+test "an early cube neither passes nor fails a sample" {
+  expect outcome_of([(7, 50), (27, 50)]) == :awaiting
+  expect outcome_of([(7, 5), (7, 5)]) == :awaiting
+  expect outcome_of([(27, 50), (28, 50)]) == :awaiting
+  expect outcome_of([(7, 90), (28, 29), (28, 29)]) == :failed
+  expect outcome_of([(7, 5), (28, 30), (28, 30)]) == :passed
+}
+
+test "a sample waits for all of its final cubes, unless those so far are weak" {
+  expect outcome_of([(28, 40), (28, 40), (28, none)]) == :awaiting
+  expect outcome_of([(28, 40), (28, 40), (56, none)]) == :passed
+  expect outcome_of([(28, 20), (28, none)]) == :failed
+  expect final_result(cubes_of([(28, 20), (28, none)]), two_cubes) is none
+}
+
+test "a late cube can fail a sample, but can't pass one" {
+  expect outcome_of([(31, 30), (31, 50)]) == :missed
+  expect outcome_of([(28, 40), (28, none), (56, 50)]) == :awaiting
+  expect outcome_of([(28, 29), (28, 29), (56, 50)]) == :failed
+  expect outcome_of([(28, 40), (28, 40), (56, 29.99)]) == :failed
+}
