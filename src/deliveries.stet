@@ -1,6 +1,7 @@
 // The site's log of truckloads.
 import csv
 import time { Date, TimeOfDay }
+import ./labels
 import ./mixes { Mix, Volume }
 import ./sheet { Name, Row }
 
@@ -45,7 +46,7 @@ pub fn read(text: Str, known_mixes: Map<Text, Mix>) -> List<Load> {
 fn read_load(row: Row<Cells>, known_mixes: Map<Text, Mix>) -> Load {
   cells = row.cells
   ticket = row.name("ticket", cells.ticket)
-  if ticket.text.has('?') or ticket.text.has('*') {
+  if labels.has_smudge(ticket.text) {
     fail row.mistake("ticket {ticket.text} has a ? or a *, which only a sample's label may have")
   }
 

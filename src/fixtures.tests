@@ -1,11 +1,13 @@
 // Small files for the tests, which only have to write the rows.
 import ./deliveries { Load }
+import ./lab { Sample }
 import ./mixes { Mix }
 
 pub const rules_heading =
   "mix,run_loads,run_m3,final_age,latest_age,cubes,min_result,consecutive,min_mean\n"
 
 pub const log_heading = "ticket,date,mix,m3,parts\n"
+pub const lab_heading = "sample,cube,ticket,date,mix,age,strength\n"
 
 // A and B have runs of 2 loads, and V has runs of 20 m3. G has a rule for 3 consecutive results.
 pub const rules = rules_heading + """
@@ -18,3 +20,5 @@ pub const rules = rules_heading + """
 pub fn test_mixes() -> Map<Text, Mix> { mixes.read(rules) }
 
 pub fn loads_of(rows: Str) -> List<Load> { deliveries.read(log_heading + rows, test_mixes()) }
+
+pub fn samples_of(rows: Str) -> List<Sample> { lab.read(lab_heading + rows) }

@@ -1,0 +1,41 @@
+// What the laboratory could read on a sample's label.
+import glob
+import time { Date }
+import ./sheet { Name }
+
+pub data Label { ticket: Reading, date: Reading, mix: Reading }
+
+// One field of a label. In `text`, ? stands for one unreadable character and * for any number.
+pub type Reading { pub readonly text: Text, pub readonly key: Text, pattern: Text? }
+
+// A blank field is wholly unreadable.
+pub fn Reading.new(typed: Str) -> Reading {
+  name = Name(if Name(typed).key.is_empty() { "*" } else { typed })
+  pattern: Text? = if has_smudge(name.key) { name.key.replace(`\`, `\\`) } else { none }
+  Reading { text: name.text, key: name.key, pattern }
+}
+
+pub fn has_smudge(text: Str) -> Bool { text.has('?') or text.has('*') }
+
+// Whether the field could have said this, which is a name's key or a date as 2027-03-01.
+pub fn Reading.fits(self, key: Str) -> Bool {
+  if @pattern is some(pattern) { glob.matches_wildcard(pattern, key) } else { @key == key }
+}
+
+// Returns none unless it's a date as 2027-03-01, with or without smudges. A date in another form
+// would fit no load, and be mistaken for a misread one.
+pub fn read_date(typed: Str) -> Reading? {
+  reading = Reading(typed)
+  is_valid = if has_smudge(reading.key) {
+    form = reading.key.bytes.map(byte => if byte.is_digit() { '0' } else { byte })
+    glob.matches_wildcard(form.utf8_lossy(), "0000-00-00") and not form.has('\\')
+  } else {
+    Date.parse(reading.key) is some(date) and "{date}" == reading.key
+  }
+
+  if is_valid { reading } else { none }
+}
+
+pub fn Label.reads_like(self, other: Label) -> Bool {
+  @ticket.key == other.ticket.key and @date.key == other.date.key and @mix.key == other.mix.key
+}
