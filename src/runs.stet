@@ -7,17 +7,25 @@ import ./mixes { CubicMetres, Mix }
 pub type Run {
   pub readonly mix: Mix,
   pub readonly date: Date,
+  pub readonly date_text: Text,  // Every sample's label is compared with this.
   pub readonly loads: List<Load>,
   pub readonly volume: CubicMetres,
 }
   claim @loads.size >= 1
+  claim @date_text == "{@date}"
   claim every load in @loads { load.mix == @mix and load.date == @date }
   claim @volume == @loads.sum(load => load.volume)
   claim if @mix.run_limit.loads is some(most) { @loads.size <= most }
   claim if @mix.run_limit.volume is some(most) { @volume <= most or @loads.size == 1 }
 
 fn Run.new(load: Load) -> Run {
-  Run { mix: load.mix, date: load.date, loads: [load], volume: load.volume }
+  Run {
+    mix: load.mix,
+    date: load.date,
+    date_text: "{load.date}",
+    loads: [load],
+    volume: load.volume,
+  }
 }
 
 fn Run.has_room_for(self, load: Load) -> Bool {

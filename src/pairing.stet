@@ -1,0 +1,87 @@
+// Finds the loads that a sample could have been taken from.
+import ./labels { Label }
+import ./runs { Run }
+
+// Some of one run's loads. `run` is a position among the runs, and `loads` are positions in it.
+pub data Candidates { run: Size, loads: List<Size> }
+
+// Where a sample could be from. If no load fits its whole label, it `is_contradicted`, and the
+// candidates are the loads that would fit if one field had been misread.
+pub data Origin { candidates: List<Candidates>, is_contradicted: Bool }
+
+pub fn Origin.is_unknown(self) -> Bool { @candidates.is_empty() }
+
+// The one run that the sample must be from, if there is one. No other run may rely on the sample.
+pub fn Origin.certain_run(self) -> Size? {
+  if @candidates is [only] and not @is_contradicted { only.run } else { none }
+}
+
+pub fn origin_of(label: Label, runs: [Run]) -> Origin {
+  claim lists_exactly(result.candidates, label, runs, if result.is_contradicted { 1 } else { 0 })
+  claim result.is_contradicted == not any run in runs {
+    any at in 0..run.loads.size { misfits(label, run, at) == 0 }
+  }
+
+  fitting = candidates_within(label, runs, 0)
+  if not fitting.is_empty() {
+    return Origin { candidates: fitting, is_contradicted: false }
+  }
+
+  Origin { candidates: candidates_within(label, runs, 1), is_contradicted: true }
+}
+
+// The loads that disagree with at most `allowed` fields of the label, in order.
+fn candidates_within(label: Label, runs: [Run], allowed: u8) -> List<Candidates> {
+  claim lists_exactly(result, label, runs, allowed)
+
+  var found = List<Candidates>()
+  for at, run in runs {
+    invariant lists_exactly(found, label, runs[..at], allowed)
+
+    loads = loads_within(label, run, allowed)
+    if not loads.is_empty() { found.push(Candidates { run: at, loads }) }
+  }
+
+  found
+}
+
+fn loads_within(label: Label, run: Run, allowed: u8) -> List<Size> {
+  claim every at in result { at < run.loads.size and misfits(label, run, at) <= allowed }
+  claim every at in 0..run.loads.size {
+    if misfits(label, run, at) <= allowed { result.has(at) }
+  }
+
+  var found = List<Size>(), spare = Int(allowed)
+  if not label.date.fits(run.date_text) { spare -= 1 }
+  if spare < 0 { return found }
+  if not label.mix.fits(run.mix.name.key) { spare -= 1 }
+  if spare < 0 { return found }
+  for at, load in run.loads {
+    if spare > 0 or label.ticket.fits(load.ticket.key) { found.push(at) }
+  }
+
+  found
+}
+
+// How many of the label's three fields disagree with one load of a run.
+pub spec fn misfits(label: Label, run: Run, at: Int) -> Int {
+  (if label.date.fits(run.date_text) { 0 } else { 1 })
+    + (if label.mix.fits(run.mix.name.key) { 0 } else { 1 })
+    + (if run.loads.get(at) is some(load) and label.ticket.fits(load.ticket.key) { 0 } else { 1 })
+}
+
+// Whether `found` has all the loads with at most `allowed` misfits, and no others.
+pub spec fn lists_exactly(found: [Candidates], label: Label, runs: [Run], allowed: Int) -> Bool {
+  (every entry in found {
+    entry.run < runs.size and entry.loads.size > 0 and every at in entry.loads {
+      at < runs[entry.run].loads.size and misfits(label, runs[entry.run], at) <= allowed
+    }
+  })
+    and every run in 0..runs.size {
+      every at in 0..runs[run].loads.size {
+        if misfits(label, runs[run], at) <= allowed {
+          any entry in found { entry.run == run and entry.loads.has(at) }
+        }
+      }
+    }
+}
