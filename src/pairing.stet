@@ -18,8 +18,12 @@ pub fn Origin.certain_run(self) -> Size? {
 
 pub fn origin_of(label: Label, runs: [Run]) -> Origin {
   claim lists_exactly(result.candidates, label, runs, if result.is_contradicted { 1 } else { 0 })
-  claim result.is_contradicted == not any run in runs {
-    any at in 0..run.loads.size { misfits(label, run, at) == 0 }
+  claim result.is_contradicted == not runs.any(run => fits_a_load(label, run, 0))
+  claim every entry in result.candidates { could_be_from(label, runs, entry.run) }
+  claim every run in 0..runs.size {
+    if could_be_from(label, runs, run) {
+      any entry in result.candidates { entry.run == run }
+    }
   }
 
   fitting = candidates_within(label, runs, 0)
@@ -68,6 +72,16 @@ pub spec fn misfits(label: Label, run: Run, at: Int) -> Int {
   (if label.date.fits(run.date_text) { 0 } else { 1 })
     + (if label.mix.fits(run.mix.name.key) { 0 } else { 1 })
     + (if run.loads.get(at) is some(load) and label.ticket.fits(load.ticket.key) { 0 } else { 1 })
+}
+
+pub spec fn fits_a_load(label: Label, run: Run, allowed: Int) -> Bool {
+  any at in 0..run.loads.size { misfits(label, run, at) <= allowed }
+}
+
+// The label fits a load of this run, or it fits no load anywhere and is one field away from one.
+pub spec fn could_be_from(label: Label, runs: [Run], run: Int) -> Bool {
+  allowed = if runs.any(other => fits_a_load(label, other, 0)) { 0 } else { 1 }
+  0 <= run < runs.size and fits_a_load(label, runs[run], allowed)
 }
 
 // Whether `found` has all the loads with at most `allowed` misfits, and no others.

@@ -40,11 +40,7 @@ pub fn final_result(cubes: [Cube], final: FinalTest) -> Mpa? {
 // one, but a low late one does.
 pub fn outcome(cubes: [Cube], final: FinalTest) -> Outcome {
   claim (result is :failed) == is_weak(cubes, final)
-  claim if result is :passed {
-    crushed_on_time(cubes, final).size >= final.cubes
-      and crushed_on_time(cubes, final).sum(s => s.units)
-        >= final.min_result.units * crushed_on_time(cubes, final).size
-  }
+  claim if result is :passed { meets_final_test(cubes, final) }
 
   // However strong its early cubes are, a sample that has no others is still awaited.
   claim if cubes.all(cube => cube.age < final.age) { result is :awaiting }
@@ -63,8 +59,14 @@ pub fn outcome(cubes: [Cube], final: FinalTest) -> Outcome {
   }
 }
 
-pub spec fn crushed_on_time(cubes: [Cube], final: FinalTest) -> [Strength] {
+spec fn crushed_on_time(cubes: [Cube], final: FinalTest) -> [Strength] {
   cubes.filter(cube => final.age <= cube.age <= final.latest_age).filter_map(cube => cube.strength)
+}
+
+// Enough cubes were crushed at the final age, and they average at least the minimum, exactly.
+pub spec fn meets_final_test(cubes: [Cube], final: FinalTest) -> Bool {
+  on_time = crushed_on_time(cubes, final)
+  on_time.size >= final.cubes and on_time.sum(s => s.units) >= final.min_result.units * on_time.size
 }
 
 // The final cubes average under the minimum, exactly, or a later cube is under it.

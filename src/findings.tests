@@ -1,0 +1,63 @@
+import ./fixtures { loads_of, samples_of, test_mixes }
+
+// The runs are 11 and 12, then 13, and then 14, which is of a stronger mix.
+const log = """
+  11,2027-03-01,A,8,P
+  12,2027-03-01,A,8,P
+  13,2027-03-01,A,8,P
+  14,2027-03-01,B,8,P
+  """
+
+// Each cube is given as "ticket,date,mix,age,strength", and is a sample by itself.
+fn statuses_in(loads: Str, cubes: [Str]) -> List<Status> {
+  var rows = ""
+  for at, cube in cubes { rows.add("S{at},a,{cube}\n") }
+  assessment = assess(runs.split(loads_of(loads)), samples_of(rows), test_mixes())
+  assessment.findings.map(finding => finding.status)
+}
+
+fn statuses(cubes: [Str]) -> List<Status> { statuses_in(log, cubes) }
+
+test "a sample speaks for its own run and no other" {
+  expect statuses(["12,,A,28,45"]) == [:supported, :undersampled, :undersampled]
+  expect statuses(["12,,A,28,29", "13,,A,28,30"]) == [:in_doubt, :supported, :undersampled]
+}
+
+test "a spare sample isn't lent to the next run" {
+  expect statuses(["11,,A,28,45", "12,,A,28,45"]) == [:supported, :undersampled, :undersampled]
+}
+
+test "a run waits for the final test, and a late one leaves it undersampled" {
+  expect statuses(["11,,A,7,45", "13,,A,28,", "14,,B,56,45"])
+    == [:awaiting, :awaiting, :undersampled]
+}
+
+test "a pass doesn't cancel a failure" {
+  expect statuses(["11,,A,28,90", "12,,A,28,29"])[0] == :in_doubt
+}
+
+test "a sample that could be from several runs supports none of them" {
+  expect statuses(["1?,,A,28,45", "1?,,A,28,45"]) == [:undersampled, :undersampled, :undersampled]
+}
+
+test "a smudged sample supports a run that has all of its candidates" {
+  loads = "11,2027-03-01,A,8,P\n12,2027-03-01,A,8,P\n23,2027-03-01,A,8,P"
+  expect statuses_in(loads, ["1?,,A,28,45"]) == [:supported, :undersampled]
+}
+
+test "a smudged sample that's awaited holds up every run that it could be from" {
+  expect statuses(["11,,A,28,45", "1?,,A,28,"]) == [:awaiting, :undersampled, :undersampled]
+}
+
+test "a smudged sample that fails puts every candidate in doubt" {
+  passes = ["11,,A,28,45", "13,,A,28,45", "14,,B,28,45"]
+  expect statuses(passes + ["1?,,A,28,29"]) == [:in_doubt, :in_doubt, :supported]
+  expect statuses(passes + ["1?,,,28,39"]) == [:in_doubt, :in_doubt, :in_doubt]
+  expect statuses(passes + ["1?,,,28,40"]) == [:supported, :supported, :supported]
+}
+
+test "a label that the log contradicts can raise doubt, but can't give support" {
+  expect statuses(["13,2027-03-02,A,28,45"]) == [:undersampled, :undersampled, :undersampled]
+  expect statuses(["13,2027-03-02,A,28,29"]) == [:undersampled, :in_doubt, :undersampled]
+  expect statuses_in("11,2027-03-01,A,8,P", ["11,2027-03-01,B,28,39"]) == [:in_doubt]
+}
