@@ -15,7 +15,8 @@ pub table Status | words: Str {
 }
 
 // `samples` has the positions in `Assessment.evidence` of those that could be from the run.
-pub data Finding { status: Status, samples: List<Size> }
+// A run that's in doubt may lack a sample of its own too, which `is_sampled` still tells.
+pub data Finding { status: Status, samples: List<Size>, is_sampled: Bool }
 
 // There's a finding for each run, in the same order, and evidence for each sample.
 pub data Assessment { evidence: List<Evidence>, findings: List<Finding> }
@@ -44,10 +45,7 @@ pub fn assess(runs: [Run], samples: [Sample], known_mixes: Map<Text, Mix>) -> As
 
   paired = samples.map(sample => evidence.of(sample, runs, known_mixes))
   samples_by_run = evidence.by_run(paired, runs.size)
-  findings = List.filled_by(runs.size, at => Finding {
-    status: status_of(runs[at].mix, samples_by_run[at], paired),
-    samples: samples_by_run[at],
-  })
+  findings = List.filled_by(runs.size, at => finding_for(runs[at].mix, samples_by_run[at], paired))
 
   prove every at in 0..samples.size {
     every run in 0..runs.size {
@@ -61,18 +59,21 @@ pub fn assess(runs: [Run], samples: [Sample], known_mixes: Map<Text, Mix>) -> As
 }
 
 // Any sample that could be from a run can count against it, but only its own can count for it.
-fn status_of(mix: Mix, samples: [Size], paired: [Evidence]) -> Status {
-  if samples.any(at => paired[at].is_failing) {
+fn finding_for(mix: Mix, samples: [Size], paired: [Evidence]) -> Finding {
+  is_sampled = samples.any(at => counts_as_sample(paired[at], mix))
+  status: Status = if samples.any(at => paired[at].is_failing) {
     :in_doubt
-  } else if not samples.any(at => can_support(paired[at], mix)) {
+  } else if not is_sampled {
     :undersampled
   } else if samples.any(at => paired[at].outcome(mix) is :awaiting) {
     :awaiting
   } else {
     :supported
   }
+
+  Finding { status, samples, is_sampled }
 }
 
-fn can_support(item: Evidence, mix: Mix) -> Bool {
-  item.origin.certain_run() is not none and item.outcome(mix) is :passed | :awaiting
+fn counts_as_sample(item: Evidence, mix: Mix) -> Bool {
+  item.origin.certain_run() is not none and item.outcome(mix) is not :missed
 }

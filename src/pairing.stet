@@ -16,6 +16,16 @@ pub fn Origin.certain_run(self) -> Size? {
   if @candidates is [only] and not @is_contradicted { only.run } else { none }
 }
 
+// The candidates in one run, which has to have some.
+pub fn Origin.loads_in(self, run: Size) -> [Size] {
+  entry = @candidates[@candidates.partition_point(other => other.run < run)]
+  if entry.run != run {
+    panic("the run has a candidate, and the candidates are in order")
+  }
+
+  entry.loads
+}
+
 pub fn origin_of(label: Label, runs: [Run]) -> Origin {
   claim lists_exactly(result.candidates, label, runs, if result.is_contradicted { 1 } else { 0 })
   claim result.is_contradicted == not runs.any(run => fits_a_load(label, run, 0))

@@ -4,7 +4,8 @@ import ./fixtures { loads_of }
 const log = "1,2027-03-01,A,8,Slab;Column\n2,2027-03-02,A,8,Wall; SLAB"
 
 fn parts_with(first: Status, second: Status) -> Map<Text, Part> {
-  gather(runs.split(loads_of(log)), [first, second].map(status => Finding { status, samples: [] }))
+  found = [first, second].map(status => Finding { status, samples: [], is_sampled: true })
+  gather(runs.split(loads_of(log)), found)
 }
 
 test "a part has the status of its worst load, whichever came first" {

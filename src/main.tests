@@ -1,0 +1,90 @@
+// These tests run the real main on a simulated machine.
+import server/scenarios { CommandResult, run_command, write_file }
+import ./fixtures { lab_heading, log_heading, rules }
+
+fn with_site(loads: Str, cubes: Str, scene: fn()) {
+  scenarios.run(main, autostart: false, files: [("rules", rules)], () => {
+    write_file("loads", log_heading + loads)
+    write_file("cubes", lab_heading + cubes)
+    scene()
+  })
+}
+
+fn expect_report(loads: Str, cubes: Str, exit_code: u8, lines: Str) {
+  with_site(loads, cubes, () => {
+    expect run_command("rules loads cubes") == CommandResult { exit_code, stdout: lines + "\n" }
+  })
+}
+
+test "a site that's in order exits with 0" with scenarios {
+  expect_report("1,2027-03-01,A,8,Slab\n2,2027-03-01,A,8,Slab", "S1,a,2,,,28,35.5", 0, """
+    1 part: 0 in doubt, 0 undersampled, 0 awaiting results, 1 supported
+
+    Slab: supported
+      loads 1, 2 in run 1 to 2 of A on 2027-03-01: supported
+        S1, from 2: passed, 35.5 against a minimum of 30 (day 28: 35.5)
+    """)
+}
+
+test "lists the worst parts first, with their loads and samples" with scenarios {
+  loads = """
+    11,2027-03-01,V,8,Base
+    12,2027-03-01,V,8,Base;Wall
+    21,2027-03-02,V,8,Wall
+    31,2027-03-03,V,8,Column
+    41,2027-03-04,V,8,Beam
+    51,2027-03-05,V,8,Stair
+    """
+  cubes = """
+    S1,a,1?,,,28,31
+    S1,b,1?,,,28,32
+    S2,a,21,,,28,29
+    S2,b,21,,,28,30
+    S3,a,31,,,7,40
+    S3,b,31,,,28,
+    S4,a,41,,,56,40
+    S5,a,51,,,28,12
+    """
+  expect_report(loads, cubes, 1, """
+    5 parts: 2 in doubt, 1 undersampled, 1 awaiting results, 1 supported
+
+    Stair: in doubt
+      load 51 in run 51 of V on 2027-03-05: in doubt
+        S5, from 51: failed, with cubes under a minimum of 30 (day 28: 12)
+
+    Wall: in doubt
+      load 12 in run 11 to 12 of V on 2027-03-01: supported
+        S1, from one of 11, 12: passed, 31.5 against a minimum of 30 (day 28: 31, 32)
+      load 21 in run 21 of V on 2027-03-02: in doubt
+        S2, from 21: failed, 29.5 against a minimum of 30 (day 28: 29, 30)
+
+    Beam: undersampled
+      load 41 in run 41 of V on 2027-03-04: undersampled
+        S4, from 41: has no 28-day result, and later cubes don't count (day 56: 40)
+        no sample counts for this run
+
+    Column: awaiting results
+      load 31 in run 31 of V on 2027-03-03: awaiting results
+        S3, from 31: awaiting its 28-day result (day 7: 40; day 28: due)
+
+    Base: supported
+      loads 11, 12 in run 11 to 12 of V on 2027-03-01: supported
+        S1, from one of 11, 12: passed, 31.5 against a minimum of 30 (day 28: 31, 32)
+    """)
+}
+
+test "a name can't send control characters to the terminal" with scenarios {
+  with_site("1,2027-03-01,A,8,Slab\u{1b}[2J", "", () => {
+    expect run_command("rules loads cubes").stdout.contains("Slab\u{fffd}[2J: undersampled")
+  })
+}
+
+test "a bad file is named, and nothing is reported" with scenarios {
+  with_site("1,2027-03-01,Z,8,Slab", "", () => {
+    expect run_command("rules loads cubes")
+      == CommandResult { exit_code: 2, stderr: "pours: loads:2: mix Z has no rules\n" }
+    expect run_command("absent loads cubes")
+      == CommandResult { exit_code: 2, stderr: "pours: absent: no such file or folder\n" }
+    expect run_command("rules loads").exit_code == 2
+  })
+}
