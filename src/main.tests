@@ -70,6 +70,74 @@ test "lists the worst parts first, with their loads and samples" with scenarios 
     Base: supported
       loads 11, 12 in run 11 to 12 of V on 2027-03-01: supported
         S1, from one of 11, 12: passed, 31.5 against a minimum of 30 (day 28: 31, 32)
+
+    Undersampled pours
+      V on 2027-03-04: no sample counts for 1 of 1 run
+        run 41, 8 m3
+
+    Samples of uncertain identity
+      S1, labelled ticket 1?, date *, mix *: fits several loads of one run, so it counts for that run (day 28: 31, 32)
+        could be 11, 12 in run 11 to 12 of V on 2027-03-01
+    """)
+}
+
+test "explains each sample that can't be placed, and each run that's left without one"
+    with scenarios {
+  loads = """
+    11,2027-03-01,A,8,Slab
+    12,2027-03-01,A,7.5,Slab
+    13,2027-03-01,A,8,Slab
+    14,2027-03-01,B,8,Wall
+    """
+  cubes = """
+    S1,a,13,2027-03-01,A,28,45
+    S2,a,1?,2027-03-01,,28,35
+    S3,a,14,2027-03-09,B,28,45
+    """
+  expect_report(loads, cubes, 1, """
+    2 parts: 2 in doubt, 0 undersampled, 0 awaiting results, 0 supported
+
+    Slab: in doubt
+      loads 11, 12 in run 11 to 12 of A on 2027-03-01: in doubt
+        S2, perhaps from one of 11, 12: failed for another mix that it could be (day 28: 35)
+        no sample counts for this run
+      load 13 in run 13 of A on 2027-03-01: in doubt
+        S1, from 13: passed, 45 against a minimum of 30 (day 28: 45)
+        S2, perhaps from 13: failed for another mix that it could be (day 28: 35)
+
+    Wall: in doubt
+      load 14 in run 14 of B on 2027-03-01: in doubt
+        S2, perhaps from 14: failed, 35 against a minimum of 40 (day 28: 35)
+        S3, perhaps from 14: passed, 45 against a minimum of 40 (day 28: 45)
+        no sample counts for this run
+
+    Undersampled pours
+      A on 2027-03-01: no sample counts for 1 of 2 runs
+        run 11 to 12, 15.5 m3
+      B on 2027-03-01: no sample counts for 1 of 1 run
+        run 14, 8 m3
+
+    Samples of uncertain identity
+      S2, labelled ticket 1?, date 2027-03-01, mix *: fits several runs, so it counts for none, and it failed (day 28: 35)
+        could be 11, 12 in run 11 to 12 of A on 2027-03-01
+        could be 13 in run 13 of A on 2027-03-01
+        could be 14 in run 14 of B on 2027-03-01
+      S3, labelled ticket 14, date 2027-03-09, mix B: disagrees with the log, so it counts for no run (day 28: 45)
+        could be 14 in run 14 of B on 2027-03-01
+    """)
+}
+
+test "a sample that matches no load needs attention, even if every part is supported"
+    with scenarios {
+  expect_report("1,2027-03-01,A,8,Slab", "S1,a,1,,,28,35\nS2,a,9,2027-04-01,A,28,20", 1, """
+    1 part: 0 in doubt, 0 undersampled, 0 awaiting results, 1 supported; 1 sample matches no load
+
+    Slab: supported
+      load 1 in run 1 of A on 2027-03-01: supported
+        S1, from 1: passed, 35 against a minimum of 30 (day 28: 35)
+
+    Samples of uncertain identity
+      S2, labelled ticket 9, date 2027-04-01, mix A: matches no load in the log, and it failed (day 28: 20)
     """)
 }
 

@@ -1,8 +1,10 @@
 // Words the findings for the compliance officer.
 import printf
+import time { Date }
 import ./evidence { Evidence }
 import ./findings { Assessment, Status }
 import ./mixes { Mix, Mpa }
+import ./pairing { Origin }
 import ./parts { Part }
 import ./runs { Run }
 import ./strength { Cube }
@@ -28,6 +30,12 @@ pub fn Report.write<E>(self, add: fn([u8]) fails E) {
 
 fn Report.each_line<E>(self, say: fn(Str) fails E) {
   say(@summary())
+  @say_parts(say)
+  @say_undersampled_pours(say)
+  @say_uncertain_samples(say)
+}
+
+fn Report.say_parts<E>(self, say: fn(Str) fails E) {
   for part in @parts {
     say("")
     say("{part.name.text}: {part.status.words}")
@@ -42,9 +50,68 @@ fn Report.each_line<E>(self, say: fn(Str) fails E) {
   }
 }
 
+fn Report.say_undersampled_pours<E>(self, say: fn(Str) fails E) {
+  var is_first = true
+  for pour in List.filled_by(@runs.size, at => at).chunks_by(at => pour_key(@runs[at])) {
+    unsampled = pour.filter(at => not @assessment.findings[at].is_sampled)
+    if unsampled.is_empty() { continue }
+    if replace(edit is_first, false) { say_heading("Undersampled pours", say) }
+
+    count = "{unsampled.size} of {pour.size.with_noun("run", "runs")}"
+    say("  {pour_name(@runs[pour[0]])}: no sample counts for {count}")
+    for at in unsampled {
+      run = @runs[at]
+      say("    run {ticket_span(run)}, {run.volume.text().without_trailing_zeros()} m3")
+    }
+  }
+}
+
+fn Report.say_uncertain_samples<E>(self, say: fn(Str) fails E) {
+  var is_first = true
+  for item in @assessment.evidence {
+    origin = item.origin
+    if origin.certain_run() is some(at) and origin.loads_in(at).size == 1 { continue }
+    if replace(edit is_first, false) { say_heading("Samples of uncertain identity", say) }
+
+    label = item.sample.label
+    fields = "ticket {label.ticket.text}, date {label.date.text}, mix {label.mix.text}"
+    failure = if item.is_failing { ", and it failed" } else { "" }
+    say(
+      "  {item.sample.name.text}, labelled {fields}: {trouble(origin)}{failure} ({cube_list(item)})"
+    )
+    for entry in origin.candidates {
+      run = @runs[entry.run]
+      say("    could be {tickets(run, entry.loads)} in {run_name(run)}")
+    }
+  }
+}
+
+fn say_heading<E>(heading: Str, say: fn(Str) fails E) {
+  say("")
+  say(heading)
+}
+
+fn trouble(origin: Origin) -> Str {
+  if origin.is_unknown() {
+    "matches no load in the log"
+  } else if origin.is_contradicted {
+    "disagrees with the log, so it counts for no run"
+  } else if origin.certain_run() is none {
+    "fits several runs, so it counts for none"
+  } else {
+    "fits several loads of one run, so it counts for that run"
+  }
+}
+
 fn Report.summary(self) -> Text {
   counts = Status.all.map(status => "{@parts.count(part => part.status == status)} {status.words}")
-  "{@parts.size.with_noun("part", "parts")}: {counts.join(", ")}"
+  line = "{@parts.size.with_noun("part", "parts")}: {counts.join(", ")}"
+  unknown = @assessment.evidence.count(item => item.origin.is_unknown())
+  if unknown == 0 {
+    line
+  } else {
+    "{line}; {unknown.with_noun("sample matches", "samples match")} no load"
+  }
 }
 
 // What lies behind the finding for one run.
@@ -94,6 +161,8 @@ fn tickets(run: Run, loads: [Size]) -> Text {
 }
 
 fn run_name(run: Run) -> Text { "run {ticket_span(run)} of {pour_name(run)}" }
+
+fn pour_key(run: Run) -> (Str, Date) { (run.mix.name.key, run.date) }
 
 fn pour_name(run: Run) -> Text { "{run.mix.name.text} on {run.date}" }
 
