@@ -1,4 +1,5 @@
 // Decides what the samples show about each run.
+import ./consecutive { Verdict }
 import ./evidence { Evidence, could_be_weak, is_only_from }
 import ./lab { Sample }
 import ./mixes { Mix }
@@ -16,7 +17,7 @@ pub table Status | words: Str {
 
 // `samples` has the positions in `Assessment.evidence` of those that could be from the run.
 // A run that's in doubt may lack a sample of its own too, which `is_sampled` still tells.
-pub data Finding { status: Status, samples: List<Size>, is_sampled: Bool }
+pub data Finding { status: Status, samples: List<Size>, is_sampled: Bool, sequence: Verdict }
 
 // There's a finding for each run, in the same order, and evidence for each sample.
 pub data Assessment { evidence: List<Evidence>, findings: List<Finding> }
@@ -45,7 +46,10 @@ pub fn assess(runs: [Run], samples: [Sample], known_mixes: Map<Text, Mix>) -> As
 
   paired = samples.map(sample => evidence.of(sample, runs, known_mixes))
   samples_by_run = evidence.by_run(paired, runs.size)
-  findings = List.filled_by(runs.size, at => finding_for(runs[at].mix, samples_by_run[at], paired))
+  sequences = consecutive.verdicts(runs, paired)
+  findings = List.filled_by(runs.size, at => {
+    finding_for(runs[at].mix, samples_by_run[at], paired, sequences[at])
+  })
 
   prove every at in 0..samples.size {
     every run in 0..runs.size {
@@ -59,19 +63,19 @@ pub fn assess(runs: [Run], samples: [Sample], known_mixes: Map<Text, Mix>) -> As
 }
 
 // Any sample that could be from a run can count against it, but only its own can count for it.
-fn finding_for(mix: Mix, samples: [Size], paired: [Evidence]) -> Finding {
+fn finding_for(mix: Mix, samples: [Size], paired: [Evidence], sequence: Verdict) -> Finding {
   is_sampled = samples.any(at => counts_as_sample(paired[at], mix))
-  status: Status = if samples.any(at => paired[at].is_failing) {
+  status: Status = if samples.any(at => paired[at].is_failing) or sequence is :weak(_) {
     :in_doubt
   } else if not is_sampled {
     :undersampled
-  } else if samples.any(at => paired[at].outcome(mix) is :awaiting) {
+  } else if samples.any(at => paired[at].outcome(mix) is :awaiting) or sequence is :too_few(_) {
     :awaiting
   } else {
     :supported
   }
 
-  Finding { status, samples, is_sampled }
+  Finding { status, samples, is_sampled, sequence }
 }
 
 fn counts_as_sample(item: Evidence, mix: Mix) -> Bool {

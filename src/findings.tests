@@ -61,3 +61,34 @@ test "a label that the log contradicts can raise doubt, but can't give support" 
   expect statuses(["13,2027-03-02,A,28,29"]) == [:undersampled, :in_doubt, :undersampled]
   expect statuses_in("11,2027-03-01,A,8,P", ["11,2027-03-01,B,28,39"]) == [:in_doubt]
 }
+
+// Each of these is a run by itself. Mix G needs any 3 results in a row to average 35.
+const five_days = """
+  1,2027-03-01,G,8,P
+  2,2027-03-02,G,8,P
+  3,2027-03-03,G,8,P
+  4,2027-03-04,G,8,P
+  5,2027-03-05,G,8,P
+  """
+
+test "a weak group puts in doubt every run from its first result to its last" {
+  expect statuses_in(five_days, ["5,,G,28,50", "4,,G,28,34", "1,,G,28,35", "2,,G,28,35"])
+    == [:in_doubt, :in_doubt, :in_doubt, :in_doubt, :supported]
+}
+
+test "an early test has no place among consecutive results" {
+  expect statuses_in(five_days, ["1,,G,28,34", "2,,G,7,60", "3,,G,28,34", "4,,G,28,34"])
+    == [:in_doubt, :in_doubt, :in_doubt, :in_doubt, :undersampled]
+}
+
+test "another mix's results neither help nor hurt a group" {
+  loads = five_days + "\n6,2027-03-02,A,8,P"
+  expect statuses_in(loads, ["1,,G,28,35", "6,,A,28,30", "2,,G,28,35", "3,,G,28,35"])
+    == [:supported, :supported, :supported, :supported, :undersampled, :undersampled]
+}
+
+test "until a group is complete, a result under its mean has to wait" {
+  expect statuses_in(five_days, ["1,,G,28,34", "2,,G,28,35"])[..2] == [:awaiting, :supported]
+  expect statuses_in(five_days, ["1,,G,28,34", "2,,G,28,35", "3,,G,28,36"])[..2]
+    == [:supported, :supported]
+}

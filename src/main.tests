@@ -141,6 +141,37 @@ test "a sample that matches no load needs attention, even if every part is suppo
     """)
 }
 
+test "names the results behind a weak group, or says that there are too few" with scenarios {
+  loads = "1,2027-03-01,G,8,Slab\n2,2027-03-02,G,8,Slab\n3,2027-03-03,G,8,Slab"
+  two_results = "S1,a,1,,,28,36\nS2,a,2,,,28,32\n"
+  expect_report(loads, two_results + "S3,a,3,,,28,", 1, """
+    1 part: 0 in doubt, 0 undersampled, 1 awaiting results, 0 supported
+
+    Slab: awaiting results
+      load 1 in run 1 of G on 2027-03-01: supported
+        S1, from 1: passed, 36 against a minimum of 30 (day 28: 36)
+      load 2 in run 2 of G on 2027-03-02: awaiting results
+        S2, from 2: passed, 32 against a minimum of 30 (day 28: 32)
+        the mix has 2 of the 3 results that must average 35
+      load 3 in run 3 of G on 2027-03-03: awaiting results
+        S3, from 3: awaiting its 28-day result (day 28: due)
+    """)
+  expect_report(loads, two_results + "S3,a,3,,,28,36", 1, """
+    1 part: 1 in doubt, 0 undersampled, 0 awaiting results, 0 supported
+
+    Slab: in doubt
+      load 1 in run 1 of G on 2027-03-01: in doubt
+        S1, from 1: passed, 36 against a minimum of 30 (day 28: 36)
+        results S1, S2, S3, taken as consecutive: failed, averaging 34.66 against a minimum of 35
+      load 2 in run 2 of G on 2027-03-02: in doubt
+        S2, from 2: passed, 32 against a minimum of 30 (day 28: 32)
+        results S1, S2, S3, taken as consecutive: failed, averaging 34.66 against a minimum of 35
+      load 3 in run 3 of G on 2027-03-03: in doubt
+        S3, from 3: passed, 36 against a minimum of 30 (day 28: 36)
+        results S1, S2, S3, taken as consecutive: failed, averaging 34.66 against a minimum of 35
+    """)
+}
+
 test "a name can't send control characters to the terminal" with scenarios {
   with_site("1,2027-03-01,A,8,Slab\u{1b}[2J", "", () => {
     expect run_command("rules loads cubes").stdout.contains("Slab\u{fffd}[2J: undersampled")

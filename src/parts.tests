@@ -4,7 +4,13 @@ import ./fixtures { loads_of }
 const log = "1,2027-03-01,A,8,Slab;Column\n2,2027-03-02,A,8,Wall; SLAB"
 
 fn parts_with(first: Status, second: Status) -> Map<Text, Part> {
-  found = [first, second].map(status => Finding { status, samples: [], is_sampled: true })
+  found = [first, second].map(status => Finding {
+    status,
+    samples: [],
+    is_sampled: true,
+    sequence: :clear,
+  })
+
   gather(runs.split(loads_of(log)), found)
 }
 

@@ -3,7 +3,8 @@ import printf
 import time { Date }
 import ./evidence { Evidence }
 import ./findings { Assessment, Status }
-import ./mixes { Mix, Mpa }
+import ./groups { Group }
+import ./mixes { Consecutive, Mix, Mpa }
 import ./pairing { Origin }
 import ./parts { Part }
 import ./runs { Run }
@@ -120,7 +121,23 @@ fn Report.reasons(self, at: Size) -> List<Text> {
   var lines =
     finding.samples.map(sample => sample_line(@assessment.evidence[sample], @runs[at], at))
   if not finding.is_sampled { lines.push("no sample counts for this run") }
+  if @runs[at].mix.consecutive is some(rule) {
+    match finding.sequence {
+      :clear => {}
+      :weak(group) => lines.push(@weak_group_line(group, rule))
+      :too_few(results) => lines.push(
+        "the mix has {results} of the {rule.size} results that must average {mpa(rule.min_mean)}"
+      )
+    }
+  }
+
   lines
+}
+
+fn Report.weak_group_line(self, group: Group, rule: Consecutive) -> Text {
+  members = group.samples.map(at => @assessment.evidence[at].sample.name.text).join(", ")
+  mean = "{mpa(group.mean)} against a minimum of {mpa(rule.min_mean)}"
+  "results {members}, taken as consecutive: failed, averaging {mean}"
 }
 
 fn sample_line(item: Evidence, run: Run, run_at: Size) -> Text {
