@@ -17,6 +17,8 @@ pub fn Reading.new(typed: Str) -> Reading {
 
 pub fn has_smudge(text: Str) -> Bool { text.has('?') or text.has('*') }
 
+pub fn Reading.is_clear(self) -> Bool { @pattern is none }
+
 // Whether the field could have said this, which is a name's key or a date as 2027-03-01.
 pub fn Reading.fits(self, key: Str) -> Bool {
   if @pattern is some(pattern) { glob.matches_wildcard(pattern, key) } else { @key == key }

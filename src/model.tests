@@ -103,7 +103,9 @@ fn Site.with_wrong_fields(self, sample: Sample, wrong: Int) -> List<Int> {
 
 fn Site.candidates(self, sample: Sample) -> List<Int> {
   fitting = @with_wrong_fields(sample, 0)
-  if fitting.is_empty() { @with_wrong_fields(sample, 1) } else { fitting }
+  if not fitting.is_empty() { return fitting }
+  near = @with_wrong_fields(sample, 1)
+  tickets.filter(ticket => near.has(ticket) or sample.ticket == ticket)
 }
 
 fn Site.is_surely(self, sample: Sample, holds: fn(Int) -> Bool) -> Bool {

@@ -6,7 +6,8 @@ import ./runs { Run }
 pub data Candidates { run: Size, loads: List<Size> }
 
 // Where a sample could be from. If no load fits its whole label, it `is_contradicted`, and the
-// candidates are the loads that would fit if one field had been misread.
+// candidates are the loads that would fit if one field had been misread, and any whose ticket it
+// gives clearly.
 pub data Origin { candidates: List<Candidates>, is_contradicted: Bool }
 
 pub fn Origin.is_unknown(self) -> Bool { @candidates.is_empty() }
@@ -68,7 +69,8 @@ fn loads_within(label: Label, run: Run, allowed: u8) -> List<Size> {
   var found = List<Size>(), spare = Int(allowed)
   if not label.date.fits(run.date_text) { spare -= 1 }
   if spare < 0 { return found }
-  if not label.mix.fits(run.mix.name.key) { spare -= 1 }
+  is_excused = spare < allowed and label.ticket.is_clear()
+  if not is_excused and not label.mix.fits(run.mix.name.key) { spare -= 1 }
   if spare < 0 { return found }
   for at, load in run.loads {
     if spare > 0 or label.ticket.fits(load.ticket.key) { found.push(at) }
@@ -77,10 +79,12 @@ fn loads_within(label: Label, run: Run, allowed: u8) -> List<Size> {
   found
 }
 
-// How many of the label's three fields disagree with one load of a run.
+// How many of the label's three fields disagree with one load of a run. Beside a clear ticket, the
+// date and the mix count as one, so that the load with that ticket is never ruled out by them.
 pub spec fn misfits(label: Label, run: Run, at: Int) -> Int {
-  (if label.date.fits(run.date_text) { 0 } else { 1 })
+  of_pour = (if label.date.fits(run.date_text) { 0 } else { 1 })
     + (if label.mix.fits(run.mix.name.key) { 0 } else { 1 })
+  (if label.ticket.is_clear() { min(of_pour, 1) } else { of_pour })
     + (if run.loads.get(at) is some(load) and label.ticket.fits(load.ticket.key) { 0 } else { 1 })
 }
 

@@ -40,6 +40,12 @@ test "a label that no load fits may have had any one field misread" {
   expect paired("99", "2027-03-01", "B") == ("14", none)
 }
 
-test "a label that's wrong in two fields has no candidates" {
+test "a clear ticket keeps its load a candidate, even if the date and the mix are both wrong" {
+  expect paired("13", "2027-04-01", "B") == ("13", none)
+  expect paired("21", "2027-03-01", "B") == ("21 14", none)
+}
+
+test "any other label that's wrong in two fields has no candidates" {
+  expect paired("?3", "2027-04-01", "B") == ("", none)
   expect paired("99", "2027-04-01", "A") == ("", none)
 }
