@@ -58,7 +58,7 @@ fn Report.say_undersampled_pours<E>(self, say: fn(Str) fails E) {
     if unsampled.is_empty() { continue }
     if replace(edit is_first, false) { say_heading("Undersampled pours", say) }
 
-    count = "{unsampled.size} of {pour.size.with_noun("run", "runs")}"
+    count = "{unsampled.size.with_commas()} of {pour.size.with_noun("run", "runs")}"
     say("  {pour_name(@runs[pour[0]])}: no sample counts for {count}")
     for at in unsampled {
       run = @runs[at]
@@ -105,7 +105,10 @@ fn trouble(origin: Origin) -> Str {
 }
 
 fn Report.summary(self) -> Text {
-  counts = Status.all.map(status => "{@parts.count(part => part.status == status)} {status.words}")
+  counts = Status.all.map(status => {
+    "{@parts.count(part => part.status == status).with_commas()} {status.words}"
+  })
+
   line = "{@parts.size.with_noun("part", "parts")}: {counts.join(", ")}"
   unknown = @assessment.evidence.count(item => item.origin.is_unknown())
   if unknown == 0 {
