@@ -6,7 +6,8 @@ SPEC.md is a brief, so these are decided the cautious way until the owner says o
 - **Where does a run start?** Each pour (one mix on one date) is cut into runs from its first load, by the project's limits, whatever was sampled. The other reading, that a run starts at each sample, would let a smudged ticket move the runs.
 - **Which limit judges a sample whose mix is unreadable?** It fails if it fails for any mix that it could be, and then every candidate load is in doubt, even one of a weaker mix that the result would have satisfied.
 - **Does one pass settle a run?** Not while another sample that could be from that run has no final result yet.
-- **What if a mix has too few results for its consecutive rule?** Until it has enough, only a result that reaches the required mean by itself supports a run.
+- **What if a mix has too few results for its consecutive rule?** Until it has enough, a run is supported only if each result that could be its own reaches the required mean by itself. So a small job may stay at "awaiting results".
+- **How far does a weak group reach?** To every run of the mix from its first result to its last, sampled or not. A smudged result that passed by itself only brings doubt where it could complete a weak group.
 
 ## Rules that must always hold
 1. A part is never called supported unless every load in it is covered by a sample that passed.
@@ -16,3 +17,19 @@ SPEC.md is a brief, so these are decided the cautious way until the owner says o
 5. If a sample fails, every load that it could have come from is in doubt, and so is every part that those loads went into.
 6. A smudged label never hides a weak group of consecutive results.
 7. Nothing in the files is silently dropped: it's in the report, or the file is refused.
+
+## Other rules
+- Names, tickets and headings are compared without regard to case or extra spaces. A part is shown as it was first spelled in the order of the runs.
+- A pour's loads are ordered by time, and then as they were logged. Either all of them have a time or none does. A pour that passes midnight is two pours.
+- A ticket may be used again on another date, but not on the same one. A logged ticket can't contain `?` or `*`, and a logged mix has to have rules.
+- All of a sample's rows need the same ticket, date and mix, and its cubes need different names. Samples with different names are different samples, even from one load.
+- If no load fits a whole label, the sample supports nothing. Its candidates are then the loads that differ in just one field, and any load whose ticket it gives clearly. It's also judged against the mix that it names.
+- A sample with no candidates changes no part's finding. It's counted in the report's first line, and listed at the end.
+- A sample has no result while one of its final cubes is still due, but it fails at once if those crushed so far average under the minimum.
+- A cube crushed after `latest_age` can't pass a sample, but fails it if it's under the minimum. A sample with such a cube, no result and no final cube due counts for no run.
+- The clock isn't consulted, so a result is awaited however overdue it is.
+- Results and their means are rounded down to 0.01 MPa.
+- Consecutive results are in the order of their loads, across dates. Groups overlap, and skip samples that have no result. Results from one load may come in either order.
+- Where weak groups overlap, the report names one of them for each run.
+- A run that's in doubt and has no sample of its own is also listed under undersampled pours.
+- Strengths may have 2 decimal places and volumes 3, and no number may be over 100,000.
