@@ -187,3 +187,10 @@ test "a bad file is named, and nothing is reported" with scenarios {
     expect run_command("rules loads").exit_code == 2
   })
 }
+
+test "a no-break space doesn't split off a supported copy of a part" with scenarios {
+  loads = "1,2027-03-01,A,8,Slab 1\n2,2027-03-02,A,8,Slab\u{a0}1"
+  with_site(loads, "S1,a,1,,,28,45\nS2,a,2,,,28,10", () => {
+    expect run_command("rules loads cubes").stdout.starts_with("1 part: 1 in doubt,")
+  })
+}

@@ -12,7 +12,7 @@ pub data Row<T> { line: Int, cells: T }
 pub data Name { text: Text, key: Text }
 
 pub fn Name.new(typed: Str) -> Name {
-  text = unicode.trim(typed).words().list().join(" ")
+  text = unicode.words(typed).join(" ")
   Name { key: unicode.name_key(text), text }
 }
 
