@@ -56,6 +56,11 @@ test "a smudged sample that fails puts every candidate in doubt" {
   expect statuses(passes + ["1?,,,28,40"]) == [:supported, :supported, :supported]
 }
 
+test "a smudge over a letter such as ß doesn't rule its load out" {
+  loads = "ß1,2027-03-01,A,8,P\nx1,2027-03-02,A,8,P"
+  expect statuses_in(loads, ["ß1,,A,28,45", "?1,,A,28,29"]) == [:in_doubt, :in_doubt]
+}
+
 test "a label that the log contradicts can raise doubt, but can't give support" {
   expect statuses(["13,2027-03-02,A,28,45"]) == [:undersampled, :undersampled, :undersampled]
   expect statuses(["13,2027-03-02,A,28,29"]) == [:undersampled, :in_doubt, :undersampled]

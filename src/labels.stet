@@ -6,22 +6,40 @@ import ./sheet { Name }
 pub data Label { ticket: Reading, date: Reading, mix: Reading }
 
 // One field of a label. In `text`, ? stands for one unreadable character and * for any number.
-pub type Reading { pub readonly text: Text, pub readonly key: Text, pattern: Text? }
+pub type Reading { pub readonly text: Text, pub readonly key: Text, patterns: Patterns? }
+
+// A smudged field, ready to match against a name's key and against its letters.
+data Patterns { key: Text, letters: Text }
 
 // A blank field is wholly unreadable.
 pub fn Reading.new(typed: Str) -> Reading {
   name = Name(if Name(typed).key.is_empty() { "*" } else { typed })
-  pattern: Text? = if has_smudge(name.key) { name.key.replace(`\`, `\\`) } else { none }
-  Reading { text: name.text, key: name.key, pattern }
+  patterns: Patterns? = if has_smudge(name.key) {
+    Patterns { key: escaped(name.key), letters: escaped(name.letters else name.key) }
+  } else {
+    none
+  }
+
+  Reading { text: name.text, key: name.key, patterns }
 }
+
+fn escaped(text: Str) -> Text { text.replace(`\`, `\\`) }
 
 pub fn has_smudge(text: Str) -> Bool { text.has('?') or text.has('*') }
 
-pub fn Reading.is_clear(self) -> Bool { @pattern is none }
+pub fn Reading.is_clear(self) -> Bool { @patterns is none }
 
 // Whether the field could have said this, which is a name's key or a date as 2027-03-01.
 pub fn Reading.fits(self, key: Str) -> Bool {
-  if @pattern is some(pattern) { glob.matches_wildcard(pattern, key) } else { @key == key }
+  if @patterns is some(patterns) { glob.matches_wildcard(patterns.key, key) } else { @key == key }
+}
+
+// Whether the field could have said this ticket or mix. One ? is enough for a letter such as ß.
+pub fn Reading.fits_name(self, name: Name) -> Bool {
+  @fits(name.key)
+    or (name.letters is some(letters)
+      and @patterns is some(patterns)
+      and glob.matches_wildcard(patterns.letters, letters))
 }
 
 // Returns none unless it's a date as 2027-03-01, with or without smudges. A date in another form

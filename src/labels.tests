@@ -21,3 +21,64 @@ test "a smudged date keeps the usual form" {
     is not none
   expect read_date(each("2027-02-30", "2027-3-1", "0?/03/2027", "2027-03-?", "1 Mar*")) is none
 }
+
+test "? is one letter, even if its key has two" {
+  expect Reading("?1").fits_name(Name(each("ß1", "İ1", "ﬁ1", "e\u{301}1")))
+  expect Reading("Wei? ß").fits_name(Name("WEIẞ ß")) and Reading("WEISS?").fits_name(Name("Weiß1"))
+  expect not Reading("?1").fits_name(Name("ßß1"))
+}
+
+table Letter | typed: Str {
+  lower      | "a"
+  upper      | "A"
+  digit      | "1"
+  space      | " "
+  backslash  | `\`
+  bracket    | "["
+  accented   | "É"
+  sharp_s    | "ß"
+  dotted_i   | "İ"
+}
+
+type Mark = spared | blot | smear | smear_beside
+
+test "however a name is smudged, the label still fits it" (marked: List<(Letter, Mark)>) {
+  var name = "T", label = "t"
+  for (letter, mark) in marked {
+    name.add("{letter.typed}-")
+    label.add(match mark {
+      :spared => "{letter.typed}-"
+      :blot => "?-"
+      :smear => "*"
+      :smear_beside => "*{letter.typed}?"
+    })
+  }
+
+  expect Reading(label).fits_name(Name(name))
+}
+
+fn fits_plainly(label: [Char], name: [Char]) -> Bool {
+  mark = label.first() else return name.is_empty()
+  if mark == '*' {
+    fits_plainly(label[1..], name) or (not name.is_empty() and fits_plainly(label, name[1..]))
+  } else {
+    not name.is_empty() and (mark == '?' or mark == name[0]) and fits_plainly(label[1..], name[1..])
+  }
+}
+
+// Every text of 1 to `longest` of these characters.
+fn all_texts(alphabet: Str, longest: Int) -> List<Text> {
+  if longest == 0 { return [] }
+  (all_texts(alphabet, longest - 1) + [""]).flat_map(start => {
+    alphabet.char_list().map(last => "{start}{last}")
+  })
+}
+
+test "every short label fits just the names that it could have said" {
+  names = all_texts(`1é\`, 4).map(text => Name(text))
+  for label in all_texts(`1é\?*`, 4) {
+    reading = Reading(label)
+    expect names.filter(name => reading.fits_name(name))
+      == names.filter(name => fits_plainly(label.char_list(), name.text.char_list()))
+  }
+}

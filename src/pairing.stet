@@ -70,10 +70,10 @@ fn loads_within(label: Label, run: Run, allowed: u8) -> List<Size> {
   if not label.date.fits(run.date_text) { spare -= 1 }
   if spare < 0 { return found }
   is_excused = spare < allowed and label.ticket.is_clear()
-  if not is_excused and not label.mix.fits(run.mix.name.key) { spare -= 1 }
+  if not is_excused and not label.mix.fits_name(run.mix.name) { spare -= 1 }
   if spare < 0 { return found }
   for at, load in run.loads {
-    if spare > 0 or label.ticket.fits(load.ticket.key) { found.push(at) }
+    if spare > 0 or label.ticket.fits_name(load.ticket) { found.push(at) }
   }
 
   found
@@ -83,9 +83,9 @@ fn loads_within(label: Label, run: Run, allowed: u8) -> List<Size> {
 // date and the mix count as one, so that the load with that ticket is never ruled out by them.
 pub spec fn misfits(label: Label, run: Run, at: Int) -> Int {
   of_pour = (if label.date.fits(run.date_text) { 0 } else { 1 })
-    + (if label.mix.fits(run.mix.name.key) { 0 } else { 1 })
+    + (if label.mix.fits_name(run.mix.name) { 0 } else { 1 })
   (if label.ticket.is_clear() { min(of_pour, 1) } else { of_pour })
-    + (if run.loads.get(at) is some(load) and label.ticket.fits(load.ticket.key) { 0 } else { 1 })
+    + (if run.loads.get(at) is some(load) and label.ticket.fits_name(load.ticket) { 0 } else { 1 })
 }
 
 pub spec fn fits_a_load(label: Label, run: Run, allowed: Int) -> Bool {
