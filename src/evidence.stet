@@ -23,8 +23,11 @@ pub fn of(sample: Sample, runs: [Run], known_mixes: Map<Text, Mix>) -> Evidence 
   origin = pairing.origin_of(sample.label, runs)
 
   // If the log contradicts the label, the mix that it names may be none of the candidates'.
+  named = sample.label.mix
+  names_another = not origin.candidates.any(entry => named.fits_name(runs[entry.run].mix.name))
   is_failing = origin.candidates.any(entry => fails_as(sample, runs[entry.run].mix))
-    or (known_mixes.get(sample.label.mix.key) is some(named) and fails_as(sample, named))
+    or (names_another
+      and known_mixes.any((_, mix) => named.fits_name(mix.name) and fails_as(sample, mix)))
   Evidence { sample, origin, is_failing }
 }
 

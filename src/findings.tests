@@ -67,6 +67,15 @@ test "a label that the log contradicts can raise doubt, but can't give support" 
   expect statuses_in("11,2027-03-01,A,8,P", ["11,2027-03-01,B,28,39"]) == [:in_doubt]
 }
 
+test "a smudge on the stronger mix that a label names doesn't turn a failure into a pass" {
+  loads = "11,2027-03-01,A,8,P"
+  expect statuses_in(loads, ["11,,A,28,45", "11,,{each("B", "B*")},28,39"]) == [:in_doubt]
+  expect statuses_in(loads, ["11,,A,28,45", "11,,B*,28,40"]) == [:supported]
+
+  // Nothing on this label speaks against mix A.
+  expect statuses_in(loads, ["11,,A,28,45", "11,2027-03-02,,28,39"]) == [:supported]
+}
+
 // Each of these is a run by itself. Mix G needs any 3 results in a row to average 35.
 const five_days = """
   1,2027-03-01,G,8,P
