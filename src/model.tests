@@ -1,201 +1,225 @@
 // A slow, plain statement of the rules in README.md and NOTES.md. It calls none of the program.
+import ./sites { Load, Mix, Sample, Site }
 
-// Mix 1 has runs of 2 loads. Mix 2 has runs of 16 m3, and any 2 results in a row must average 45.
-pub const rules = """
-  mix,run_loads,run_m3,final_age,latest_age,cubes,min_result,consecutive,min_mean
-  M1,2,,28,30,1,30,,
-  M2,,16,28,30,1,40,2,45
-  """
-
-pub type OneOrTwo = Int where 1 <= it <= 2
-pub type Ticket = Int where 0 <= it <= 7
-pub type PartNumber = Int where 0 <= it <= 4
-
-pub table Age | days: Int {
-  on_time     | 28
-  last_day    | 30
-  early       | 27
-  late        | 31
+// `loads` are in order of mix, date and time, and `run_of` numbers their runs in that order.
+// Everything below names a load by its position there.
+pub data Model {
+  mixes: List<Mix>,
+  loads: List<Load>,
+  run_of: List<Int>,
+  samples: List<Paired>,
+  weak_groups: List<WeakGroup>,
 }
 
-pub table Reached | mpa: Int {
-  high            | 50
-  at_mean         | 45
-  at_40           | 40
-  at_30           | 30
-  low             | 29
-}
+// A sample, and the loads that it could be from.
+pub data Paired { sample: Sample, candidates: List<Int>, is_contradicted: Bool }
+pub data WeakGroup { members: List<Paired>, mean: Int, first_run: Int, last_run: Int }
 
-// A load's ticket is its position in the log. In a label, none is a smudge.
-pub data Load { day: OneOrTwo, mix: OneOrTwo, is_big: Bool, part: PartNumber, also: PartNumber? }
-pub data Cube { age: Age, strength: Reached? }
-pub data Sample { ticket: Ticket?, day: OneOrTwo?, mix: OneOrTwo?, cube: Cube, second: Cube? }
-pub data Site { loads: [Load; 7], samples: [Sample; 5] }
-
-fn Load.m3(self) -> Int {
-  if @is_big { 8 } else { 4 }
-}
-
-fn Sample.cubes(self) -> List<Cube> {
-  if @second is some(cube) { [@cube, cube] } else { [@cube] }
-}
-
-fn field(prefix: Str, number: Int?) -> Text {
-  if number is some(digit) { "{prefix}{digit}" } else { "{prefix}?" }
-}
-
-pub fn Site.log(self) -> Text {
-  var text = "ticket,date,mix,m3,parts\n"
-  for ticket, load in @loads {
-    parts = "P{load.part};P{load.also else load.part}"
-    text.add("T{ticket},2027-03-0{load.day},M{load.mix},{load.m3()},{parts}\n")
-  }
-
-  text
-}
-
-pub fn Site.lab_report(self) -> Text {
-  var text = "sample,cube,ticket,date,mix,age,strength\n"
-  for at, sample in @samples {
-    label = "{field("T", sample.ticket)},{field("2027-03-0", sample.day)},{field("M", sample.mix)}"
-    for number, cube in sample.cubes() {
-      strength = if cube.strength is some(reached) { "{reached.mpa}" } else { "" }
-      text.add("S{at},{number},{label},{cube.age.days},{strength}\n")
-    }
-  }
-
-  text
-}
-
-const tickets: List<Int> = [0, 1, 2, 3, 4, 5, 6]
-
-// Numbers the runs so that a mix's later runs have higher numbers.
-fn Site.run_of(self, ticket: Int) -> Int {
-  load = @loads[ticket]
-  var run = 0, count = 0, m3 = 0
-  for other in @loads[..ticket + 1] {
-    if other.day != load.day or other.mix != load.mix { continue }
-    is_full = if load.mix == 1 { count == 2 } else { m3 + other.m3() > 16 }
-    if is_full {
-      run += 1
-      count = 0
-      m3 = 0
-    }
-
-    count += 1
-    m3 += other.m3()
-  }
-
-  load.mix * 100 + load.day * 10 + run
-}
-
-fn Site.with_wrong_fields(self, sample: Sample, wrong: Int) -> List<Int> {
-  tickets.filter(ticket => {
-    load = @loads[ticket]
-    fields: [(Int?, Int); 3] = [
-      (sample.ticket, ticket),
-      (sample.day, load.day),
-      (sample.mix, load.mix),
-    ]
-    fields.count(((read, logged)) => read is some(value) and value != logged) == wrong
+pub fn Model.new(site: Site) -> Model {
+  loads = site.loads.sorted_by(load => {
+    (site.mixes[load.mix].name.lower_ascii(), load.date[..], load.minute else 0)
   })
+
+  var model = Model { mixes: site.mixes, loads, run_of: [], samples: [], weak_groups: [] }
+  model.run_of = model.number_runs()
+  model.samples = site.samples.map(sample => model.pair(sample))
+  model.weak_groups = model.find_weak_groups()
+  model
 }
 
-fn Site.candidates(self, sample: Sample) -> List<Int> {
-  fitting = @with_wrong_fields(sample, 0)
-  if not fitting.is_empty() { return fitting }
-  near = @with_wrong_fields(sample, 1)
-  tickets.filter(ticket => near.has(ticket) or sample.ticket == ticket)
+pub fn Model.all_loads(self) -> List<Int> { List.filled_by(@loads.size, at => at) }
+
+pub fn Model.mix_of(self, load: Int) -> Mix { @mixes[@loads[load].mix] }
+
+fn Model.number_runs(self) -> List<Int> {
+  var numbers = List<Int>(), run = 0, start = 0
+  for at, load in @loads {
+    mix = @mix_of(at)
+    with_this = @loads[start..at + 1]
+    is_allowed = with_this.all(other => other.mix == load.mix and other.date == load.date)
+      and with_this.size <= (mix.run_loads else 1000)
+      and with_this.sum(other => other.litres) <= (mix.run_litres else 1_000_000)
+    if not is_allowed and at > start {
+      run += 1
+      start = at
+    }
+
+    numbers.push(run)
+  }
+
+  numbers
 }
 
-fn Site.is_surely(self, sample: Sample, holds: fn(Int) -> Bool) -> Bool {
-  fitting = @with_wrong_fields(sample, 0)
-  not fitting.is_empty() and fitting.all(holds)
+fn fits(field: Str, logged: Str) -> Bool {
+  field.is_empty() or matches(field.lower_ascii(), logged.lower_ascii())
 }
 
-fn Sample.crushed(self, ages: [Age]) -> List<Int> {
-  @cubes().filter(cube => ages.has(cube.age)).filter_map(cube => cube.strength?.mpa)
+fn matches(field: Str, logged: Str) -> Bool {
+  if field.is_empty() { return logged.is_empty() }
+  if field[0] == '*' and matches(field[1..], logged) { return true }
+  if logged.is_empty() { return false }
+  if field[0] == '*' { return matches(field, logged[1..]) }
+  (field[0] == '?' or field[0] == logged[0]) and matches(field[1..], logged[1..])
 }
 
-fn Sample.has_cube_due(self) -> Bool {
-  @cubes().any(cube => cube.age is :on_time | :last_day and cube.strength is none)
+fn Model.wrong_fields(self, sample: Sample, at: Int) -> Int {
+  load = @loads[at]
+  [
+    fits(sample.ticket, load.ticket),
+    fits(sample.date, load.date),
+    fits(sample.mix, @mix_of(at).name),
+  ].count(is_right => not is_right)
 }
 
-// In tenths, which is exact for one or two cubes.
-fn Sample.result(self) -> Int? {
-  final = @crushed([:on_time, :last_day])
-  if final.is_empty() or @has_cube_due() { none } else { final.sum() * 10 / final.size }
+fn Model.pair(self, sample: Sample) -> Paired {
+  fitting = @all_loads().filter(at => @wrong_fields(sample, at) == 0)
+  if not fitting.is_empty() {
+    return Paired { sample, candidates: fitting, is_contradicted: false }
+  }
+
+  near = @all_loads().filter(at => {
+    @wrong_fields(sample, at) == 1 or sample.ticket.equals_no_case_ascii(@loads[at].ticket)
+  })
+
+  Paired { sample, candidates: near, is_contradicted: true }
 }
 
-fn Sample.is_awaited(self) -> Bool {
-  @result() is none and (@has_cube_due() or @crushed([:late]).is_empty())
+pub fn Paired.is_surely(self, holds: fn(Int) -> Bool) -> Bool {
+  not @is_contradicted and @candidates.all(holds)
 }
 
-fn Sample.fails_as(self, mix: Int) -> Bool {
-  minimum = if mix == 1 { 30 } else { 40 }
-  final = @crushed([:on_time, :last_day])
-  final.sum() < minimum * final.size or @crushed([:late]).any(mpa => mpa < minimum)
+fn Paired.crushed(self, from: Int, to: Int) -> List<Int> {
+  @sample.cubes.filter(cube => from <= cube.age <= to).filter_map(cube => cube.strength)
 }
 
-fn Site.is_failing(self, sample: Sample) -> Bool {
-  @candidates(sample).any(ticket => sample.fails_as(@loads[ticket].mix))
-    or (sample.mix is some(mix) and sample.fails_as(mix))
+fn Paired.has_cube_due(self, mix: Mix) -> Bool {
+  @sample.cubes.any(cube => mix.final_age <= cube.age <= mix.latest_age and cube.strength is none)
 }
 
-fn Site.order_of(self, ticket: Int) -> Int { @run_of(ticket) * 10 + ticket }
-
-fn Site.is_surely_of_mix_2(self, sample: Sample) -> Bool {
-  sample.result() is not none and @is_surely(sample, ticket => @loads[ticket].mix == 2)
+pub fn Paired.result(self, mix: Mix) -> Int? {
+  final = @crushed(mix.final_age, mix.latest_age)
+  if final.size < mix.cubes or @has_cube_due(mix) { none } else { final.sum() / final.size }
 }
 
-// Whether two results of mix 2 that average under 45 could lie around this run, with none between.
-fn Site.is_in_weak_pair(self, run: Int) -> Bool {
-  for first_at, first in @samples {
-    for second_at, second in @samples {
-      total = (first.result() else continue) + (second.result() else continue)
-      if first_at == second_at or total >= 900 { continue }
-      for a in @candidates(first) {
-        for b in @candidates(second) {
-          if @loads[a].mix != 2 or @order_of(a) > @order_of(b) { continue }
-          is_parted = @samples.any(other => {
-            other.result() is not none
-              and @is_surely(other, ticket => @order_of(a) < @order_of(ticket) < @order_of(b))
+pub fn Paired.is_awaited(self, mix: Mix) -> Bool {
+  @result(mix) is none and (@has_cube_due(mix) or @crushed(mix.latest_age + 1, 1000).is_empty())
+}
+
+pub fn Paired.fails_as(self, mix: Mix) -> Bool {
+  final = @crushed(mix.final_age, mix.latest_age)
+  final.sum() < mix.min_result * final.size
+    or @crushed(mix.latest_age + 1, 1000).any(strength => strength < mix.min_result)
+}
+
+pub fn Model.is_failing(self, paired: Paired) -> Bool {
+  var possible = paired.candidates.map(at => @mix_of(at))
+  if not possible.any(mix => fits(paired.sample.mix, mix.name)) {
+    possible.extend(@mixes.filter(mix => fits(paired.sample.mix, mix.name)))
+  }
+
+  possible.any(mix => paired.fails_as(mix))
+}
+
+fn subsets(items: [Paired], size: Int) -> List<List<Paired>> {
+  if size == 0 { return [[]] }
+  first = items.first() else return []
+  subsets(items[1..], size - 1).map(rest => [first] + rest) + subsets(items[1..], size)
+}
+
+// Tries every two loads of a mix as the ends of a group, with every choice of results.
+fn Model.find_weak_groups(self) -> List<WeakGroup> {
+  var found = List<WeakGroup>()
+  for first in 0..@loads.size {
+    mix = @mix_of(first)
+    rule = mix.group else continue
+    for last in first..@loads.size {
+      if @mix_of(last) != mix { continue }
+      between = @samples.filter(paired => {
+        paired.result(mix) is not none and paired.candidates.any(at => first <= at <= last)
+      })
+
+      trapped = between.filter(paired => paired.is_surely(at => first < at < last))
+      for members in subsets(between, rule.size) {
+        has_ends = members.any(head => {
+          head.candidates.has(first)
+            and members.any(tail => tail != head and tail.candidates.has(last))
+        })
+
+        mean = members.filter_map(paired => paired.result(mix)).sum() / rule.size
+        if has_ends and trapped.all(paired => members.has(paired)) and mean < rule.min_mean {
+          found.push(WeakGroup {
+            members,
+            mean,
+            first_run: @run_of[first],
+            last_run: @run_of[last],
           })
-
-          if @run_of(a) <= run <= @run_of(b) and not is_parted { return true }
         }
       }
     }
   }
 
-  false
+  found
 }
 
-const worst_first: List<Text> = ["in doubt", "undersampled", "awaiting results", "supported"]
-
-fn Site.status_of_load(self, ticket: Int) -> Int {
-  run = @run_of(ticket)
-  possible = @samples.filter(sample => @candidates(sample).any(other => @run_of(other) == run))
-  own = @samples.filter(sample => @is_surely(sample, other => @run_of(other) == run))
-  is_too_soon = @loads[ticket].mix == 2
-    and @samples.count(sample => @is_surely_of_mix_2(sample)) < 2
-    and possible.any(sample => sample.result() is some(tenths) and tenths < 450)
-
-  if possible.any(sample => @is_failing(sample)) or @is_in_weak_pair(run) { return 0 }
-  if not own.any(sample => sample.result() is not none or sample.is_awaited()) { return 1 }
-  if possible.any(sample => sample.is_awaited()) or is_too_soon { return 2 }
-  3
+// These are about the run that a load is in.
+pub fn Model.possible_samples(self, load: Int) -> List<Paired> {
+  @samples.filter(paired => paired.candidates.any(at => @run_of[at] == @run_of[load]))
 }
 
-// The report's line for each part, such as "P1: supported".
-pub fn Site.part_lines(self) -> List<Text> {
-  var found = List<(Int, Int)>()
-  for part in 0..=4 {
-    inside = tickets.filter(ticket => @loads[ticket].part == part or @loads[ticket].also == part)
-    if inside.map(ticket => @status_of_load(ticket)).min() is some(worst) {
-      found.push((worst, part))
-    }
+pub fn Model.is_own_sample(self, load: Int, paired: Paired) -> Bool {
+  paired.is_surely(at => @run_of[at] == @run_of[load])
+}
+
+pub fn Model.is_sampled(self, load: Int) -> Bool {
+  mix = @mix_of(load)
+  @samples.filter(paired => @is_own_sample(load, paired)).any(paired => {
+    paired.result(mix) is not none or paired.is_awaited(mix) or @is_failing(paired)
+  })
+}
+
+pub fn Model.weak_groups_around(self, load: Int) -> List<WeakGroup> {
+  @weak_groups.filter(group => group.first_run <= @run_of[load] <= group.last_run)
+}
+
+// How many results the mix has, if that's too few for a group and this run needs one.
+pub fn Model.too_few_results(self, load: Int) -> Int? {
+  mix = @mix_of(load)
+  rule = try mix.group
+  results = @samples.count(paired => {
+    paired.result(mix) is not none and paired.is_surely(at => @mix_of(at) == mix)
+  })
+
+  needs_group = @possible_samples(load).any(paired => {
+    paired.result(mix) is some(result) and result < rule.min_mean
+  })
+
+  if needs_group and results < rule.size { results } else { none }
+}
+
+pub const worst_first: List<Text> = ["in doubt", "undersampled", "awaiting results", "supported"]
+
+// A position in `worst_first`.
+pub fn Model.status_of(self, load: Int) -> Int {
+  possible = @possible_samples(load)
+  if possible.any(paired => @is_failing(paired)) { return 0 }
+  if not @weak_groups_around(load).is_empty() { return 0 }
+  if not @is_sampled(load) { return 1 }
+  if possible.any(paired => paired.is_awaited(@mix_of(load))) { return 2 }
+  if @too_few_results(load) is not none { 2 } else { 3 }
+}
+
+pub data Part { name: Text, status: Int, loads: List<Int> }
+
+// The worst come first.
+pub fn Model.parts(self) -> List<Part> {
+  var found = List<Part>()
+  for name in @loads.flat_map(load => load.parts) {
+    if found.any(part => part.name.equals_no_case_ascii(name)) { continue }
+    loads =
+      @all_loads().filter(at => @loads[at].parts.any(other => other.equals_no_case_ascii(name)))
+    status = loads.map(at => @status_of(at)).min() else panic("the part has a load")
+    found.push(Part { name, status, loads })
   }
 
-  found.sorted().map(((status, part)) => "P{part}: {worst_first[status]}")
+  found.sorted_by(part => (part.status, part.name.lower_ascii()))
 }

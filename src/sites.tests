@@ -1,0 +1,194 @@
+// Draws small sites for the tests, and writes their three files. It calls none of the program.
+import random { Rng }
+
+// Strengths are in hundredths of an MPa, and volumes in litres.
+pub data Mix {
+  name: Text,
+  run_loads: Int?,
+  run_litres: Int?,
+  final_age: Int,
+  latest_age: Int,
+  cubes: Int,
+  min_result: Int,
+  group: GroupRule?,
+}
+
+pub data GroupRule { size: Int, min_mean: Int }
+
+// `mix` is a position in the rules.
+pub data Load { ticket: Text, date: Text, minute: Int?, mix: Int, litres: Int, parts: List<Text> }
+pub data Cube { age: Int, strength: Int? }
+pub data Sample { name: Text, ticket: Text, date: Text, mix: Text, cubes: List<Cube> }
+
+// The loads are in the order that they were logged.
+pub data Site { mixes: List<Mix>, loads: List<Load>, samples: List<Sample> }
+
+// These are alike enough for a smudge to confuse them, and none of the lists is in order.
+const mix_names: List<Text> = ["C40", "C30", "c35/45"]
+const dates: List<Text> = ["2027-03-02", "2027-03-01", "2026-12-31", "2027-03-11"]
+const tickets: List<Text> = ["T21", "T1", "T12", "T11", "t22", "T112", "U11", "T13", "T2"]
+const part_names: List<Text> = ["Slab", "SLAB", "beam", "Column 10", "Column 2", "Wall"]
+
+fn pick<T: Copy>(edit rng: Rng, choices: [T]) -> T { choices[rng.below(choices.size)] }
+
+// If every label were often smudged and every cube often weak, few parts would be supported and few
+// groups would matter. So each site has its own rates of those.
+pub fn draw(seed: u64) -> Site {
+  var rng = random.new(seed), site = Site { mixes: [], loads: [], samples: [] }
+  for name in mix_names[..rng.between(1, 3)] { site.mixes.push(draw_mix(edit rng, name)) }
+  site.draw_loads(edit rng)
+
+  bad_labels = pick(edit rng, [0.0, 0.15, 0.4, 0.8])
+  bad_cubes = pick(edit rng, [0.0, 0.0, 0.1, 0.4])
+  for number in reverse 0..rng.between(0, 7) {
+    load = site.loads.get(rng.below(max(site.loads.size, 1))) else break
+    mix = site.mixes[load.mix]
+    site.samples.push(Sample {
+      name: "S{number}",
+      ticket: draw_field(edit rng, load.ticket, tickets, bad_labels),
+      date: draw_field(edit rng, load.date, dates, bad_labels),
+      mix: draw_field(edit rng, mix.name, mix_names, bad_labels),
+      cubes: draw_cubes(edit rng, mix, bad_cubes),
+    })
+  }
+
+  site
+}
+
+fn draw_mix(edit rng: Rng, name: Str) -> Mix {
+  final_age = pick(edit rng, [28, 28, 28, 30, 7])
+  min_result = pick(edit rng, [3000, 3000, 3050, 4000])
+  group = GroupRule {
+    size: rng.between(2, 4),
+    min_mean: min_result + pick(edit rng, [1, 500, 500]),
+  }
+
+  Mix {
+    name,
+    run_loads: if rng.chance(0.7) { rng.between(1, 3) } else { none },
+    run_litres: if rng.chance(0.6) { pick(edit rng, [7500, 12_000, 16_000]) } else { none },
+    final_age,
+    latest_age: final_age + pick(edit rng, [0, 2]),
+    cubes: rng.between(1, 3),
+    min_result,
+    group: if rng.chance(0.7) { group } else { none },
+  }
+}
+
+fn Site.draw_loads(edit self, edit rng: Rng) {
+  days = rng.between(1, dates.size)
+  for _ in 0..rng.between(0, 10) {
+    ticket = pick(edit rng, tickets)
+    date = pick(edit rng, dates[..days])
+    if @loads.any(other => other.ticket == ticket and other.date == date) { continue }
+
+    mix = rng.below(@mixes.size)
+    same_pour = @loads.first_where(other => other.mix == mix and other.date == date)
+    is_timed = if same_pour is some(other) { other.minute is not none } else { rng.chance(0.6) }
+    @loads.push(Load {
+      ticket,
+      date,
+      minute: if is_timed { pick(edit rng, [0, 570, 571, 600, 1439]) } else { none },
+      mix,
+      litres: pick(edit rng, [4000, 4001, 8000, 8000]),
+      parts: rng.sample(part_names, rng.between(1, 2)),
+    })
+  }
+}
+
+// What the laboratory reads of a field that says `written`. It may misread it, smudge it, or both.
+fn draw_field(edit rng: Rng, written: Str, others: [Text], rate: F64) -> Text {
+  var text: Text = if rng.chance(rate / 3) { pick(edit rng, others) } else { written }
+  if rng.chance(0.2) { text = text.lower_ascii() }
+  while rng.chance(rate) and not text.is_empty() {
+    at = rng.below(text.size)
+    text = match rng.below(6) {
+      0 => ""
+      1 => "{text[..at]}*"
+      2 => "*{text[at..]}"
+      3 => "{text[..at]}*{text[rng.between(at, text.size)..]}"
+      _ if text[at] != '*' => "{text[..at]}?{text[at + 1..]}"
+      else => text
+    }
+  }
+
+  text
+}
+
+// The ages and strengths are on and beside the mix's limits.
+fn draw_cubes(edit rng: Rng, mix: Mix, rate: F64) -> List<Cube> {
+  usual = mix.min_result + pick(edit rng, [0, 100, 499, 500, 501, 1100])
+  count = if rng.chance(rate) { rng.between(1, 4) } else { mix.cubes }
+  var cubes = List<Cube>()
+  if rng.chance(0.2) {
+    cubes.push(Cube { age: mix.final_age - 1, strength: rng.below(6000) })
+  }
+
+  for _ in 0..count {
+    odd_age = pick(edit rng, [mix.final_age - 1, mix.latest_age + 1, mix.latest_age + 1])
+    var cube = Cube {
+      age: if rng.chance(rate) { odd_age } else { rng.between(mix.final_age, mix.latest_age) },
+      strength: usual + rng.below(2),
+    }
+
+    if rng.chance(rate) { cube.strength = mix.min_result - rng.between(0, 2) }
+    if rng.chance(rate / 2) { cube.strength = none }
+    cubes.push(cube)
+  }
+
+  rng.shuffle(edit cubes)
+  cubes
+}
+
+pub fn mpa(hundredths: Int) -> Text { decimal(hundredths, 2) }
+
+pub fn m3(litres: Int) -> Text { decimal(litres, 3) }
+
+fn decimal(units: Int, places: Int) -> Text {
+  var fraction = (units % 10.pow(places)).zero_pad(places)
+  while fraction.ends_with("0") { _ = fraction.pop() }
+  if fraction.is_empty() {
+    "{units / 10.pow(places)}"
+  } else {
+    "{units / 10.pow(places)}.{fraction}"
+  }
+}
+
+fn cell(number: Int?, write: fn(Int) -> Text) -> Text { number.map(write) else "" }
+
+pub fn Site.rules(self) -> Text {
+  var text = "mix,run_loads,run_m3,final_age,latest_age,cubes,min_result,consecutive,min_mean\n"
+  for mix in @mixes {
+    run = "{cell(mix.run_loads, loads => "{loads}")},{cell(mix.run_litres, m3)}"
+    final = "{mix.final_age},{mix.latest_age},{mix.cubes},{mpa(mix.min_result)}"
+    group = if mix.group is some(rule) { "{rule.size},{mpa(rule.min_mean)}" } else { "," }
+    text.add("{mix.name},{run},{final},{group}\n")
+  }
+
+  text
+}
+
+pub fn Site.log(self) -> Text {
+  var text = "ticket,date,time,mix,m3,parts\n"
+  for load in @loads {
+    time = cell(load.minute, minute => "{minute / 60}:{(minute % 60).zero_pad(2)}")
+    mix = @mixes[load.mix].name.upper_ascii()
+    text.add("{load.ticket},{load.date},{time},{mix},{m3(load.litres)},{load.parts.join(";")}\n")
+  }
+
+  text
+}
+
+// Lists every sample's first cube, and then every second one, so a sample's rows are apart.
+pub fn Site.lab_report(self) -> Text {
+  var text = "sample,cube,ticket,date,mix,age,strength\n"
+  for number in 0..(@samples.map(sample => sample.cubes.size).max() else 0) {
+    for sample in @samples {
+      cube = sample.cubes.get(number) else continue
+      label = "{sample.ticket},{sample.date},{sample.mix}"
+      text.add("{sample.name},{number},{label},{cube.age},{cell(cube.strength, mpa)}\n")
+    }
+  }
+
+  text
+}
