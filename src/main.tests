@@ -1,6 +1,9 @@
 // These tests run the real main on a simulated machine.
 import server/scenarios { CommandResult, run_command, write_file }
 import ./fixtures { lab_heading, log_heading, rules }
+import ./model { Model }
+import ./model_report
+import ./sites { Site }
 
 fn with_site(loads: Str, cubes: Str, scene: fn()) {
   scenarios.run(main, autostart: false, files: [("rules", rules)], () => {
@@ -193,4 +196,66 @@ test "a no-break space doesn't split off a supported copy of a part" with scenar
   with_site(loads, "S1,a,1,,,28,45\nS2,a,2,,,28,10", () => {
     expect run_command("rules loads cubes").stdout.starts_with("1 part: 1 in doubt,")
   })
+}
+
+fn expect_the_models_report(site: Site) {
+  files = [("rules", site.rules()), ("loads", site.log()), ("cubes", site.lab_report())]
+  for (name, text) in files { write_file(name, text) }
+  printed = run_command("rules loads cubes")
+
+  // Where a line has several right wordings, expect the one that was printed.
+  expected = model_report.expected_of(Model(site))
+  lines = printed.stdout.lines()
+  var stdout = ""
+  for at, wordings in expected.lines {
+    stdout.add("{wordings.first_where(wording => lines.get(at) == wording[..]) else wordings[0]}\n")
+  }
+
+  expect printed == CommandResult { exit_code: expected.exit_code, stdout }
+}
+
+test "the whole report and the exit code match the model's" (seed: u64) with scenarios {
+  scenarios.run(main, autostart: false, () => expect_the_models_report(sites.draw(seed)))
+}
+
+// These words are from every kind of line and verdict that the report has.
+const phrases: List<Text> = [
+  "0 parts:",
+  ": in doubt",
+  ": undersampled",
+  ": awaiting results",
+  ": supported",
+  "perhaps from one of",
+  ": passed",
+  ": failed, 2",
+  "with cubes under",
+  "for another mix",
+  "awaiting its",
+  "later cubes don't count",
+  "taken as consecutive",
+  "results that must average",
+  "no sample counts for 1 of 2 runs",
+  "matches no load in the log, and it failed",
+  "disagrees with the log",
+  "fits several runs",
+  "fits several loads",
+]
+
+test "so do those of 1,000 fixed sites, which have every kind of line between them" with scenarios {
+  set_time_limit(120s)
+  var unseen = phrases, all_clear = 0
+  scenarios.run(
+    main,
+    autostart: false,
+    () => for seed in 0..1000 {
+      site = sites.draw(u64(seed))
+      expect_the_models_report(site)
+
+      expected = model_report.expected_of(Model(site))
+      unseen.retain(phrase => not expected.lines.any(line => line[0].contains(phrase)))
+      if expected.exit_code == 0 and not site.loads.is_empty() { all_clear += 1 }
+    },
+  )
+
+  expect unseen == [] and all_clear > 0
 }

@@ -29,6 +29,15 @@ const dates: List<Text> = ["2027-03-02", "2027-03-01", "2026-12-31", "2027-03-11
 const tickets: List<Text> = ["T21", "T1", "T12", "T11", "t22", "T112", "U11", "T13", "T2"]
 const part_names: List<Text> = ["Slab", "SLAB", "beam", "Column 10", "Column 2", "Wall"]
 
+const unlogged_load = Load {
+  ticket: "X9",
+  date: "2027-04-05",
+  minute: none,
+  mix: 0,
+  litres: 8000,
+  parts: [],
+}
+
 fn pick<T: Copy>(edit rng: Rng, choices: [T]) -> T { choices[rng.below(choices.size)] }
 
 // If every label were often smudged and every cube often weak, few parts would be supported and few
@@ -41,7 +50,8 @@ pub fn draw(seed: u64) -> Site {
   bad_labels = pick(edit rng, [0.0, 0.15, 0.4, 0.8])
   bad_cubes = pick(edit rng, [0.0, 0.0, 0.1, 0.4])
   for number in reverse 0..rng.between(0, 7) {
-    load = site.loads.get(rng.below(max(site.loads.size, 1))) else break
+    is_logged = not site.loads.is_empty() and not rng.chance(bad_labels / 4)
+    load = if is_logged { pick(edit rng, site.loads) } else { unlogged_load }
     mix = site.mixes[load.mix]
     site.samples.push(Sample {
       name: "S{number}",
