@@ -47,10 +47,15 @@ pub fn split(loads: [Load]) -> List<Run> {
   // No load is lost, repeated or moved.
   claim result.flat_map(run => run.loads) == loads
 
+  // No run ends while the next load could have joined it, so no sample is asked for without need.
+  claim every at in 1..result.size { has_to_end(result[at - 1], result[at].loads[0]) }
+
   var runs = List<Run>()
   var current = Run(loads.first() else return runs)
   for at in 1..loads.size {
     invariant runs.flat_map(run => run.loads) + current.loads == loads[..at]
+    invariant every run in 1..runs.size { has_to_end(runs[run - 1], runs[run].loads[0]) }
+    invariant if runs.size > 0 { has_to_end(runs[runs.size - 1], current.loads[0]) }
 
     load = loads[at]
     if current.has_room_for(load) {
@@ -62,4 +67,13 @@ pub fn split(loads: [Load]) -> List<Run> {
 
   runs.push(current)
   runs
+}
+
+// The next load is of another pour, or would take the run over one of its limits.
+spec fn has_to_end(run: Run, next: Load) -> Bool {
+  limit = run.mix.run_limit
+  next.mix != run.mix
+    or next.date != run.date
+    or (limit.loads is some(most) and run.loads.size + 1 > most)
+    or (limit.volume is some(most) and run.loads.sum(load => load.volume) + next.volume > most)
 }
