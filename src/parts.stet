@@ -20,6 +20,24 @@ pub fn gather(runs: [Run], findings: [Finding]) -> Map<Text, Part> {
     }
   }
 
+  // None looks worse than all of its loads, either.
+  claim every _, part in result {
+    any placement in part.placements {
+      placement.run < runs.size and findings[placement.run].status == part.status
+    }
+  }
+
+  // A part lists the loads that went into it, and no others.
+  claim every key, part in result {
+    part.name.key == key and every placement in part.placements { went_into(runs, placement, key) }
+  }
+
+  claim every run in 0..runs.size {
+    every load in 0..runs[run].loads.size {
+      every name in runs[run].loads[load].parts { is_listed(result, name, run, load) }
+    }
+  }
+
   var parts = Map<Text, Part>()
   for run_at, run in runs {
     status = findings[run_at].status
@@ -37,4 +55,15 @@ pub fn gather(runs: [Run], findings: [Finding]) -> Map<Text, Part> {
 
 spec fn is_no_better(parts: Map<Text, Part>, name: Name, status: Status) -> Bool {
   parts.get(name.key) is some(part) and Int(part.status) <= Int(status)
+}
+
+spec fn went_into(runs: [Run], placement: Placement, key: Str) -> Bool {
+  runs.get(placement.run) is some(run)
+    and run.loads.get(placement.load) is some(load)
+    and any name in load.parts { name.key == key }
+}
+
+spec fn is_listed(parts: Map<Text, Part>, name: Name, run: Int, load: Int) -> Bool {
+  parts.get(name.key) is some(part)
+    and any placement in part.placements { placement.run == run and placement.load == load }
 }
