@@ -31,6 +31,9 @@ pub fn mean(strengths: [Strength]) -> Mpa? {
 
 // The mean of the final cubes, once there are enough of them and no more are due.
 pub fn final_result(cubes: [Cube], final: FinalTest) -> Mpa? {
+  claim (result is not none) == is_complete(cubes, final)
+  claim if result is some(mean) { mean.units == final_mean(cubes, final) }
+
   strengths = final_strengths(cubes, final)
   if strengths.size < final.cubes or has_final_cube_due(cubes, final) { return none }
   mean(strengths)
@@ -41,6 +44,8 @@ pub fn final_result(cubes: [Cube], final: FinalTest) -> Mpa? {
 pub fn outcome(cubes: [Cube], final: FinalTest) -> Outcome {
   claim (result is :failed) == is_weak(cubes, final)
   claim if result is :passed { meets_final_test(cubes, final) }
+  claim (result is :passed) == (is_complete(cubes, final) and not is_weak(cubes, final))
+  claim (result is :missed) == (is_too_late(cubes, final) and not is_weak(cubes, final))
 
   // However strong its early cubes are, a sample that has no others is still awaited.
   claim if cubes.all(cube => cube.age < final.age) { result is :awaiting }
@@ -61,6 +66,30 @@ pub fn outcome(cubes: [Cube], final: FinalTest) -> Outcome {
 
 spec fn crushed_on_time(cubes: [Cube], final: FinalTest) -> [Strength] {
   cubes.filter(cube => final.age <= cube.age <= final.latest_age).filter_map(cube => cube.strength)
+}
+
+spec fn awaits_a_cube(cubes: [Cube], final: FinalTest) -> Bool {
+  any cube in cubes {
+    final.age <= cube.age <= final.latest_age and cube.strength is none
+  }
+}
+
+// The sample has a result: enough cubes were crushed at the final age, and no more are due.
+pub spec fn is_complete(cubes: [Cube], final: FinalTest) -> Bool {
+  crushed_on_time(cubes, final).size >= final.cubes and not awaits_a_cube(cubes, final)
+}
+
+// It has no result and no final cube due, and a cube has been crushed after the final age.
+pub spec fn is_too_late(cubes: [Cube], final: FinalTest) -> Bool {
+  crushed_on_time(cubes, final).size < final.cubes
+    and not awaits_a_cube(cubes, final)
+    and any cube in cubes { cube.age > final.latest_age and cube.strength is not none }
+}
+
+// In hundredths of an MPa, rounded down.
+pub spec fn final_mean(cubes: [Cube], final: FinalTest) -> Int {
+  on_time = crushed_on_time(cubes, final)
+  if on_time.size == 0 { 0 } else { on_time.sum(s => s.units) / on_time.size }
 }
 
 // Enough cubes were crushed at the final age, and they average at least the minimum, exactly.
