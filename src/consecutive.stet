@@ -2,15 +2,16 @@
 import ./evidence { Evidence }
 import ./groups { Entry, Group, Place }
 import ./mixes { Consecutive, Mix }
-import ./runs { Run }
+import ./runs { Run, are_in_order }
 import ./strength
 
 // A run has `too_few` results if its mix can't fill a group yet, and a result that could be the
 // run's is under the mean that the group will need.
 pub type Verdict = clear | weak(Group) | too_few(results: Size)
 
-// Returns a verdict for each run. A mix's runs have to be together, as `runs.split` leaves them.
+// Returns a verdict for each run.
 pub fn verdicts(runs: [Run], evidence: [Evidence]) -> List<Verdict> {
+  proved require are_in_order(runs)
   claim result.size == runs.size
 
   var found = List.filled(runs.size, Verdict.clear), start = 0

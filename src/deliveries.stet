@@ -20,9 +20,15 @@ Cells is csv.Csv
 
 // Reads the log, and returns its loads by mix, and for each mix in the order they were delivered.
 pub fn read(text: Str, known_mixes: Map<Text, Mix>) -> List<Load> {
+  claim if succeeds and mixes.are_keyed_by_name(known_mixes) { are_in_order(result) }
+
   var loads = List<Load>()
   var ticket_lines = Map<(Text, Date), Int>(), timed_pours = Map<(Text, Date), Bool>()
   for row in sheet.read<Cells>(text, optional: ["time"]) {
+    invariant if mixes.are_keyed_by_name(known_mixes) {
+      every load in loads { known_mixes.get(load.mix.name.key) == load.mix }
+    }
+
     load = read_load(row, known_mixes)
     first_line = ticket_lines.get_or_insert((load.ticket.key, load.date), row.line)
     if first_line != row.line {
@@ -40,10 +46,32 @@ pub fn read(text: Str, known_mixes: Map<Text, Mix>) -> List<Load> {
 
   // The sort is stable, so the log's order settles ties.
   loads.sort_by(load => (load.mix.name.key[..], load.date, load.time?.ms_since_midnight() else 0))
+  prove if mixes.are_keyed_by_name(known_mixes) {
+    every load in loads { known_mixes.get(load.mix.name.key) == load.mix }
+  }
+
   loads
 }
 
+// Each mix's loads are together, and in order of date and time.
+pub spec fn are_in_order(loads: [Load]) -> Bool {
+  every later in 0..loads.size {
+    every earlier in 0..later { may_precede(loads[earlier], loads[later]) }
+  }
+}
+
+pub spec fn may_precede(a: Load, b: Load) -> Bool {
+  opaque
+  if a.mix != b.mix { return a.mix.name.key < b.mix.name.key }
+  if a.date != b.date { return a.date < b.date }
+  if a.time is some(first) and b.time is some(second) { first <= second } else { true }
+}
+
 fn read_load(row: Row<Cells>, known_mixes: Map<Text, Mix>) -> Load {
+  claim if succeeds and mixes.are_keyed_by_name(known_mixes) {
+    known_mixes.get(result.mix.name.key) == result.mix
+  }
+
   cells = row.cells
   ticket = row.name("ticket", cells.ticket)
   if labels.has_smudge(ticket.text) {

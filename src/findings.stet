@@ -4,7 +4,7 @@ import ./evidence { Evidence, could_be_weak, is_only_from }
 import ./lab { Sample }
 import ./mixes { Mix }
 import ./pairing { could_be_from }
-import ./runs { Run }
+import ./runs { Run, are_in_order }
 import ./strength
 
 // From the worst to the best.
@@ -23,6 +23,7 @@ pub data Finding { status: Status, samples: List<Size>, is_sampled: Bool, sequen
 pub data Assessment { evidence: List<Evidence>, findings: List<Finding> }
 
 pub fn assess(runs: [Run], samples: [Sample], known_mixes: Map<Text, Mix>) -> Assessment {
+  proved require are_in_order(runs)
   claim result.findings.size == runs.size
 
   // A sample that's weak for any run it could be from puts all of those runs in doubt.

@@ -38,6 +38,8 @@ Cells is csv.Csv
 
 // Reads the rules file, and returns each mix by its name's key.
 pub fn read(text: Str) -> Map<Text, Mix> {
+  claim if succeeds { are_keyed_by_name(result) }
+
   var mixes = Map<Text, Mix>()
   for row in sheet.read<Cells>(text) {
     mix = read_mix(row)
@@ -46,6 +48,11 @@ pub fn read(text: Str) -> Map<Text, Mix> {
   }
 
   mixes
+}
+
+// So no two mixes share a name.
+pub spec fn are_keyed_by_name(mixes: Map<Text, Mix>) -> Bool {
+  every key, mix in mixes { mix.name.key == key }
 }
 
 fn read_mix(row: Row<Cells>) -> Mix {

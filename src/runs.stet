@@ -46,6 +46,7 @@ fn Run.add(edit self, load: Load) {
 pub fn split(loads: [Load]) -> List<Run> {
   // No load is lost, repeated or moved.
   claim result.flat_map(run => run.loads) == loads
+  claim if deliveries.are_in_order(loads) { are_in_order(result) } by { order_survives(result) }
 
   // No run ends while the next load could have joined it, so no sample is asked for without need.
   claim every at in 1..result.size { has_to_end(result[at - 1], result[at].loads[0]) }
@@ -76,4 +77,35 @@ spec fn has_to_end(run: Run, next: Load) -> Bool {
     or next.date != run.date
     or (limit.loads is some(most) and run.loads.size + 1 > most)
     or (limit.volume is some(most) and run.loads.sum(load => load.volume) + next.volume > most)
+}
+
+// Each mix's runs are together, and their loads are in order of date and time.
+pub spec fn are_in_order(runs: [Run]) -> Bool {
+  every later in 0..runs.size {
+    every earlier in 0..later {
+      every a in runs[earlier].loads {
+        every b in runs[later].loads { deliveries.may_precede(a, b) }
+      }
+    }
+  }
+}
+
+proof fn order_survives(runs: [Run]) {
+  claim if deliveries.are_in_order(runs.flat_map(run => run.loads)) { are_in_order(runs) }
+
+  last = runs.last() else return
+  before = runs[..runs.size - 1]
+  front = before.flat_map(run => run.loads)
+  whole = runs.flat_map(run => run.loads)
+  if not deliveries.are_in_order(whole) { return }
+  prove whole == front + last.loads
+  prove deliveries.are_in_order(front)
+  order_survives(before)
+  prove every a in front {
+    every b in last.loads { deliveries.may_precede(a, b) }
+  }
+
+  prove every run in before {
+    every a in run.loads { front.has(a) }
+  }
 }
