@@ -22,18 +22,25 @@ Cells is csv.Csv
 pub fn read(text: Str, known_mixes: Map<Text, Mix>) -> List<Load> {
   claim if succeeds and mixes.are_keyed_by_name(known_mixes) { are_in_order(result) }
 
+  // No load is there twice, and there are as many as the file has rows.
+  claim if succeeds { result.all_distinct(load => (load.ticket.key, load.date)) }
+  claim if succeeds and read_rows(text) returns rows { result.size == rows.size }
+
   var loads = List<Load>()
   var ticket_lines = Map<(Text, Date), Int>(), timed_pours = Map<(Text, Date), Bool>()
-  for row in sheet.read<Cells>(text, optional: ["time"]) {
+  for at, row in read_rows(text) {
+    invariant loads.size == at and loads.all_distinct(load => (load.ticket.key, load.date))
+    invariant every load in loads { ticket_lines.has((load.ticket.key, load.date)) }
     invariant if mixes.are_keyed_by_name(known_mixes) {
       every load in loads { known_mixes.get(load.mix.name.key) == load.mix }
     }
 
     load = read_load(row, known_mixes)
-    first_line = ticket_lines.get_or_insert((load.ticket.key, load.date), row.line)
-    if first_line != row.line {
+    if ticket_lines.get((load.ticket.key, load.date)) is some(first_line) {
       fail row.mistake("ticket {load.ticket.text} of {load.date} is already on line {first_line}")
     }
+
+    ticket_lines[(load.ticket.key, load.date)] = row.line
 
     // Loads with and without a time can't be put in order.
     has_time = load.time is not none
@@ -66,6 +73,8 @@ pub spec fn may_precede(a: Load, b: Load) -> Bool {
   if a.date != b.date { return a.date < b.date }
   if a.time is some(first) and b.time is some(second) { first <= second } else { true }
 }
+
+fn read_rows(text: Str) -> List<Row<Cells>> { sheet.read<Cells>(text, optional: ["time"]) }
 
 fn read_load(row: Row<Cells>, known_mixes: Map<Text, Mix>) -> Load {
   claim if succeeds and mixes.are_keyed_by_name(known_mixes) {

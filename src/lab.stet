@@ -22,8 +22,17 @@ Cells is csv.Csv
 
 // Returns the samples in the order that they first appear.
 pub fn read(text: Str) -> List<Sample> {
+  // No sample is there twice, and between them they have as many cubes as the file has rows.
+  claim if succeeds { result.all_distinct(sample => sample.name.key) }
+  claim if succeeds and sheet.read<Cells>(text) returns rows {
+    result.sum(sample => sample.cubes.size) == rows.size
+  }
+
   var samples = Map<Text, Sample>(), cube_lines = Map<(Text, Text), Int>()
-  for row in sheet.read<Cells>(text) {
+  for at, row in sheet.read<Cells>(text) {
+    invariant every key, sample in samples { sample.name.key == key }
+    invariant samples.values().sum(sample => sample.cubes.size) == at
+
     name = row.name("sample", row.cells.sample)
     cube = row.name("cube", row.cells.cube)
     first_line = cube_lines.get_or_insert((name.key, cube.key), row.line)
