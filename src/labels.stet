@@ -7,6 +7,8 @@ pub data Label { ticket: Reading, date: Reading, mix: Reading }
 
 // One field of a label. In `text`, ? stands for one unreadable character and * for any number.
 pub type Reading { pub readonly text: Text, pub readonly key: Text, patterns: Patterns? }
+  claim (@patterns is none) == is_spotless(@key)
+  claim if @patterns is some(patterns) { patterns.key == @key.bytes.replace(`\`, `\\`) }
 
 // A smudged field, ready to match against a name's key and against its letters.
 data Patterns { key: Text, letters: Text }
@@ -27,15 +29,28 @@ fn escaped(text: Str) -> Text { text.replace(`\`, `\\`) }
 
 pub fn has_smudge(text: Str) -> Bool { text.has('?') or text.has('*') }
 
-pub fn Reading.is_clear(self) -> Bool { @patterns is none }
+pub fn Reading.is_clear(self) -> Bool {
+  claim result == is_spotless(@key)
+
+  @patterns is none
+}
 
 // Whether the field could have said this, which is a name's key or a date as 2027-03-01.
 pub fn Reading.fits(self, key: Str) -> Bool {
+  claim if key.is_ascii() { result == could_have_said(@key, key) } by {
+    spotless_says_itself(@key, key)
+    escaping_is_right(@key, key)
+  }
+
   if @patterns is some(patterns) { glob.matches_wildcard(patterns.key, key) } else { @key == key }
 }
 
 // Whether the field could have said this ticket or mix. One ? is enough for a letter such as ß.
 pub fn Reading.fits_name(self, name: Name) -> Bool {
+  claim if name.key.is_ascii() and name.letters is none {
+    result == could_have_said(@key, name.key)
+  }
+
   @fits(name.key)
     or (name.letters is some(letters)
       and @patterns is some(patterns)
@@ -58,4 +73,44 @@ pub fn read_date(typed: Str) -> Reading? {
 
 pub fn Label.reads_like(self, other: Label) -> Bool {
   @ticket.key == other.ticket.key and @date.key == other.date.key and @mix.key == other.mix.key
+}
+
+spec fn is_spotless(field: [u8]) -> Bool {
+  every mark in field { mark != '?' and mark != '*' }
+}
+
+// ? is one character of the text, * is any number of them, and any other mark is itself.
+pub spec fn could_have_said(field: [u8], text: [u8]) -> Bool {
+  decreases field.size + text.size
+
+  mark = field.first() else return text.size == 0
+  if mark == '*' {
+    could_have_said(field[1..], text) or (text.size > 0 and could_have_said(field, text[1..]))
+  } else {
+    text.size > 0 and (mark == '?' or mark == text[0]) and could_have_said(field[1..], text[1..])
+  }
+}
+
+proof fn spotless_says_itself(field: [u8], text: [u8]) {
+  claim if is_spotless(field) { could_have_said(field, text) == (field == text) }
+
+  if field.size > 0 and text.size > 0 { spotless_says_itself(field[1..], text[1..]) }
+}
+
+proof fn escaping_is_right(field: [u8], text: [u8]) {
+  decreases field.size + text.size
+  claim glob.matches_bytewise(field.replace(`\`, `\\`), text) == could_have_said(field, text)
+
+  if field.size == 0 { return }
+  escaping_first_mark(field)
+  escaping_is_right(field[1..], text)
+  if text.size == 0 { return }
+  escaping_is_right(field, text[1..])
+  escaping_is_right(field[1..], text[1..])
+}
+
+proof fn escaping_first_mark(field: [u8]) {
+  require field.size > 0
+  claim field.replace(`\`, `\\`)
+    == (if field[0] == '\\' { ['\\', '\\'] } else { [field[0]] }) + field[1..].replace(`\`, `\\`)
 }
