@@ -1,7 +1,7 @@
 // Sets each sample beside the runs that it could be from.
 import ./lab { Sample }
 import ./mixes { Mix }
-import ./pairing { Origin, could_be_from, fits_a_load }
+import ./pairing { Origin, are_listed_once, could_be_from, fits_a_load, is_rising }
 import ./runs { Run }
 import ./strength { Outcome }
 
@@ -10,17 +10,32 @@ import ./strength { Outcome }
 pub data Evidence { sample: Sample, origin: Origin, is_failing: Bool }
 
 pub fn of(sample: Sample, runs: [Run], known_mixes: Map<Text, Mix>) -> Evidence {
-  claim result.sample == sample
+  claim result.sample == sample and are_listed_once(result.origin.candidates)
   claim every run in 0..runs.size {
     has_candidate_in(result, run) == could_be_from(sample.label, runs, run)
   }
 
   claim if could_be_weak(sample, runs) { result.is_failing }
+  claim result.is_failing == is_failure(sample, runs, known_mixes)
+  claim every run in 0..runs.size {
+    if is_only_from(sample, runs, run) { result.origin.certain_run() == run }
+  }
+
   claim if result.origin.certain_run() is some(run) {
     is_only_from(sample, runs, run) and every entry in result.origin.candidates { entry.run == run }
   }
 
   origin = pairing.origin_of(sample.label, runs)
+  prove every run in 0..runs.size {
+    if is_only_from(sample, runs, run) { origin.certain_run() == run }
+  } by {
+    unfold is_only_from(sample, runs, run)
+    prove fits_a_load(sample.label, runs[run], 0)
+    prove not origin.is_contradicted and origin.candidates.size > 0
+    prove every entry in origin.candidates { entry.run == run }
+    prove origin.candidates[0].run == origin.candidates[origin.candidates.size - 1].run
+    prove origin.candidates.size == 1
+  }
 
   // If the log contradicts the label, the mix that it names may be none of the candidates'.
   named = sample.label.mix
@@ -28,6 +43,8 @@ pub fn of(sample: Sample, runs: [Run], known_mixes: Map<Text, Mix>) -> Evidence 
   is_failing = origin.candidates.any(entry => fails_as(sample, runs[entry.run].mix))
     or (names_another
       and known_mixes.any((_, mix) => named.fits_name(mix.name) and fails_as(sample, mix)))
+  proof unfold is_failure(sample, runs, known_mixes)
+  proof if origin.certain_run() is some(run) { unfold is_only_from(sample, runs, run) }
   Evidence { sample, origin, is_failing }
 }
 
@@ -42,6 +59,7 @@ pub fn Evidence.outcome(self, mix: Mix) -> Outcome {
 
 // For each run, the positions of the samples that could be from it.
 pub fn by_run(evidence: [Evidence], run_count: Size) -> List<List<Size>> {
+  proved require every item in evidence { are_listed_once(item.origin.candidates) }
   claim result.size == run_count
   claim every run in 0..run_count {
     every at in result[run] { at < evidence.size and has_candidate_in(evidence[at], run) }
@@ -53,9 +71,27 @@ pub fn by_run(evidence: [Evidence], run_count: Size) -> List<List<Size>> {
     }
   }
 
+  // No sample is counted twice for a run.
+  claim every samples in result { is_rising(samples) }
+
   var found = List.filled(run_count, List<Size>())
   for at, item in evidence {
-    for entry in item.origin.candidates { found[entry.run].push(at) }
+    invariant every samples in found {
+      is_rising(samples) and every other in samples { other < at }
+    }
+
+    for done, entry in item.origin.candidates {
+      invariant every samples in found {
+        is_rising(samples) and every other in samples { other <= at }
+      }
+
+      invariant every later in done..item.origin.candidates.size {
+        found.get(item.origin.candidates[later].run) is none
+          or every other in found[item.origin.candidates[later].run] { other < at }
+      }
+
+      found[entry.run].push(at)
+    }
   }
 
   found
@@ -71,7 +107,22 @@ pub spec fn could_be_weak(sample: Sample, runs: [Run]) -> Bool {
   }
 }
 
+// It's weak for a run that it could be from. Or its label names the mix of none of those, and it's
+// weak for a mix that the label could name.
+pub spec fn is_failure(sample: Sample, runs: [Run], known_mixes: Map<Text, Mix>) -> Bool {
+  opaque
+  names_a_candidate = any run in 0..runs.size {
+    could_be_from(sample.label, runs, run) and sample.label.mix.fits_name(runs[run].mix.name)
+  }
+
+  could_be_weak(sample, runs)
+    or (not names_a_candidate and any _, mix in known_mixes {
+      sample.label.mix.fits_name(mix.name) and strength.is_weak(sample.cubes, mix.final)
+    })
+}
+
 // The whole label fits a load of this run, and no load of any other.
 pub spec fn is_only_from(sample: Sample, runs: [Run], run: Int) -> Bool {
+  opaque
   every other in 0..runs.size { fits_a_load(sample.label, runs[other], 0) == (other == run) }
 }

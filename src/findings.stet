@@ -1,9 +1,11 @@
 // Decides what the samples show about each run.
+part proofs/findings
+
 import ./consecutive { Verdict }
-import ./evidence { Evidence, could_be_weak, is_only_from }
+import ./evidence { Evidence, could_be_weak, is_failure, is_only_from }
 import ./lab { Sample }
 import ./mixes { Mix }
-import ./pairing { could_be_from }
+import ./pairing { could_be_from, is_rising }
 import ./runs { Run, are_in_order }
 import ./strength
 
@@ -45,6 +47,20 @@ pub fn assess(runs: [Run], samples: [Sample], known_mixes: Map<Text, Mix>) -> As
     }
   }
 
+  // No run's finding is better or worse than README.md's table says.
+  claim every run in 0..runs.size {
+    result.findings[run].status
+      == deserved(runs, samples, known_mixes, run, result.findings[run].sequence)
+  }
+
+  // The samples behind a finding are those that could be from its run, once each.
+  claim every run in 0..runs.size {
+    behind = result.findings[run].samples
+    is_rising(behind) and every at in 0..samples.size {
+      behind.has(at) == could_be_from(samples[at].label, runs, run)
+    }
+  }
+
   paired = samples.map(sample => evidence.of(sample, runs, known_mixes))
   samples_by_run = evidence.by_run(paired, runs.size)
   sequences = consecutive.verdicts(runs, paired)
@@ -60,11 +76,52 @@ pub fn assess(runs: [Run], samples: [Sample], known_mixes: Map<Text, Mix>) -> As
     }
   }
 
+  prove every run in 0..runs.size {
+    findings[run].status == deserved(runs, samples, known_mixes, run, sequences[run])
+  } by {
+    behind = samples_by_run[run]
+    prove every at in 0..samples.size {
+      behind.has(at) == could_be_from(samples[at].label, runs, run)
+    }
+
+    prove every at in 0..samples.size {
+      (behind.has(at) and paired[at].origin.certain_run() is not none)
+        == is_only_from(samples[at], runs, run)
+    }
+
+    evidence_says_the_same(runs, samples, known_mixes, run, paired, behind)
+  }
+
+  prove every run in 0..runs.size {
+    if findings[run].status is :supported {
+      any sample in samples {
+        is_only_from(sample, runs, run)
+          and strength.meets_final_test(sample.cubes, runs[run].mix.final)
+      }
+    }
+  } by {
+    supported_has_a_pass(runs, samples, known_mixes, run, sequences[run])
+  }
+
   Assessment { evidence: paired, findings }
 }
 
 // Any sample that could be from a run can count against it, but only its own can count for it.
 fn finding_for(mix: Mix, samples: [Size], paired: [Evidence], sequence: Verdict) -> Finding {
+  proved require every at in samples { at < paired.size }
+  claim result.samples == samples and result.sequence == sequence
+  claim if samples.any(at => paired[at].is_failing) { result.status is :in_doubt }
+  claim if every at in samples {
+    not paired[at].is_failing and not strength.is_weak(paired[at].sample.cubes, mix.final)
+  } {
+    result.status == first_that_applies(
+      false,
+      any at in samples { is_own(paired[at], mix) },
+      any at in samples { is_due(paired[at].sample, mix) },
+      sequence,
+    )
+  }
+
   is_sampled = samples.any(at => counts_as_sample(paired[at], mix))
   status: Status = if samples.any(at => paired[at].is_failing) or sequence is :weak(_) {
     :in_doubt
@@ -81,4 +138,67 @@ fn finding_for(mix: Mix, samples: [Size], paired: [Evidence], sequence: Verdict)
 
 fn counts_as_sample(item: Evidence, mix: Mix) -> Bool {
   item.origin.certain_run() is not none and item.outcome(mix) is not :missed
+}
+
+// The finding that README.md gives a run, in terms of the samples as they were read.
+spec fn deserved(
+  runs: [Run],
+  samples: [Sample],
+  known_mixes: Map<Text, Mix>,
+  run: Int,
+  sequence: Verdict,
+) -> Status {
+  require 0 <= run < runs.size
+
+  first_that_applies(
+    has_failure(runs, samples, known_mixes, run),
+    has_own_sample(runs, samples, run),
+    has_result_due(runs, samples, run),
+    sequence,
+  )
+}
+
+spec fn first_that_applies(
+  is_failed: Bool,
+  is_sampled: Bool,
+  is_awaited: Bool,
+  sequence: Verdict,
+) -> Status {
+  if is_failed or sequence is :weak(_) { return :in_doubt }
+  if not is_sampled { return :undersampled }
+  if is_awaited or sequence is :too_few(_) { :awaiting } else { :supported }
+}
+
+spec fn is_own(item: Evidence, mix: Mix) -> Bool {
+  item.origin.candidates.size == 1
+    and not item.origin.is_contradicted
+    and not strength.is_too_late(item.sample.cubes, mix.final)
+}
+
+spec fn is_due(sample: Sample, mix: Mix) -> Bool {
+  opaque
+  not strength.is_complete(sample.cubes, mix.final)
+    and not strength.is_too_late(sample.cubes, mix.final)
+}
+
+spec fn has_failure(runs: [Run], samples: [Sample], known_mixes: Map<Text, Mix>, run: Int) -> Bool {
+  any sample in samples {
+    could_be_from(sample.label, runs, run) and is_failure(sample, runs, known_mixes)
+  }
+}
+
+spec fn has_own_sample(runs: [Run], samples: [Sample], run: Int) -> Bool {
+  require 0 <= run < runs.size
+
+  any sample in samples {
+    is_only_from(sample, runs, run) and not strength.is_too_late(sample.cubes, runs[run].mix.final)
+  }
+}
+
+spec fn has_result_due(runs: [Run], samples: [Sample], run: Int) -> Bool {
+  require 0 <= run < runs.size
+
+  any sample in samples {
+    could_be_from(sample.label, runs, run) and is_due(sample, runs[run].mix)
+  }
 }

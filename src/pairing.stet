@@ -29,6 +29,7 @@ pub fn Origin.loads_in(self, run: Size) -> [Size] {
 
 pub fn origin_of(label: Label, runs: [Run]) -> Origin {
   claim lists_exactly(result.candidates, label, runs, if result.is_contradicted { 1 } else { 0 })
+  claim are_listed_once(result.candidates)
   claim result.is_contradicted == not runs.any(run => fits_a_load(label, run, 0))
   claim every entry in result.candidates { could_be_from(label, runs, entry.run) }
   claim every run in 0..runs.size {
@@ -47,11 +48,11 @@ pub fn origin_of(label: Label, runs: [Run]) -> Origin {
 
 // The loads that disagree with at most `allowed` fields of the label, in order.
 fn candidates_within(label: Label, runs: [Run], allowed: u8) -> List<Candidates> {
-  claim lists_exactly(result, label, runs, allowed)
+  claim lists_exactly(result, label, runs, allowed) and are_listed_once(result)
 
   var found = List<Candidates>()
   for at, run in runs {
-    invariant lists_exactly(found, label, runs[..at], allowed)
+    invariant lists_exactly(found, label, runs[..at], allowed) and are_listed_once(found)
 
     loads = loads_within(label, run, allowed)
     if not loads.is_empty() { found.push(Candidates { run: at, loads }) }
@@ -61,6 +62,7 @@ fn candidates_within(label: Label, runs: [Run], allowed: u8) -> List<Candidates>
 }
 
 fn loads_within(label: Label, run: Run, allowed: u8) -> List<Size> {
+  claim is_rising(result)
   claim every at in result { at < run.loads.size and misfits(label, run, at) <= allowed }
   claim every at in 0..run.loads.size {
     if misfits(label, run, at) <= allowed { result.has(at) }
@@ -73,6 +75,11 @@ fn loads_within(label: Label, run: Run, allowed: u8) -> List<Size> {
   if not is_excused and not label.mix.fits_name(run.mix.name) { spare -= 1 }
   if spare < 0 { return found }
   for at, load in run.loads {
+    invariant every done in 0..at {
+      if misfits(label, run, done) <= allowed { found.has(done) }
+    }
+
+    proof unfold misfits(label, run, at)
     if spare > 0 or label.ticket.fits_name(load.ticket) { found.push(at) }
   }
 
@@ -82,6 +89,7 @@ fn loads_within(label: Label, run: Run, allowed: u8) -> List<Size> {
 // How many of the label's three fields disagree with one load of a run. Beside a clear ticket, the
 // date and the mix count as one, so that the load with that ticket is never ruled out by them.
 pub spec fn misfits(label: Label, run: Run, at: Int) -> Int {
+  opaque
   of_pour = (if label.date.fits(run.date_text) { 0 } else { 1 })
     + (if label.mix.fits_name(run.mix.name) { 0 } else { 1 })
   (if label.ticket.is_clear() { min(of_pour, 1) } else { of_pour })
@@ -94,6 +102,7 @@ pub spec fn fits_a_load(label: Label, run: Run, allowed: Int) -> Bool {
 
 // The label fits a load of this run, or it fits no load anywhere and is one field away from one.
 pub spec fn could_be_from(label: Label, runs: [Run], run: Int) -> Bool {
+  opaque
   allowed = if runs.any(other => fits_a_load(label, other, 0)) { 0 } else { 1 }
   0 <= run < runs.size and fits_a_load(label, runs[run], allowed)
 }
@@ -112,4 +121,19 @@ pub spec fn lists_exactly(found: [Candidates], label: Label, runs: [Run], allowe
         }
       }
     }
+}
+
+// The runs are in order, and so are the loads of each, with no repeats.
+pub spec fn are_listed_once(found: [Candidates]) -> Bool {
+  every later in 0..found.size {
+    found[later].loads.size > 0
+      and is_rising(found[later].loads)
+      and every earlier in 0..later { found[earlier].run < found[later].run }
+  }
+}
+
+pub spec fn is_rising(positions: [Size]) -> Bool {
+  every later in 0..positions.size {
+    every earlier in 0..later { positions[earlier] < positions[later] }
+  }
 }

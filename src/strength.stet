@@ -81,6 +81,7 @@ pub spec fn is_complete(cubes: [Cube], final: FinalTest) -> Bool {
 
 // It has no result and no final cube due, and a cube has been crushed after the final age.
 pub spec fn is_too_late(cubes: [Cube], final: FinalTest) -> Bool {
+  opaque
   crushed_on_time(cubes, final).size < final.cubes
     and not awaits_a_cube(cubes, final)
     and any cube in cubes { cube.age > final.latest_age and cube.strength is not none }
