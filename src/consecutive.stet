@@ -15,16 +15,23 @@ pub fn verdicts(runs: [Run], evidence: [Evidence]) -> List<Verdict> {
   claim result.size == runs.size
 
   var found = List.filled(runs.size, Verdict.clear), start = 0
-  for of_mix in runs.chunks_by(run => run.mix.name.key[..]) {
-    mix = of_mix[0].mix
+  while start < runs.size {
+    mix = runs[start].mix
+    end = end_of_mix(runs, start)
     if mix.consecutive is some(rule) {
-      apply(rule, entries_of(mix, start, start + of_mix.size, evidence), edit found)
+      apply(rule, entries_of(mix, start, end, evidence), edit found)
     }
 
-    start += of_mix.size
+    start = end
   }
 
   found
+}
+
+fn end_of_mix(runs: [Run], start: Int) -> Int {
+  var end = start + 1
+  while end < runs.size and runs[end].mix.name.key == runs[start].mix.name.key { end += 1 }
+  end
 }
 
 // The final results that could belong to the mix whose runs are `start..end`.
@@ -57,7 +64,7 @@ fn apply(rule: Consecutive, entries: [Entry], edit verdicts: [Verdict]) {
   // Where groups overlap, a run is given the first.
   var next_run = 0
   for group in groups.weak_groups(entries, rule) {
-    for run in max(group.first_run, next_run)..=group.last_run { verdicts[run] = :weak(group) }
-    next_run = group.last_run + 1
+    for run in max(group.first.run, next_run)..=group.last.run { verdicts[run] = :weak(group) }
+    next_run = group.last.run + 1
   }
 }

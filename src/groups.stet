@@ -14,11 +14,11 @@ Place is Ordered
 // may be from none of them.
 pub data Entry { sample: Size, result: Mpa, places: List<Place>, is_surely_here: Bool }
 
-// `mean` is rounded down. The runs are those of the group's first and last results.
-pub data Group { samples: List<Size>, mean: Mpa, first_run: Size, last_run: Size }
+// `mean` is rounded down. The places are those of the group's first and last results.
+pub data Group { samples: List<Size>, mean: Mpa, first: Place, last: Place }
 
 // Neighbouring places that have the same entries, which the search needn't tell apart.
-data Stop { first_run: Size, last_run: Size, entries: List<Size> }
+data Stop { first: Place, last: Place, entries: List<Size> }
 
 // Entries are sorted from the weakest, so every sorted list of their positions is too.
 type Search {
@@ -34,7 +34,7 @@ pub fn weak_groups(entries: [Entry], rule: Consecutive) -> List<Group> {
   search = Search(entries, rule)
   var found = List<Group>()
   for first in 0..search.stops.size {
-    reached = found.last()?.last_run
+    reached = found.last()?.last.run
     if search.longest_weak_group(first, reached) is some(group) { found.push(group) }
   }
 
@@ -57,78 +57,106 @@ fn Search.new(unsorted: [Entry], rule: Consecutive) -> Search {
 }
 
 fn stops_of(entries: [Entry]) -> List<Stop> {
-  var by_place = Map<Place, List<Size>>()
-  for at, entry in entries {
-    for place in entry.places { by_place.get_or_insert(place, []).push(at) }
+  var stops = List<Stop>()
+  for place in entries_by_place(entries).entry_list().sorted_by(place => place.key) {
+    if stops.size > 0 and stops[stops.size - 1].entries == place.value {
+      stops[stops.size - 1].last = place.key
+    } else {
+      stops.push(Stop { first: place.key, last: place.key, entries: place.value })
+    }
   }
 
-  places = by_place.entry_list().sorted_by(place => place.key)
-  places.chunks_by(place => place.value[..]).map(alike => Stop {
-    first_run: alike[0].key.run,
-    last_run: alike[alike.size - 1].key.run,
-    entries: alike[0].value,
-  })
+  stops
 }
+
+fn entries_by_place(entries: [Entry]) -> Map<Place, List<Size>> {
+  var by_place = Map<Place, List<Size>>()
+  for at, entry in entries {
+    for place in entry.places {
+      edit here = by_place.get_or_insert(place, [])
+      if here.last() != at { here.push(at) }
+    }
+  }
+
+  by_place
+}
+
+// A group has to include the entries that can only lie between its ends, which are `trapped`, and
+// may include any other that could. `seen` has both kinds.
+data Pool { trapped: List<Size> = [], optional: List<Size> = [], seen: Set<Size> = Set() }
 
 // Of the weak groups that begin at stop `first` and end after run `reached`, the one that ends
 // last.
 fn Search.longest_weak_group(self, first: Size, reached: Size?) -> Group? {
-  // A group has to include the entries that can only lie between its ends, and may include any
-  // other that could.
-  var trapped = List<Size>(), optional = List<Size>(), seen = Set<Size>()
+  var pool = Pool {}
   var longest: Group? = none
   for last in first..@stops.size {
-    stop = @stops[last]
-    for entry in stop.entries {
-      if seen.add(entry) {
-        optional.insert(optional.partition_point(other => other < entry), entry)
-      }
-    }
+    pool.admit(@stops[last].entries)
+    is_news = reached is none or (reached is some(run) and @stops[last].last.run > run)
+    if is_news and @weak_group(first, last, pool) is some(group) { longest = group }
 
-    is_news = reached is none or (reached is some(run) and stop.last_run > run)
-    if is_news and @weak_group(first, last, trapped, optional) is some(group) { longest = group }
-
-    for entry in stop.entries {
-      is_inside = @first_stops[entry] > first and @last_stops[entry] == last
-      if is_inside and @entries[entry].is_surely_here {
-        _ = optional.remove(optional.partition_point(other => other < entry))
-        trapped.push(entry)
-      }
-    }
-
-    if trapped.size + 2 > @rule.size { break }
+    @trap(first, last, edit pool)
+    if pool.trapped.size + 2 > @rule.size { break }
   }
 
   longest
 }
 
+fn Pool.admit(edit self, entries: [Size]) {
+  for entry in entries {
+    if @seen.add(entry) {
+      @optional.insert(@optional.partition_point(other => other < entry), entry)
+    }
+  }
+}
+
+// Traps the entries that a group from stop `first` can't leave out once it goes past stop `last`.
+fn Search.trap(self, first: Size, last: Size, edit pool: Pool) {
+  for entry in @stops[last].entries {
+    is_inside = @first_stops[entry] > first and @last_stops[entry] == last
+    if is_inside and @entries[entry].is_surely_here {
+      _ = pool.optional.remove(pool.optional.partition_point(other => other < entry))
+      pool.trapped.push(entry)
+    }
+  }
+}
+
 // A weak group with one result at each of these two stops, if there is one.
-fn Search.weak_group(self, first: Size, last: Size, trapped: [Size], optional: [Size]) -> Group? {
-  if trapped.size + optional.size < @rule.size { return none }
+fn Search.weak_group(self, first: Size, last: Size, pool: Pool) -> Group? {
+  if pool.trapped.size + pool.optional.size < @rule.size { return none }
 
   // Each end needs its stop's weakest entry, or the next if the other end has taken that.
   for head in @stops[first].entries.first_items(2) {
     for tail in @stops[last].entries.first_items(2) {
       if head == tail { continue }
-      var members: List<Size> = [head, tail]
-      members.extend(trapped)
-      for entry in optional {
-        if members.size == @rule.size { break }
-        if entry != head and entry != tail { members.push(entry) }
-      }
-
+      members = pool.weakest_with(head, tail, @rule.size)
       mean = Mpa.units(members.sum(entry => @entries[entry].result.units) / @rule.size)
       if mean < @rule.min_mean {
-        members.sort_by(entry => (@first_stops[entry], @entries[entry].sample))
         return Group {
-          samples: members.map(entry => @entries[entry].sample),
+          samples: @samples_in_order(members),
           mean,
-          first_run: @stops[first].first_run,
-          last_run: @stops[last].last_run,
+          first: @stops[first].first,
+          last: @stops[last].last,
         }
       }
     }
   }
 
   none
+}
+
+fn Pool.weakest_with(self, head: Size, tail: Size, size: Int) -> List<Size> {
+  var members: List<Size> = [head, tail]
+  members.extend(@trapped)
+  for entry in @optional {
+    if members.size == size { break }
+    if entry != head and entry != tail { members.push(entry) }
+  }
+
+  members
+}
+
+fn Search.samples_in_order(self, take members: List<Size>) -> List<Size> {
+  members.sort_by(entry => (@first_stops[entry], @entries[entry].sample))
+  members.map(entry => @entries[entry].sample)
 }

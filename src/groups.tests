@@ -1,25 +1,27 @@
 const three_average_35 = Consecutive { size: 3, min_mean: 35 }
 
+fn only_load(run: Size) -> Place { Place { run, load: 0 } }
+
 // Each result is given with the runs that it could be from, each of which has one load.
 fn entries_of(results: [(Mpa, List<Size>)]) -> List<Entry> {
   List.filled_by(results.size, sample => Entry {
     sample,
     result: results[sample].0,
-    places: results[sample].1.map(run => Place { run, load: 0 }),
+    places: results[sample].1.map(only_load),
     is_surely_here: true,
   })
 }
 
 fn spans(entries: [Entry]) -> List<(Size, Size)> {
-  weak_groups(entries, three_average_35).map(group => (group.first_run, group.last_run))
+  weak_groups(entries, three_average_35).map(group => (group.first.run, group.last.run))
 }
 
 test "groups overlap, and the minimum itself passes" {
   expect spans(entries_of([(35, [0]), (34, [1]), (36, [2]), (35, [3])])) == []
   entries = entries_of([(50, [0]), (34, [1]), (36, [2]), (34.99, [4]), (34, [5]), (50, [6])])
   expect weak_groups(entries, three_average_35) == [
-    Group { samples: [1, 2, 3], mean: 34.99, first_run: 1, last_run: 4 },
-    Group { samples: [2, 3, 4], mean: 34.99, first_run: 2, last_run: 5 },
+    Group { samples: [1, 2, 3], mean: 34.99, first: only_load(1), last: only_load(4) },
+    Group { samples: [2, 3, 4], mean: 34.99, first: only_load(2), last: only_load(5) },
   ]
 }
 
@@ -94,7 +96,7 @@ test "spans the same runs as trying every reading of the labels" (
   mark_every_order(entries, rule, edit order, edit expected)
   for group in weak_groups(entries, rule) {
     expect Set.of(group.samples).size == size and group.mean < 35
-    for run in group.first_run..=group.last_run { found.add(run) }
+    for run in group.first.run..=group.last.run { found.add(run) }
   }
 
   expect found == expected
