@@ -3,7 +3,10 @@
 // A smudged sample has no one place in the order, so a group is weak if some way of reading the
 // labels makes its results consecutive. Trying every way would take exponential time. Instead this
 // tries each pair of places where a group could begin and end, and builds the weakest group there.
+part proofs/stops
+
 import ./mixes { Consecutive, Mpa }
+import ./pairing { is_rising }
 
 // A load, by its run's position and its own position in that run.
 pub data Place { run: Size, load: Size }
@@ -42,23 +45,90 @@ pub fn weak_groups(entries: [Entry], rule: Consecutive) -> List<Group> {
 }
 
 fn Search.new(unsorted: [Entry], rule: Consecutive) -> Search {
+  claim result.rule == rule and is_permutation(result.entries, unsorted)
+  claim if unsorted.all_distinct(entry => entry.sample) { result.is_ready() }
+
   entries = unsorted.sorted_by(entry => entry.result)
   stops = stops_of(entries)
-  var first_stops = List.filled(entries.size, Size(stops.size))
-  var last_stops = List.filled(entries.size, Size(0))
-  for at, stop in stops {
-    for entry in stop.entries {
-      first_stops[entry] = min(first_stops[entry], at)
-      last_stops[entry] = at
-    }
-  }
-
+  (first_stops, last_stops) = extents(stops, entries.size)
   Search { rule, entries, stops, first_stops, last_stops }
 }
 
+fn extents(stops: [Stop], count: Size) -> (List<Size>, List<Size>) {
+  claim are_extents(result.0, result.1, stops, count)
+
+  var firsts = List.filled(count, Size(stops.size)), lasts = List.filled(count, Size(0))
+  for at, stop in stops {
+    invariant firsts.size == count and lasts.size == count
+    invariant every done in 0..at {
+      every entry in stops[done].entries { entry < count and firsts[entry] <= done <= lasts[entry] }
+    }
+
+    invariant every entry in 0..count {
+      firsts[entry] == stops.size
+        or (firsts[entry] < at
+          and lasts[entry] < at
+          and stops[firsts[entry]].entries.has(entry)
+          and stops[lasts[entry]].entries.has(entry))
+    }
+
+    for seen, entry in stop.entries {
+      invariant firsts.size == count and lasts.size == count
+      invariant every done in 0..at {
+        every other in stops[done].entries {
+          other < count and firsts[other] <= done <= lasts[other]
+        }
+      }
+
+      invariant every other in stop.entries[..seen] {
+        other < count and firsts[other] <= at <= lasts[other]
+      }
+
+      invariant every other in 0..count {
+        firsts[other] == stops.size
+          or (firsts[other] <= at
+            and lasts[other] <= at
+            and stops[firsts[other]].entries.has(other)
+            and stops[lasts[other]].entries.has(other))
+      }
+
+      firsts[entry] = min(firsts[entry], at)
+      lasts[entry] = at
+    }
+  }
+
+  (firsts, lasts)
+}
+
 fn stops_of(entries: [Entry]) -> List<Stop> {
+  claim are_stops_of(result, entries)
+
+  by_place = entries_by_place(entries)
+  places = by_place.entry_list().sorted_by(place => place.key)
+  prove places.all_distinct(place => place.key)
+  prove every later in 0..places.size {
+    every earlier in 0..later { places[earlier].key < places[later].key }
+  }
+
+  prove every place in places { could_all_be_at(place.value, place.key, entries) }
+  prove every entry in 0..entries.size {
+    every spot in entries[entry].places {
+      any place in places { place.key == spot and place.value.has(entry) }
+    }
+  }
+
   var stops = List<Stop>()
-  for place in entries_by_place(entries).entry_list().sorted_by(place => place.key) {
+  for at, place in places {
+    invariant are_apart(stops)
+    invariant (stops.size == 0) == (at == 0)
+    invariant if at > 0 { stops[stops.size - 1].last == places[at - 1].key }
+    invariant every stop in stops { holds_its_entries(stop, entries) }
+    invariant every done in 0..at {
+      any stop in stops {
+        stop.first <= places[done].key <= stop.last and stop.entries == places[done].value
+      }
+    }
+
     if stops.size > 0 and stops[stops.size - 1].entries == place.value {
       stops[stops.size - 1].last = place.key
     } else {
@@ -70,9 +140,36 @@ fn stops_of(entries: [Entry]) -> List<Stop> {
 }
 
 fn entries_by_place(entries: [Entry]) -> Map<Place, List<Size>> {
+  claim every place, here in result { could_all_be_at(here, place, entries) }
+  claim every entry in 0..entries.size {
+    every place in entries[entry].places { result.get(place) is some(here) and here.has(entry) }
+  }
+
   var by_place = Map<Place, List<Size>>()
   for at, entry in entries {
-    for place in entry.places {
+    invariant every spot, listed in by_place {
+      could_all_be_at(listed, spot, entries) and every other in listed { other < at }
+    }
+
+    invariant every done in 0..at {
+      every spot in entries[done].places { by_place.get(spot) is some(listed) and listed.has(done) }
+    }
+
+    for seen, place in entry.places {
+      invariant every spot, listed in by_place {
+        could_all_be_at(listed, spot, entries) and every other in listed { other <= at }
+      }
+
+      invariant every done in 0..at {
+        every spot in entries[done].places {
+          by_place.get(spot) is some(listed) and listed.has(done)
+        }
+      }
+
+      invariant every spot in entry.places[..seen] {
+        by_place.get(spot) is some(listed) and listed.has(at)
+      }
+
       edit here = by_place.get_or_insert(place, [])
       if here.last() != at { here.push(at) }
     }
