@@ -36,8 +36,13 @@ fn end_of_mix(runs: [Run], start: Int) -> Int {
 
 // The final results that could belong to the mix whose runs are `start..end`.
 fn entries_of(mix: Mix, start: Int, end: Int, evidence: [Evidence]) -> List<Entry> {
+  claim result.all_distinct(entry => entry.sample)
+
   var entries = List<Entry>()
   for sample, item in evidence {
+    invariant entries.all_distinct(entry => entry.sample)
+      and every entry in entries { entry.sample < sample }
+
     candidates = item.origin.candidates.filter(entry => start <= entry.run < end)
     if candidates.is_empty() { continue }
     result = strength.final_result(item.sample.cubes, mix.final) else continue
@@ -54,6 +59,8 @@ fn entries_of(mix: Mix, start: Int, end: Int, evidence: [Evidence]) -> List<Entr
 }
 
 fn apply(rule: Consecutive, entries: [Entry], edit verdicts: [Verdict]) {
+  proved require entries.all_distinct(entry => entry.sample)
+
   results = entries.count(entry => entry.is_surely_here)
   for entry in entries {
     if results < rule.size and entry.result < rule.min_mean {

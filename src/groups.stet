@@ -3,7 +3,7 @@
 // A smudged sample has no one place in the order, so a group is weak if some way of reading the
 // labels makes its results consecutive. Trying every way would take exponential time. Instead this
 // tries each pair of places where a group could begin and end, and builds the weakest group there.
-part proofs/stops
+part proofs/stops, proofs/pools, proofs/found_groups
 
 import ./mixes { Consecutive, Mpa }
 import ./pairing { is_rising }
@@ -34,9 +34,15 @@ type Search {
 
 // Returns enough weak groups, in order, to span every run that any weak group spans.
 pub fn weak_groups(entries: [Entry], rule: Consecutive) -> List<Group> {
+  proved require entries.all_distinct(entry => entry.sample)
+  claim every group in result { is_weak(group, entries, rule) }
+
   search = Search(entries, rule)
+  proof every_order_is_alike(search.entries, entries, rule)
   var found = List<Group>()
   for first in 0..search.stops.size {
+    invariant every group in found { is_weak(group, entries, rule) }
+
     reached = found.last()?.last.run
     if search.longest_weak_group(first, reached) is some(group) { found.push(group) }
   }
@@ -185,10 +191,17 @@ data Pool { trapped: List<Size> = [], optional: List<Size> = [], seen: Set<Size>
 // Of the weak groups that begin at stop `first` and end after run `reached`, the one that ends
 // last.
 fn Search.longest_weak_group(self, first: Size, reached: Size?) -> Group? {
+  proved require @is_ready()
+  claim if result is some(group) { is_weak(group, @entries, @rule) }
+
   var pool = Pool {}
   var longest: Group? = none
   for last in first..@stops.size {
+    invariant @is_pool(pool, first, last, last) and pool.trapped.size + 2 <= @rule.size
+    invariant if longest is some(group) { is_weak(group, @entries, @rule) }
+
     pool.admit(@stops[last].entries)
+    prove @is_pool(pool, first, last + 1, last)
     is_news = reached is none or (reached is some(run) and @stops[last].last.run > run)
     if is_news and @weak_group(first, last, pool) is some(group) { longest = group }
 
@@ -200,7 +213,18 @@ fn Search.longest_weak_group(self, first: Size, reached: Size?) -> Group? {
 }
 
 fn Pool.admit(edit self, entries: [Size]) {
-  for entry in entries {
+  proved require @is_tidy()
+  claim @is_tidy() and @trapped == old @trapped
+  claim every entry: Size {
+    @seen.has(entry) == ((old @seen).has(entry) or entries.has(entry))
+  }
+
+  for at, entry in entries {
+    invariant @is_tidy()
+    invariant every other: Size {
+      @seen.has(other) == ((old @seen).has(other) or entries[..at].has(other))
+    }
+
     if @seen.add(entry) {
       @optional.insert(@optional.partition_point(other => other < entry), entry)
     }
@@ -209,7 +233,18 @@ fn Pool.admit(edit self, entries: [Size]) {
 
 // Traps the entries that a group from stop `first` can't leave out once it goes past stop `last`.
 fn Search.trap(self, first: Size, last: Size, edit pool: Pool) {
-  for entry in @stops[last].entries {
+  proved require @is_ready() and first <= last < @stops.size
+  proved require @is_pool(pool, first, last + 1, last)
+  claim @is_pool(pool, first, last + 1, last + 1)
+
+  for at, entry in @stops[last].entries {
+    invariant pool.is_tidy() and identical(pool.seen, old pool.seen)
+    invariant every other in 0..@entries.size {
+      pool.trapped.has(other)
+        == (@is_trapped(other, first, last)
+          or (@is_trapped(other, first, last + 1) and @stops[last].entries[..at].has(other)))
+    }
+
     is_inside = @first_stops[entry] > first and @last_stops[entry] == last
     if is_inside and @entries[entry].is_surely_here {
       _ = pool.optional.remove(pool.optional.partition_point(other => other < entry))
@@ -220,6 +255,10 @@ fn Search.trap(self, first: Size, last: Size, edit pool: Pool) {
 
 // A weak group with one result at each of these two stops, if there is one.
 fn Search.weak_group(self, first: Size, last: Size, pool: Pool) -> Group? {
+  proved require @is_ready() and first <= last < @stops.size
+  proved require @is_pool(pool, first, last + 1, last) and pool.trapped.size + 2 <= @rule.size
+  claim if result is some(group) { is_weak(group, @entries, @rule) }
+
   if pool.trapped.size + pool.optional.size < @rule.size { return none }
 
   // Each end needs its stop's weakest entry, or the next if the other end has taken that.
@@ -227,14 +266,18 @@ fn Search.weak_group(self, first: Size, last: Size, pool: Pool) -> Group? {
     for tail in @stops[last].entries.first_items(2) {
       if head == tail { continue }
       members = pool.weakest_with(head, tail, @rule.size)
+      prove @could_fill(members, first, last) and @are_ends(head, tail, first, last)
       mean = Mpa.units(members.sum(entry => @entries[entry].result.units) / @rule.size)
       if mean < @rule.min_mean {
-        return Group {
+        group = Group {
           samples: @samples_in_order(members),
           mean,
           first: @stops[first].first,
           last: @stops[last].last,
         }
+
+        proof filling_is_weak(self, members, head, tail, first, last, group)
+        return group
       }
     }
   }
@@ -243,17 +286,85 @@ fn Search.weak_group(self, first: Size, last: Size, pool: Pool) -> Group? {
 }
 
 fn Pool.weakest_with(self, head: Size, tail: Size, size: Int) -> List<Size> {
+  proved require @is_tidy() and head != tail and not @trapped.has(head) and not @trapped.has(tail)
+  proved require @trapped.size + 2 <= size <= @trapped.size + @optional.size
+  claim result.size == size and @is_weakest_with(result, head, tail)
+
   var members: List<Size> = [head, tail]
   members.extend(@trapped)
-  for entry in @optional {
+  for at, entry in @optional {
+    invariant members.size <= size and @is_weakest_with(members, head, tail)
+    invariant every other in @optional[..at] { members.has(other) }
+    invariant every other in @optional[at..] {
+      other == head or other == tail or not members.has(other)
+    }
+
     if members.size == size { break }
     if entry != head and entry != tail { members.push(entry) }
   }
 
+  proof if members.size < size { pigeonhole(@trapped + @optional, entry => entry, members) }
   members
 }
 
-fn Search.samples_in_order(self, take members: List<Size>) -> List<Size> {
-  members.sort_by(entry => (@first_stops[entry], @entries[entry].sample))
-  members.map(entry => @entries[entry].sample)
+fn Search.samples_in_order(self, members: [Size]) -> List<Size> {
+  proved require every entry in members { entry < @entries.size }
+  claim is_permutation(result, members.map(entry => @sample_of(entry)))
+
+  in_order = members.sorted_by(entry => (@first_stops[entry], @entries[entry].sample))
+  proof permutation_map(in_order, members, entry => @sample_of(entry))
+  samples = in_order.map(entry => @entries[entry].sample)
+  prove samples == in_order.map(entry => @sample_of(entry))
+  samples
+}
+
+// Some reading of the labels makes these results consecutive, from the first place to the last, and
+// their mean is too low.
+pub spec fn is_weak(group: Group, entries: [Entry], rule: Consecutive) -> Bool {
+  opaque
+
+  group.first <= group.last
+    and group.samples.size == rule.size
+    and group.samples.all_distinct(sample => sample)
+    and (every sample in group.samples {
+      any place: Place {
+        group.first <= place <= group.last and could_be_at(entries, sample, place)
+      }
+    })
+    and (any head in group.samples {
+      any tail in group.samples {
+        head != tail
+          and could_be_at(entries, head, group.first)
+          and could_be_at(entries, tail, group.last)
+      }
+    })
+    and (every entry in entries {
+      if must_be_between(entry, group.first, group.last) { group.samples.has(entry.sample) }
+    })
+    and group.mean.units == group.samples.sum(sample => result_of(entries, sample)) / rule.size
+    and group.mean < rule.min_mean
+}
+
+pub spec fn could_be_at(entries: [Entry], sample: Int, place: Place) -> Bool {
+  any entry in entries { entry.sample == sample and entry.places.has(place) }
+}
+
+pub spec fn must_be_between(entry: Entry, first: Place, last: Place) -> Bool {
+  entry.is_surely_here
+    and entry.places.size > 0
+    and every place in entry.places { first < place < last }
+}
+
+pub spec fn result_of(entries: [Entry], sample: Int) -> Int {
+  claim if entries.all_distinct(entry => entry.sample) {
+    every entry in entries {
+      if entry.sample == sample { result == entry.result.units }
+    }
+  }
+
+  if entries.first_where(entry => entry.sample == sample) is some(entry) {
+    entry.result.units
+  } else {
+    0
+  }
 }
