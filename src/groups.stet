@@ -3,7 +3,7 @@
 // A smudged sample has no one place in the order, so a group is weak if some way of reading the
 // labels makes its results consecutive. Trying every way would take exponential time. Instead this
 // tries each pair of places where a group could begin and end, and builds the weakest group there.
-part proofs/stops, proofs/pools, proofs/found_groups
+part proofs/stops, proofs/pools, proofs/found_groups, proofs/no_group_missed
 
 import ./mixes { Consecutive, Mpa }
 import ./pairing { is_rising }
@@ -36,15 +36,32 @@ type Search {
 pub fn weak_groups(entries: [Entry], rule: Consecutive) -> List<Group> {
   proved require entries.all_distinct(entry => entry.sample)
   claim every group in result { is_weak(group, entries, rule) }
+  claim every group: Group {
+    if is_weak(group, entries, rule) { is_spanned(result, group.first.run, group.last.run) }
+  }
+
+  claim are_advancing(result)
 
   search = Search(entries, rule)
   proof every_order_is_alike(search.entries, entries, rule)
   var found = List<Group>()
   for first in 0..search.stops.size {
     invariant every group in found { is_weak(group, entries, rule) }
+    invariant are_advancing(found)
+    invariant every group in found {
+      every at in first..search.stops.size { group.first.run <= search.stops[at].first.run }
+    }
+
+    invariant every done in 0..first { search.is_searched_from(done, found) }
 
     reached = found.last()?.last.run
     if search.longest_weak_group(first, reached) is some(group) { found.push(group) }
+  }
+
+  prove every group: Group {
+    if is_weak(group, entries, rule) { is_spanned(found, group.first.run, group.last.run) }
+  } by {
+    none_is_missed(search, found, group)
   }
 
   found
@@ -191,14 +208,32 @@ data Pool { trapped: List<Size> = [], optional: List<Size> = [], seen: Set<Size>
 // Of the weak groups that begin at stop `first` and end after run `reached`, the one that ends
 // last.
 fn Search.longest_weak_group(self, first: Size, reached: Size?) -> Group? {
-  proved require @is_ready()
+  proved require @is_ready() and first < @stops.size
   claim if result is some(group) { is_weak(group, @entries, @rule) }
+  claim if result is some(group) {
+    group.first == @stops[first].first and not reaches(reached, group.last)
+  }
+
+  claim every last in first..@stops.size {
+    if @has_weak_choice(first, last) {
+      reaches(reached, @stops[last].last) or reaches(result?.last.run, @stops[last].last)
+    }
+  }
 
   var pool = Pool {}
   var longest: Group? = none
   for last in first..@stops.size {
     invariant @is_pool(pool, first, last, last) and pool.trapped.size + 2 <= @rule.size
     invariant if longest is some(group) { is_weak(group, @entries, @rule) }
+    invariant if longest is some(group) {
+      group.first == @stops[first].first and not reaches(reached, group.last)
+    }
+
+    invariant every done in first..last {
+      if @has_weak_choice(first, done) {
+        reaches(reached, @stops[done].last) or reaches(longest?.last.run, @stops[done].last)
+      }
+    }
 
     pool.admit(@stops[last].entries)
     prove @is_pool(pool, first, last + 1, last)
@@ -206,7 +241,13 @@ fn Search.longest_weak_group(self, first: Size, reached: Size?) -> Group? {
     if is_news and @weak_group(first, last, pool) is some(group) { longest = group }
 
     @trap(first, last, edit pool)
-    if pool.trapped.size + 2 > @rule.size { break }
+    if pool.trapped.size + 2 > @rule.size {
+      prove every later in last + 1..@stops.size { not @has_weak_choice(first, later) } by {
+        choice_needs_room(self, pool.trapped, first, later)
+      }
+
+      break
+    }
   }
 
   longest
@@ -258,12 +299,26 @@ fn Search.weak_group(self, first: Size, last: Size, pool: Pool) -> Group? {
   proved require @is_ready() and first <= last < @stops.size
   proved require @is_pool(pool, first, last + 1, last) and pool.trapped.size + 2 <= @rule.size
   claim if result is some(group) { is_weak(group, @entries, @rule) }
+  claim if result is some(group) {
+    group.first == @stops[first].first and group.last == @stops[last].last
+  }
 
+  claim if result is none { not @has_weak_choice(first, last) }
+
+  proof choice_needs_entries(self, pool, first, last)
   if pool.trapped.size + pool.optional.size < @rule.size { return none }
 
   // Each end needs its stop's weakest entry, or the next if the other end has taken that.
-  for head in @stops[first].entries.first_items(2) {
-    for tail in @stops[last].entries.first_items(2) {
+  heads = @stops[first].entries.first_items(2)
+  tails = @stops[last].entries.first_items(2)
+  for head_at, head in heads {
+    invariant every a in heads[..head_at] {
+      every b in tails { a == b or @are_ruled_out(a, b, first, last) }
+    }
+
+    for tail_at, tail in tails {
+      invariant every b in tails[..tail_at] { head == b or @are_ruled_out(head, b, first, last) }
+
       if head == tail { continue }
       members = pool.weakest_with(head, tail, @rule.size)
       prove @could_fill(members, first, last) and @are_ends(head, tail, first, last)
@@ -279,9 +334,12 @@ fn Search.weak_group(self, first: Size, last: Size, pool: Pool) -> Group? {
         proof filling_is_weak(self, members, head, tail, first, last, group)
         return group
       }
+
+      proof weakest_members_suffice(self, pool, members, head, tail, first, last)
     }
   }
 
+  proof weakest_ends_suffice(self, first, last)
   none
 }
 
@@ -366,5 +424,20 @@ pub spec fn result_of(entries: [Entry], sample: Int) -> Int {
     entry.result.units
   } else {
     0
+  }
+}
+
+// One of the groups spans all the runs from `from` to `to`.
+pub spec fn is_spanned(found: [Group], from: Int, to: Int) -> Bool {
+  any group in found { group.first.run <= from and to <= group.last.run }
+}
+
+// Each group begins no earlier than those before it, and ends later.
+pub spec fn are_advancing(found: [Group]) -> Bool {
+  every later in 0..found.size {
+    every earlier in 0..later {
+      found[earlier].first.run <= found[later].first.run
+        and found[earlier].last.run < found[later].last.run
+    }
   }
 }
