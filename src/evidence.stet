@@ -11,6 +11,7 @@ pub data Evidence { sample: Sample, origin: Origin, is_failing: Bool }
 
 pub fn of(sample: Sample, runs: [Run], known_mixes: Map<Text, Mix>) -> Evidence {
   claim result.sample == sample and are_listed_once(result.origin.candidates)
+  claim is_paired(result, runs)
   claim every run in 0..runs.size {
     has_candidate_in(result, run) == could_be_from(sample.label, runs, run)
   }
@@ -35,6 +36,15 @@ pub fn of(sample: Sample, runs: [Run], known_mixes: Map<Text, Mix>) -> Evidence 
     prove every entry in origin.candidates { entry.run == run }
     prove origin.candidates[0].run == origin.candidates[origin.candidates.size - 1].run
     prove origin.candidates.size == 1
+  }
+
+  prove every run: Size {
+    every load: Size {
+      pairing.could_be_load(sample.label, runs, run, load)
+        == any entry in origin.candidates { entry.run == run and entry.loads.has(load) }
+    }
+  } by {
+    unfold pairing.could_be_load(sample.label, runs, run, load)
   }
 
   // If the log contradicts the label, the mix that it names may be none of the candidates'.
@@ -95,6 +105,22 @@ pub fn by_run(evidence: [Evidence], run_count: Size) -> List<List<Size>> {
   }
 
   found
+}
+
+// The candidates are just the loads that the sample could be from.
+pub spec fn is_paired(item: Evidence, runs: [Run]) -> Bool {
+  label = item.sample.label
+  item.origin.is_contradicted == not pairing.fits_the_log(label, runs)
+    and (every entry in item.origin.candidates { entry.run < runs.size and entry.loads.size > 0 })
+    and (every run in 0..runs.size {
+      has_candidate_in(item, run) == could_be_from(label, runs, run)
+    })
+    and every run: Size {
+      every load: Size {
+        pairing.could_be_load(label, runs, run, load)
+          == any entry in item.origin.candidates { entry.run == run and entry.loads.has(load) }
+      }
+    }
 }
 
 pub spec fn has_candidate_in(item: Evidence, run: Int) -> Bool {

@@ -137,3 +137,17 @@ pub spec fn is_rising(positions: [Size]) -> Bool {
     every earlier in 0..later { positions[earlier] < positions[later] }
   }
 }
+
+// The same as `could_be_from`, for one load of the run.
+pub spec fn could_be_load(label: Label, runs: [Run], run: Int, load: Int) -> Bool {
+  opaque
+
+  allowed = if fits_the_log(label, runs) { 0 } else { 1 }
+  0 <= run < runs.size
+    and 0 <= load < runs[run].loads.size
+    and misfits(label, runs[run], load) <= allowed
+}
+
+pub spec fn fits_the_log(label: Label, runs: [Run]) -> Bool {
+  runs.any(run => fits_a_load(label, run, 0))
+}

@@ -1,0 +1,108 @@
+// A mix's entries stand for just the samples that could be its results.
+part of consecutive
+
+// No mix has runs both before this position and from it on.
+spec fn is_boundary(runs: [Run], at: Int) -> Bool {
+  every later in 0..runs.size {
+    every earlier in 0..later {
+      if earlier < at <= later { runs[earlier].mix != runs[later].mix }
+    }
+  }
+}
+
+spec fn is_whole_mix(runs: [Run], mix: Mix, start: Int, end: Int) -> Bool {
+  0 <= start < end <= runs.size
+    and every run in 0..runs.size { (runs[run].mix == mix) == (start <= run < end) }
+}
+
+proof fn mixes_are_together(runs: [Run]) {
+  require are_in_order(runs)
+  claim every later in 0..runs.size {
+    every earlier in 0..later {
+      runs[earlier].mix == runs[later].mix or runs[earlier].mix.name.key < runs[later].mix.name.key
+    }
+  } by {
+    prove deliveries.may_precede(runs[earlier].loads[0], runs[later].loads[0])
+    unfold deliveries.may_precede(runs[earlier].loads[0], runs[later].loads[0])
+  }
+}
+
+spec fn stands_for(entry: Entry, sample: Sample, mix: Mix, runs: [Run]) -> Bool {
+  opaque
+
+  could_be_result(sample, mix, runs)
+    and entry.result.units == strength.final_mean(sample.cubes, mix.final)
+    and entry.is_surely_here == is_surely_of(sample, mix, runs)
+    and entry.places.size > 0
+    and every place: Place {
+      entry.places.has(place)
+        == (place.run < runs.size
+          and runs[place.run].mix == mix
+          and could_be_load(sample.label, runs, place.run, place.load))
+    }
+}
+
+spec fn are_entries(entries: [Entry], mix: Mix, runs: [Run], samples: [Sample]) -> Bool {
+  entries.all_distinct(entry => entry.sample)
+    and (every entry in entries {
+      entry.sample < samples.size and stands_for(entry, samples[entry.sample], mix, runs)
+    })
+    and (every at in 0..samples.size {
+      if could_be_result(samples[at], mix, runs) {
+        any entry in entries { entry.sample == at }
+      }
+    })
+    and entries.count(entry => entry.is_surely_here)
+      == samples.count(sample => is_sure_result(sample, mix, runs))
+}
+
+spec fn is_sure_result(sample: Sample, mix: Mix, runs: [Run]) -> Bool {
+  opaque
+  could_be_result(sample, mix, runs) and is_surely_of(sample, mix, runs)
+}
+
+proof fn candidates_make_an_entry(
+  found: Entry,
+  item: Evidence,
+  candidates: [pairing.Candidates],
+  mix: Mix,
+  start: Int,
+  end: Int,
+  runs: [Run],
+) {
+  require is_whole_mix(runs, mix, start, end), is_paired(item, runs), candidates.size > 0
+  require candidates == item.origin.candidates.filter(entry => start <= entry.run < end)
+  require strength.is_complete(item.sample.cubes, mix.final)
+  require found.result.units == strength.final_mean(item.sample.cubes, mix.final)
+  require found.places
+    == candidates.flat_map(entry => entry.loads.map(load => Place { run: entry.run, load }))
+  require found.is_surely_here
+    == (candidates.size == item.origin.candidates.size and not item.origin.is_contradicted)
+  claim stands_for(found, item.sample, mix, runs)
+
+  label = item.sample.label
+  unfold stands_for(found, item.sample, mix, runs)
+  prove could_be_from(label, runs, candidates[0].run) and runs[candidates[0].run].mix == mix
+  prove (candidates.size == item.origin.candidates.size)
+    == every entry in item.origin.candidates { start <= entry.run < end }
+  prove every entry in item.origin.candidates { could_be_from(label, runs, entry.run) } by {
+    prove evidence.has_candidate_in(item, entry.run)
+  }
+
+  prove found.is_surely_here == is_surely_of(item.sample, mix, runs)
+  places_of_candidates(candidates)
+  prove found.places.has(Place { run: candidates[0].run, load: candidates[0].loads[0] })
+  prove every place: Place {
+    (any entry in candidates { entry.run == place.run and entry.loads.has(place.load) })
+      == (start <= place.run < end and could_be_load(label, runs, place.run, place.load))
+  }
+}
+
+proof fn places_of_candidates(candidates: [pairing.Candidates]) {
+  spec places =
+    candidates.flat_map(entry => entry.loads.map(load => Place { run: entry.run, load }))
+  claim every place: Place {
+    places.has(place)
+      == any entry in candidates { entry.run == place.run and entry.loads.has(place.load) }
+  }
+}
