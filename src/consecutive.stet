@@ -1,5 +1,5 @@
 // Applies each mix's rule for consecutive results to its runs.
-part proofs/entries
+part proofs/entries, proofs/verdicts
 
 import ./deliveries
 import ./evidence { Evidence, is_paired }
@@ -18,15 +18,22 @@ pub type Verdict = clear | weak(Group) | too_few(results: Size)
 pub fn verdicts(runs: [Run], evidence: [Evidence]) -> List<Verdict> {
   proved require are_in_order(runs) and every item in evidence { is_paired(item, runs) }
   claim result.size == runs.size
+  claim every run in 0..runs.size { is_right(result[run], runs, samples_of(evidence), run) }
 
   var found = List.filled(runs.size, Verdict.clear), start = 0
   while start < runs.size {
     invariant 0 <= start <= runs.size and found.size == runs.size and is_boundary(runs, start)
+    invariant every run in 0..start { is_right(found[run], runs, samples_of(evidence), run) }
+    invariant every run in start..runs.size { found[run] is :clear }
 
     mix = runs[start].mix
     end = end_of_mix(runs, start)
     if mix.consecutive is some(rule) {
-      apply(rule, entries_of(mix, start, end, evidence, proof_only(runs)), edit found)
+      entries = entries_of(mix, start, end, evidence, proof_only(runs))
+      apply(rule, entries, edit found)
+      proof entries_give_the_verdicts(entries, rule, mix, start, end, runs, samples_of(evidence))
+    } else {
+      proof no_rule_is_clear(mix, start, end, runs, samples_of(evidence))
     }
 
     start = end
@@ -99,19 +106,174 @@ fn entry_for(
 
 fn apply(rule: Consecutive, entries: [Entry], edit verdicts: [Verdict]) {
   proved require entries.all_distinct(entry => entry.sample)
-
-  results = entries.count(entry => entry.is_surely_here)
-  for entry in entries {
-    if results < rule.size and entry.result < rule.min_mean {
-      for place in entry.places { verdicts[place.run] = :too_few(results) }
+  claim every run in 0..verdicts.size {
+    if follows(:clear, entries, rule, run) {
+      verdicts[run] == (old verdicts)[run]
+    } else {
+      follows(verdicts[run], entries, rule, run)
     }
   }
 
-  // Where groups overlap, a run is given the first.
+  mark_too_few(rule, entries, edit verdicts)
+  weak = groups.weak_groups(entries, rule)
+  mark_weak(weak, edit verdicts)
+  prove every run in 0..verdicts.size {
+    groups.is_spanned(weak, run, run) == is_among_weak(entries, rule, run)
+  }
+}
+
+fn mark_too_few(rule: Consecutive, entries: [Entry], edit verdicts: [Verdict]) {
+  claim every run in 0..verdicts.size {
+    if lacks_entries(entries, rule, run) {
+      verdicts[run] is :too_few(results) and results == entries.count(entry => entry.is_surely_here)
+    } else {
+      verdicts[run] == (old verdicts)[run]
+    }
+  }
+
+  results = entries.count(entry => entry.is_surely_here)
+  if results >= rule.size { return }
+  for at, entry in entries {
+    invariant every run in 0..verdicts.size {
+      verdicts[run]
+        == if is_low_at(entries[..at], rule, run) { :too_few(results) } else { (old verdicts)[run] }
+    }
+
+    if entry.result >= rule.min_mean { continue }
+    for done, place in entry.places {
+      invariant every run in 0..verdicts.size {
+        verdicts[run]
+          == if is_low_at(entries[..at], rule, run)
+              or any other in entry.places[..done] { other.run == run } {
+                :too_few(results)
+              } else {
+                (old verdicts)[run]
+              }
+      }
+
+      verdicts[place.run] = :too_few(results)
+    }
+  }
+}
+
+// Where groups overlap, a run is given the first.
+fn mark_weak(weak: [Group], edit verdicts: [Verdict]) {
+  proved require groups.are_advancing(weak)
+  claim every run in 0..verdicts.size {
+    if groups.is_spanned(weak, run, run) {
+      names_one_of(verdicts[run], weak, run)
+    } else {
+      verdicts[run] == (old verdicts)[run]
+    }
+  }
+
   var next_run = 0
-  for group in groups.weak_groups(entries, rule) {
-    for run in max(group.first.run, next_run)..=group.last.run { verdicts[run] = :weak(group) }
+  for at, group in weak {
+    invariant next_run == if at == 0 { 0 } else { weak[at - 1].last.run + 1 }
+    invariant every run in 0..verdicts.size {
+      if groups.is_spanned(weak[..at], run, run) {
+        names_one_of(verdicts[run], weak, run)
+      } else {
+        verdicts[run] == (old verdicts)[run]
+      }
+    }
+
+    from = max(group.first.run, next_run)
+    spec before = verdicts
+    for run in from..group.last.run + 1 {
+      invariant every other in 0..verdicts.size {
+        verdicts[other] == if from <= other < run { :weak(group) } else { before[other] }
+      }
+
+      verdicts[run] = :weak(group)
+    }
+
     next_run = group.last.run + 1
+  }
+}
+
+// A run is given a weak group that it's in, if there's any. Otherwise it has too few results or is
+// clear.
+pub spec fn is_right(verdict: Verdict, runs: [Run], samples: [Sample], run: Int) -> Bool {
+  opaque
+
+  match verdict {
+    :weak(group) => is_weak_group(group, runs, samples) and group.first.run <= run <= group.last.run
+    :too_few(_) =>
+      not is_in_weak_group(runs, samples, run) and has_too_few_results(runs, samples, run)
+    :clear =>
+      not is_in_weak_group(runs, samples, run) and not has_too_few_results(runs, samples, run)
+  }
+}
+
+pub spec fn is_in_weak_group(runs: [Run], samples: [Sample], run: Int) -> Bool {
+  any group: Group {
+    is_weak_group(group, runs, samples) and group.first.run <= run <= group.last.run
+  }
+}
+
+// Some reading of the labels makes these samples consecutive results of one mix, from the group's
+// first load to its last, and their mean is under the mix's minimum.
+pub spec fn is_weak_group(group: Group, runs: [Run], samples: [Sample]) -> Bool {
+  opaque
+
+  mix = runs.get(group.first.run)?.mix else return false
+  rule = mix.consecutive else return false
+  members = group.samples
+  group.first <= group.last
+    and group.last.run < runs.size
+    and (every run in group.first.run..group.last.run + 1 { runs[run].mix == mix })
+    and members.size == rule.size
+    and members.all_distinct(at => at)
+    and (every at in members {
+      at < samples.size
+        and strength.is_complete(samples[at].cubes, mix.final)
+        and any place: Place {
+          group.first <= place <= group.last and could_be_at(samples, at, runs, place)
+        }
+    })
+    and (any head in members {
+      any tail in members {
+        head != tail
+          and could_be_at(samples, head, runs, group.first)
+          and could_be_at(samples, tail, runs, group.last)
+      }
+    })
+    and (every at in 0..samples.size {
+      if strength.is_complete(samples[at].cubes, mix.final)
+          and must_be_inside(group, samples, at, runs) {
+        members.has(at)
+      }
+    })
+    and group.mean.units == members.sum(at => result_of(samples, at, mix)) / rule.size
+    and group.mean < rule.min_mean
+}
+
+spec fn could_be_at(samples: [Sample], at: Int, runs: [Run], place: Place) -> Bool {
+  samples.get(at) is some(sample) and could_be_load(sample.label, runs, place.run, place.load)
+}
+
+// The label fits the log, and only loads between the group's first and its last.
+spec fn must_be_inside(group: Group, samples: [Sample], at: Int, runs: [Run]) -> Bool {
+  samples.get(at) is some(sample) and fits_the_log(sample.label, runs) and every place: Place {
+    if could_be_at(samples, at, runs, place) { group.first < place < group.last }
+  }
+}
+
+spec fn result_of(samples: [Sample], at: Int, mix: Mix) -> Int {
+  if samples.get(at) is some(sample) { strength.final_mean(sample.cubes, mix.final) } else { 0 }
+}
+
+// The mix can't fill a group yet, and a result that could be the run's is under the group's mean.
+pub spec fn has_too_few_results(runs: [Run], samples: [Sample], run: Int) -> Bool {
+  opaque
+
+  mix = runs.get(run)?.mix else return false
+  rule = mix.consecutive else return false
+  samples.count(sample => is_sure_result(sample, mix, runs)) < rule.size and any sample in samples {
+    could_be_from(sample.label, runs, run)
+      and strength.is_complete(sample.cubes, mix.final)
+      and strength.final_mean(sample.cubes, mix.final) < rule.min_mean.units
   }
 }
 
@@ -129,4 +291,9 @@ spec fn could_be_result(sample: Sample, mix: Mix, runs: [Run]) -> Bool {
   strength.is_complete(sample.cubes, mix.final) and any run in 0..runs.size {
     could_be_from(sample.label, runs, run) and runs[run].mix == mix
   }
+}
+
+spec fn is_sure_result(sample: Sample, mix: Mix, runs: [Run]) -> Bool {
+  opaque
+  could_be_result(sample, mix, runs) and is_surely_of(sample, mix, runs)
 }

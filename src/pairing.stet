@@ -151,3 +151,28 @@ pub spec fn could_be_load(label: Label, runs: [Run], run: Int, load: Int) -> Boo
 pub spec fn fits_the_log(label: Label, runs: [Run]) -> Bool {
   runs.any(run => fits_a_load(label, run, 0))
 }
+
+pub proof fn a_run_is_its_loads(label: Label, runs: [Run]) {
+  claim every run: Size {
+    every load: Size {
+      if could_be_load(label, runs, run, load) {
+        run < runs.size and could_be_from(label, runs, run)
+      }
+    }
+  } by {
+    unfold could_be_load(label, runs, run, load)
+    unfold could_be_from(label, runs, run)
+  }
+
+  claim every run in 0..runs.size {
+    if could_be_from(label, runs, run) {
+      any load in 0..runs[run].loads.size { could_be_load(label, runs, run, load) }
+    }
+  } by {
+    unfold could_be_from(label, runs, run)
+  }
+
+  claim if fits_the_log(label, runs) {
+    any run in 0..runs.size { could_be_from(label, runs, run) }
+  }
+}

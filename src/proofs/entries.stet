@@ -56,11 +56,6 @@ spec fn are_entries(entries: [Entry], mix: Mix, runs: [Run], samples: [Sample]) 
       == samples.count(sample => is_sure_result(sample, mix, runs))
 }
 
-spec fn is_sure_result(sample: Sample, mix: Mix, runs: [Run]) -> Bool {
-  opaque
-  could_be_result(sample, mix, runs) and is_surely_of(sample, mix, runs)
-}
-
 proof fn candidates_make_an_entry(
   found: Entry,
   item: Evidence,

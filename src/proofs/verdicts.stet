@@ -1,0 +1,297 @@
+// What's true of a mix's entries is true of the samples that they stand for.
+part of consecutive
+
+// This is `is_right`, in terms of one mix's entries.
+spec fn follows(verdict: Verdict, entries: [Entry], rule: Consecutive, run: Int) -> Bool {
+  match verdict {
+    :weak(group) =>
+      groups.is_weak(group, entries, rule) and group.first.run <= run <= group.last.run
+    :too_few(_) => not is_among_weak(entries, rule, run) and lacks_entries(entries, rule, run)
+    :clear => not is_among_weak(entries, rule, run) and not lacks_entries(entries, rule, run)
+  }
+}
+
+spec fn is_among_weak(entries: [Entry], rule: Consecutive, run: Int) -> Bool {
+  any group: Group {
+    groups.is_weak(group, entries, rule) and group.first.run <= run <= group.last.run
+  }
+}
+
+spec fn lacks_entries(entries: [Entry], rule: Consecutive, run: Int) -> Bool {
+  entries.count(entry => entry.is_surely_here) < rule.size and is_low_at(entries, rule, run)
+}
+
+spec fn is_low_at(entries: [Entry], rule: Consecutive, run: Int) -> Bool {
+  any entry in entries {
+    entry.result < rule.min_mean and any place in entry.places { place.run == run }
+  }
+}
+
+spec fn names_one_of(verdict: Verdict, weak: [Group], run: Int) -> Bool {
+  verdict is :weak(group) and weak.has(group) and group.first.run <= run <= group.last.run
+}
+
+proof fn no_rule_is_clear(mix: Mix, start: Int, end: Int, runs: [Run], samples: [Sample]) {
+  require is_whole_mix(runs, mix, start, end), mix.consecutive is none
+  claim every run in start..end { is_right(:clear, runs, samples, run) } by {
+    unfold is_right(:clear, runs, samples, run)
+    unfold has_too_few_results(runs, samples, run)
+    prove every group: Group {
+      if group.first.run <= run <= group.last.run { not is_weak_group(group, runs, samples) }
+    } by {
+      unfold is_weak_group(group, runs, samples)
+    }
+  }
+}
+
+proof fn entries_give_the_verdicts(
+  entries: [Entry],
+  rule: Consecutive,
+  mix: Mix,
+  start: Int,
+  end: Int,
+  runs: [Run],
+  samples: [Sample],
+) {
+  require is_whole_mix(runs, mix, start, end), mix.consecutive == rule
+  require are_entries(entries, mix, runs, samples)
+  claim every run in 0..runs.size { start <= run < end or follows(:clear, entries, rule, run) }
+  claim every run in start..end {
+    every verdict: Verdict {
+      if follows(verdict, entries, rule, run) { is_right(verdict, runs, samples, run) }
+    }
+  } by {
+    unfold is_right(verdict, runs, samples, run)
+  }
+
+  places_are_the_samples(entries, mix, start, end, runs, samples)
+  prove every group: Group {
+    if groups.is_weak(group, entries, rule) {
+      start <= group.first.run and group.last.run < end and is_weak_group(group, runs, samples)
+    }
+  } by {
+    weak_entries_are_weak_samples(group, entries, rule, mix, start, end, runs, samples)
+  }
+
+  prove every run in start..end {
+    every group: Group {
+      if is_weak_group(group, runs, samples) and group.first.run <= run <= group.last.run {
+        groups.is_weak(group, entries, rule)
+      }
+    }
+  } by {
+    weak_samples_are_weak_entries(group, run, entries, rule, mix, start, end, runs, samples)
+  }
+
+  prove every run in start..end {
+    is_among_weak(entries, rule, run) == is_in_weak_group(runs, samples, run)
+  }
+
+  prove every run in start..end {
+    lacks_entries(entries, rule, run) == has_too_few_results(runs, samples, run)
+  } by {
+    too_few_entries_are_too_few_results(run, entries, rule, mix, start, end, runs, samples)
+  }
+}
+
+proof fn places_are_the_samples(
+  entries: [Entry],
+  mix: Mix,
+  start: Int,
+  end: Int,
+  runs: [Run],
+  samples: [Sample],
+) {
+  require is_whole_mix(runs, mix, start, end), are_entries(entries, mix, runs, samples)
+  claim every entry in entries {
+    entry.result.units == result_of(samples, entry.sample, mix)
+      and strength.is_complete(samples[entry.sample].cubes, mix.final)
+      and every place: Place {
+        entry.places.has(place)
+          == (start <= place.run < end and could_be_at(samples, entry.sample, runs, place))
+      }
+  } by {
+    unfold stands_for(entry, samples[entry.sample], mix, runs)
+  }
+
+  claim every at in 0..samples.size {
+    every place: Place {
+      if start <= place.run < end
+          and could_be_at(samples, at, runs, place)
+          and strength.is_complete(samples[at].cubes, mix.final) {
+        groups.could_be_at(entries, at, place)
+      }
+    }
+  } by {
+    pairing.a_run_is_its_loads(samples[at].label, runs)
+    prove could_be_from(samples[at].label, runs, place.run)
+    prove could_be_result(samples[at], mix, runs)
+  }
+}
+
+proof fn between_is_inside(
+  group: Group,
+  entry: Entry,
+  mix: Mix,
+  start: Int,
+  end: Int,
+  runs: [Run],
+  samples: [Sample],
+) {
+  require is_whole_mix(runs, mix, start, end), start <= group.first.run, group.last.run < end
+  require entry.sample < samples.size, stands_for(entry, samples[entry.sample], mix, runs)
+  claim groups.must_be_between(entry, group.first, group.last)
+    == must_be_inside(group, samples, entry.sample, runs)
+
+  label = samples[entry.sample].label
+  unfold stands_for(entry, samples[entry.sample], mix, runs)
+  pairing.a_run_is_its_loads(label, runs)
+  if must_be_inside(group, samples, entry.sample, runs) {
+    prove every run: Size {
+      every load: Size {
+        if could_be_load(label, runs, run, load) { start <= run < end }
+      }
+    } by {
+      prove could_be_at(samples, entry.sample, runs, Place { run, load })
+    }
+
+    prove is_surely_of(samples[entry.sample], mix, runs)
+  }
+}
+
+proof fn weak_entries_are_weak_samples(
+  group: Group,
+  entries: [Entry],
+  rule: Consecutive,
+  mix: Mix,
+  start: Int,
+  end: Int,
+  runs: [Run],
+  samples: [Sample],
+) {
+  require is_whole_mix(runs, mix, start, end), mix.consecutive == rule
+  require are_entries(entries, mix, runs, samples), groups.is_weak(group, entries, rule)
+  claim start <= group.first.run and group.last.run < end and is_weak_group(group, runs, samples)
+
+  unfold groups.is_weak(group, entries, rule)
+  places_are_the_samples(entries, mix, start, end, runs, samples)
+  prove start <= group.first.run <= group.last.run < end
+  prove every at in group.samples {
+    every place: Place {
+      if groups.could_be_at(entries, at, place) { could_be_at(samples, at, runs, place) }
+    }
+  }
+
+  prove every at in group.samples {
+    at < samples.size and strength.is_complete(samples[at].cubes, mix.final)
+  }
+
+  prove every at in 0..samples.size {
+    if strength.is_complete(samples[at].cubes, mix.final)
+        and must_be_inside(group, samples, at, runs) {
+      group.samples.has(at)
+    }
+  } by {
+    pairing.a_run_is_its_loads(samples[at].label, runs)
+    prove every run: Size {
+      every load: Size {
+        if could_be_load(samples[at].label, runs, run, load) { start <= run < end }
+      }
+    } by {
+      prove could_be_at(samples, at, runs, Place { run, load })
+    }
+
+    prove could_be_result(samples[at], mix, runs)
+    prove every entry in entries {
+      if entry.sample == at { group.samples.has(at) }
+    } by {
+      between_is_inside(group, entry, mix, start, end, runs, samples)
+    }
+  }
+
+  prove every at in group.samples { groups.result_of(entries, at) == result_of(samples, at, mix) }
+  prove group.samples.sum(at => groups.result_of(entries, at))
+    == group.samples.sum(at => result_of(samples, at, mix))
+  prove identical(runs[group.first.run].mix, mix)
+  unfold is_weak_group(group, runs, samples)
+}
+
+proof fn weak_samples_are_weak_entries(
+  group: Group,
+  run: Int,
+  entries: [Entry],
+  rule: Consecutive,
+  mix: Mix,
+  start: Int,
+  end: Int,
+  runs: [Run],
+  samples: [Sample],
+) {
+  require is_whole_mix(runs, mix, start, end), mix.consecutive == rule
+  require are_entries(entries, mix, runs, samples), is_weak_group(group, runs, samples)
+  require start <= run < end, group.first.run <= run <= group.last.run
+  claim groups.is_weak(group, entries, rule)
+
+  unfold is_weak_group(group, runs, samples)
+  prove identical(runs[group.first.run].mix, mix)
+  prove start <= group.first.run <= group.last.run < end
+  places_are_the_samples(entries, mix, start, end, runs, samples)
+  prove every at in group.samples {
+    every place: Place {
+      if group.first <= place <= group.last and could_be_at(samples, at, runs, place) {
+        groups.could_be_at(entries, at, place)
+      }
+    }
+  }
+
+  prove every entry in entries {
+    if groups.must_be_between(entry, group.first, group.last) { group.samples.has(entry.sample) }
+  } by {
+    between_is_inside(group, entry, mix, start, end, runs, samples)
+  }
+
+  prove every at in group.samples { groups.result_of(entries, at) == result_of(samples, at, mix) }
+  prove group.samples.sum(at => groups.result_of(entries, at))
+    == group.samples.sum(at => result_of(samples, at, mix))
+  unfold groups.is_weak(group, entries, rule)
+}
+
+proof fn too_few_entries_are_too_few_results(
+  run: Int,
+  entries: [Entry],
+  rule: Consecutive,
+  mix: Mix,
+  start: Int,
+  end: Int,
+  runs: [Run],
+  samples: [Sample],
+) {
+  require is_whole_mix(runs, mix, start, end), mix.consecutive == rule, start <= run < end
+  require are_entries(entries, mix, runs, samples)
+  claim lacks_entries(entries, rule, run) == has_too_few_results(runs, samples, run)
+
+  unfold has_too_few_results(runs, samples, run)
+  prove identical(runs[run].mix, mix)
+  places_are_the_samples(entries, mix, start, end, runs, samples)
+  prove every entry in entries {
+    (any place in entry.places { place.run == run })
+      == could_be_from(samples[entry.sample].label, runs, run)
+  } by {
+    pairing.a_run_is_its_loads(samples[entry.sample].label, runs)
+    prove every load: Size {
+      if could_be_load(samples[entry.sample].label, runs, run, load) {
+        entry.places.has(Place { run, load })
+      }
+    }
+  }
+
+  prove every at in 0..samples.size {
+    if could_be_from(samples[at].label, runs, run)
+        and strength.is_complete(samples[at].cubes, mix.final)
+        and result_of(samples, at, mix) < rule.min_mean.units {
+      is_low_at(entries, rule, run)
+    }
+  } by {
+    prove could_be_result(samples[at], mix, runs)
+  }
+}
