@@ -207,6 +207,7 @@ pub spec fn is_right(verdict: Verdict, runs: [Run], samples: [Sample], run: Int)
 }
 
 pub spec fn is_in_weak_group(runs: [Run], samples: [Sample], run: Int) -> Bool {
+  opaque
   any group: Group {
     is_weak_group(group, runs, samples) and group.first.run <= run <= group.last.run
   }

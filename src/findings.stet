@@ -1,7 +1,7 @@
 // Decides what the samples show about each run.
 part proofs/findings
 
-import ./consecutive { Verdict }
+import ./consecutive { Verdict, has_too_few_results, is_in_weak_group }
 import ./evidence { Evidence, could_be_weak, is_failure, is_only_from }
 import ./lab { Sample }
 import ./mixes { Mix }
@@ -47,10 +47,19 @@ pub fn assess(runs: [Run], samples: [Sample], known_mixes: Map<Text, Mix>) -> As
     }
   }
 
+  // No run is let off if some reading of the labels puts it inside a weak group.
+  claim every run in 0..runs.size {
+    if is_in_weak_group(runs, samples, run) { result.findings[run].status is :in_doubt }
+  }
+
+  // The group that a finding names is a weak one, and the run is inside it.
+  claim every run in 0..runs.size {
+    consecutive.is_right(result.findings[run].sequence, runs, samples, run)
+  }
+
   // No run's finding is better or worse than README.md's table says.
   claim every run in 0..runs.size {
-    result.findings[run].status
-      == deserved(runs, samples, known_mixes, run, result.findings[run].sequence)
+    result.findings[run].status == deserved(runs, samples, known_mixes, run)
   }
 
   // The samples behind a finding are those that could be from its run, once each.
@@ -64,6 +73,15 @@ pub fn assess(runs: [Run], samples: [Sample], known_mixes: Map<Text, Mix>) -> As
   paired = samples.map(sample => evidence.of(sample, runs, known_mixes))
   samples_by_run = evidence.by_run(paired, runs.size)
   sequences = consecutive.verdicts(runs, paired)
+  prove consecutive.samples_of(paired) == samples
+  prove every run in 0..runs.size {
+    (sequences[run] is :weak(_)) == is_in_weak_group(runs, samples, run)
+      and (sequences[run] is :weak(_)
+        or (sequences[run] is :too_few(_)) == has_too_few_results(runs, samples, run))
+  } by {
+    unfold consecutive.is_right(sequences[run], runs, samples, run)
+  }
+
   findings = List.filled_by(runs.size, at => {
     finding_for(runs[at].mix, samples_by_run[at], paired, sequences[at])
   })
@@ -77,7 +95,7 @@ pub fn assess(runs: [Run], samples: [Sample], known_mixes: Map<Text, Mix>) -> As
   }
 
   prove every run in 0..runs.size {
-    findings[run].status == deserved(runs, samples, known_mixes, run, sequences[run])
+    findings[run].status == deserved(runs, samples, known_mixes, run)
   } by {
     behind = samples_by_run[run]
     prove every at in 0..samples.size {
@@ -100,7 +118,7 @@ pub fn assess(runs: [Run], samples: [Sample], known_mixes: Map<Text, Mix>) -> As
       }
     }
   } by {
-    supported_has_a_pass(runs, samples, known_mixes, run, sequences[run])
+    supported_has_a_pass(runs, samples, known_mixes, run)
   }
 
   Assessment { evidence: paired, findings }
@@ -115,10 +133,9 @@ fn finding_for(mix: Mix, samples: [Size], paired: [Evidence], sequence: Verdict)
     not paired[at].is_failing and not strength.is_weak(paired[at].sample.cubes, mix.final)
   } {
     result.status == first_that_applies(
-      false,
+      sequence is :weak(_),
       any at in samples { is_own(paired[at], mix) },
-      any at in samples { is_due(paired[at].sample, mix) },
-      sequence,
+      any at in samples { is_due(paired[at].sample, mix) } or sequence is :too_few(_),
     )
   }
 
@@ -141,32 +158,20 @@ fn counts_as_sample(item: Evidence, mix: Mix) -> Bool {
 }
 
 // The finding that README.md gives a run, in terms of the samples as they were read.
-spec fn deserved(
-  runs: [Run],
-  samples: [Sample],
-  known_mixes: Map<Text, Mix>,
-  run: Int,
-  sequence: Verdict,
-) -> Status {
+spec fn deserved(runs: [Run], samples: [Sample], known_mixes: Map<Text, Mix>, run: Int) -> Status {
   require 0 <= run < runs.size
 
   first_that_applies(
-    has_failure(runs, samples, known_mixes, run),
+    has_failure(runs, samples, known_mixes, run) or is_in_weak_group(runs, samples, run),
     has_own_sample(runs, samples, run),
-    has_result_due(runs, samples, run),
-    sequence,
+    has_result_due(runs, samples, run) or has_too_few_results(runs, samples, run),
   )
 }
 
-spec fn first_that_applies(
-  is_failed: Bool,
-  is_sampled: Bool,
-  is_awaited: Bool,
-  sequence: Verdict,
-) -> Status {
-  if is_failed or sequence is :weak(_) { return :in_doubt }
+spec fn first_that_applies(is_doubted: Bool, is_sampled: Bool, is_awaited: Bool) -> Status {
+  if is_doubted { return :in_doubt }
   if not is_sampled { return :undersampled }
-  if is_awaited or sequence is :too_few(_) { :awaiting } else { :supported }
+  if is_awaited { :awaiting } else { :supported }
 }
 
 spec fn is_own(item: Evidence, mix: Mix) -> Bool {

@@ -6,9 +6,8 @@ proof fn supported_has_a_pass(
   samples: [Sample],
   known_mixes: Map<Text, Mix>,
   run: Int,
-  sequence: Verdict,
 ) {
-  require 0 <= run < runs.size, deserved(runs, samples, known_mixes, run, sequence) is :supported
+  require 0 <= run < runs.size, deserved(runs, samples, known_mixes, run) is :supported
   claim any sample in samples {
     is_only_from(sample, runs, run) and strength.meets_final_test(sample.cubes, runs[run].mix.final)
   }
