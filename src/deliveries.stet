@@ -26,6 +26,11 @@ pub fn read(text: Str, known_mixes: Map<Text, Mix>) -> List<Load> {
   claim if succeeds { result.all_distinct(load => (load.ticket.key, load.date)) }
   claim if succeeds and read_rows(text) returns rows { result.size == rows.size }
 
+  // The report shows a load under its parts, so one with none would be dropped.
+  claim if succeeds {
+    every load in result { load.parts.size > 0 }
+  }
+
   var loads = List<Load>()
   var ticket_lines = Map<(Text, Date), Int>(), timed_pours = Map<(Text, Date), Bool>()
   for at, row in read_rows(text) {

@@ -2,7 +2,7 @@
 import printf
 import time { Date }
 import ./evidence { Evidence }
-import ./findings { Assessment, Status }
+import ./findings { Assessment, Finding, Status }
 import ./groups { Group }
 import ./mixes { Consecutive, Mix, Mpa }
 import ./pairing { Origin }
@@ -13,7 +13,15 @@ import ./strength { Cube }
 pub type Report { runs: List<Run>, assessment: Assessment, parts: List<Part> }
 
 pub fn Report.new(take runs: List<Run>, take assessment: Assessment) -> Report {
-  var all_parts = parts.gather(runs, assessment.findings).values()
+  // It's all clear just when every load that went into a part is supported, and no sample is lost.
+  claim result.is_all_clear()
+    == (not has_unsupported_part(old runs, (old assessment).findings)
+      and every item in (old assessment).evidence { item.origin.candidates.size > 0 })
+
+  by_key = parts.gather(runs, assessment.findings)
+  var all_parts = by_key.values()
+  prove all_parts.any(part => part.status is not :supported)
+    == has_unsupported_part(runs, assessment.findings)
   all_parts.sort_by(part => (Int(part.status), part.name.key[..]))
   Report { runs, assessment, parts: all_parts }
 }
@@ -22,6 +30,12 @@ pub fn Report.new(take runs: List<Run>, take assessment: Assessment) -> Report {
 pub fn Report.is_all_clear(self) -> Bool {
   @parts.all(part => part.status is :supported)
     and not @assessment.evidence.any(item => item.origin.is_unknown())
+}
+
+spec fn has_unsupported_part(runs: [Run], findings: [Finding]) -> Bool {
+  any at in 0..runs.size {
+    findings.get(at)?.status != :supported and any load in runs[at].loads { load.parts.size > 0 }
+  }
 }
 
 // Passes `add` the report a line at a time, with the worst parts first.
