@@ -1,7 +1,6 @@
 // Applies each mix's rule for consecutive results to its runs.
 part proofs/entries, proofs/verdicts
 
-import ./deliveries
 import ./evidence { Evidence, is_paired }
 import ./groups { Entry, Group, Place }
 import ./lab { Sample }
@@ -22,8 +21,6 @@ pub fn verdicts(runs: [Run], evidence: [Evidence]) -> List<Verdict> {
 
   var found = List.filled(runs.size, Verdict.clear), start = 0
   while start < runs.size {
-    invariant 0 <= start <= runs.size and found.size == runs.size and is_boundary(runs, start)
-    invariant every run in 0..start { is_right(found[run], runs, samples_of(evidence), run) }
     invariant every run in start..runs.size { found[run] is :clear }
 
     mix = runs[start].mix
@@ -117,9 +114,6 @@ fn apply(rule: Consecutive, entries: [Entry], edit verdicts: [Verdict]) {
   mark_too_few(rule, entries, edit verdicts)
   weak = groups.weak_groups(entries, rule)
   mark_weak(weak, edit verdicts)
-  prove every run in 0..verdicts.size {
-    groups.is_spanned(weak, run, run) == is_among_weak(entries, rule, run)
-  }
 }
 
 fn mark_too_few(rule: Consecutive, entries: [Entry], edit verdicts: [Verdict]) {
@@ -134,11 +128,6 @@ fn mark_too_few(rule: Consecutive, entries: [Entry], edit verdicts: [Verdict]) {
   results = entries.count(entry => entry.is_surely_here)
   if results >= rule.size { return }
   for at, entry in entries {
-    invariant every run in 0..verdicts.size {
-      verdicts[run]
-        == if is_low_at(entries[..at], rule, run) { :too_few(results) } else { (old verdicts)[run] }
-    }
-
     if entry.result >= rule.min_mean { continue }
     for done, place in entry.places {
       invariant every run in 0..verdicts.size {
@@ -170,23 +159,9 @@ fn mark_weak(weak: [Group], edit verdicts: [Verdict]) {
   var next_run = 0
   for at, group in weak {
     invariant next_run == if at == 0 { 0 } else { weak[at - 1].last.run + 1 }
-    invariant every run in 0..verdicts.size {
-      if groups.is_spanned(weak[..at], run, run) {
-        names_one_of(verdicts[run], weak, run)
-      } else {
-        verdicts[run] == (old verdicts)[run]
-      }
-    }
 
     from = max(group.first.run, next_run)
-    spec before = verdicts
-    for run in from..group.last.run + 1 {
-      invariant every other in 0..verdicts.size {
-        verdicts[other] == if from <= other < run { :weak(group) } else { before[other] }
-      }
-
-      verdicts[run] = :weak(group)
-    }
+    for run in from..group.last.run + 1 { verdicts[run] = :weak(group) }
 
     next_run = group.last.run + 1
   }
@@ -221,6 +196,9 @@ pub spec fn is_weak_group(group: Group, runs: [Run], samples: [Sample]) -> Bool 
   mix = runs.get(group.first.run)?.mix else return false
   rule = mix.consecutive else return false
   members = group.samples
+
+  // It has the rule's number of different final results, each of which could be from within it, and
+  // two of which could be its ends. It leaves out no result that has to lie between those.
   group.first <= group.last
     and group.last.run < runs.size
     and (every run in group.first.run..group.last.run + 1 { runs[run].mix == mix })

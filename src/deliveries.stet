@@ -58,9 +58,6 @@ pub fn read(text: Str, known_mixes: Map<Text, Mix>) -> List<Load> {
 
   // The sort is stable, so the log's order settles ties.
   loads.sort_by(load => (load.mix.name.key[..], load.date, load.time?.ms_since_midnight() else 0))
-  prove if mixes.are_keyed_by_name(known_mixes) {
-    every load in loads { known_mixes.get(load.mix.name.key) == load.mix }
-  }
 
   loads
 }

@@ -91,10 +91,6 @@ pub fn by_run(evidence: [Evidence], run_count: Size) -> List<List<Size>> {
     }
 
     for done, entry in item.origin.candidates {
-      invariant every samples in found {
-        is_rising(samples) and every other in samples { other <= at }
-      }
-
       invariant every later in done..item.origin.candidates.size {
         found.get(item.origin.candidates[later].run) is none
           or every other in found[item.origin.candidates[later].run] { other < at }

@@ -78,36 +78,16 @@ pub fn assess(runs: [Run], samples: [Sample], known_mixes: Map<Text, Mix>) -> As
     (sequences[run] is :weak(_)) == is_in_weak_group(runs, samples, run)
       and (sequences[run] is :weak(_)
         or (sequences[run] is :too_few(_)) == has_too_few_results(runs, samples, run))
-  } by {
-    unfold consecutive.is_right(sequences[run], runs, samples, run)
   }
 
   findings = List.filled_by(runs.size, at => {
     finding_for(runs[at].mix, samples_by_run[at], paired, sequences[at])
   })
 
-  prove every at in 0..samples.size {
-    every run in 0..runs.size {
-      if could_be_from(samples[at].label, runs, run) and could_be_weak(samples[at], runs) {
-        paired[at].is_failing and samples_by_run[run].has(at) and findings[run].status is :in_doubt
-      }
-    }
-  }
-
   prove every run in 0..runs.size {
     findings[run].status == deserved(runs, samples, known_mixes, run)
   } by {
-    behind = samples_by_run[run]
-    prove every at in 0..samples.size {
-      behind.has(at) == could_be_from(samples[at].label, runs, run)
-    }
-
-    prove every at in 0..samples.size {
-      (behind.has(at) and paired[at].origin.certain_run() is not none)
-        == is_only_from(samples[at], runs, run)
-    }
-
-    evidence_says_the_same(runs, samples, known_mixes, run, paired, behind)
+    evidence_says_the_same(runs, samples, known_mixes, run, paired, samples_by_run[run])
   }
 
   prove every run in 0..runs.size {

@@ -46,13 +46,9 @@ pub fn weak_groups(entries: [Entry], rule: Consecutive) -> List<Group> {
   proof every_order_is_alike(search.entries, entries, rule)
   var found = List<Group>()
   for first in 0..search.stops.size {
-    invariant every group in found { is_weak(group, entries, rule) }
-    invariant are_advancing(found)
     invariant every group in found {
       every at in first..search.stops.size { group.first.run <= search.stops[at].first.run }
     }
-
-    invariant every done in 0..first { search.is_searched_from(done, found) }
 
     reached = found.last()?.last.run
     if search.longest_weak_group(first, reached) is some(group) { found.push(group) }
@@ -77,12 +73,12 @@ fn Search.new(unsorted: [Entry], rule: Consecutive) -> Search {
   Search { rule, entries, stops, first_stops, last_stops }
 }
 
+// The first and last stop of each of `count` entries.
 fn extents(stops: [Stop], count: Size) -> (List<Size>, List<Size>) {
   claim are_extents(result.0, result.1, stops, count)
 
   var firsts = List.filled(count, Size(stops.size)), lasts = List.filled(count, Size(0))
   for at, stop in stops {
-    invariant firsts.size == count and lasts.size == count
     invariant every done in 0..at {
       every entry in stops[done].entries { entry < count and firsts[entry] <= done <= lasts[entry] }
     }
@@ -95,26 +91,7 @@ fn extents(stops: [Stop], count: Size) -> (List<Size>, List<Size>) {
           and stops[lasts[entry]].entries.has(entry))
     }
 
-    for seen, entry in stop.entries {
-      invariant firsts.size == count and lasts.size == count
-      invariant every done in 0..at {
-        every other in stops[done].entries {
-          other < count and firsts[other] <= done <= lasts[other]
-        }
-      }
-
-      invariant every other in stop.entries[..seen] {
-        other < count and firsts[other] <= at <= lasts[other]
-      }
-
-      invariant every other in 0..count {
-        firsts[other] == stops.size
-          or (firsts[other] <= at
-            and lasts[other] <= at
-            and stops[firsts[other]].entries.has(other)
-            and stops[lasts[other]].entries.has(other))
-      }
-
+    for entry in stop.entries {
       firsts[entry] = min(firsts[entry], at)
       lasts[entry] = at
     }
@@ -128,12 +105,7 @@ fn stops_of(entries: [Entry]) -> List<Stop> {
 
   by_place = entries_by_place(entries)
   places = by_place.entry_list().sorted_by(place => place.key)
-  prove places.all_distinct(place => place.key)
-  prove every later in 0..places.size {
-    every earlier in 0..later { places[earlier].key < places[later].key }
-  }
 
-  prove every place in places { could_all_be_at(place.value, place.key, entries) }
   prove every entry in 0..entries.size {
     every spot in entries[entry].places {
       any place in places { place.key == spot and place.value.has(entry) }
@@ -143,7 +115,6 @@ fn stops_of(entries: [Entry]) -> List<Stop> {
   var stops = List<Stop>()
   for at, place in places {
     invariant are_apart(stops)
-    invariant (stops.size == 0) == (at == 0)
     invariant if at > 0 { stops[stops.size - 1].last == places[at - 1].key }
     invariant every stop in stops { holds_its_entries(stop, entries) }
     invariant every done in 0..at {
@@ -162,6 +133,7 @@ fn stops_of(entries: [Entry]) -> List<Stop> {
   stops
 }
 
+// An entry is listed once at a place, even if it gives that place twice.
 fn entries_by_place(entries: [Entry]) -> Map<Place, List<Size>> {
   claim every place, here in result { could_all_be_at(here, place, entries) }
   claim every entry in 0..entries.size {
@@ -224,10 +196,6 @@ fn Search.longest_weak_group(self, first: Size, reached: Size?) -> Group? {
   var longest: Group? = none
   for last in first..@stops.size {
     invariant @is_pool(pool, first, last, last) and pool.trapped.size + 2 <= @rule.size
-    invariant if longest is some(group) { is_weak(group, @entries, @rule) }
-    invariant if longest is some(group) {
-      group.first == @stops[first].first and not reaches(reached, group.last)
-    }
 
     invariant every done in first..last {
       if @has_weak_choice(first, done) {
@@ -236,7 +204,6 @@ fn Search.longest_weak_group(self, first: Size, reached: Size?) -> Group? {
     }
 
     pool.admit(@stops[last].entries)
-    prove @is_pool(pool, first, last + 1, last)
     is_news = reached is none or (reached is some(run) and @stops[last].last.run > run)
     if is_news and @weak_group(first, last, pool) is some(group) { longest = group }
 
@@ -260,12 +227,7 @@ fn Pool.admit(edit self, entries: [Size]) {
     @seen.has(entry) == ((old @seen).has(entry) or entries.has(entry))
   }
 
-  for at, entry in entries {
-    invariant @is_tidy()
-    invariant every other: Size {
-      @seen.has(other) == ((old @seen).has(other) or entries[..at].has(other))
-    }
-
+  for entry in entries {
     if @seen.add(entry) {
       @optional.insert(@optional.partition_point(other => other < entry), entry)
     }
@@ -343,6 +305,7 @@ fn Search.weak_group(self, first: Size, last: Size, pool: Pool) -> Group? {
   none
 }
 
+// The two ends and the trapped entries, made up to `size` with the weakest optional ones.
 fn Pool.weakest_with(self, head: Size, tail: Size, size: Int) -> List<Size> {
   proved require @is_tidy() and head != tail and not @trapped.has(head) and not @trapped.has(tail)
   proved require @trapped.size + 2 <= size <= @trapped.size + @optional.size
@@ -351,7 +314,6 @@ fn Pool.weakest_with(self, head: Size, tail: Size, size: Int) -> List<Size> {
   var members: List<Size> = [head, tail]
   members.extend(@trapped)
   for at, entry in @optional {
-    invariant members.size <= size and @is_weakest_with(members, head, tail)
     invariant every other in @optional[..at] { members.has(other) }
     invariant every other in @optional[at..] {
       other == head or other == tail or not members.has(other)
@@ -365,12 +327,12 @@ fn Pool.weakest_with(self, head: Size, tail: Size, size: Int) -> List<Size> {
   members
 }
 
+// In the order of the first place that each could be from.
 fn Search.samples_in_order(self, members: [Size]) -> List<Size> {
   proved require every entry in members { entry < @entries.size }
   claim is_permutation(result, members.map(entry => @sample_of(entry)))
 
   in_order = members.sorted_by(entry => (@first_stops[entry], @entries[entry].sample))
-  proof permutation_map(in_order, members, entry => @sample_of(entry))
   samples = in_order.map(entry => @entries[entry].sample)
   prove samples == in_order.map(entry => @sample_of(entry))
   samples

@@ -38,7 +38,6 @@ pub fn Reading.is_clear(self) -> Bool {
 // Whether the field could have said this, which is a name's key or a date as 2027-03-01.
 pub fn Reading.fits(self, key: Str) -> Bool {
   claim if key.is_ascii() { result == could_have_said(@key, key) } by {
-    spotless_says_itself(@key, key)
     escaping_is_right(@key, key)
   }
 
@@ -89,12 +88,6 @@ pub spec fn could_have_said(field: [u8], text: [u8]) -> Bool {
   } else {
     text.size > 0 and (mark == '?' or mark == text[0]) and could_have_said(field[1..], text[1..])
   }
-}
-
-proof fn spotless_says_itself(field: [u8], text: [u8]) {
-  claim if is_spotless(field) { could_have_said(field, text) == (field == text) }
-
-  if field.size > 0 and text.size > 0 { spotless_says_itself(field[1..], text[1..]) }
 }
 
 proof fn escaping_is_right(field: [u8], text: [u8]) {

@@ -52,8 +52,6 @@ fn candidates_within(label: Label, runs: [Run], allowed: u8) -> List<Candidates>
 
   var found = List<Candidates>()
   for at, run in runs {
-    invariant lists_exactly(found, label, runs[..at], allowed) and are_listed_once(found)
-
     loads = loads_within(label, run, allowed)
     if not loads.is_empty() { found.push(Candidates { run: at, loads }) }
   }
@@ -159,17 +157,12 @@ pub proof fn a_run_is_its_loads(label: Label, runs: [Run]) {
         run < runs.size and could_be_from(label, runs, run)
       }
     }
-  } by {
-    unfold could_be_load(label, runs, run, load)
-    unfold could_be_from(label, runs, run)
   }
 
   claim every run in 0..runs.size {
     if could_be_from(label, runs, run) {
       any load in 0..runs[run].loads.size { could_be_load(label, runs, run, load) }
     }
-  } by {
-    unfold could_be_from(label, runs, run)
   }
 
   claim if fits_the_log(label, runs) {

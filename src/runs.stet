@@ -55,7 +55,6 @@ pub fn split(loads: [Load]) -> List<Run> {
   var current = Run(loads.first() else return runs)
   for at in 1..loads.size {
     invariant runs.flat_map(run => run.loads) + current.loads == loads[..at]
-    invariant every run in 1..runs.size { has_to_end(runs[run - 1], runs[run].loads[0]) }
     invariant if runs.size > 0 { has_to_end(runs[runs.size - 1], current.loads[0]) }
 
     load = loads[at]

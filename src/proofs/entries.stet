@@ -21,9 +21,6 @@ proof fn mixes_are_together(runs: [Run]) {
     every earlier in 0..later {
       runs[earlier].mix == runs[later].mix or runs[earlier].mix.name.key < runs[later].mix.name.key
     }
-  } by {
-    prove deliveries.may_precede(runs[earlier].loads[0], runs[later].loads[0])
-    unfold deliveries.may_precede(runs[earlier].loads[0], runs[later].loads[0])
   }
 }
 
@@ -76,17 +73,11 @@ proof fn candidates_make_an_entry(
   claim stands_for(found, item.sample, mix, runs)
 
   label = item.sample.label
-  unfold stands_for(found, item.sample, mix, runs)
-  prove could_be_from(label, runs, candidates[0].run) and runs[candidates[0].run].mix == mix
   prove (candidates.size == item.origin.candidates.size)
     == every entry in item.origin.candidates { start <= entry.run < end }
-  prove every entry in item.origin.candidates { could_be_from(label, runs, entry.run) } by {
-    prove evidence.has_candidate_in(item, entry.run)
-  }
+  prove every entry in item.origin.candidates { could_be_from(label, runs, entry.run) }
 
-  prove found.is_surely_here == is_surely_of(item.sample, mix, runs)
   places_of_candidates(candidates)
-  prove found.places.has(Place { run: candidates[0].run, load: candidates[0].loads[0] })
   prove every place: Place {
     (any entry in candidates { entry.run == place.run and entry.loads.has(place.load) })
       == (start <= place.run < end and could_be_load(label, runs, place.run, place.load))

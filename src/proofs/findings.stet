@@ -19,8 +19,6 @@ proof fn supported_has_a_pass(
     }
   } by {
     prove could_be_from(sample.label, runs, run)
-    prove not is_failure(sample, runs, known_mixes)
-    prove not strength.is_weak(sample.cubes, final)
     prove strength.is_complete(sample.cubes, final)
   }
 }
@@ -52,33 +50,4 @@ proof fn evidence_says_the_same(
 
   claim (any at in behind { is_own(paired[at], mix) }) == has_own_sample(runs, samples, run)
   claim (any at in behind { is_due(paired[at].sample, mix) }) == has_result_due(runs, samples, run)
-
-  prove every at in 0..samples.size {
-    if is_only_from(samples[at], runs, run)
-        and not strength.is_too_late(samples[at].cubes, mix.final) {
-      any other in behind { is_own(paired[other], mix) }
-    }
-  } by {
-    prove behind.has(at) and is_own(paired[at], mix)
-  }
-
-  prove every at in behind {
-    if is_own(paired[at], mix) { has_own_sample(runs, samples, run) }
-  } by {
-    prove is_only_from(samples[at], runs, run)
-  }
-
-  prove every at in 0..samples.size {
-    if could_be_from(samples[at].label, runs, run) and is_due(samples[at], mix) {
-      any other in behind { is_due(paired[other].sample, mix) }
-    }
-  } by {
-    prove behind.has(at) and is_due(paired[at].sample, mix)
-  }
-
-  prove every at in behind {
-    if is_due(paired[at].sample, mix) { has_result_due(runs, samples, run) }
-  } by {
-    prove could_be_from(samples[at].label, runs, run)
-  }
 }

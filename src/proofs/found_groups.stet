@@ -24,11 +24,7 @@ proof fn filling_is_weak(
 
   entries = search.entries
   samples = members.map(entry => search.sample_of(entry))
-  unfold is_weak(group, entries, search.rule)
-  prove group.first <= group.last
-  prove group.samples.size == search.rule.size
   prove samples.all_distinct(sample => sample)
-  prove group.samples.all_distinct(sample => sample)
   prove every entry in members { group.samples.has(entries[entry].sample) }
   prove every entry in members {
     any place: Place {
@@ -38,13 +34,6 @@ proof fn filling_is_weak(
     has_a_place_between(search, entry, first, last)
   }
 
-  prove every sample in samples {
-    any place: Place {
-      group.first <= place <= group.last and could_be_at(entries, sample, place)
-    }
-  }
-
-  prove every sample in group.samples { samples.has(sample) }
   prove entries[head].sample != entries[tail].sample
   prove could_be_at(entries, entries[head].sample, group.first)
     and could_be_at(entries, entries[tail].sample, group.last)
@@ -59,7 +48,6 @@ proof fn filling_is_weak(
   }
 
   prove samples.sum(sample => result_of(entries, sample)) == search.total(members)
-  prove group.samples.sum(sample => result_of(entries, sample)) == search.total(members)
 }
 
 proof fn has_a_place_between(search: Search, entry: Size, first: Int, last: Int) {
@@ -69,32 +57,19 @@ proof fn has_a_place_between(search: Search, entry: Size, first: Int, last: Int)
     search.stops[first].first <= place <= search.stops[last].last
       and could_be_at(search.entries, search.entries[entry].sample, place)
   }
-
-  prove every at in first..last + 1 {
-    if search.stops[at].entries.has(entry) {
-      search.stops[first].first <= search.stops[at].first <= search.stops[last].last
-        and could_be_at(search.entries, search.entries[entry].sample, search.stops[at].first)
-    }
-  }
 }
 
 proof fn between_is_trapped(search: Search, entry: Size, first: Int, last: Int) {
   require search.is_ready(), 0 <= first <= last < search.stops.size, entry < search.entries.size
   require must_be_between(search.entries[entry], search.stops[first].first, search.stops[last].last)
   claim search.is_trapped(entry, first, last)
-
-  places = search.entries[entry].places
-  prove is_at_a_stop(search.stops, entry, places[0])
-  from = search.first_stops[entry]
-  to = search.last_stops[entry]
-  prove from <= to < search.stops.size
-  prove places.has(search.stops[from].first) and places.has(search.stops[to].last)
 }
 
 // Sorting the entries changes no group.
 proof fn every_order_is_alike(a: [Entry], b: [Entry], rule: Consecutive) {
   require is_permutation(a, b), b.all_distinct(entry => entry.sample)
   claim every group: Group { is_weak(group, a, rule) == is_weak(group, b, rule) } by {
+    // Whichever order it's weak in, it's weak in the other.
     if is_weak(group, a, rule) {
       weak_in_any_order(a, b, rule, group)
     } else {
@@ -107,17 +82,7 @@ proof fn weak_in_any_order(a: [Entry], b: [Entry], rule: Consecutive, group: Gro
   require is_permutation(a, b), b.all_distinct(entry => entry.sample), is_weak(group, a, rule)
   claim is_weak(group, b, rule)
 
-  unfold is_weak(group, a, rule)
-  unfold is_weak(group, b, rule)
   permutation_has_same_items(a, b)
-  prove a.all_distinct(entry => entry.sample)
-  prove every sample in group.samples {
-    every place: Place {
-      if could_be_at(a, sample, place) { could_be_at(b, sample, place) }
-    }
-  }
 
   prove every sample in group.samples { result_of(a, sample) == result_of(b, sample) }
-  prove group.samples.sum(sample => result_of(a, sample))
-    == group.samples.sum(sample => result_of(b, sample))
 }

@@ -35,7 +35,6 @@ proof fn none_is_missed(search: Search, found: [Group], group: Group) {
   claim is_spanned(found, group.first.run, group.last.run)
 
   entries = search.entries
-  unfold is_weak(group, entries, search.rule)
   prove every head in group.samples {
     every tail in group.samples {
       if head != tail
@@ -49,7 +48,6 @@ proof fn none_is_missed(search: Search, found: [Group], group: Group) {
     last = stop_of(search, tail, group.last)
     group_is_a_choice(search, group, head, tail, first, last)
     prove search.is_searched_from(first, found)
-    prove is_spanned(found, search.stops[first].first.run, search.stops[last].last.run)
   }
 }
 
@@ -100,8 +98,6 @@ proof fn group_is_a_choice(
   entries = search.entries
   members = group.samples.map(sample => entry_of(search, sample))
   choice = Choice { members, head: entry_of(search, head), tail: entry_of(search, tail) }
-  unfold is_weak(group, entries, search.rule)
-  prove first <= last
   prove every sample in group.samples {
     every place: Place {
       if group.first <= place <= group.last and could_be_at(entries, sample, place) {
@@ -126,7 +122,6 @@ proof fn group_is_a_choice(
   } by {
     trapped_is_between(search, entry, first, last)
     prove must_be_between(entries[entry], group.first, group.last)
-    prove group.samples.has(entries[entry].sample)
     prove entry_of(search, entries[entry].sample) == entry
   }
 
@@ -134,49 +129,35 @@ proof fn group_is_a_choice(
     result_of(entries, sample) == search.units_of(entry_of(search, sample))
   }
 
-  prove search.total(members) == group.samples.sum(sample => result_of(entries, sample))
   prove search.is_weak_choice(choice, first, last)
-  unfold search.has_weak_choice(first, last)
 }
 
 proof fn trapped_is_between(search: Search, entry: Size, first: Int, last: Int) {
   require search.is_ready(), 0 <= first <= last < search.stops.size
   require search.is_trapped(entry, first, last)
   claim must_be_between(search.entries[entry], search.stops[first].last, search.stops[last].first)
-
-  prove search.entries[entry].places.has(search.stops[search.first_stops[entry]].first)
-  prove every place in search.entries[entry].places {
-    search.stops[first].last < place < search.stops[last].first
-  } by {
-    at = stop_of(search, search.entries[entry].sample, place)
-    prove entry_of(search, search.entries[entry].sample) == entry
-    prove first < at < last
-  }
 }
 
-// A choice has all the trapped entries and two ends besides, and nothing from outside the pool.
+// A choice has all the trapped entries and two ends besides.
 proof fn choice_needs_room(search: Search, trapped: [Size], first: Int, last: Int) {
   require search.is_ready(), trapped.all_distinct(entry => entry)
   require every entry in trapped { search.is_trapped(entry, first, last) }
   claim if search.has_weak_choice(first, last) { trapped.size + 2 <= search.rule.size }
 
-  unfold search.has_weak_choice(first, last)
   prove every choice: Choice {
     if search.is_weak_choice(choice, first, last) { trapped.size + 2 <= search.rule.size }
   } by {
-    prove not search.is_trapped(choice.head, first, last)
-      and not search.is_trapped(choice.tail, first, last)
     pigeonhole(trapped + [choice.head, choice.tail], entry => entry, choice.members)
   }
 }
 
+// A choice has nothing from outside the pool.
 proof fn choice_needs_entries(search: Search, pool: Pool, first: Int, last: Int) {
   require search.is_pool(pool, first, last + 1, last)
   claim if search.has_weak_choice(first, last) {
     search.rule.size <= pool.trapped.size + pool.optional.size
   }
 
-  unfold search.has_weak_choice(first, last)
   prove every choice: Choice {
     if search.is_weak_choice(choice, first, last) {
       search.rule.size <= pool.trapped.size + pool.optional.size
@@ -196,7 +177,6 @@ proof fn weakest_ends_suffice(search: Search, first: Int, last: Int) {
 
   claim not search.has_weak_choice(first, last)
 
-  unfold search.has_weak_choice(first, last)
   prove every choice: Choice { not search.is_weak_choice(choice, first, last) } by {
     head = weakest_end(search.stops[first].entries, choice.head, choice.tail)
     tail = weakest_end(search.stops[last].entries, choice.tail, head)
@@ -204,8 +184,6 @@ proof fn weakest_ends_suffice(search: Search, first: Int, last: Int) {
     members = exchanged(search, with_head, choice.tail, tail, first, last)
     mean_grows(search.total(members), search.total(choice.members), search.rule.size)
     prove search.is_weak_choice(Choice { members, head, tail }, first, last)
-    prove search.are_ruled_out(head, tail, first, last)
-    unfold search.are_ruled_out(head, tail, first, last)
   }
 }
 
@@ -220,6 +198,7 @@ spec fn weakest_end(at_stop: [Size], end: Size, taken: Size) -> Size {
   if at_stop[0] != taken { at_stop[0] } else { at_stop[1] }
 }
 
+// The members with `into` among them, in place of the stronger `out` if it wasn't there.
 spec fn exchanged(
   search: Search,
   members: [Size],
@@ -252,16 +231,13 @@ proof fn weakest_members_suffice(
   require search.total(members) / search.rule.size >= search.rule.min_mean.units
   claim search.are_ruled_out(head, tail, first, last)
 
-  unfold search.are_ruled_out(head, tail, first, last)
   prove every choice: Choice {
     if choice.head == head and choice.tail == tail {
       not search.is_weak_choice(choice, first, last)
     }
   } by {
     prove every other in choice.members { members.has(other) or pool.optional.has(other) }
-    prove every entry in pool.trapped { choice.members.has(entry) }
     weaker_in_total(search, members, choice.members)
-    mean_grows(search.total(members), search.total(choice.members), search.rule.size)
   }
 }
 
@@ -284,9 +260,6 @@ proof fn weaker_in_total(search: Search, low: [Size], high: [Size]) {
   }
 
   partner = high.find(last) else high.find_where(entry => not low.has(entry)) else 0
-  prove last <= high[partner] and not rest.has(high[partner])
-  distinct_without(high, partner, entry => entry)
-  prove every entry in high { entry == high[partner] or high.without(partner).has(entry) }
   weaker_in_total(search, rest, high.without(partner))
 }
 

@@ -33,15 +33,7 @@ spec fn names_one_of(verdict: Verdict, weak: [Group], run: Int) -> Bool {
 
 proof fn no_rule_is_clear(mix: Mix, start: Int, end: Int, runs: [Run], samples: [Sample]) {
   require is_whole_mix(runs, mix, start, end), mix.consecutive is none
-  claim every run in start..end { is_right(:clear, runs, samples, run) } by {
-    unfold is_right(:clear, runs, samples, run)
-    unfold has_too_few_results(runs, samples, run)
-    prove every group: Group {
-      if group.first.run <= run <= group.last.run { not is_weak_group(group, runs, samples) }
-    } by {
-      unfold is_weak_group(group, runs, samples)
-    }
-  }
+  claim every run in start..end { is_right(:clear, runs, samples, run) }
 }
 
 proof fn entries_give_the_verdicts(
@@ -60,8 +52,6 @@ proof fn entries_give_the_verdicts(
     every verdict: Verdict {
       if follows(verdict, entries, rule, run) { is_right(verdict, runs, samples, run) }
     }
-  } by {
-    unfold is_right(verdict, runs, samples, run)
   }
 
   places_are_the_samples(entries, mix, start, end, runs, samples)
@@ -81,10 +71,6 @@ proof fn entries_give_the_verdicts(
     }
   } by {
     weak_samples_are_weak_entries(group, run, entries, rule, mix, start, end, runs, samples)
-  }
-
-  prove every run in start..end {
-    is_among_weak(entries, rule, run) == is_in_weak_group(runs, samples, run)
   }
 
   prove every run in start..end {
@@ -110,8 +96,6 @@ proof fn places_are_the_samples(
         entry.places.has(place)
           == (start <= place.run < end and could_be_at(samples, entry.sample, runs, place))
       }
-  } by {
-    unfold stands_for(entry, samples[entry.sample], mix, runs)
   }
 
   claim every at in 0..samples.size {
@@ -122,10 +106,6 @@ proof fn places_are_the_samples(
         groups.could_be_at(entries, at, place)
       }
     }
-  } by {
-    pairing.a_run_is_its_loads(samples[at].label, runs)
-    prove could_be_from(samples[at].label, runs, place.run)
-    prove could_be_result(samples[at], mix, runs)
   }
 }
 
@@ -144,17 +124,8 @@ proof fn between_is_inside(
     == must_be_inside(group, samples, entry.sample, runs)
 
   label = samples[entry.sample].label
-  unfold stands_for(entry, samples[entry.sample], mix, runs)
   pairing.a_run_is_its_loads(label, runs)
   if must_be_inside(group, samples, entry.sample, runs) {
-    prove every run: Size {
-      every load: Size {
-        if could_be_load(label, runs, run, load) { start <= run < end }
-      }
-    } by {
-      prove could_be_at(samples, entry.sample, runs, Place { run, load })
-    }
-
     prove is_surely_of(samples[entry.sample], mix, runs)
   }
 }
@@ -173,18 +144,7 @@ proof fn weak_entries_are_weak_samples(
   require are_entries(entries, mix, runs, samples), groups.is_weak(group, entries, rule)
   claim start <= group.first.run and group.last.run < end and is_weak_group(group, runs, samples)
 
-  unfold groups.is_weak(group, entries, rule)
   places_are_the_samples(entries, mix, start, end, runs, samples)
-  prove start <= group.first.run <= group.last.run < end
-  prove every at in group.samples {
-    every place: Place {
-      if groups.could_be_at(entries, at, place) { could_be_at(samples, at, runs, place) }
-    }
-  }
-
-  prove every at in group.samples {
-    at < samples.size and strength.is_complete(samples[at].cubes, mix.final)
-  }
 
   prove every at in 0..samples.size {
     if strength.is_complete(samples[at].cubes, mix.final)
@@ -193,15 +153,7 @@ proof fn weak_entries_are_weak_samples(
     }
   } by {
     pairing.a_run_is_its_loads(samples[at].label, runs)
-    prove every run: Size {
-      every load: Size {
-        if could_be_load(samples[at].label, runs, run, load) { start <= run < end }
-      }
-    } by {
-      prove could_be_at(samples, at, runs, Place { run, load })
-    }
 
-    prove could_be_result(samples[at], mix, runs)
     prove every entry in entries {
       if entry.sample == at { group.samples.has(at) }
     } by {
@@ -212,8 +164,6 @@ proof fn weak_entries_are_weak_samples(
   prove every at in group.samples { groups.result_of(entries, at) == result_of(samples, at, mix) }
   prove group.samples.sum(at => groups.result_of(entries, at))
     == group.samples.sum(at => result_of(samples, at, mix))
-  prove identical(runs[group.first.run].mix, mix)
-  unfold is_weak_group(group, runs, samples)
 }
 
 proof fn weak_samples_are_weak_entries(
@@ -251,9 +201,6 @@ proof fn weak_samples_are_weak_entries(
   }
 
   prove every at in group.samples { groups.result_of(entries, at) == result_of(samples, at, mix) }
-  prove group.samples.sum(at => groups.result_of(entries, at))
-    == group.samples.sum(at => result_of(samples, at, mix))
-  unfold groups.is_weak(group, entries, rule)
 }
 
 proof fn too_few_entries_are_too_few_results(
@@ -270,8 +217,8 @@ proof fn too_few_entries_are_too_few_results(
   require are_entries(entries, mix, runs, samples)
   claim lacks_entries(entries, rule, run) == has_too_few_results(runs, samples, run)
 
-  unfold has_too_few_results(runs, samples, run)
   prove identical(runs[run].mix, mix)
+
   places_are_the_samples(entries, mix, start, end, runs, samples)
   prove every entry in entries {
     (any place in entry.places { place.run == run })
