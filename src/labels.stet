@@ -17,7 +17,8 @@ data Patterns { key: Text, letters: Text }
 pub fn Reading.new(typed: Str) -> Reading {
   name = Name(if Name(typed).key.is_empty() { "*" } else { typed })
   patterns: Patterns? = if has_smudge(name.key) {
-    Patterns { key: escaped(name.key), letters: escaped(name.letters else name.key) }
+    letters = if name.letters is some(whole) { escaped(whole) } else { escaped(name.key) }
+    Patterns { key: escaped(name.key), letters }
   } else {
     none
   }

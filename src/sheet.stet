@@ -11,14 +11,14 @@ pub data Row<T> { line: Int, cells: T }
 // A name that a person typed. Names that have the same key mean the same thing.
 // A key may spell one letter as two, as it does ß. Then `letters` is like the key, but keeps it
 // whole.
-pub data Name { text: Text, key: Text, letters: Text? }
+pub data Name { text: Text, key: Text, letters: Frozen<Text>? }
 
 pub fn Name.new(typed: Str) -> Name {
   text = unicode.words(typed).join(" ")
   key = unicode.name_key(text)
   if text.is_ascii() { return Name { text, key, letters: none } }
   letters = unicode.fold_simple(unicode.nfc(text))
-  Name { text, letters: if letters == key { none } else { letters }, key }
+  Name { text, letters: if letters == key { none } else { Frozen.of(letters) }, key }
 }
 
 // Reads the name in a cell that has to be filled in.
