@@ -28,6 +28,10 @@ pub fn assess(runs: [Run], samples: [Sample], known_mixes: Map<Text, Mix>) -> As
   proved require are_in_order(runs)
   claim result.findings.size == runs.size
 
+  // Every sample is kept, with just the loads that it could be from.
+  claim consecutive.samples_of(result.evidence) == samples
+  claim every item in result.evidence { evidence.is_paired(item, runs) }
+
   // A sample that's weak for any run it could be from puts all of those runs in doubt.
   claim every sample in samples {
     every run in 0..runs.size {
