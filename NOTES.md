@@ -21,10 +21,12 @@ SPEC.md is a brief, so these are decided the cautious way until the owner says o
 ## Other rules
 - Names, tickets and headings are compared without regard to case or extra spaces, and a no-break space is a space. A part is shown as it was first spelled in the order of the runs.
 - A pour's loads are ordered by time, and then as they were logged. Either all of them have a time or none does. A pour that passes midnight is two pours.
+- On a label, one `?` is enough for a letter such as ß, though names compare it as ss.
 - A ticket may be used again on another date, but not on the same one. A logged ticket can't contain `?` or `*`, and a logged mix has to have rules.
 - All of a sample's rows need the same ticket, date and mix, and its cubes need different names. Samples with different names are different samples, even from one load.
 - If no load fits a whole label, the sample supports nothing. Its candidates are then the loads that differ in just one field, and any load whose ticket it gives clearly. If its mix fits none of theirs, it's also judged against every mix in the rules that does fit.
 - A sample with no candidates changes no part's finding. It's counted in the report's first line, and listed at the end.
+- A log with no loads has no parts, and so is all clear unless there are samples.
 - A sample has no result while one of its final cubes is still due, but it fails at once if those crushed so far average under the minimum.
 - A cube crushed after `latest_age` can't pass a sample, but fails it if it's under the minimum. A sample with such a cube, no result and no final cube due counts for no run.
 - The clock isn't consulted, so a result is awaited however overdue it is.

@@ -14,7 +14,7 @@ The example's report begins:
         S2, perhaps from one of 1107, 1108: failed, 43.75 against a minimum of 46 (day 28: 43, 44.5)
         no sample counts for this run
 
-It exits with 0 if every part is supported and every sample has a candidate load, and otherwise with 1. It exits with 2 for a file that it can't use, naming the line, and with 3 if it couldn't write the report. A site of 50,000 loads and 10,000 samples takes a few seconds.
+It exits with 0 if every part is supported and every sample has a candidate load, and otherwise with 1. It exits with 2 for a file that it can't use, naming the line, and with 3 if it couldn't write the report. A site of 50,000 loads and 10,000 samples takes about a second, or 15 if no label has a readable date.
 
 ## The three files
 They're CSV in UTF-8, with a row of headings. Other columns are ignored. Dates are written as 2026-11-02, and strengths are in MPa.
@@ -49,15 +49,36 @@ A run gets the first finding that applies, and a part gets that of its worst run
 NOTES.md has the finer points, and the questions that are open.
 
 ## What's proved
-For any loads, samples and rules, once they've been read:
-- Every load is in exactly one run. A run has one mix and one date, and keeps to the limits, unless it's a single truck that's over the volume.
+The proofs cover any site. They start from the rows of the files and end at the findings, before those are put into words.
+
+**Reading**
+- If the log is accepted, it has as many loads as rows, each with a part, and no ticket twice on one date. Each mix's loads are together, in order of date and time, and that's the order in which results count as consecutive.
+- If the laboratory's file is accepted, it has as many cubes as rows, and no two samples with one name.
+
+**Runs and samples**
+- Every load is in exactly one run. A run has one mix and one date, and keeps to the limits, unless it's a single truck that's over the volume. No run ends while the next load could have joined it.
+- A field of a label fits an ASCII ticket, date or mix just when it could have said that, with `?` for one character and `*` for any number. A sample's candidates are all the loads that its label fits, or else those that NOTES.md gives for a label that fits none.
+- A sample has a result just when enough cubes were crushed at the final age and none is still due, and the result is their mean. An early cube changes neither the result nor whether it passes, and a sample with only early cubes is still awaited.
+
+**Findings**
+- Each run gets exactly the finding in the table above, so it's neither better nor worse than its samples call for. The samples behind it are those that could be from it, once each.
 - A run is supported only if it has a sample whose label fits that run and no other, with enough cubes crushed at the final age, averaging at least the minimum.
-- An early cube changes neither a sample's result nor whether it passes, and a sample with only early cubes is still awaited.
 - If a sample is too weak for any run that it could be from, all of those runs are in doubt.
-- Every part in the log gets a finding, and it's no better than that of any load in it.
+- If any reading of the labels makes a weak group, every run from its first result to its last is in doubt. A group that a finding names is such a group: it has the rule's number of final results, each of which could be from that mix, with none twice and none left out that has to lie between its ends.
+- Every part in the log gets the finding of its worst load, and has the loads that went into it and no others.
+- The site is found all clear just when every load is supported and every sample has a candidate.
 
 ## What's only tested
-- The rule for consecutive results. The search is compared with trying every reading of the labels.
-- That a run which deserves support gets it, and the choice between undersampled and awaiting. Each part's finding is compared with a plain model of the rules, on generated sites.
-- Reading the files, ordering the loads, refusing a repeated load or cube, and whether one smudged field fits a ticket, a date or a mix.
-- The report's words and the exit codes.
+The real command runs on generated sites, and its whole report and exit code are compared with those of a plain model (src/model.tests). The sites have up to 3 mixes with rules of their own, 10 loads and 7 samples, with times, and with labels that are blank, smudged or misread. That, and examples, are all that check:
+- That a good file is accepted, that each cell ends up in the right field and each cube in the right sample, and that loads with no time or the same time keep the log's order.
+- That names are compared without regard to case or spaces, and that a blank field fits anything.
+- The report's words and order, the lists of undersampled pours and uncertain samples, and that the all-clear becomes exit code 0. So it's tested, and not proved, that all that was found gets printed.
+
+Other tests check:
+- That bad files are refused, including a repeated cube, and that damaged ones cause no crash.
+- Smudges on names that aren't ASCII.
+- That the proofs' definition of a weak group is the right one. The search is compared with trying every reading of the labels, one at a time.
+- A site of 50,000 loads, and exit code 3.
+
+## What's checked at run time
+The proofs don't show that the program finishes, and they rely on the claims of Stet's own libraries. Some indexes and sums are checked as it runs. If one were wrong, it would stop with exit code 101, and not go on with a wrong finding.
