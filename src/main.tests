@@ -198,6 +198,22 @@ test "a no-break space doesn't split off a supported copy of a part" with scenar
   })
 }
 
+test "an invisible character doesn't split a part, hide a load or count a cube twice"
+    with scenarios {
+  loads = "1,2027-03-01,A,8,Slab\n2,2027-03-02,A,8,Slab\u{200b}"
+  with_site(loads, "S1,a,1,,,28,45\nS2,a,2,,,28,10", () => {
+    expect run_command("rules loads cubes").stdout.starts_with("1 part: 1 in doubt,")
+
+    write_file("loads", log_heading + "11\u{200e},2027-03-01,A,8,Slab\n12,2027-03-02,A,8,Wall")
+    write_file("cubes", lab_heading + "S1,a,,2027-03-01,,28,45\nS2,a,1?,,,28,10")
+    expect run_command("rules loads cubes").stdout.starts_with("2 parts: 2 in doubt,")
+
+    write_file("cubes", lab_heading + "S1,a,12,,,28,45\nS1,\u{feff}a,12,,,28,45")
+    expect run_command("rules loads cubes").stderr
+      == "pours: cubes:3: cube a of sample S1 is already on line 2\n"
+  })
+}
+
 fn expect_the_models_report(site: Site) {
   files = [("rules", site.rules()), ("loads", site.log()), ("cubes", site.lab_report())]
   for (name, text) in files { write_file(name, text) }
