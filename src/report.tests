@@ -1,3 +1,4 @@
+import random { Rng }
 import ./deliveries
 import ./findings
 import ./lab
@@ -23,6 +24,40 @@ test "each part's finding matches the model's" (seed: u64) {
     expect headings
       == Model(site).parts().map(part => "{part.name}: {model.worst_first[part.status]}")
   }
+}
+
+// Soft hyphen, joiners, zero-width spaces, direction marks, a variation selector and a tag.
+const invisibles: List<Char> = [
+  '\u{ad}', '\u{34f}', '\u{61c}', '\u{200b}', '\u{200c}', '\u{200d}', '\u{200e}', '\u{200f}',
+  '\u{202a}', '\u{202c}', '\u{2060}', '\u{2066}', '\u{fe0f}', '\u{feff}', '\u{e0041}',
+]
+
+// Scatters them through a file's headings, and through the cells under those in `columns`.
+fn with_invisibles(edit rng: Rng, file: Str, columns: [Str]) -> Text {
+  rows = file.lines().map(line => line.split(',').list())
+  var text = ""
+  for number, row in rows {
+    for at, typed in row {
+      var cell = typed.char_list()
+      while (number == 0 or columns.has(rows[0][at])) and rng.chance(0.4) {
+        cell.insert(rng.between(0, cell.size), invisibles[rng.below(invisibles.size)])
+      }
+
+      for char in cell { text.push_char(char) }
+      text.push(if at + 1 < row.size { ',' } else { '\n' })
+    }
+  }
+
+  text
+}
+
+test "files that look the same give the same report" (seed: u64) {
+  site = sites.draw(seed)
+  var rng = random.new(seed)
+  rules = with_invisibles(edit rng, site.rules(), ["mix"])
+  log = with_invisibles(edit rng, site.log(), ["ticket", "mix", "parts"])
+  cubes = with_invisibles(edit rng, site.lab_report(), ["sample", "cube", "ticket", "date", "mix"])
+  expect lines_of(rules, log, cubes) == lines_of(site.rules(), site.log(), site.lab_report())
 }
 
 test "a damaged file is refused or reported on, and never crashes" (
