@@ -19,7 +19,7 @@ SPEC.md is a brief, so these are decided the cautious way until the owner says o
 7. Nothing in the files is silently dropped: it's in the report, or the file is refused.
 
 ## Other rules
-- Names, tickets and headings are compared without regard to case or extra spaces, and a no-break space is a space. A part is shown as it was first spelled in the order of the runs.
+- Names, tickets and headings are compared without regard to case or extra spaces. A no-break space is a space, and an invisible character, such as a zero-width space, is left out. A part is shown as it was first spelled in the order of the runs.
 - A pour's loads are ordered by time, and then as they were logged. Either all of them have a time or none does. A pour that passes midnight is two pours.
 - On a label, one `?` is enough for a letter such as ß, though names compare it as ss.
 - A ticket may be used again on another date, but not on the same one. A logged ticket can't contain `?` or `*`, and a logged mix has to have rules.

@@ -71,7 +71,7 @@ The proofs cover any site. They start from the rows of the files and end at the 
 ## What's only tested
 The real command runs on generated sites, and its whole report and exit code are compared with those of a plain model (src/model.tests). The sites have up to 3 mixes with rules of their own, 10 loads and 7 samples, with times, and with labels that are blank, smudged or misread. That, and examples, are all that check:
 - That a good file is accepted, that each cell ends up in the right field and each cube in the right sample, and that loads with no time or the same time keep the log's order.
-- That names are compared without regard to case or spaces, and that a blank field fits anything.
+- That names are compared without regard to case, spaces or invisible characters, and that a blank field fits anything.
 - The report's words and order, the lists of undersampled pours and uncertain samples, and that the all-clear becomes exit code 0. So it's tested, and not proved, that all that was found gets printed.
 
 Other tests check:

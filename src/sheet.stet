@@ -14,11 +14,16 @@ pub data Row<T> { line: Int, cells: T }
 pub data Name { text: Text, key: Text, letters: Frozen<Text>? }
 
 pub fn Name.new(typed: Str) -> Name {
-  text = unicode.words(typed).join(" ")
+  text = unicode.words(visible(typed)).join(" ")
   key = unicode.name_key(text)
   if text.is_ascii() { return Name { text, key, letters: none } }
   letters = unicode.fold_simple(unicode.nfc(text))
   Name { text, letters: if letters == key { none } else { Frozen.of(letters) }, key }
+}
+
+// Pasted text often brings along a zero-width space or a direction mark.
+fn visible(typed: Str) -> Text {
+  unicode.split_where(typed, char => unicode.is_default_ignorable(char)).join("")
 }
 
 // Reads the name in a cell that has to be filled in.
