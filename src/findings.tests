@@ -61,6 +61,12 @@ test "a smudge over a letter such as ß doesn't rule its load out" {
   expect statuses_in(loads, ["ß1,,A,28,45", "?1,,A,28,29"]) == [:in_doubt, :in_doubt]
 }
 
+test "nor does one over a letter with a mark that's stored apart from it" {
+  ticket = each("กี1", "की1", "x\u{304}1")
+  loads = "{ticket},2027-03-01,A,8,P\nz1,2027-03-02,A,8,P"
+  expect statuses_in(loads, ["{ticket},,A,28,45", "?1,,A,28,29"]) == [:in_doubt, :in_doubt]
+}
+
 test "a label that the log contradicts can raise doubt, but can't give support" {
   expect statuses(["13,2027-03-02,A,28,45"]) == [:undersampled, :undersampled, :undersampled]
   expect statuses(["13,2027-03-02,A,28,29"]) == [:undersampled, :in_doubt, :undersampled]
