@@ -38,6 +38,9 @@ table Letter | typed: Str {
   accented   | "É"
   sharp_s    | "ß"
   dotted_i   | "İ"
+  barred_x   | "x\u{304}"
+  thai       | "กี"
+  hindi      | "की"
 }
 
 type Mark = spared | blot | smear | smear_beside
@@ -57,28 +60,43 @@ test "however a name is smudged, the label still fits it" (marked: List<(Letter,
   expect Reading(label).fits_name(Name(name))
 }
 
-fn fits_plainly(label: [Char], name: [Char]) -> Bool {
+fn fits_plainly(label: [Text], name: [Text]) -> Bool {
   mark = label.first() else return name.is_empty()
-  if mark == '*' {
+  if mark == "*" {
     fits_plainly(label[1..], name) or (not name.is_empty() and fits_plainly(label, name[1..]))
   } else {
-    not name.is_empty() and (mark == '?' or mark == name[0]) and fits_plainly(label[1..], name[1..])
+    not name.is_empty() and (mark == "?" or mark == name[0]) and fits_plainly(label[1..], name[1..])
   }
 }
 
-// Every text of 1 to `longest` of these characters.
-fn all_texts(alphabet: Str, longest: Int) -> List<Text> {
+// Every list of 1 to `longest` of these characters.
+fn all_texts(alphabet: [Text], longest: Int) -> List<List<Text>> {
   if longest == 0 { return [] }
-  (all_texts(alphabet, longest - 1) + [""]).flat_map(start => {
-    alphabet.char_list().map(last => "{start}{last}")
-  })
+  (all_texts(alphabet, longest - 1) + [[]]).flat_map(start => alphabet.map(last => start + [last]))
+}
+
+fn fits(label: [Text], name: [Text]) -> Bool {
+  Reading(label.join("")).fits_name(Name(name.join("")))
 }
 
 test "every short label fits just the names that it could have said" {
-  names = all_texts(`1é\`, 4).map(text => Name(text))
-  for label in all_texts(`1é\?*`, 4) {
-    reading = Reading(label)
-    expect names.filter(name => reading.fits_name(name))
-      == names.filter(name => fits_plainly(label.char_list(), name.text.char_list()))
+  names = all_texts(["1", "é", `\`], 4).map(letters => (letters, Name(letters.join(""))))
+  for label in all_texts(["1", "é", `\`, "?", "*"], 4) {
+    reading = Reading(label.join(""))
+    expect names.filter(((_, name)) => reading.fits_name(name))
+      == names.filter(((letters, _)) => fits_plainly(label, letters))
+  }
+}
+
+// A reader may count a letter and its mark as two, so a label with ?? can fit more than this.
+test "so does one with marked letters, and a legible mark rules out another" {
+  for label in all_texts(["1", "กี", "กุ", "?", "*"], 3) {
+    for name in all_texts(["1", "กี", "กุ"], 3) {
+      if fits_plainly(label, name) { expect fits(label, name) }
+      if not label.has("?") { expect fits(label, name) == fits_plainly(label, name) }
+      if label.size == name.size and not label.has("*") {
+        expect fits(label, name) == fits_plainly(label, name)
+      }
+    }
   }
 }
