@@ -11,22 +11,19 @@ pub type Reading { pub readonly text: Text, pub readonly key: Text, patterns: Pa
   claim if @patterns is some(patterns) { patterns.key == @key.bytes.replace(`\`, `\\`) }
 
 // A smudged field, ready to match against a name's key and against its letters.
-data Patterns { key: Text, letters: Text }
+data Patterns { key: Text, letters: List<Text> }
 
 // A blank field is wholly unreadable.
 pub fn Reading.new(typed: Str) -> Reading {
   name = Name(if Name(typed).key.is_empty() { "*" } else { typed })
   patterns: Patterns? = if has_smudge(name.key) {
-    letters = if name.letters is some(whole) { escaped(whole) } else { escaped(name.key) }
-    Patterns { key: escaped(name.key), letters }
+    Patterns { key: name.key.replace(`\`, `\\`), letters: sheet.letters_of(name.text) }
   } else {
     none
   }
 
   Reading { text: name.text, key: name.key, patterns }
 }
-
-fn escaped(text: Str) -> Text { text.replace(`\`, `\\`) }
 
 pub fn has_smudge(text: Str) -> Bool { text.has('?') or text.has('*') }
 
@@ -54,7 +51,26 @@ pub fn Reading.fits_name(self, name: Name) -> Bool {
   @fits(name.key)
     or (name.letters is some(letters)
       and @patterns is some(patterns)
-      and glob.matches_wildcard(patterns.letters, letters))
+      and fits_letters(patterns.letters, letters))
+}
+
+// A glob won't do here, since its ? is one code point.
+fn fits_letters(field: [Text], letters: [Text]) -> Bool {
+  // `said[n]` is whether the field so far could have said the first n letters.
+  var said = List.filled_by(letters.size + 1, n => n == 0)
+  for mark in field {
+    if mark == "*" {
+      for at in 0..letters.size { said[at + 1] = said[at + 1] or said[at] }
+    } else {
+      for at, letter in reverse letters {
+        said[at + 1] = said[at] and (mark == "?" or mark == letter)
+      }
+
+      said[0] = false
+    }
+  }
+
+  said[letters.size]
 }
 
 // Returns none unless it's a date as 2027-03-01, with or without smudges. A date in another form

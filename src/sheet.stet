@@ -9,16 +9,23 @@ pub data Mistake { line: Int, message: Text }
 pub data Row<T> { line: Int, cells: T }
 
 // A name that a person typed. Names that have the same key mean the same thing.
-// A key may spell one letter as two, as it does ß. Then `letters` is like the key, but keeps it
-// whole.
-pub data Name { text: Text, key: Text, letters: Frozen<Text>? }
+// A key may spell one letter as several, as it does ß or a Thai letter with its vowel mark. Then
+// `letters` has each one whole.
+pub data Name { text: Text, key: Text, letters: Frozen<List<Text>>? }
 
 pub fn Name.new(typed: Str) -> Name {
   text = unicode.words(visible(typed)).join(" ")
   key = unicode.name_key(text)
   if text.is_ascii() { return Name { text, key, letters: none } }
-  letters = unicode.fold_simple(unicode.nfc(text))
-  Name { text, letters: if letters == key { none } else { Frozen.of(letters) }, key }
+  letters = letters_of(text)
+  is_like_key = letters.size == key.char_count() and letters.join("") == key
+  Name { text, key, letters: if is_like_key { none } else { Frozen.of(letters) } }
+}
+
+// The characters that a person sees, without their case.
+pub fn letters_of(text: Str) -> List<Text> {
+  folded = unicode.fold_simple(unicode.nfc(text))
+  unicode.graphemes(folded).map(letter => copy letter)
 }
 
 // Pasted text often brings along a zero-width space or a direction mark.
