@@ -214,6 +214,26 @@ test "an invisible character doesn't split a part, hide a load or count a cube t
   })
 }
 
+test "two ditto marks don't swallow the row between them" with scenarios {
+  refusal = "a quoted cell seems to run into the next row, so take out its quotes or line breaks"
+  with_site("", "S1,a,1,,,28,45", () => {
+    write_file(
+      "loads",
+      log_heading + "1,2027-03-01,A,8,Slab\n2,2027-03-01,A,8,\"\n3,2027-03-01,A,8,\"",
+    )
+    expect run_command("rules loads cubes")
+      == CommandResult { exit_code: 2, stderr: "pours: loads:3: {refusal}\n" }
+
+    write_file("loads", log_heading + "1,2027-03-01,A,8,Slab")
+    write_file(
+      "cubes",
+      "notes,{lab_heading}dry,S1,a,1,,,28,45\n\",S2,a,1,,,28,10\n\",S3,a,1,,,28,45",
+    )
+    expect run_command("rules loads cubes")
+      == CommandResult { exit_code: 2, stderr: "pours: cubes:3: {refusal}\n" }
+  })
+}
+
 fn expect_the_models_report(site: Site) {
   files = [("rules", site.rules()), ("loads", site.log()), ("cubes", site.lab_report())]
   for (name, text) in files { write_file(name, text) }
