@@ -20,6 +20,7 @@ SPEC.md is a brief, so these are decided the cautious way until the owner says o
 
 ## Other rules
 - Names, tickets and headings are compared without regard to case or extra spaces. A no-break space is a space, and an invisible character, such as a zero-width space, is left out. A part is shown as it was first spelled in the order of the runs.
+- A quoted cell may have line breaks. But if its row's cells also hold a row's worth of commas, the file is refused, since that's how two ditto marks swallow a row.
 - A pour's loads are ordered by time, and then as they were logged. Either all of them have a time or none does. A pour that passes midnight is two pours.
 - On a label, one `?` is enough for anything that a person sees as one character, such as ß, which names compare as ss, or a Thai letter with its marks.
 - A ticket may be used again on another date, but not on the same one. A logged ticket can't contain `?` or `*`, and a logged mix has to have rules.

@@ -59,6 +59,7 @@ pub fn read<T: csv.Csv + Owned>(text: Str, optional: [Str] = []) -> List<Row<T>>
 
 fn read_rows<T: csv.Csv + Owned>(text: Str, optional: [Str]) -> List<Row<T>> {
   var reader = csv.named_reader(text, ',')
+  refuse_joined_rows(reader.names, reader.line)
   reader.rename_columns(heading => Name(heading).key.replace(" ", "_"))
   for column in csv.column_names<T>() {
     if not reader.names.has(column) and not optional.has(column) {
@@ -70,8 +71,20 @@ fn read_rows<T: csv.Csv + Owned>(text: Str, optional: [Str]) -> List<Row<T>> {
   var rows = List<Row<T>>()
   while reader.next() {
     if reader.row.all(cell => cell.is_blank()) { continue }
+    refuse_joined_rows(reader.row, reader.line)
     rows.push(Row { line: reader.line, cells: reader.decode<T>(options) })
   }
 
   rows
+}
+
+// Two stray quotes, such as ditto marks, make one cell of all that lies between them. If that takes
+// in a row, the cells hold a line break and a row's worth of commas.
+fn refuse_joined_rows(cells: [Text], line: Int) {
+  if cells.any(cell => cell.has('\n')) and cells.sum(cell => cell.count(",")) >= cells.size - 1 {
+    fail Mistake {
+      line,
+      message: "a quoted cell seems to run into the next row, so take out its quotes or line breaks",
+    }
+  }
 }
