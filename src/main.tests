@@ -234,6 +234,16 @@ test "two ditto marks don't swallow the row between them" with scenarios {
   })
 }
 
+test "a sample of mix A* can't pass for one of mix A" with scenarios {
+  with_site("1,2027-03-01,A,8,Slab\n2,2027-03-01,A*,8,Wall", "S1,a,1,2027-03-01,A*,28,35", () => {
+    write_file("rules", rules + "\nA*,2,,28,30,1,40,,")
+    expect run_command("rules loads cubes") == CommandResult {
+      exit_code: 2,
+      stderr: "pours: rules:6: mix A* has a ? or a *, which only a sample's label may have\n",
+    }
+  })
+}
+
 fn expect_the_models_report(site: Site) {
   files = [("rules", site.rules()), ("loads", site.log()), ("cubes", site.lab_report())]
   for (name, text) in files { write_file(name, text) }
