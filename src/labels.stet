@@ -107,6 +107,12 @@ pub spec fn could_have_said(field: [u8], text: [u8]) -> Bool {
   }
 }
 
+// A field that has just this name can't have said anything else.
+pub spec fn names_only_itself(name: [u8]) -> Bool {
+  opaque
+  every text: [u8] { could_have_said(name, text) == (text == name) }
+}
+
 proof fn escaping_is_right(field: [u8], text: [u8]) {
   decreases field.size + text.size
   claim glob.matches_bytewise(field.replace(`\`, `\\`), text) == could_have_said(field, text)

@@ -1,5 +1,6 @@
 // The project's rules for each mix, and the file that supplies them.
 import csv
+import ./labels { names_only_itself }
 import ./sheet { Mistake, Name, Row }
 
 // The upper limits are far above anything real. They keep totals from overflowing.
@@ -39,6 +40,11 @@ Cells is csv.Csv
 // Reads the rules file, and returns each mix by its name's key.
 pub fn read(text: Str) -> Map<Text, Mix> {
   claim if succeeds { are_keyed_by_name(result) }
+
+  // A label that spells a mix right can't be taken for another.
+  claim if succeeds {
+    every key, _ in result { names_only_itself(key) }
+  }
 
   var mixes = Map<Text, Mix>()
   for row in sheet.read<Cells>(text) {
