@@ -23,7 +23,7 @@ SPEC.md is a brief, so these are decided the cautious way until the owner says o
 - A quoted cell may have line breaks. But if its row's cells also hold a row's worth of commas, the file is refused, since that's how two ditto marks swallow a row.
 - A pour's loads are ordered by time, and then as they were logged. Either all of them have a time or none does. A pour that passes midnight is two pours.
 - On a label, one `?` is enough for anything that a person sees as one character, such as ß, which names compare as ss, or a Thai letter with its marks.
-- A ticket may be used again on another date, but not on the same one. A logged ticket can't contain `?` or `*`, and a logged mix has to have rules.
+- A ticket may be used again on another date, but not on the same one. A logged ticket or a mix's name can't contain `?` or `*`, and a logged mix has to have rules.
 - All of a sample's rows need the same ticket, date and mix, and its cubes need different names. Samples with different names are different samples, even from one load.
 - If no load fits a whole label, the sample supports nothing. Its candidates are then the loads that differ in just one field, and any load whose ticket it gives clearly. If its mix fits none of theirs, it's also judged against every mix in the rules that does fit.
 - A sample with no candidates changes no part's finding. It's counted in the report's first line, and listed at the end.

@@ -53,6 +53,7 @@ The proofs cover any site. They start from the rows of the files and end at the 
 
 **Reading**
 - If the log is accepted, it has as many loads as rows, each with a part, and no ticket twice on one date. Each mix's loads are together, in order of date and time, and that's the order in which results count as consecutive.
+- A label that spells a logged ticket or a mix's name right can't be taken for another.
 - If the laboratory's file is accepted, it has as many cubes as rows, and no two samples with one name.
 
 **Runs and samples**

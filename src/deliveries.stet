@@ -26,6 +26,11 @@ pub fn read(text: Str, known_mixes: Map<Text, Mix>) -> List<Load> {
   claim if succeeds { result.all_distinct(load => (load.ticket.key, load.date)) }
   claim if succeeds and read_rows(text) returns rows { result.size == rows.size }
 
+  // A label that spells a ticket right can't be taken for another.
+  claim if succeeds {
+    every load in result { labels.names_only_itself(load.ticket.key) }
+  }
+
   // The report shows a load under its parts, so one with none would be dropped.
   claim if succeeds {
     every load in result { load.parts.size > 0 }
@@ -36,6 +41,7 @@ pub fn read(text: Str, known_mixes: Map<Text, Mix>) -> List<Load> {
   for at, row in read_rows(text) {
     invariant loads.size == at and loads.all_distinct(load => (load.ticket.key, load.date))
     invariant every load in loads { ticket_lines.has((load.ticket.key, load.date)) }
+    invariant every load in loads { labels.names_only_itself(load.ticket.key) }
     invariant if mixes.are_keyed_by_name(known_mixes) {
       every load in loads { known_mixes.get(load.mix.name.key) == load.mix }
     }
@@ -79,16 +85,13 @@ pub spec fn may_precede(a: Load, b: Load) -> Bool {
 fn read_rows(text: Str) -> List<Row<Cells>> { sheet.read<Cells>(text, optional: ["time"]) }
 
 fn read_load(row: Row<Cells>, known_mixes: Map<Text, Mix>) -> Load {
+  claim if succeeds { labels.names_only_itself(result.ticket.key) }
   claim if succeeds and mixes.are_keyed_by_name(known_mixes) {
     known_mixes.get(result.mix.name.key) == result.mix
   }
 
   cells = row.cells
-  ticket = row.name("ticket", cells.ticket)
-  if labels.has_smudge(ticket.text) {
-    fail row.mistake("ticket {ticket.text} has a ? or a *, which only a sample's label may have")
-  }
-
+  ticket = labels.read_name(row, "ticket", cells.ticket)
   mix_name = row.name("mix", cells.mix)
   mix = known_mixes.get(mix_name.key) else fail row.mistake("mix {mix_name.text} has no rules")
 

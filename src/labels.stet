@@ -1,7 +1,7 @@
 // What the laboratory could read on a sample's label.
 import glob
 import time { Date }
-import ./sheet { Name }
+import ./sheet { Name, Row }
 
 pub data Label { ticket: Reading, date: Reading, mix: Reading }
 
@@ -25,7 +25,23 @@ pub fn Reading.new(typed: Str) -> Reading {
   Reading { text: name.text, key: name.key, patterns }
 }
 
-pub fn has_smudge(text: Str) -> Bool { text.has('?') or text.has('*') }
+fn has_smudge(text: Str) -> Bool { text.has('?') or text.has('*') }
+
+// Reads a ticket or a mix that labels will be compared with.
+pub fn read_name<T>(row: Row<T>, column: Str, typed: Str) -> Name {
+  claim if succeeds { names_only_itself(result.key) }
+
+  name = row.name(column, typed)
+  if has_smudge(name.key) {
+    fail row.mistake("{column} {name.text} has a ? or a *, which only a sample's label may have")
+  }
+
+  prove every text: [u8] { could_have_said(name.key, text) == (text == name.key.bytes) } by {
+    spotless_is_literal(name.key, text)
+  }
+
+  name
+}
 
 pub fn Reading.is_clear(self) -> Bool {
   claim result == is_spotless(@key)
@@ -111,6 +127,14 @@ pub spec fn could_have_said(field: [u8], text: [u8]) -> Bool {
 pub spec fn names_only_itself(name: [u8]) -> Bool {
   opaque
   every text: [u8] { could_have_said(name, text) == (text == name) }
+}
+
+proof fn spotless_is_literal(field: [u8], text: [u8]) {
+  require is_spotless(field)
+  decreases field.size
+  claim could_have_said(field, text) == (text == field)
+
+  if field.size > 0 and text.size > 0 { spotless_is_literal(field[1..], text[1..]) }
 }
 
 proof fn escaping_is_right(field: [u8], text: [u8]) {

@@ -66,7 +66,7 @@ fn read_mix(row: Row<Cells>) -> Mix {
   if cells.latest_age < cells.final_age { fail row.mistake("latest_age is less than final_age") }
 
   Mix {
-    name: row.name("mix", cells.mix),
+    name: labels.read_name(row, "mix", cells.mix),
     run_limit: RunLimit { loads: cells.run_loads, volume: cells.run_m3 },
     final: FinalTest {
       age: cells.final_age,
