@@ -175,6 +175,26 @@ test "names the results behind a weak group, or says that there are too few" wit
     """)
 }
 
+test "a sample that was only crushed late counts for no run, even if it failed" with scenarios {
+  loads = "11,2027-03-01,A,8,Slab\n12,2027-03-01,A,8,Slab"
+  expect_report(loads, "S1,a,1?,,,56,20", 1, """
+    1 part: 1 in doubt, 0 undersampled, 0 awaiting results, 0 supported
+
+    Slab: in doubt
+      loads 11, 12 in run 11 to 12 of A on 2027-03-01: in doubt
+        S1, from one of 11, 12: failed, with cubes under a minimum of 30 (day 56: 20)
+        no sample counts for this run
+
+    Undersampled pours
+      A on 2027-03-01: no sample counts for 1 of 1 run
+        run 11 to 12, 16 m3
+
+    Samples of uncertain identity
+      S1, labelled ticket 1?, date *, mix *: fits several loads of one run, but is too late to count for it, and it failed (day 56: 20)
+        could be 11, 12 in run 11 to 12 of A on 2027-03-01
+    """)
+}
+
 test "a name can't send control characters to the terminal" with scenarios {
   with_site("1,2027-03-01,A,8,Slab\u{1b}[2J", "", () => {
     expect run_command("rules loads cubes").stdout.contains("Slab\u{fffd}[2J: undersampled")
