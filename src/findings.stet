@@ -66,6 +66,11 @@ pub fn assess(runs: [Run], samples: [Sample], known_mixes: Map<Text, Mix>) -> As
     result.findings[run].status == deserved(runs, samples, known_mixes, run)
   }
 
+  // A run is listed as lacking a sample just when it does, whatever else is wrong with it.
+  claim every run in 0..runs.size {
+    result.findings[run].is_sampled == has_own_sample(runs, samples, run)
+  }
+
   // The samples behind a finding are those that could be from its run, once each.
   claim every run in 0..runs.size {
     behind = result.findings[run].samples

@@ -304,7 +304,8 @@ const phrases: List<Text> = [
   "matches no load in the log, and it failed",
   "disagrees with the log",
   "fits several runs",
-  "fits several loads",
+  "so it counts for that run",
+  "too late to count",
 ]
 
 test "so do those of 1,000 fixed sites, which have every kind of line between them" with scenarios {

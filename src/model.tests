@@ -170,11 +170,13 @@ pub fn Model.is_own_sample(self, load: Int, paired: Paired) -> Bool {
   paired.is_surely(at => @run_of[at] == @run_of[load])
 }
 
-pub fn Model.is_sampled(self, load: Int) -> Bool {
+pub fn Model.counts_for(self, load: Int, paired: Paired) -> Bool {
   mix = @mix_of(load)
-  @samples.filter(paired => @is_own_sample(load, paired)).any(paired => {
-    paired.result(mix) is not none or paired.is_awaited(mix) or @is_failing(paired)
-  })
+  @is_own_sample(load, paired) and (paired.result(mix) is not none or paired.is_awaited(mix))
+}
+
+pub fn Model.is_sampled(self, load: Int) -> Bool {
+  @samples.any(paired => @counts_for(load, paired))
 }
 
 pub fn Model.weak_groups_around(self, load: Int) -> List<WeakGroup> {

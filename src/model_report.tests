@@ -121,7 +121,9 @@ fn uncertain_lines(site: Model) -> List<Text> {
     trouble = match shares.size {
       0 => "matches no load in the log"
       _ if paired.is_contradicted => "disagrees with the log, so it counts for no run"
-      1 => "fits several loads of one run, so it counts for that run"
+      1 if site.counts_for(shares[0][0], paired) =>
+        "fits several loads of one run, so it counts for that run"
+      1 => "fits several loads of one run, but is too late to count for it"
       else => "fits several runs, so it counts for none"
     }
 
