@@ -67,6 +67,11 @@ pub fn Evidence.outcome(self, mix: Mix) -> Outcome {
   if @is_failing { :failed } else { strength.outcome(@sample.cubes, mix.final) }
 }
 
+// Whether it counts as a sample of a run that it could be from, which is of this mix.
+pub fn Evidence.counts(self, mix: Mix) -> Bool {
+  @origin.certain_run() is not none and not strength.is_missed(@sample.cubes, mix.final)
+}
+
 // For each run, the positions of the samples that could be from it.
 pub fn by_run(evidence: [Evidence], run_count: Size) -> List<List<Size>> {
   proved require every item in evidence { are_listed_once(item.origin.candidates) }

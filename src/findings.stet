@@ -95,6 +95,7 @@ pub fn assess(runs: [Run], samples: [Sample], known_mixes: Map<Text, Mix>) -> As
 
   prove every run in 0..runs.size {
     findings[run].status == deserved(runs, samples, known_mixes, run)
+      and findings[run].is_sampled == has_own_sample(runs, samples, run)
   } by {
     evidence_says_the_same(runs, samples, known_mixes, run, paired, samples_by_run[run])
   }
@@ -117,18 +118,19 @@ pub fn assess(runs: [Run], samples: [Sample], known_mixes: Map<Text, Mix>) -> As
 fn finding_for(mix: Mix, samples: [Size], paired: [Evidence], sequence: Verdict) -> Finding {
   proved require every at in samples { at < paired.size }
   claim result.samples == samples and result.sequence == sequence
+  claim result.is_sampled == any at in samples { is_own(paired[at], mix) }
   claim if samples.any(at => paired[at].is_failing) { result.status is :in_doubt }
   claim if every at in samples {
     not paired[at].is_failing and not strength.is_weak(paired[at].sample.cubes, mix.final)
   } {
     result.status == first_that_applies(
       sequence is :weak(_),
-      any at in samples { is_own(paired[at], mix) },
+      result.is_sampled,
       any at in samples { is_due(paired[at].sample, mix) } or sequence is :too_few(_),
     )
   }
 
-  is_sampled = samples.any(at => counts_as_sample(paired[at], mix))
+  is_sampled = samples.any(at => paired[at].counts(mix))
   status: Status = if samples.any(at => paired[at].is_failing) or sequence is :weak(_) {
     :in_doubt
   } else if not is_sampled {
@@ -140,10 +142,6 @@ fn finding_for(mix: Mix, samples: [Size], paired: [Evidence], sequence: Verdict)
   }
 
   Finding { status, samples, is_sampled, sequence }
-}
-
-fn counts_as_sample(item: Evidence, mix: Mix) -> Bool {
-  item.origin.certain_run() is not none and item.outcome(mix) is not :missed
 }
 
 // The finding that README.md gives a run, in terms of the samples as they were read.

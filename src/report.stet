@@ -5,7 +5,6 @@ import ./evidence { Evidence }
 import ./findings { Assessment, Finding, Status }
 import ./groups { Group }
 import ./mixes { Consecutive, Mix, Mpa }
-import ./pairing { Origin }
 import ./parts { Part }
 import ./runs { Run }
 import ./strength { Cube }
@@ -92,7 +91,7 @@ fn Report.say_uncertain_samples<E>(self, say: fn(Str) fails E) {
     fields = "ticket {label.ticket.text}, date {label.date.text}, mix {label.mix.text}"
     failure = if item.is_failing { ", and it failed" } else { "" }
     say(
-      "  {item.sample.name.text}, labelled {fields}: {trouble(origin)}{failure} ({cube_list(item)})"
+      "  {item.sample.name.text}, labelled {fields}: {@trouble(item)}{failure} ({cube_list(item)})"
     )
     for entry in origin.candidates {
       run = @runs[entry.run]
@@ -106,15 +105,14 @@ fn say_heading<E>(heading: Str, say: fn(Str) fails E) {
   say(heading)
 }
 
-fn trouble(origin: Origin) -> Str {
-  if origin.is_unknown() {
-    "matches no load in the log"
-  } else if origin.is_contradicted {
-    "disagrees with the log, so it counts for no run"
-  } else if origin.certain_run() is none {
-    "fits several runs, so it counts for none"
-  } else {
+fn Report.trouble(self, item: Evidence) -> Str {
+  if item.origin.is_unknown() { return "matches no load in the log" }
+  if item.origin.is_contradicted { return "disagrees with the log, so it counts for no run" }
+  at = item.origin.certain_run() else return "fits several runs, so it counts for none"
+  if item.counts(@runs[at].mix) {
     "fits several loads of one run, so it counts for that run"
+  } else {
+    "fits several loads of one run, but is too late to count for it"
   }
 }
 

@@ -4,7 +4,7 @@ import ./mixes { Days, FinalTest, Mpa, Strength }
 // A cube has no strength until it's crushed. Until then, `age` is when that's planned.
 pub data Cube { age: Days, strength: Strength? }
 
-// A sample is `missed` if the laboratory went past the final age without a final result.
+// A sample is `missed` if it's too late for a final result, and its cubes don't fail it.
 pub type Outcome = passed | failed | awaiting | missed
 
 fn is_final(cube: Cube, final: FinalTest) -> Bool { final.age <= cube.age <= final.latest_age }
@@ -39,6 +39,15 @@ pub fn final_result(cubes: [Cube], final: FinalTest) -> Mpa? {
   mean(strengths)
 }
 
+// Whether the laboratory went past the final age without a final result, whatever it then found.
+pub fn is_missed(cubes: [Cube], final: FinalTest) -> Bool {
+  claim result == is_too_late(cubes, final)
+
+  final_result(cubes, final) is none
+    and not has_final_cube_due(cubes, final)
+    and not late_strengths(cubes, final).is_empty()
+}
+
 // Concrete gains strength with age. So a low early cube proves nothing, and nor does a high late
 // one, but a low late one does.
 pub fn outcome(cubes: [Cube], final: FinalTest) -> Outcome {
@@ -57,10 +66,10 @@ pub fn outcome(cubes: [Cube], final: FinalTest) -> Outcome {
     :failed
   } else if final_result(cubes, final) is not none {
     :passed
-  } else if late.is_empty() or has_final_cube_due(cubes, final) {
-    :awaiting
-  } else {
+  } else if is_missed(cubes, final) {
     :missed
+  } else {
+    :awaiting
   }
 }
 
