@@ -195,6 +195,33 @@ test "a sample that was only crushed late counts for no run, even if it failed" 
     """)
 }
 
+test "a truck that's over the volume limit needs a sample for each such volume" with scenarios {
+  loads = "1,2027-03-01,V,40,Slab\n2,2027-03-01,V,40.001,Wall"
+  var cubes = ""
+  for (sample, ticket) in [("S1", 1), ("S2", 1), ("S3", 2), ("S4", 2)] {
+    cubes.add("{sample},a,{ticket},,,28,45\n{sample},b,{ticket},,,28,45\n")
+  }
+
+  expect_report(loads, cubes, 1, """
+    2 parts: 0 in doubt, 1 undersampled, 0 awaiting results, 1 supported
+
+    Wall: undersampled
+      load 2 in run 2 of V on 2027-03-01: undersampled
+        S3, from 2: passed, 45 against a minimum of 30 (day 28: 45, 45)
+        S4, from 2: passed, 45 against a minimum of 30 (day 28: 45, 45)
+        this run has 2 of the 3 samples that its 40.001 m3 needs
+
+    Slab: supported
+      load 1 in run 1 of V on 2027-03-01: supported
+        S1, from 1: passed, 45 against a minimum of 30 (day 28: 45, 45)
+        S2, from 1: passed, 45 against a minimum of 30 (day 28: 45, 45)
+
+    Undersampled pours
+      V on 2027-03-01: too few samples count for 1 of 2 runs
+        run 2, 40.001 m3
+    """)
+}
+
 test "a name can't send control characters to the terminal" with scenarios {
   with_site("1,2027-03-01,A,8,Slab\u{1b}[2J", "", () => {
     expect run_command("rules loads cubes").stdout.contains("Slab\u{fffd}[2J: undersampled")
