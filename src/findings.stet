@@ -6,7 +6,7 @@ import ./evidence { Evidence, could_be_weak, is_failure, is_only_from }
 import ./lab { Sample }
 import ./mixes { Mix }
 import ./pairing { could_be_from, is_rising }
-import ./runs { Run, are_in_order }
+import ./runs { Run, are_enough, are_in_order }
 import ./strength
 
 // From the worst to the best.
@@ -48,6 +48,13 @@ pub fn assess(runs: [Run], samples: [Sample], known_mixes: Map<Text, Mix>) -> As
         is_only_from(sample, runs, run)
           and strength.meets_final_test(sample.cubes, runs[run].mix.final)
       }
+    }
+  }
+
+  // No sample stands for more concrete than the project allows, even in one very large truck.
+  claim every run in 0..runs.size {
+    if result.findings[run].status is :supported {
+      are_enough(passes_from(runs, samples, run), runs[run])
     }
   }
 
@@ -185,6 +192,15 @@ spec fn has_own_sample(runs: [Run], samples: [Sample], run: Int) -> Bool {
   any sample in samples {
     is_only_from(sample, runs, run) and not strength.is_too_late(sample.cubes, runs[run].mix.final)
   }
+}
+
+// How many samples met the final test, and can only be from this run.
+spec fn passes_from(runs: [Run], samples: [Sample], run: Int) -> Int {
+  require 0 <= run < runs.size
+
+  samples.count(sample => {
+    is_only_from(sample, runs, run) and strength.meets_final_test(sample.cubes, runs[run].mix.final)
+  })
 }
 
 spec fn has_result_due(runs: [Run], samples: [Sample], run: Int) -> Bool {

@@ -69,6 +69,16 @@ pub fn split(loads: [Load]) -> List<Run> {
   runs
 }
 
+// Whether this many samples may stand for the run between them.
+pub spec fn are_enough(samples: Int, run: Run) -> Bool {
+  samples >= 1
+    and if run.mix.run_limit.volume is some(most) {
+      run.volume.units <= samples * most.units
+    } else {
+      true
+    }
+}
+
 // The next load is of another pour, or would take the run over one of its limits.
 spec fn has_to_end(run: Run, next: Load) -> Bool {
   limit = run.mix.run_limit
