@@ -4,6 +4,7 @@
 SPEC.md is a brief, so these are decided the cautious way until the owner says otherwise.
 
 - **Where does a run start?** Each pour (one mix on one date) is cut into runs from its first load, by the project's limits, whatever was sampled. The other reading, that a run starts at each sample, would let a smudged ticket move the runs.
+- **What does a truck that's over `run_m3` by itself need?** A sample for each `run_m3` or part of it, so 12 m3 against a limit of 10 needs two. The other reading is that one sample is always enough for one truck.
 - **Which limit judges a sample whose mix is unreadable?** It fails if it fails for any mix that it could be, and then every candidate load is in doubt, even one of a weaker mix that the result would have satisfied.
 - **Does one pass settle a run?** Not while another sample that could be from that run has no final result yet.
 - **What if a mix has too few results for its consecutive rule?** Until it has enough, a run is supported only if each result that could be its own reaches the required mean by itself. So a small job may stay at "awaiting results".
@@ -11,7 +12,7 @@ SPEC.md is a brief, so these are decided the cautious way until the owner says o
 
 ## Rules that must always hold
 1. A part is never called supported unless every load in it is covered by a sample that passed.
-2. A sample speaks only for its own mix and its own run of loads, and no run is longer than the project allows.
+2. A sample speaks only for its own mix and its own run of loads, and never for more loads or more concrete than the project allows.
 3. No load, cube or sample is counted twice.
 4. An early test never stands in for the final one.
 5. If a sample fails, every load that it could have come from is in doubt, and so is every part that those loads went into.
@@ -34,5 +35,5 @@ SPEC.md is a brief, so these are decided the cautious way until the owner says o
 - Results and their means are rounded down to 0.01 MPa.
 - Consecutive results are in the order of their loads, across dates. Groups overlap, and skip samples that have no result. Results from one load may come in either order.
 - Where weak groups overlap, the report names one of them for each run.
-- A run that's in doubt and has no sample of its own is also listed under undersampled pours.
+- A run that's in doubt and has too few samples of its own is also listed under undersampled pours.
 - Strengths may have 2 decimal places and volumes 3, and no number may be over 100,000.

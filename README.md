@@ -35,14 +35,14 @@ They're CSV in UTF-8, with a row of headings. Other columns are ignored. Dates a
 **The cubes** have a row for each cube: `sample`, `cube`, `ticket`, `date` (when it was cast), `mix`, `age` (in days) and `strength`. Leave the strength blank until the cube is crushed. In the ticket, date and mix, write `?` for one unreadable character and `*` for any number, or leave the field blank.
 
 ## How it decides
-A *pour* is one mix on one date. Its loads are cut, in order, into *runs* as long as the rules allow. A sample's *candidates* are the loads that fit its label. It counts for a run only if all of them are in that run, but it can count against any run that has one.
+A *pour* is one mix on one date. Its loads are cut, in order, into *runs* as long as the rules allow, and each needs one sample. A single truck that's over `run_m3` is a run that needs a sample for each `run_m3` or part of it. A sample's *candidates* are the loads that fit its label. It counts for a run only if all of them are in that run, but it can count against any run that has one.
 
 A run gets the first finding that applies, and a part gets that of its worst run.
 
 | Finding | When |
 |-|-|
 | in doubt | A sample that could be from the run failed, or some reading of the labels puts the run within a group of consecutive results whose mean is too low. |
-| undersampled | No sample counts for the run. |
+| undersampled | Fewer samples count for the run than it needs. |
 | awaiting results | A sample that could be from the run has no final result yet. Or its result is under `min_mean`, and the mix has too few results to fill a group. |
 | supported | Otherwise. |
 
@@ -62,8 +62,8 @@ The proofs cover any site. They start from the rows of the files and end at the 
 - A sample has a result just when enough cubes were crushed at the final age and none is still due, and the result is their mean. An early cube changes neither the result nor whether it passes, and a sample with only early cubes is still awaited.
 
 **Findings**
-- Each run gets exactly the finding in the table above, so it's neither better nor worse than its samples call for. The samples behind it are those that could be from it, once each.
-- A run is supported only if it has a sample whose label fits that run and no other, with enough cubes crushed at the final age, averaging at least the minimum.
+- Each run gets exactly the finding in the table above, so it's neither better nor worse than its samples call for. The samples behind it are those that could be from it, once each. It's found to lack samples just when too few count for it, even if it's also in doubt.
+- A run is supported only if it has a sample whose label fits that run and no other, with enough cubes crushed at the final age, averaging at least the minimum. It has enough of those that none stands for more than `run_m3`, however large a truck is.
 - If a sample is too weak for any run that it could be from, all of those runs are in doubt.
 - If any reading of the labels makes a weak group, every run from its first result to its last is in doubt. A group that a finding names is such a group: it has the rule's number of final results, each of which could be from that mix, with none twice and none left out that has to lie between its ends.
 - Every part in the log gets the finding of its worst load, and has the loads that went into it and no others.

@@ -18,8 +18,15 @@ pub table Status | words: Str {
 }
 
 // `samples` has the positions in `Assessment.evidence` of those that could be from the run.
-// A run that's in doubt may lack a sample of its own too, which `is_sampled` still tells.
-pub data Finding { status: Status, samples: List<Size>, is_sampled: Bool, sequence: Verdict }
+// `counted` of them count for it. A run that's in doubt may have too few of those as well, which
+// `is_sampled` still tells.
+pub data Finding {
+  status: Status,
+  samples: List<Size>,
+  counted: Size,
+  is_sampled: Bool,
+  sequence: Verdict,
+}
 
 // There's a finding for each run, in the same order, and evidence for each sample.
 pub data Assessment { evidence: List<Evidence>, findings: List<Finding> }
@@ -75,7 +82,7 @@ pub fn assess(runs: [Run], samples: [Sample], known_mixes: Map<Text, Mix>) -> As
 
   // A run is listed as lacking a sample just when it does, whatever else is wrong with it.
   claim every run in 0..runs.size {
-    result.findings[run].is_sampled == has_own_sample(runs, samples, run)
+    result.findings[run].is_sampled == has_enough_samples(runs, samples, run)
   }
 
   // The samples behind a finding are those that could be from its run, once each.
@@ -97,58 +104,54 @@ pub fn assess(runs: [Run], samples: [Sample], known_mixes: Map<Text, Mix>) -> As
   }
 
   findings = List.filled_by(runs.size, at => {
-    finding_for(runs[at].mix, samples_by_run[at], paired, sequences[at])
+    finding_for(runs[at], samples_by_run[at], paired, sequences[at])
   })
 
   prove every run in 0..runs.size {
     findings[run].status == deserved(runs, samples, known_mixes, run)
-      and findings[run].is_sampled == has_own_sample(runs, samples, run)
+      and findings[run].is_sampled == has_enough_samples(runs, samples, run)
   } by {
     evidence_says_the_same(runs, samples, known_mixes, run, paired, samples_by_run[run])
   }
 
   prove every run in 0..runs.size {
-    if findings[run].status is :supported {
-      any sample in samples {
-        is_only_from(sample, runs, run)
-          and strength.meets_final_test(sample.cubes, runs[run].mix.final)
-      }
-    }
+    if findings[run].status is :supported { are_enough(passes_from(runs, samples, run), runs[run]) }
   } by {
-    supported_has_a_pass(runs, samples, known_mixes, run)
+    supported_has_its_passes(runs, samples, known_mixes, run)
   }
 
   Assessment { evidence: paired, findings }
 }
 
 // Any sample that could be from a run can count against it, but only its own can count for it.
-fn finding_for(mix: Mix, samples: [Size], paired: [Evidence], sequence: Verdict) -> Finding {
+fn finding_for(run: Run, samples: [Size], paired: [Evidence], sequence: Verdict) -> Finding {
   proved require every at in samples { at < paired.size }
   claim result.samples == samples and result.sequence == sequence
-  claim result.is_sampled == any at in samples { is_own(paired[at], mix) }
+  claim result.is_sampled == are_enough(samples.count(at => is_own(paired[at], run.mix)), run)
   claim if samples.any(at => paired[at].is_failing) { result.status is :in_doubt }
   claim if every at in samples {
-    not paired[at].is_failing and not strength.is_weak(paired[at].sample.cubes, mix.final)
+    not paired[at].is_failing and not strength.is_weak(paired[at].sample.cubes, run.mix.final)
   } {
     result.status == first_that_applies(
       sequence is :weak(_),
       result.is_sampled,
-      any at in samples { is_due(paired[at].sample, mix) } or sequence is :too_few(_),
+      any at in samples { is_due(paired[at].sample, run.mix) } or sequence is :too_few(_),
     )
   }
 
-  is_sampled = samples.any(at => paired[at].counts(mix))
+  counted = samples.count(at => paired[at].counts(run.mix))
+  is_sampled = counted >= run.samples_needed()
   status: Status = if samples.any(at => paired[at].is_failing) or sequence is :weak(_) {
     :in_doubt
   } else if not is_sampled {
     :undersampled
-  } else if samples.any(at => paired[at].outcome(mix) is :awaiting) or sequence is :too_few(_) {
+  } else if samples.any(at => paired[at].outcome(run.mix) is :awaiting) or sequence is :too_few(_) {
     :awaiting
   } else {
     :supported
   }
 
-  Finding { status, samples, is_sampled, sequence }
+  Finding { status, samples, counted, is_sampled, sequence }
 }
 
 // The finding that README.md gives a run, in terms of the samples as they were read.
@@ -157,7 +160,7 @@ spec fn deserved(runs: [Run], samples: [Sample], known_mixes: Map<Text, Mix>, ru
 
   first_that_applies(
     has_failure(runs, samples, known_mixes, run) or is_in_weak_group(runs, samples, run),
-    has_own_sample(runs, samples, run),
+    has_enough_samples(runs, samples, run),
     has_result_due(runs, samples, run) or has_too_few_results(runs, samples, run),
   )
 }
@@ -186,12 +189,16 @@ spec fn has_failure(runs: [Run], samples: [Sample], known_mixes: Map<Text, Mix>,
   }
 }
 
-spec fn has_own_sample(runs: [Run], samples: [Sample], run: Int) -> Bool {
+spec fn has_enough_samples(runs: [Run], samples: [Sample], run: Int) -> Bool {
   require 0 <= run < runs.size
 
-  any sample in samples {
-    is_only_from(sample, runs, run) and not strength.is_too_late(sample.cubes, runs[run].mix.final)
-  }
+  are_enough(samples.count(sample => counts_for(sample, runs, run)), runs[run])
+}
+
+spec fn counts_for(sample: Sample, runs: [Run], run: Int) -> Bool {
+  require 0 <= run < runs.size
+
+  is_only_from(sample, runs, run) and not strength.is_too_late(sample.cubes, runs[run].mix.final)
 }
 
 // How many samples met the final test, and can only be from this run.

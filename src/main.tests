@@ -328,6 +328,8 @@ const phrases: List<Text> = [
   "taken as consecutive",
   "results that must average",
   "no sample counts for 1 of 2 runs",
+  "too few samples count",
+  "has 1 of the 2 samples",
   "matches no load in the log, and it failed",
   "disagrees with the log",
   "fits several runs",

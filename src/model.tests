@@ -175,9 +175,20 @@ pub fn Model.counts_for(self, load: Int, paired: Paired) -> Bool {
   @is_own_sample(load, paired) and (paired.result(mix) is not none or paired.is_awaited(mix))
 }
 
-pub fn Model.is_sampled(self, load: Int) -> Bool {
-  @samples.any(paired => @counts_for(load, paired))
+pub fn Model.counted(self, load: Int) -> Int { @samples.count(paired => @counts_for(load, paired)) }
+
+pub fn Model.run_litres(self, load: Int) -> Int {
+  @all_loads().filter(at => @run_of[at] == @run_of[load]).sum(at => @loads[at].litres)
 }
+
+pub fn Model.needed(self, load: Int) -> Int {
+  most = @mix_of(load).run_litres else return 1
+  var samples = 1
+  while samples * most < @run_litres(load) { samples += 1 }
+  samples
+}
+
+pub fn Model.is_sampled(self, load: Int) -> Bool { @counted(load) >= @needed(load) }
 
 pub fn Model.weak_groups_around(self, load: Int) -> List<WeakGroup> {
   @weak_groups.filter(group => group.first_run <= @run_of[load] <= group.last_run)

@@ -41,7 +41,7 @@ fn Expected.say_part(edit self, site: Model, part: Part) {
     noun = if share.size == 1 { "load" } else { "loads" }
     @say("  {noun} {site.in_run(share)}: {worst_first[site.status_of(load)]}")
     for paired in site.possible_samples(load) { @say("    {site.sample_line(load, paired)}") }
-    if not site.is_sampled(load) { @say("    no sample counts for this run") }
+    if not site.is_sampled(load) { @say("    {site.shortfall_line(load)}") }
 
     rule = mix.group else continue
     groups = site.weak_groups_around(load)
@@ -52,6 +52,11 @@ fn Expected.say_part(edit self, site: Model, part: Part) {
       @say("    the mix has {results} of the {needed}")
     }
   }
+}
+
+fn Model.shortfall_line(self, load: Int) -> Text {
+  if @needed(load) == 1 { return "no sample counts for this run" }
+  "this run has {@counted(load)} of the {@needed(load)} samples that its {m3(@run_litres(load))} m3 needs"
 }
 
 fn Model.sample_line(self, load: Int, paired: Paired) -> Text {
@@ -105,7 +110,9 @@ fn undersampled_lines(site: Model) -> List<Text> {
     unsampled = runs.filter(run => not site.is_sampled(run[0]))
     if unsampled.is_empty() { continue }
     count = "{unsampled.size} of {runs.size.with_noun("run", "runs")}"
-    lines.push("  {site.pour_name(pour[0])}: no sample counts for {count}")
+    has_none = unsampled.all(run => site.counted(run[0]) == 0)
+    lack = if has_none { "no sample counts" } else { "too few samples count" }
+    lines.push("  {site.pour_name(pour[0])}: {lack} for {count}")
     for run in unsampled {
       lines.push("    run {site.span(run[0])}, {m3(run.sum(load => site.loads[load].litres))} m3")
     }

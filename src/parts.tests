@@ -7,6 +7,7 @@ fn parts_with(first: Status, second: Status) -> Map<Text, Part> {
   found = [first, second].map(status => Finding {
     status,
     samples: [],
+    counted: 1,
     is_sampled: true,
     sequence: :clear,
   })

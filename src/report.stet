@@ -72,11 +72,10 @@ fn Report.say_undersampled_pours<E>(self, say: fn(Str) fails E) {
     if replace(edit is_first, false) { say_heading("Undersampled pours", say) }
 
     count = "{unsampled.size.with_commas()} of {pour.size.with_noun("run", "runs")}"
-    say("  {pour_name(@runs[pour[0]])}: no sample counts for {count}")
-    for at in unsampled {
-      run = @runs[at]
-      say("    run {ticket_span(run)}, {run.volume.text().without_trailing_zeros()} m3")
-    }
+    has_some = unsampled.any(at => @assessment.findings[at].counted > 0)
+    lack = if has_some { "too few samples count" } else { "no sample counts" }
+    say("  {pour_name(@runs[pour[0]])}: {lack} for {count}")
+    for at in unsampled { say("    run {ticket_span(@runs[at])}, {volume(@runs[at])}") }
   }
 }
 
@@ -135,7 +134,7 @@ fn Report.reasons(self, at: Size) -> List<Text> {
   finding = @assessment.findings[at]
   var lines =
     finding.samples.map(sample => sample_line(@assessment.evidence[sample], @runs[at], at))
-  if not finding.is_sampled { lines.push("no sample counts for this run") }
+  if not finding.is_sampled { lines.push(shortfall_line(finding.counted, @runs[at])) }
   if @runs[at].mix.consecutive is some(rule) {
     match finding.sequence {
       :clear => {}
@@ -147,6 +146,12 @@ fn Report.reasons(self, at: Size) -> List<Text> {
   }
 
   lines
+}
+
+fn shortfall_line(counted: Size, run: Run) -> Text {
+  needed = run.samples_needed()
+  if needed == 1 { return "no sample counts for this run" }
+  "this run has {counted} of the {needed} samples that its {volume(run)} needs"
 }
 
 fn Report.weak_group_line(self, group: Group, rule: Consecutive) -> Text {
@@ -187,6 +192,8 @@ fn cubes_at_age(cubes: [Cube]) -> Text {
 }
 
 fn mpa(value: Mpa) -> Text { value.text().without_trailing_zeros() }
+
+fn volume(run: Run) -> Text { "{run.volume.text().without_trailing_zeros()} m3" }
 
 fn tickets(run: Run, loads: [Size]) -> Text {
   loads.map(at => run.loads[at].ticket.text).join(", ")

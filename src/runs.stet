@@ -3,7 +3,8 @@ import time { Date }
 import ./deliveries { Load }
 import ./mixes { CubicMetres, Mix }
 
-// The loads that one sample may stand for. A truck that's over the volume limit is a run by itself.
+// The loads that one sample may stand for. A truck that's over the volume limit is a run by itself,
+// which needs several.
 pub type Run {
   pub readonly mix: Mix,
   pub readonly date: Date,
@@ -26,6 +27,13 @@ fn Run.new(load: Load) -> Run {
     loads: [load],
     volume: load.volume,
   }
+}
+
+pub fn Run.samples_needed(self) -> Int {
+  claim every samples: Int { are_enough(samples, self) == (samples >= result) }
+
+  most = @mix.run_limit.volume else return 1
+  if @volume <= most { 1 } else { @volume.units.ceil_div(most.units) }
 }
 
 fn Run.has_room_for(self, load: Load) -> Bool {
