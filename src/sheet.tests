@@ -32,3 +32,10 @@ test "a cell may have commas, quotes or line breaks, as a spreadsheet saves it" 
     Row { line: 5, cells: Pair { a: "3,4,5", b: "6" } },
   ]
 }
+
+test "a missing heading is reported on the headings' own line" {
+  expect read<Pair>("\n\na,c\n1,2\n") fails Mistake {
+    line: 3,
+    message: "there's no column called b",
+  }
+}
