@@ -63,7 +63,7 @@ fn read_rows<T: csv.Csv + Owned>(text: Str, optional: [Str]) -> List<Row<T>> {
   reader.rename_columns(heading => Name(heading).key.replace(" ", "_"))
   for column in csv.column_names<T>() {
     if not reader.names.has(column) and not optional.has(column) {
-      fail Mistake { line: 1, message: "there's no column called {column}" }
+      fail Mistake { line: reader.line, message: "there's no column called {column}" }
     }
   }
 
