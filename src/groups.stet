@@ -314,7 +314,6 @@ fn Pool.weakest_with(self, head: Size, tail: Size, size: Int) -> List<Size> {
   var members: List<Size> = [head, tail]
   members.extend(@trapped)
   for at, entry in @optional {
-    invariant every other in @optional[..at] { members.has(other) }
     invariant every other in @optional[at..] {
       other == head or other == tail or not members.has(other)
     }

@@ -36,9 +36,7 @@ pub fn read_name<T>(row: Row<T>, column: Str, typed: Str) -> Name {
     fail row.mistake("{column} {name.text} has a ? or a *, which only a sample's label may have")
   }
 
-  prove every text: [u8] { could_have_said(name.key, text) == (text == name.key.bytes) } by {
-    spotless_is_literal(name.key, text)
-  }
+  prove every text: [u8] { could_have_said(name.key, text) == (text == name.key.bytes) }
 
   name
 }
@@ -127,14 +125,6 @@ pub spec fn could_have_said(field: [u8], text: [u8]) -> Bool {
 pub spec fn names_only_itself(name: [u8]) -> Bool {
   opaque
   every text: [u8] { could_have_said(name, text) == (text == name) }
-}
-
-proof fn spotless_is_literal(field: [u8], text: [u8]) {
-  require is_spotless(field)
-  decreases field.size
-  claim could_have_said(field, text) == (text == field)
-
-  if field.size > 0 and text.size > 0 { spotless_is_literal(field[1..], text[1..]) }
 }
 
 proof fn escaping_is_right(field: [u8], text: [u8]) {

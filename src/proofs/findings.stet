@@ -19,8 +19,6 @@ proof fn supported_has_its_passes(
     prove could_be_from(sample.label, runs, run)
     prove strength.is_complete(sample.cubes, final)
   }
-
-  prove samples.count(sample => counts_for(sample, runs, run)) <= passes_from(runs, samples, run)
 }
 
 // What `finding_for` sees in the evidence behind a run is true of the samples as a whole.

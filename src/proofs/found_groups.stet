@@ -43,10 +43,6 @@ proof fn filling_is_weak(
     between_is_trapped(search, entry, first, last)
   }
 
-  prove every entry in members {
-    result_of(entries, search.sample_of(entry)) == search.units_of(entry)
-  }
-
   prove samples.sum(sample => result_of(entries, sample)) == search.total(members)
 }
 

@@ -47,7 +47,6 @@ proof fn none_is_missed(search: Search, found: [Group], group: Group) {
     first = stop_of(search, head, group.first)
     last = stop_of(search, tail, group.last)
     group_is_a_choice(search, group, head, tail, first, last)
-    prove search.is_searched_from(first, found)
   }
 }
 
@@ -106,10 +105,6 @@ proof fn group_is_a_choice(
     }
   } by {
     prove first <= stop_of(search, sample, place) <= last
-  }
-
-  prove every sample in group.samples {
-    entry_of(search, sample) < entries.size and entries[entry_of(search, sample)].sample == sample
   }
 
   prove members.all_distinct(entry => entry)

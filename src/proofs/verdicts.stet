@@ -161,7 +161,6 @@ proof fn weak_entries_are_weak_samples(
     }
   }
 
-  prove every at in group.samples { groups.result_of(entries, at) == result_of(samples, at, mix) }
   prove group.samples.sum(at => groups.result_of(entries, at))
     == group.samples.sum(at => result_of(samples, at, mix))
 }
@@ -186,13 +185,6 @@ proof fn weak_samples_are_weak_entries(
   prove identical(runs[group.first.run].mix, mix)
   prove start <= group.first.run <= group.last.run < end
   places_are_the_samples(entries, mix, start, end, runs, samples)
-  prove every at in group.samples {
-    every place: Place {
-      if group.first <= place <= group.last and could_be_at(samples, at, runs, place) {
-        groups.could_be_at(entries, at, place)
-      }
-    }
-  }
 
   prove every entry in entries {
     if groups.must_be_between(entry, group.first, group.last) { group.samples.has(entry.sample) }
@@ -238,7 +230,5 @@ proof fn too_few_entries_are_too_few_results(
         and result_of(samples, at, mix) < rule.min_mean.units {
       is_low_at(entries, rule, run)
     }
-  } by {
-    prove could_be_result(samples[at], mix, runs)
   }
 }
