@@ -1,7 +1,7 @@
 # Notes
 
 ## Open questions
-SPEC.md is a brief, so these are decided the cautious way until the owner says otherwise.
+SPEC.md is a brief, and doesn't settle these. The first six are decided the cautious way until the owner says otherwise. In the rest, the alternative is the more cautious.
 
 - **Where does a run start?** Each pour (one mix on one date) is cut into runs from its first load, by the project's limits, whatever was sampled. The other reading, that a run starts at each sample, would let a smudged ticket move the runs.
 - **What does a truck that's over `run_m3` by itself need?** A sample for each `run_m3` or part of it, so 12 m3 against a limit of 10 needs two. The other reading is that one sample is always enough for one truck.
@@ -9,6 +9,12 @@ SPEC.md is a brief, so these are decided the cautious way until the owner says o
 - **Does one pass settle a run?** Not while another sample that could be from that run has no final result yet.
 - **What if a mix has too few results for its consecutive rule?** Until it has enough, a run is supported only if each result that could be its own reaches the required mean by itself. So a small job may stay at "awaiting results".
 - **How far does a weak group reach?** To every run of the mix from its first result to its last, sampled or not. A smudged result that passed by itself only brings doubt where it could complete a weak group.
+- **Should a failing sample with no candidates put any part in doubt?** A label that's wrong in two fields has none, and that includes a lone `?` for both a long ticket and a long mix, since `?` is one character. The exit code is 1 and the sample is listed, but the parts poured that day can still be supported. The alternative is to doubt every load that fits any readable field.
+- **Should a group wait for a sample that has no result?** Groups skip it, even if it has already failed. So with a mean of 35 over 3, the first of 31, due, due, 40, 40 is supported, and so are all but the second of 36, 10 (with a cube still due), 36, 36. The alternative is to hold its neighbours at "awaiting results".
+- **May a label with nothing readable give support?** It does if the log has just one run, since the log is taken to be complete. The alternative is to require a readable ticket or mix.
+- **Is an empty log all clear?** With no samples it exits with 0, so an export that lost all its rows looks like a site in order. The alternative is to refuse it.
+- **Should parts be checked against a list?** Now any spelling is a part, and only `;` separates them. "Column 1, Column 2", or those two on separate lines of a cell, is one new part, and its failure doesn't reach Column 1.
+- **Should the log need a `time` column?** One headed "time on site" is ignored like any other, so the log's order sets the runs. The alternative is to require the heading, and allow blank cells.
 
 ## Rules that must always hold
 1. A part is never called supported unless every load in it is covered by a sample that passed.
@@ -21,6 +27,7 @@ SPEC.md is a brief, so these are decided the cautious way until the owner says o
 
 ## Other rules
 - Names, tickets and headings are compared without regard to case or extra spaces. A no-break space is a space, and an invisible character, such as a zero-width space, is left out. A part is shown as it was first spelled in the order of the runs.
+- No two columns may have the same heading, even if they aren't read.
 - A quoted cell may have line breaks. But if its row's cells also hold a row's worth of commas, the file is refused, since that's how two ditto marks swallow a row.
 - A pour's loads are ordered by time, and then as they were logged. Either all of them have a time or none does. A pour that passes midnight is two pours.
 - On a label, one `?` is enough for anything that a person sees as one character, such as ß, which names compare as ss, or a Thai letter with its marks.
@@ -28,7 +35,6 @@ SPEC.md is a brief, so these are decided the cautious way until the owner says o
 - All of a sample's rows need the same ticket, date and mix, and its cubes need different names. Samples with different names are different samples, even from one load.
 - If no load fits a whole label, the sample supports nothing. Its candidates are then the loads that differ in just one field, and any load whose ticket it gives clearly. If its mix fits none of theirs, it's also judged against every mix in the rules that does fit.
 - A sample with no candidates changes no part's finding. It's counted in the report's first line, and listed at the end.
-- A log with no loads has no parts, and so is all clear unless there are samples.
 - A sample has no result while one of its final cubes is still due, but it fails at once if those crushed so far average under the minimum.
 - A cube crushed after `latest_age` can't pass a sample, but fails it if it's under the minimum. A sample with such a cube, no result and no final cube due counts for no run.
 - The clock isn't consulted, so a result is awaited however overdue it is.

@@ -14,7 +14,9 @@ The example's report begins:
         S2, perhaps from one of 1107, 1108: failed, 43.75 against a minimum of 46 (day 28: 43, 44.5)
         no sample counts for this run
 
-It exits with 0 if every part is supported and every sample has a candidate load, and otherwise with 1. It exits with 2 for a file that it can't use, naming the line, and with 3 if it couldn't write the report. A site of 50,000 loads and 10,000 samples takes about a second, or 15 if no label has a readable date.
+It exits with 0 if every part is supported and every sample has a candidate load, and otherwise with 1. It exits with 2 for a file that it can't use, naming the line if a row is at fault, and with 3 if it couldn't write the report, or 141 if its pipe was closed.
+
+A site of 50,000 loads and 10,000 samples takes about a second, or 10 to 20 if no label has a readable date or the log contradicts them all. A sample is printed under every run that it could be from, so labels that fit much of a large log make a very long report.
 
 ## The three files
 They're CSV in UTF-8, with a row of headings. Other columns are ignored. Dates are written as 2026-11-02, and strengths are in MPa.
@@ -53,12 +55,11 @@ The proofs cover any site. They start from the rows of the files and end at the 
 
 **Reading**
 - If the log is accepted, it has as many loads as rows, each with a part, and no ticket twice on one date. Each mix's loads are together, in order of date and time, and that's the order in which results count as consecutive.
-- A label that spells a logged ticket or a mix's name right can't be taken for another.
 - If the laboratory's file is accepted, it has as many cubes as rows, and no two samples with one name.
 
 **Runs and samples**
 - Every load is in exactly one run. A run has one mix and one date, and keeps to the limits, unless it's a single truck that's over the volume. No run ends while the next load could have joined it.
-- A field of a label fits an ASCII ticket, date or mix just when it could have said that, with `?` for one character and `*` for any number. A sample's candidates are all the loads that its label fits, or else those that NOTES.md gives for a label that fits none.
+- A field of a label fits an ASCII ticket, date or mix just when it could have said that, with `?` for one character and `*` for any number. One that spells a logged ticket or a mix's name right fits no other ASCII name. A sample's candidates are all the loads that its label fits, or else those that NOTES.md gives for a label that fits none.
 - A sample has a result just when enough cubes were crushed at the final age and none is still due, and the result is their mean. An early cube changes neither the result nor whether it passes, and a sample with only early cubes is still awaited.
 
 **Findings**
@@ -73,9 +74,11 @@ The proofs cover any site. They start from the rows of the files and end at the 
 The real command runs on generated sites, and its whole report and exit code are compared with those of a plain model (src/model.tests). The sites have up to 3 mixes with rules of their own, 10 loads and 7 samples, with times, and with labels that are blank, smudged or misread. That, and examples, are all that check:
 - That a good file is accepted, that each cell ends up in the right field and each cube in the right sample, and that loads with no time or the same time keep the log's order.
 - That names are compared without regard to case, spaces or invisible characters, and that a blank field fits anything.
+- The counts that the report gives of a run's samples and a mix's results, when there are too few.
 - The report's words and order, the lists of undersampled pours and uncertain samples, and that the all-clear becomes exit code 0. So it's tested, and not proved, that all that was found gets printed.
 
 Other tests check:
+- That a file is split into the right rows, and that stray quotes can't swallow one.
 - That bad files are refused, including a repeated cube, and that damaged ones cause no crash.
 - Smudges on names that aren't ASCII.
 - That the proofs' definition of a weak group is the right one. The search is compared with trying every reading of the labels, one at a time.
