@@ -1,6 +1,6 @@
 // These tests run the real main on a simulated machine.
 import server/scenarios { CommandResult, run_command, write_file }
-import ./fixtures { lab_heading, log_heading, rules }
+import ./fixtures { lab_heading, log_heading, rules, rules_heading }
 import ./model { Model }
 import ./model_report
 import ./sites { Site }
@@ -14,7 +14,12 @@ fn with_site(loads: Str, cubes: Str, scene: fn()) {
 }
 
 fn expect_report(loads: Str, cubes: Str, exit_code: u8, lines: Str) {
+  expect_report_under(rules, loads, cubes, exit_code, lines)
+}
+
+fn expect_report_under(rules_file: Str, loads: Str, cubes: Str, exit_code: u8, lines: Str) {
   with_site(loads, cubes, () => {
+    write_file("rules", rules_file)
     expect run_command("rules loads cubes") == CommandResult { exit_code, stdout: lines + "\n" }
   })
 }
@@ -141,6 +146,128 @@ test "a sample that matches no load needs attention, even if every part is suppo
 
     Samples of uncertain identity
       S2, labelled ticket 9, date 2027-04-01, mix A: matches no load in the log, and it failed (day 28: 20)
+    """)
+}
+
+const two_grades = rules_heading + "C30/37,3,,28,30,1,33,,\nC40/50,3,,28,30,1,46,,"
+
+test "a failure whose label shows only a date puts that day's loads in doubt" with scenarios {
+  loads = """
+    1041,2026-11-02,C30/37,8,Slab 1
+    1107,2026-11-09,C40/50,6,Column 1
+    """
+  cubes = """
+    S1,a,1041,2026-11-02,C30/37,28,42
+    S2,a,1107,2026-11-09,C40/50,28,55
+    S3,a,?,2026-11-02,?,28,12
+    """
+  expect_report_under(two_grades, loads, cubes, 1, """
+    2 parts: 1 in doubt, 0 undersampled, 0 awaiting results, 1 supported
+
+    Slab 1: in doubt
+      load 1041 in run 1041 of C30/37 on 2026-11-02: in doubt
+        S1, from 1041: passed, 42 against a minimum of 33 (day 28: 42)
+        S3, perhaps from 1041: failed, 12 against a minimum of 33 (day 28: 12)
+
+    Column 1: supported
+      load 1107 in run 1107 of C40/50 on 2026-11-09: supported
+        S2, from 1107: passed, 55 against a minimum of 46 (day 28: 55)
+
+    Samples of uncertain identity
+      S3, labelled ticket ?, date 2026-11-02, mix ?: disagrees with the log, so it counts for no run, and it failed (day 28: 12)
+        could be 1041 in run 1041 of C30/37 on 2026-11-02
+    """)
+}
+
+test "a failure whose label is only right about its mix puts that mix in doubt" with scenarios {
+  loads = """
+    1041,2026-11-02,C30/37,8,Slab 1
+    1107,2026-11-09,C40/50,6,Column 1
+    1230,2026-12-21,C30/37,8,Slab 2
+    """
+  cubes = """
+    S1,a,1041,2026-11-02,C30/37,28,42
+    S2,a,1107,2026-11-09,C40/50,28,55
+    S3,a,1230,2026-12-21,C30/37,28,41
+    S4,a,7041,2026-11-03,C30/37,28,30
+    """
+  expect_report_under(two_grades, loads, cubes, 1, """
+    3 parts: 2 in doubt, 0 undersampled, 0 awaiting results, 1 supported
+
+    Slab 1: in doubt
+      load 1041 in run 1041 of C30/37 on 2026-11-02: in doubt
+        S1, from 1041: passed, 42 against a minimum of 33 (day 28: 42)
+        S4, perhaps from 1041: failed, 30 against a minimum of 33 (day 28: 30)
+
+    Slab 2: in doubt
+      load 1230 in run 1230 of C30/37 on 2026-12-21: in doubt
+        S3, from 1230: passed, 41 against a minimum of 33 (day 28: 41)
+        S4, perhaps from 1230: failed, 30 against a minimum of 33 (day 28: 30)
+
+    Column 1: supported
+      load 1107 in run 1107 of C40/50 on 2026-11-09: supported
+        S2, from 1107: passed, 55 against a minimum of 46 (day 28: 55)
+
+    Samples of uncertain identity
+      S4, labelled ticket 7041, date 2026-11-03, mix C30/37: disagrees with the log, so it counts for no run, and it failed (day 28: 30)
+        could be 1041 in run 1041 of C30/37 on 2026-11-02
+        could be 1230 in run 1230 of C30/37 on 2026-12-21
+    """)
+}
+
+test "a failure whose label is right about nothing puts every load in doubt" with scenarios {
+  loads = """
+    1041,2026-11-02,C30/37,8,Slab 1
+    1107,2026-11-09,C40/50,6,Column 1
+    """
+  cubes = """
+    S1,a,1041,2026-11-02,C30/37,28,42
+    S2,a,1107,2026-11-09,C40/50,28,55
+    S3,a,,2026-11-03,PUMP4,28,40
+    """
+  expect_report_under(two_grades, loads, cubes, 1, """
+    2 parts: 2 in doubt, 0 undersampled, 0 awaiting results, 0 supported
+
+    Column 1: in doubt
+      load 1107 in run 1107 of C40/50 on 2026-11-09: in doubt
+        S2, from 1107: passed, 55 against a minimum of 46 (day 28: 55)
+        S3, perhaps from 1107: failed, 40 against a minimum of 46 (day 28: 40)
+
+    Slab 1: in doubt
+      load 1041 in run 1041 of C30/37 on 2026-11-02: in doubt
+        S1, from 1041: passed, 42 against a minimum of 33 (day 28: 42)
+        S3, perhaps from 1041: failed for another mix that it could be (day 28: 40)
+
+    Samples of uncertain identity
+      S3, labelled ticket *, date 2026-11-03, mix PUMP4: disagrees with the log, so it counts for no run, and it failed (day 28: 40)
+        could be 1041 in run 1041 of C30/37 on 2026-11-02
+        could be 1107 in run 1107 of C40/50 on 2026-11-09
+    """)
+}
+
+test "a sample that matches no load is judged by the mix that it names" with scenarios {
+  loads = """
+    1041,2026-11-02,C30/37,8,Slab 1
+    1107,2026-11-09,C40/50,6,Column 1
+    """
+  cubes = """
+    S1,a,1041,2026-11-02,C30/37,28,42
+    S2,a,1107,2026-11-09,C40/50,28,55
+    S3,a,7041,2026-11-09,C30/37,28,42
+    """
+  expect_report_under(two_grades, loads, cubes, 1, """
+    2 parts: 0 in doubt, 0 undersampled, 0 awaiting results, 2 supported; 1 sample matches no load
+
+    Column 1: supported
+      load 1107 in run 1107 of C40/50 on 2026-11-09: supported
+        S2, from 1107: passed, 55 against a minimum of 46 (day 28: 55)
+
+    Slab 1: supported
+      load 1041 in run 1041 of C30/37 on 2026-11-02: supported
+        S1, from 1041: passed, 42 against a minimum of 33 (day 28: 42)
+
+    Samples of uncertain identity
+      S3, labelled ticket 7041, date 2026-11-09, mix C30/37: matches no load in the log (day 28: 42)
     """)
 }
 
