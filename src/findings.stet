@@ -48,6 +48,14 @@ pub fn assess(runs: [Run], samples: [Sample], known_mixes: Map<Text, Mix>) -> As
     }
   }
 
+  // Whatever a label says, a failure reaches some run. Nor can any label excuse a sample that's too
+  // weak for every mix.
+  claim every item in result.evidence {
+    if runs.size > 0 and (item.is_failing or is_weak_for_all(item.sample, runs, known_mixes)) {
+      any finding in result.findings { finding.status is :in_doubt }
+    }
+  }
+
   // A supported run has a sample that met the final test, and that no other run can have.
   claim every run in 0..runs.size {
     if result.findings[run].status is :supported {
@@ -187,6 +195,11 @@ spec fn has_failure(runs: [Run], samples: [Sample], known_mixes: Map<Text, Mix>,
   any sample in samples {
     could_be_from(sample.label, runs, run) and is_failure(sample, runs, known_mixes)
   }
+}
+
+spec fn is_weak_for_all(sample: Sample, runs: [Run], known_mixes: Map<Text, Mix>) -> Bool {
+  (every run in runs { strength.is_weak(sample.cubes, run.mix.final) })
+    and every _, mix in known_mixes { strength.is_weak(sample.cubes, mix.final) }
 }
 
 spec fn has_enough_samples(runs: [Run], samples: [Sample], run: Int) -> Bool {
