@@ -9,7 +9,6 @@ SPEC.md is a brief, and doesn't settle these. The first six are decided the caut
 - **Does one pass settle a run?** Not while another sample that could be from that run has no final result yet.
 - **What if a mix has too few results for its consecutive rule?** Until it has enough, a run is supported only if each result that could be its own reaches the required mean by itself. So a small job may stay at "awaiting results".
 - **How far does a weak group reach?** To every run of the mix from its first result to its last, sampled or not. A smudged result that passed by itself only brings doubt where it could complete a weak group.
-- **Should a failing sample with no candidates put any part in doubt?** A label that's wrong in two fields has none, and that includes a lone `?` for both a long ticket and a long mix, since `?` is one character. The exit code is 1 and the sample is listed, but the parts poured that day can still be supported. The alternative is to doubt every load that fits any readable field.
 - **Should a group wait for a sample that has no result?** Groups skip it, even if it has already failed. So with a mean of 35 over 3, the first of 31, due, due, 40, 40 is supported, and so are all but the second of 36, 10 (with a cube still due), 36, 36. The alternative is to hold its neighbours at "awaiting results".
 - **May a label with nothing readable give support?** It does if the log has just one run, since the log is taken to be complete. The alternative is to require a readable ticket or mix.
 - **Is an empty log all clear?** With no samples it exits with 0, so an export that lost all its rows looks like a site in order. The alternative is to refuse it.
@@ -21,7 +20,7 @@ SPEC.md is a brief, and doesn't settle these. The first six are decided the caut
 2. A sample speaks only for its own mix and its own run of loads, and never for more loads or more concrete than the project allows.
 3. No load, cube or sample is counted twice.
 4. An early test never stands in for the final one.
-5. If a sample fails, every load that it could have come from is in doubt, and so is every part that those loads went into.
+5. If a sample fails, every load that it could have come from is in doubt, and so is every part that those loads went into. So if the log has any load, some part is in doubt, whatever the label says.
 6. A smudged label never hides a weak group of consecutive results.
 7. Nothing in the files is silently dropped: it's in the report, or the file is refused.
 
@@ -34,7 +33,8 @@ SPEC.md is a brief, and doesn't settle these. The first six are decided the caut
 - A ticket may be used again on another date, but not on the same one. A logged ticket or a mix's name can't contain `?` or `*`, and a logged mix has to have rules.
 - All of a sample's rows need the same ticket, date and mix, and its cubes need different names. Samples with different names are different samples, even from one load.
 - If no load fits a whole label, the sample supports nothing. Its candidates are then the loads that differ in just one field, and any load whose ticket it gives clearly. If its mix fits none of theirs, it's also judged against every mix in the rules that does fit.
-- A sample with no candidates changes no part's finding. It's counted in the report's first line, and listed at the end.
+- If that finds no load, take the loads that fit any field of the label that shows a letter or a digit, or every load if none does. The sample is judged against each mix in the rules that its mix fits or, if it fits none, against the mixes of those loads. If it fails for any, those loads are its candidates, and it's treated like any other sample that disagrees with the log.
+- A sample that still has no candidates changes no part's finding. It's counted in the report's first line, and listed at the end.
 - A sample has no result while one of its final cubes is still due, but it fails at once if those crushed so far average under the minimum.
 - A cube crushed after `latest_age` can't pass a sample, but fails it if it's under the minimum. A sample with such a cube, no result and no final cube due counts for no run.
 - The clock isn't consulted, so a result is awaited however overdue it is.

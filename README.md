@@ -37,7 +37,7 @@ They're CSV in UTF-8, with a row of headings. Other columns are ignored. Dates a
 **The cubes** have a row for each cube: `sample`, `cube`, `ticket`, `date` (when it was cast), `mix`, `age` (in days) and `strength`. Leave the strength blank until the cube is crushed. In the ticket, date and mix, write `?` for one unreadable character and `*` for any number, or leave the field blank.
 
 ## How it decides
-A *pour* is one mix on one date. Its loads are cut, in order, into *runs* as long as the rules allow, and each needs one sample. A single truck that's over `run_m3` is a run that needs a sample for each `run_m3` or part of it. A sample's *candidates* are the loads that fit its label. It counts for a run only if all of them are in that run, but it can count against any run that has one.
+A *pour* is one mix on one date. Its loads are cut, in order, into *runs* as long as the rules allow, and each needs one sample. A single truck that's over `run_m3` is a run that needs a sample for each `run_m3` or part of it. A sample's *candidates* are the loads that fit its label. It counts for a run only if all of them are in that run, but it can count against any run that has one. A label that fits no load supports nothing, but a failure is never lost: at worst, every load is its candidate.
 
 A run gets the first finding that applies, and a part gets that of its worst run.
 
@@ -66,6 +66,7 @@ The proofs cover any site. They start from the rows of the files and end at the 
 - Each run gets exactly the finding in the table above, so it's neither better nor worse than its samples call for. The samples behind it are those that could be from it, once each. It's found to lack samples just when too few count for it, even if it's also in doubt.
 - A run is supported only if it has a sample whose label fits that run and no other, with enough cubes crushed at the final age, averaging at least the minimum. It has enough of those that none stands for more than `run_m3`, however large a truck is.
 - If a sample is too weak for any run that it could be from, all of those runs are in doubt.
+- If a sample is found to fail, or is too weak for every mix, and the log has any load, some run is in doubt, whatever the label says.
 - If any reading of the labels makes a weak group, every run from its first result to its last is in doubt. A group that a finding names is such a group: it has the rule's number of final results, each of which could be from that mix, with none twice and none left out that has to lie between its ends.
 - Every part in the log gets the finding of its worst load, and has the loads that went into it and no others.
 - The site is found all clear just when every load is supported and every sample has a candidate.
@@ -73,7 +74,7 @@ The proofs cover any site. They start from the rows of the files and end at the 
 ## What's only tested
 The real command runs on generated sites, and its whole report and exit code are compared with those of a plain model (src/model.tests). The sites have up to 3 mixes with rules of their own, 10 loads and 7 samples, with times, and with labels that are blank, smudged or misread. That, and examples, are all that check:
 - That a good file is accepted, that each cell ends up in the right field and each cube in the right sample, and that loads with no time or the same time keep the log's order.
-- That names are compared without regard to case, spaces or invisible characters, and that a blank field fits anything.
+- That names are compared without regard to case, spaces or invisible characters, that a blank field fits anything, and which fields show a letter or a digit.
 - The counts that the report gives of a run's samples and a mix's results, when there are too few.
 - The report's words and order, the lists of undersampled pours and uncertain samples, and that the all-clear becomes exit code 0. So it's tested, and not proved, that all that was found gets printed.
 

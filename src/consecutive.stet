@@ -1,11 +1,11 @@
 // Applies each mix's rule for consecutive results to its runs.
 part proofs/entries, proofs/verdicts
 
-import ./evidence { Evidence, is_paired }
+import ./evidence { Evidence, a_run_is_its_loads, could_be_from, could_be_load, is_paired }
 import ./groups { Entry, Group, Place }
 import ./lab { Sample }
 import ./mixes { Consecutive, Mix }
-import ./pairing { could_be_from, could_be_load, fits_the_log }
+import ./pairing { fits_the_log }
 import ./runs { Run, are_in_order }
 import ./strength
 
@@ -14,10 +14,17 @@ import ./strength
 pub type Verdict = clear | weak(Group) | too_few(results: Size)
 
 // Returns a verdict for each run.
-pub fn verdicts(runs: [Run], evidence: [Evidence]) -> List<Verdict> {
-  proved require are_in_order(runs) and every item in evidence { is_paired(item, runs) }
+pub fn verdicts(
+  runs: [Run],
+  evidence: [Evidence],
+  known_mixes: ProofOnly<Map<Text, Mix>>,
+) -> List<Verdict> {
+  proved require are_in_order(runs)
+    and every item in evidence { is_paired(item, runs, known_mixes) }
   claim result.size == runs.size
-  claim every run in 0..runs.size { is_right(result[run], runs, samples_of(evidence), run) }
+  claim every run in 0..runs.size {
+    is_right(result[run], runs, samples_of(evidence), known_mixes, run)
+  }
 
   var found = List.filled(runs.size, Verdict.clear), start = 0
   while start < runs.size {
@@ -26,11 +33,20 @@ pub fn verdicts(runs: [Run], evidence: [Evidence]) -> List<Verdict> {
     mix = runs[start].mix
     end = end_of_mix(runs, start)
     if mix.consecutive is some(rule) {
-      entries = entries_of(mix, start, end, evidence, proof_only(runs))
+      entries = entries_of(mix, start, end, evidence, proof_only(runs), known_mixes)
       apply(rule, entries, edit found)
-      proof entries_give_the_verdicts(entries, rule, mix, start, end, runs, samples_of(evidence))
+      proof entries_give_the_verdicts(
+        entries,
+        rule,
+        mix,
+        start,
+        end,
+        runs,
+        samples_of(evidence),
+        known_mixes,
+      )
     } else {
-      proof no_rule_is_clear(mix, start, end, runs, samples_of(evidence))
+      proof no_rule_is_clear(mix, start, end, runs, samples_of(evidence), known_mixes)
     }
 
     start = end
@@ -57,16 +73,19 @@ fn entries_of(
   end: Int,
   evidence: [Evidence],
   runs: ProofOnly<[Run]>,
+  known_mixes: ProofOnly<Map<Text, Mix>>,
 ) -> List<Entry> {
   proved require is_whole_mix(runs, mix, start, end)
-    and every item in evidence { is_paired(item, runs) }
-  claim are_entries(result, mix, runs, samples_of(evidence))
+    and every item in evidence { is_paired(item, runs, known_mixes) }
+  claim are_entries(result, mix, runs, samples_of(evidence), known_mixes)
 
   var entries = List<Entry>()
   for sample, item in evidence {
-    invariant are_entries(entries, mix, runs, samples_of(evidence)[..sample])
+    invariant are_entries(entries, mix, runs, samples_of(evidence)[..sample], known_mixes)
 
-    if entry_for(sample, item, mix, start, end, runs) is some(entry) { entries.push(entry) }
+    if entry_for(sample, item, mix, start, end, runs, known_mixes) is some(entry) {
+      entries.push(entry)
+    }
   }
 
   entries
@@ -79,13 +98,14 @@ fn entry_for(
   start: Int,
   end: Int,
   runs: ProofOnly<[Run]>,
+  known_mixes: ProofOnly<Map<Text, Mix>>,
 ) -> Entry? {
-  proved require is_whole_mix(runs, mix, start, end) and is_paired(item, runs)
+  proved require is_whole_mix(runs, mix, start, end) and is_paired(item, runs, known_mixes)
   claim if result is some(entry) {
-    entry.sample == sample and stands_for(entry, item.sample, mix, runs)
+    entry.sample == sample and stands_for(entry, item.sample, mix, runs, known_mixes)
   }
 
-  claim (result is not none) == could_be_result(item.sample, mix, runs)
+  claim (result is not none) == could_be_result(item.sample, mix, runs, known_mixes)
 
   candidates = item.origin.candidates.filter(entry => start <= entry.run < end)
   if candidates.is_empty() { return none }
@@ -97,7 +117,7 @@ fn entry_for(
       and not item.origin.is_contradicted,
   }
 
-  proof candidates_make_an_entry(found, item, candidates, mix, start, end, runs)
+  proof candidates_make_an_entry(found, item, candidates, mix, start, end, runs, known_mixes)
   found
 }
 
@@ -169,28 +189,45 @@ fn mark_weak(weak: [Group], edit verdicts: [Verdict]) {
 
 // A run is given a weak group that it's in, if there's any. Otherwise it has too few results or is
 // clear.
-pub spec fn is_right(verdict: Verdict, runs: [Run], samples: [Sample], run: Int) -> Bool {
+pub spec fn is_right(
+  verdict: Verdict,
+  runs: [Run],
+  samples: [Sample],
+  known_mixes: Map<Text, Mix>,
+  run: Int,
+) -> Bool {
   opaque
 
   match verdict {
-    :weak(group) => is_weak_group(group, runs, samples) and group.first.run <= run <= group.last.run
-    :too_few(_) =>
-      not is_in_weak_group(runs, samples, run) and has_too_few_results(runs, samples, run)
-    :clear =>
-      not is_in_weak_group(runs, samples, run) and not has_too_few_results(runs, samples, run)
+    :weak(group) =>
+      is_weak_group(group, runs, samples, known_mixes) and group.first.run <= run <= group.last.run
+    :too_few(_) => not is_in_weak_group(runs, samples, known_mixes, run)
+      and has_too_few_results(runs, samples, known_mixes, run)
+    :clear => not is_in_weak_group(runs, samples, known_mixes, run)
+      and not has_too_few_results(runs, samples, known_mixes, run)
   }
 }
 
-pub spec fn is_in_weak_group(runs: [Run], samples: [Sample], run: Int) -> Bool {
+pub spec fn is_in_weak_group(
+  runs: [Run],
+  samples: [Sample],
+  known_mixes: Map<Text, Mix>,
+  run: Int,
+) -> Bool {
   opaque
   any group: Group {
-    is_weak_group(group, runs, samples) and group.first.run <= run <= group.last.run
+    is_weak_group(group, runs, samples, known_mixes) and group.first.run <= run <= group.last.run
   }
 }
 
 // Some reading of the labels makes these samples consecutive results of one mix, from the group's
 // first load to its last, and their mean is under the mix's minimum.
-pub spec fn is_weak_group(group: Group, runs: [Run], samples: [Sample]) -> Bool {
+pub spec fn is_weak_group(
+  group: Group,
+  runs: [Run],
+  samples: [Sample],
+  known_mixes: Map<Text, Mix>,
+) -> Bool {
   opaque
 
   mix = runs.get(group.first.run)?.mix else return false
@@ -208,19 +245,19 @@ pub spec fn is_weak_group(group: Group, runs: [Run], samples: [Sample]) -> Bool 
       at < samples.size
         and strength.is_complete(samples[at].cubes, mix.final)
         and any place: Place {
-          group.first <= place <= group.last and could_be_at(samples, at, runs, place)
+          group.first <= place <= group.last and could_be_at(samples, at, runs, known_mixes, place)
         }
     })
     and (any head in members {
       any tail in members {
         head != tail
-          and could_be_at(samples, head, runs, group.first)
-          and could_be_at(samples, tail, runs, group.last)
+          and could_be_at(samples, head, runs, known_mixes, group.first)
+          and could_be_at(samples, tail, runs, known_mixes, group.last)
       }
     })
     and (every at in 0..samples.size {
       if strength.is_complete(samples[at].cubes, mix.final)
-          and must_be_inside(group, samples, at, runs) {
+          and must_be_inside(group, samples, at, runs, known_mixes) {
         members.has(at)
       }
     })
@@ -228,14 +265,27 @@ pub spec fn is_weak_group(group: Group, runs: [Run], samples: [Sample]) -> Bool 
     and group.mean < rule.min_mean
 }
 
-spec fn could_be_at(samples: [Sample], at: Int, runs: [Run], place: Place) -> Bool {
-  samples.get(at) is some(sample) and could_be_load(sample.label, runs, place.run, place.load)
+spec fn could_be_at(
+  samples: [Sample],
+  at: Int,
+  runs: [Run],
+  known_mixes: Map<Text, Mix>,
+  place: Place,
+) -> Bool {
+  samples.get(at) is some(sample)
+    and could_be_load(sample, runs, known_mixes, place.run, place.load)
 }
 
 // The label fits the log, and only loads between the group's first and its last.
-spec fn must_be_inside(group: Group, samples: [Sample], at: Int, runs: [Run]) -> Bool {
+spec fn must_be_inside(
+  group: Group,
+  samples: [Sample],
+  at: Int,
+  runs: [Run],
+  known_mixes: Map<Text, Mix>,
+) -> Bool {
   samples.get(at) is some(sample) and fits_the_log(sample.label, runs) and every place: Place {
-    if could_be_at(samples, at, runs, place) { group.first < place < group.last }
+    if could_be_at(samples, at, runs, known_mixes, place) { group.first < place < group.last }
   }
 }
 
@@ -244,35 +294,46 @@ spec fn result_of(samples: [Sample], at: Int, mix: Mix) -> Int {
 }
 
 // The mix can't fill a group yet, and a result that could be the run's is under the group's mean.
-pub spec fn has_too_few_results(runs: [Run], samples: [Sample], run: Int) -> Bool {
+pub spec fn has_too_few_results(
+  runs: [Run],
+  samples: [Sample],
+  known_mixes: Map<Text, Mix>,
+  run: Int,
+) -> Bool {
   opaque
 
   mix = runs.get(run)?.mix else return false
   rule = mix.consecutive else return false
-  samples.count(sample => is_sure_result(sample, mix, runs)) < rule.size and any sample in samples {
-    could_be_from(sample.label, runs, run)
-      and strength.is_complete(sample.cubes, mix.final)
-      and strength.final_mean(sample.cubes, mix.final) < rule.min_mean.units
-  }
+  samples.count(sample => is_sure_result(sample, mix, runs, known_mixes)) < rule.size
+    and any sample in samples {
+      could_be_from(sample, runs, known_mixes, run)
+        and strength.is_complete(sample.cubes, mix.final)
+        and strength.final_mean(sample.cubes, mix.final) < rule.min_mean.units
+    }
 }
 
 pub spec fn samples_of(evidence: [Evidence]) -> [Sample] { evidence.map(item => item.sample) }
 
 // The label fits the log, and only loads of this mix.
-spec fn is_surely_of(sample: Sample, mix: Mix, runs: [Run]) -> Bool {
+spec fn is_surely_of(sample: Sample, mix: Mix, runs: [Run], known_mixes: Map<Text, Mix>) -> Bool {
   fits_the_log(sample.label, runs) and every run in 0..runs.size {
-    if could_be_from(sample.label, runs, run) { runs[run].mix == mix }
+    if could_be_from(sample, runs, known_mixes, run) { runs[run].mix == mix }
   }
 }
 
 // The sample has a final result by this mix's rules, and could be from one of its runs.
-spec fn could_be_result(sample: Sample, mix: Mix, runs: [Run]) -> Bool {
+spec fn could_be_result(
+  sample: Sample,
+  mix: Mix,
+  runs: [Run],
+  known_mixes: Map<Text, Mix>,
+) -> Bool {
   strength.is_complete(sample.cubes, mix.final) and any run in 0..runs.size {
-    could_be_from(sample.label, runs, run) and runs[run].mix == mix
+    could_be_from(sample, runs, known_mixes, run) and runs[run].mix == mix
   }
 }
 
-spec fn is_sure_result(sample: Sample, mix: Mix, runs: [Run]) -> Bool {
+spec fn is_sure_result(sample: Sample, mix: Mix, runs: [Run], known_mixes: Map<Text, Mix>) -> Bool {
   opaque
-  could_be_result(sample, mix, runs) and is_surely_of(sample, mix, runs)
+  could_be_result(sample, mix, runs, known_mixes) and is_surely_of(sample, mix, runs, known_mixes)
 }

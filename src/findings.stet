@@ -2,10 +2,12 @@
 part proofs/findings
 
 import ./consecutive { Verdict, has_too_few_results, is_in_weak_group }
-import ./evidence { Evidence, could_be_weak, is_failure, is_only_from }
+import ./evidence {
+  Evidence, could_be_from, could_be_weak, is_failure, is_only_from, is_weak_for_all,
+}
 import ./lab { Sample }
 import ./mixes { Mix }
-import ./pairing { could_be_from, is_rising }
+import ./pairing { is_rising }
 import ./runs { Run, are_enough, are_in_order }
 import ./strength
 
@@ -37,12 +39,13 @@ pub fn assess(runs: [Run], samples: [Sample], known_mixes: Map<Text, Mix>) -> As
 
   // Every sample is kept, with just the loads that it could be from.
   claim consecutive.samples_of(result.evidence) == samples
-  claim every item in result.evidence { evidence.is_paired(item, runs) }
+  claim every item in result.evidence { evidence.is_paired(item, runs, known_mixes) }
 
   // A sample that's weak for any run it could be from puts all of those runs in doubt.
   claim every sample in samples {
     every run in 0..runs.size {
-      if could_be_from(sample.label, runs, run) and could_be_weak(sample, runs) {
+      if could_be_from(sample, runs, known_mixes, run)
+          and could_be_weak(sample, runs, known_mixes) {
         result.findings[run].status is :in_doubt
       }
     }
@@ -75,12 +78,14 @@ pub fn assess(runs: [Run], samples: [Sample], known_mixes: Map<Text, Mix>) -> As
 
   // No run is let off if some reading of the labels puts it inside a weak group.
   claim every run in 0..runs.size {
-    if is_in_weak_group(runs, samples, run) { result.findings[run].status is :in_doubt }
+    if is_in_weak_group(runs, samples, known_mixes, run) {
+      result.findings[run].status is :in_doubt
+    }
   }
 
   // The group that a finding names is a weak one, and the run is inside it.
   claim every run in 0..runs.size {
-    consecutive.is_right(result.findings[run].sequence, runs, samples, run)
+    consecutive.is_right(result.findings[run].sequence, runs, samples, known_mixes, run)
   }
 
   // No run's finding is better or worse than README.md's table says.
@@ -97,18 +102,18 @@ pub fn assess(runs: [Run], samples: [Sample], known_mixes: Map<Text, Mix>) -> As
   claim every run in 0..runs.size {
     behind = result.findings[run].samples
     is_rising(behind) and every at in 0..samples.size {
-      behind.has(at) == could_be_from(samples[at].label, runs, run)
+      behind.has(at) == could_be_from(samples[at], runs, known_mixes, run)
     }
   }
 
   paired = samples.map(sample => evidence.of(sample, runs, known_mixes))
   samples_by_run = evidence.by_run(paired, runs.size)
-  sequences = consecutive.verdicts(runs, paired)
+  sequences = consecutive.verdicts(runs, paired, proof_only(known_mixes))
   prove consecutive.samples_of(paired) == samples
   prove every run in 0..runs.size {
-    (sequences[run] is :weak(_)) == is_in_weak_group(runs, samples, run)
+    (sequences[run] is :weak(_)) == is_in_weak_group(runs, samples, known_mixes, run)
       and (sequences[run] is :weak(_)
-        or (sequences[run] is :too_few(_)) == has_too_few_results(runs, samples, run))
+        or (sequences[run] is :too_few(_)) == has_too_few_results(runs, samples, known_mixes, run))
   }
 
   findings = List.filled_by(runs.size, at => {
@@ -126,6 +131,19 @@ pub fn assess(runs: [Run], samples: [Sample], known_mixes: Map<Text, Mix>) -> As
     if findings[run].status is :supported { are_enough(passes_from(runs, samples, run), runs[run]) }
   } by {
     supported_has_its_passes(runs, samples, known_mixes, run)
+  }
+
+  prove every item in paired {
+    if runs.size > 0 and (item.is_failing or is_weak_for_all(item.sample, runs, known_mixes)) {
+      any finding in findings { finding.status is :in_doubt }
+    }
+  } by {
+    if is_weak_for_all(item.sample, runs, known_mixes) {
+      evidence.weak_for_all_is_a_failure(item.sample, runs, known_mixes)
+    }
+
+    prove item.is_failing
+    prove findings[item.origin.candidates[0].run].status is :in_doubt
   }
 
   Assessment { evidence: paired, findings }
@@ -167,9 +185,11 @@ spec fn deserved(runs: [Run], samples: [Sample], known_mixes: Map<Text, Mix>, ru
   require 0 <= run < runs.size
 
   first_that_applies(
-    has_failure(runs, samples, known_mixes, run) or is_in_weak_group(runs, samples, run),
+    has_failure(runs, samples, known_mixes, run)
+      or is_in_weak_group(runs, samples, known_mixes, run),
     has_enough_samples(runs, samples, run),
-    has_result_due(runs, samples, run) or has_too_few_results(runs, samples, run),
+    has_result_due(runs, samples, known_mixes, run)
+      or has_too_few_results(runs, samples, known_mixes, run),
   )
 }
 
@@ -193,13 +213,8 @@ spec fn is_due(sample: Sample, mix: Mix) -> Bool {
 
 spec fn has_failure(runs: [Run], samples: [Sample], known_mixes: Map<Text, Mix>, run: Int) -> Bool {
   any sample in samples {
-    could_be_from(sample.label, runs, run) and is_failure(sample, runs, known_mixes)
+    could_be_from(sample, runs, known_mixes, run) and is_failure(sample, runs, known_mixes)
   }
-}
-
-spec fn is_weak_for_all(sample: Sample, runs: [Run], known_mixes: Map<Text, Mix>) -> Bool {
-  (every run in runs { strength.is_weak(sample.cubes, run.mix.final) })
-    and every _, mix in known_mixes { strength.is_weak(sample.cubes, mix.final) }
 }
 
 spec fn has_enough_samples(runs: [Run], samples: [Sample], run: Int) -> Bool {
@@ -223,10 +238,15 @@ spec fn passes_from(runs: [Run], samples: [Sample], run: Int) -> Int {
   })
 }
 
-spec fn has_result_due(runs: [Run], samples: [Sample], run: Int) -> Bool {
+spec fn has_result_due(
+  runs: [Run],
+  samples: [Sample],
+  known_mixes: Map<Text, Mix>,
+  run: Int,
+) -> Bool {
   require 0 <= run < runs.size
 
   any sample in samples {
-    could_be_from(sample.label, runs, run) and is_due(sample, runs[run].mix)
+    could_be_from(sample, runs, known_mixes, run) and is_due(sample, runs[run].mix)
   }
 }

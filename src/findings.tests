@@ -82,6 +82,20 @@ test "a smudge on the stronger mix that a label names doesn't turn a failure int
   expect statuses_in(loads, ["11,,A,28,45", "11,2027-03-02,,28,39"]) == [:supported]
 }
 
+test "a failure that's wrong in two fields reaches the loads that fit a legible one" {
+  passes = ["11,,A,28,45", "13,,A,28,45", "14,,B,28,45"]
+  expect statuses(passes + ["?3,2027-04-01,Z,28,29"]) == [:supported, :in_doubt, :supported]
+  expect statuses(passes + ["?3,2027-04-01,B,28,29"]) == [:supported, :in_doubt, :in_doubt]
+  expect statuses(passes + ["9,????-??-??,Z,28,29"]) == [:in_doubt, :in_doubt, :in_doubt]
+
+  // Its mix fits no rules, so it's judged as load 13, and not as the stronger 14.
+  expect statuses(passes + ["?3,2027-04-01,Z,28,30"]) == [:supported, :supported, :supported]
+}
+
+test "such a label is judged by every mix that it fits, even if its loads have just one" {
+  expect statuses_in("11,2027-03-01,A,8,P", ["11,,A,28,45", "9,2027-04-01,?,28,39"]) == [:in_doubt]
+}
+
 // Each of these is a run by itself. Mix G needs any 3 results in a row to average 35.
 const five_days = """
   1,2027-03-01,G,8,P

@@ -1,6 +1,7 @@
 // What the laboratory could read on a sample's label.
 import glob
 import time { Date }
+import unicode
 import ./sheet { Name, Row }
 
 pub data Label { ticket: Reading, date: Reading, mix: Reading }
@@ -45,6 +46,11 @@ pub fn Reading.is_clear(self) -> Bool {
   claim result == is_spotless(@key)
 
   @patterns is none
+}
+
+// A field with no letter or digit, such as ????-??-??, points to no load in particular.
+pub fn Reading.is_legible(self) -> Bool {
+  @text.chars.any(char => unicode.is_letter(char) or unicode.is_digit(char))
 }
 
 // Whether the field could have said this, which is a name's key or a date as 2027-03-01.

@@ -11,6 +11,11 @@ test "? is exactly one character, and * is any number" {
 
 test "a blank field fits anything" (key: Text) { expect Reading(" ").fits(key) }
 
+test "a field is legible if it shows a letter or a digit, in any script" {
+  expect Reading(each("?1", "C*", "é?", "*ก", "?๓")).is_legible()
+  expect not Reading(each("", "?", "*", "????-??-??", "???/??")).is_legible()
+}
+
 test "no other character is special" {
   expect Reading(`A\?`).fits(`a\1`)
   expect not Reading("[12]?").fits("11")

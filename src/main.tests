@@ -137,7 +137,7 @@ test "explains each sample that can't be placed, and each run that's left withou
 
 test "a sample that matches no load needs attention, even if every part is supported"
     with scenarios {
-  expect_report("1,2027-03-01,A,8,Slab", "S1,a,1,,,28,35\nS2,a,9,2027-04-01,A,28,20", 1, """
+  expect_report("1,2027-03-01,A,8,Slab", "S1,a,1,,,28,35\nS2,a,9,2027-04-01,A,28,30", 1, """
     1 part: 0 in doubt, 0 undersampled, 0 awaiting results, 1 supported; 1 sample matches no load
 
     Slab: supported
@@ -145,7 +145,16 @@ test "a sample that matches no load needs attention, even if every part is suppo
         S1, from 1: passed, 35 against a minimum of 30 (day 28: 35)
 
     Samples of uncertain identity
-      S2, labelled ticket 9, date 2027-04-01, mix A: matches no load in the log, and it failed (day 28: 20)
+      S2, labelled ticket 9, date 2027-04-01, mix A: matches no load in the log (day 28: 30)
+    """)
+}
+
+test "with an empty log, a failure matches no load" with scenarios {
+  expect_report("", "S1,a,9,2027-04-01,A,28,20", 1, """
+    0 parts: 0 in doubt, 0 undersampled, 0 awaiting results, 0 supported; 1 sample matches no load
+
+    Samples of uncertain identity
+      S1, labelled ticket 9, date 2027-04-01, mix A: matches no load in the log, and it failed (day 28: 20)
     """)
 }
 

@@ -11,8 +11,14 @@ pub data Model {
   weak_groups: List<WeakGroup>,
 }
 
-// A sample, and the loads that it could be from.
-pub data Paired { sample: Sample, candidates: List<Int>, is_contradicted: Bool }
+// A sample, and the loads that it could be from. It `is_stray` if none is within one field of it.
+pub data Paired {
+  sample: Sample,
+  candidates: List<Int>,
+  is_contradicted: Bool,
+  is_stray: Bool = false,
+}
+
 pub data WeakGroup { members: List<Paired>, mean: Int, first_run: Int, last_run: Int }
 
 pub fn Model.new(site: Site) -> Model {
@@ -81,7 +87,27 @@ fn Model.pair(self, sample: Sample) -> Paired {
     @wrong_fields(sample, at) == 1 or sample.ticket.equals_no_case_ascii(@loads[at].ticket)
   })
 
-  Paired { sample, candidates: near, is_contradicted: true }
+  if not near.is_empty() {
+    return Paired { sample, candidates: near, is_contradicted: true }
+  }
+
+  var stray = Paired { sample, candidates: [], is_contradicted: true, is_stray: true }
+  if @is_failing(stray) { stray.candidates = @loads_for_stray(sample) }
+  stray
+}
+
+fn Model.loads_for_stray(self, sample: Sample) -> List<Int> {
+  sharing = @all_loads().filter(at => {
+    legibly_fits(sample.ticket, @loads[at].ticket)
+      or legibly_fits(sample.date, @loads[at].date)
+      or legibly_fits(sample.mix, @mix_of(at).name)
+  })
+
+  if sharing.is_empty() { @all_loads() } else { sharing }
+}
+
+fn legibly_fits(field: Str, logged: Str) -> Bool {
+  field.bytes.any(byte => byte.is_letter() or byte.is_digit()) and fits(field, logged)
 }
 
 pub fn Paired.is_surely(self, holds: fn(Int) -> Bool) -> Bool {
@@ -112,9 +138,16 @@ pub fn Paired.fails_as(self, mix: Mix) -> Bool {
 }
 
 pub fn Model.is_failing(self, paired: Paired) -> Bool {
+  named = @mixes.filter(mix => fits(paired.sample.mix, mix.name))
   var possible = paired.candidates.map(at => @mix_of(at))
-  if not possible.any(mix => fits(paired.sample.mix, mix.name)) {
-    possible.extend(@mixes.filter(mix => fits(paired.sample.mix, mix.name)))
+  if paired.is_stray {
+    possible = if named.is_empty() {
+      @loads_for_stray(paired.sample).map(at => @mix_of(at))
+    } else {
+      named
+    }
+  } else if not possible.any(mix => named.has(mix)) {
+    possible.extend(named)
   }
 
   possible.any(mix => paired.fails_as(mix))

@@ -5,9 +5,10 @@ import ./runs { Run }
 // Some of one run's loads. `run` is a position among the runs, and `loads` are positions in it.
 pub data Candidates { run: Size, loads: List<Size> }
 
-// Where a sample could be from. If no load fits its whole label, it `is_contradicted`, and the
-// candidates are the loads that would fit if one field had been misread, and any whose ticket it
-// gives clearly.
+// How much of a label has to fit a load, for that load to be a candidate.
+pub type Fit = whole | all_but_one_field | one_legible_field | nothing
+
+// Where a sample could be from. If no load fits its whole label, it `is_contradicted`.
 pub data Origin { candidates: List<Candidates>, is_contradicted: Bool }
 
 pub fn Origin.is_unknown(self) -> Bool { @candidates.is_empty() }
@@ -27,38 +28,63 @@ pub fn Origin.loads_in(self, run: Size) -> [Size] {
   entry.loads
 }
 
+// The loads that fit the whole label. If there are none, those that would fit if one field had been
+// misread, and any whose ticket it gives clearly.
 pub fn origin_of(label: Label, runs: [Run]) -> Origin {
-  claim lists_exactly(result.candidates, label, runs, if result.is_contradicted { 1 } else { 0 })
+  claim lists_exactly(result.candidates, label, runs, near_fit(label, runs))
   claim are_listed_once(result.candidates)
-  claim result.is_contradicted == not runs.any(run => fits_a_load(label, run, 0))
-  claim every entry in result.candidates { could_be_from(label, runs, entry.run) }
-  claim every run in 0..runs.size {
-    if could_be_from(label, runs, run) {
-      any entry in result.candidates { entry.run == run }
-    }
-  }
+  claim result.is_contradicted == not fits_the_log(label, runs)
+  claim result.is_unknown() == is_stray(label, runs)
 
-  fitting = candidates_within(label, runs, 0)
+  fitting = candidates_within(label, runs, :whole)
   if not fitting.is_empty() {
     return Origin { candidates: fitting, is_contradicted: false }
   }
 
-  Origin { candidates: candidates_within(label, runs, 1), is_contradicted: true }
+  Origin { candidates: candidates_within(label, runs, :all_but_one_field), is_contradicted: true }
 }
 
-// The loads that disagree with at most `allowed` fields of the label, in order.
-fn candidates_within(label: Label, runs: [Run], allowed: u8) -> List<Candidates> {
-  claim lists_exactly(result, label, runs, allowed) and are_listed_once(result)
+// For a stray label, which `origin_of` can't place: the loads that fit any legible field of it, or
+// else every load.
+pub fn wide_origin_of(label: Label, runs: [Run]) -> Origin {
+  claim lists_exactly(result.candidates, label, runs, wide_fit(label, runs))
+  claim are_listed_once(result.candidates)
+  claim result.is_contradicted and result.is_unknown() == runs.is_empty()
+
+  sharing = candidates_within(label, runs, :one_legible_field)
+  candidates = if sharing.is_empty() { candidates_within(label, runs, :nothing) } else { sharing }
+  Origin { candidates, is_contradicted: true }
+}
+
+// The loads that fit that much of the label, in order.
+fn candidates_within(label: Label, runs: [Run], fit: Fit) -> List<Candidates> {
+  claim lists_exactly(result, label, runs, fit) and are_listed_once(result)
 
   var found = List<Candidates>()
   for at, run in runs {
-    loads = loads_within(label, run, allowed)
+    loads = loads_that_fit(label, run, fit)
     if not loads.is_empty() { found.push(Candidates { run: at, loads }) }
   }
 
   found
 }
 
+fn loads_that_fit(label: Label, run: Run, fit: Fit) -> List<Size> {
+  claim is_rising(result)
+  claim every at in result { at < run.loads.size and fits_load(label, run, at, fit) }
+  claim every at in 0..run.loads.size {
+    if fits_load(label, run, at, fit) { result.has(at) }
+  }
+
+  match fit {
+    :whole => loads_within(label, run, 0)
+    :all_but_one_field => loads_within(label, run, 1)
+    :one_legible_field => loads_sharing_a_field(label, run)
+    :nothing => List.filled_by(run.loads.size, at => at)
+  }
+}
+
+// The loads that disagree with at most `allowed` fields of the label.
 fn loads_within(label: Label, run: Run, allowed: u8) -> List<Size> {
   claim is_rising(result)
   claim every at in result { at < run.loads.size and misfits(label, run, at) <= allowed }
@@ -84,6 +110,24 @@ fn loads_within(label: Label, run: Run, allowed: u8) -> List<Size> {
   found
 }
 
+fn loads_sharing_a_field(label: Label, run: Run) -> List<Size> {
+  claim is_rising(result)
+  claim every at in result { at < run.loads.size and shares_a_field(label, run, at) }
+  claim every at in 0..run.loads.size {
+    if shares_a_field(label, run, at) { result.has(at) }
+  }
+
+  fits_pour = (label.date.is_legible() and label.date.fits(run.date_text))
+    or (label.mix.is_legible() and label.mix.fits_name(run.mix.name))
+  has_ticket = label.ticket.is_legible()
+  var found = List<Size>()
+  for at, load in run.loads {
+    if fits_pour or (has_ticket and label.ticket.fits_name(load.ticket)) { found.push(at) }
+  }
+
+  found
+}
+
 // How many of the label's three fields disagree with one load of a run. Beside a clear ticket, the
 // date and the mix count as one, so that the load with that ticket is never ruled out by them.
 pub spec fn misfits(label: Label, run: Run, at: Int) -> Int {
@@ -94,31 +138,70 @@ pub spec fn misfits(label: Label, run: Run, at: Int) -> Int {
     + (if run.loads.get(at) is some(load) and label.ticket.fits_name(load.ticket) { 0 } else { 1 })
 }
 
-pub spec fn fits_a_load(label: Label, run: Run, allowed: Int) -> Bool {
-  any at in 0..run.loads.size { misfits(label, run, at) <= allowed }
+spec fn shares_a_field(label: Label, run: Run, at: Int) -> Bool {
+  load = run.loads.get(at) else return false
+  (label.ticket.is_legible() and label.ticket.fits_name(load.ticket))
+    or (label.date.is_legible() and label.date.fits(run.date_text))
+    or (label.mix.is_legible() and label.mix.fits_name(run.mix.name))
 }
 
-// The label fits a load of this run, or it fits no load anywhere and is one field away from one.
-pub spec fn could_be_from(label: Label, runs: [Run], run: Int) -> Bool {
+pub spec fn fits_load(label: Label, run: Run, at: Int, fit: Fit) -> Bool {
   opaque
-  allowed = if runs.any(other => fits_a_load(label, other, 0)) { 0 } else { 1 }
-  0 <= run < runs.size and fits_a_load(label, runs[run], allowed)
+
+  match fit {
+    :whole => misfits(label, run, at) <= 0
+    :all_but_one_field => misfits(label, run, at) <= 1
+    :one_legible_field => shares_a_field(label, run, at)
+    :nothing => true
+  }
 }
 
-// Whether `found` has all the loads with at most `allowed` misfits, and no others.
-pub spec fn lists_exactly(found: [Candidates], label: Label, runs: [Run], allowed: Int) -> Bool {
+pub spec fn fits_a_load(label: Label, run: Run, fit: Fit) -> Bool {
+  any at in 0..run.loads.size { fits_load(label, run, at, fit) }
+}
+
+pub spec fn fits_the_log(label: Label, runs: [Run]) -> Bool {
+  runs.any(run => fits_a_load(label, run, :whole))
+}
+
+// The label fits no load, even if one of its fields was misread.
+pub spec fn is_stray(label: Label, runs: [Run]) -> Bool {
+  not runs.any(run => fits_a_load(label, run, near_fit(label, runs)))
+}
+
+pub spec fn near_fit(label: Label, runs: [Run]) -> Fit {
+  if fits_the_log(label, runs) { :whole } else { :all_but_one_field }
+}
+
+pub spec fn wide_fit(label: Label, runs: [Run]) -> Fit {
+  if runs.any(run => fits_a_load(label, run, :one_legible_field)) {
+    :one_legible_field
+  } else {
+    :nothing
+  }
+}
+
+// Whether `found` has all the loads that fit that much of the label, and no others.
+pub spec fn lists_exactly(found: [Candidates], label: Label, runs: [Run], fit: Fit) -> Bool {
   (every entry in found {
     entry.run < runs.size and entry.loads.size > 0 and every at in entry.loads {
-      at < runs[entry.run].loads.size and misfits(label, runs[entry.run], at) <= allowed
+      at < runs[entry.run].loads.size and fits_load(label, runs[entry.run], at, fit)
     }
   })
     and every run in 0..runs.size {
       every at in 0..runs[run].loads.size {
-        if misfits(label, runs[run], at) <= allowed {
+        if fits_load(label, runs[run], at, fit) {
           any entry in found { entry.run == run and entry.loads.has(at) }
         }
       }
     }
+}
+
+pub proof fn lists_the_runs(found: [Candidates], label: Label, runs: [Run], fit: Fit) {
+  require lists_exactly(found, label, runs, fit)
+  claim every run in 0..runs.size {
+    fits_a_load(label, runs[run], fit) == any entry in found { entry.run == run }
+  }
 }
 
 // The runs are in order, and so are the loads of each, with no repeats.
@@ -133,39 +216,5 @@ pub spec fn are_listed_once(found: [Candidates]) -> Bool {
 pub spec fn is_rising(positions: [Size]) -> Bool {
   every later in 0..positions.size {
     every earlier in 0..later { positions[earlier] < positions[later] }
-  }
-}
-
-// The same as `could_be_from`, for one load of the run.
-pub spec fn could_be_load(label: Label, runs: [Run], run: Int, load: Int) -> Bool {
-  opaque
-
-  allowed = if fits_the_log(label, runs) { 0 } else { 1 }
-  0 <= run < runs.size
-    and 0 <= load < runs[run].loads.size
-    and misfits(label, runs[run], load) <= allowed
-}
-
-pub spec fn fits_the_log(label: Label, runs: [Run]) -> Bool {
-  runs.any(run => fits_a_load(label, run, 0))
-}
-
-pub proof fn a_run_is_its_loads(label: Label, runs: [Run]) {
-  claim every run: Size {
-    every load: Size {
-      if could_be_load(label, runs, run, load) {
-        run < runs.size and could_be_from(label, runs, run)
-      }
-    }
-  }
-
-  claim every run in 0..runs.size {
-    if could_be_from(label, runs, run) {
-      any load in 0..runs[run].loads.size { could_be_load(label, runs, run, load) }
-    }
-  }
-
-  claim if fits_the_log(label, runs) {
-    any run in 0..runs.size { could_be_from(label, runs, run) }
   }
 }

@@ -24,33 +24,46 @@ proof fn mixes_are_together(runs: [Run]) {
   }
 }
 
-spec fn stands_for(entry: Entry, sample: Sample, mix: Mix, runs: [Run]) -> Bool {
+spec fn stands_for(
+  entry: Entry,
+  sample: Sample,
+  mix: Mix,
+  runs: [Run],
+  known_mixes: Map<Text, Mix>,
+) -> Bool {
   opaque
 
-  could_be_result(sample, mix, runs)
+  could_be_result(sample, mix, runs, known_mixes)
     and entry.result.units == strength.final_mean(sample.cubes, mix.final)
-    and entry.is_surely_here == is_surely_of(sample, mix, runs)
+    and entry.is_surely_here == is_surely_of(sample, mix, runs, known_mixes)
     and entry.places.size > 0
     and every place: Place {
       entry.places.has(place)
         == (place.run < runs.size
           and runs[place.run].mix == mix
-          and could_be_load(sample.label, runs, place.run, place.load))
+          and could_be_load(sample, runs, known_mixes, place.run, place.load))
     }
 }
 
-spec fn are_entries(entries: [Entry], mix: Mix, runs: [Run], samples: [Sample]) -> Bool {
+spec fn are_entries(
+  entries: [Entry],
+  mix: Mix,
+  runs: [Run],
+  samples: [Sample],
+  known_mixes: Map<Text, Mix>,
+) -> Bool {
   entries.all_distinct(entry => entry.sample)
     and (every entry in entries {
-      entry.sample < samples.size and stands_for(entry, samples[entry.sample], mix, runs)
+      entry.sample < samples.size
+        and stands_for(entry, samples[entry.sample], mix, runs, known_mixes)
     })
     and (every at in 0..samples.size {
-      if could_be_result(samples[at], mix, runs) {
+      if could_be_result(samples[at], mix, runs, known_mixes) {
         any entry in entries { entry.sample == at }
       }
     })
     and entries.count(entry => entry.is_surely_here)
-      == samples.count(sample => is_sure_result(sample, mix, runs))
+      == samples.count(sample => is_sure_result(sample, mix, runs, known_mixes))
 }
 
 proof fn candidates_make_an_entry(
@@ -61,8 +74,11 @@ proof fn candidates_make_an_entry(
   start: Int,
   end: Int,
   runs: [Run],
+  known_mixes: Map<Text, Mix>,
 ) {
-  require is_whole_mix(runs, mix, start, end), is_paired(item, runs), candidates.size > 0
+  require is_whole_mix(runs, mix, start, end),
+    is_paired(item, runs, known_mixes),
+    candidates.size > 0
   require candidates == item.origin.candidates.filter(entry => start <= entry.run < end)
   require strength.is_complete(item.sample.cubes, mix.final)
   require found.result.units == strength.final_mean(item.sample.cubes, mix.final)
@@ -70,17 +86,20 @@ proof fn candidates_make_an_entry(
     == candidates.flat_map(entry => entry.loads.map(load => Place { run: entry.run, load }))
   require found.is_surely_here
     == (candidates.size == item.origin.candidates.size and not item.origin.is_contradicted)
-  claim stands_for(found, item.sample, mix, runs)
+  claim stands_for(found, item.sample, mix, runs, known_mixes)
 
-  label = item.sample.label
+  sample = item.sample
   prove (candidates.size == item.origin.candidates.size)
     == every entry in item.origin.candidates { start <= entry.run < end }
-  prove every entry in item.origin.candidates { could_be_from(label, runs, entry.run) }
+  prove every entry in item.origin.candidates {
+    could_be_from(sample, runs, known_mixes, entry.run)
+  }
 
   places_of_candidates(candidates)
   prove every place: Place {
     (any entry in candidates { entry.run == place.run and entry.loads.has(place.load) })
-      == (start <= place.run < end and could_be_load(label, runs, place.run, place.load))
+      == (start <= place.run < end
+        and could_be_load(sample, runs, known_mixes, place.run, place.load))
   }
 }
 

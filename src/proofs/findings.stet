@@ -16,7 +16,7 @@ proof fn supported_has_its_passes(
       strength.meets_final_test(sample.cubes, final)
     }
   } by {
-    prove could_be_from(sample.label, runs, run)
+    prove could_be_from(sample, runs, known_mixes, run)
     prove strength.is_complete(sample.cubes, final)
   }
 }
@@ -35,7 +35,7 @@ proof fn evidence_says_the_same(
   require every at in 0..samples.size {
     paired[at].sample == samples[at]
       and paired[at].is_failing == is_failure(samples[at], runs, known_mixes)
-      and behind.has(at) == could_be_from(samples[at].label, runs, run)
+      and behind.has(at) == could_be_from(samples[at], runs, known_mixes, run)
       and (behind.has(at) and paired[at].origin.certain_run() is not none)
         == is_only_from(samples[at], runs, run)
   }
@@ -48,7 +48,8 @@ proof fn evidence_says_the_same(
 
   claim behind.count(at => is_own(paired[at], mix))
     == samples.count(sample => counts_for(sample, runs, run))
-  claim (any at in behind { is_due(paired[at].sample, mix) }) == has_result_due(runs, samples, run)
+  claim (any at in behind { is_due(paired[at].sample, mix) })
+    == has_result_due(runs, samples, known_mixes, run)
 
   counted_once(runs, samples, run, paired, behind)
 }

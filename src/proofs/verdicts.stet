@@ -31,9 +31,16 @@ spec fn names_one_of(verdict: Verdict, weak: [Group], run: Int) -> Bool {
   verdict is :weak(group) and weak.has(group) and group.first.run <= run <= group.last.run
 }
 
-proof fn no_rule_is_clear(mix: Mix, start: Int, end: Int, runs: [Run], samples: [Sample]) {
+proof fn no_rule_is_clear(
+  mix: Mix,
+  start: Int,
+  end: Int,
+  runs: [Run],
+  samples: [Sample],
+  known_mixes: Map<Text, Mix>,
+) {
   require is_whole_mix(runs, mix, start, end), mix.consecutive is none
-  claim every run in start..end { is_right(:clear, runs, samples, run) }
+  claim every run in start..end { is_right(:clear, runs, samples, known_mixes, run) }
 }
 
 proof fn entries_give_the_verdicts(
@@ -44,39 +51,47 @@ proof fn entries_give_the_verdicts(
   end: Int,
   runs: [Run],
   samples: [Sample],
+  known_mixes: Map<Text, Mix>,
 ) {
   require is_whole_mix(runs, mix, start, end), mix.consecutive == rule
-  require are_entries(entries, mix, runs, samples)
+  require are_entries(entries, mix, runs, samples, known_mixes)
   claim every run in 0..runs.size { start <= run < end or follows(:clear, entries, rule, run) }
   claim every run in start..end {
     every verdict: Verdict {
-      if follows(verdict, entries, rule, run) { is_right(verdict, runs, samples, run) }
+      if follows(verdict, entries, rule, run) { is_right(verdict, runs, samples, known_mixes, run) }
     }
   }
 
-  places_are_the_samples(entries, mix, start, end, runs, samples)
+  places_are_the_samples(entries, mix, start, end, runs, samples, known_mixes)
   prove every group: Group {
     if groups.is_weak(group, entries, rule) {
-      start <= group.first.run and group.last.run < end and is_weak_group(group, runs, samples)
+      start <= group.first.run
+        and group.last.run < end
+        and is_weak_group(group, runs, samples, known_mixes)
     }
   } by {
-    weak_entries_are_weak_samples(group, entries, rule, mix, start, end, runs, samples)
+    weak_entries_are_weak_samples(group, entries, rule, mix, start, end, runs, samples, known_mixes)
   }
 
   prove every run in start..end {
     every group: Group {
-      if is_weak_group(group, runs, samples) and group.first.run <= run <= group.last.run {
+      if is_weak_group(group, runs, samples, known_mixes)
+          and group.first.run <= run <= group.last.run {
         groups.is_weak(group, entries, rule)
       }
     }
   } by {
-    weak_samples_are_weak_entries(group, run, entries, rule, mix, start, end, runs, samples)
+    weak_samples_are_weak_entries(
+      group, run, entries, rule, mix, start, end, runs, samples, known_mixes,
+    )
   }
 
   prove every run in start..end {
-    lacks_entries(entries, rule, run) == has_too_few_results(runs, samples, run)
+    lacks_entries(entries, rule, run) == has_too_few_results(runs, samples, known_mixes, run)
   } by {
-    too_few_entries_are_too_few_results(run, entries, rule, mix, start, end, runs, samples)
+    too_few_entries_are_too_few_results(
+      run, entries, rule, mix, start, end, runs, samples, known_mixes,
+    )
   }
 }
 
@@ -87,21 +102,23 @@ proof fn places_are_the_samples(
   end: Int,
   runs: [Run],
   samples: [Sample],
+  known_mixes: Map<Text, Mix>,
 ) {
-  require is_whole_mix(runs, mix, start, end), are_entries(entries, mix, runs, samples)
+  require is_whole_mix(runs, mix, start, end), are_entries(entries, mix, runs, samples, known_mixes)
   claim every entry in entries {
     entry.result.units == result_of(samples, entry.sample, mix)
       and strength.is_complete(samples[entry.sample].cubes, mix.final)
       and every place: Place {
         entry.places.has(place)
-          == (start <= place.run < end and could_be_at(samples, entry.sample, runs, place))
+          == (start <= place.run < end
+            and could_be_at(samples, entry.sample, runs, known_mixes, place))
       }
   }
 
   claim every at in 0..samples.size {
     every place: Place {
       if start <= place.run < end
-          and could_be_at(samples, at, runs, place)
+          and could_be_at(samples, at, runs, known_mixes, place)
           and strength.is_complete(samples[at].cubes, mix.final) {
         groups.could_be_at(entries, at, place)
       }
@@ -117,16 +134,17 @@ proof fn between_is_inside(
   end: Int,
   runs: [Run],
   samples: [Sample],
+  known_mixes: Map<Text, Mix>,
 ) {
   require is_whole_mix(runs, mix, start, end), start <= group.first.run, group.last.run < end
-  require entry.sample < samples.size, stands_for(entry, samples[entry.sample], mix, runs)
+  require entry.sample < samples.size,
+    stands_for(entry, samples[entry.sample], mix, runs, known_mixes)
   claim groups.must_be_between(entry, group.first, group.last)
-    == must_be_inside(group, samples, entry.sample, runs)
+    == must_be_inside(group, samples, entry.sample, runs, known_mixes)
 
-  label = samples[entry.sample].label
-  pairing.a_run_is_its_loads(label, runs)
-  if must_be_inside(group, samples, entry.sample, runs) {
-    prove is_surely_of(samples[entry.sample], mix, runs)
+  a_run_is_its_loads(samples[entry.sample], runs, known_mixes)
+  if must_be_inside(group, samples, entry.sample, runs, known_mixes) {
+    prove is_surely_of(samples[entry.sample], mix, runs, known_mixes)
   }
 }
 
@@ -139,25 +157,29 @@ proof fn weak_entries_are_weak_samples(
   end: Int,
   runs: [Run],
   samples: [Sample],
+  known_mixes: Map<Text, Mix>,
 ) {
   require is_whole_mix(runs, mix, start, end), mix.consecutive == rule
-  require are_entries(entries, mix, runs, samples), groups.is_weak(group, entries, rule)
-  claim start <= group.first.run and group.last.run < end and is_weak_group(group, runs, samples)
+  require are_entries(entries, mix, runs, samples, known_mixes),
+    groups.is_weak(group, entries, rule)
+  claim start <= group.first.run
+    and group.last.run < end
+    and is_weak_group(group, runs, samples, known_mixes)
 
-  places_are_the_samples(entries, mix, start, end, runs, samples)
+  places_are_the_samples(entries, mix, start, end, runs, samples, known_mixes)
 
   prove every at in 0..samples.size {
     if strength.is_complete(samples[at].cubes, mix.final)
-        and must_be_inside(group, samples, at, runs) {
+        and must_be_inside(group, samples, at, runs, known_mixes) {
       group.samples.has(at)
     }
   } by {
-    pairing.a_run_is_its_loads(samples[at].label, runs)
+    a_run_is_its_loads(samples[at], runs, known_mixes)
 
     prove every entry in entries {
       if entry.sample == at { group.samples.has(at) }
     } by {
-      between_is_inside(group, entry, mix, start, end, runs, samples)
+      between_is_inside(group, entry, mix, start, end, runs, samples, known_mixes)
     }
   }
 
@@ -175,21 +197,23 @@ proof fn weak_samples_are_weak_entries(
   end: Int,
   runs: [Run],
   samples: [Sample],
+  known_mixes: Map<Text, Mix>,
 ) {
   require is_whole_mix(runs, mix, start, end), mix.consecutive == rule
-  require are_entries(entries, mix, runs, samples), is_weak_group(group, runs, samples)
+  require are_entries(entries, mix, runs, samples, known_mixes),
+    is_weak_group(group, runs, samples, known_mixes)
   require start <= run < end, group.first.run <= run <= group.last.run
   claim groups.is_weak(group, entries, rule)
 
-  unfold is_weak_group(group, runs, samples)
+  unfold is_weak_group(group, runs, samples, known_mixes)
   prove identical(runs[group.first.run].mix, mix)
   prove start <= group.first.run <= group.last.run < end
-  places_are_the_samples(entries, mix, start, end, runs, samples)
+  places_are_the_samples(entries, mix, start, end, runs, samples, known_mixes)
 
   prove every entry in entries {
     if groups.must_be_between(entry, group.first, group.last) { group.samples.has(entry.sample) }
   } by {
-    between_is_inside(group, entry, mix, start, end, runs, samples)
+    between_is_inside(group, entry, mix, start, end, runs, samples, known_mixes)
   }
 
   prove every at in group.samples { groups.result_of(entries, at) == result_of(samples, at, mix) }
@@ -204,28 +228,29 @@ proof fn too_few_entries_are_too_few_results(
   end: Int,
   runs: [Run],
   samples: [Sample],
+  known_mixes: Map<Text, Mix>,
 ) {
   require is_whole_mix(runs, mix, start, end), mix.consecutive == rule, start <= run < end
-  require are_entries(entries, mix, runs, samples)
-  claim lacks_entries(entries, rule, run) == has_too_few_results(runs, samples, run)
+  require are_entries(entries, mix, runs, samples, known_mixes)
+  claim lacks_entries(entries, rule, run) == has_too_few_results(runs, samples, known_mixes, run)
 
   prove identical(runs[run].mix, mix)
 
-  places_are_the_samples(entries, mix, start, end, runs, samples)
+  places_are_the_samples(entries, mix, start, end, runs, samples, known_mixes)
   prove every entry in entries {
     (any place in entry.places { place.run == run })
-      == could_be_from(samples[entry.sample].label, runs, run)
+      == could_be_from(samples[entry.sample], runs, known_mixes, run)
   } by {
-    pairing.a_run_is_its_loads(samples[entry.sample].label, runs)
+    a_run_is_its_loads(samples[entry.sample], runs, known_mixes)
     prove every load: Size {
-      if could_be_load(samples[entry.sample].label, runs, run, load) {
+      if could_be_load(samples[entry.sample], runs, known_mixes, run, load) {
         entry.places.has(Place { run, load })
       }
     }
   }
 
   prove every at in 0..samples.size {
-    if could_be_from(samples[at].label, runs, run)
+    if could_be_from(samples[at], runs, known_mixes, run)
         and strength.is_complete(samples[at].cubes, mix.final)
         and result_of(samples, at, mix) < rule.min_mean.units {
       is_low_at(entries, rule, run)
