@@ -311,6 +311,121 @@ test "names the results behind a weak group, or says that there are too few" wit
     """)
 }
 
+const groups_of_three = rules_heading + "C30/37,1,,28,30,2,31,3,35"
+
+test "a failed sample that lost a cube still stands in a group" with scenarios {
+  loads = """
+    101,2026-11-02,C30/37,8,Bay 1
+    102,2026-11-03,C30/37,8,Bay 2
+    103,2026-11-04,C30/37,8,Bay 3
+    """
+  cubes = """
+    S1,a,101,2026-11-02,C30/37,28,36
+    S1,b,101,2026-11-02,C30/37,28,36
+    S2,a,102,2026-11-03,C30/37,28,10
+    S3,a,103,2026-11-04,C30/37,28,36
+    S3,b,103,2026-11-04,C30/37,28,36
+    """
+  expect_report_under(groups_of_three, loads, cubes, 1, """
+    3 parts: 3 in doubt, 0 undersampled, 0 awaiting results, 0 supported
+
+    Bay 1: in doubt
+      load 101 in run 101 of C30/37 on 2026-11-02: in doubt
+        S1, from 101: passed, 36 against a minimum of 31 (day 28: 36, 36)
+        results S1, S2, S3, taken as consecutive: failed, averaging 27.33 against a minimum of 35
+
+    Bay 2: in doubt
+      load 102 in run 102 of C30/37 on 2026-11-03: in doubt
+        S2, from 102: failed, with cubes under a minimum of 31 (day 28: 10)
+        results S1, S2, S3, taken as consecutive: failed, averaging 27.33 against a minimum of 35
+
+    Bay 3: in doubt
+      load 103 in run 103 of C30/37 on 2026-11-04: in doubt
+        S3, from 103: passed, 36 against a minimum of 31 (day 28: 36, 36)
+        results S1, S2, S3, taken as consecutive: failed, averaging 27.33 against a minimum of 35
+    """)
+}
+
+test "a late failure stands in a group by its lowest cube, and an awaited sample doesn't"
+    with scenarios {
+  loads = """
+    101,2026-11-02,C30/37,8,Bay 1
+    102,2026-11-03,C30/37,8,Bay 2
+    103,2026-11-04,C30/37,8,Bay 3
+    104,2026-11-05,C30/37,8,Bay 4
+    """
+  cubes = """
+    S1,a,101,2026-11-02,C30/37,28,38
+    S1,b,101,2026-11-02,C30/37,28,38
+    S2,a,102,2026-11-03,C30/37,28,45
+    S2,b,102,2026-11-03,C30/37,28,
+    S3,a,103,2026-11-04,C30/37,28,38
+    S3,b,103,2026-11-04,C30/37,28,38
+    S4,a,104,2026-11-05,C30/37,56,28
+    S4,b,104,2026-11-05,C30/37,56,32
+    """
+  expect_report_under(groups_of_three, loads, cubes, 1, """
+    4 parts: 4 in doubt, 0 undersampled, 0 awaiting results, 0 supported
+
+    Bay 1: in doubt
+      load 101 in run 101 of C30/37 on 2026-11-02: in doubt
+        S1, from 101: passed, 38 against a minimum of 31 (day 28: 38, 38)
+        results S1, S3, S4, taken as consecutive: failed, averaging 34.66 against a minimum of 35
+
+    Bay 2: in doubt
+      load 102 in run 102 of C30/37 on 2026-11-03: in doubt
+        S2, from 102: awaiting its 28-day result (day 28: 45, due)
+        results S1, S3, S4, taken as consecutive: failed, averaging 34.66 against a minimum of 35
+
+    Bay 3: in doubt
+      load 103 in run 103 of C30/37 on 2026-11-04: in doubt
+        S3, from 103: passed, 38 against a minimum of 31 (day 28: 38, 38)
+        results S1, S3, S4, taken as consecutive: failed, averaging 34.66 against a minimum of 35
+
+    Bay 4: in doubt
+      load 104 in run 104 of C30/37 on 2026-11-05: in doubt
+        S4, from 104: failed, with cubes under a minimum of 31 (day 56: 28, 32)
+        no sample counts for this run
+        results S1, S3, S4, taken as consecutive: failed, averaging 34.66 against a minimum of 35
+
+    Undersampled pours
+      C30/37 on 2026-11-05: no sample counts for 1 of 1 run
+        run 104, 8 m3
+    """)
+}
+
+test "a failed sample with no result doesn't give a mix enough results" with scenarios {
+  loads = """
+    101,2026-11-02,C30/37,8,Bay 1
+    102,2026-11-03,C30/37,8,Bay 2
+    103,2026-11-04,C30/37,8,Bay 3
+    """
+  cubes = """
+    S1,a,101,2026-11-02,C30/37,28,33
+    S1,b,101,2026-11-02,C30/37,28,33
+    S2,a,102,2026-11-03,C30/37,28,30
+    S2,b,102,2026-11-03,C30/37,28,
+    S3,a,103,2026-11-04,C30/37,28,45
+    S3,b,103,2026-11-04,C30/37,28,45
+    """
+  expect_report_under(groups_of_three, loads, cubes, 1, """
+    3 parts: 1 in doubt, 0 undersampled, 1 awaiting results, 1 supported
+
+    Bay 2: in doubt
+      load 102 in run 102 of C30/37 on 2026-11-03: in doubt
+        S2, from 102: failed, with cubes under a minimum of 31 (day 28: 30, due)
+
+    Bay 1: awaiting results
+      load 101 in run 101 of C30/37 on 2026-11-02: awaiting results
+        S1, from 101: passed, 33 against a minimum of 31 (day 28: 33, 33)
+        the mix has 2 of the 3 results that must average 35
+
+    Bay 3: supported
+      load 103 in run 103 of C30/37 on 2026-11-04: supported
+        S3, from 103: passed, 45 against a minimum of 31 (day 28: 45, 45)
+    """)
+}
+
 test "a sample that was only crushed late counts for no run, even if it failed" with scenarios {
   loads = "11,2027-03-01,A,8,Slab\n12,2027-03-01,A,8,Slab"
   expect_report(loads, "S1,a,1?,,,56,20", 1, """
