@@ -234,19 +234,18 @@ pub spec fn is_weak_group(
   rule = mix.consecutive else return false
   members = group.samples
 
-  // It has the rule's number of different final results, each of which could be from within it, and
-  // two of which could be its ends. It leaves out no result that has to lie between those.
+  // It has the rule's number of different samples, each of which has a result or has failed, and
+  // could be from within it. Two of them could be its ends. It leaves out no result that has to lie
+  // between those, but may leave out a failure that has no result.
   group.first <= group.last
     and group.last.run < runs.size
     and (every run in group.first.run..group.last.run + 1 { runs[run].mix == mix })
     and members.size == rule.size
     and members.all_distinct(at => at)
     and (every at in members {
-      at < samples.size
-        and strength.is_complete(samples[at].cubes, mix.final)
-        and any place: Place {
-          group.first <= place <= group.last and could_be_at(samples, at, runs, known_mixes, place)
-        }
+      at < samples.size and strength.has_figure(samples[at].cubes, mix.final) and any place: Place {
+        group.first <= place <= group.last and could_be_at(samples, at, runs, known_mixes, place)
+      }
     })
     and (any head in members {
       any tail in members {
@@ -290,7 +289,7 @@ spec fn must_be_inside(
 }
 
 spec fn result_of(samples: [Sample], at: Int, mix: Mix) -> Int {
-  if samples.get(at) is some(sample) { strength.final_mean(sample.cubes, mix.final) } else { 0 }
+  if samples.get(at) is some(sample) { strength.figure_of(sample.cubes, mix.final) } else { 0 }
 }
 
 // The mix can't fill a group yet, and a result that could be the run's is under the group's mean.

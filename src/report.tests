@@ -5,7 +5,7 @@ import ./lab
 import ./mixes
 import ./model { Model }
 import ./runs
-import ./sites
+import ./sites { Site }
 
 fn lines_of(rules: Str, log: Str, lab_report: Str) -> List<Text> {
   known_mixes = mixes.read(rules)
@@ -23,6 +23,38 @@ test "each part's finding matches the model's" (seed: u64) {
       .filter(line => line.contains(": ") and not line.starts_with(" "))
     expect headings
       == Model(site).parts().map(part => "{part.name}: {model.worst_first[part.status]}")
+  }
+}
+
+// The names of the parts that the report gives this finding.
+fn parts_found(site: Site, finding: Str) -> Set<Text> {
+  lines =
+    lines_of(site.rules(), site.log(), site.lab_report()).filter(line => not line.starts_with(" "))
+  Set.of(lines.filter_map(line => line.strip_suffix(": {finding}").map(name => copy name)))
+}
+
+type Mishap = lost | not_crushed_yet | crushed_late
+
+// No site asks for more than three cubes, or allows a mean of under 30.
+test "whatever befalls a failed sample's stronger cubes, no part comes out of doubt" (seed: u64) {
+  var rng = random.new(seed)
+  drawn = sites.draw(seed)
+  for at in 0..drawn.samples.size {
+    var site = copy drawn
+    age = site.mixes[rng.below(site.mixes.size)].final_age
+    strengths = List.filled_by(3, _ => rng.between(1000, 2999)).sorted()
+    site.samples[at].cubes = strengths.map(strength => sites.Cube { age, strength })
+    doubted = parts_found(site, "in doubt")
+
+    for cube in reverse 1..3 {
+      match Mishap.all[rng.below(3)] {
+        :lost => _ = site.samples[at].cubes.remove(cube)
+        :not_crushed_yet => site.samples[at].cubes[cube].strength = none
+        :crushed_late => site.samples[at].cubes[cube].age = 56
+      }
+
+      expect parts_found(site, "in doubt").has_all(doubted)
+    }
   }
 }
 

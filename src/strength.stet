@@ -116,6 +116,28 @@ pub spec fn is_weak(cubes: [Cube], final: FinalTest) -> Bool {
   }
 }
 
+// The sample may stand in a group of consecutive results: it has a result, or has failed without.
+pub spec fn has_figure(cubes: [Cube], final: FinalTest) -> Bool {
+  is_complete(cubes, final) or is_weak(cubes, final)
+}
+
+// What it stands there for, in hundredths of an MPa: its result, or its final cubes' mean if that
+// has failed it, or else its lowest late cube.
+pub spec fn figure_of(cubes: [Cube], final: FinalTest) -> Int {
+  opaque
+
+  claim if is_complete(cubes, final) { result == final_mean(cubes, final) }
+
+  on_time = crushed_on_time(cubes, final)
+  if is_complete(cubes, final)
+      or on_time.sum(s => s.units) < final.min_result.units * on_time.size {
+    return final_mean(cubes, final)
+  }
+
+  late = cubes.filter(cube => cube.age > final.latest_age).filter_map(cube => cube.strength)
+  if late.min() is some(lowest) { lowest.units } else { 0 }
+}
+
 // Wherever an early cube is listed, and whatever its strength, it makes no difference.
 pub proof fn early_cube_changes_nothing(
   before: [Cube],
