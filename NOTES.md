@@ -9,7 +9,6 @@ SPEC.md is a brief, and doesn't settle these. The first six are decided the caut
 - **Does one pass settle a run?** Not while another sample that could be from that run has no final result yet.
 - **What if a mix has too few results for its consecutive rule?** Until it has enough, a run is supported only if each result that could be its own reaches the required mean by itself. So a small job may stay at "awaiting results".
 - **How far does a weak group reach?** To every run of the mix from its first result to its last, sampled or not. A smudged result that passed by itself only brings doubt where it could complete a weak group.
-- **Should a group wait for a sample that has no result?** Groups skip it, even if it has already failed. So with a mean of 35 over 3, the first of 31, due, due, 40, 40 is supported, and so are all but the second of 36, 10 (with a cube still due), 36, 36. The alternative is to hold its neighbours at "awaiting results".
 - **May a label with nothing readable give support?** It does if the log has just one run, since the log is taken to be complete. The alternative is to require a readable ticket or mix.
 - **Is an empty log all clear?** With no samples it exits with 0, so an export that lost all its rows looks like a site in order. The alternative is to refuse it.
 - **Should parts be checked against a list?** Now any spelling is a part, and only `;` separates them. "Column 1, Column 2", or those two on separate lines of a cell, is one new part, and its failure doesn't reach Column 1.
@@ -21,7 +20,7 @@ SPEC.md is a brief, and doesn't settle these. The first six are decided the caut
 3. No load, cube or sample is counted twice.
 4. An early test never stands in for the final one.
 5. If a sample fails, every load that it could have come from is in doubt, and so is every part that those loads went into. So if the log has any load, some part is in doubt, whatever the label says.
-6. A smudged label never hides a weak group of consecutive results.
+6. A smudged label never hides a weak group of consecutive results, and a missing cube never keeps a failed sample out of one.
 7. Nothing in the files is silently dropped: it's in the report, or the file is refused.
 
 ## Other rules
@@ -39,7 +38,8 @@ SPEC.md is a brief, and doesn't settle these. The first six are decided the caut
 - A cube crushed after `latest_age` can't pass a sample, but fails it if it's under the minimum. A sample with such a cube, no result and no final cube due counts for no run.
 - The clock isn't consulted, so a result is awaited however overdue it is.
 - Results and their means are rounded down to 0.01 MPa.
-- Consecutive results are in the order of their loads, across dates. Groups overlap, and skip samples that have no result. Results from one load may come in either order.
+- Consecutive results are in the order of their loads, across dates. Groups overlap, and skip a sample that has neither failed nor got a result. Results from one load may come in either order.
+- A sample that fails a mix's minimum but has no result may stand in that mix's groups. Its figure is the mean of its final cubes so far if that's under the minimum, and otherwise its lowest late cube. Groups are tried both with and without it, and it doesn't count towards the mix having enough results.
 - Where weak groups overlap, the report names one of them for each run.
 - A run that's in doubt and has too few samples of its own is also listed under undersampled pours.
 - Strengths may have 2 decimal places and volumes 3, and no number may be over 100,000.

@@ -43,7 +43,7 @@ A run gets the first finding that applies, and a part gets that of its worst run
 
 | Finding | When |
 |-|-|
-| in doubt | A sample that could be from the run failed, or some reading of the labels puts the run within a group of consecutive results whose mean is too low. |
+| in doubt | A sample that could be from the run failed, or some reading of the labels puts the run within a group of consecutive results whose mean is too low. A sample that failed with no result may stand in such a group. |
 | undersampled | Fewer samples count for the run than it needs. |
 | awaiting results | A sample that could be from the run has no final result yet. Or its result is under `min_mean`, and the mix has too few results to fill a group. |
 | supported | Otherwise. |
@@ -67,7 +67,7 @@ The proofs cover any site. They start from the rows of the files and end at the 
 - A run is supported only if it has a sample whose label fits that run and no other, with enough cubes crushed at the final age, averaging at least the minimum. It has enough of those that none stands for more than `run_m3`, however large a truck is.
 - If a sample is too weak for any run that it could be from, all of those runs are in doubt.
 - If a sample is found to fail, or is too weak for every mix, and the log has any load, some run is in doubt, whatever the label says.
-- If any reading of the labels makes a weak group, every run from its first result to its last is in doubt. A group that a finding names is such a group: it has the rule's number of final results, each of which could be from that mix, with none twice and none left out that has to lie between its ends.
+- If any reading of the labels makes a weak group, every run from its first result to its last is in doubt. A group that a finding names is such a group: it has the rule's number of samples, each of which could be from that mix, and has a result or has failed its minimum without one. None is there twice, and no result is left out that has to lie between its ends. A failure with no result stands for the figure that NOTES.md gives, may always be left out, and doesn't count towards a mix's results.
 - Every part in the log gets the finding of its worst load, and has the loads that went into it and no others.
 - The site is found all clear just when every load is supported and every sample has a candidate.
 
@@ -83,6 +83,7 @@ Other tests check:
 - That bad files are refused, including a repeated cube, and that damaged ones cause no crash.
 - Smudges on names that aren't ASCII.
 - That the proofs' definition of a weak group is the right one. The search is compared with trying every reading of the labels, one at a time.
+- That no part comes out of doubt when a failed sample's stronger cubes are lost, uncrushed or late.
 - A site of 50,000 loads, and exit code 3.
 
 ## What's checked at run time

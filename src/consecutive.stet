@@ -66,7 +66,8 @@ fn end_of_mix(runs: [Run], start: Int) -> Int {
   end
 }
 
-// The final results that could belong to the mix whose runs are `start..end`.
+// The results, and the failures without one, that could belong to the mix whose runs are
+// `start..end`.
 fn entries_of(
   mix: Mix,
   start: Int,
@@ -105,16 +106,19 @@ fn entry_for(
     entry.sample == sample and stands_for(entry, item.sample, mix, runs, known_mixes)
   }
 
-  claim (result is not none) == could_be_result(item.sample, mix, runs, known_mixes)
+  claim (result is not none) == could_stand_in_group(item.sample, mix, runs, known_mixes)
 
   candidates = item.origin.candidates.filter(entry => start <= entry.run < end)
   if candidates.is_empty() { return none }
+  is_stand_in = strength.final_result(item.sample.cubes, mix.final) is none
   found = Entry {
     sample,
-    result: try strength.final_result(item.sample.cubes, mix.final),
+    result: try strength.figure(item.sample.cubes, mix.final),
     places: candidates.flat_map(entry => entry.loads.map(load => Place { run: entry.run, load })),
     is_surely_here: candidates.size == item.origin.candidates.size
-      and not item.origin.is_contradicted,
+      and not item.origin.is_contradicted
+      and not is_stand_in,
+    is_stand_in,
   }
 
   proof candidates_make_an_entry(found, item, candidates, mix, start, end, runs, known_mixes)
@@ -148,7 +152,7 @@ fn mark_too_few(rule: Consecutive, entries: [Entry], edit verdicts: [Verdict]) {
   results = entries.count(entry => entry.is_surely_here)
   if results >= rule.size { return }
   for at, entry in entries {
-    if entry.result >= rule.min_mean { continue }
+    if entry.is_stand_in or entry.result >= rule.min_mean { continue }
     for done, place in entry.places {
       invariant every run in 0..verdicts.size {
         verdicts[run]
@@ -320,19 +324,21 @@ spec fn is_surely_of(sample: Sample, mix: Mix, runs: [Run], known_mixes: Map<Tex
   }
 }
 
-// The sample has a final result by this mix's rules, and could be from one of its runs.
-spec fn could_be_result(
+// The sample has a result or has failed by this mix's rules, and could be from one of its runs.
+spec fn could_stand_in_group(
   sample: Sample,
   mix: Mix,
   runs: [Run],
   known_mixes: Map<Text, Mix>,
 ) -> Bool {
-  strength.is_complete(sample.cubes, mix.final) and any run in 0..runs.size {
+  strength.has_figure(sample.cubes, mix.final) and any run in 0..runs.size {
     could_be_from(sample, runs, known_mixes, run) and runs[run].mix == mix
   }
 }
 
 spec fn is_sure_result(sample: Sample, mix: Mix, runs: [Run], known_mixes: Map<Text, Mix>) -> Bool {
   opaque
-  could_be_result(sample, mix, runs, known_mixes) and is_surely_of(sample, mix, runs, known_mixes)
+  strength.is_complete(sample.cubes, mix.final)
+    and could_stand_in_group(sample, mix, runs, known_mixes)
+    and is_surely_of(sample, mix, runs, known_mixes)
 }

@@ -1,4 +1,5 @@
-import ./fixtures { loads_of, samples_of, test_mixes }
+import ./deliveries
+import ./fixtures { loads_of, log_heading, rules_heading, samples_of, test_mixes }
 
 // The runs are 11 and 12, then 13, and then 14, which is of a stronger mix.
 const log = """
@@ -113,6 +114,15 @@ test "a weak group puts in doubt every run from its first result to its last" {
 test "an early test has no place among consecutive results" {
   expect statuses_in(five_days, ["1,,G,28,34", "2,,G,7,60", "3,,G,28,34", "4,,G,28,34"])
     == [:in_doubt, :in_doubt, :in_doubt, :in_doubt, :undersampled]
+}
+
+test "a failure with no result never breaks up a weak group" {
+  // S2 makes a good pair with either neighbour, but they make a weak one around load 3.
+  loads = five_days.replace("G", "H")
+  known_mixes = mixes.read(rules_heading + "H,2,,28,30,1,40,2,35")
+  samples = samples_of("S1,a,1,,H,28,34\nS2,a,2,,H,56,39\nS4,a,4,,H,28,34")
+  all_runs = runs.split(deliveries.read(log_heading + loads, known_mixes))
+  expect assess(all_runs, samples, known_mixes).findings[2].status == :in_doubt
 }
 
 test "another mix's results neither help nor hurt a group" {

@@ -13,9 +13,16 @@ pub data Place { run: Size, load: Size }
 
 Place is Ordered
 
-// A final result, and the loads of this mix that it could be from. Unless it `is_surely_here`, it
-// may be from none of them.
-pub data Entry { sample: Size, result: Mpa, places: List<Place>, is_surely_here: Bool }
+// A final result, and the loads of this mix that it could be from. Unless it `is_surely_here`,
+// groups are tried without it too. If it `is_stand_in`, it's the figure of a sample that failed
+// with no result.
+pub data Entry {
+  sample: Size,
+  result: Mpa,
+  places: List<Place>,
+  is_surely_here: Bool,
+  is_stand_in: Bool = false,
+}
 
 // `mean` is rounded down. The places are those of the group's first and last results.
 pub data Group { samples: List<Size>, mean: Mpa, first: Place, last: Place }

@@ -137,6 +137,17 @@ pub fn Paired.fails_as(self, mix: Mix) -> Bool {
     or @crushed(mix.latest_age + 1, 1000).any(strength => strength < mix.min_result)
 }
 
+// What it stands for in a group, if it may stand in one.
+fn Paired.figure(self, mix: Mix) -> Int? {
+  if @result(mix) is not none or not @fails_as(mix) { return @result(mix) }
+  final = @crushed(mix.final_age, mix.latest_age)
+  if final.sum() < mix.min_result * final.size {
+    final.sum() / final.size
+  } else {
+    @crushed(mix.latest_age + 1, 1000).min()
+  }
+}
+
 pub fn Model.is_failing(self, paired: Paired) -> Bool {
   named = @mixes.filter(mix => fits(paired.sample.mix, mix.name))
   var possible = paired.candidates.map(at => @mix_of(at))
@@ -168,17 +179,19 @@ fn Model.find_weak_groups(self) -> List<WeakGroup> {
     for last in first..@loads.size {
       if @mix_of(last) != mix { continue }
       between = @samples.filter(paired => {
-        paired.result(mix) is not none and paired.candidates.any(at => first <= at <= last)
+        paired.figure(mix) is not none and paired.candidates.any(at => first <= at <= last)
       })
 
-      trapped = between.filter(paired => paired.is_surely(at => first < at < last))
+      trapped = between.filter(
+        paired => paired.result(mix) is not none and paired.is_surely(at => first < at < last)
+      )
       for members in subsets(between, rule.size) {
         has_ends = members.any(head => {
           head.candidates.has(first)
             and members.any(tail => tail != head and tail.candidates.has(last))
         })
 
-        mean = members.filter_map(paired => paired.result(mix)).sum() / rule.size
+        mean = members.filter_map(paired => paired.figure(mix)).sum() / rule.size
         if has_ends and trapped.all(paired => members.has(paired)) and mean < rule.min_mean {
           found.push(WeakGroup {
             members,

@@ -39,6 +39,22 @@ pub fn final_result(cubes: [Cube], final: FinalTest) -> Mpa? {
   mean(strengths)
 }
 
+// What the sample stands for in a group of consecutive results. That's its result or, if it has
+// failed without one, the strength that failed it.
+pub fn figure(cubes: [Cube], final: FinalTest) -> Mpa? {
+  claim (result is not none) == has_figure(cubes, final)
+  claim if result is some(value) { value.units == figure_of(cubes, final) }
+  claim if result is some(value) { is_complete(cubes, final) or value < final.min_result }
+
+  if final_result(cubes, final) is some(whole) { return whole }
+  if mean(final_strengths(cubes, final)) is some(so_far) and so_far < final.min_result {
+    return so_far
+  }
+
+  lowest = try late_strengths(cubes, final).min()
+  if lowest < final.min_result { lowest } else { none }
+}
+
 // Whether the laboratory went past the final age without a final result, whatever it then found.
 pub fn is_missed(cubes: [Cube], final: FinalTest) -> Bool {
   claim result == is_too_late(cubes, final)

@@ -33,3 +33,13 @@ test "a late cube can fail a sample, but can't pass one" {
   expect outcome_of([(28, 29), (28, 29), (56, 50)]) == :failed
   expect outcome_of([(28, 40), (28, 40), (56, 29.99)]) == :failed
 }
+
+fn figure_for(tests: [(Days, Strength?)]) -> Mpa? { figure(cubes_of(tests), two_cubes) }
+
+test "a failure with no result stands for its final cubes if they're weak, or else a late one" {
+  expect figure_for([(28, 20), (28, 25.01), (28, none)]) == 22.5
+  expect figure_for([(28, 29), (56, 10)]) == 29
+  expect figure_for([(28, 30), (56, 25), (56, 20), (7, 5)]) == 20
+  expect figure_for([(28, 40), (28, 40), (56, 10)]) == 40
+  expect figure_for([(28, 30), (56, 30), (7, 5)]) is none
+}

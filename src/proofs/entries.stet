@@ -33,9 +33,11 @@ spec fn stands_for(
 ) -> Bool {
   opaque
 
-  could_be_result(sample, mix, runs, known_mixes)
-    and entry.result.units == strength.final_mean(sample.cubes, mix.final)
-    and entry.is_surely_here == is_surely_of(sample, mix, runs, known_mixes)
+  could_stand_in_group(sample, mix, runs, known_mixes)
+    and entry.result.units == strength.figure_of(sample.cubes, mix.final)
+    and entry.is_stand_in == not strength.is_complete(sample.cubes, mix.final)
+    and entry.is_surely_here
+      == (not entry.is_stand_in and is_surely_of(sample, mix, runs, known_mixes))
     and entry.places.size > 0
     and every place: Place {
       entry.places.has(place)
@@ -58,7 +60,7 @@ spec fn are_entries(
         and stands_for(entry, samples[entry.sample], mix, runs, known_mixes)
     })
     and (every at in 0..samples.size {
-      if could_be_result(samples[at], mix, runs, known_mixes) {
+      if could_stand_in_group(samples[at], mix, runs, known_mixes) {
         any entry in entries { entry.sample == at }
       }
     })
@@ -80,12 +82,15 @@ proof fn candidates_make_an_entry(
     is_paired(item, runs, known_mixes),
     candidates.size > 0
   require candidates == item.origin.candidates.filter(entry => start <= entry.run < end)
-  require strength.is_complete(item.sample.cubes, mix.final)
-  require found.result.units == strength.final_mean(item.sample.cubes, mix.final)
+  require strength.has_figure(item.sample.cubes, mix.final)
+  require found.is_stand_in == not strength.is_complete(item.sample.cubes, mix.final)
+  require found.result.units == strength.figure_of(item.sample.cubes, mix.final)
   require found.places
     == candidates.flat_map(entry => entry.loads.map(load => Place { run: entry.run, load }))
   require found.is_surely_here
-    == (candidates.size == item.origin.candidates.size and not item.origin.is_contradicted)
+    == (candidates.size == item.origin.candidates.size
+      and not item.origin.is_contradicted
+      and not found.is_stand_in)
   claim stands_for(found, item.sample, mix, runs, known_mixes)
 
   sample = item.sample

@@ -23,7 +23,9 @@ spec fn lacks_entries(entries: [Entry], rule: Consecutive, run: Int) -> Bool {
 
 spec fn is_low_at(entries: [Entry], rule: Consecutive, run: Int) -> Bool {
   any entry in entries {
-    entry.result < rule.min_mean and any place in entry.places { place.run == run }
+    not entry.is_stand_in
+      and entry.result < rule.min_mean
+      and any place in entry.places { place.run == run }
   }
 }
 
@@ -107,7 +109,8 @@ proof fn places_are_the_samples(
   require is_whole_mix(runs, mix, start, end), are_entries(entries, mix, runs, samples, known_mixes)
   claim every entry in entries {
     entry.result.units == result_of(samples, entry.sample, mix)
-      and strength.is_complete(samples[entry.sample].cubes, mix.final)
+      and strength.has_figure(samples[entry.sample].cubes, mix.final)
+      and entry.is_stand_in == not strength.is_complete(samples[entry.sample].cubes, mix.final)
       and every place: Place {
         entry.places.has(place)
           == (start <= place.run < end
@@ -119,7 +122,7 @@ proof fn places_are_the_samples(
     every place: Place {
       if start <= place.run < end
           and could_be_at(samples, at, runs, known_mixes, place)
-          and strength.is_complete(samples[at].cubes, mix.final) {
+          and strength.has_figure(samples[at].cubes, mix.final) {
         groups.could_be_at(entries, at, place)
       }
     }
@@ -140,7 +143,7 @@ proof fn between_is_inside(
   require entry.sample < samples.size,
     stands_for(entry, samples[entry.sample], mix, runs, known_mixes)
   claim groups.must_be_between(entry, group.first, group.last)
-    == must_be_inside(group, samples, entry.sample, runs, known_mixes)
+    == (not entry.is_stand_in and must_be_inside(group, samples, entry.sample, runs, known_mixes))
 
   a_run_is_its_loads(samples[entry.sample], runs, known_mixes)
   if must_be_inside(group, samples, entry.sample, runs, known_mixes) {
