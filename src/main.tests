@@ -532,6 +532,20 @@ test "two ditto marks don't swallow the row between them" with scenarios {
   })
 }
 
+test "parts that are listed with a comma or a line break are refused" with scenarios {
+  cubes = "S1,a,1106,2026-11-02,C40/50,28,55\nS2,a,1107,2026-11-09,C40/50,28,20"
+  (parts, shown) =
+    each(("Column 1, Column 2", "Column 1, Column 2"), ("Column 1\nColumn 2", "Column 1 Column 2"))
+  loads = "1106,2026-11-02,C40/50,6,Column 1\n1107,2026-11-09,C40/50,6,\"{parts}\""
+  with_site(loads, cubes, () => {
+    write_file("rules", two_grades)
+    expect run_command("rules loads cubes") == CommandResult {
+      exit_code: 2,
+      stderr: "pours: loads:3: part {shown} has a comma or a line break in its name, so put ; between parts\n",
+    }
+  })
+}
+
 test "a sample of mix A* can't pass for one of mix A" with scenarios {
   with_site("1,2027-03-01,A,8,Slab\n2,2027-03-01,A*,8,Wall", "S1,a,1,2027-03-01,A*,28,35", () => {
     write_file("rules", rules + "\nA*,2,,28,30,1,40,,")
