@@ -56,3 +56,47 @@ test "refuses a load that can't be judged" {
   expect mistake_in("1?,2027-03-01,A,8,P")
     == "2: ticket 1? has a ? or a *, which only a sample's label may have"
 }
+
+// What a person might type between two parts, and whether it's sure to mean that.
+table Joint           | typed: Str                    | is_clear: Bool {
+  semicolon           | ";"                           | true
+  spaced              | " ; "                         | true
+  then_break          | ";\n"                         | true
+  after_break         | "\r\n;"                       | true
+  pasted              | "\u{2028}\u{200b};\u{200e}\n" | true
+  comma               | ","                           | false
+  comma_space         | ", "                          | false
+  comma_break         | ",\n"                         | false
+  both_marks          | ",;"                          | false
+  wide_comma          | "，"                          | false
+  list_comma          | "、"                          | false
+  arabic_comma        | "، "                          | false
+  line_feed           | "\n"                          | false
+  carriage_return     | "\r"                          | false
+  spaced_break        | " \r\n "                      | false
+  soft_break          | "\u{b}"                       | false
+  form_feed           | "\u{c}"                       | false
+  next_line           | "\u{85}"                      | false
+  line_separator      | "\u{2028}"                    | false
+  paragraph_separator | "\u{2029}"                    | false
+}
+
+fn expect_each_part_or_refusal(joints: [Joint], margin: Str) {
+  names = List.filled_by(joints.size + 1, at => "Column {at}")
+  var cell = copy names[0]
+  for at, joint in joints { cell.add("{joint.typed}{names[at + 1]}") }
+  row = "1,2027-03-01,A,8,\"{margin}{cell}{margin}\""
+  if joints.all(joint => joint.is_clear) {
+    expect loads_of(row).flat_map(load => load.parts.map(part => part.text)) == names
+  } else {
+    expect mistake_in(row).starts_with("2: ") and mistake_in(row).ends_with("put ; between parts")
+  }
+}
+
+test "a list of parts gives just those parts, or is refused with a word on how to write it" {
+  expect_each_part_or_refusal([each(Joint.all), each(Joint.all)], each("", "\n", " \r\n\u{200b}"))
+}
+
+test "so does a list of any length" (joints: List<Joint>) {
+  expect_each_part_or_refusal(joints, "")
+}
