@@ -11,7 +11,6 @@ SPEC.md is a brief, and doesn't settle these. The first six are decided the caut
 - **How far does a weak group reach?** To every run of the mix from its first result to its last, sampled or not. A smudged result that passed by itself only brings doubt where it could complete a weak group.
 - **May a label with nothing readable give support?** It does if the log has just one run, since the log is taken to be complete. The alternative is to require a readable ticket or mix.
 - **Is an empty log all clear?** With no samples it exits with 0, so an export that lost all its rows looks like a site in order. The alternative is to refuse it.
-- **Should parts be checked against a list?** Now any spelling is a part, and only `;` separates them. "Column 1, Column 2", or those two on separate lines of a cell, is one new part, and its failure doesn't reach Column 1.
 - **Should the log need a `time` column?** One headed "time on site" is ignored like any other, so the log's order sets the runs. The alternative is to require the heading, and allow blank cells.
 
 ## Rules that must always hold
@@ -25,6 +24,7 @@ SPEC.md is a brief, and doesn't settle these. The first six are decided the caut
 
 ## Other rules
 - Names, tickets and headings are compared without regard to case or extra spaces. A no-break space is a space, and an invisible character, such as a zero-width space, is left out. A part is shown as it was first spelled in the order of the runs.
+- A part's name can't have a comma in it, even at its end, or a line break inside it. That includes the Arabic and East Asian commas (، 、 ，) and all of Unicode's line breaks. A line break beside a `;`, or at either end of the cell, is only a space.
 - No two columns may have the same heading, even if they aren't read.
 - A quoted cell may have line breaks. But if its row's cells also hold a row's worth of commas, the file is refused, since that's how two ditto marks swallow a row.
 - A pour's loads are ordered by time, and then as they were logged. Either all of them have a time or none does. A pour that passes midnight is two pours.

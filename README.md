@@ -32,7 +32,7 @@ They're CSV in UTF-8, with a row of headings. Other columns are ignored. Dates a
 | min_result | The lowest result that passes. |
 | consecutive, min_mean | Any this many results in a row must average at least this. Leave both blank for no such rule. |
 
-**The loads** have a row for each truck: `ticket`, `date`, `time` (optional), `mix`, `m3` and `parts`. Put `;` between the parts if it went into several.
+**The loads** have a row for each truck: `ticket`, `date`, `time` (optional), `mix`, `m3` and `parts`. Put `;` between the parts if it went into several. A log is refused if a part's name has a comma or a line break inside it, since that may be a list. Parts are known by their spelling alone, so "Columns 1 and 2" is one part, and its failure doesn't reach Column 1.
 
 **The cubes** have a row for each cube: `sample`, `cube`, `ticket`, `date` (when it was cast), `mix`, `age` (in days) and `strength`. Leave the strength blank until the cube is crushed. In the ticket, date and mix, write `?` for one unreadable character and `*` for any number, or leave the field blank.
 
@@ -80,6 +80,7 @@ The real command runs on generated sites, and its whole report and exit code are
 
 Other tests check:
 - That a file is split into the right rows, and that stray quotes can't swallow one.
+- That a list of parts gives just those parts, or is refused for a comma or a line break.
 - That bad files are refused, including a repeated cube, and that damaged ones cause no crash.
 - Smudges on names that aren't ASCII.
 - That the proofs' definition of a weak group is the right one. The search is compared with trying every reading of the labels, one at a time.

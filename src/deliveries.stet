@@ -82,7 +82,9 @@ pub spec fn may_precede(a: Load, b: Load) -> Bool {
   if a.time is some(first) and b.time is some(second) { first <= second } else { true }
 }
 
-fn read_rows(text: Str) -> List<Row<Cells>> { sheet.read<Cells>(text, optional: ["time"]) }
+fn read_rows(text: Str) -> List<Row<Cells>> {
+  sheet.read<Cells>(text, optional: ["time"], list: "parts")
+}
 
 fn read_load(row: Row<Cells>, known_mixes: Map<Text, Mix>) -> Load {
   claim if succeeds { labels.names_only_itself(result.ticket.key) }
@@ -98,6 +100,12 @@ fn read_load(row: Row<Cells>, known_mixes: Map<Text, Mix>) -> Load {
   var parts = List<Name>()
   for typed in cells.parts.split(';') {
     part = Name(typed)
+    if sheet.may_be_a_list(typed) {
+      fail row.mistake(
+        "part {part.text} has a comma or a line break in its name, so put ; between parts"
+      )
+    }
+
     if not part.key.is_empty() and not parts.any(other => other.key == part.key) {
       parts.push(part)
     }

@@ -57,6 +57,13 @@ test "refuses a load that can't be judged" {
     == "2: ticket 1? has a ? or a *, which only a sample's label may have"
 }
 
+test "a list that's long enough to look like two rows is refused for both reasons" {
+  joined = "2: a quoted cell seems to run into the next row, so take out its quotes or line breaks"
+  expect mistake_in("1,2027-03-01,A,8,\"C1, C2, C3,\nC4, C5\"")
+    == "{joined}, and put ; between parts"
+  expect mistake_in("\",2027-03-01,A,8,P\n\",2027-03-01,A,8,P") == joined
+}
+
 // What a person might type between two parts, and whether it's sure to mean that.
 table Joint           | typed: Str                    | is_clear: Bool {
   semicolon           | ";"                           | true

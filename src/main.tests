@@ -519,8 +519,10 @@ test "two ditto marks don't swallow the row between them" with scenarios {
       "loads",
       log_heading + "1,2027-03-01,A,8,Slab\n2,2027-03-01,A,8,\"\n3,2027-03-01,A,8,\"",
     )
-    expect run_command("rules loads cubes")
-      == CommandResult { exit_code: 2, stderr: "pours: loads:3: {refusal}\n" }
+    expect run_command("rules loads cubes") == CommandResult {
+      exit_code: 2,
+      stderr: "pours: loads:3: {refusal}, and put ; between parts\n",
+    }
 
     write_file("loads", log_heading + "1,2027-03-01,A,8,Slab")
     write_file(

@@ -33,6 +33,14 @@ fn visible(typed: Str) -> Text {
   unicode.split_where(typed, char => unicode.is_default_ignorable(char)).join("")
 }
 
+const commas: List<Char> = [',', '\u{60c}', '\u{3001}', '\u{ff0c}']  // Also Arabic and East Asian.
+const line_breaks: List<Char> = ['\n', '\r', '\u{b}', '\u{c}', '\u{85}', '\u{2028}', '\u{2029}']
+
+// Whether a name has a comma or a line break inside it, and so may be a list of names.
+pub fn may_be_a_list(typed: Str) -> Bool {
+  unicode.trim(visible(typed)).chars.any(char => commas.has(char) or line_breaks.has(char))
+}
+
 // Reads the name in a cell that has to be filled in.
 pub fn Row.name(self, column: Str, typed: Str) -> Name {
   name = Name(typed)
@@ -43,9 +51,13 @@ pub fn Row.name(self, column: Str, typed: Str) -> Name {
 pub fn Row.mistake(self, take message: Text) -> Mistake { Mistake { line: @line, message } }
 
 // Returns the rows that aren't blank. Every field of T needs a column unless it's in `optional`,
-// so that a misspelled heading can't turn a rule off.
-pub fn read<T: csv.Csv + Owned>(text: Str, optional: [Str] = []) -> List<Row<T>> {
-  read_rows<T>(text, optional) catch e {
+// so that a misspelled heading can't turn a rule off. The column `list` has names with ; between.
+pub fn read<T: csv.Csv + Owned>(
+  text: Str,
+  optional: [Str] = [],
+  list: Str? = none,
+) -> List<Row<T>> {
+  read_rows<T>(text, optional, list) catch e {
     fail match e {
       Mistake(mistake) => mistake
       csv.ParseError(error) => Mistake { line: error.line, message: "{error.kind.message()}" }
@@ -57,7 +69,7 @@ pub fn read<T: csv.Csv + Owned>(text: Str, optional: [Str] = []) -> List<Row<T>>
   }
 }
 
-fn read_rows<T: csv.Csv + Owned>(text: Str, optional: [Str]) -> List<Row<T>> {
+fn read_rows<T: csv.Csv + Owned>(text: Str, optional: [Str], list: Str?) -> List<Row<T>> {
   var reader = csv.named_reader(text, ',')
   refuse_joined_rows(reader.names, reader.line)
   reader.rename_columns(heading => Name(heading).key.replace(" ", "_"))
@@ -71,7 +83,17 @@ fn read_rows<T: csv.Csv + Owned>(text: Str, optional: [Str]) -> List<Row<T>> {
   var rows = List<Row<T>>()
   while reader.next() {
     if reader.row.all(cell => cell.is_blank()) { continue }
-    refuse_joined_rows(reader.row, reader.line)
+    refuse_joined_rows(reader.row, reader.line) catch mistake {
+      // A long list with commas and line breaks looks just the same.
+      if list is some(column)
+          and reader.get(column) is some(cell)
+          and cell.split(';').any(may_be_a_list) {
+        fail Mistake { ..mistake, message: "{mistake.message}, and put ; between {column}" }
+      }
+
+      fail mistake
+    }
+
     rows.push(Row { line: reader.line, cells: reader.decode<T>(options) })
   }
 
