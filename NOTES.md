@@ -21,6 +21,7 @@ SPEC.md is a brief, and doesn't settle these. The first six are decided the caut
 5. If a sample fails, every load that it could have come from is in doubt, and so is every part that those loads went into. So if the log has any load, some part is in doubt, whatever the label says.
 6. A smudged label never hides a weak group of consecutive results, and a missing cube never keeps a failed sample out of one.
 7. Nothing in the files is silently dropped: it's in the report, or the file is refused.
+8. A sample with no result, or whose label fits no load, never makes a part supported.
 
 ## Other rules
 - Names, tickets and headings are compared without regard to case or extra spaces. A no-break space is a space, and an invisible character, such as a zero-width space, is left out. A part is shown as it was first spelled in the order of the runs.

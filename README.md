@@ -65,6 +65,7 @@ The proofs cover any site. They start from the rows of the files and end at the 
 **Findings**
 - Each run gets exactly the finding in the table above, so it's neither better nor worse than its samples call for. The samples behind it are those that could be from it, once each. It's found to lack samples just when too few count for it, even if it's also in doubt.
 - A run is supported only if it has a sample whose label fits that run and no other, with enough cubes crushed at the final age, averaging at least the minimum. It has enough of those that none stands for more than `run_m3`, however large a truck is.
+- A sample that has no result, or whose label fits no load, never makes a run supported: a run that's supported with it would be supported without it.
 - If a sample is too weak for any run that it could be from, all of those runs are in doubt.
 - If a sample is found to fail, or is too weak for every mix, and the log has any load, some run is in doubt, whatever the label says.
 - If any reading of the labels makes a weak group, every run from its first result to its last is in doubt. A group that a finding names is such a group: it has the rule's number of samples, each of which could be from that mix, and has a result or has failed its minimum without one. None is there twice, and no result is left out that has to lie between its ends. A failure with no result stands for the figure that NOTES.md gives, may always be left out, and doesn't count towards a mix's results.

@@ -1,5 +1,5 @@
 // Applies each mix's rule for consecutive results to its runs.
-part proofs/entries, proofs/verdicts
+part proofs/entries, proofs/verdicts, proofs/no_help
 
 import ./evidence { Evidence, a_run_is_its_loads, could_be_from, could_be_load, is_paired }
 import ./groups { Entry, Group, Place }

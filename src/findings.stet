@@ -180,6 +180,30 @@ fn finding_for(run: Run, samples: [Size], paired: [Evidence], sequence: Verdict)
   Finding { status, samples, counted, is_sampled, sequence }
 }
 
+// Wherever it's listed, a sample that has no result, or whose label fits no load, supports no run
+// that wouldn't be supported without it.
+pub proof fn only_a_matched_result_gives_support(
+  runs: [Run],
+  before: [Sample],
+  extra: Sample,
+  after: [Sample],
+  known_mixes: Map<Text, Mix>,
+  run: Int,
+) {
+  require 0 <= run < runs.size, before.size + after.size < 1 << 48
+  require not pairing.fits_the_log(extra.label, runs)
+    or not strength.is_complete(extra.cubes, runs[run].mix.final)
+  claim if deserved(runs, before + [extra] + after, known_mixes, run) is :supported {
+    deserved(runs, before + after, known_mixes, run) is :supported
+  }
+
+  consecutive.extra_sample_clears_nothing(runs, before, extra, after, known_mixes, run)
+  evidence.a_run_is_its_loads(extra, runs, known_mixes)
+  if counts_for(extra, runs, run) {
+    prove could_be_from(extra, runs, known_mixes, run) and is_due(extra, runs[run].mix)
+  }
+}
+
 // The finding that README.md gives a run, in terms of the samples as they were read.
 spec fn deserved(runs: [Run], samples: [Sample], known_mixes: Map<Text, Mix>, run: Int) -> Status {
   require 0 <= run < runs.size
