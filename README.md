@@ -32,7 +32,9 @@ They're CSV in UTF-8, with a row of headings. Other columns are ignored. Dates a
 | min_result | The lowest result that passes. |
 | consecutive, min_mean | Any this many results in a row must average at least this. Leave both blank for no such rule. |
 
-**The loads** have a row for each truck: `ticket`, `date`, `time` (optional), `mix`, `m3` and `parts`. Put `;` between the parts if it went into several. A log is refused if a part's name has a comma or a line break inside it, since that may be a list. Parts are known by their spelling alone, so "Columns 1 and 2" is one part, and its failure doesn't reach Column 1.
+**The loads** have a row for each truck: `ticket`, `date`, `time` (optional), `mix`, `m3` and `parts`. A column of times under any heading but `time` is ignored, and the log's order then sets the runs.
+
+Put `;` between the parts if a load went into several. A log is refused if a part's name has a comma or a line break inside it, since that may be a list. Parts are known by their spelling alone, so "Columns 1 and 2" is one part, and its failure doesn't reach Column 1.
 
 **The cubes** have a row for each cube: `sample`, `cube`, `ticket`, `date` (when it was cast), `mix`, `age` (in days) and `strength`. Leave the strength blank until the cube is crushed. In the ticket, date and mix, write `?` for one unreadable character and `*` for any number, or leave the field blank.
 
@@ -48,7 +50,7 @@ A run gets the first finding that applies, and a part gets that of its worst run
 | awaiting results | A sample that could be from the run has no final result yet. Or its result is under `min_mean`, and the mix has too few results to fill a group. |
 | supported | Otherwise. |
 
-NOTES.md has the finer points, and the questions that are open.
+NOTES.md has the finer points, and one open question.
 
 ## What's proved
 The proofs cover any site. They start from the rows of the files and end at the findings, before those are put into words.
