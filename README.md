@@ -16,7 +16,7 @@ The example's report begins:
 
 It exits with 0 if every part is supported and every sample has a candidate load, and otherwise with 1. It exits with 2 for a file that it can't use, naming the line if a row is at fault, and with 3 if it couldn't write the report, or 141 if its pipe was closed.
 
-A site of 50,000 loads and 10,000 samples takes about a second, or 10 to 20 if no label has a readable date or the log contradicts them all. A sample is printed under every run that it could be from, so labels that fit much of a large log make a very long report.
+A large site of 5,000 loads takes well under a second, or a few if most of its labels are wrong. One of 50,000 loads and 10,000 samples takes about a second, or 10 to 20 if no label has a readable date or the log contradicts them all, and about a minute if no field of any label fits. A sample is printed under every run that it could be from, so labels that fit much of a large log, or many failures that fit none of it, make a very long report.
 
 ## The three files
 They're CSV in UTF-8, with a row of headings. Other columns are ignored. Dates are written as 2026-11-02, and strengths are in MPa.
