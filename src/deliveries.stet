@@ -41,7 +41,6 @@ pub fn read(text: Str, known_mixes: Map<Text, Mix>) -> List<Load> {
   for at, row in read_rows(text) {
     invariant loads.size == at and loads.all_distinct(load => (load.ticket.key, load.date))
     invariant every load in loads { ticket_lines.has((load.ticket.key, load.date)) }
-    invariant every load in loads { labels.names_only_itself(load.ticket.key) }
     invariant if mixes.are_keyed_by_name(known_mixes) {
       every load in loads { known_mixes.get(load.mix.name.key) == load.mix }
     }

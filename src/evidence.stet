@@ -18,6 +18,10 @@ pub fn of(sample: Sample, runs: [Run], known_mixes: Map<Text, Mix>) -> Evidence 
 
   claim if could_be_weak(sample, runs, known_mixes) { result.is_failing }
   claim result.is_failing == is_failure(sample, runs, known_mixes)
+  claim if runs.size > 0 and is_weak_for_all(sample, runs, known_mixes) { result.is_failing } by {
+    weak_for_all_is_a_failure(sample, runs, known_mixes)
+  }
+
   claim if result.is_failing and runs.size > 0 { not result.origin.is_unknown() }
   claim every run in 0..runs.size {
     if is_only_from(sample, runs, run) { result.origin.certain_run() == run }
@@ -50,10 +54,8 @@ pub fn of(sample: Sample, runs: [Run], known_mixes: Map<Text, Mix>) -> Evidence 
     prove not origin.is_contradicted and origin.candidates.size > 0
     prove every entry in origin.candidates { entry.run == run }
     prove origin.candidates[0].run == origin.candidates[origin.candidates.size - 1].run
-    prove origin.candidates.size == 1
   }
 
-  proof if origin.certain_run() is some(run) { unfold is_only_from(sample, runs, run) }
   Evidence { sample, origin, is_failing }
 }
 
@@ -306,12 +308,9 @@ pub spec fn is_weak_for_all(sample: Sample, runs: [Run], known_mixes: Map<Text, 
     and every _, mix in known_mixes { strength.is_weak(sample.cubes, mix.final) }
 }
 
-pub proof fn weak_for_all_is_a_failure(sample: Sample, runs: [Run], known_mixes: Map<Text, Mix>) {
+proof fn weak_for_all_is_a_failure(sample: Sample, runs: [Run], known_mixes: Map<Text, Mix>) {
   require runs.size > 0, is_weak_for_all(sample, runs, known_mixes)
   claim is_failure(sample, runs, known_mixes)
-
-  prove pairing.fits_load(sample.label, runs[0], 0, :nothing)
-  prove is_weak_stray(sample, runs, known_mixes)
 }
 
 // The whole label fits a load of this run, and no load of any other.

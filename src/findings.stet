@@ -133,17 +133,15 @@ pub fn assess(runs: [Run], samples: [Sample], known_mixes: Map<Text, Mix>) -> As
     supported_has_its_passes(runs, samples, known_mixes, run)
   }
 
-  prove every item in paired {
-    if runs.size > 0 and (item.is_failing or is_weak_for_all(item.sample, runs, known_mixes)) {
+  prove every at in 0..paired.size {
+    if runs.size > 0 and paired[at].is_failing {
       any finding in findings { finding.status is :in_doubt }
     }
   } by {
-    if is_weak_for_all(item.sample, runs, known_mixes) {
-      evidence.weak_for_all_is_a_failure(item.sample, runs, known_mixes)
-    }
-
-    prove item.is_failing
-    prove findings[item.origin.candidates[0].run].status is :in_doubt
+    run = paired[at].origin.candidates[0].run
+    prove run < runs.size and evidence.has_candidate_in(paired[at], run)
+    prove samples_by_run[run].has(at)
+    prove findings[run].status is :in_doubt
   }
 
   Assessment { evidence: paired, findings }
@@ -198,7 +196,6 @@ pub proof fn only_a_matched_result_gives_support(
   }
 
   consecutive.extra_sample_clears_nothing(runs, before, extra, after, known_mixes, run)
-  evidence.a_run_is_its_loads(extra, runs, known_mixes)
   if counts_for(extra, runs, run) {
     prove could_be_from(extra, runs, known_mixes, run) and is_due(extra, runs[run].mix)
   }

@@ -94,8 +94,6 @@ proof fn candidates_make_an_entry(
   claim stands_for(found, item.sample, mix, runs, known_mixes)
 
   sample = item.sample
-  prove (candidates.size == item.origin.candidates.size)
-    == every entry in item.origin.candidates { start <= entry.run < end }
   prove every entry in item.origin.candidates {
     could_be_from(sample, runs, known_mixes, entry.run)
   }

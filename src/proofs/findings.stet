@@ -17,7 +17,6 @@ proof fn supported_has_its_passes(
     }
   } by {
     prove could_be_from(sample, runs, known_mixes, run)
-    prove strength.is_complete(sample.cubes, final)
   }
 }
 

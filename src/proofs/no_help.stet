@@ -21,7 +21,6 @@ pub proof fn extra_sample_clears_nothing(
     has_too_few_results(runs, before + [extra] + after, known_mixes, run)
   }
 
-  prove not is_sure_result(extra, runs[run].mix, runs, known_mixes)
   prove every group: Group {
     if is_weak_group(group, runs, before + after, known_mixes)
         and group.first.run <= run <= group.last.run {
@@ -51,7 +50,6 @@ proof fn group_stays_weak(
   fewer = before + after
   all = before + [extra] + after
   mix = runs[run].mix
-  unfold is_weak_group(group, runs, fewer, known_mixes)
   prove identical(runs[group.first.run].mix, mix)
   moved = Group { ..group, samples: group.samples.map(at => shifted(at, before.size)) }
   prove every at in group.samples {
@@ -71,7 +69,6 @@ proof fn group_stays_weak(
   } by {
     was = if at < before.size { at } else { at - 1 }
     prove at != before.size and identical(all[at], fewer[was])
-    prove must_be_inside(group, fewer, was, runs, known_mixes)
     prove group.samples.has(was)
   }
 

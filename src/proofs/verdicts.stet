@@ -146,9 +146,6 @@ proof fn between_is_inside(
     == (not entry.is_stand_in and must_be_inside(group, samples, entry.sample, runs, known_mixes))
 
   a_run_is_its_loads(samples[entry.sample], runs, known_mixes)
-  if must_be_inside(group, samples, entry.sample, runs, known_mixes) {
-    prove is_surely_of(samples[entry.sample], mix, runs, known_mixes)
-  }
 }
 
 proof fn weak_entries_are_weak_samples(
@@ -210,7 +207,6 @@ proof fn weak_samples_are_weak_entries(
 
   unfold is_weak_group(group, runs, samples, known_mixes)
   prove identical(runs[group.first.run].mix, mix)
-  prove start <= group.first.run <= group.last.run < end
   places_are_the_samples(entries, mix, start, end, runs, samples, known_mixes)
 
   prove every entry in entries {
@@ -249,14 +245,6 @@ proof fn too_few_entries_are_too_few_results(
       if could_be_load(samples[entry.sample], runs, known_mixes, run, load) {
         entry.places.has(Place { run, load })
       }
-    }
-  }
-
-  prove every at in 0..samples.size {
-    if could_be_from(samples[at], runs, known_mixes, run)
-        and strength.is_complete(samples[at].cubes, mix.final)
-        and result_of(samples, at, mix) < rule.min_mean.units {
-      is_low_at(entries, rule, run)
     }
   }
 }
