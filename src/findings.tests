@@ -93,7 +93,14 @@ test "a failure that's wrong in two fields reaches the loads that fit a legible 
   expect statuses(passes + ["?3,2027-04-01,Z,28,30"]) == [:supported, :supported, :supported]
 }
 
-test "such a label is judged by every mix that it fits, even if its loads have just one" {
+test "a field with no letter or digit doesn't narrow a failure down to the loads that it fits" {
+  loads = "1,2027-03-01,A,8,P\n22,2027-03-02,A,8,P"
+  passes = ["1,,A,28,45", "22,,A,28,45"]
+  expect statuses_in(loads, passes + ["??,2027-04-01,Z,28,29"]) == [:in_doubt, :in_doubt]
+  expect statuses_in(loads, passes + ["2?,2027-04-01,Z,28,29"]) == [:supported, :in_doubt]
+}
+
+test "a stray label is judged by every mix that it fits, even if its loads have just one" {
   expect statuses_in("11,2027-03-01,A,8,P", ["11,,A,28,45", "9,2027-04-01,?,28,39"]) == [:in_doubt]
 }
 
