@@ -1,17 +1,19 @@
 # Notes
 
 ## Open questions
-- **Should a sample that only failed for another mix stand in this mix's groups without a result?** Take a label that could be either of two mixes, and a cube that fails the stronger and satisfies the weaker, with its second cube lost. It stands in the stronger mix's groups alone, since it has no figure under the weaker one's minimum. Its candidates of both mixes are in doubt, but their neighbours in the weaker mix may not be, though the second cube could have put them in a weak group. Rule 6 is read that way, a mix at a time.
+- **Whose `final_age` decides what a row covers, when a label could be of two mixes?** The program takes that of the load being closed. So if a sample failed only for another mix, on cubes crushed before this mix's `final_age`, naming it is enough to close this mix's loads, whatever `lowest` is. Those cubes are early tests for this mix, and they still have to be allowed for to close the other mix's loads.
 
 ## Rules that must always hold
 1. A part is never called supported unless every load in it is covered by a sample that passed.
 2. A sample speaks only for its own mix and its own run of loads, and never for more loads or more concrete than the project allows.
 3. No load, cube or sample is counted twice.
 4. An early test never stands in for the final one.
-5. If a sample fails, every load that it could have come from is in doubt, and so is every part that those loads went into. So if the log has any load, some part is in doubt, whatever the label says.
+5. If a sample fails, every load that it could have come from is in doubt, and so is every part that those loads went into, except where a decision closes the load in that part. So if the log has any load, some part is in doubt or closed, whatever the label says.
 6. A smudged label never hides a weak group of consecutive results, and a missing cube never keeps a failed sample out of one.
 7. Nothing in the files is silently dropped: it's in the report, or the file is refused.
 8. A sample with no result, or whose label fits no load, never makes a part supported.
+9. An acceptance closes a load only if it covers every failed sample that could be from its run, and every unsound one in any weak group that reaches it.
+10. A decision never makes a part supported, and changes nothing for a part or a load that it doesn't name.
 
 ## Other rules
 - Names, tickets and headings are compared without regard to case or extra spaces. A no-break space is a space, and an invisible character, such as a zero-width space, is left out. Any spelling is a part, as there's no list to check it against. A part is shown as it was first spelled in the order of the runs.
@@ -36,8 +38,20 @@
 - Results and their means are rounded down to 0.01 MPa.
 - Consecutive results are in the order of their loads, across dates. Groups overlap, and skip a sample that has neither failed nor got a result. Results from one load may come in either order.
 - A sample that fails a mix's minimum but has no result may stand in that mix's groups. Its figure is the mean of its final cubes so far if that's under the minimum, and otherwise its lowest late cube. Groups are tried both with and without it, and it doesn't count towards the mix having enough results.
+- That goes a mix at a time, and so does rule 6. A sample with no result that failed only for another mix doesn't stand in this mix's groups, though its candidates of both mixes are in doubt.
 - Until a mix has enough results for a group, a run is supported only if each result that could be its own reaches the required mean by itself. So a small job may stay at "awaiting results".
 - A weak group reaches every run of the mix from its first result to its last, sampled or not. A smudged result that passed by itself only brings doubt where it could complete a weak group.
 - Where weak groups overlap, the report names one of them for each run.
 - A run that's in doubt and has too few samples of its own is also listed under undersampled pours.
 - Strengths may have 2 decimal places and volumes 3, and no number may be over 100,000.
+
+## Decisions
+- A row closes loads in its own part only. They stay in their runs, and all samples and groups count as before. The lists of undersampled pours and uncertain samples are a record, which no decision changes.
+- `removed` closes its loads whatever the samples show, even supported ones. `accepted` closes those that aren't supported, if it covers every sample that's against the load. Any one row is enough, but rows don't add up, even under one `ref`.
+- A sample is sound if it fails for no mix that it could be, and has passed for the load's mix with a result of at least any `min_mean`. One that's awaited or was only crushed late isn't sound.
+- An unsound sample is against a load if it could be from the load's run. If that run is in a weak group, so is one that could be from the mix's runs on either side, for as long as each is in some weak group.
+- A row covers a sample if it names it, and none of its cubes crushed at the `final_age` of the load's mix, or later, is under `lowest`. So a row can cover an awaited sample, and stops covering it if a lower cube comes in.
+- `closed` comes between awaiting results and supported, and doesn't prevent exit code 0. The first line counts it whenever `--decisions` is given, even for a file with no rows.
+- A run's closed loads have a line of their own, after its others. Under each line's reasons come the part's rows that name any of its loads, in the file's order. An acceptance lists the samples that it doesn't cover, unless the run is supported.
+- A file is refused for a blank other than both `samples` and `lowest`, another action, an unknown sample, or a ticket that isn't logged in that part on that date. A removal's samples are checked too, and then have no effect.
+- In `tickets` and `samples`, a repeated name counts once and an empty one is skipped, so a cell with only `;` is blank. `?` and `*` aren't smudges there, and a name with a `;` in it can't be given.
