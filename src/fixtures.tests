@@ -8,6 +8,7 @@ pub const rules_heading =
 
 pub const log_heading = "ticket,date,mix,m3,parts\n"
 pub const lab_heading = "sample,cube,ticket,date,mix,age,strength\n"
+pub const decisions_heading = "ref,part,date,tickets,action,samples,lowest\n"
 
 // A and B have runs of 2 loads, and V has runs of 20 m3. G has a rule for 3 consecutive results.
 pub const rules = rules_heading + """
