@@ -11,11 +11,12 @@ import ./pairing { is_rising }
 import ./runs { Run, are_enough, are_in_order }
 import ./strength
 
-// From the worst to the best.
+// From the worst to the best. A run is never `closed`, but its loads in a part may be.
 pub table Status | words: Str {
   in_doubt       | "in doubt"
   undersampled   | "undersampled"
   awaiting       | "awaiting results"
+  closed         | "closed"
   supported      | "supported"
 }
 

@@ -1,9 +1,11 @@
-// pours RULES LOADS CUBES
+// pours RULES LOADS CUBES [--decisions FILE]
 //
-// Reads the three files, and prints a finding for each part of the structure.
+// Reads the files, and prints a finding for each part of the structure.
 import cli
 import io
 import system
+import ./closing { Closing }
+import ./decisions
 import ./deliveries
 import ./findings
 import ./lab
@@ -12,13 +14,16 @@ import ./report { Report }
 import ./runs
 import ./sheet { Mistake }
 
-// Pairs test cubes with concrete deliveries, and lists each structural part as supported, awaiting
-// results, undersampled or in doubt. Exits with 1 if anything needs attention.
+// Pairs test cubes with concrete deliveries, and lists each structural part as supported, closed
+// by a decision, awaiting results, undersampled or in doubt. Exits with 1 if anything needs
+// attention.
 data Options {
   // CSV: mix, run_loads, run_m3, final_age, latest_age, cubes, min_result, consecutive, min_mean
   rules: cli.File,
   loads: cli.File,  // CSV: ticket, date, time (optional), mix, m3, parts (separated by ;)
   cubes: cli.File,  // CSV: sample, cube, ticket, date, mix, age, strength (? and * mark smudges)
+  // CSV: ref, part, date, tickets, action (accepted or removed), samples, lowest
+  decisions: cli.File?,
 }
 
 Options is cli.Cli { rules as "RULES", loads as "LOADS", cubes as "CUBES" }
@@ -37,7 +42,9 @@ fn report_on(options: Options) -> Report {
   all_runs = runs.split(read_file(options.loads, text => deliveries.read(text, known_mixes)))
   samples = read_file(options.cubes, text => lab.read(text))
   assessment = findings.assess(all_runs, samples, known_mixes)
-  Report(all_runs, assessment)
+  file = options.decisions else return Report(all_runs, assessment)
+  decided = read_file(file, text => decisions.read(text, all_runs, samples))
+  Report(all_runs, assessment, Closing(decided, all_runs, assessment))
 }
 
 fn main() -> u8 {

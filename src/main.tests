@@ -1,6 +1,6 @@
 // These tests run the real main on a simulated machine.
 import server/scenarios { CommandResult, run_command, write_file }
-import ./fixtures { lab_heading, log_heading, rules, rules_heading }
+import ./fixtures { decisions_heading, lab_heading, log_heading, rules, rules_heading }
 import ./model { Model }
 import ./model_report
 import ./sites { Site }
@@ -621,4 +621,52 @@ test "so do those of 1,000 fixed sites, which have every kind of line between th
   )
 
   expect unseen == [] and all_clear > 0
+}
+
+fn expect_decided(loads: Str, cubes: Str, rows: Str, exit_code: u8, lines: Str) {
+  with_site(loads, cubes, () => {
+    write_file("decisions", decisions_heading + rows)
+    expect run_command("rules loads cubes --decisions decisions")
+      == CommandResult { exit_code, stdout: lines + "\n" }
+  })
+}
+
+test "a file with no decisions only adds their count to the first line" with scenarios {
+  expect_decided("1,2027-03-01,A,8,Slab", "S1,a,1,,,28,35", "", 0, """
+    1 part: 0 in doubt, 0 undersampled, 0 awaiting results, 0 closed, 1 supported
+
+    Slab: supported
+      load 1 in run 1 of A on 2027-03-01: supported
+        S1, from 1: passed, 35 against a minimum of 30 (day 28: 35)
+    """)
+}
+
+test "a removed load is closed even if it was supported, and comes after the run's others"
+    with scenarios {
+  loads = "1,2027-03-01,A,8,Slab\n2,2027-03-01,A,8,Slab"
+  expect_decided(loads, "S1,a,1,,,28,35", "N\u{1b}1,Slab,2027-03-01,1,removed,,", 0, """
+    1 part: 0 in doubt, 0 undersampled, 0 awaiting results, 1 closed, 0 supported
+
+    Slab: closed
+      load 2 in run 1 to 2 of A on 2027-03-01: supported
+        S1, from 1: passed, 35 against a minimum of 30 (day 28: 35)
+      load 1 in run 1 to 2 of A on 2027-03-01: closed
+        S1, from 1: passed, 35 against a minimum of 30 (day 28: 35)
+        N\u{fffd}1: removed 1
+    """)
+}
+
+test "no decision excuses a sample that matches no load" with scenarios {
+  cubes = "S1,a,1,,,28,25\nS2,a,9,2027-04-01,A,28,30"
+  expect_decided("1,2027-03-01,A,8,Slab", cubes, "N1,Slab,2027-03-01,1,accepted,S1;S2,25", 1, """
+    1 part: 0 in doubt, 0 undersampled, 0 awaiting results, 1 closed, 0 supported; 1 sample matches no load
+
+    Slab: closed
+      load 1 in run 1 of A on 2027-03-01: closed
+        S1, from 1: failed, 25 against a minimum of 30 (day 28: 25)
+        N1: accepted 1
+
+    Samples of uncertain identity
+      S2, labelled ticket 9, date 2027-04-01, mix A: matches no load in the log (day 28: 30)
+    """)
 }

@@ -1,39 +1,57 @@
 // Words the findings for the compliance officer.
 import printf
 import time { Date }
+import ./closing { Closing, Ruling }
+import ./decisions { Portion }
 import ./evidence { Evidence }
 import ./findings { Assessment, Finding, Status }
 import ./groups { Group }
 import ./mixes { Consecutive, Mix, Mpa }
-import ./parts { Part }
+import ./parts { Part, Placement }
 import ./runs { Run }
 import ./strength { Cube }
 
-pub type Report { runs: List<Run>, assessment: Assessment, parts: List<Part> }
+// There's no `closing` unless a file of decisions was given.
+pub type Report { runs: List<Run>, assessment: Assessment, closing: Closing?, parts: List<Part> }
 
-pub fn Report.new(take runs: List<Run>, take assessment: Assessment) -> Report {
-  // It's all clear just when every load that went into a part is supported, and no sample is lost.
+pub fn Report.new(
+  take runs: List<Run>,
+  take assessment: Assessment,
+  take closing: Closing? = none,
+) -> Report {
+  // It's all clear just when every load is supported or closed in each part that it went into, and
+  // no sample is lost.
   claim result.is_all_clear()
-    == (not has_unsupported_part(old runs, (old assessment).findings)
+    == (not has_open_part(old runs, (old assessment).findings, closed_in(old closing))
       and every item in (old assessment).evidence { item.origin.candidates.size > 0 })
 
-  by_key = parts.gather(runs, assessment.findings)
+  closed = closed_in(closing)
+  by_key = parts.gather(runs, assessment.findings, closed)
   var all_parts = by_key.values()
-  prove all_parts.any(part => part.status is not :supported)
-    == has_unsupported_part(runs, assessment.findings)
+  prove all_parts.any(part => part.status is not :supported and part.status is not :closed)
+    == has_open_part(runs, assessment.findings, closed)
   all_parts.sort_by(part => (Int(part.status), part.name.key[..]))
-  Report { runs, assessment, parts: all_parts }
+  Report { runs, assessment, closing, parts: all_parts }
+}
+
+fn closed_in(closing: Closing?) -> Set<Portion> {
+  if closing is some(given) { given.closed } else { Set() }
 }
 
 // Whether the officer has nothing to chase.
 pub fn Report.is_all_clear(self) -> Bool {
-  @parts.all(part => part.status is :supported)
+  @parts.all(part => part.status is :supported | :closed)
     and not @assessment.evidence.any(item => item.origin.is_unknown())
 }
 
-spec fn has_unsupported_part(runs: [Run], findings: [Finding]) -> Bool {
-  any at in 0..runs.size {
-    findings.get(at)?.status != :supported and any load in runs[at].loads { load.parts.size > 0 }
+spec fn has_open_part(runs: [Run], findings: [Finding], closed: Set<Portion>) -> Bool {
+  any run in 0..runs.size {
+    any load in 0..runs[run].loads.size {
+      any name in runs[run].loads[load].parts {
+        status = parts.status_in(name.key, run, load, findings, closed)
+        status != :supported and status != :closed
+      }
+    }
   }
 }
 
@@ -54,14 +72,36 @@ fn Report.say_parts<E>(self, say: fn(Str) fails E) {
     say("")
     say("{part.name.text}: {part.status.words}")
     for share in part.placements.chunks_by(placement => placement.run) {
-      at = share[0].run
-      loads = share.map(placement => placement.load)
-      status = @assessment.findings[at].status
-      noun = if loads.size == 1 { "load" } else { "loads" }
-      say("  {noun} {tickets(@runs[at], loads)} in {run_name(@runs[at])}: {status.words}")
-      for reason in @reasons(at) { say("    {reason}") }
+      closed_last = share.sorted_by(placement => placement.status is :closed)
+      for alike in closed_last.chunks_by(placement => placement.status) {
+        @say_loads(part, alike, say)
+      }
     }
   }
+}
+
+// The placements are of one run, and have one status.
+fn Report.say_loads<E>(self, part: Part, alike: [Placement], say: fn(Str) fails E) {
+  at = alike[0].run
+  loads = alike.map(placement => placement.load)
+  noun = if loads.size == 1 { "load" } else { "loads" }
+  say("  {noun} {tickets(@runs[at], loads)} in {run_name(@runs[at])}: {alike[0].status.words}")
+  for reason in @reasons(at) { say("    {reason}") }
+
+  closing = @closing else return
+  for ruling in closing.rulings(part.name.key, at, loads, @runs, @assessment) {
+    say("    {@ruling_line(ruling, @runs[at])}")
+  }
+}
+
+fn Report.ruling_line(self, ruling: Ruling, run: Run) -> Text {
+  line = "{ruling.reference}: {ruling.action.name} {tickets(run, ruling.loads)}"
+  if ruling.uncovered.is_empty() { return line }
+  "{line}, but doesn't cover {@sample_names(ruling.uncovered)}"
+}
+
+fn Report.sample_names(self, samples: [Size]) -> Text {
+  samples.map(at => @assessment.evidence[at].sample.name.text).join(", ")
 }
 
 fn Report.say_undersampled_pours<E>(self, say: fn(Str) fails E) {
@@ -116,7 +156,8 @@ fn Report.trouble(self, item: Evidence) -> Str {
 }
 
 fn Report.summary(self) -> Text {
-  counts = Status.all.map(status => {
+  shown = Status.all.filter(status => status is not :closed or @closing is not none)
+  counts = shown.map(status => {
     "{@parts.count(part => part.status == status).with_commas()} {status.words}"
   })
 
@@ -155,9 +196,8 @@ fn shortfall_line(counted: Size, run: Run) -> Text {
 }
 
 fn Report.weak_group_line(self, group: Group, rule: Consecutive) -> Text {
-  members = group.samples.map(at => @assessment.evidence[at].sample.name.text).join(", ")
   mean = "{mpa(group.mean)} against a minimum of {mpa(rule.min_mean)}"
-  "results {members}, taken as consecutive: failed, averaging {mean}"
+  "results {@sample_names(group.samples)}, taken as consecutive: failed, averaging {mean}"
 }
 
 fn sample_line(item: Evidence, run: Run, run_at: Size) -> Text {
