@@ -55,3 +55,4 @@
 - A run's closed loads have a line of their own, after its others. Under each line's reasons come the part's rows that name any of its loads, in the file's order. An acceptance lists the samples that it doesn't cover, unless the run is supported.
 - A file is refused for a blank other than both `samples` and `lowest`, another action, an unknown sample, or a ticket that isn't logged in that part on that date. A removal's samples are checked too, and then have no effect.
 - In `tickets` and `samples`, a repeated name counts once and an empty one is skipped, so a cell with only `;` is blank. `?` and `*` aren't smudges there, and a name with a `;` in it can't be given.
+- `--decisions` can only be given once.

@@ -26,7 +26,9 @@ data Options {
   decisions: cli.File?,
 }
 
-Options is cli.Cli { rules as "RULES", loads as "LOADS", cubes as "CUBES" }
+Options is cli.Cli {
+  rules as "RULES", loads as "LOADS", cubes as "CUBES", decisions as "--decisions FILE"
+}
 
 data BadFile { message: Text }
 
@@ -48,7 +50,7 @@ fn report_on(options: Options) -> Report {
 }
 
 fn main() -> u8 {
-  options = cli.read<Options>("pours") catch e { return cli.report(e) }
+  options = cli.read<Options>("pours", reject_repeats: true) catch e { return cli.report(e) }
   found = report_on(options) catch e {
     return io.report(2, "pours: {system.unquoted_line(e.message)}")
   }

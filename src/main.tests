@@ -1033,3 +1033,11 @@ test "a bad decision is refused by its line, and nothing is reported" with scena
       == CommandResult { exit_code: 2, stderr: "pours: absent: no such file or folder\n" }
   })
 }
+
+test "a second file of decisions is refused, so that the first isn't dropped" with scenarios {
+  with_site("", "", () => {
+    for name in ["a", "b"] { write_file(name, decisions_heading) }
+    expect run_command("rules loads cubes --decisions a --decisions b")
+      == CommandResult { exit_code: 2, stderr: "pours: --decisions was given twice (see --help)\n" }
+  })
+}
