@@ -561,7 +561,13 @@ test "a sample of mix A* can't pass for one of mix A" with scenarios {
 fn expect_the_models_report(site: Site) {
   files = [("rules", site.rules()), ("loads", site.log()), ("cubes", site.lab_report())]
   for (name, text) in files { write_file(name, text) }
-  printed = run_command("rules loads cubes")
+  var command = "rules loads cubes"
+  if site.decisions is some(rows) {
+    write_file("decisions", sites.decisions_file(rows))
+    command.add(" --decisions decisions")
+  }
+
+  printed = run_command(command)
 
   // Where a line has several right wordings, expect the one that was printed.
   expected = model_report.expected_of(Model(site))
@@ -1040,4 +1046,30 @@ test "a second file of decisions is refused, so that the first isn't dropped" wi
     expect run_command("rules loads cubes --decisions a --decisions b")
       == CommandResult { exit_code: 2, stderr: "pours: --decisions was given twice (see --help)\n" }
   })
+}
+
+test "with decisions, the whole report and the exit code match the model's" (seed: u64)
+    with scenarios {
+  scenarios.run(main, autostart: false, () => expect_the_models_report(sites.draw_decided(seed)))
+}
+
+test "so do those of 1,000 fixed sites with decisions, which have every kind of line"
+    with scenarios {
+  set_time_limit(120s)
+  var unseen: List<Text> = [": closed", ": removed", ": accepted", "cover S0", "cover S2, S1"]
+  var cleared = 0
+  scenarios.run(
+    main,
+    autostart: false,
+    () => for seed in 0..1000 {
+      site = sites.draw_decided(u64(seed))
+      expect_the_models_report(site)
+
+      expected = model_report.expected_of(Model(site))
+      unseen.retain(phrase => not expected.lines.any(line => line[0].contains(phrase)))
+      if expected.exit_code == 0 and not expected.lines[0][0].contains(" 0 closed") { cleared += 1 }
+    },
+  )
+
+  expect unseen == [] and cleared > 0
 }

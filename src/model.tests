@@ -1,5 +1,5 @@
 // A slow, plain statement of the rules in README.md and NOTES.md. It calls none of the program.
-import ./sites { Load, Mix, Sample, Site }
+import ./sites { Decision, Load, Mix, Sample, Site }
 
 // `loads` are in order of mix, date and time, and `run_of` numbers their runs in that order.
 // Everything below names a load by its position there.
@@ -9,6 +9,7 @@ pub data Model {
   run_of: List<Int>,
   samples: List<Paired>,
   weak_groups: List<WeakGroup>,
+  decisions: List<Decision>?,
 }
 
 // A sample, and the loads that it could be from. It `is_stray` if none is within one field of it.
@@ -26,7 +27,15 @@ pub fn Model.new(site: Site) -> Model {
     (site.mixes[load.mix].name.lower_ascii(), load.date[..], load.minute else 0)
   })
 
-  var model = Model { mixes: site.mixes, loads, run_of: [], samples: [], weak_groups: [] }
+  var model = Model {
+    mixes: site.mixes,
+    loads,
+    run_of: [],
+    samples: [],
+    weak_groups: [],
+    decisions: site.decisions,
+  }
+
   model.run_of = model.number_runs()
   model.samples = site.samples.map(sample => model.pair(sample))
   model.weak_groups = model.find_weak_groups()
@@ -255,16 +264,63 @@ pub fn Model.too_few_results(self, load: Int) -> Int? {
   if needs_group and results < rule.size { results } else { none }
 }
 
-pub const worst_first: List<Text> = ["in doubt", "undersampled", "awaiting results", "supported"]
+pub const worst_first: List<Text> = [
+  "in doubt", "undersampled", "awaiting results", "closed", "supported",
+]
 
-// A position in `worst_first`.
+pub const closed = 3
+pub const supported = 4
+
+// A position in `worst_first`, before any decision.
 pub fn Model.status_of(self, load: Int) -> Int {
   possible = @possible_samples(load)
   if possible.any(paired => @is_failing(paired)) { return 0 }
   if not @weak_groups_around(load).is_empty() { return 0 }
   if not @is_sampled(load) { return 1 }
   if possible.any(paired => paired.is_awaited(@mix_of(load))) { return 2 }
-  if @too_few_results(load) is not none { 2 } else { 3 }
+  if @too_few_results(load) is not none { 2 } else { supported }
+}
+
+fn Model.is_sound(self, paired: Paired, mix: Mix) -> Bool {
+  not @is_failing(paired)
+    and paired.result(mix) is some(result)
+    and result >= mix.min_result
+    and result >= (mix.group?.min_mean else 0)
+}
+
+fn Model.is_against(self, load: Int, paired: Paired) -> Bool {
+  mix = @mix_of(load)
+  not @is_sound(paired, mix) and paired.candidates.any(other => {
+    between = @all_loads().filter(at => min(load, other) <= at <= max(load, other))
+    @run_of[other] == @run_of[load]
+      or between.all(at => @mix_of(at) == mix and not @weak_groups_around(at).is_empty())
+  })
+}
+
+// The samples against the load that the row doesn't cover.
+pub fn Model.uncovered(self, row: Decision, load: Int) -> List<Paired> {
+  @samples.filter(paired => {
+    is_covered = row.samples.any(name => name.equals_no_case_ascii(paired.sample.name))
+      and paired.crushed(@mix_of(load).final_age, 1000).all(strength => strength >= row.lowest)
+    @is_against(load, paired) and not is_covered
+  })
+}
+
+pub fn Model.names(self, row: Decision, part: Str, load: Int) -> Bool {
+  row.part.equals_no_case_ascii(part)
+    and row.date == @loads[load].date
+    and row.tickets.any(ticket => ticket.equals_no_case_ascii(@loads[load].ticket))
+}
+
+pub fn Model.status_in(self, part: Str, load: Int) -> Int {
+  status = @status_of(load)
+  rows = @decisions else return status
+  is_closed = rows.any(row => {
+    @names(row, part, load)
+      and (row.is_removal or (status != supported and @uncovered(row, load).is_empty()))
+  })
+
+  if is_closed { closed } else { status }
 }
 
 pub data Part { name: Text, status: Int, loads: List<Int> }
@@ -276,7 +332,7 @@ pub fn Model.parts(self) -> List<Part> {
     if found.any(part => part.name.equals_no_case_ascii(name)) { continue }
     loads =
       @all_loads().filter(at => @loads[at].parts.any(other => other.equals_no_case_ascii(name)))
-    status = loads.map(at => @status_of(at)).min() else panic("the part has a load")
+    status = loads.map(at => @status_in(name, at)).min() else panic("the part has a load")
     found.push(Part { name, status, loads })
   }
 

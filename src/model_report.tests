@@ -1,5 +1,5 @@
 // The whole report that the model expects. Like the model, it calls none of the program.
-import ./model { Model, Paired, Part, WeakGroup, worst_first }
+import ./model { Model, Paired, Part, WeakGroup, closed, supported, worst_first }
 import ./sites { Mix, m3, mpa }
 
 // Each line is given as all of its right wordings. There are several only where a run is in more
@@ -11,10 +11,14 @@ fn Expected.say(edit self, line: Str) { @lines.push([line]) }
 pub fn expected_of(site: Model) -> Expected {
   parts = site.parts()
   unknown = site.samples.count(paired => paired.candidates.is_empty())
-  is_all_clear = unknown == 0 and site.all_loads().all(load => site.status_of(load) == 3)
+  is_all_clear = unknown == 0 and site.all_loads().all(load => {
+    site.loads[load].parts.all(part => site.status_in(part, load) >= closed)
+  })
+
   var report = Expected { lines: [], exit_code: if is_all_clear { 0 } else { 1 } }
 
-  counts = List.filled_by(4, at => "{parts.count(part => part.status == at)} {worst_first[at]}")
+  var counts = List.filled_by(5, at => "{parts.count(part => part.status == at)} {worst_first[at]}")
+  if site.decisions is none { _ = counts.remove(closed) }
   unmatched = "; {unknown.with_noun("sample matches", "samples match")} no load"
   ending = if unknown > 0 { unmatched } else { "" }
   report.say("{parts.size.with_noun("part", "parts")}: {counts.join(", ")}{ending}")
@@ -35,21 +39,47 @@ fn Expected.say_section(edit self, heading: Str, lines: [Text]) {
 fn Expected.say_part(edit self, site: Model, part: Part) {
   @say("")
   @say("{part.name}: {worst_first[part.status]}")
-  for share in site.by_run(part.loads) {
-    load = share[0]
-    mix = site.mix_of(load)
-    noun = if share.size == 1 { "load" } else { "loads" }
-    @say("  {noun} {site.in_run(share)}: {worst_first[site.status_of(load)]}")
-    for paired in site.possible_samples(load) { @say("    {site.sample_line(load, paired)}") }
-    if not site.is_sampled(load) { @say("    {site.shortfall_line(load)}") }
+  for in_run in site.by_run(part.loads) {
+    for is_closed in [false, true] {
+      share = in_run.filter(load => (site.status_in(part.name, load) == closed) == is_closed)
+      load = share.first() else continue
+      noun = if share.size == 1 { "load" } else { "loads" }
+      @say("  {noun} {site.in_run(share)}: {worst_first[site.status_in(part.name, load)]}")
+      @say_reasons(site, load)
+      @say_decisions(site, part, share)
+    }
+  }
+}
 
-    rule = mix.group else continue
-    groups = site.weak_groups_around(load)
-    if not groups.is_empty() {
-      @lines.push(groups.map(group => site.group_line(group, mix, rule.min_mean)))
-    } else if site.too_few_results(load) is some(results) {
-      needed = "{rule.size} results that must average {mpa(rule.min_mean)}"
-      @say("    the mix has {results} of the {needed}")
+fn Expected.say_reasons(edit self, site: Model, load: Int) {
+  for paired in site.possible_samples(load) { @say("    {site.sample_line(load, paired)}") }
+  if not site.is_sampled(load) { @say("    {site.shortfall_line(load)}") }
+
+  mix = site.mix_of(load)
+  rule = mix.group else return
+  groups = site.weak_groups_around(load)
+  if not groups.is_empty() {
+    @lines.push(groups.map(group => site.group_line(group, mix, rule.min_mean)))
+  } else if site.too_few_results(load) is some(results) {
+    needed = "{rule.size} results that must average {mpa(rule.min_mean)}"
+    @say("    the mix has {results} of the {needed}")
+  }
+}
+
+fn Expected.say_decisions(edit self, site: Model, part: Part, share: [Int]) {
+  rows = site.decisions else return
+  for row in rows {
+    named = share.filter(load => site.names(row, part.name, load))
+    load = named.first() else continue
+    missing = site.uncovered(row, load).map(paired => paired.sample.name)
+    if row.is_removal {
+      @say("    {row.reference}: removed {site.tickets(named)}")
+    } else if missing.is_empty() or site.status_of(load) == supported {
+      @say("    {row.reference}: accepted {site.tickets(named)}")
+    } else {
+      @say(
+        "    {row.reference}: accepted {site.tickets(named)}, but doesn't cover {missing.join(", ")}"
+      )
     }
   }
 }

@@ -1,4 +1,4 @@
-// Draws small sites for the tests, and writes their three files. It calls none of the program.
+// Draws small sites for the tests, and writes their files. It calls none of the program.
 import random { Rng }
 
 // Strengths are in hundredths of an MPa, and volumes in litres.
@@ -20,8 +20,24 @@ pub data Load { ticket: Text, date: Text, minute: Int?, mix: Int, litres: Int, p
 pub data Cube { age: Int, strength: Int? }
 pub data Sample { name: Text, ticket: Text, date: Text, mix: Text, cubes: List<Cube> }
 
-// The loads are in the order that they were logged.
-pub data Site { mixes: List<Mix>, loads: List<Load>, samples: List<Sample> }
+// `lowest` only means anything if there are `samples`.
+pub data Decision {
+  reference: Text,
+  part: Text,
+  date: Text,
+  tickets: List<Text>,
+  is_removal: Bool,
+  samples: List<Text>,
+  lowest: Int,
+}
+
+// The loads are in the order that they were logged. With no `decisions`, there's no file of them.
+pub data Site {
+  mixes: List<Mix>,
+  loads: List<Load>,
+  samples: List<Sample>,
+  decisions: List<Decision>? = none,
+}
 
 // These are alike enough for a smudge to confuse them, and none of the lists is in order.
 const mix_names: List<Text> = ["C40", "C30", "c35/45"]
@@ -63,6 +79,36 @@ pub fn draw(seed: u64) -> Site {
   }
 
   site
+}
+
+// The same site as `draw` gives, with decisions.
+pub fn draw_decided(seed: u64) -> Site {
+  var rng = random.new(~seed), site = draw(seed)
+  count = if site.loads.is_empty() { 0 } else { rng.between(0, 8) }
+  site.decisions = List.filled_by(count, _ => site.draw_decision(edit rng))
+  site
+}
+
+// Names may be repeated or in another case, and `lowest` is often on or beside a cube's strength.
+fn Site.draw_decision(self, edit rng: Rng) -> Decision {
+  load = pick(edit rng, @loads)
+  part = pick(edit rng, load.parts)
+  beside = @loads.filter(other => {
+    other.date == load.date and other.parts.any(name => name.equals_no_case_ascii(part))
+  })
+
+  naming = pick(edit rng, [0.0, 0.7, 0.9, 1.0])
+  named = @samples.filter(_ => rng.chance(naming)).map(sample => sample.name.lower_ascii())
+  strengths = @samples.flat_map(sample => sample.cubes.filter_map(cube => cube.strength))
+  Decision {
+    reference: "NCR-{rng.below(4)}",
+    part: part.lower_ascii(),
+    date: load.date,
+    tickets: List.filled_by(rng.between(1, 3), _ => pick(edit rng, beside).ticket.upper_ascii()),
+    is_removal: rng.chance(0.2),
+    samples: named.reversed(),
+    lowest: pick(edit rng, strengths + [0, 0, 2998]) + rng.below(2),
+  }
 }
 
 fn draw_mix(edit rng: Rng, name: Str) -> Mix {
@@ -198,6 +244,23 @@ pub fn Site.lab_report(self) -> Text {
       label = "{sample.ticket},{sample.date},{sample.mix}"
       text.add("{sample.name},{number},{label},{cube.age},{cell(cube.strength, mpa)}\n")
     }
+  }
+
+  text
+}
+
+pub fn decisions_file(decisions: [Decision]) -> Text {
+  var text = "ref,part,date,tickets,action,samples,lowest\n"
+  for row in decisions {
+    loads = "{row.part},{row.date},{row.tickets.join(";")}"
+    action = if row.is_removal { "removed" } else { "accepted" }
+    allowance = if row.samples.is_empty() {
+      ","
+    } else {
+      "{row.samples.join("; ")},{mpa(row.lowest)}"
+    }
+
+    text.add("{row.reference},{loads},{action},{allowance}\n")
   }
 
   text
