@@ -1,7 +1,10 @@
 // Decides which loads the engineer's decisions close.
+import ./consecutive
 import ./decisions { Action, Decision, Portion }
 import ./findings { Assessment }
-import ./objections
+import ./lab { Sample }
+import ./mixes { Mix }
+import ./objections { are_against, is_against }
 import ./runs { Run }
 
 // `against` has each run's objections, and `rows` the positions of the decisions about a portion.
@@ -13,6 +16,10 @@ pub type Closing {
 }
 
 pub fn Closing.new(take decisions: List<Decision>, runs: [Run], assessment: Assessment) -> Closing {
+  claim every portion: Portion {
+    result.closed.has(portion) == is_closed(portion, old decisions, runs, assessment)
+  }
+
   against = objections.by_run(runs, assessment)
   closed = closed_by(decisions, runs, assessment, against)
   var rows = Map<Portion, List<Size>>()
@@ -29,9 +36,26 @@ fn closed_by(
   assessment: Assessment,
   against: [Frozen<List<Size>>],
 ) -> Set<Portion> {
+  proved require against.size == runs.size
+    and every run in 0..runs.size { are_against(against[run], run, runs, assessment) }
+  claim every portion: Portion {
+    result.has(portion) == is_closed(portion, decisions, runs, assessment)
+  }
+
   var closed = Set<Portion>()
-  for decision in decisions {
-    for portion in decision.portions {
+  for row, decision in decisions {
+    invariant every other: Portion {
+      closed.has(other) == is_closed(other, decisions[..row], runs, assessment)
+    }
+
+    for done, portion in decision.portions {
+      invariant every other: Portion {
+        closed.has(other)
+          == (is_closed(other, decisions[..row], runs, assessment)
+            or (decision.portions[..done].has(other)
+              and is_enough(decision, other.run, runs, assessment)))
+      }
+
       if closes(decision, portion.run, runs, assessment, against[portion.run]) {
         closed.add(portion)
       }
@@ -49,6 +73,9 @@ fn closes(
   assessment: Assessment,
   against: [Size],
 ) -> Bool {
+  proved require are_against(against, run, runs, assessment)
+  claim result == is_enough(decision, run, runs, assessment)
+
   match decision.action {
     :removed => true
     :accepted => assessment.findings[run].status is not :supported
@@ -57,6 +84,8 @@ fn closes(
 }
 
 fn covers(decision: Decision, sample: Size, run: Run, assessment: Assessment) -> Bool {
+  claim result == is_covered(decision, sample, consecutive.samples_of(assessment.evidence), run.mix)
+
   allowance = decision.allowance else return false
   allowance.samples.has(sample) and not assessment.evidence[sample].sample.cubes.any(cube => {
     cube.age >= run.mix.final.age and cube.strength is some(value) and value < allowance.lowest
@@ -93,4 +122,39 @@ pub fn Closing.rulings(
 
     Ruling { reference: decision.reference, action: decision.action, loads: entry.value, uncovered }
   })
+}
+
+// Some one decision names the portion, and is enough by itself.
+pub spec fn is_closed(
+  portion: Portion,
+  decisions: [Decision],
+  runs: [Run],
+  assessment: Assessment,
+) -> Bool {
+  any decision in decisions {
+    decision.portions.has(portion) and is_enough(decision, portion.run, runs, assessment)
+  }
+}
+
+// It's a removal, or the run isn't supported and it covers every sample that's against it.
+spec fn is_enough(decision: Decision, run: Int, runs: [Run], assessment: Assessment) -> Bool {
+  opaque
+
+  if decision.action is :removed { return true }
+  assessment.findings.get(run)?.status != :supported and every at: Size {
+    if is_against(at, run, runs, assessment) {
+      is_covered(decision, at, consecutive.samples_of(assessment.evidence), runs[run].mix)
+    }
+  }
+}
+
+// The decision names the sample, and allows for each cube that was crushed at the final age or
+// later.
+spec fn is_covered(decision: Decision, at: Size, samples: [Sample], mix: Mix) -> Bool {
+  decision.allowance is some(allowance)
+    and allowance.samples.has(at)
+    and samples.get(at) is some(sample)
+    and every cube in sample.cubes {
+      if cube.age >= mix.final.age and cube.strength is some(value) { value >= allowance.lowest }
+    }
 }
