@@ -1,11 +1,16 @@
 // Decides which loads the engineer's decisions close.
+part proofs/decided
+
 import ./consecutive
 import ./decisions { Action, Decision, Portion }
+import ./evidence { could_be_from, is_failure }
 import ./findings { Assessment }
+import ./groups { Group }
 import ./lab { Sample }
 import ./mixes { Mix }
 import ./objections { are_against, is_against }
-import ./runs { Run }
+import ./parts
+import ./runs { Run, are_in_order }
 
 // `against` has each run's objections, and `rows` the positions of the decisions about a portion.
 pub type Closing {

@@ -42,6 +42,11 @@ pub fn assess(runs: [Run], samples: [Sample], known_mixes: Map<Text, Mix>) -> As
   claim consecutive.samples_of(result.evidence) == samples
   claim every item in result.evidence { evidence.is_paired(item, runs, known_mixes) }
 
+  // It's marked as failing just when it fails for some mix that it could be.
+  claim every item in result.evidence {
+    item.is_failing == is_failure(item.sample, runs, known_mixes)
+  }
+
   // A sample that's weak for any run it could be from puts all of those runs in doubt.
   claim every sample in samples {
     every run in 0..runs.size {

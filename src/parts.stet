@@ -89,3 +89,19 @@ spec fn is_listed(parts: Map<Text, Part>, name: Name, run: Int, load: Int) -> Bo
   parts.get(name.key) is some(part)
     and any placement in part.placements { placement.run == run and placement.load == load }
 }
+
+// Closing more loads only changes the parts that they're closed in, and makes none supported.
+pub proof fn more_closed_changes_little(
+  runs: [Run],
+  findings: [Finding],
+  fewer: Set<Portion>,
+  more: Set<Portion>,
+  key: Text,
+) {
+  require findings.size == runs.size, every portion in fewer { more.has(portion) }
+  claim if gather(runs, findings, fewer) returns was and gather(runs, findings, more) returns now {
+    (now.get(key)?.status == was.get(key)?.status
+        or any portion in more { portion.part == key and not fewer.has(portion) })
+      and (now.get(key)?.status != :supported or was.get(key)?.status == :supported)
+  }
+}
