@@ -39,15 +39,27 @@ data Address { part: Text, date: Date, ticket: Text }
 
 // Returns the decisions in the file's order.
 pub fn read(text: Str, runs: [Run], samples: [Sample]) -> List<Decision> {
+  // There's a decision for each row, which is only about loads that the row names.
+  claim if succeeds and sheet.read<Cells>(text) returns rows {
+    result.size == rows.size and every at in 0..rows.size {
+      every portion in result[at].portions { is_named(portion, rows[at].cells, runs) }
+    }
+  }
+
   logged = portions_by_address(runs)
   var positions = Map<Text, Size>()
   for at, sample in samples { positions[sample.name.key] = at }
 
   var decisions = List<Decision>()
-  for row in sheet.read<Cells>(text) {
+  rows = sheet.read<Cells>(text)
+  for at, row in rows {
+    invariant decisions.size == at and every done in 0..at {
+      every portion in decisions[done].portions { is_named(portion, rows[done].cells, runs) }
+    }
+
     decisions.push(Decision {
       reference: row.name("ref", row.cells.ref).text,
-      portions: read_portions(row, logged),
+      portions: read_portions(row, logged, proof_only(runs)),
       action: read_action(row),
       allowance: read_allowance(row, positions),
     })
@@ -57,6 +69,8 @@ pub fn read(text: Str, runs: [Run], samples: [Sample]) -> List<Decision> {
 }
 
 fn portions_by_address(runs: [Run]) -> Map<Address, Portion> {
+  claim every address, portion in result { is_at(portion, address, runs) }
+
   var logged = Map<Address, Portion>()
   for run_at, run in runs {
     for load_at, load in run.loads {
@@ -70,7 +84,16 @@ fn portions_by_address(runs: [Run]) -> Map<Address, Portion> {
   logged
 }
 
-fn read_portions(row: Row<Cells>, logged: Map<Address, Portion>) -> List<Portion> {
+fn read_portions(
+  row: Row<Cells>,
+  logged: Map<Address, Portion>,
+  runs: ProofOnly<[Run]>,
+) -> List<Portion> {
+  proved require every address, portion in logged { is_at(portion, address, runs) }
+  claim if succeeds {
+    every portion in result { is_named(portion, row.cells, runs) }
+  }
+
   part = row.name("part", row.cells.part)
   date = row.cells.date
   var portions = Set<Portion>()
@@ -106,4 +129,24 @@ fn read_allowance(row: Row<Cells>, positions: Map<Text, Size>) -> Allowance? {
 
 fn names_in(cell: Str) -> List<Name> {
   cell.split(';').map(typed => Name(typed)).filter(name => not name.key.is_empty())
+}
+
+// The portion is in the row's part, and is of a load with the row's date and one of its tickets.
+spec fn is_named(portion: Portion, cells: Cells, runs: [Run]) -> Bool {
+  any ticket in names_in(cells.tickets) {
+    is_at(
+      portion,
+      Address { part: Name(cells.part).key, date: cells.date, ticket: ticket.key },
+      runs,
+    )
+  }
+}
+
+spec fn is_at(portion: Portion, address: Address, runs: [Run]) -> Bool {
+  portion.part == address.part
+    and runs.get(portion.run) is some(run)
+    and run.loads.get(portion.load) is some(load)
+    and load.date == address.date
+    and load.ticket.key == address.ticket
+    and any name in load.parts { name.key == address.part }
 }
