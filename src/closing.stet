@@ -49,10 +49,6 @@ fn closed_by(
 
   var closed = Set<Portion>()
   for row, decision in decisions {
-    invariant every other: Portion {
-      closed.has(other) == is_closed(other, decisions[..row], runs, assessment)
-    }
-
     for done, portion in decision.portions {
       invariant every other: Portion {
         closed.has(other)

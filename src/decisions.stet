@@ -51,12 +51,7 @@ pub fn read(text: Str, runs: [Run], samples: [Sample]) -> List<Decision> {
   for at, sample in samples { positions[sample.name.key] = at }
 
   var decisions = List<Decision>()
-  rows = sheet.read<Cells>(text)
-  for at, row in rows {
-    invariant decisions.size == at and every done in 0..at {
-      every portion in decisions[done].portions { is_named(portion, rows[done].cells, runs) }
-    }
-
+  for row in sheet.read<Cells>(text) {
     decisions.push(Decision {
       reference: row.name("ref", row.cells.ref).text,
       portions: read_portions(row, logged, proof_only(runs)),

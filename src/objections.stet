@@ -14,6 +14,7 @@ pub fn by_run(runs: [Run], assessment: Assessment) -> List<Frozen<List<Size>>> {
 
   var against = List<Frozen<List<Size>>>()
   while against.size < runs.size {
+    // The runs that are done make whole stretches, so the next run begins one.
     invariant against.size <= runs.size and is_break(runs, assessment.findings, against.size)
     invariant every run in 0..against.size { are_against(against[run], run, runs, assessment) }
 

@@ -38,7 +38,6 @@ proof fn enough_covers_all_trouble(
       covers_all_trouble(decision, run, runs, samples, known_mixes)
     }
   } by {
-    unfold is_enough(decision, run, runs, assessment)
     trouble_is_against(run, runs, samples, known_mixes, assessment)
   }
 }
@@ -152,12 +151,6 @@ proof fn group_is_in_one_stretch(
   unfold consecutive.is_weak_group(group, runs, samples, known_mixes)
   prove every other in group.first.run..group.last.run + 1 {
     assessment.findings[other].sequence is :weak(_)
-  } by {
-    prove consecutive.is_in_weak_group(runs, samples, known_mixes, other)
-  }
-
-  prove every other in group.first.run..group.last.run + 1 {
-    objections.share_a_stretch(runs, assessment.findings, run, other)
   }
 
   prove every at in group.samples {
@@ -195,12 +188,6 @@ pub proof fn a_decision_keeps_to_its_loads(
 
   if Closing(before + [extra] + after, runs, assessment) returns with_it
       and Closing(before + after, runs, assessment) returns without {
-    prove every portion: Portion {
-      with_it.closed.has(portion)
-        == (without.closed.has(portion)
-          or (extra.portions.has(portion) and is_enough(extra, portion.run, runs, assessment)))
-    }
-
     parts.more_closed_changes_little(runs, assessment.findings, without.closed, with_it.closed, key)
   }
 }
