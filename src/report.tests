@@ -7,12 +7,15 @@ import ./model { Model }
 import ./runs
 import ./sites { Site }
 
-fn lines_of(rules: Str, log: Str, lab_report: Str) -> List<Text> {
+fn lines_of(rules: Str, log: Str, lab_report: Str, decided: Str? = none) -> List<Text> {
   known_mixes = mixes.read(rules)
   all_runs = runs.split(deliveries.read(log, known_mixes))
-  assessment = findings.assess(all_runs, lab.read(lab_report), known_mixes)
+  samples = lab.read(lab_report)
+  assessment = findings.assess(all_runs, samples, known_mixes)
+  closing =
+    decided.map(text => Closing(decisions.read(text, all_runs, samples), all_runs, assessment))
   var lines = List<Text>()
-  Report(all_runs, assessment).each_line(line => lines.push(line))
+  Report(all_runs, assessment, closing).each_line(line => lines.push(line))
   lines
 }
 
@@ -104,6 +107,16 @@ test "a damaged file is refused or reported on, and never crashes" (
   damaged[Int(position) % damaged.size] = byte
   texts[file % 3] = damaged.utf8_lossy()
   _ = lines_of(texts[0], texts[1], texts[2]) catch mistake {
+    expect mistake.line >= 1 and not mistake.message.is_empty()
+    return
+  }
+}
+
+test "so is a damaged file of decisions" (seed: u64, position: u16, byte: u8) {
+  site = sites.draw_decided(seed)
+  var damaged = sites.decisions_file(site.decisions else panic("it's decided")).into_bytes()
+  damaged[Int(position) % damaged.size] = byte
+  _ = lines_of(site.rules(), site.log(), site.lab_report(), damaged.utf8_lossy()) catch mistake {
     expect mistake.line >= 1 and not mistake.message.is_empty()
     return
   }
