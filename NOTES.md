@@ -8,7 +8,7 @@
 2. A sample speaks only for its own mix and its own run of loads, and never for more loads or more concrete than the project allows.
 3. No load, cube or sample is counted twice.
 4. An early test never stands in for the final one.
-5. If a sample fails, every load that it could have come from is in doubt, and so is every part that those loads went into, except where a decision closes the load in that part. So if the log has any load, some part is in doubt or closed, whatever the label says.
+5. If a sample fails, every load that it could have come from is in doubt, and so is every part that those loads went into, except where a decision closes the load in that part. So if the log has any load, some load is in doubt or closed, whatever the label says.
 6. A smudged label never hides a weak group of consecutive results, and a missing cube never keeps a failed sample out of one.
 7. Nothing in the files is silently dropped: it's in the report, or the file is refused.
 8. A sample with no result, or whose label fits no load, never makes a part supported.

@@ -1,6 +1,6 @@
 # pours
 
-Links a building site's concrete deliveries to the laboratory's cube results. It lists each structural part as **supported**, **awaiting results**, **undersampled** or **in doubt**, with the loads and samples behind that finding. Then it lists the undersampled pours, and the samples whose identity is uncertain.
+Links a building site's concrete deliveries to the laboratory's cube results. It lists each structural part as **supported**, **awaiting results**, **undersampled** or **in doubt**, or as **closed** by the engineer's decision, with the loads and samples behind that finding. Then it lists the undersampled pours, and the samples whose identity is uncertain.
 
     stet release -o out/pours
     out/pours example/rules.csv example/loads.csv example/cubes.csv
@@ -14,9 +14,9 @@ The example's report begins:
         S2, perhaps from one of 1107, 1108: failed, 43.75 against a minimum of 46 (day 28: 43, 44.5)
         no sample counts for this run
 
-It exits with 0 if every part is supported and every sample has a candidate load, and otherwise with 1. It exits with 2 for a file that it can't use, naming the line if a row is at fault, and with 3 if it couldn't write the report, or 141 if its pipe was closed.
+It exits with 0 if every part is supported or closed and every sample has a candidate load, and otherwise with 1. It exits with 2 for a file that it can't use, naming the line if a row is at fault, and with 3 if it couldn't write the report, or 141 if its pipe was closed.
 
-A large site of 5,000 loads takes well under a second, or a few if most of its labels are wrong. One of 50,000 loads and 10,000 samples takes about a second, or 10 to 20 if no label has a readable date or the log contradicts them all, and about a minute if no field of any label fits. A sample is printed under every run that it could be from, so labels that fit much of a large log, or many failures that fit none of it, make a very long report.
+A large site of 5,000 loads takes well under a second, or a few if most of its labels are wrong. One of 50,000 loads and 10,000 samples takes about a second, or 10 to 20 if no label has a readable date or the log contradicts them all, and about a minute if no field of any label fits. A sample is printed under every run that it could be from, so labels that fit much of a large log, or many failures that fit none of it, make a very long report. Decisions for every load of such a site add about half a second, or 6 if one row names all of its loads and samples.
 
 ## The three files
 They're CSV in UTF-8, with a row of headings. Other columns are ignored. Dates are written as 2026-11-02, and strengths are in MPa.
@@ -52,12 +52,54 @@ A run gets the first finding that applies, and a part gets that of its worst run
 
 NOTES.md has the finer points, and one open question.
 
+## Closing a finding
+`--decisions FILE` gives the engineer's decisions, in a fourth CSV file.
+
+| Column | Meaning |
+|-|-|
+| ref | The signed record's reference. Rows may share one. |
+| part, date, tickets | One part, and loads that went into it on that date, with `;` between. |
+| action | `accepted` or `removed`. |
+| samples, lowest | The samples that the engineer considered, with `;` between, and the lowest cube strength allowed for. Fill in both or neither. |
+
+A row closes loads in its own part only, and all samples and groups count as before. `removed` closes its loads whatever the samples show. `accepted` closes those that aren't supported, if that one row covers every sample that's against the load. A mere lack of samples needs no covering.
+
+- A sample is *sound* if it fails for no mix that it could be, and has passed for the load's mix with a result of at least any `min_mean`. So an awaited one isn't.
+- An unsound sample is *against* a load if it could be from the load's run. If that run is in a weak group, so is one that could be from the mix's runs on either side, for as long as each is in a weak group too.
+- A row *covers* a sample if it names it, and none of its cubes crushed at the mix's `final_age` or later is under `lowest`.
+
+A load that isn't closed keeps its run's finding. `closed` comes between awaiting results and supported, and a part still gets the finding of its worst load.
+
+In example/decisions.csv, Column 3 was broken out and two columns were accepted. But NCR-9 only allowed for 44, and S2 has a cube of 43.
+
+    ref,part,date,tickets,action,samples,lowest
+    NCR-7,Column 3,2026-11-09,1109,removed,,
+    NCR-8,Column 1,2026-11-09,1107;1108,accepted,S2,43
+    NCR-9,Column 2,2026-11-09,1108,accepted,S2,44
+
+Add `--decisions example/decisions.csv` to the command above, and the report includes:
+
+    6 parts: 1 in doubt, 1 undersampled, 1 awaiting results, 2 closed, 1 supported
+
+    Column 2: in doubt
+      load 1108 in run 1107 to 1108 of C40/50 on 2026-11-09: in doubt
+        S2, perhaps from one of 1107, 1108: failed, 43.75 against a minimum of 46 (day 28: 43, 44.5)
+        no sample counts for this run
+        NCR-9: accepted 1108, but doesn't cover S2
+
+    Column 1: closed
+      loads 1107, 1108 in run 1107 to 1108 of C40/50 on 2026-11-09: closed
+        S2, perhaps from one of 1107, 1108: failed, 43.75 against a minimum of 46 (day 28: 43, 44.5)
+        no sample counts for this run
+        NCR-8: accepted 1107, 1108
+
 ## What's proved
 The proofs cover any site. They start from the rows of the files and end at the findings, before those are put into words.
 
 **Reading**
 - If the log is accepted, it has as many loads as rows, each with a part, and no ticket twice on one date. Each mix's loads are together, in order of date and time, and that's the order in which results count as consecutive.
 - If the laboratory's file is accepted, it has as many cubes as rows, and no two samples with one name.
+- If the file of decisions is accepted, it has a decision for each row. That's only about loads with the row's date and one of its tickets, in the row's part.
 
 **Runs and samples**
 - Every load is in exactly one run. A run has one mix and one date, and keeps to the limits, unless it's a single truck that's over the volume. No run ends while the next load could have joined it.
@@ -65,30 +107,37 @@ The proofs cover any site. They start from the rows of the files and end at the 
 - A sample has a result just when enough cubes were crushed at the final age and none is still due, and the result is their mean. An early cube changes neither the result nor whether it passes, and a sample with only early cubes is still awaited.
 
 **Findings**
-- Each run gets exactly the finding in the table above, so it's neither better nor worse than its samples call for. The samples behind it are those that could be from it, once each. It's found to lack samples just when too few count for it, even if it's also in doubt.
+- Each run gets exactly the finding in the table under "How it decides", so it's neither better nor worse than its samples call for. The samples behind it are those that could be from it, once each. It's found to lack samples just when too few count for it, even if it's also in doubt.
 - A run is supported only if it has a sample whose label fits that run and no other, with enough cubes crushed at the final age, averaging at least the minimum. It has enough of those that none stands for more than `run_m3`, however large a truck is.
 - A sample that has no result, or whose label fits no load, never makes a run supported: a run that's supported with it would be supported without it.
 - If a sample is too weak for any run that it could be from, all of those runs are in doubt.
 - If a sample is found to fail, or is too weak for every mix, and the log has any load, some run is in doubt, whatever the label says.
 - If any reading of the labels makes a weak group, every run from its first result to its last is in doubt. A group that a finding names is such a group: it has the rule's number of samples, each of which could be from that mix, and has a result or has failed its minimum without one. None is there twice, and no result is left out that has to lie between its ends. A failure with no result stands for the figure that NOTES.md gives, may always be left out, and doesn't count towards a mix's results.
-- Every part in the log gets the finding of its worst load, and has the loads that went into it and no others.
-- The site is found all clear just when every load is supported and every sample has a candidate.
+- Every part in the log gets the finding of its worst load, and has the loads that went into it and no others. A load has its run's finding, except in a part where it's closed.
+- The site is found all clear just when every load is supported or closed in each of its parts, and every sample has a candidate.
+
+**Decisions**
+- A load is closed in a part just when some one decision names it there, and either removes it, or accepts it while it isn't supported and covers every sample that's against it.
+- An acceptance closes a load only if it covers every failed sample that could be from its run, and every unsound one in any weak group that reaches it, on any reading of the labels.
+- Adding a decision makes no part supported, and changes the finding of no part or load that it doesn't name.
 
 ## What's only tested
-The real command runs on generated sites, and its whole report and exit code are compared with those of a plain model (src/model.tests). The sites have up to 3 mixes with rules of their own, 10 loads and 7 samples, with times, and with labels that are blank, smudged or misread. That, and examples, are all that check:
+The real command runs on generated sites, and its whole report and exit code are compared with those of a plain model (src/model.tests). The sites have up to 3 mixes with rules of their own, 10 loads, 7 samples and 8 decisions, with times, and with labels that are blank, smudged or misread. That, and examples, are all that check:
 - That a good file is accepted, that each cell ends up in the right field and each cube in the right sample, and that loads with no time or the same time keep the log's order.
 - That names are compared without regard to case, spaces or invisible characters, that a blank field fits anything, and which fields show a letter or a digit.
+- That a decision gets all the loads of its row, and the row's action, samples and lowest strength.
+- The line that each decision gets in the report, and the samples that it's said not to cover.
 - The counts that the report gives of a run's samples and a mix's results, when there are too few.
 - The report's words and order, the lists of undersampled pours and uncertain samples, and that the all-clear becomes exit code 0. So it's tested, and not proved, that all that was found gets printed.
 
 Other tests check:
 - That a file is split into the right rows, and that stray quotes can't swallow one.
 - That a list of parts gives just those parts, or is refused for a comma or a line break.
-- That bad files are refused, including a repeated cube, and that damaged ones cause no crash.
+- That bad files are refused, including a repeated cube and a bad decision, and that damaged ones cause no crash.
 - Smudges on names that aren't ASCII.
 - That the proofs' definition of a weak group is the right one. The search is compared with trying every reading of the labels, one at a time.
 - That no part comes out of doubt when a failed sample's stronger cubes are lost, uncrushed or late.
-- A site of 50,000 loads, and exit code 3.
+- Sites of 50,000 loads, with and without decisions, and exit code 3.
 
 ## What's checked at run time
 The proofs don't show that the program finishes, and they rely on the claims of Stet's own libraries. Some indexes and sums are checked as it runs. If one were wrong, it would stop with exit code 101, and not go on with a wrong finding.
