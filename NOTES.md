@@ -1,7 +1,7 @@
 # Notes
 
 ## Open questions
-- **Whose `final_age` decides what a row covers, when a label could be of two mixes?** The program takes that of the load being closed. So if a sample failed only for another mix, on cubes crushed before this mix's `final_age`, naming it is enough to close this mix's loads, whatever `lowest` is. Those cubes are early tests for this mix, and they still have to be allowed for to close the other mix's loads.
+- **May a later report change a cube that's already been crushed?** The ticket says that a later row brings a cube's age and strength up to date. But replacing a measured result would drop it unseen, against rule 7, and could wipe out a failure. So a later file that gives a crushed cube another strength or age, or lists it as due again, is refused. For now, a laboratory's real correction has to be made by hand in the earlier files. If corrections should be accepted, how should the report show the old result, and does a failure that's corrected still bring doubt?
 
 ## Rules that must always hold
 1. A part is never called supported unless every load in it is covered by a sample that passed.
@@ -14,6 +14,7 @@
 8. A sample with no result, or whose label fits no load, never makes a part supported.
 9. An acceptance closes a load only if it covers every failed sample that could be from its run, and every unsound one in any weak group that reaches it.
 10. A decision never makes a part supported, and changes nothing for a part or a load that it doesn't name.
+11. Cutting an accepted laboratory file's rows into several files, given in the same order, changes neither the report nor the exit code.
 
 ## Other rules
 - Names, tickets and headings are compared without regard to case or extra spaces. A no-break space is a space, and an invisible character, such as a zero-width space, is left out. Any spelling is a part, as there's no list to check it against. A part is shown as it was first spelled in the order of the runs.
@@ -24,7 +25,7 @@
 - Each pour is cut into runs from its first load, by the project's limits, whatever was sampled. A truck that's over `run_m3` by itself needs a sample for each `run_m3` or part of it, so 12 m3 against a limit of 10 needs two.
 - On a label, one `?` is enough for anything that a person sees as one character, such as ß, which names compare as ss, or a Thai letter with its marks.
 - A ticket may be used again on another date, but not on the same one. A logged ticket or a mix's name can't contain `?` or `*`, and a logged mix has to have rules.
-- All of a sample's rows need the same ticket, date and mix, and its cubes need different names. Samples with different names are different samples, even from one load.
+- Samples with different names are different samples, even from one load.
 - The log is taken to be complete, so a label with nothing readable can support a log that has just one run.
 - An empty log is accepted, and with no samples it's all clear.
 - A sample fails if it fails for any mix that it could be. Then every candidate load is in doubt, even one of a weaker mix that the result would have satisfied.
@@ -45,14 +46,22 @@
 - A run that's in doubt and has too few samples of its own is also listed under undersampled pours.
 - Strengths may have 2 decimal places and volumes 3, and no number may be over 100,000.
 
+## The laboratory's files
+- They're read in the order given. Each needs its own headings, even if it has no rows.
+- A sample is known by its name in all of them, and a cube by its sample and its own name. Samples, cubes and labels keep the order and spelling that they first appeared with.
+- All of a sample's rows need the same ticket, date and mix, whichever files they're in, so a later file can't clear up a smudge. One file can't list a cube twice. Either is refused at the later row.
+- While a cube is due, a later file's row replaces its age and strength. Once it's crushed, a later row has to repeat both, or it's refused.
+- A cube that a later file leaves out stays as it was. A file that's given twice is read twice, like any other repeat.
+
 ## Decisions
 - A row closes loads in its own part only. They stay in their runs, and all samples and groups count as before. The lists of undersampled pours and uncertain samples are a record, which no decision changes.
 - `removed` closes its loads whatever the samples show, even supported ones. `accepted` closes those that aren't supported, if it covers every sample that's against the load. Any one row is enough, but rows don't add up, even under one `ref`.
 - A sample is sound if it fails for no mix that it could be, and has passed for the load's mix with a result of at least any `min_mean`. One that's awaited or was only crushed late isn't sound.
 - An unsound sample is against a load if it could be from the load's run. If that run is in a weak group, so is one that could be from the mix's runs on either side, for as long as each is in some weak group.
 - A row covers a sample if it names it, and none of its cubes crushed at the `final_age` of the load's mix, or later, is under `lowest`. So a row can cover an awaited sample, and stops covering it if a lower cube comes in.
+- That `final_age` is the load's even when a label could be of two mixes. So if a sample failed only for another mix, on cubes that are early for this one, naming it is enough to close this mix's loads, whatever `lowest` is. Those cubes still have to be allowed for to close the other mix's loads.
 - `closed` comes between awaiting results and supported, and doesn't prevent exit code 0. The first line counts it whenever `--decisions` is given, even for a file with no rows.
 - A run's closed loads have a line of their own, after its others. Under each line's reasons come the part's rows that name any of its loads, in the file's order. An acceptance lists the samples that it doesn't cover, unless the run is supported.
-- A file is refused for a blank other than both `samples` and `lowest`, another action, an unknown sample, or a ticket that isn't logged in that part on that date. A removal's samples are checked too, and then have no effect.
+- A file is refused for a blank other than both `samples` and `lowest`, another action, a sample that's in none of the laboratory's files, or a ticket that isn't logged in that part on that date. A removal's samples are checked too, and then have no effect.
 - In `tickets` and `samples`, a repeated name counts once and an empty one is skipped, so a cell with only `;` is blank. `?` and `*` aren't smudges there, and a name with a `;` in it can't be given.
 - `--decisions` can only be given once.
