@@ -22,4 +22,10 @@ pub fn test_mixes() -> Map<Text, Mix> { mixes.read(rules) }
 
 pub fn loads_of(rows: Str) -> List<Load> { deliveries.read(log_heading + rows, test_mixes()) }
 
-pub fn samples_of(rows: Str) -> List<Sample> { lab.read(lab_heading + rows) }
+pub fn samples_in(reports: [Text]) -> List<Sample> {
+  var register = lab.Register()
+  for report in reports { register.read(report) }
+  register.samples()
+}
+
+pub fn samples_of(rows: Str) -> List<Sample> { samples_in([lab_heading + rows]) }

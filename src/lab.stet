@@ -1,4 +1,4 @@
-// The laboratory's report, which has a row for each cube.
+// The laboratory's reports, each of which has a row for each cube that it lists.
 import csv
 import ./labels { Label, Reading }
 import ./mixes { Days, Strength }
@@ -20,19 +20,25 @@ data Cells {
 
 Cells is csv.Csv
 
-// Returns the samples in the order that they first appear.
-pub fn read(text: Str) -> List<Sample> {
-  // No sample is there twice, and between them they have as many cubes as the file has rows.
-  claim if succeeds { result.all_distinct(sample => sample.name.key) }
-  claim if succeeds and sheet.read<Cells>(text) returns rows {
-    result.sum(sample => sample.cubes.size) == rows.size
+// All that the reports have said so far. Samples and cubes are kept by the keys of their names, in
+// the order that they first appeared.
+pub type Register { entries: Map<Text, Entry> }
+  claim every key, entry in @entries { entry.name.key == key }
+
+data Entry { name: Name, label: Label, cubes: Map<Text, Cube> }
+
+pub fn Register.new() -> Register { Register { entries: Map() } }
+
+// Reads the next report. A cube that an earlier one listed is brought up to date.
+pub fn Register.read(edit self, text: Str) {
+  // The first report adds as many cubes as it has rows.
+  claim if succeeds and (old @entries).is_empty() and sheet.read<Cells>(text) returns rows {
+    @cube_count() == rows.size
   }
 
-  var samples = Map<Text, Sample>(), cube_lines = Map<(Text, Text), Int>()
-  for at, row in sheet.read<Cells>(text) {
-    invariant every key, sample in samples { sample.name.key == key }
-    invariant samples.values().sum(sample => sample.cubes.size) == at
-
+  earlier_samples = @entries.size
+  var cube_lines = Map<(Text, Text), Int>()
+  for row in sheet.read<Cells>(text) {
     name = row.name("sample", row.cells.sample)
     cube = row.name("cube", row.cells.cube)
     first_line = cube_lines.get_or_insert((name.key, cube.key), row.line)
@@ -41,16 +47,28 @@ pub fn read(text: Str) -> List<Sample> {
     }
 
     label = read_label(row)
-    edit sample = samples.get_or_insert(name.key, Sample { name, label, cubes: [] })
-    if not sample.label.reads_like(label) {
-      fail row.mistake("sample {name.text} has another ticket, date or mix on an earlier line")
+    at = @entries.position_or_insert(name.key, Entry { name, label, cubes: Map() })
+    edit entry = @entries.value_at(at)
+    if not entry.label.reads_like(label) {
+      place = if at < earlier_samples { "in an earlier file" } else { "on an earlier line" }
+      fail row.mistake("sample {name.text} has another ticket, date or mix {place}")
     }
 
-    sample.cubes.push(Cube { age: row.cells.age, strength: row.cells.strength })
+    entry.cubes[cube.key] = Cube { age: row.cells.age, strength: row.cells.strength }
   }
-
-  samples.values()
 }
+
+pub fn Register.samples(self) -> List<Sample> {
+  // No sample is there twice, and between them they have every cube once.
+  claim result.all_distinct(sample => sample.name.key)
+  claim result.sum(sample => sample.cubes.size) == @cube_count()
+
+  @entries.map((_, entry) => {
+    Sample { name: entry.name, label: entry.label, cubes: entry.cubes.values() }
+  })
+}
+
+spec fn Register.cube_count(self) -> Int { @entries.values().sum(entry => entry.cubes.size) }
 
 fn read_label(row: Row<Cells>) -> Label {
   date = labels.read_date(row.cells.date)

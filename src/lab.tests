@@ -1,4 +1,4 @@
-import ./fixtures { samples_of }
+import ./fixtures { lab_heading, samples_in, samples_of }
 
 fn mistake_in(rows: Str) -> Text {
   _ = samples_of(rows) catch e { return "{e.line}: {e.message}" }
@@ -34,4 +34,48 @@ test "refuses a row that can't be understood" {
     == "2: strength: must be a number with at most 2 decimal places"
   expect mistake_in("S1,a,1,1/3/27,A,28,40")
     == "2: date: must be a date such as 2027-03-01, or 2027-03-0? if it's smudged"
+}
+
+// Each report is given as its rows.
+fn samples_after(reports: [Text]) -> List<Sample> {
+  samples_in(reports.map(rows => lab_heading + rows))
+}
+
+fn mistake_after(reports: [Text]) -> Text {
+  _ = samples_after(reports) catch e { return "{e.line}: {e.message}" }
+  "no mistake"
+}
+
+test "a later report brings a due cube up to date, in the place and spelling that it first had" {
+  (row, cube) = each(
+    ("28,41", Cube { age: 28, strength: 41 }),
+    ("29,41", Cube { age: 29, strength: 41 }),
+    ("56,", Cube { age: 56, strength: none }),
+  )
+  samples = samples_after([
+    "S2,b,T1?,,A,28,\nS2,a,T1?,,A,7,20",
+    "",
+    "S1,b,,,,28,40\ns2,c,t1?,*,a,28,42\n s2 ,B,t1?,,a,{row}",
+  ])
+  expect samples.map(sample => sample.name.text) == ["S2", "S1"]
+  expect samples[0].label.ticket.text == "T1?" and samples[0].label.mix.text == "A"
+  expect samples[0].cubes == [cube, Cube { age: 7, strength: 20 }, Cube { age: 28, strength: 42 }]
+}
+
+test "a cube that a later report repeats isn't counted twice" {
+  expect samples_after(["S1,a,1,,A,28,40", "S1,a,1,,A,28,40.00", "s1,A,1,,A,28,40"])
+    == samples_of("S1,a,1,,A,28,40")
+}
+
+test "a later report can't list a cube twice either" {
+  expect mistake_after([each("", "S1,a,1,,A,28,"), "S1,a,1,,A,28,40\ns1,A,1,,A,28,40"])
+    == "3: cube A of sample s1 is already on line 2"
+}
+
+test "a sample has one label in all of the reports" {
+  label = each("12,,A", "1?,2027-03-01,A", "1?,,B")
+  expect mistake_after(["S1,a,1?,,A,28,", "", "S1,{each("a", "b")},{label},28,40"])
+    == "2: sample S1 has another ticket, date or mix in an earlier file"
+  expect mistake_after(["S0,a,1,,A,28,", "S1,a,1?,,A,28,\nS1,b,{label},28,40"])
+    == "3: sample S1 has another ticket, date or mix on an earlier line"
 }

@@ -42,7 +42,9 @@ fn read_file<T: Owned>(file: cli.File, parse: fn(Str) -> T fails Mistake) -> T {
 fn report_on(options: Options) -> Report {
   known_mixes = read_file(options.rules, text => mixes.read(text))
   all_runs = runs.split(read_file(options.loads, text => deliveries.read(text, known_mixes)))
-  samples = read_file(options.cubes, text => lab.read(text))
+  var register = lab.Register()
+  read_file(options.cubes, text => register.read(text))
+  samples = register.samples()
   assessment = findings.assess(all_runs, samples, known_mixes)
   file = options.decisions else return Report(all_runs, assessment)
   decided = read_file(file, text => decisions.read(text, all_runs, samples))

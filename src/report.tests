@@ -1,7 +1,7 @@
 import random { Rng }
 import ./deliveries
 import ./findings
-import ./lab
+import ./fixtures
 import ./mixes
 import ./model { Model }
 import ./runs
@@ -10,7 +10,7 @@ import ./sites { Site }
 fn lines_of(rules: Str, log: Str, lab_report: Str, decided: Str? = none) -> List<Text> {
   known_mixes = mixes.read(rules)
   all_runs = runs.split(deliveries.read(log, known_mixes))
-  samples = lab.read(lab_report)
+  samples = fixtures.samples_in([lab_report])
   assessment = findings.assess(all_runs, samples, known_mixes)
   closing =
     decided.map(text => Closing(decisions.read(text, all_runs, samples), all_runs, assessment))
