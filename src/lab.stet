@@ -29,7 +29,7 @@ data Entry { name: Name, label: Label, cubes: Map<Text, Cube> }
 
 pub fn Register.new() -> Register { Register { entries: Map() } }
 
-// Reads the next report. A cube that an earlier one listed is brought up to date.
+// Reads the next report. A cube that an earlier one listed as due is brought up to date.
 pub fn Register.read(edit self, text: Str) {
   // The first report adds as many cubes as it has rows.
   claim if succeeds and (old @entries).is_empty() and sheet.read<Cells>(text) returns rows {
@@ -54,7 +54,17 @@ pub fn Register.read(edit self, text: Str) {
       fail row.mistake("sample {name.text} has another ticket, date or mix {place}")
     }
 
-    entry.cubes[cube.key] = Cube { age: row.cells.age, strength: row.cells.strength }
+    // A cube is only crushed once. To replace its result would drop it unseen, even a failure.
+    listed = Cube { age: row.cells.age, strength: row.cells.strength }
+    edit known = entry.cubes.get_or_insert(cube.key, listed)
+    if known.strength is some(strength) and known != listed {
+      measured = "{strength.text().without_trailing_zeros()} on day {known.age}"
+      fail row.mistake(
+        "cube {cube.text} of sample {name.text} gave {measured} in an earlier file, which a later one can't change"
+      )
+    }
+
+    known = listed
   }
 }
 

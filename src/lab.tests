@@ -79,3 +79,14 @@ test "a sample has one label in all of the reports" {
   expect mistake_after(["S0,a,1,,A,28,", "S1,a,1?,,A,28,\nS1,b,{label},28,40"])
     == "3: sample S1 has another ticket, date or mix on an earlier line"
 }
+
+test "a later report can't change a crushed cube's strength or age, or make it due again" {
+  changed = "S1,b,1,,A,28,50\ns1,A,1,,A," + each("28,50", "28,20", "7,20.5", "28,", "56,")
+  expect mistake_after([each("", "S1,a,1,,A,28,"), "S1,a,1,,A,28,20.5", "", changed])
+    == "3: cube A of sample s1 gave 20.5 on day 28 in an earlier file, which a later one can't change"
+}
+
+test "an early test can't be relisted as the final one" {
+  expect mistake_after(["S1,a,1,,A,7,40", "S1,a,1,,A,28,40"])
+    == "2: cube a of sample S1 gave 40 on day 7 in an earlier file, which a later one can't change"
+}
