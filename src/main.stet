@@ -1,4 +1,4 @@
-// pours RULES LOADS CUBES [--decisions FILE]
+// pours RULES LOADS CUBES... [--decisions FILE]
 //
 // Reads the files, and prints a finding for each part of the structure.
 import cli
@@ -21,10 +21,13 @@ data Options {
   // CSV: mix, run_loads, run_m3, final_age, latest_age, cubes, min_result, consecutive, min_mean
   rules: cli.File,
   loads: cli.File,  // CSV: ticket, date, time (optional), mix, m3, parts (separated by ;)
-  cubes: cli.File,  // CSV: sample, cube, ticket, date, mix, age, strength (? and * mark smudges)
+  // CSVs, oldest first: sample, cube, ticket, date, mix, age, strength (? and * mark smudges)
+  cubes: LabFiles,
   // CSV: ref, part, date, tickets, action (accepted or removed), samples, lowest
   decisions: cli.File?,
 }
+
+type LabFiles = List<cli.File> where it.size > 0
 
 Options is cli.Cli {
   rules as "RULES", loads as "LOADS", cubes as "CUBES", decisions as "--decisions FILE"
@@ -43,7 +46,7 @@ fn report_on(options: Options) -> Report {
   known_mixes = read_file(options.rules, text => mixes.read(text))
   all_runs = runs.split(read_file(options.loads, text => deliveries.read(text, known_mixes)))
   var register = lab.Register()
-  read_file(options.cubes, text => register.read(text))
+  for file in options.cubes { read_file(file, text => register.read(text)) }
   samples = register.samples()
   assessment = findings.assess(all_runs, samples, known_mixes)
   file = options.decisions else return Report(all_runs, assessment)
