@@ -1,4 +1,5 @@
 // These tests run the real main on a simulated machine.
+import random
 import server/scenarios { CommandResult, run_command, write_file }
 import ./fixtures { decisions_heading, lab_heading, log_heading, rules, rules_heading }
 import ./model { Model }
@@ -558,16 +559,22 @@ test "a sample of mix A* can't pass for one of mix A" with scenarios {
   })
 }
 
-fn expect_the_models_report(site: Site) {
-  files = [("rules", site.rules()), ("loads", site.log()), ("cubes", site.lab_report())]
-  for (name, text) in files { write_file(name, text) }
-  var command = "rules loads cubes"
+fn run_on(site: Site, reports: [Text]) -> CommandResult {
+  write_file("rules", site.rules())
+  write_file("loads", site.log())
+  var command = "rules loads {write_weeks(reports)}"
   if site.decisions is some(rows) {
     write_file("decisions", sites.decisions_file(rows))
     command.add(" --decisions decisions")
   }
 
-  printed = run_command(command)
+  run_command(command)
+}
+
+fn expect_the_models_report(site: Site) { expect_as_modelled(site, [site.lab_report()]) }
+
+fn expect_as_modelled(site: Site, reports: [Text]) {
+  printed = run_on(site, reports)
 
   // Where a line has several right wordings, expect the one that was printed.
   expected = model_report.expected_of(Model(site))
@@ -1338,4 +1345,30 @@ test "a later report that's missing or has no headings isn't skipped" with scena
     expect run_command("rules loads cubes blank")
       == CommandResult { exit_code: 2, stderr: "pours: blank:1: there's no column called sample\n" }
   })
+}
+
+fn draw_either(seed: u64) -> Site {
+  if seed % 2 == 0 { sites.draw(seed) } else { sites.draw_decided(seed) }
+}
+
+test "cutting the laboratory's file changes neither the report nor the exit code" (seed: u64)
+    with scenarios {
+  var rng = random.new(seed *% 3 +% 1)
+  site = draw_either(seed)
+  scenarios.run(main, autostart: false, () => {
+    whole = run_on(site, [site.lab_report()])
+    expect whole.exit_code <= 1
+    expect run_on(site, site.cut_reports(edit rng)) == whole
+  })
+}
+
+test "weekly reports give the model's report on the cubes as they end up" (seed: u64)
+    with scenarios {
+  var rng = random.new(seed *% 3 +% 1)
+  site = draw_either(seed)
+  scenarios.run(
+    main,
+    autostart: false,
+    () => expect_as_modelled(site, site.weekly_reports(edit rng)),
+  )
 }

@@ -235,18 +235,75 @@ pub fn Site.log(self) -> Text {
   text
 }
 
+// `names` is the row's sample, cube and label.
+data LabRow { names: Text, cube: Cube }
+
+fn LabRow.line(self) -> Text { "{@names},{@cube.age},{cell(@cube.strength, mpa)}" }
+
 // Lists every sample's first cube, and then every second one, so a sample's rows are apart.
-pub fn Site.lab_report(self) -> Text {
-  var text = "sample,cube,ticket,date,mix,age,strength\n"
+fn Site.lab_rows(self) -> List<LabRow> {
+  var rows = List<LabRow>()
   for number in 0..(@samples.map(sample => sample.cubes.size).max() else 0) {
     for sample in @samples {
       cube = sample.cubes.get(number) else continue
       label = "{sample.ticket},{sample.date},{sample.mix}"
-      text.add("{sample.name},{number},{label},{cube.age},{cell(cube.strength, mpa)}\n")
+      rows.push(LabRow { names: "{sample.name},c{number},{label}", cube })
     }
   }
 
-  text
+  rows
+}
+
+fn lab_file(rows: [LabRow]) -> Text {
+  "sample,cube,ticket,date,mix,age,strength\n" + rows.map(row => "{row.line()}\n").join("")
+}
+
+pub fn Site.lab_report(self) -> Text { lab_file(@lab_rows()) }
+
+// The same rows, cut into several files. Some may have none.
+fn Site.cut_rows(self, edit rng: Rng) -> List<List<LabRow>> {
+  rate = pick(edit rng, [0.1, 0.3, 0.6])
+  var files: List<List<LabRow>> = [[]]
+  for row in @lab_rows() {
+    while rng.chance(rate) { files.push([]) }
+    files[files.size - 1].push(row)
+  }
+
+  files + [[]]
+}
+
+pub fn Site.cut_reports(self, edit rng: Rng) -> List<Text> { @cut_rows(edit rng).map(lab_file) }
+
+// Reports that end with the site's cubes. Until some week, a cube is listed as due at any age. Any
+// week may repeat it, anywhere in the file and in another case, and may have its columns reversed.
+pub fn Site.weekly_reports(self, edit rng: Rng) -> List<Text> {
+  new_rows = @cut_rows(edit rng)
+  var weeks = List.filled_by(new_rows.size, _ => List<LabRow>()), relisted = copy weeks
+  for first, rows in new_rows {
+    for row in rows {
+      settled = rng.between(first, weeks.size - 1)
+      for week in first..weeks.size {
+        due = Cube { age: pick(edit rng, [7, 28, 56]), strength: none }
+        cube = if week < settled { due } else { row.cube }
+        if week == first {
+          weeks[week].push(LabRow { ..row, cube })
+        } else if week == settled or rng.chance(0.3) {
+          names = if rng.chance(0.5) { row.names.lower_ascii() } else { row.names.upper_ascii() }
+          relisted[week].push(LabRow { names: " {names}", cube })
+        }
+      }
+    }
+  }
+
+  for week, rows in relisted {
+    for row in rows { weeks[week].insert(rng.between(0, weeks[week].size), row) }
+  }
+
+  weeks.map(lab_file).map(file => if rng.chance(0.3) { reverse_columns(file) } else { copy file })
+}
+
+fn reverse_columns(file: Str) -> Text {
+  file.lines().map(line => line.split(',').list().reversed().join(",")).join("\n")
 }
 
 pub fn decisions_file(decisions: [Decision]) -> Text {
