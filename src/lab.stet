@@ -31,54 +31,108 @@ pub fn Register.new() -> Register { Register { entries: Map() } }
 
 // Reads the next report. A cube that an earlier one listed as due is brought up to date.
 pub fn Register.read(edit self, text: Str) {
-  // The first report adds as many cubes as it has rows.
-  claim if succeeds and (old @entries).is_empty() and sheet.read<Cells>(text) returns rows {
-    @cube_count() == rows.size
+  claim if succeeds and sheet.read<Cells>(text) returns rows { @follows(old self, rows) }
+
+  // No later report can hide a result.
+  claim every id: CubeId {
+    if (old self).cube(id)?.strength is not none { @cube(id) == (old self).cube(id) }
   }
 
   earlier_samples = @entries.size
-  var cube_lines = Map<(Text, Text), Int>()
-  for row in sheet.read<Cells>(text) {
+  var cube_lines = Map<CubeId, Int>()
+  rows = sheet.read<Cells>(text)
+  for at, row in rows {
+    invariant @follows(old self, rows[..at])
+    invariant every id: CubeId {
+      cube_lines.has(id) == any done in rows[..at] { id_of(done.cells) == id }
+    }
+
+    invariant every id: CubeId {
+      if (old self).cube(id)?.strength is not none { @cube(id) == (old self).cube(id) }
+    }
+
     name = row.name("sample", row.cells.sample)
     cube = row.name("cube", row.cells.cube)
-    first_line = cube_lines.get_or_insert((name.key, cube.key), row.line)
-    if first_line != row.line {
+    if cube_lines.put(CubeId { sample: name.key, cube: cube.key }, row.line) is some(first_line) {
       fail row.mistake("cube {cube.text} of sample {name.text} is already on line {first_line}")
     }
 
-    label = read_label(row)
-    at = @entries.position_or_insert(name.key, Entry { name, label, cubes: Map() })
-    edit entry = @entries.value_at(at)
-    if not entry.label.reads_like(label) {
-      place = if at < earlier_samples { "in an earlier file" } else { "on an earlier line" }
-      fail row.mistake("sample {name.text} has another ticket, date or mix {place}")
-    }
-
-    // A cube is only crushed once. To replace its result would drop it unseen, even a failure.
-    listed = Cube { age: row.cells.age, strength: row.cells.strength }
-    edit known = entry.cubes.get_or_insert(cube.key, listed)
-    if known.strength is some(strength) and known != listed {
-      measured = "{strength.text().without_trailing_zeros()} on day {known.age}"
-      fail row.mistake(
-        "cube {cube.text} of sample {name.text} gave {measured} in an earlier file, which a later one can't change"
-      )
-    }
-
-    known = listed
+    @add(row, name, cube, earlier_samples)
   }
+}
+
+fn Register.add(edit self, row: Row<Cells>, name: Name, cube: Name, earlier_samples: Int) {
+  spec own = CubeId { sample: name.key, cube: cube.key }
+  claim if succeeds { @cube(own) == cube_of(row.cells) }
+  claim every id: CubeId {
+    if id != own or (old self).cube(id)?.strength is not none { @cube(id) == (old self).cube(id) }
+  }
+
+  claim if succeeds {
+    @cube_count() == (old self).cube_count() + if (old self).cube(own) is none { 1 } else { 0 }
+  }
+
+  label = read_label(row)
+  at = @entries.position_or_insert(name.key, Entry { name, label, cubes: Map() })
+  edit entry = @entries.value_at(at)
+  if not entry.label.reads_like(label) {
+    place = if at < earlier_samples { "in an earlier file" } else { "on an earlier line" }
+    fail row.mistake("sample {name.text} has another ticket, date or mix {place}")
+  }
+
+  // A cube is only crushed once. To replace its result would drop it unseen, even a failure.
+  listed = Cube { age: row.cells.age, strength: row.cells.strength }
+  edit known = entry.cubes.get_or_insert(cube.key, listed)
+  if known.strength is some(strength) and known != listed {
+    measured = "{strength.text().without_trailing_zeros()} on day {known.age}"
+    fail row.mistake(
+      "cube {cube.text} of sample {name.text} gave {measured} in an earlier file, which a later one can't change"
+    )
+  }
+
+  known = listed
 }
 
 pub fn Register.samples(self) -> List<Sample> {
   // No sample is there twice, and between them they have every cube once.
   claim result.all_distinct(sample => sample.name.key)
   claim result.sum(sample => sample.cubes.size) == @cube_count()
+  claim every id: CubeId {
+    if @cube(id) is some(cube) {
+      any sample in result { sample.name.key == id.sample and sample.cubes.has(cube) }
+    }
+  }
 
-  @entries.map((_, entry) => {
+  @entries.values().map(entry => {
     Sample { name: entry.name, label: entry.label, cubes: entry.cubes.values() }
   })
 }
 
+// The keys of a cube's sample and of its own name.
+data CubeId { sample: Text, cube: Text }
+
+spec fn id_of(cells: Cells) -> CubeId {
+  CubeId { sample: Name(cells.sample).key, cube: Name(cells.cube).key }
+}
+
+spec fn cube_of(cells: Cells) -> Cube { Cube { age: cells.age, strength: cells.strength } }
+
+spec fn Register.cube(self, id: CubeId) -> Cube? {
+  (try @entries.get(id.sample)).cubes.get(id.cube)
+}
+
 spec fn Register.cube_count(self) -> Int { @entries.values().sum(entry => entry.cubes.size) }
+
+// Each row's cube is as that row gives it, the others are as they were, and only new ones add to
+// the count.
+spec fn Register.follows(self, before: Register, rows: [Row<Cells>]) -> Bool {
+  (every row in rows { @cube(id_of(row.cells)) == cube_of(row.cells) })
+    and (every id: CubeId {
+      @cube(id) == before.cube(id) or any row in rows { id_of(row.cells) == id }
+    })
+    and @cube_count()
+      == before.cube_count() + rows.count(row => before.cube(id_of(row.cells)) is none)
+}
 
 fn read_label(row: Row<Cells>) -> Label {
   date = labels.read_date(row.cells.date)
