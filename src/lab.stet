@@ -1,4 +1,6 @@
 // The laboratory's reports, each of which has a row for each cube that it lists.
+part proofs/cutting
+
 import csv
 import ./labels { Label, Reading }
 import ./mixes { Days, Strength }
@@ -33,6 +35,11 @@ pub fn Register.new() -> Register { Register { entries: Map() } }
 pub fn Register.read(edit self, text: Str) {
   claim if succeeds and sheet.read<Cells>(text) returns rows { @follows(old self, rows) }
 
+  // The outcome depends only on the rows' cells, so it's the same wherever a report is cut.
+  claim if succeeds and sheet.read<Cells>(text) returns rows {
+    @record() == with_rows((old self).record(), rows.map(row => row.cells))
+  }
+
   // No later report can hide a result.
   claim every id: CubeId {
     if (old self).cube(id)?.strength is not none { @cube(id) == (old self).cube(id) }
@@ -43,6 +50,7 @@ pub fn Register.read(edit self, text: Str) {
   rows = sheet.read<Cells>(text)
   for at, row in rows {
     invariant @follows(old self, rows[..at])
+    invariant @record() == with_rows((old self).record(), rows[..at].map(done => done.cells))
     invariant every id: CubeId {
       cube_lines.has(id) == any done in rows[..at] { id_of(done.cells) == id }
     }
@@ -58,10 +66,13 @@ pub fn Register.read(edit self, text: Str) {
     }
 
     @add(row, name, cube, earlier_samples)
+    proof one_more_row((old self).record(), rows, at)
   }
 }
 
+// The first `earlier_samples` entries are from earlier reports.
 fn Register.add(edit self, row: Row<Cells>, name: Name, cube: Name, earlier_samples: Int) {
+  proved require name == Name(row.cells.sample) and cube == Name(row.cells.cube)
   spec own = CubeId { sample: name.key, cube: cube.key }
   claim if succeeds { @cube(own) == cube_of(row.cells) }
   claim every id: CubeId {
@@ -72,7 +83,12 @@ fn Register.add(edit self, row: Row<Cells>, name: Name, cube: Name, earlier_samp
     @cube_count() == (old self).cube_count() + if (old self).cube(own) is none { 1 } else { 0 }
   }
 
-  label = read_label(row)
+  claim if succeeds { @record() == with_row((old self).record(), row.cells) } by {
+    unfold with_row((old self).record(), row.cells)
+  }
+
+  label = label_of(row.cells)
+    else fail row.mistake("date: must be a date such as 2027-03-01, or 2027-03-0? if it's smudged")
   at = @entries.position_or_insert(name.key, Entry { name, label, cubes: Map() })
   edit entry = @entries.value_at(at)
   if not entry.label.reads_like(label) {
@@ -80,9 +96,32 @@ fn Register.add(edit self, row: Row<Cells>, name: Name, cube: Name, earlier_samp
     fail row.mistake("sample {name.text} has another ticket, date or mix {place}")
   }
 
-  // A cube is only crushed once. To replace its result would drop it unseen, even a failure.
+  entry.update(row, name, cube)
+
+  prove every key, other in @entries { other.name.key == key }
+  proof one_entry_changes(old self, self, name, label, cube.key, cube_of(row.cells))
+}
+
+// A cube is only crushed once. To replace its result would drop it unseen, even a failure.
+fn Entry.update(edit self, row: Row<Cells>, name: Name, cube: Name) {
+  claim if succeeds {
+    @kept() == with_cube((old self).kept(), cube.key, cube_of(row.cells))
+  }
+
+  claim @name == old @name and @label == old @label
+  claim if succeeds { @cubes.get(cube.key) == cube_of(row.cells) }
+  claim if succeeds {
+    @cubes.size == (old @cubes).size + if (old @cubes).has(cube.key) { 0 } else { 1 }
+  }
+
+  claim every key: Text {
+    if key != cube.key or (old @cubes).get(key)?.strength is not none {
+      @cubes.get(key) == (old @cubes).get(key)
+    }
+  }
+
   listed = Cube { age: row.cells.age, strength: row.cells.strength }
-  edit known = entry.cubes.get_or_insert(cube.key, listed)
+  edit known = @cubes.get_or_insert(cube.key, listed)
   if known.strength is some(strength) and known != listed {
     measured = "{strength.text().without_trailing_zeros()} on day {known.age}"
     fail row.mistake(
@@ -97,6 +136,12 @@ pub fn Register.samples(self) -> List<Sample> {
   // No sample is there twice, and between them they have every cube once.
   claim result.all_distinct(sample => sample.name.key)
   claim result.sum(sample => sample.cubes.size) == @cube_count()
+  claim result.size == @record().size and every at, kept in @record() {
+    result[at].name == kept.name
+      and result[at].label == kept.label
+      and result[at].cubes == kept.cubes
+  }
+
   claim every id: CubeId {
     if @cube(id) is some(cube) {
       any sample in result { sample.name.key == id.sample and sample.cubes.has(cube) }
@@ -134,8 +179,8 @@ spec fn Register.follows(self, before: Register, rows: [Row<Cells>]) -> Bool {
       == before.cube_count() + rows.count(row => before.cube(id_of(row.cells)) is none)
 }
 
-fn read_label(row: Row<Cells>) -> Label {
-  date = labels.read_date(row.cells.date)
-    else fail row.mistake("date: must be a date such as 2027-03-01, or 2027-03-0? if it's smudged")
-  Label { ticket: Reading(row.cells.ticket), date, mix: Reading(row.cells.mix) }
+// Returns none if the date can't be read.
+fn label_of(cells: Cells) -> Label? {
+  date = try labels.read_date(cells.date)
+  Label { ticket: Reading(cells.ticket), date, mix: Reading(cells.mix) }
 }
