@@ -83,9 +83,7 @@ fn Register.add(edit self, row: Row<Cells>, name: Name, cube: Name, earlier_samp
     @cube_count() == (old self).cube_count() + if (old self).cube(own) is none { 1 } else { 0 }
   }
 
-  claim if succeeds { @record() == with_row((old self).record(), row.cells) } by {
-    unfold with_row((old self).record(), row.cells)
-  }
+  claim if succeeds { @record() == with_row((old self).record(), row.cells) }
 
   label = label_of(row.cells)
     else fail row.mistake("date: must be a date such as 2027-03-01, or 2027-03-0? if it's smudged")
@@ -98,7 +96,6 @@ fn Register.add(edit self, row: Row<Cells>, name: Name, cube: Name, earlier_samp
 
   entry.update(row, name, cube)
 
-  prove every key, other in @entries { other.name.key == key }
   proof one_entry_changes(old self, self, name, label, cube.key, cube_of(row.cells))
 }
 

@@ -60,8 +60,6 @@ proof fn one_more_row(record: [Kept], rows: [Row<Cells>], at: Int) {
   require 0 <= at < rows.size
   claim with_rows(record, rows[..at + 1].map(row => row.cells))
     == with_row(with_rows(record, rows[..at].map(row => row.cells)), rows[at].cells)
-
-  prove rows[..at + 1].map(row => row.cells)[..at] == rows[..at].map(row => row.cells)
 }
 
 proof fn one_entry_changes(
@@ -86,16 +84,4 @@ proof fn one_entry_changes(
   }
 
   claim after.record() == with_listing(before.record(), name, label, key, cube)
-
-  prove every other in 0..before.entries.size {
-    before.record()[other].name.key == before.entries.key_at(other)
-  }
-
-  prove before.record().find_where(kept => kept.name.key == name.key)
-    == before.entries.position(name.key)
-  if at < before.entries.size {
-    prove after.record() == before.record().with_item_at(at, after.entries.value_at(at).kept())
-  } else {
-    prove after.record() == before.record() + [after.entries.value_at(at).kept()]
-  }
 }
