@@ -29,7 +29,11 @@ pub type Register { entries: Map<Text, Entry> }
 
 data Entry { name: Name, label: Label, cubes: Map<Text, Cube> }
 
-pub fn Register.new() -> Register { Register { entries: Map() } }
+pub fn Register.new() -> Register {
+  claim result.entries.is_empty()
+
+  Register { entries: Map() }
+}
 
 // Reads the next report. A cube that an earlier one listed as due is brought up to date.
 pub fn Register.read(edit self, text: Str) {
