@@ -16,7 +16,7 @@ The example's report begins:
 
 It exits with 0 if every part is supported or closed and every sample has a candidate load, and otherwise with 1. It exits with 2 for a file that it can't use, naming the line if a row is at fault, and with 3 if it couldn't write the report, or 141 if its pipe was closed.
 
-A large site of 5,000 loads takes well under a second, or a few if most of its labels are wrong. One of 50,000 loads and 10,000 samples takes about a second, or 10 to 20 if no label has a readable date or the log contradicts them all, and about a minute if no field of any label fits. A sample is printed under every run that it could be from, so labels that fit much of a large log, or many failures that fit none of it, make a very long report. Decisions for every load of such a site add about half a second, or 6 if one row names all of its loads and samples.
+A large site of 5,000 loads takes well under a second, or a few if most of its labels are wrong. One of 50,000 loads and 10,000 samples takes about a second, or 10 to 20 if no label has a readable date or the log contradicts them all, and about a minute if no field of any label fits. A sample is printed under every run that it could be from, so labels that fit much of a large log, or many failures that fit none of it, make a very long report. Decisions for every load of such a site add about half a second, or 6 if one row names all of its loads and samples. Its cubes in 101 weekly reports that repeat all their old rows, a million in all, take about 5 seconds.
 
 ## The three files
 They're CSV in UTF-8, with a row of headings. Other columns are ignored. Dates are written as 2026-11-02, and strengths are in MPa.
@@ -38,6 +38,41 @@ Put `;` between the parts if a load went into several. A log is refused if a par
 
 **The cubes** have a row for each cube: `sample`, `cube`, `ticket`, `date` (when it was cast), `mix`, `age` (in days) and `strength`. Leave the strength blank until the cube is crushed. In the ticket, date and mix, write `?` for one unreadable character and `*` for any number, or leave the field blank.
 
+## Several laboratory reports
+    pours RULES LOADS CUBES... [--decisions FILE]
+
+Give one or more files of cubes, oldest first. Each has its own headings, and may have no rows. A sample is known by its name in all of them, and a cube by its sample and its own name. A later row brings a due cube's age and strength up to date, and a repeated row changes nothing.
+
+In example/week1.csv, S2's cubes are due:
+
+    sample,cube,ticket,date,mix,age,strength
+    S1,a,1042,2026-11-02,C30/37,28,41.5
+    S1,b,1042,2026-11-02,C30/37,28,42.5
+    S2,a,110?,2026-11-09,C40/50,28,
+    S2,b,110?,2026-11-09,C40/50,28,
+
+example/week2.csv repeats an old row, and gives their results. One was crushed a day later than planned.
+
+    sample,cube,ticket,date,mix,age,strength
+    S1,b,1042,2026-11-02,C30/37,28,42.5
+    S2,a,110?,2026-11-09,C40/50,28,43
+    S2,b,110?,2026-11-09,C40/50,29,44.5
+
+Read them together:
+
+    out/pours example/rules.csv example/loads.csv example/week1.csv example/week2.csv
+
+The report begins:
+
+    6 parts: 3 in doubt, 2 undersampled, 0 awaiting results, 1 supported
+
+    Column 1: in doubt
+      loads 1107, 1108 in run 1107 to 1108 of C40/50 on 2026-11-09: in doubt
+        S2, perhaps from one of 1107, 1108: failed, 43.75 against a minimum of 46 (day 28: 43; day 29: 44.5)
+        no sample counts for this run
+
+A row is refused, by its file and line, if its sample had another ticket, date or mix on any earlier row, or if its own file has already listed the cube. So is a row that gives a crushed cube another strength or age, or lists it as due again, since the earlier result would vanish. If that happens, check the order of the files: a shell puts week10.csv before week2.csv. If the laboratory has really corrected a result, correct the earlier files too.
+
 ## How it decides
 A *pour* is one mix on one date. Its loads are cut, in order, into *runs* as long as the rules allow, and each needs one sample. A single truck that's over `run_m3` is a run that needs a sample for each `run_m3` or part of it. A sample's *candidates* are the loads that fit its label. It counts for a run only if all of them are in that run, but it can count against any run that has one. A label that fits no load supports nothing, but a failure is never lost: at worst, every load is its candidate.
 
@@ -53,14 +88,14 @@ A run gets the first finding that applies, and a part gets that of its worst run
 NOTES.md has the finer points, and one open question.
 
 ## Closing a finding
-`--decisions FILE` gives the engineer's decisions, in a fourth CSV file.
+`--decisions FILE` gives the engineer's decisions, in another CSV file.
 
 | Column | Meaning |
 |-|-|
 | ref | The signed record's reference. Rows may share one. |
 | part, date, tickets | One part, and loads that went into it on that date, with `;` between. |
 | action | `accepted` or `removed`. |
-| samples, lowest | The samples that the engineer considered, with `;` between, and the lowest cube strength allowed for. Fill in both or neither. |
+| samples, lowest | The samples that the engineer considered, from any of the laboratory's files, with `;` between, and the lowest cube strength allowed for. Fill in both or neither. |
 
 A row closes loads in its own part only, and all samples and groups count as before. `removed` closes its loads whatever the samples show. `accepted` closes those that aren't supported, if that one row covers every sample that's against the load. A mere lack of samples needs no covering.
 
@@ -98,7 +133,9 @@ The proofs cover any site. They start from the rows of the files and end at the 
 
 **Reading**
 - If the log is accepted, it has as many loads as rows, each with a part, and no ticket twice on one date. Each mix's loads are together, in order of date and time, and that's the order in which results count as consecutive.
-- If the laboratory's file is accepted, it has as many cubes as rows, and no two samples with one name.
+- If the laboratory's files are accepted, no two samples have one name. Each file adds one cube for each row whose cube is new, so a single file has as many cubes as rows. A cube is in its row's sample, with the age and strength of its latest row.
+- Once a cube has a strength, no later file changes that or its age, or removes it.
+- Samples and cubes are in the order that they first appeared, and a sample has the spelling and label of its first row. The same rows in the same order give the same samples however they're cut into files, provided that those are accepted.
 - If the file of decisions is accepted, it has a decision for each row. That's only about loads with the row's date and one of its tickets, in the row's part.
 
 **Runs and samples**
@@ -122,8 +159,8 @@ The proofs cover any site. They start from the rows of the files and end at the 
 - Adding a decision makes no part supported, and changes the finding of no part or load that it doesn't name.
 
 ## What's only tested
-The real command runs on generated sites, and its whole report and exit code are compared with those of a plain model (src/model.tests). The sites have up to 3 mixes with rules of their own, 10 loads, 7 samples and 8 decisions, with times, and with labels that are blank, smudged or misread. That, and examples, are all that check:
-- That a good file is accepted, that each cell ends up in the right field and each cube in the right sample, and that loads with no time or the same time keep the log's order.
+The real command runs on generated sites, and its whole report and exit code are compared with those of a plain model (src/model.tests). The sites have up to 3 mixes with rules of their own, 10 loads, 7 samples and 8 decisions, with times, and with labels that are blank, smudged or misread. Their cubes come in one file, or in weekly reports with due and repeated rows. That, and examples, are all that check:
+- That a good file is accepted, that each cell ends up in the right field, that the command reads all of the laboratory's files in the order given, and that loads with no time or the same time keep the log's order.
 - That names are compared without regard to case, spaces or invisible characters, that a blank field fits anything, and which fields show a letter or a digit.
 - That a decision gets all the loads of its row, and the row's action, samples and lowest strength.
 - The line that each decision gets in the report, and the samples that it's said not to cover.
@@ -132,12 +169,13 @@ The real command runs on generated sites, and its whole report and exit code are
 
 Other tests check:
 - That a file is split into the right rows, and that stray quotes can't swallow one.
+- That the pieces of an accepted laboratory file are accepted too, and give the same report and exit code.
 - That a list of parts gives just those parts, or is refused for a comma or a line break.
-- That bad files are refused, including a repeated cube and a bad decision, and that damaged ones cause no crash.
+- That bad files are refused, including a cube that's twice in one file, a changed label and a bad decision, and that damaged ones cause no crash.
 - Smudges on names that aren't ASCII.
 - That the proofs' definition of a weak group is the right one. The search is compared with trying every reading of the labels, one at a time.
 - That no part comes out of doubt when a failed sample's stronger cubes are lost, uncrushed or late.
-- Sites of 50,000 loads, with and without decisions, and exit code 3.
+- Sites of 50,000 loads, with and without decisions or weekly reports, and exit code 3.
 
 ## What's checked at run time
 The proofs don't show that the program finishes, and they rely on the claims of Stet's own libraries. Some indexes and sums are checked as it runs. If one were wrong, it would stop with exit code 101, and not go on with a wrong finding.
