@@ -129,39 +129,46 @@ Add `--decisions example/decisions.csv` to the command above, and the report inc
         NCR-8: accepted 1107, 1108
 
 ## What's proved
-The proofs cover any site. They start from the rows of the files and end at the findings, before those are put into words.
+The proofs cover any site, with three limits:
+- They start from the loads, rules, cubes and decisions as they were read, and end at the findings. Beyond what's under "Reading", it's only tested that the files are read rightly, and that the findings are printed.
+- Things are known by their names. Sample 02 and sample 2 are two samples, so a row that's repeated under another spelling counts twice. The same goes for cubes, and `Column 1` and `Column1` are two parts.
+- A sample is taken to be from one of its candidates, and "any reading of the labels" means any choice among those. So a misread label that fits another load is believed, and a sample with no candidates is in no group, even if its result would make one weak.
 
 **Reading**
 - If the log is accepted, it has as many loads as rows, each with a part, and no ticket twice on one date. Each mix's loads are together, in order of date and time, and that's the order in which results count as consecutive.
-- If the laboratory's files are accepted, no two samples have one name. Each file adds one cube for each row whose cube is new, so a single file has as many cubes as rows. A cube is in its row's sample, with the age and strength of its latest row.
+- If the laboratory's files are accepted, no two samples have one name. Every cube that they list is there once, in its own sample, with the age and strength of its latest row. There are no others.
 - Once a cube has a strength, no later file changes that or its age, or removes it.
-- Samples and cubes are in the order that they first appeared, and a sample has the spelling and label of its first row. The same rows in the same order give the same samples however they're cut into files, provided that those are accepted.
-- If the file of decisions is accepted, it has a decision for each row. That's only about loads with the row's date and one of its tickets, in the row's part.
+- Samples and cubes are in the order that they first appeared, and a sample has the spelling and label of its first row. Cutting the rows into several files, in the same order, gives the same samples, if those files are accepted.
+- If the file of decisions is accepted, each row gives one decision, which reaches no part, date or ticket that the row doesn't name.
 
 **Runs and samples**
 - Every load is in exactly one run. A run has one mix and one date, and keeps to the limits, unless it's a single truck that's over the volume. No run ends while the next load could have joined it.
-- A field of a label fits an ASCII ticket, date or mix just when it could have said that, with `?` for one character and `*` for any number. One that spells a logged ticket or a mix's name right fits no other ASCII name. A sample's candidates are all the loads that its label fits, or else those that NOTES.md gives for a label that fits none.
-- A sample has a result just when enough cubes were crushed at the final age and none is still due, and the result is their mean. An early cube changes neither the result nor whether it passes, and a sample with only early cubes is still awaited.
+- A field of a label fits an ASCII ticket, date or mix just when it could have said that, with `?` for one character and `*` for any number. If it spells a logged ticket or a mix's name right, it fits no other ASCII name.
+- A sample's candidates are all the loads that its label fits, or else those that NOTES.md gives for a label that fits none.
+- A sample has a result just when enough cubes were crushed at the final age and no more are due at that age. The result is their mean, rounded down to 0.01 MPa, and groups use that rounded figure.
+- An early cube changes neither the result nor whether it passes, and a sample with only early cubes is still awaited.
 
 **Findings**
-- Each run gets exactly the finding in the table under "How it decides", so it's neither better nor worse than its samples call for. The samples behind it are those that could be from it, once each. It's found to lack samples just when too few count for it, even if it's also in doubt.
-- A run is supported only if it has a sample whose label fits that run and no other, with enough cubes crushed at the final age, averaging at least the minimum. It has enough of those that none stands for more than `run_m3`, however large a truck is.
+- Each run gets exactly the finding in the table under "How it decides", so it's neither better nor worse than its samples call for. The samples behind it are those that could be from it, once each. It's found to lack samples just when too few count for it, even if it's also in doubt. A sample that missed its final age and was crushed late doesn't count, and isn't awaited.
+- A run is supported only if it has a sample whose label fits that run and no other, with enough cubes crushed at the final age, averaging at least the minimum. A truck that's over `run_m3` needs one such sample for each `run_m3` or part of it.
 - A sample that has no result, or whose label fits no load, never makes a run supported: a run that's supported with it would be supported without it.
 - If a sample is too weak for any run that it could be from, all of those runs are in doubt.
 - If a sample is found to fail, or is too weak for every mix, and the log has any load, some run is in doubt, whatever the label says.
-- If any reading of the labels makes a weak group, every run from its first result to its last is in doubt. A group that a finding names is such a group: it has the rule's number of samples, each of which could be from that mix, and has a result or has failed its minimum without one. None is there twice, and no result is left out that has to lie between its ends. A failure with no result stands for the figure that NOTES.md gives, may always be left out, and doesn't count towards a mix's results.
-- Every part in the log gets the finding of its worst load, and has the loads that went into it and no others. A load has its run's finding, except in a part where it's closed.
+- If any reading of the labels makes a weak group, every run from its first result to its last is in doubt.
+- A group that a finding names really is weak on some reading. It has the rule's number of different samples, all of which could be of that mix, and it skips no result that has to lie between its ends.
+- A sample that failed a mix's minimum with no result may stand in that mix's groups, with the figure that NOTES.md gives. Groups are tried both with and without it, and it doesn't count as one of the mix's results.
+- Every part in the log gets the finding of its worst load, and has the loads that went into it and no others. A load has its run's finding, except in a part where it's closed. It's only tested that in doubt ranks as worse than undersampled, and that as worse than awaiting results.
 - The site is found all clear just when every load is supported or closed in each of its parts, and every sample has a candidate.
 
 **Decisions**
 - A load is closed in a part just when some one decision names it there, and either removes it, or accepts it while it isn't supported and covers every sample that's against it.
-- An acceptance closes a load only if it covers every failed sample that could be from its run, and every unsound one in any weak group that reaches it, on any reading of the labels.
+- An acceptance closes a load only if it covers every failed sample that could be from its run, and every unsound one in any weak group that reaches it, on any reading of the labels. Covering ignores cubes crushed before the `final_age` of the load's mix, however low, even if they failed the sample for another mix that it could be.
 - Adding a decision makes no part supported, and changes the finding of no part or load that it doesn't name.
 
 ## What's only tested
 The real command runs on generated sites, and its whole report and exit code are compared with those of a plain model (src/model.tests). The sites have up to 3 mixes with rules of their own, 10 loads, 7 samples and 8 decisions, with times, and with labels that are blank, smudged or misread. Their cubes come in one file, or in weekly reports with due and repeated rows. That, and examples, are all that check:
 - That a good file is accepted, that each cell ends up in the right field, that the command reads all of the laboratory's files in the order given, and that loads with no time or the same time keep the log's order.
-- That names are compared without regard to case, spaces or invisible characters, that a blank field fits anything, and which fields show a letter or a digit.
+- That names are compared without regard to case, extra spaces or invisible characters, that a blank field fits anything, and which fields show a letter or a digit.
 - That a decision gets all the loads of its row, and the row's action, samples and lowest strength.
 - The line that each decision gets in the report, and the samples that it's said not to cover.
 - The counts that the report gives of a run's samples and a mix's results, when there are too few.
