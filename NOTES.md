@@ -1,8 +1,5 @@
 # Notes
 
-## Open questions
-- **May a later report change a cube that's already been crushed?** The ticket says that a later row brings a cube's age and strength up to date. But replacing a measured result would drop it unseen, against rule 7, and could wipe out a failure. So a later file that gives a crushed cube another strength or age, or lists it as due again, is refused. For now, a laboratory's real correction has to be made by hand in the earlier files. If corrections should be accepted, how should the report show the old result, and does a failure that's corrected still bring doubt?
-
 ## Rules that must always hold
 1. A part is never called supported unless every load in it is covered by a sample that passed.
 2. A sample speaks only for its own mix and its own run of loads, and never for more loads or more concrete than the project allows.
@@ -15,6 +12,7 @@
 9. An acceptance closes a load only if it covers every failed sample that could be from its run, and every unsound one in any weak group that reaches it.
 10. A decision never makes a part supported, and changes nothing for a part or a load that it doesn't name.
 11. Cutting an accepted laboratory file's rows into several files, given in the same order, changes neither the report nor the exit code.
+12. A later report never changes a cube that's been crushed. A row that gives it another strength or age, or lists it as due again, is refused.
 
 ## Other rules
 - Names, tickets and headings are compared without regard to case or extra spaces. A no-break space is a space, and an invisible character, such as a zero-width space, is left out. Any spelling is a part, as there's no list to check it against. A part is shown as it was first spelled in the order of the runs.
@@ -50,7 +48,7 @@
 - They're read in the order given. Each needs its own headings, even if it has no rows.
 - A sample is known by its name in all of them, and a cube by its sample and its own name. Samples, cubes and labels keep the order and spelling that they first appeared with.
 - All of a sample's rows need the same ticket, date and mix, whichever files they're in, so a later file can't clear up a smudge. One file can't list a cube twice. Either is refused at the later row.
-- While a cube is due, a later file's row replaces its age and strength. Once it's crushed, a later row has to repeat both, or it's refused.
+- While a cube is due, a later file's row replaces its age and strength. Once it's crushed, a later row has to repeat both, so a laboratory's correction has to be made in the earlier files too.
 - A cube that a later file leaves out stays as it was. A file that's given twice is read twice, like any other repeat.
 
 ## Decisions

@@ -85,7 +85,7 @@ A run gets the first finding that applies, and a part gets that of its worst run
 | awaiting results | A sample that could be from the run has no final result yet. Or its result is under `min_mean`, and the mix has too few results to fill a group. |
 | supported | Otherwise. |
 
-NOTES.md has the finer points, and one open question.
+NOTES.md has the finer points.
 
 ## Closing a finding
 `--decisions FILE` gives the engineer's decisions, in another CSV file.
