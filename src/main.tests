@@ -1372,3 +1372,79 @@ test "weekly reports give the model's report on the cubes as they end up" (seed:
     () => expect_as_modelled(site, site.weekly_reports(edit rng)),
   )
 }
+
+test "a sample with one cube over twice another is judged by its weakest" with scenarios {
+  mix_rules = rules_heading + "C30/37,1,,28,30,2,33,,"
+  loads = """
+    101,2026-11-02,C30/37,8,Bay 1
+    102,2026-11-02,C30/37,8,Bay 2
+    103,2026-11-02,C30/37,8,Bay 3
+    104,2026-11-02,C30/37,8,Bay 4
+    """
+  cubes = """
+    S1,a,101,2026-11-02,C30/37,28,20
+    S1,b,101,2026-11-02,C30/37,28,215
+    S2,a,102,2026-11-02,C30/37,28,22
+    S2,b,102,2026-11-02,C30/37,28,44
+    S3,a,103,2026-11-02,C30/37,28,44.01
+    S3,b,103,2026-11-02,C30/37,28,22
+    S4,a,104,2026-11-02,C30/37,28,15
+    S4,b,104,2026-11-02,C30/37,28,52
+    S4,c,104,2026-11-02,C30/37,28,
+    """
+  expect_report_under(mix_rules, loads, cubes, 1, """
+    4 parts: 3 in doubt, 0 undersampled, 0 awaiting results, 1 supported
+
+    Bay 1: in doubt
+      load 101 in run 101 of C30/37 on 2026-11-02: in doubt
+        S1, from 101: failed, 20 against a minimum of 33, by its weakest cube (day 28: 20, 215)
+
+    Bay 3: in doubt
+      load 103 in run 103 of C30/37 on 2026-11-02: in doubt
+        S3, from 103: failed, 22 against a minimum of 33, by its weakest cube (day 28: 44.01, 22)
+
+    Bay 4: in doubt
+      load 104 in run 104 of C30/37 on 2026-11-02: in doubt
+        S4, from 104: failed, with cubes under a minimum of 33 (day 28: 15, 52, due)
+
+    Bay 2: supported
+      load 102 in run 102 of C30/37 on 2026-11-02: supported
+        S2, from 102: passed, 33 against a minimum of 33 (day 28: 22, 44)
+    """)
+}
+
+test "such a sample stands in a group by its weakest cube, even if it passed" with scenarios {
+  mix_rules = rules_heading + "C30/37,1,,28,30,2,33,3,38"
+  loads = """
+    101,2026-11-02,C30/37,8,Bay 1
+    102,2026-11-02,C30/37,8,Bay 2
+    103,2026-11-02,C30/37,8,Bay 3
+    """
+  cubes = """
+    S1,a,101,2026-11-02,C30/37,28,36
+    S1,b,101,2026-11-02,C30/37,28,36
+    S2,a,102,2026-11-02,C30/37,28,35
+    S2,b,102,2026-11-02,C30/37,28,355
+    S3,a,103,2026-11-02,C30/37,28,37
+    S3,b,103,2026-11-02,C30/37,28,37
+    S3,c,103,2026-11-02,C30/37,7,17
+    """
+  expect_report_under(mix_rules, loads, cubes, 1, """
+    3 parts: 3 in doubt, 0 undersampled, 0 awaiting results, 0 supported
+
+    Bay 1: in doubt
+      load 101 in run 101 of C30/37 on 2026-11-02: in doubt
+        S1, from 101: passed, 36 against a minimum of 33 (day 28: 36, 36)
+        results S1, S2, S3, taken as consecutive: failed, averaging 36 against a minimum of 38
+
+    Bay 2: in doubt
+      load 102 in run 102 of C30/37 on 2026-11-02: in doubt
+        S2, from 102: passed, 35 against a minimum of 33, by its weakest cube (day 28: 35, 355)
+        results S1, S2, S3, taken as consecutive: failed, averaging 36 against a minimum of 38
+
+    Bay 3: in doubt
+      load 103 in run 103 of C30/37 on 2026-11-02: in doubt
+        S3, from 103: passed, 37 against a minimum of 33 (day 28: 37, 37; day 7: 17)
+        results S1, S2, S3, taken as consecutive: failed, averaging 36 against a minimum of 38
+    """)
+}
