@@ -34,6 +34,11 @@ pub fn final_result(cubes: [Cube], final: FinalTest) -> Mpa? {
   claim (result is not none) == is_complete(cubes, final)
   claim if result is some(mean) { mean.units == final_mean(cubes, final) }
 
+  // However strong one cube is said to be, it can't lift the result to over twice another.
+  claim if result is some(value) {
+    every cube in crushed_on_time(cubes, final) { value.units <= 2 * cube.units }
+  }
+
   strengths = final_strengths(cubes, final)
   if strengths.size < final.cubes or has_final_cube_due(cubes, final) { return none }
   mean(strengths)
@@ -74,6 +79,13 @@ pub fn outcome(cubes: [Cube], final: FinalTest) -> Outcome {
 
   // However strong its early cubes are, a sample that has no others is still awaited.
   claim if cubes.all(cube => cube.age < final.age) { result is :awaiting }
+
+  // A final cube that's under the minimum is never made up for by one that's over twice as strong.
+  claim every low in crushed_on_time(cubes, final) {
+    every high in crushed_on_time(cubes, final) {
+      if low < final.min_result and high.units > 2 * low.units { result is :failed }
+    }
+  }
 
   late = late_strengths(cubes, final)
   if mean(final_strengths(cubes, final)) is some(so_far) and so_far < final.min_result {
