@@ -13,6 +13,7 @@
 10. A decision never makes a part supported, and changes nothing for a part or a load that it doesn't name.
 11. Cutting an accepted laboratory file's rows into several files, given in the same order, changes neither the report nor the exit code.
 12. A later report never changes a cube that's been crushed. A row that gives it another strength or age, or lists it as due again, is refused.
+13. No sample passes when one of its final cubes is under the minimum and another is more than twice as strong.
 
 ## Other rules
 - Names, tickets and headings are compared without regard to case or extra spaces. A no-break space is a space, and an invisible character, such as a zero-width space, is left out. Any spelling is a part, as there's no list to check it against. A part is shown as it was first spelled in the order of the runs.
@@ -30,13 +31,13 @@
 - If no load fits a whole label, the sample supports nothing. Its candidates are then the loads that differ in just one field, and any load whose ticket it gives clearly. If its mix fits none of theirs, it's also judged against every mix in the rules that does fit.
 - If that finds no load, take the loads that fit any field of the label that shows a letter or a digit, or every load if none does. The sample is judged against each mix in the rules that its mix fits or, if it fits none, against the mixes of those loads. If it fails for any, those loads are its candidates, and it's treated like any other sample that disagrees with the log.
 - A sample that still has no candidates changes no part's finding. It's counted in the report's first line, and listed at the end.
-- A sample has no result while one of its final cubes is still due, but it fails at once if those crushed so far average under the minimum.
+- A sample has no result while one of its final cubes is still due, but it fails at once if those crushed so far come to under the minimum. They come to their mean, or to the weakest if another is more than twice as strong.
 - A cube crushed after `latest_age` can't pass a sample, but fails it if it's under the minimum. A sample with such a cube, no result and no final cube due counts for no run.
 - One pass doesn't settle a run while another sample that could be from it has no final result yet.
 - The clock isn't consulted, so a result is awaited however overdue it is.
 - Results and their means are rounded down to 0.01 MPa.
 - Consecutive results are in the order of their loads, across dates. Groups overlap, and skip a sample that has neither failed nor got a result. Results from one load may come in either order.
-- A sample that fails a mix's minimum but has no result may stand in that mix's groups. Its figure is the mean of its final cubes so far if that's under the minimum, and otherwise its lowest late cube. Groups are tried both with and without it, and it doesn't count towards the mix having enough results.
+- A sample that fails a mix's minimum but has no result may stand in that mix's groups. Its figure is what its final cubes so far come to if that's under the minimum, and otherwise its lowest late cube. Groups are tried both with and without it, and it doesn't count towards the mix having enough results.
 - That goes a mix at a time, and so does rule 6. A sample with no result that failed only for another mix doesn't stand in this mix's groups, though its candidates of both mixes are in doubt.
 - Until a mix has enough results for a group, a run is supported only if each result that could be its own reaches the required mean by itself. So a small job may stay at "awaiting results".
 - A weak group reaches every run of the mix from its first result to its last, sampled or not. A smudged result that passed by itself only brings doubt where it could complete a weak group.

@@ -28,7 +28,7 @@ They're CSV in UTF-8, with a row of headings. Other columns are ignored. Dates a
 | mix | The mix's name. |
 | run_loads, run_m3 | The most loads, and the most cubic metres, that one sample may stand for. Blank means no limit. |
 | final_age, latest_age | The ages, in days, at which a cube counts as the final test. |
-| cubes | How many final cubes a sample needs. Their mean is its result. |
+| cubes | How many final cubes a sample needs. Their mean is its result, unless they're far apart (see "How it decides"). |
 | min_result | The lowest result that passes. |
 | consecutive, min_mean | Any this many results in a row must average at least this. Leave both blank for no such rule. |
 
@@ -75,6 +75,8 @@ A row is refused, by its file and line, if its sample had another ticket, date o
 
 ## How it decides
 A *pour* is one mix on one date. Its loads are cut, in order, into *runs* as long as the rules allow, and each needs one sample. A single truck that's over `run_m3` is a run that needs a sample for each `run_m3` or part of it. A sample's *candidates* are the loads that fit its label. It counts for a run only if all of them are in that run, but it can count against any run that has one. A label that fits no load supports nothing, but a failure is never lost: at worst, every load is its candidate.
+
+A sample's *result* is the mean of its final cubes. But if the strongest is more than twice the weakest, as when 21.5 is typed as 215, it's the weakest, and the report says "by its weakest cube". Smaller slips, and a slip in a lone cube, go unnoticed.
 
 A run gets the first finding that applies, and a part gets that of its worst run.
 
@@ -145,12 +147,13 @@ The proofs cover any site, with three limits:
 - Every load is in exactly one run. A run has one mix and one date, and keeps to the limits, unless it's a single truck that's over the volume. No run ends while the next load could have joined it.
 - A field of a label fits an ASCII ticket, date or mix just when it could have said that, with `?` for one character and `*` for any number. If it spells a logged ticket or a mix's name right, it fits no other ASCII name.
 - A sample's candidates are all the loads that its label fits, or else those that NOTES.md gives for a label that fits none.
-- A sample has a result just when enough cubes were crushed at the final age and no more are due at that age. The result is their mean, rounded down to 0.01 MPa, and groups use that rounded figure.
+- A sample has a result just when enough cubes were crushed at the final age and no more are due at that age. The result is their mean, rounded down to 0.01 MPa, or the weakest if another is more than twice as strong. Groups use that figure.
+- A sample fails if one of its final cubes is under the minimum and another is more than twice as strong, even while others are due.
 - An early cube changes neither the result nor whether it passes, and a sample with only early cubes is still awaited.
 
 **Findings**
 - Each run gets exactly the finding in the table under "How it decides", so it's neither better nor worse than its samples call for. The samples behind it are those that could be from it, once each. It's found to lack samples just when too few count for it, even if it's also in doubt. A sample that missed its final age and was crushed late doesn't count, and isn't awaited.
-- A run is supported only if it has a sample whose label fits that run and no other, with enough cubes crushed at the final age, averaging at least the minimum. A truck that's over `run_m3` needs one such sample for each `run_m3` or part of it.
+- A run is supported only if it has a sample whose label fits that run and no other, with enough cubes crushed at the final age, and a result of at least the minimum. A truck that's over `run_m3` needs one such sample for each `run_m3` or part of it.
 - A sample that has no result, or whose label fits no load, never makes a run supported: a run that's supported with it would be supported without it.
 - If a sample is too weak for any run that it could be from, all of those runs are in doubt.
 - If a sample is found to fail, or is too weak for every mix, and the log has any load, some run is in doubt, whatever the label says.
@@ -181,7 +184,7 @@ Other tests check:
 - That bad files are refused, including a cube that's twice in one file, a changed label and a bad decision, and that damaged ones cause no crash.
 - Smudges on names that aren't ASCII.
 - That the proofs' definition of a weak group is the right one. The search is compared with trying every reading of the labels, one at a time.
-- That no part comes out of doubt when a failed sample's stronger cubes are lost, uncrushed or late.
+- That no part comes out of doubt when a failed sample's stronger cubes are lost, uncrushed or late, unless that puts it back from its weakest cube to its mean.
 - Sites of 50,000 loads, with and without decisions or weekly reports, and exit code 3.
 
 ## What's checked at run time

@@ -311,7 +311,7 @@ pub spec fn has_too_few_results(
     and any sample in samples {
       could_be_from(sample, runs, known_mixes, run)
         and strength.is_complete(sample.cubes, mix.final)
-        and strength.final_mean(sample.cubes, mix.final) < rule.min_mean.units
+        and strength.final_value(sample.cubes, mix.final) < rule.min_mean.units
     }
 }
 

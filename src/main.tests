@@ -601,6 +601,7 @@ const phrases: List<Text> = [
   "perhaps from one of",
   ": passed",
   ": failed, 2",
+  "by its weakest cube",
   "with cubes under",
   "for another mix",
   "awaiting its",

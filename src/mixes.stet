@@ -16,7 +16,7 @@ pub data Mix { name: Name, run_limit: RunLimit, final: FinalTest, consecutive: C
 // The most concrete that one sample may stand for. A limit that's none doesn't apply.
 pub data RunLimit { loads: Count?, volume: Volume? }
 
-// A sample needs this many cubes, crushed between these ages, whose mean reaches `min_result`.
+// A sample needs this many cubes, crushed between these ages, whose result reaches `min_result`.
 pub data FinalTest { age: Days, latest_age: Days, cubes: Count, min_result: Strength }
   where age <= latest_age
 

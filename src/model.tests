@@ -131,9 +131,23 @@ fn Paired.has_cube_due(self, mix: Mix) -> Bool {
   @sample.cubes.any(cube => mix.final_age <= cube.age <= mix.latest_age and cube.strength is none)
 }
 
+pub fn Paired.goes_by_weakest(self, mix: Mix) -> Bool {
+  final = @crushed(mix.final_age, mix.latest_age).sorted()
+  not final.is_empty() and final[final.size - 1] > 2 * final[0]
+}
+
+fn Paired.so_far(self, mix: Mix) -> Int? {
+  final = @crushed(mix.final_age, mix.latest_age)
+  if final.is_empty() or @goes_by_weakest(mix) { final.min() } else { final.sum() / final.size }
+}
+
+fn Paired.fails_so_far(self, mix: Mix) -> Bool {
+  @so_far(mix) is some(strength) and strength < mix.min_result
+}
+
 pub fn Paired.result(self, mix: Mix) -> Int? {
   final = @crushed(mix.final_age, mix.latest_age)
-  if final.size < mix.cubes or @has_cube_due(mix) { none } else { final.sum() / final.size }
+  if final.size < mix.cubes or @has_cube_due(mix) { none } else { @so_far(mix) }
 }
 
 pub fn Paired.is_awaited(self, mix: Mix) -> Bool {
@@ -141,20 +155,14 @@ pub fn Paired.is_awaited(self, mix: Mix) -> Bool {
 }
 
 pub fn Paired.fails_as(self, mix: Mix) -> Bool {
-  final = @crushed(mix.final_age, mix.latest_age)
-  final.sum() < mix.min_result * final.size
+  @fails_so_far(mix)
     or @crushed(mix.latest_age + 1, 1000).any(strength => strength < mix.min_result)
 }
 
 // What it stands for in a group, if it may stand in one.
 fn Paired.figure(self, mix: Mix) -> Int? {
   if @result(mix) is not none or not @fails_as(mix) { return @result(mix) }
-  final = @crushed(mix.final_age, mix.latest_age)
-  if final.sum() < mix.min_result * final.size {
-    final.sum() / final.size
-  } else {
-    @crushed(mix.latest_age + 1, 1000).min()
-  }
+  if @fails_so_far(mix) { @so_far(mix) } else { @crushed(mix.latest_age + 1, 1000).min() }
 }
 
 pub fn Model.is_failing(self, paired: Paired) -> Bool {

@@ -99,11 +99,12 @@ fn Model.sample_line(self, load: Int, paired: Paired) -> Text {
 
 fn Model.verdict(self, paired: Paired, mix: Mix) -> Text {
   minimum = "a minimum of {mpa(mix.min_result)}"
+  how = if paired.goes_by_weakest(mix) { ", by its weakest cube" } else { "" }
   match paired.result(mix) {
-    some(result) if result < mix.min_result => "failed, {mpa(result)} against {minimum}"
+    some(result) if result < mix.min_result => "failed, {mpa(result)} against {minimum}{how}"
     _ if paired.fails_as(mix) => "failed, with cubes under {minimum}"
     _ if @is_failing(paired) => "failed for another mix that it could be"
-    some(result) => "passed, {mpa(result)} against {minimum}"
+    some(result) => "passed, {mpa(result)} against {minimum}{how}"
     _ if paired.is_awaited(mix) => "awaiting its {mix.final_age}-day result"
     else => "has no {mix.final_age}-day result, and later cubes don't count"
   }

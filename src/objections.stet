@@ -115,7 +115,7 @@ pub spec fn meets_every_minimum(cubes: [Cube], mix: Mix) -> Bool {
   strength.is_complete(cubes, mix.final)
     and not strength.is_weak(cubes, mix.final)
     and if mix.consecutive is some(rule) {
-      strength.final_mean(cubes, mix.final) >= rule.min_mean.units
+      strength.final_value(cubes, mix.final) >= rule.min_mean.units
     } else {
       true
     }

@@ -211,12 +211,13 @@ fn verdict(item: Evidence, mix: Mix) -> Text {
   final = mix.final
   result = strength.final_result(item.sample.cubes, final)
   minimum = "a minimum of {mpa(final.min_result)}"
+  basis = if strength.is_lopsided(item.sample.cubes, final) { ", by its weakest cube" } else { "" }
   match strength.outcome(item.sample.cubes, final) {
-    :failed if result is some(mean) and mean < final.min_result =>
-      "failed, {mpa(mean)} against {minimum}"
+    :failed if result is some(value) and value < final.min_result =>
+      "failed, {mpa(value)} against {minimum}{basis}"
     :failed => "failed, with cubes under {minimum}"
     _ if item.is_failing => "failed for another mix that it could be"
-    :passed => "passed, {mpa(result else panic("a pass has a result"))} against {minimum}"
+    :passed => "passed, {mpa(result else panic("a pass has a result"))} against {minimum}{basis}"
     :awaiting => "awaiting its {final.age}-day result"
     :missed => "has no {final.age}-day result, and later cubes don't count"
   }

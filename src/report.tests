@@ -38,7 +38,8 @@ fn parts_found(site: Site, finding: Str) -> Set<Text> {
 
 type Mishap = lost | not_crushed_yet | crushed_late
 
-// No site asks for more than three cubes, or allows a mean of under 30.
+// No site asks for more than three cubes, or allows a mean of under 30. Once no cube is left that's
+// over twice the weakest, the mean applies again, so only the doubt that's due to that has to stay.
 test "whatever befalls a failed sample's stronger cubes, no part comes out of doubt" (seed: u64) {
   var rng = random.new(seed)
   drawn = sites.draw(seed)
@@ -46,6 +47,10 @@ test "whatever befalls a failed sample's stronger cubes, no part comes out of do
     var site = copy drawn
     age = site.mixes[rng.below(site.mixes.size)].final_age
     strengths = List.filled_by(3, _ => rng.between(1000, 2999)).sorted()
+    twice = 2 * strengths[0]
+    site.samples[at].cubes =
+      strengths.map(strength => sites.Cube { age, strength: min(strength, twice) })
+    doubted_by_mean = parts_found(site, "in doubt")
     site.samples[at].cubes = strengths.map(strength => sites.Cube { age, strength })
     doubted = parts_found(site, "in doubt")
 
@@ -56,7 +61,9 @@ test "whatever befalls a failed sample's stronger cubes, no part comes out of do
         :crushed_late => site.samples[at].cubes[cube].age = 56
       }
 
-      expect parts_found(site, "in doubt").has_all(doubted)
+      still_doubted = parts_found(site, "in doubt")
+      expect still_doubted.has_all(doubted_by_mean)
+      if strengths[cube - 1] > twice { expect still_doubted.has_all(doubted) }
     }
   }
 }

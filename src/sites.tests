@@ -171,7 +171,7 @@ fn draw_field(edit rng: Rng, written: Str, others: [Text], rate: F64) -> Text {
   text
 }
 
-// The ages and strengths are on and beside the mix's limits.
+// The ages and strengths are on and beside the mix's limits, or twice or half of the usual.
 fn draw_cubes(edit rng: Rng, mix: Mix, rate: F64) -> List<Cube> {
   usual = mix.min_result + pick(edit rng, [0, 100, 499, 500, 501, 1100])
   count = if rng.chance(rate) { rng.between(1, 4) } else { mix.cubes }
@@ -188,6 +188,10 @@ fn draw_cubes(edit rng: Rng, mix: Mix, rate: F64) -> List<Cube> {
     }
 
     if rng.chance(rate) { cube.strength = mix.min_result - rng.between(0, 2) }
+    if rng.chance(rate / 2) {
+      cube.strength = pick(edit rng, [usual * 2, usual * 2 + 1, usual / 2, usual * 10])
+    }
+
     if rng.chance(rate / 2) { cube.strength = none }
     cubes.push(cube)
   }

@@ -23,25 +23,41 @@ fn has_final_cube_due(cubes: [Cube], final: FinalTest) -> Bool {
   cubes.any(cube => is_final(cube, final) and cube.strength is none)
 }
 
-// Rounds down, so that rounding never turns a failure into a pass.
-pub fn mean(strengths: [Strength]) -> Mpa? {
-  if strengths.is_empty() { return none }
+// Whether the strongest final cube is over twice the weakest, as it may be if one was mistyped.
+pub fn is_lopsided(cubes: [Cube], final: FinalTest) -> Bool {
+  claim result == are_far_apart(crushed_on_time(cubes, final))
+
+  strengths = final_strengths(cubes, final)
+  weakest = strengths.min() else return false
+  strengths.any(strength => strength.units > 2 * weakest.units)
+}
+
+// The mean of the final cubes that have been crushed, or the weakest if they're lopsided. It's
+// rounded down, so that rounding never turns a failure into a pass.
+fn strength_so_far(cubes: [Cube], final: FinalTest) -> Mpa? {
+  claim (result is none) == crushed_on_time(cubes, final).is_empty()
+  claim if result is some(value) { value.units == final_value(cubes, final) }
+  claim (result is some(value) and value < final.min_result) == falls_short(cubes, final)
+
+  strengths = final_strengths(cubes, final)
+  weakest = try strengths.min()
+  if is_lopsided(cubes, final) { return weakest }
   Mpa.units(strengths.sum(strength => strength.units) / strengths.size)
 }
 
-// The mean of the final cubes, once there are enough of them and no more are due.
+// The strength of the final cubes, once there are enough of them and no more are due.
 pub fn final_result(cubes: [Cube], final: FinalTest) -> Mpa? {
   claim (result is not none) == is_complete(cubes, final)
-  claim if result is some(mean) { mean.units == final_mean(cubes, final) }
+  claim if result is some(value) { value.units == final_value(cubes, final) }
 
   // However strong one cube is said to be, it can't lift the result to over twice another.
   claim if result is some(value) {
     every cube in crushed_on_time(cubes, final) { value.units <= 2 * cube.units }
   }
 
-  strengths = final_strengths(cubes, final)
-  if strengths.size < final.cubes or has_final_cube_due(cubes, final) { return none }
-  mean(strengths)
+  crushed = final_strengths(cubes, final).size
+  if crushed < final.cubes or has_final_cube_due(cubes, final) { return none }
+  strength_so_far(cubes, final)
 }
 
 // What the sample stands for in a group of consecutive results. That's its result or, if it has
@@ -52,9 +68,7 @@ pub fn figure(cubes: [Cube], final: FinalTest) -> Mpa? {
   claim if result is some(value) { is_complete(cubes, final) or value < final.min_result }
 
   if final_result(cubes, final) is some(whole) { return whole }
-  if mean(final_strengths(cubes, final)) is some(so_far) and so_far < final.min_result {
-    return so_far
-  }
+  if strength_so_far(cubes, final) is some(so_far) and so_far < final.min_result { return so_far }
 
   lowest = try late_strengths(cubes, final).min()
   if lowest < final.min_result { lowest } else { none }
@@ -88,7 +102,7 @@ pub fn outcome(cubes: [Cube], final: FinalTest) -> Outcome {
   }
 
   late = late_strengths(cubes, final)
-  if mean(final_strengths(cubes, final)) is some(so_far) and so_far < final.min_result {
+  if strength_so_far(cubes, final) is some(so_far) and so_far < final.min_result {
     :failed
   } else if late.any(strength => strength < final.min_result) {
     :failed
@@ -124,22 +138,35 @@ pub spec fn is_too_late(cubes: [Cube], final: FinalTest) -> Bool {
     and any cube in cubes { cube.age > final.latest_age and cube.strength is not none }
 }
 
-// In hundredths of an MPa, rounded down.
-pub spec fn final_mean(cubes: [Cube], final: FinalTest) -> Int {
-  on_time = crushed_on_time(cubes, final)
-  if on_time.size == 0 { 0 } else { on_time.sum(s => s.units) / on_time.size }
+spec fn are_far_apart(strengths: [Strength]) -> Bool {
+  any low in strengths {
+    any high in strengths { high.units > 2 * low.units }
+  }
 }
 
-// Enough cubes were crushed at the final age, and they average at least the minimum, exactly.
+// The final cubes' mean, rounded down, or the weakest if they're far apart. It's in hundredths of
+// an MPa.
+pub spec fn final_value(cubes: [Cube], final: FinalTest) -> Int {
+  on_time = crushed_on_time(cubes, final)
+  weakest = on_time.min() else return 0
+  if are_far_apart(on_time) { weakest.units } else { on_time.sum(s => s.units) / on_time.size }
+}
+
+// The final cubes average under the minimum, exactly, or are far apart and one is under it.
+spec fn falls_short(cubes: [Cube], final: FinalTest) -> Bool {
+  on_time = crushed_on_time(cubes, final)
+  on_time.sum(s => s.units) < final.min_result.units * on_time.size
+    or (are_far_apart(on_time) and any s in on_time { s < final.min_result })
+}
+
+// Enough cubes were crushed at the final age, and they don't fall short.
 pub spec fn meets_final_test(cubes: [Cube], final: FinalTest) -> Bool {
-  on_time = crushed_on_time(cubes, final)
-  on_time.size >= final.cubes and on_time.sum(s => s.units) >= final.min_result.units * on_time.size
+  crushed_on_time(cubes, final).size >= final.cubes and not falls_short(cubes, final)
 }
 
-// The final cubes average under the minimum, exactly, or a later cube is under it.
+// The final cubes fall short, or a later cube is under the minimum.
 pub spec fn is_weak(cubes: [Cube], final: FinalTest) -> Bool {
-  on_time = crushed_on_time(cubes, final)
-  on_time.sum(s => s.units) < final.min_result.units * on_time.size or any cube in cubes {
+  falls_short(cubes, final) or any cube in cubes {
     cube.age > final.latest_age and cube.strength is some(s) and s < final.min_result
   }
 }
@@ -149,18 +176,14 @@ pub spec fn has_figure(cubes: [Cube], final: FinalTest) -> Bool {
   is_complete(cubes, final) or is_weak(cubes, final)
 }
 
-// What it stands there for, in hundredths of an MPa: its result, or its final cubes' mean if that
+// What it stands there for, in hundredths of an MPa: its result, or its final cubes' value if that
 // has failed it, or else its lowest late cube.
 pub spec fn figure_of(cubes: [Cube], final: FinalTest) -> Int {
   opaque
 
-  claim if is_complete(cubes, final) { result == final_mean(cubes, final) }
+  claim if is_complete(cubes, final) { result == final_value(cubes, final) }
 
-  on_time = crushed_on_time(cubes, final)
-  if is_complete(cubes, final)
-      or on_time.sum(s => s.units) < final.min_result.units * on_time.size {
-    return final_mean(cubes, final)
-  }
+  if is_complete(cubes, final) or falls_short(cubes, final) { return final_value(cubes, final) }
 
   late = cubes.filter(cube => cube.age > final.latest_age).filter_map(cube => cube.strength)
   if late.min() is some(lowest) { lowest.units } else { 0 }

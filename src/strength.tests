@@ -12,6 +12,16 @@ test "the mean of the final cubes decides, and the minimum itself passes" {
   expect final_result(cubes_of([(28, 29), (30, 30.99)]), two_cubes) == 29.99
 }
 
+test "the weakest final cube decides if another is over twice as strong" {
+  expect final_result(cubes_of([(28, 20), (28, 40)]), two_cubes) == 30
+  expect final_result(cubes_of([(28, 40.01), (28, 35), (30, 20)]), two_cubes) == 20
+  expect outcome_of([(28, 20), (28, 215), (28, none)]) == :failed
+  expect outcome_of([(28, 30), (28, 215)]) == :passed
+
+  // Early and late cubes aren't compared.
+  expect final_result(cubes_of([(7, 10), (28, 29), (28, 31), (56, 90)]), two_cubes) == 30
+}
+
 test "an early cube neither passes nor fails a sample" {
   expect outcome_of([(7, 50), (27, 50)]) == :awaiting
   expect outcome_of([(7, 5), (7, 5)]) == :awaiting
@@ -38,6 +48,7 @@ fn figure_for(tests: [(Days, Strength?)]) -> Mpa? { figure(cubes_of(tests), two_
 
 test "a failure with no result stands for its final cubes if they're weak, or else a late one" {
   expect figure_for([(28, 20), (28, 25.01), (28, none)]) == 22.5
+  expect figure_for([(28, 20), (28, 215), (28, none)]) == 20
   expect figure_for([(28, 29), (56, 10)]) == 29
   expect figure_for([(28, 30), (56, 25), (56, 20), (7, 5)]) == 20
   expect figure_for([(28, 40), (28, 40), (56, 10)]) == 40
