@@ -1449,3 +1449,69 @@ test "such a sample stands in a group by its weakest cube, even if it passed" wi
         results S1, S2, S3, taken as consecutive: failed, averaging 36 against a minimum of 38
     """)
 }
+
+test "a spare result doesn't break up a weak group" with scenarios {
+  mix_rules = rules_heading + "C30/37,1,,28,30,1,33,3,38"
+  loads = """
+    101,2026-11-02,C30/37,8,Bay 1
+    102,2026-11-02,C30/37,8,Bay 2
+    103,2026-11-02,C30/37,8,Bay 3
+    """
+  cubes = """
+    S1,a,101,2026-11-02,C30/37,28,34
+    S2,a,102,2026-11-02,C30/37,28,43
+    S3,a,103,2026-11-02,C30/37,28,34
+    S4,a,102,2026-11-02,C30/37,28,43
+    """
+  expect_report_under(mix_rules, loads, cubes, 1, """
+    3 parts: 3 in doubt, 0 undersampled, 0 awaiting results, 0 supported
+
+    Bay 1: in doubt
+      load 101 in run 101 of C30/37 on 2026-11-02: in doubt
+        S1, from 101: passed, 34 against a minimum of 33 (day 28: 34)
+        results S1, S2, S3, taken as consecutive: failed, averaging 37 against a minimum of 38
+
+    Bay 2: in doubt
+      load 102 in run 102 of C30/37 on 2026-11-02: in doubt
+        S2, from 102: passed, 43 against a minimum of 33 (day 28: 43)
+        S4, from 102: passed, 43 against a minimum of 33 (day 28: 43)
+        results S1, S2, S3, taken as consecutive: failed, averaging 37 against a minimum of 38
+
+    Bay 3: in doubt
+      load 103 in run 103 of C30/37 on 2026-11-02: in doubt
+        S3, from 103: passed, 34 against a minimum of 33 (day 28: 34)
+        results S1, S2, S3, taken as consecutive: failed, averaging 37 against a minimum of 38
+    """)
+}
+
+test "a spare result doesn't give a mix enough results" with scenarios {
+  mix_rules = rules_heading + "C30/37,2,,28,30,1,33,3,38"
+  loads = """
+    101,2026-11-02,C30/37,8,Bay 1
+    102,2026-11-02,C30/37,8,Bay 1
+    211,2026-11-02,C30/37,8,Bay 2
+    212,2026-11-02,C30/37,8,Bay 2
+    """
+  cubes = """
+    S1,a,101,2026-11-02,C30/37,28,34
+    S2,a,21?,2026-11-02,C30/37,28,47
+    S3,a,211,2026-11-02,C30/37,28,43
+    """
+  expect_report_under(mix_rules, loads, cubes, 1, """
+    2 parts: 0 in doubt, 0 undersampled, 1 awaiting results, 1 supported
+
+    Bay 1: awaiting results
+      loads 101, 102 in run 101 to 102 of C30/37 on 2026-11-02: awaiting results
+        S1, from 101: passed, 34 against a minimum of 33 (day 28: 34)
+        the mix has 2 of the 3 results that must average 38
+
+    Bay 2: supported
+      loads 211, 212 in run 211 to 212 of C30/37 on 2026-11-02: supported
+        S2, from one of 211, 212: passed, 47 against a minimum of 33 (day 28: 47)
+        S3, from 211: passed, 43 against a minimum of 33 (day 28: 43)
+
+    Samples of uncertain identity
+      S2, labelled ticket 21?, date 2026-11-02, mix C30/37: fits several loads of one run, so it counts for that run (day 28: 47)
+        could be 211, 212 in run 211 to 212 of C30/37 on 2026-11-02
+    """)
+}
