@@ -9,6 +9,7 @@ import ./lab { Sample }
 import ./mixes { Mix }
 import ./pairing { is_rising }
 import ./runs { Run, are_enough, are_in_order }
+import ./spares
 import ./strength
 
 // From the worst to the best. A run is never `closed`, but its loads in a part may be.
@@ -204,6 +205,26 @@ pub proof fn only_a_matched_result_gives_support(
   consecutive.extra_sample_clears_nothing(runs, before, extra, after, known_mixes, run)
   if counts_for(extra, runs, run) {
     prove could_be_from(extra, runs, known_mixes, run) and is_due(extra, runs[run].mix)
+  }
+}
+
+// Wherever it's listed, a spare result takes no run out of doubt. Nor does a sample with no result,
+// such as a late one.
+pub proof fn doubt_is_not_sampled_away(
+  runs: [Run],
+  before: [Sample],
+  extra: Sample,
+  after: [Sample],
+  known_mixes: Map<Text, Mix>,
+  run: Int,
+) {
+  require are_in_order(runs), 0 <= run < runs.size, before.size + after.size < 1 << 48
+  require spares.is_spare(before + [extra] + after, before.size, runs, known_mixes)
+    or not strength.is_complete(extra.cubes, runs[run].mix.final)
+  claim if assess(runs, before + after, known_mixes) returns was
+      and assess(runs, before + [extra] + after, known_mixes) returns now
+      and was.findings[run].status is :in_doubt {
+    now.findings[run].status is :in_doubt
   }
 }
 

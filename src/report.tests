@@ -31,8 +31,9 @@ test "each part's finding matches the model's" (seed: u64) {
 
 // The names of the parts that the report gives this finding.
 fn parts_found(site: Site, finding: Str) -> Set<Text> {
-  lines =
-    lines_of(site.rules(), site.log(), site.lab_report()).filter(line => not line.starts_with(" "))
+  decided = site.decisions.map(rows => sites.decisions_file(rows))
+  lines = lines_of(site.rules(), site.log(), site.lab_report(), decided)
+    .filter(line => not line.starts_with(" "))
   Set.of(lines.filter_map(line => line.strip_suffix(": {finding}").map(name => copy name)))
 }
 
@@ -64,6 +65,41 @@ test "whatever befalls a failed sample's stronger cubes, no part comes out of do
       still_doubted = parts_found(site, "in doubt")
       expect still_doubted.has_all(doubted_by_mean)
       if strengths[cube - 1] > twice { expect still_doubted.has_all(doubted) }
+    }
+  }
+}
+
+// Few sites have a part that's in doubt only for a weak group, so this draws until one does.
+fn draw_with_weak_group(edit rng: Rng) -> Site {
+  loop {
+    site = sites.draw_decided(u64(rng.below(1 << 48)))
+    modelled = Model(site)
+    if Model { ..modelled, weak_groups: [] }.parts() != modelled.parts() { return site }
+  }
+}
+
+test "no part comes out of doubt if a truck with a result gets another that's no lower" (
+  seed: u64,
+) {
+  var rng = random.new(seed)
+  drawn = draw_with_weak_group(edit rng)
+  doubted = parts_found(drawn, "in doubt")
+  modelled = Model(drawn)
+  for at, paired in modelled.samples {
+    [load] = paired.candidates else continue
+    mix = modelled.mix_of(load)
+    result = paired.result(mix) else continue
+    if paired.is_contradicted { continue }
+
+    for gain in [0, 1, 2000] {
+      cube = sites.Cube { age: mix.final_age, strength: result + gain }
+      var extra = sites.Sample { ..paired.sample, name: "X", cubes: List.filled(mix.cubes, cube) }
+      if rng.chance(0.3) { extra.ticket = "" }
+      if rng.chance(0.3) { extra.mix = "" }
+
+      var site = copy drawn
+      site.samples.insert(rng.between(if gain == 0 { at + 1 } else { 0 }, site.samples.size), extra)
+      expect parts_found(site, "in doubt").has_all(doubted)
     }
   }
 }
