@@ -6,7 +6,7 @@
 3. No load, cube or sample is counted twice.
 4. An early test never stands in for the final one.
 5. If a sample fails, every load that it could have come from is in doubt, and so is every part that those loads went into, except where a decision closes the load in that part. So if the log has any load, some load is in doubt or closed, whatever the label says.
-6. A smudged label never hides a weak group of consecutive results, and a missing cube never keeps a failed sample out of one.
+6. A smudged label never hides a weak group of consecutive results, except where it leaves a truck's lower result uncertain, so that its other one isn't spare. A missing cube never keeps a failed sample out of one.
 7. Nothing in the files is silently dropped: it's in the report, or the file is refused.
 8. A sample with no result, or whose label fits no load, never makes a part supported.
 9. An acceptance closes a load only if it covers every failed sample that could be from its run, and every unsound one in any weak group that reaches it.
@@ -14,6 +14,7 @@
 11. Cutting an accepted laboratory file's rows into several files, given in the same order, changes neither the report nor the exit code.
 12. A later report never changes a cube that's been crushed. A row that gives it another strength or age, or lists it as due again, is refused.
 13. No sample passes when one of its final cubes is under the minimum and another is more than twice as strong.
+14. Adding a spare result, or a late sample with no result, never takes a part out of doubt.
 
 ## Other rules
 - Names, tickets and headings are compared without regard to case or extra spaces. A no-break space is a space, and an invisible character, such as a zero-width space, is left out. Any spelling is a part, as there's no list to check it against. A part is shown as it was first spelled in the order of the runs.
@@ -37,6 +38,7 @@
 - The clock isn't consulted, so a result is awaited however overdue it is.
 - Results and their means are rounded down to 0.01 MPa.
 - Consecutive results are in the order of their loads, across dates. Groups overlap, and skip a sample that has neither failed nor got a result. Results from one load may come in either order.
+- A spare result is compared by the rules of the shared load's mix, and "listed earlier" goes by where each sample first appeared. It can still make its run wait while the mix has too few results.
 - A sample that fails a mix's minimum but has no result may stand in that mix's groups. Its figure is what its final cubes so far come to if that's under the minimum, and otherwise its lowest late cube. Groups are tried both with and without it, and it doesn't count towards the mix having enough results.
 - That goes a mix at a time, and so does rule 6. A sample with no result that failed only for another mix doesn't stand in this mix's groups, though its candidates of both mixes are in doubt.
 - Until a mix has enough results for a group, a run is supported only if each result that could be its own reaches the required mean by itself. So a small job may stay at "awaiting results".

@@ -7,6 +7,7 @@ import ./lab { Sample }
 import ./mixes { Consecutive, Mix }
 import ./pairing { fits_the_log }
 import ./runs { Run, are_in_order }
+import ./spares { is_spare }
 import ./strength
 
 // A run has `too_few` results if its mix can't fill a group yet, and a result that could be the
@@ -26,6 +27,7 @@ pub fn verdicts(
     is_right(result[run], runs, samples_of(evidence), known_mixes, run)
   }
 
+  spare = spares.find(runs, evidence)
   var found = List.filled(runs.size, Verdict.clear), start = 0
   while start < runs.size {
     invariant every run in start..runs.size { found[run] is :clear }
@@ -33,7 +35,7 @@ pub fn verdicts(
     mix = runs[start].mix
     end = end_of_mix(runs, start)
     if mix.consecutive is some(rule) {
-      entries = entries_of(mix, start, end, evidence, proof_only(runs), known_mixes)
+      entries = entries_of(mix, start, end, evidence, spare, proof_only(runs), known_mixes)
       apply(rule, entries, edit found)
       proof entries_give_the_verdicts(
         entries,
@@ -73,6 +75,7 @@ fn entries_of(
   start: Int,
   end: Int,
   evidence: [Evidence],
+  spare: [Bool],
   runs: ProofOnly<[Run]>,
   known_mixes: ProofOnly<Map<Text, Mix>>,
 ) -> List<Entry> {
@@ -84,7 +87,7 @@ fn entries_of(
   for sample, item in evidence {
     invariant are_entries(entries, mix, runs, samples_of(evidence)[..sample], known_mixes)
 
-    if entry_for(sample, item, mix, start, end, runs, known_mixes) is some(entry) {
+    if entry_for(sample, item, spare[sample], mix, start, end, runs, known_mixes) is some(entry) {
       entries.push(entry)
     }
   }
@@ -95,6 +98,7 @@ fn entries_of(
 fn entry_for(
   sample: Size,
   item: Evidence,
+  has_spare: Bool,
   mix: Mix,
   start: Int,
   end: Int,
@@ -117,7 +121,8 @@ fn entry_for(
     places: candidates.flat_map(entry => entry.loads.map(load => Place { run: entry.run, load })),
     is_surely_here: candidates.size == item.origin.candidates.size
       and not item.origin.is_contradicted
-      and not is_stand_in,
+      and not is_stand_in
+      and not has_spare,
     is_stand_in,
   }
 
@@ -240,7 +245,7 @@ pub spec fn is_weak_group(
 
   // It has the rule's number of different samples, each of which has a result or has failed, and
   // could be from within it. Two of them could be its ends. It leaves out no result that has to lie
-  // between those, but may leave out a failure that has no result.
+  // between those, unless it's spare. It may leave out a sample that has no result.
   group.first <= group.last
     and group.last.run < runs.size
     and (every run in group.first.run..group.last.run + 1 { runs[run].mix == mix })
@@ -260,7 +265,8 @@ pub spec fn is_weak_group(
     })
     and (every at in 0..samples.size {
       if strength.is_complete(samples[at].cubes, mix.final)
-          and must_be_inside(group, samples, at, runs, known_mixes) {
+          and must_be_inside(group, samples, at, runs, known_mixes)
+          and not is_spare(samples, at, runs, known_mixes) {
         members.has(at)
       }
     })
@@ -307,7 +313,7 @@ pub spec fn has_too_few_results(
 
   mix = runs.get(run)?.mix else return false
   rule = mix.consecutive else return false
-  samples.count(sample => is_sure_result(sample, mix, runs, known_mixes)) < rule.size
+  results_among(samples.size, samples, mix, runs, known_mixes) < rule.size
     and any sample in samples {
       could_be_from(sample, runs, known_mixes, run)
         and strength.is_complete(sample.cubes, mix.final)
@@ -341,4 +347,19 @@ spec fn is_sure_result(sample: Sample, mix: Mix, runs: [Run], known_mixes: Map<T
   strength.is_complete(sample.cubes, mix.final)
     and could_stand_in_group(sample, mix, runs, known_mixes)
     and is_surely_of(sample, mix, runs, known_mixes)
+}
+
+// How many of the first `size` samples count towards the mix having enough results.
+spec fn results_among(
+  size: Int,
+  samples: [Sample],
+  mix: Mix,
+  runs: [Run],
+  known_mixes: Map<Text, Mix>,
+) -> Int {
+  range_list(0, size).count(at => {
+    samples.get(at) is some(sample)
+      and is_sure_result(sample, mix, runs, known_mixes)
+      and not is_spare(samples, at, runs, known_mixes)
+  })
 }

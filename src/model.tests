@@ -181,6 +181,20 @@ pub fn Model.is_failing(self, paired: Paired) -> Bool {
   possible.any(mix => paired.fails_as(mix))
 }
 
+fn Model.is_spare(self, paired: Paired) -> Bool {
+  var is_earlier = true
+  for other in @samples {
+    if other == paired { is_earlier = false }
+    [load] = other.candidates else continue
+    if other.is_contradicted or not paired.candidates.has(load) { continue }
+    own = paired.result(@mix_of(load)) else continue
+    theirs = other.result(@mix_of(load)) else continue
+    if theirs < own or (theirs == own and is_earlier) { return true }
+  }
+
+  false
+}
+
 fn subsets(items: [Paired], size: Int) -> List<List<Paired>> {
   if size == 0 { return [[]] }
   first = items.first() else return []
@@ -199,9 +213,12 @@ fn Model.find_weak_groups(self) -> List<WeakGroup> {
         paired.figure(mix) is not none and paired.candidates.any(at => first <= at <= last)
       })
 
-      trapped = between.filter(
-        paired => paired.result(mix) is not none and paired.is_surely(at => first < at < last)
-      )
+      trapped = between.filter(paired => {
+        paired.result(mix) is not none
+          and paired.is_surely(at => first < at < last)
+          and not @is_spare(paired)
+      })
+
       for members in subsets(between, rule.size) {
         has_ends = members.any(head => {
           head.candidates.has(first)
@@ -262,7 +279,9 @@ pub fn Model.too_few_results(self, load: Int) -> Int? {
   mix = @mix_of(load)
   rule = try mix.group
   results = @samples.count(paired => {
-    paired.result(mix) is not none and paired.is_surely(at => @mix_of(at) == mix)
+    paired.result(mix) is not none
+      and paired.is_surely(at => @mix_of(at) == mix)
+      and not @is_spare(paired)
   })
 
   needs_group = @possible_samples(load).any(paired => {

@@ -1,11 +1,50 @@
 // A truck's second sample says nothing new of the mix if it's no weaker than the first.
-import ./evidence { could_be_load }
+import ./evidence { Evidence, could_be_load }
 import ./groups { Place }
 import ./lab { Sample }
-import ./mixes { Mix }
-import ./pairing { fits_the_log }
+import ./mixes { Mix, Mpa }
+import ./pairing { Origin, fits_the_log }
 import ./runs { Run }
 import ./strength
+
+// Of two equal results, the one that's listed first ranks as the lower.
+data Rank { result: Mpa, sample: Size }
+
+Rank is Ordered
+
+// For each sample, whether it has a spare result.
+pub fn find(runs: [Run], evidence: [Evidence]) -> List<Bool> {
+  lowest = lowest_by_load(runs, evidence)
+  List.filled_by(evidence.size, at => is_above(lowest, at, evidence[at], runs))
+}
+
+// The lowest result that's certainly from each load.
+fn lowest_by_load(runs: [Run], evidence: [Evidence]) -> Map<Place, Rank> {
+  var lowest = Map<Place, Rank>()
+  for sample, item in evidence {
+    place = certain_load(item.origin) else continue
+    result = strength.final_result(item.sample.cubes, runs[place.run].mix.final) else continue
+    if lowest.get(place) is some(other) and other.result <= result { continue }
+    lowest[place] = Rank { result, sample }
+  }
+
+  lowest
+}
+
+fn certain_load(origin: Origin) -> Place? {
+  run = try origin.certain_run()
+  [load] = origin.candidates[0].loads else return none
+  Place { run, load }
+}
+
+// Whether the sample's result ranks above the lowest of some load that it could be from.
+fn is_above(lowest: Map<Place, Rank>, sample: Size, item: Evidence, runs: [Run]) -> Bool {
+  item.origin.candidates.any(entry => entry.loads.any(load => {
+    lowest.get(Place { run: entry.run, load }) is some(other)
+      and strength.final_result(item.sample.cubes, runs[entry.run].mix.final) is some(result)
+      and other < Rank { result, sample }
+  }))
+}
 
 // The result could be from a load that another result is certainly from, and that other is lower,
 // or equal and listed earlier.
