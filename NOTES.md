@@ -1,5 +1,8 @@
 # Notes
 
+## Open questions
+- **Should a failed sample with no result make its truck's stronger result spare?** The ticket says that only another result does. But take trucks of 40, 30 and 40, with a second sample of 60 from the middle one. If one of the 30's cubes went missing, the 60 would keep it out of its weak group, against rule 6. So for now, groups are also tried without a result that would be spare if a failed sample's figure were a result. It still counts towards the mix having enough results.
+
 ## Rules that must always hold
 1. A part is never called supported unless every load in it is covered by a sample that passed.
 2. A sample speaks only for its own mix and its own run of loads, and never for more loads or more concrete than the project allows.

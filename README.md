@@ -87,11 +87,11 @@ A run gets the first finding that applies, and a part gets that of its worst run
 | awaiting results | A sample that could be from the run has no final result yet. Or its result is under `min_mean`, and the mix has too few results to fill a group. |
 | supported | Otherwise. |
 
-A result is *spare* if it could be from a load that another result is certainly from, and that other is lower, or equal and listed earlier. "Certainly" means that its whole label fits that load alone. Groups are tried both with and without each spare result, and it doesn't count towards the mix having enough results. It still counts for its run.
+A result is *spare* if it could be from a load that another result is certainly from, and that other is lower, or equal and listed earlier. "Certainly" means that its whole label fits that load alone. Groups are tried both with and without each spare result, and it doesn't count towards the mix having enough results. It still counts for its run. Groups are also tried without a result that's only above a failed sample with no result in that way, so that a missing cube can't hide the failure's group.
 
 A smudged label never hides a weak group, with one limit. If a truck was sampled twice and the lower result isn't certainly from it, neither is spare. Both then count, and the higher may break up a group that a clear label would have shown to be weak.
 
-NOTES.md has the finer points.
+NOTES.md has the finer points, and the open questions.
 
 ## Closing a finding
 `--decisions FILE` gives the engineer's decisions, in another CSV file.

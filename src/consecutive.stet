@@ -7,7 +7,7 @@ import ./lab { Sample }
 import ./mixes { Consecutive, Mix }
 import ./pairing { fits_the_log }
 import ./runs { Run, are_in_order }
-import ./spares { is_spare }
+import ./spares { Standing, is_optional, is_spare }
 import ./strength
 
 // A run has `too_few` results if its mix can't fill a group yet, and a result that could be the
@@ -27,7 +27,7 @@ pub fn verdicts(
     is_right(result[run], runs, samples_of(evidence), known_mixes, run)
   }
 
-  spare = spares.find(runs, evidence)
+  standings = spares.standings(runs, evidence)
   var found = List.filled(runs.size, Verdict.clear), start = 0
   while start < runs.size {
     invariant every run in start..runs.size { found[run] is :clear }
@@ -35,7 +35,7 @@ pub fn verdicts(
     mix = runs[start].mix
     end = end_of_mix(runs, start)
     if mix.consecutive is some(rule) {
-      entries = entries_of(mix, start, end, evidence, spare, proof_only(runs), known_mixes)
+      entries = entries_of(mix, start, end, evidence, standings, proof_only(runs), known_mixes)
       apply(rule, entries, edit found)
       proof entries_give_the_verdicts(
         entries,
@@ -75,7 +75,7 @@ fn entries_of(
   start: Int,
   end: Int,
   evidence: [Evidence],
-  spare: [Bool],
+  standings: [Standing],
   runs: ProofOnly<[Run]>,
   known_mixes: ProofOnly<Map<Text, Mix>>,
 ) -> List<Entry> {
@@ -87,7 +87,8 @@ fn entries_of(
   for sample, item in evidence {
     invariant are_entries(entries, mix, runs, samples_of(evidence)[..sample], known_mixes)
 
-    if entry_for(sample, item, spare[sample], mix, start, end, runs, known_mixes) is some(entry) {
+    if entry_for(sample, item, standings[sample], mix, start, end, runs, known_mixes)
+        is some(entry) {
       entries.push(entry)
     }
   }
@@ -98,7 +99,7 @@ fn entries_of(
 fn entry_for(
   sample: Size,
   item: Evidence,
-  has_spare: Bool,
+  standing: Standing,
   mix: Mix,
   start: Int,
   end: Int,
@@ -115,14 +116,15 @@ fn entry_for(
   candidates = item.origin.candidates.filter(entry => start <= entry.run < end)
   if candidates.is_empty() { return none }
   is_stand_in = strength.final_result(item.sample.cubes, mix.final) is none
+  is_sure = candidates.size == item.origin.candidates.size
+    and not item.origin.is_contradicted
+    and not is_stand_in
   found = Entry {
     sample,
     result: try strength.figure(item.sample.cubes, mix.final),
     places: candidates.flat_map(entry => entry.loads.map(load => Place { run: entry.run, load })),
-    is_surely_here: candidates.size == item.origin.candidates.size
-      and not item.origin.is_contradicted
-      and not is_stand_in
-      and not has_spare,
+    is_surely_here: is_sure and not standing.is_optional,
+    is_counted: is_sure and not standing.is_spare,
     is_stand_in,
   }
 
@@ -148,13 +150,13 @@ fn apply(rule: Consecutive, entries: [Entry], edit verdicts: [Verdict]) {
 fn mark_too_few(rule: Consecutive, entries: [Entry], edit verdicts: [Verdict]) {
   claim every run in 0..verdicts.size {
     if lacks_entries(entries, rule, run) {
-      verdicts[run] is :too_few(results) and results == entries.count(entry => entry.is_surely_here)
+      verdicts[run] is :too_few(results) and results == entries.count(entry => entry.is_counted)
     } else {
       verdicts[run] == (old verdicts)[run]
     }
   }
 
-  results = entries.count(entry => entry.is_surely_here)
+  results = entries.count(entry => entry.is_counted)
   if results >= rule.size { return }
   for at, entry in entries {
     if entry.is_stand_in or entry.result >= rule.min_mean { continue }
@@ -245,7 +247,7 @@ pub spec fn is_weak_group(
 
   // It has the rule's number of different samples, each of which has a result or has failed, and
   // could be from within it. Two of them could be its ends. It leaves out no result that has to lie
-  // between those, unless it's spare. It may leave out a sample that has no result.
+  // between those, unless it's optional. It may leave out a sample that has no result.
   group.first <= group.last
     and group.last.run < runs.size
     and (every run in group.first.run..group.last.run + 1 { runs[run].mix == mix })
@@ -266,7 +268,7 @@ pub spec fn is_weak_group(
     and (every at in 0..samples.size {
       if strength.is_complete(samples[at].cubes, mix.final)
           and must_be_inside(group, samples, at, runs, known_mixes)
-          and not is_spare(samples, at, runs, known_mixes) {
+          and not is_optional(samples, at, runs, known_mixes) {
         members.has(at)
       }
     })

@@ -143,3 +143,26 @@ test "until a group is complete, a result under its mean has to wait" {
   expect statuses_in(five_days, ["1,,G,28,34", "2,,G,28,35", "3,,G,28,36"])[..2]
     == [:supported, :supported]
 }
+
+test "a missing cube doesn't let a truck's stronger sample keep its failed one out of a group" {
+  known_mixes = mixes.read(rules_heading + "G,1,,28,30,2,33,3,38")
+  all_runs = runs.split(deliveries.read(log_heading + five_days, known_mixes))
+  second_cube = each("S2,b,2,,G,28,30", "S2,b,2,,G,28,", "S2,b,2,,G,56,30", "")
+  samples = samples_of("""
+    S1,a,1,,G,28,40
+    S1,b,1,,G,28,40
+    S2,a,2,,G,28,30
+    {second_cube}
+    S3,a,2,,G,28,60
+    S3,b,2,,G,28,60
+    S4,a,3,,G,28,40
+    S4,b,3,,G,28,40
+    """)
+  findings = assess(all_runs, samples, known_mixes).findings
+  expect findings[..3].map(finding => finding.status) == [:in_doubt, :in_doubt, :in_doubt]
+}
+
+test "that stronger sample isn't spare, so it still gives the mix enough results" {
+  expect statuses_in(five_days, ["1,,G,28,34", "2,,G,56,29", "2,,G,28,60", "3,,G,28,60"])[..3]
+    == [:supported, :in_doubt, :supported]
+}

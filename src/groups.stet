@@ -14,13 +14,14 @@ pub data Place { run: Size, load: Size }
 Place is Ordered
 
 // A final result, and the loads of this mix that it could be from. Unless it `is_surely_here`,
-// groups are tried without it too. If it `is_stand_in`, it's the figure of a sample that failed
-// with no result.
+// groups are tried without it too. If it `is_counted`, it counts towards the mix having enough
+// results. If it `is_stand_in`, it's the figure of a sample that failed with no result.
 pub data Entry {
   sample: Size,
   result: Mpa,
   places: List<Place>,
   is_surely_here: Bool,
+  is_counted: Bool = true,
   is_stand_in: Bool = false,
 }
 

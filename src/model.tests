@@ -182,13 +182,22 @@ pub fn Model.is_failing(self, paired: Paired) -> Bool {
 }
 
 fn Model.is_spare(self, paired: Paired) -> Bool {
+  @is_above(paired, (other, mix) => other.result(mix))
+}
+
+fn Model.is_above_a_failure(self, paired: Paired) -> Bool {
+  @is_above(paired, (other, mix) => if other.fails_as(mix) { other.figure(mix) } else { none })
+}
+
+// Its result is above this figure of a sample that's certainly from one of its candidates.
+fn Model.is_above(self, paired: Paired, figure: fn(Paired, Mix) -> Int?) -> Bool {
   var is_earlier = true
   for other in @samples {
     if other == paired { is_earlier = false }
     [load] = other.candidates else continue
     if other.is_contradicted or not paired.candidates.has(load) { continue }
     own = paired.result(@mix_of(load)) else continue
-    theirs = other.result(@mix_of(load)) else continue
+    theirs = figure(other, @mix_of(load)) else continue
     if theirs < own or (theirs == own and is_earlier) { return true }
   }
 
@@ -217,6 +226,7 @@ fn Model.find_weak_groups(self) -> List<WeakGroup> {
         paired.result(mix) is not none
           and paired.is_surely(at => first < at < last)
           and not @is_spare(paired)
+          and not @is_above_a_failure(paired)
       })
 
       for members in subsets(between, rule.size) {

@@ -7,7 +7,8 @@ fn spare_among(cubes: [Str]) -> List<Bool> {
   var rows = ""
   for at, cube in cubes { rows.add("S{at},a,{cube}\n") }
   all_runs = runs.split(loads_of(log))
-  find(all_runs, samples_of(rows).map(sample => evidence.of(sample, all_runs, test_mixes())))
+  paired = samples_of(rows).map(sample => evidence.of(sample, all_runs, test_mixes()))
+  standings(all_runs, paired).map(standing => standing.is_spare)
 }
 
 test "all of a load's results are spare but the lowest, or the first of those" {

@@ -64,7 +64,7 @@ spec fn are_entries(
         any entry in entries { entry.sample == at }
       }
     })
-    and entries.count(entry => entry.is_surely_here)
+    and entries.count(entry => entry.is_counted)
       == samples.count(sample => is_sure_result(sample, mix, runs, known_mixes))
 }
 

@@ -18,7 +18,7 @@ spec fn is_among_weak(entries: [Entry], rule: Consecutive, run: Int) -> Bool {
 }
 
 spec fn lacks_entries(entries: [Entry], rule: Consecutive, run: Int) -> Bool {
-  entries.count(entry => entry.is_surely_here) < rule.size and is_low_at(entries, rule, run)
+  entries.count(entry => entry.is_counted) < rule.size and is_low_at(entries, rule, run)
 }
 
 spec fn is_low_at(entries: [Entry], rule: Consecutive, run: Int) -> Bool {
