@@ -1515,3 +1515,96 @@ test "a spare result doesn't give a mix enough results" with scenarios {
         could be 211, 212 in run 211 to 212 of C30/37 on 2026-11-02
     """)
 }
+
+test "a late sample that didn't fail still stands in a group" with scenarios {
+  mix_rules = rules_heading + "C30/37,1,,28,30,1,33,3,38"
+  loads = """
+    101,2026-11-02,C30/37,8,Bay 1
+    102,2026-11-02,C30/37,8,Bay 2
+    103,2026-11-02,C30/37,8,Bay 3
+    104,2026-11-02,C30/37,8,Bay 4
+    """
+  cubes = """
+    S1,a,101,2026-11-02,C30/37,28,34
+    S2,a,102,2026-11-02,C30/37,28,34
+    S3,a,103,2026-11-02,C30/37,35,35
+    S4,a,104,2026-11-02,C30/37,28,50
+    """
+  expect_report_under(mix_rules, loads, cubes, 1, """
+    4 parts: 3 in doubt, 0 undersampled, 0 awaiting results, 1 supported
+
+    Bay 1: in doubt
+      load 101 in run 101 of C30/37 on 2026-11-02: in doubt
+        S1, from 101: passed, 34 against a minimum of 33 (day 28: 34)
+        results S1, S2, S3, taken as consecutive: failed, averaging 34.33 against a minimum of 38
+
+    Bay 2: in doubt
+      load 102 in run 102 of C30/37 on 2026-11-02: in doubt
+        S2, from 102: passed, 34 against a minimum of 33 (day 28: 34)
+        results S1, S2, S3, taken as consecutive: failed, averaging 34.33 against a minimum of 38
+
+    Bay 3: in doubt
+      load 103 in run 103 of C30/37 on 2026-11-02: in doubt
+        S3, from 103: has no 28-day result, and later cubes don't count (day 35: 35)
+        no sample counts for this run
+        results S1, S2, S3, taken as consecutive: failed, averaging 34.33 against a minimum of 38
+
+    Bay 4: supported
+      load 104 in run 104 of C30/37 on 2026-11-02: supported
+        S4, from 104: passed, 50 against a minimum of 33 (day 28: 50)
+
+    Undersampled pours
+      C30/37 on 2026-11-02: no sample counts for 1 of 4 runs
+        run 103, 8 m3
+    """)
+}
+
+test "it stands there by its lowest late cube, and an acceptance has to cover it" with scenarios {
+  mix_rules = rules_heading + "C30/37,1,,28,30,1,33,3,38"
+  loads = """
+    101,2026-11-02,C30/37,8,Bay 1
+    102,2026-11-02,C30/37,8,Bay 2
+    103,2026-11-02,C30/37,8,Bay 3
+    104,2026-11-02,C30/37,8,Bay 4
+    """
+  cubes = """
+    S1,a,101,2026-11-02,C30/37,28,34
+    S2,a,102,2026-11-02,C30/37,28,34
+    S3,a,103,2026-11-02,C30/37,35,48
+    S3,b,103,2026-11-02,C30/37,35,45
+    S4,a,104,2026-11-02,C30/37,28,50
+    """
+  rows = """
+    NCR-1,Bay 2,2026-11-02,102,accepted,S1;S2,34
+    NCR-2,Bay 3,2026-11-02,103,accepted,S1;S2;S3,34
+    """
+  expect_decided(mix_rules, loads, cubes, rows, 1, """
+    4 parts: 2 in doubt, 0 undersampled, 0 awaiting results, 1 closed, 1 supported
+
+    Bay 1: in doubt
+      load 101 in run 101 of C30/37 on 2026-11-02: in doubt
+        S1, from 101: passed, 34 against a minimum of 33 (day 28: 34)
+        results S1, S2, S3, taken as consecutive: failed, averaging 37.66 against a minimum of 38
+
+    Bay 2: in doubt
+      load 102 in run 102 of C30/37 on 2026-11-02: in doubt
+        S2, from 102: passed, 34 against a minimum of 33 (day 28: 34)
+        results S1, S2, S3, taken as consecutive: failed, averaging 37.66 against a minimum of 38
+        NCR-1: accepted 102, but doesn't cover S3
+
+    Bay 3: closed
+      load 103 in run 103 of C30/37 on 2026-11-02: closed
+        S3, from 103: has no 28-day result, and later cubes don't count (day 35: 48, 45)
+        no sample counts for this run
+        results S1, S2, S3, taken as consecutive: failed, averaging 37.66 against a minimum of 38
+        NCR-2: accepted 103
+
+    Bay 4: supported
+      load 104 in run 104 of C30/37 on 2026-11-02: supported
+        S4, from 104: passed, 50 against a minimum of 33 (day 28: 50)
+
+    Undersampled pours
+      C30/37 on 2026-11-02: no sample counts for 1 of 4 runs
+        run 103, 8 m3
+    """)
+}
