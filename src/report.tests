@@ -104,6 +104,40 @@ test "no part comes out of doubt if a truck with a result gets another that's no
   }
 }
 
+// A late sample has no result, so it can't make another spare. That's why this leaves out one
+// that's certainly from a load which another sample could be from.
+test "no part comes out of doubt if a sample is crushed late, and is no stronger" (seed: u64) {
+  var rng = random.new(seed)
+  drawn = Site { ..draw_with_weak_group(edit rng), decisions: none }
+  doubted = parts_found(drawn, "in doubt")
+  samples = Model(drawn).samples
+  for at, paired in samples {
+    if paired.candidates is [load]
+        and not paired.is_contradicted
+        and samples.count(other => other.candidates.has(load)) > 1 {
+      continue
+    }
+
+    var site = copy drawn
+    for edit cube in site.samples[at].cubes { cube.age = 56 }
+    expect parts_found(site, "in doubt").has_all(doubted)
+  }
+}
+
+test "nor does any if a late sample is added, however strong" (seed: u64) {
+  var rng = random.new(seed)
+  drawn = draw_with_weak_group(edit rng)
+  doubted = parts_found(drawn, "in doubt")
+  for load in drawn.loads {
+    cube = sites.Cube { age: 56, strength: rng.between(2500, 9000) }
+    extra = sites.Sample { name: "X", ticket: load.ticket, date: load.date, mix: "", cubes: [cube] }
+
+    var site = copy drawn
+    site.samples.insert(rng.between(0, site.samples.size), extra)
+    expect parts_found(site, "in doubt").has_all(doubted)
+  }
+}
+
 // Soft hyphen, joiners, zero-width spaces, direction marks, a variation selector and a tag.
 const invisibles: List<Char> = [
   '\u{ad}', '\u{34f}', '\u{61c}', '\u{200b}', '\u{200c}', '\u{200d}', '\u{200e}', '\u{200f}',
