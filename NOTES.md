@@ -2,6 +2,7 @@
 
 ## Open questions
 - **Should a failed sample with no result make its truck's stronger result spare?** The ticket says that only another result does. But take trucks of 40, 30 and 40, with a second sample of 60 from the middle one. If one of the 30's cubes went missing, the 60 would keep it out of its weak group, against rule 6. So for now, groups are also tried without a result that would be spare if a failed sample's figure were a result. It still counts towards the mix having enough results.
+- **Should a late sample that didn't fail do the same?** As the ticket has it, it doesn't. Trucks of 34, 43 and 34, with a second sample of 50 from the middle one, are in doubt. If the 43 is crushed late, all three are supported.
 
 ## Rules that must always hold
 1. A part is never called supported unless every load in it is covered by a sample that passed.
@@ -40,10 +41,10 @@
 - One pass doesn't settle a run while another sample that could be from it has no final result yet.
 - The clock isn't consulted, so a result is awaited however overdue it is.
 - Results and their means are rounded down to 0.01 MPa.
-- Consecutive results are in the order of their loads, across dates. Groups overlap, and skip a sample that has neither failed nor got a result. Results from one load may come in either order.
+- Consecutive results are in the order of their loads, across dates. Groups overlap, and skip a sample that's awaited and hasn't failed. Results from one load may come in either order.
 - A spare result is compared by the rules of the shared load's mix, and "listed earlier" goes by where each sample first appeared. It can still make its run wait while the mix has too few results.
-- A sample that fails a mix's minimum but has no result may stand in that mix's groups. Its figure is what its final cubes so far come to if that's under the minimum, and otherwise its lowest late cube. Groups are tried both with and without it, and it doesn't count towards the mix having enough results.
-- That goes a mix at a time, and so does rule 6. A sample with no result that failed only for another mix doesn't stand in this mix's groups, though its candidates of both mixes are in doubt.
+- A sample with no result may stand in a mix's groups if it fails that mix's minimum, or if it has a cube crushed late and no final cube due. Its figure is what its final cubes so far come to if that's under the minimum, and otherwise its lowest late cube. Groups are tried both with and without it, and it doesn't count towards the mix having enough results. A late one that didn't fail changes a finding only through a weak group.
+- That goes a mix at a time, and so does rule 6. A sample that's awaited for this mix and failed only for another doesn't stand in this mix's groups, though its candidates of both mixes are in doubt.
 - Until a mix has enough results for a group, a run is supported only if each result that could be its own reaches the required mean by itself. So a small job may stay at "awaiting results".
 - A weak group reaches every run of the mix from its first result to its last, sampled or not. A smudged result that passed by itself only brings doubt where it could complete a weak group.
 - Where weak groups overlap, the report names one of them for each run.

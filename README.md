@@ -16,7 +16,7 @@ The example's report begins:
 
 It exits with 0 if every part is supported or closed and every sample has a candidate load, and otherwise with 1. It exits with 2 for a file that it can't use, naming the line if a row is at fault, and with 3 if it couldn't write the report, or 141 if its pipe was closed.
 
-A large site of 5,000 loads takes well under a second, or a few if most of its labels are wrong. One of 50,000 loads and 10,000 samples takes about a second, or 10 to 20 if no label has a readable date or the log contradicts them all, and about a minute if no field of any label fits. A sample is printed under every run that it could be from, so labels that fit much of a large log, or many failures that fit none of it, make a very long report. Decisions for every load of such a site add about half a second, or 6 if one row names all of its loads and samples. Its cubes in 101 weekly reports that repeat all their old rows, a million in all, take about 5 seconds.
+A large site of 5,000 loads takes well under a second, or a few if most of its labels are wrong. One of 50,000 loads and 10,000 samples takes about a second, or 10 to 20 if no label has a readable date, the log contradicts them all or every sample was crushed late, and about a minute if no field of any label fits. A sample is printed under every run that it could be from, so labels that fit much of a large log, or many failures that fit none of it, make a very long report. Decisions for every load of such a site add about half a second, or 6 if one row names all of its loads and samples. Its cubes in 101 weekly reports that repeat all their old rows, a million in all, take about 5 seconds.
 
 ## The three files
 They're CSV in UTF-8, with a row of headings. Other columns are ignored. Dates are written as 2026-11-02, and strengths are in MPa.
@@ -82,7 +82,7 @@ A run gets the first finding that applies, and a part gets that of its worst run
 
 | Finding | When |
 |-|-|
-| in doubt | A sample that could be from the run failed, or some reading of the labels puts the run within a group of consecutive results whose mean is too low. A sample that failed with no result may stand in such a group. |
+| in doubt | A sample that could be from the run failed, or some reading of the labels puts the run within a group of consecutive results whose mean is too low. A sample that failed with no result may stand in such a group, and so may one that was crushed too late for a result, at its lowest late cube. |
 | undersampled | Fewer samples count for the run than it needs. |
 | awaiting results | A sample that could be from the run has no final result yet. Or its result is under `min_mean`, and the mix has too few results to fill a group. |
 | supported | Otherwise. |
@@ -163,7 +163,7 @@ The proofs cover any site, with three limits:
 - If a sample is found to fail, or is too weak for every mix, and the log has any load, some run is in doubt, whatever the label says.
 - If any reading of the labels makes a weak group, every run from its first result to its last is in doubt.
 - A group that a finding names really is weak on some reading. It has the rule's number of different samples, all of which could be of that mix, and it skips no result that has to lie between its ends.
-- A sample that failed a mix's minimum with no result may stand in that mix's groups, with the figure that NOTES.md gives. Groups are tried both with and without it, and it doesn't count as one of the mix's results.
+- A sample with no result may stand in a mix's groups if it failed that mix's minimum or was crushed too late for a result, with the figure that NOTES.md gives. Groups are tried both with and without it, and it doesn't count as one of the mix's results.
 - Every part in the log gets the finding of its worst load, and has the loads that went into it and no others. A load has its run's finding, except in a part where it's closed. It's only tested that in doubt ranks as worse than undersampled, and that as worse than awaiting results.
 - The site is found all clear just when every load is supported or closed in each of its parts, and every sample has a candidate.
 

@@ -68,8 +68,8 @@ fn end_of_mix(runs: [Run], start: Int) -> Int {
   end
 }
 
-// The results, and the failures without one, that could belong to the mix whose runs are
-// `start..end`.
+// The results, and the failed or late samples without one, that could belong to the mix whose runs
+// are `start..end`.
 fn entries_of(
   mix: Mix,
   start: Int,
@@ -245,7 +245,7 @@ pub spec fn is_weak_group(
   rule = mix.consecutive else return false
   members = group.samples
 
-  // It has the rule's number of different samples, each of which has a result or has failed, and
+  // It has the rule's number of different samples, each of which has a figure, and
   // could be from within it. Two of them could be its ends. It leaves out no result that has to lie
   // between those, unless it's optional. It may leave out a sample that has no result.
   group.first <= group.last
@@ -332,7 +332,7 @@ spec fn is_surely_of(sample: Sample, mix: Mix, runs: [Run], known_mixes: Map<Tex
   }
 }
 
-// The sample has a result or has failed by this mix's rules, and could be from one of its runs.
+// The sample has a figure by this mix's rules, and could be from one of its runs.
 spec fn could_stand_in_group(
   sample: Sample,
   mix: Mix,

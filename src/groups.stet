@@ -15,7 +15,7 @@ Place is Ordered
 
 // A final result, and the loads of this mix that it could be from. Unless it `is_surely_here`,
 // groups are tried without it too. If it `is_counted`, it counts towards the mix having enough
-// results. If it `is_stand_in`, it's the figure of a sample that failed with no result.
+// results. If it `is_stand_in`, it's the figure of a failed or late sample with no result.
 pub data Entry {
   sample: Size,
   result: Mpa,

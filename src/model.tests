@@ -161,7 +161,8 @@ pub fn Paired.fails_as(self, mix: Mix) -> Bool {
 
 // What it stands for in a group, if it may stand in one.
 fn Paired.figure(self, mix: Mix) -> Int? {
-  if @result(mix) is not none or not @fails_as(mix) { return @result(mix) }
+  if @result(mix) is not none { return @result(mix) }
+  if @is_awaited(mix) and not @fails_as(mix) { return none }
   if @fails_so_far(mix) { @so_far(mix) } else { @crushed(mix.latest_age + 1, 1000).min() }
 }
 

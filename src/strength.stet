@@ -61,17 +61,20 @@ pub fn final_result(cubes: [Cube], final: FinalTest) -> Mpa? {
 }
 
 // What the sample stands for in a group of consecutive results. That's its result or, if it has
-// failed without one, the strength that failed it.
+// failed without one, the strength that failed it. If it's just too late for one, it can't have
+// been stronger than its lowest late cube.
 pub fn figure(cubes: [Cube], final: FinalTest) -> Mpa? {
   claim (result is not none) == has_figure(cubes, final)
   claim if result is some(value) { value.units == figure_of(cubes, final) }
-  claim if result is some(value) { is_complete(cubes, final) or value < final.min_result }
+  claim if result is some(value) and is_weak(cubes, final) {
+    is_complete(cubes, final) or value < final.min_result
+  }
 
   if final_result(cubes, final) is some(whole) { return whole }
   if strength_so_far(cubes, final) is some(so_far) and so_far < final.min_result { return so_far }
 
   lowest = try late_strengths(cubes, final).min()
-  if lowest < final.min_result { lowest } else { none }
+  if lowest < final.min_result or is_missed(cubes, final) { lowest } else { none }
 }
 
 // Whether the laboratory went past the final age without a final result, whatever it then found.
@@ -171,9 +174,10 @@ pub spec fn is_weak(cubes: [Cube], final: FinalTest) -> Bool {
   }
 }
 
-// The sample may stand in a group of consecutive results: it has a result, or has failed without.
+// The sample may stand in a group of consecutive results: it has a result, has failed without one,
+// or is too late for one.
 pub spec fn has_figure(cubes: [Cube], final: FinalTest) -> Bool {
-  is_complete(cubes, final) or is_weak(cubes, final)
+  is_complete(cubes, final) or is_weak(cubes, final) or is_too_late(cubes, final)
 }
 
 // What it stands there for, in hundredths of an MPa: its result, or its final cubes' value if that

@@ -52,5 +52,10 @@ test "a failure with no result stands for its final cubes if they're weak, or el
   expect figure_for([(28, 29), (56, 10)]) == 29
   expect figure_for([(28, 30), (56, 25), (56, 20), (7, 5)]) == 20
   expect figure_for([(28, 40), (28, 40), (56, 10)]) == 40
-  expect figure_for([(28, 30), (56, 30), (7, 5)]) is none
+}
+
+test "a late sample stands for its lowest late cube, and an awaited one for nothing" {
+  expect figure_for([(28, 30), (56, 36), (35, 37), (7, 5)]) == 36
+  expect figure_for([(28, 30), (28, none), (56, 30)]) is none
+  expect figure_for([(28, 30), (56, none), (7, 5)]) is none
 }
