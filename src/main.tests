@@ -1608,3 +1608,39 @@ test "it stands there by its lowest late cube, and an acceptance has to cover it
         run 103, 8 m3
     """)
 }
+
+test "a name in Turkish or Greek capitals is the same name" with scenarios {
+  mix_rules = rules_heading + "C30/37,1,,28,30,1,33,,"
+  loads = """
+    101,2026-11-02,C30/37,8,Kiriş 1;Kapı 1;Δοκός 1
+    102,2026-11-02,C30/37,8,KİRİŞ 1;KAPI 1;ΔΟΚΟΣ 1
+    """
+  week1 = lab_heading + """
+    Kiriş-1,a,101,2026-11-02,C30/37,28,45
+    Kiriş-2,a,102,2026-11-02,C30/37,28,
+    """
+  week2 = lab_heading + """
+    KİRİŞ-2,a,102,2026-11-02,C30/37,28,20
+    """
+  expect_weekly(mix_rules, loads, [week1, week2], 1, """
+    3 parts: 3 in doubt, 0 undersampled, 0 awaiting results, 0 supported
+
+    Kapı 1: in doubt
+      load 101 in run 101 of C30/37 on 2026-11-02: supported
+        Kiriş-1, from 101: passed, 45 against a minimum of 33 (day 28: 45)
+      load 102 in run 102 of C30/37 on 2026-11-02: in doubt
+        Kiriş-2, from 102: failed, 20 against a minimum of 33 (day 28: 20)
+
+    Kiriş 1: in doubt
+      load 101 in run 101 of C30/37 on 2026-11-02: supported
+        Kiriş-1, from 101: passed, 45 against a minimum of 33 (day 28: 45)
+      load 102 in run 102 of C30/37 on 2026-11-02: in doubt
+        Kiriş-2, from 102: failed, 20 against a minimum of 33 (day 28: 20)
+
+    Δοκός 1: in doubt
+      load 101 in run 101 of C30/37 on 2026-11-02: supported
+        Kiriş-1, from 101: passed, 45 against a minimum of 33 (day 28: 45)
+      load 102 in run 102 of C30/37 on 2026-11-02: in doubt
+        Kiriş-2, from 102: failed, 20 against a minimum of 33 (day 28: 20)
+    """)
+}
