@@ -65,6 +65,40 @@ test "however a name is smudged, the label still fits it" (marked: List<(Letter,
   expect Reading(label).fits_name(Name(name))
 }
 
+// Each of these is a letter of its own, with the ways that it may be written.
+table Written | forms: Str {
+  i           | "i I ı İ i\u{307} I\u{307}"
+  i_acute     | "í Í ı\u{301}"
+  s           | "s S"
+  s_cedilla   | "ş Ş"
+  z           | "z Z"
+  z_dotted    | "ż Ż z\u{307}"
+  iota        | "ι Ι ί Ί ϊ Ϊ ΐ ἶ"
+  omicron     | "ο Ο ό Ό ο\u{301} ὁ"
+  sigma       | "σ ς Σ"
+  cyrillic_i  | "и И"
+  short_i     | "й Й и\u{306}"
+}
+
+fn Written.form(self, choice: u8) -> Str {
+  forms = @forms.split(' ').list()
+  forms[Int(choice) % forms.size]
+}
+
+test "names are the same, and a label fits, just when their letters are, however each is written" (
+  drawn: List<(Written, u8, u8)>,
+  first: Written,
+  other: Written,
+  choice: u8,
+) {
+  name = first.form(choice) + drawn.map(((letter, way, _)) => letter.form(way)).join("")
+  again = other.form(choice / 8) + drawn.map(((letter, _, way)) => letter.form(way)).join("")
+  expect (Name(name).key == Name(again).key) == (first == other)
+
+  // A ? for ß has the label compared a letter at a time, and not by its key.
+  expect Reading("{again}?").fits_name(Name(name + each("1", "ß"))) == (first == other)
+}
+
 fn fits_plainly(label: [Text], name: [Text]) -> Bool {
   mark = label.first() else return name.is_empty()
   if mark == "*" {

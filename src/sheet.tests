@@ -39,3 +39,19 @@ test "a missing heading is reported on the headings' own line" {
     message: "there's no column called b",
   }
 }
+
+// No script with capitals is beyond the first two planes.
+test "every letter is the same in capitals, and a Greek one also without its accents" {
+  for code in 0..0x20000 {
+    char = Char.of(u32(code)) else continue
+    if not unicode.is_lower(char) and not unicode.is_upper(char) { continue }
+    key = Name("{char}").key
+    capitals = unicode.upper("{char}")
+    expect Name(capitals).key == key and Name(unicode.lower("{char}")).key == key
+
+    if unicode.script(char) is :greek {
+      bare = unicode.split_where(unicode.nfd(capitals), mark => not unicode.is_letter(mark))
+      expect Name(bare.join("")).key == key
+    }
+  }
+}
