@@ -21,6 +21,8 @@ A large site of 5,000 loads takes well under a second, or a few if most of its l
 ## The three files
 They're CSV in UTF-8, with a row of headings. Other columns are ignored. Dates are written as 2026-11-02, and strengths are in MPa.
 
+Case and extra spaces don't matter in a name. İ, I, ı and i are one letter, and accents on Greek letters are ignored, so `KİRİŞ` is `Kiriş` and `ΔΟΚΟΣ` is `Δοκός`. Other accents still matter: `KIRIS` isn't `Kiriş`, and `FACADE` isn't `Façade`.
+
 **The rules** have a row for each mix. No standard is built in, so take the numbers from the project's specification.
 
 | Column | Meaning |
@@ -186,7 +188,7 @@ Other tests check:
 - That the pieces of an accepted laboratory file are accepted too, and give the same report and exit code.
 - That a list of parts gives just those parts, or is refused for a comma or a line break.
 - That bad files are refused, including a cube that's twice in one file, a changed label and a bad decision, and that damaged ones cause no crash.
-- Smudges on names that aren't ASCII.
+- Smudges on names that aren't ASCII, and that a name is the same in capitals, including Turkish and Greek ones.
 - That the proofs' definition of a weak group is the right one. The search is compared with trying every reading of the labels, one at a time.
 - That no part comes out of doubt when a failed sample's stronger cubes are lost, uncrushed or late, unless that puts it back from its weakest cube to its mean.
 - Sites of 50,000 loads, with and without decisions or weekly reports, and exit code 3.

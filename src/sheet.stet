@@ -15,7 +15,7 @@ pub data Name { text: Text, key: Text, letters: Frozen<List<Text>>? }
 
 pub fn Name.new(typed: Str) -> Name {
   text = unicode.words(visible(typed)).join(" ")
-  key = unicode.name_key(text)
+  key = plain_letters(unicode.name_key(text))
   if text.is_ascii() { return Name { text, key, letters: none } }
   letters = letters_of(text)
   is_like_key = letters.size == key.char_count() and letters.join("") == key
@@ -24,8 +24,32 @@ pub fn Name.new(typed: Str) -> Name {
 
 // The characters that a person sees, without their case.
 pub fn letters_of(text: Str) -> List<Text> {
-  folded = unicode.fold_simple(unicode.nfc(text))
+  folded = plain_letters(unicode.fold_simple(unicode.nfc(text)))
   unicode.graphemes(folded).map(letter => copy letter)
+}
+
+const dot_above: Char = '\u{307}'
+const iota_below: Char = '\u{345}'  // This is a letter, whose capital is Ι, and not an accent.
+
+// Folding case isn't enough for Turkish, whose capitals of i and ı are İ and I, or for Greek, whose
+// capitals drop their accents. So this makes each of those an i, and takes the accents off Greek.
+fn plain_letters(take folded: Text) -> Text {
+  if folded.is_ascii() { return folded }
+  var plain = "", letter: Char = ' '
+  for char in unicode.nfd(folded).chars {
+    if unicode.category(char) is not :nonspacing_mark {
+      letter = if char is 'I' | 'ı' { 'i' } else { char }
+      plain.push_char(letter)
+    } else if not is_ignored_on(letter, char) {
+      plain.push_char(char)
+    }
+  }
+
+  unicode.nfc(plain)
+}
+
+fn is_ignored_on(letter: Char, mark: Char) -> Bool {
+  (letter == 'i' and mark == dot_above) or (unicode.script(letter) is :greek and mark != iota_below)
 }
 
 // Pasted text often brings along a zero-width space or a direction mark.
