@@ -1644,3 +1644,48 @@ test "a name in Turkish or Greek capitals is the same name" with scenarios {
         Kiriş-2, from 102: failed, 20 against a minimum of 33 (day 28: 20)
     """)
 }
+
+test "a dropped zero doesn't make two of a sample, a cube or a part" with scenarios {
+  mix_rules = rules_heading + "C30/37,1,,28,30,2,33,,"
+  loads = """
+    101,2026-11-02,C30/37,8,Col 1;Wall +3.5
+    102,2026-11-02,C30/37,8,Col 01;Wall +3.05
+    103,2026-11-02,C30/37,8,Col 10;Col 02
+    """
+  week1 = lab_heading + """
+    01,01,101,2026-11-02,C30/37,28,45
+    01,02,101,2026-11-02,C30/37,28,46
+    02,01,102,2026-11-02,C30/37,28,20
+    02,02,102,2026-11-02,C30/37,28,
+    10,01,103,2026-11-02,C30/37,28,45
+    """
+  week2 = lab_heading + """
+    2,2,102,2026-11-02,C30/37,28,21
+    10,1,103,2026-11-02,C30/37,28,45
+    """
+  expect_weekly(mix_rules, loads, [week1, week2], 1, """
+    5 parts: 2 in doubt, 0 undersampled, 2 awaiting results, 1 supported
+
+    Col 1: in doubt
+      load 101 in run 101 of C30/37 on 2026-11-02: supported
+        01, from 101: passed, 45.5 against a minimum of 33 (day 28: 45, 46)
+      load 102 in run 102 of C30/37 on 2026-11-02: in doubt
+        02, from 102: failed, 20.5 against a minimum of 33 (day 28: 20, 21)
+
+    Wall +3.05: in doubt
+      load 102 in run 102 of C30/37 on 2026-11-02: in doubt
+        02, from 102: failed, 20.5 against a minimum of 33 (day 28: 20, 21)
+
+    Col 02: awaiting results
+      load 103 in run 103 of C30/37 on 2026-11-02: awaiting results
+        10, from 103: awaiting its 28-day result (day 28: 45)
+
+    Col 10: awaiting results
+      load 103 in run 103 of C30/37 on 2026-11-02: awaiting results
+        10, from 103: awaiting its 28-day result (day 28: 45)
+
+    Wall +3.5: supported
+      load 101 in run 101 of C30/37 on 2026-11-02: supported
+        01, from 101: passed, 45.5 against a minimum of 33 (day 28: 45, 46)
+    """)
+}
