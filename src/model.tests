@@ -77,6 +77,21 @@ fn matches(field: Str, logged: Str) -> Bool {
   (field[0] == '?' or field[0] == logged[0]) and matches(field[1..], logged[1..])
 }
 
+// Whether two names of samples or parts are the same.
+fn is_same(name: Str, other: Str) -> Bool { unpadded(name).equals_no_case_ascii(unpadded(other)) }
+
+// Takes out one leading zero at a time.
+fn unpadded(name: Str) -> Text {
+  for at in 0..name.size - 1 {
+    is_within_number = name[..at].trim_suffix(".").bytes.last() is some(byte) and byte.is_digit()
+    if name[at] == '0' and name[at + 1].is_digit() and not is_within_number {
+      return unpadded("{name[..at]}{name[at + 1..]}")
+    }
+  }
+
+  name
+}
+
 fn Model.wrong_fields(self, sample: Sample, at: Int) -> Int {
   load = @loads[at]
   [
@@ -338,14 +353,14 @@ fn Model.is_against(self, load: Int, paired: Paired) -> Bool {
 // The samples against the load that the row doesn't cover.
 pub fn Model.uncovered(self, row: Decision, load: Int) -> List<Paired> {
   @samples.filter(paired => {
-    is_covered = row.samples.any(name => name.equals_no_case_ascii(paired.sample.name))
+    is_covered = row.samples.any(name => is_same(name, paired.sample.name))
       and paired.crushed(@mix_of(load).final_age, 1000).all(strength => strength >= row.lowest)
     @is_against(load, paired) and not is_covered
   })
 }
 
 pub fn Model.names(self, row: Decision, part: Str, load: Int) -> Bool {
-  row.part.equals_no_case_ascii(part)
+  is_same(row.part, part)
     and row.date == @loads[load].date
     and row.tickets.any(ticket => ticket.equals_no_case_ascii(@loads[load].ticket))
 }
@@ -367,9 +382,8 @@ pub data Part { name: Text, status: Int, loads: List<Int> }
 pub fn Model.parts(self) -> List<Part> {
   var found = List<Part>()
   for name in @loads.flat_map(load => load.parts) {
-    if found.any(part => part.name.equals_no_case_ascii(name)) { continue }
-    loads =
-      @all_loads().filter(at => @loads[at].parts.any(other => other.equals_no_case_ascii(name)))
+    if found.any(part => is_same(part.name, name)) { continue }
+    loads = @all_loads().filter(at => @loads[at].parts.any(other => is_same(other, name)))
     status = loads.map(at => @status_in(name, at)).min() else panic("the part has a load")
     found.push(Part { name, status, loads })
   }

@@ -42,8 +42,11 @@ pub data Site {
 // These are alike enough for a smudge to confuse them, and none of the lists is in order.
 const mix_names: List<Text> = ["C40", "C30", "c35/45"]
 const dates: List<Text> = ["2027-03-02", "2027-03-01", "2026-12-31", "2027-03-11"]
-const tickets: List<Text> = ["T21", "T1", "T12", "T11", "t22", "T112", "U11", "T13", "T2"]
-const part_names: List<Text> = ["Slab", "SLAB", "beam", "Column 10", "Column 2", "Wall"]
+const tickets: List<Text> = ["T21", "T1", "T12", "T11", "t22", "T112", "U11", "T13", "T2", "T01"]
+
+const part_names: List<Text> = [
+  "Slab", "SLAB", "beam", "Column 10", "Column 2", "column 002", "Wall 3.5", "Wall 03.05",
+]
 
 const unlogged_load = Load {
   ticket: "X9",
@@ -55,6 +58,12 @@ const unlogged_load = Load {
 }
 
 fn pick<T: Copy>(edit rng: Rng, choices: [T]) -> T { choices[rng.below(choices.size)] }
+
+// The same name of a sample, a cube or a part, perhaps with more zeros before its first number.
+fn padded(edit rng: Rng, name: Str) -> Text {
+  at = name.bytes.find_where(byte => byte.is_digit()) else return name
+  "{name[..at]}{"0".repeat(rng.below(3))}{name[at..]}"
+}
 
 // If every label were often smudged and every cube often weak, few parts would be supported and few
 // groups would matter. So each site has its own rates of those.
@@ -89,7 +98,7 @@ pub fn draw_decided(seed: u64) -> Site {
   site
 }
 
-// Names may be repeated or in another case, and `lowest` is often on or beside a cube's strength.
+// Names may be repeated or respelled, and `lowest` is often on or beside a cube's strength.
 fn Site.draw_decision(self, edit rng: Rng) -> Decision {
   load = pick(edit rng, @loads)
   part = pick(edit rng, load.parts)
@@ -98,11 +107,13 @@ fn Site.draw_decision(self, edit rng: Rng) -> Decision {
   })
 
   naming = pick(edit rng, [0.0, 0.7, 0.9, 1.0])
-  named = @samples.filter(_ => rng.chance(naming)).map(sample => sample.name.lower_ascii())
+  named = @samples
+    .filter(_ => rng.chance(naming))
+    .map(sample => padded(edit rng, sample.name.lower_ascii()))
   strengths = @samples.flat_map(sample => sample.cubes.filter_map(cube => cube.strength))
   Decision {
     reference: "NCR-{rng.below(4)}",
-    part: part.lower_ascii(),
+    part: padded(edit rng, part.lower_ascii()),
     date: load.date,
     tickets: List.filled_by(rng.between(1, 3), _ => pick(edit rng, beside).ticket.upper_ascii()),
     is_removal: rng.chance(0.2),
@@ -239,10 +250,18 @@ pub fn Site.log(self) -> Text {
   text
 }
 
-// `names` is the row's sample, cube and label.
-data LabRow { names: Text, cube: Cube }
+data LabRow { sample: Text, name: Text, label: Text, cube: Cube }
 
-fn LabRow.line(self) -> Text { "{@names},{@cube.age},{cell(@cube.strength, mpa)}" }
+fn LabRow.line(self) -> Text {
+  "{@sample},{@name},{@label},{@cube.age},{cell(@cube.strength, mpa)}"
+}
+
+fn LabRow.respelled(self, edit rng: Rng) -> LabRow {
+  names = [" {padded(edit rng, @sample)}", padded(edit rng, @name), @label].map(
+    text => if rng.chance(0.5) { text.lower_ascii() } else { text.upper_ascii() }
+  )
+  LabRow { sample: names[0], name: names[1], label: names[2], cube: @cube }
+}
 
 // Lists every sample's first cube, and then every second one, so a sample's rows are apart.
 fn Site.lab_rows(self) -> List<LabRow> {
@@ -251,7 +270,7 @@ fn Site.lab_rows(self) -> List<LabRow> {
     for sample in @samples {
       cube = sample.cubes.get(number) else continue
       label = "{sample.ticket},{sample.date},{sample.mix}"
-      rows.push(LabRow { names: "{sample.name},c{number},{label}", cube })
+      rows.push(LabRow { sample: sample.name, name: "c{number}", label, cube })
     }
   }
 
@@ -279,7 +298,7 @@ fn Site.cut_rows(self, edit rng: Rng) -> List<List<LabRow>> {
 pub fn Site.cut_reports(self, edit rng: Rng) -> List<Text> { @cut_rows(edit rng).map(lab_file) }
 
 // Reports that end with the site's cubes. Until some week, a cube is listed as due at any age. Any
-// week may repeat it, anywhere in the file and in another case, and may have its columns reversed.
+// week may repeat it, anywhere in the file and respelled, and may have its columns reversed.
 pub fn Site.weekly_reports(self, edit rng: Rng) -> List<Text> {
   new_rows = @cut_rows(edit rng)
   var weeks = List.filled_by(new_rows.size, _ => List<LabRow>()), relisted = copy weeks
@@ -292,8 +311,7 @@ pub fn Site.weekly_reports(self, edit rng: Rng) -> List<Text> {
         if week == first {
           weeks[week].push(LabRow { ..row, cube })
         } else if week == settled or rng.chance(0.3) {
-          names = if rng.chance(0.5) { row.names.lower_ascii() } else { row.names.upper_ascii() }
-          relisted[week].push(LabRow { names: " {names}", cube })
+          relisted[week].push(LabRow { ..row.respelled(edit rng), cube })
         }
       }
     }
