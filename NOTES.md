@@ -22,6 +22,7 @@
 
 ## Other rules
 - Names, tickets and headings are compared without regard to case or extra spaces. İ, I, ı and i are one letter, and a Greek letter's accents are ignored, including its diaeresis and breathings. A no-break space is a space, and an invisible character, such as a zero-width space, is left out. Any spelling is a part, as there's no list to check it against. A part is shown as it was first spelled in the order of the runs.
+- Leading zeros are ignored in any script's digits, and the Arabic and East Asian decimal points (٫ ．) are points too. Only a point that follows a digit keeps the zeros after it, so `No.01` is `No.1`. Parts with one finding are sorted by the spelling that's shown, zeros and all, so `Col 02` comes before `Col 10`.
 - A part's name can't have a comma in it, even at its end, or a line break inside it. That includes the Arabic and East Asian commas (، 、 ，) and all of Unicode's line breaks. A line break beside a `;`, or at either end of the cell, is only a space.
 - No two columns may have the same heading, even if they aren't read.
 - A quoted cell may have line breaks. But if its row's cells also hold a row's worth of commas, the file is refused, since that's how two ditto marks swallow a row.

@@ -23,6 +23,8 @@ They're CSV in UTF-8, with a row of headings. Other columns are ignored. Dates a
 
 Case and extra spaces don't matter in a name. İ, I, ı and i are one letter, and accents on Greek letters are ignored, so `KİRİŞ` is `Kiriş` and `ΔΟΚΟΣ` is `Δοκός`. Other accents still matter: `KIRIS` isn't `Kiriş`, and `FACADE` isn't `Façade`.
 
+In the names of samples, cubes and parts, a number's leading zeros are ignored, so `Col 01` is `Col 1`. Zeros after a digit and a point still matter, so `Wall +3.05` isn't `Wall +3.5`. Tickets and mixes keep their zeros.
+
 **The rules** have a row for each mix. No standard is built in, so take the numbers from the project's specification.
 
 | Column | Meaning |
@@ -139,7 +141,7 @@ Add `--decisions example/decisions.csv` to the command above, and the report inc
 ## What's proved
 The proofs cover any site, with three limits:
 - They start from the loads, rules, cubes and decisions as they were read, and end at the findings. Beyond what's under "Reading", it's only tested that the files are read rightly, and that the findings are printed.
-- Things are known by their names. Sample 02 and sample 2 are two samples, so a row that's repeated under another spelling counts twice. The same goes for cubes, and `Column 1` and `Column1` are two parts.
+- Things are known by their names. Sample S-2 and sample S2 are two samples, so a row that's repeated under such a spelling counts twice. The same goes for cubes, and `Column 1` and `Column1` are two parts.
 - A sample is taken to be from one of its candidates, and "any reading of the labels" means any choice among those. So a misread label that fits another load is believed, and a sample with no candidates is in no group, even if its result would make one weak.
 
 **Reading**
@@ -177,7 +179,7 @@ The proofs cover any site, with three limits:
 ## What's only tested
 The real command runs on generated sites, and its whole report and exit code are compared with those of a plain model (src/model.tests). The sites have up to 3 mixes with rules of their own, 10 loads, 7 samples and 8 decisions, with times, and with labels that are blank, smudged or misread. Their cubes come in one file, or in weekly reports with due and repeated rows. That, and examples, are all that check:
 - That a good file is accepted, that each cell ends up in the right field, that the command reads all of the laboratory's files in the order given, and that loads with no time or the same time keep the log's order.
-- That names are compared without regard to case, extra spaces or invisible characters, that a blank field fits anything, and which fields show a letter or a digit.
+- That names are compared without regard to case, extra spaces or invisible characters, which of their zeros matter, that a blank field fits anything, and which fields show a letter or a digit.
 - That a decision gets all the loads of its row, and the row's action, samples and lowest strength.
 - The line that each decision gets in the report, and the samples that it's said not to cover.
 - The counts that the report gives of a run's samples and a mix's results, when there are too few.

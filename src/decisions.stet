@@ -4,7 +4,7 @@ import time { Date }
 import ./lab { Sample }
 import ./mixes { Strength }
 import ./runs { Run }
-import ./sheet { Name, Row }
+import ./sheet { Name, Row, Tag }
 
 pub type Action = accepted | removed
 
@@ -89,7 +89,7 @@ fn read_portions(
     every portion in result { is_named(portion, row.cells, runs) }
   }
 
-  part = row.name("part", row.cells.part)
+  part = Tag(row.name("part", row.cells.part))
   date = row.cells.date
   var portions = Set<Portion>()
   for ticket in names_in(row.cells.tickets) {
@@ -110,7 +110,7 @@ fn read_action(row: Row<Cells>) -> Action {
 fn read_allowance(row: Row<Cells>, positions: Map<Text, Size>) -> Allowance? {
   var samples = Set<Size>()
   for name in names_in(row.cells.samples) {
-    at = positions.get(name.key)
+    at = positions.get(Tag(name).key)
       else fail row.mistake("sample {name.text} isn't in the laboratory's file")
     samples.add(at)
   }
@@ -131,7 +131,7 @@ spec fn is_named(portion: Portion, cells: Cells, runs: [Run]) -> Bool {
   any ticket in names_in(cells.tickets) {
     is_at(
       portion,
-      Address { part: Name(cells.part).key, date: cells.date, ticket: ticket.key },
+      Address { part: Tag(Name(cells.part)).key, date: cells.date, ticket: ticket.key },
       runs,
     )
   }

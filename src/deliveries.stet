@@ -3,7 +3,7 @@ import csv
 import time { Date, TimeOfDay }
 import ./labels
 import ./mixes { Mix, Volume }
-import ./sheet { Name, Row }
+import ./sheet { Name, Row, Tag }
 
 pub data Load {
   ticket: Name,
@@ -11,7 +11,7 @@ pub data Load {
   time: TimeOfDay?,
   mix: Mix,
   volume: Volume,
-  parts: List<Name>,
+  parts: List<Tag>,
 }
 
 data Cells { ticket: Text, date: Date, time: Text?, mix: Text, m3: Volume, parts: Text }
@@ -96,9 +96,9 @@ fn read_load(row: Row<Cells>, known_mixes: Map<Text, Mix>) -> Load {
   mix_name = row.name("mix", cells.mix)
   mix = known_mixes.get(mix_name.key) else fail row.mistake("mix {mix_name.text} has no rules")
 
-  var parts = List<Name>()
+  var parts = List<Tag>()
   for typed in cells.parts.split(';') {
-    part = Name(typed)
+    part = Tag(Name(typed))
     if sheet.may_be_a_list(typed) {
       fail row.mistake(
         "part {part.text} has a comma or a line break in its name, so put ; between parts"

@@ -1,4 +1,4 @@
-import ./fixtures { loads_of, test_mixes }
+import ./fixtures { loads_of, log_heading, rules_heading, test_mixes }
 
 fn timed_loads_of(rows: Str) -> List<Load> {
   read("ticket,date,time,mix,m3,parts\n" + rows, test_mixes())
@@ -45,6 +45,17 @@ test "a load can't be logged twice, but another day may reuse its ticket" {
   expect mistake_in("t1,2027-03-01,A,8,P\nT1,2027-03-01,B,8,Q")
     == "3: ticket T1 of 2027-03-01 is already on line 2"
   expect loads_of("T1,2027-03-01,A,8,P\nT1,2027-03-02,A,8,P").size == 2
+}
+
+test "a part's leading zeros don't matter, but a ticket's and a mix's do" {
+  loads = loads_of("01,2027-03-01,A,8,Col 01;Col 1\n1,2027-03-01,A,8,Col 1")
+  expect loads.map(load => load.parts.map(part => part.text)) == [["Col 01"], ["Col 1"]]
+
+  known_mixes = mixes.read(rules_heading + "C08,1,,28,30,1,8,,")
+  expect read(log_heading + "1,2027-03-01,C8,8,P", known_mixes) fails sheet.Mistake {
+    line: 2,
+    message: "mix C8 has no rules",
+  }
 }
 
 test "refuses a load that can't be judged" {

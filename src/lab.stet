@@ -4,11 +4,11 @@ part proofs/cutting
 import csv
 import ./labels { Label, Reading }
 import ./mixes { Days, Strength }
-import ./sheet { Name, Row }
+import ./sheet { Name, Row, Tag }
 import ./strength { Cube }
 
 // The cubes that were cast together from one truck.
-pub data Sample { name: Name, label: Label, cubes: List<Cube> }
+pub data Sample { name: Tag, label: Label, cubes: List<Cube> }
 
 data Cells {
   sample: Text,
@@ -27,7 +27,7 @@ Cells is csv.Csv
 pub type Register { entries: Map<Text, Entry> }
   claim every key, entry in @entries { entry.name.key == key }
 
-data Entry { name: Name, label: Label, cubes: Map<Text, Cube> }
+data Entry { name: Tag, label: Label, cubes: Map<Text, Cube> }
 
 pub fn Register.new() -> Register {
   claim result.entries.is_empty()
@@ -63,8 +63,8 @@ pub fn Register.read(edit self, text: Str) {
       if (old self).cube(id)?.strength is not none { @cube(id) == (old self).cube(id) }
     }
 
-    name = row.name("sample", row.cells.sample)
-    cube = row.name("cube", row.cells.cube)
+    name = Tag(row.name("sample", row.cells.sample))
+    cube = Tag(row.name("cube", row.cells.cube))
     if cube_lines.put(CubeId { sample: name.key, cube: cube.key }, row.line) is some(first_line) {
       fail row.mistake("cube {cube.text} of sample {name.text} is already on line {first_line}")
     }
@@ -75,8 +75,8 @@ pub fn Register.read(edit self, text: Str) {
 }
 
 // The first `earlier_samples` entries are from earlier reports.
-fn Register.add(edit self, row: Row<Cells>, name: Name, cube: Name, earlier_samples: Int) {
-  proved require name == Name(row.cells.sample) and cube == Name(row.cells.cube)
+fn Register.add(edit self, row: Row<Cells>, name: Tag, cube: Tag, earlier_samples: Int) {
+  proved require name == Tag(Name(row.cells.sample)) and cube == Tag(Name(row.cells.cube))
   spec own = CubeId { sample: name.key, cube: cube.key }
   claim if succeeds { @cube(own) == cube_of(row.cells) }
   claim every id: CubeId {
@@ -104,7 +104,7 @@ fn Register.add(edit self, row: Row<Cells>, name: Name, cube: Name, earlier_samp
 }
 
 // A cube is only crushed once. To replace its result would drop it unseen, even a failure.
-fn Entry.update(edit self, row: Row<Cells>, name: Name, cube: Name) {
+fn Entry.update(edit self, row: Row<Cells>, name: Tag, cube: Tag) {
   claim if succeeds {
     @kept() == with_cube((old self).kept(), cube.key, cube_of(row.cells))
   }
@@ -158,7 +158,7 @@ pub fn Register.samples(self) -> List<Sample> {
 data CubeId { sample: Text, cube: Text }
 
 spec fn id_of(cells: Cells) -> CubeId {
-  CubeId { sample: Name(cells.sample).key, cube: Name(cells.cube).key }
+  CubeId { sample: Tag(Name(cells.sample)).key, cube: Tag(Name(cells.cube)).key }
 }
 
 spec fn cube_of(cells: Cells) -> Cube { Cube { age: cells.age, strength: cells.strength } }

@@ -19,6 +19,8 @@ test "gathers each sample's cubes, wherever they're listed" {
 test "a cube that's reported twice isn't counted twice" {
   expect mistake_in("S1,a,1,,A,28,40\ns1,A,1,,A,28,40")
     == "3: cube A of sample s1 is already on line 2"
+  expect mistake_in("02,01,1,,A,28,40\n2,1,1,,A,28,40")
+    == "3: cube 1 of sample 2 is already on line 2"
 }
 
 test "a sample has one label" {

@@ -30,7 +30,7 @@ pub fn Report.new(
   var all_parts = by_key.values()
   prove all_parts.any(part => part.status is not :supported and part.status is not :closed)
     == has_open_part(runs, assessment.findings, closed)
-  all_parts.sort_by(part => (Int(part.status), part.name.key[..]))
+  all_parts.sort_by(part => (Int(part.status), part.name.sort_key[..]))
   Report { runs, assessment, closing, parts: all_parts }
 }
 

@@ -22,6 +22,37 @@ pub fn Name.new(typed: Str) -> Name {
   Name { text, key, letters: if is_like_key { none } else { Frozen.of(letters) } }
 }
 
+// The name of a sample, a cube or a part. Unlike a ticket's or a mix's, its key leaves out leading
+// zeros, which a spreadsheet may drop. `sort_key` has them, as the text does.
+pub data Tag { text: Text, key: Text, sort_key: Text }
+
+pub fn Tag.new(take name: Name) -> Tag {
+  key = without_leading_zeros(name.key)
+  Tag { text: name.text, key, sort_key: name.key }
+}
+
+const points: List<Char> = ['.', '\u{66b}', '\u{ff0e}']  // Also Arabic and East Asian.
+
+// What a character is, given those before it. It's only a `point` if it follows a digit.
+type Role = leading_zero | digit | point | other
+
+fn without_leading_zeros(key: Str) -> Text {
+  var kept = "", last = Role.other
+  for char in key.chars {
+    value = unicode.digit_value(char)
+    if last is :leading_zero and value is not none { _ = kept.pop() }
+    kept.push_char(char)
+    last = match last {
+      :leading_zero | :other if value == 0 => :leading_zero
+      _ if value is not none => :digit
+      :leading_zero | :digit if points.has(char) => :point
+      else => :other
+    }
+  }
+
+  kept
+}
+
 // The characters that a person sees, without their case.
 pub fn letters_of(text: Str) -> List<Text> {
   folded = plain_letters(unicode.fold_simple(unicode.nfc(text)))

@@ -2,7 +2,7 @@
 part of lab
 
 // A sample, with the keys of its cubes' names.
-spec data Kept { name: Name, label: Label, keys: List<Text>, cubes: List<Cube> }
+spec data Kept { name: Tag, label: Label, keys: List<Text>, cubes: List<Cube> }
 
 spec fn Entry.kept(self) -> Kept {
   Kept { name: @name, label: @label, keys: @cubes.keys(), cubes: @cubes.values() }
@@ -22,11 +22,11 @@ spec fn with_row(record: [Kept], cells: Cells) -> [Kept] {
   opaque
 
   label = label_of(cells) else return record
-  with_listing(record, Name(cells.sample), label, Name(cells.cube).key, cube_of(cells))
+  with_listing(record, Tag(Name(cells.sample)), label, Tag(Name(cells.cube)).key, cube_of(cells))
 }
 
 // A new sample or cube goes last. A known one keeps its place, and a sample its spelling and label.
-spec fn with_listing(record: [Kept], name: Name, label: Label, key: Text, cube: Cube) -> [Kept] {
+spec fn with_listing(record: [Kept], name: Tag, label: Label, key: Text, cube: Cube) -> [Kept] {
   if record.find_where(kept => kept.name.key == name.key) is some(at) {
     record.with_item_at(at, with_cube(record[at], key, cube))
   } else {
@@ -65,7 +65,7 @@ proof fn one_more_row(record: [Kept], rows: [Row<Cells>], at: Int) {
 proof fn one_entry_changes(
   before: Register,
   after: Register,
-  name: Name,
+  name: Tag,
   label: Label,
   key: Text,
   cube: Cube,
