@@ -5,9 +5,9 @@ import ./evidence { Evidence, a_run_is_its_loads, could_be_from, could_be_load, 
 import ./groups { Entry, Group, Place }
 import ./lab { Sample }
 import ./mixes { Consecutive, Mix }
-import ./pairing { fits_the_log }
+import ./pairing { are_listed_once, fits_the_log }
 import ./runs { Run, are_in_order }
-import ./spares { Standing, is_optional, is_spare }
+import ./spares { Standing, are_standings, is_optional, is_spare }
 import ./strength
 
 // A run has `too_few` results if its mix can't fill a group yet, and a result that could be the
@@ -22,12 +22,13 @@ pub fn verdicts(
 ) -> List<Verdict> {
   proved require are_in_order(runs)
     and every item in evidence { is_paired(item, runs, known_mixes) }
+  proved require every item in evidence { are_listed_once(item.origin.candidates) }
   claim result.size == runs.size
   claim every run in 0..runs.size {
     is_right(result[run], runs, samples_of(evidence), known_mixes, run)
   }
 
-  standings = spares.standings(runs, evidence)
+  standings = spares.standings(runs, evidence, known_mixes)
   var found = List.filled(runs.size, Verdict.clear), start = 0
   while start < runs.size {
     invariant every run in start..runs.size { found[run] is :clear }
@@ -81,11 +82,12 @@ fn entries_of(
 ) -> List<Entry> {
   proved require is_whole_mix(runs, mix, start, end)
     and every item in evidence { is_paired(item, runs, known_mixes) }
+  proved require are_standings(standings, samples_of(evidence), runs, known_mixes)
   claim are_entries(result, mix, runs, samples_of(evidence), known_mixes)
 
   var entries = List<Entry>()
   for sample, item in evidence {
-    invariant are_entries(entries, mix, runs, samples_of(evidence)[..sample], known_mixes)
+    invariant are_entries_among(sample, entries, mix, runs, samples_of(evidence), known_mixes)
 
     if entry_for(sample, item, standings[sample], mix, start, end, runs, known_mixes)
         is some(entry) {
@@ -108,7 +110,7 @@ fn entry_for(
 ) -> Entry? {
   proved require is_whole_mix(runs, mix, start, end) and is_paired(item, runs, known_mixes)
   claim if result is some(entry) {
-    entry.sample == sample and stands_for(entry, item.sample, mix, runs, known_mixes)
+    entry.sample == sample and stands_for(entry, item.sample, standing, mix, runs, known_mixes)
   }
 
   claim (result is not none) == could_stand_in_group(item.sample, mix, runs, known_mixes)
@@ -128,7 +130,9 @@ fn entry_for(
     is_stand_in,
   }
 
-  proof candidates_make_an_entry(found, item, candidates, mix, start, end, runs, known_mixes)
+  proof candidates_make_an_entry(
+    found, item, standing, candidates, mix, start, end, runs, known_mixes,
+  )
   found
 }
 
@@ -267,8 +271,7 @@ pub spec fn is_weak_group(
     })
     and (every at in 0..samples.size {
       if strength.is_complete(samples[at].cubes, mix.final)
-          and must_be_inside(group, samples, at, runs, known_mixes)
-          and not is_optional(samples, at, runs, known_mixes) {
+          and must_be_inside(group, samples, at, runs, known_mixes) {
         members.has(at)
       }
     })
@@ -287,7 +290,8 @@ spec fn could_be_at(
     and could_be_load(sample, runs, known_mixes, place.run, place.load)
 }
 
-// The label fits the log, and only loads between the group's first and its last.
+// The result isn't optional. Its label fits the log, and only loads between the group's first and
+// its last.
 spec fn must_be_inside(
   group: Group,
   samples: [Sample],
@@ -295,9 +299,12 @@ spec fn must_be_inside(
   runs: [Run],
   known_mixes: Map<Text, Mix>,
 ) -> Bool {
-  samples.get(at) is some(sample) and fits_the_log(sample.label, runs) and every place: Place {
-    if could_be_at(samples, at, runs, known_mixes, place) { group.first < place < group.last }
-  }
+  samples.get(at) is some(sample)
+    and not is_optional(samples, at, runs, known_mixes)
+    and fits_the_log(sample.label, runs)
+    and every place: Place {
+      if could_be_at(samples, at, runs, known_mixes, place) { group.first < place < group.last }
+    }
 }
 
 spec fn result_of(samples: [Sample], at: Int, mix: Mix) -> Int {

@@ -226,6 +226,8 @@ pub proof fn doubt_is_not_sampled_away(
       and was.findings[run].status is :in_doubt {
     now.findings[run].status is :in_doubt
   }
+
+  consecutive.extra_sample_clears_nothing(runs, before, extra, after, known_mixes, run)
 }
 
 // The finding that README.md gives a run, in terms of the samples as they were read.

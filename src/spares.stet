@@ -1,9 +1,12 @@
 // A truck's second sample says nothing new of the mix if it's no weaker than the first.
-import ./evidence { Evidence, could_be_load }
+part proofs/rivals
+
+import ./consecutive { samples_of }
+import ./evidence { Evidence, could_be_load, is_paired }
 import ./groups { Place }
 import ./lab { Sample }
 import ./mixes { FinalTest, Mix, Mpa }
-import ./pairing { Origin, fits_the_log }
+import ./pairing { are_listed_once, fits_the_log }
 import ./runs { Run }
 import ./strength { Cube }
 
@@ -21,20 +24,54 @@ Rank is Ordered
 
 // Returns each sample's standing. A failure with no result makes no result spare. But it does make
 // one optional, or its missing cube could keep it out of a weak group.
-pub fn standings(runs: [Run], evidence: [Evidence]) -> List<Standing> {
-  results = lowest_by_load(:result, runs, evidence)
-  failures = lowest_by_load(:failure, runs, evidence)
+pub fn standings(
+  runs: [Run],
+  evidence: [Evidence],
+  known_mixes: ProofOnly<Map<Text, Mix>>,
+) -> List<Standing> {
+  proved require are_paired(evidence, runs, known_mixes)
+  claim are_standings(result, samples_of(evidence), runs, known_mixes)
+
+  spare = undercut_by(:result, runs, evidence, known_mixes)
+  above_a_failure = undercut_by(:failure, runs, evidence, known_mixes)
   List.filled_by(evidence.size, at => {
-    is_spare = is_above(results, at, evidence[at], runs)
-    Standing { is_spare, is_optional: is_spare or is_above(failures, at, evidence[at], runs) }
+    Standing { is_spare: spare[at], is_optional: spare[at] or above_a_failure[at] }
   })
 }
 
+// For each sample, whether its result could be from a load that has a lower rival of this kind.
+fn undercut_by(
+  rival: Rival,
+  runs: [Run],
+  evidence: [Evidence],
+  known_mixes: ProofOnly<Map<Text, Mix>>,
+) -> List<Bool> {
+  proved require are_paired(evidence, runs, known_mixes)
+  claim result.size == evidence.size
+  claim every at in 0..evidence.size {
+    result[at] == is_undercut(rival, samples_of(evidence), at, runs, known_mixes)
+  }
+
+  lowest = lowest_by_load(rival, runs, evidence, known_mixes)
+  proof lowest_is_enough(lowest, rival, samples_of(evidence), runs, known_mixes)
+  List.filled_by(evidence.size, at => is_above(lowest, at, evidence[at], runs, known_mixes))
+}
+
 // The lowest rival of this kind that's certainly from each load.
-fn lowest_by_load(rival: Rival, runs: [Run], evidence: [Evidence]) -> Map<Place, Rank> {
+fn lowest_by_load(
+  rival: Rival,
+  runs: [Run],
+  evidence: [Evidence],
+  known_mixes: ProofOnly<Map<Text, Mix>>,
+) -> Map<Place, Rank> {
+  proved require are_paired(evidence, runs, known_mixes)
+  claim are_lowest(result, rival, samples_of(evidence), evidence.size, runs, known_mixes)
+
   var lowest = Map<Place, Rank>()
   for sample, item in evidence {
-    place = certain_load(item.origin) else continue
+    invariant are_lowest(lowest, rival, samples_of(evidence), sample, runs, known_mixes)
+
+    place = certain_load(item, proof_only(runs), known_mixes) else continue
     figure = figure_as(rival, item.sample.cubes, runs[place.run].mix.final) else continue
     if lowest.get(place) is some(other) and other.figure <= figure { continue }
     lowest[place] = Rank { figure, sample }
@@ -44,6 +81,9 @@ fn lowest_by_load(rival: Rival, runs: [Run], evidence: [Evidence]) -> Map<Place,
 }
 
 fn figure_as(rival: Rival, cubes: [Cube], final: FinalTest) -> Mpa? {
+  claim (result is not none) == is_rival(rival, cubes, final)
+  claim if result is some(figure) { figure.units == strength.figure_of(cubes, final) }
+
   match rival {
     :result => strength.final_result(cubes, final)
     :failure if strength.outcome(cubes, final) is :failed => strength.figure(cubes, final)
@@ -51,14 +91,40 @@ fn figure_as(rival: Rival, cubes: [Cube], final: FinalTest) -> Mpa? {
   }
 }
 
-fn certain_load(origin: Origin) -> Place? {
-  run = try origin.certain_run()
-  [load] = origin.candidates[0].loads else return none
+fn certain_load(
+  item: Evidence,
+  runs: ProofOnly<[Run]>,
+  known_mixes: ProofOnly<Map<Text, Mix>>,
+) -> Place? {
+  proved require is_paired(item, runs, known_mixes) and are_listed_once(item.origin.candidates)
+  claim every place: Place {
+    (result == place) == is_certainly_from(item.sample, place, runs, known_mixes)
+  }
+
+  claim if result is some(place) { place.run < runs.size }
+
+  proof one_candidate_is_certain(item, runs, known_mixes)
+  run = try item.origin.certain_run()
+  [load] = item.origin.candidates[0].loads else return none
   Place { run, load }
 }
 
 // Whether the sample's result ranks above the lowest of some load that it could be from.
-fn is_above(lowest: Map<Place, Rank>, sample: Size, item: Evidence, runs: [Run]) -> Bool {
+fn is_above(
+  lowest: Map<Place, Rank>,
+  sample: Size,
+  item: Evidence,
+  runs: [Run],
+  known_mixes: ProofOnly<Map<Text, Mix>>,
+) -> Bool {
+  proved require is_paired(item, runs, known_mixes)
+  claim result == any place: Place {
+    lowest.get(place) is some(other)
+      and ranks_above(
+        item.sample, sample, other.figure.units, other.sample, place, runs, known_mixes,
+      )
+  }
+
   item.origin.candidates.any(entry => entry.loads.any(load => {
     lowest.get(Place { run: entry.run, load }) is some(other)
       and strength.final_result(item.sample.cubes, runs[entry.run].mix.final) is some(figure)
@@ -93,15 +159,44 @@ spec fn is_undercut(
   sample = samples.get(at) else return false
   any other in 0..samples.size {
     any place: Place {
-      runs.get(place.run) is some(run)
-        and could_be_load(sample, runs, known_mixes, place.run, place.load)
-        and is_certainly_from(samples[other], place, runs, known_mixes)
-        and strength.is_complete(sample.cubes, run.mix.final)
-        and is_rival(rival, samples[other].cubes, run.mix.final)
-        and (strength.figure_of(samples[other].cubes, run.mix.final), other)
-          < (strength.figure_of(sample.cubes, run.mix.final), at)
+      rival_at(place, rival, samples[other], runs, known_mixes) is some(figure)
+        and ranks_above(sample, at, figure, other, place, runs, known_mixes)
     }
   }
+}
+
+// The sample's figure, if it's a rival of this kind that's certainly from that load.
+spec fn rival_at(
+  place: Place,
+  rival: Rival,
+  sample: Sample,
+  runs: [Run],
+  known_mixes: Map<Text, Mix>,
+) -> Int? {
+  final = (try runs.get(place.run)).mix.final
+  if is_certainly_from(sample, place, runs, known_mixes) and is_rival(rival, sample.cubes, final) {
+    strength.figure_of(sample.cubes, final)
+  } else {
+    none
+  }
+}
+
+// The sample could be from that load, with a result that's over the other's figure, or equal and
+// listed later.
+spec fn ranks_above(
+  sample: Sample,
+  at: Int,
+  figure: Int,
+  other: Int,
+  place: Place,
+  runs: [Run],
+  known_mixes: Map<Text, Mix>,
+) -> Bool {
+  final = runs.get(place.run)?.mix.final else return false
+  own = strength.final_value(sample.cubes, final)
+  could_be_load(sample, runs, known_mixes, place.run, place.load)
+    and strength.is_complete(sample.cubes, final)
+    and (own > figure or (own == figure and at > other))
 }
 
 spec fn is_rival(rival: Rival, cubes: [Cube], final: FinalTest) -> Bool {

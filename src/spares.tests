@@ -1,4 +1,4 @@
-import ./fixtures { loads_of, samples_of, test_mixes }
+import ./fixtures { loads_of, test_mixes }
 
 const log = "11,2027-03-01,G,8,P\n12,2027-03-01,G,8,P\n23,2027-03-01,G,8,P"
 
@@ -7,8 +7,8 @@ fn spare_among(cubes: [Str]) -> List<Bool> {
   var rows = ""
   for at, cube in cubes { rows.add("S{at},a,{cube}\n") }
   all_runs = runs.split(loads_of(log))
-  paired = samples_of(rows).map(sample => evidence.of(sample, all_runs, test_mixes()))
-  standings(all_runs, paired).map(standing => standing.is_spare)
+  paired = fixtures.samples_of(rows).map(sample => evidence.of(sample, all_runs, test_mixes()))
+  standings(all_runs, paired, proof_only(test_mixes())).map(standing => standing.is_spare)
 }
 
 test "all of a load's results are spare but the lowest, or the first of those" {

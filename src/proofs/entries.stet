@@ -27,6 +27,7 @@ proof fn mixes_are_together(runs: [Run]) {
 spec fn stands_for(
   entry: Entry,
   sample: Sample,
+  standing: Standing,
   mix: Mix,
   runs: [Run],
   known_mixes: Map<Text, Mix>,
@@ -37,7 +38,13 @@ spec fn stands_for(
     and entry.result.units == strength.figure_of(sample.cubes, mix.final)
     and entry.is_stand_in == not strength.is_complete(sample.cubes, mix.final)
     and entry.is_surely_here
-      == (not entry.is_stand_in and is_surely_of(sample, mix, runs, known_mixes))
+      == (not entry.is_stand_in
+        and is_surely_of(sample, mix, runs, known_mixes)
+        and not standing.is_optional)
+    and entry.is_counted
+      == (not entry.is_stand_in
+        and is_surely_of(sample, mix, runs, known_mixes)
+        and not standing.is_spare)
     and entry.places.size > 0
     and every place: Place {
       entry.places.has(place)
@@ -47,6 +54,18 @@ spec fn stands_for(
     }
 }
 
+spec fn standing_of(
+  samples: [Sample],
+  at: Int,
+  runs: [Run],
+  known_mixes: Map<Text, Mix>,
+) -> Standing {
+  Standing {
+    is_spare: is_spare(samples, at, runs, known_mixes),
+    is_optional: is_optional(samples, at, runs, known_mixes),
+  }
+}
+
 spec fn are_entries(
   entries: [Entry],
   mix: Mix,
@@ -54,23 +73,44 @@ spec fn are_entries(
   samples: [Sample],
   known_mixes: Map<Text, Mix>,
 ) -> Bool {
-  entries.all_distinct(entry => entry.sample)
+  are_entries_among(samples.size, entries, mix, runs, samples, known_mixes)
+}
+
+// These are the entries for the first `size` samples.
+spec fn are_entries_among(
+  size: Int,
+  entries: [Entry],
+  mix: Mix,
+  runs: [Run],
+  samples: [Sample],
+  known_mixes: Map<Text, Mix>,
+) -> Bool {
+  size <= samples.size
+    and entries.all_distinct(entry => entry.sample)
     and (every entry in entries {
-      entry.sample < samples.size
-        and stands_for(entry, samples[entry.sample], mix, runs, known_mixes)
+      entry.sample < size
+        and stands_for(
+          entry,
+          samples[entry.sample],
+          standing_of(samples, entry.sample, runs, known_mixes),
+          mix,
+          runs,
+          known_mixes,
+        )
     })
-    and (every at in 0..samples.size {
+    and (every at in 0..size {
       if could_stand_in_group(samples[at], mix, runs, known_mixes) {
         any entry in entries { entry.sample == at }
       }
     })
     and entries.count(entry => entry.is_counted)
-      == samples.count(sample => is_sure_result(sample, mix, runs, known_mixes))
+      == results_among(size, samples, mix, runs, known_mixes)
 }
 
 proof fn candidates_make_an_entry(
   found: Entry,
   item: Evidence,
+  standing: Standing,
   candidates: [pairing.Candidates],
   mix: Mix,
   start: Int,
@@ -87,11 +127,15 @@ proof fn candidates_make_an_entry(
   require found.result.units == strength.figure_of(item.sample.cubes, mix.final)
   require found.places
     == candidates.flat_map(entry => entry.loads.map(load => Place { run: entry.run, load }))
-  require found.is_surely_here
-    == (candidates.size == item.origin.candidates.size
-      and not item.origin.is_contradicted
-      and not found.is_stand_in)
-  claim stands_for(found, item.sample, mix, runs, known_mixes)
+
+  spec is_sure = candidates.size == item.origin.candidates.size
+    and not item.origin.is_contradicted
+    and not found.is_stand_in
+
+  require found.is_surely_here == (is_sure and not standing.is_optional)
+  require found.is_counted == (is_sure and not standing.is_spare)
+
+  claim stands_for(found, item.sample, standing, mix, runs, known_mixes)
 
   sample = item.sample
   prove every entry in item.origin.candidates {

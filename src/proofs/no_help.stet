@@ -1,5 +1,5 @@
-// A sample that has no result, or whose label fits no load, can't clear a run's consecutive
-// results.
+// A sample that has no result or a spare one, or whose label fits no load, can't clear a run's
+// consecutive results.
 part of consecutive
 
 pub proof fn extra_sample_clears_nothing(
@@ -13,6 +13,7 @@ pub proof fn extra_sample_clears_nothing(
   require 0 <= run < runs.size, before.size + after.size < 1 << 48
   require not fits_the_log(extra.label, runs)
     or not strength.is_complete(extra.cubes, runs[run].mix.final)
+    or is_spare(before + [extra] + after, before.size, runs, known_mixes)
   claim if is_in_weak_group(runs, before + after, known_mixes, run) {
     is_in_weak_group(runs, before + [extra] + after, known_mixes, run)
   }
@@ -29,6 +30,32 @@ pub proof fn extra_sample_clears_nothing(
   } by {
     group_stays_weak(group, runs, before, extra, after, known_mixes, run)
   }
+
+  no_more_results(before.size + after.size, runs, before, extra, after, known_mixes, runs[run].mix)
+}
+
+proof fn no_more_results(
+  size: Int,
+  runs: [Run],
+  before: [Sample],
+  extra: Sample,
+  after: [Sample],
+  known_mixes: Map<Text, Mix>,
+  mix: Mix,
+) {
+  spec all = before + [extra] + after
+
+  require 0 <= size <= before.size + after.size
+  require not is_sure_result(extra, mix, runs, known_mixes)
+    or is_spare(all, before.size, runs, known_mixes)
+  decreases size
+
+  claim results_among(if size < before.size { size } else { size + 1 }, all, mix, runs, known_mixes)
+    <= results_among(size, before + after, mix, runs, known_mixes)
+
+  if size == 0 { return }
+  no_more_results(size - 1, runs, before, extra, after, known_mixes, mix)
+  spares.spare_stays_spare(before, extra, after, size - 1, runs, known_mixes)
 }
 
 proof fn group_stays_weak(
@@ -43,6 +70,7 @@ proof fn group_stays_weak(
   require 0 <= run < runs.size, before.size + after.size < 1 << 48
   require not fits_the_log(extra.label, runs)
     or not strength.is_complete(extra.cubes, runs[run].mix.final)
+    or is_spare(before + [extra] + after, before.size, runs, known_mixes)
   require is_weak_group(group, runs, before + after, known_mixes),
     group.first.run <= run <= group.last.run
   claim is_in_weak_group(runs, before + [extra] + after, known_mixes, run)
@@ -69,6 +97,7 @@ proof fn group_stays_weak(
   } by {
     was = if at < before.size { at } else { at - 1 }
     prove at != before.size and identical(all[at], fewer[was])
+    spares.spare_stays_spare(before, extra, after, was, runs, known_mixes)
     prove group.samples.has(was)
   }
 

@@ -141,7 +141,14 @@ proof fn between_is_inside(
 ) {
   require is_whole_mix(runs, mix, start, end), start <= group.first.run, group.last.run < end
   require entry.sample < samples.size,
-    stands_for(entry, samples[entry.sample], mix, runs, known_mixes)
+    stands_for(
+      entry,
+      samples[entry.sample],
+      standing_of(samples, entry.sample, runs, known_mixes),
+      mix,
+      runs,
+      known_mixes,
+    )
   claim groups.must_be_between(entry, group.first, group.last)
     == (not entry.is_stand_in and must_be_inside(group, samples, entry.sample, runs, known_mixes))
 
