@@ -18,9 +18,7 @@ pub fn of(sample: Sample, runs: [Run], known_mixes: Map<Text, Mix>) -> Evidence 
 
   claim if could_be_weak(sample, runs, known_mixes) { result.is_failing }
   claim result.is_failing == is_failure(sample, runs, known_mixes)
-  claim if runs.size > 0 and is_weak_for_all(sample, runs, known_mixes) { result.is_failing } by {
-    weak_for_all_is_a_failure(sample, runs, known_mixes)
-  }
+  claim if runs.size > 0 and is_weak_for_all(sample, runs, known_mixes) { result.is_failing }
 
   claim if result.is_failing and runs.size > 0 { not result.origin.is_unknown() }
   claim every run in 0..runs.size {
@@ -306,11 +304,6 @@ spec fn is_weak_stray(sample: Sample, runs: [Run], known_mixes: Map<Text, Mix>) 
 pub spec fn is_weak_for_all(sample: Sample, runs: [Run], known_mixes: Map<Text, Mix>) -> Bool {
   (every run in runs { strength.is_weak(sample.cubes, run.mix.final) })
     and every _, mix in known_mixes { strength.is_weak(sample.cubes, mix.final) }
-}
-
-proof fn weak_for_all_is_a_failure(sample: Sample, runs: [Run], known_mixes: Map<Text, Mix>) {
-  require runs.size > 0, is_weak_for_all(sample, runs, known_mixes)
-  claim is_failure(sample, runs, known_mixes)
 }
 
 // The whole label fits a load of this run, and no load of any other.

@@ -147,8 +147,6 @@ pub fn assess(runs: [Run], samples: [Sample], known_mixes: Map<Text, Mix>) -> As
   } by {
     run = paired[at].origin.candidates[0].run
     prove run < runs.size and evidence.has_candidate_in(paired[at], run)
-    prove samples_by_run[run].has(at)
-    prove findings[run].status is :in_doubt
   }
 
   Assessment { evidence: paired, findings }

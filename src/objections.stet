@@ -16,6 +16,8 @@ pub fn by_run(runs: [Run], assessment: Assessment) -> List<Frozen<List<Size>>> {
   while against.size < runs.size {
     // The runs that are done make whole stretches, so the next run begins one.
     invariant against.size <= runs.size and is_break(runs, assessment.findings, against.size)
+
+    // Each of them has its stretch's list.
     invariant every run in 0..against.size { are_against(against[run], run, runs, assessment) }
 
     start = against.size

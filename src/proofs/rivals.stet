@@ -33,13 +33,10 @@ proof fn one_candidate_is_certain(item: Evidence, runs: [Run], known_mixes: Map<
         and found[0].loads[0] == place.load
     }
   } by {
-    unfold is_certainly_from(item.sample, place, runs, known_mixes)
-    prove could_be_load(item.sample, runs, known_mixes, place.run, place.load)
     prove every entry in found {
       every load in entry.loads { Place { run: entry.run, load } == place }
     }
 
-    prove found.size > 0 and found[0].run == place.run and found[0].loads[0] == place.load
     prove found[found.size - 1].loads[0] == place.load and found[found.size - 1].run == place.run
     prove found[0].loads[found[0].loads.size - 1] == place.load
   }
@@ -101,8 +98,4 @@ pub proof fn spare_stays_spare(
   spec moved = if at < before.size { at } else { at + 1 }
   claim if is_spare(fewer, at, runs, known_mixes) { is_spare(all, moved, runs, known_mixes) }
   claim if is_optional(fewer, at, runs, known_mixes) { is_optional(all, moved, runs, known_mixes) }
-
-  prove every other in 0..fewer.size {
-    identical(fewer[other], all[if other < before.size { other } else { other + 1 }])
-  }
 }
