@@ -3,6 +3,7 @@
 ## Open questions
 - **Should a failed sample with no result make its truck's stronger result spare?** The ticket says that only another result does. But take trucks of 40, 30 and 40, with a second sample of 60 from the middle one. If one of the 30's cubes went missing, the 60 would keep it out of its weak group, against rule 6. So for now, groups are also tried without a result that would be spare if a failed sample's figure were a result. It still counts towards the mix having enough results.
 - **Should a late sample that didn't fail do the same?** As the ticket has it, it doesn't. Trucks of 34, 43 and 34, with a second sample of 50 from the middle one, are in doubt. If the 43 is crushed late, all three are supported.
+- **Should a failed sample with a cube missing stand in groups by its weakest cube?** As the ticket has it, that takes a crushed cube that's over twice as strong. So cubes of 10, 15 and 29 stand for 10, but for 12.5 if the 29 is lost, and a group that was only just weak then passes. Rule 6 is taken to mean that the sample stays in the groups, and not that its figure can't change.
 
 ## Rules that must always hold
 1. A part is never called supported unless every load in it is covered by a sample that passed.

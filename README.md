@@ -91,7 +91,7 @@ A run gets the first finding that applies, and a part gets that of its worst run
 | awaiting results | A sample that could be from the run has no final result yet. Or its result is under `min_mean`, and the mix has too few results to fill a group. |
 | supported | Otherwise. |
 
-A result is *spare* if it could be from a load that another result is certainly from, and that other is lower, or equal and listed earlier. "Certainly" means that its whole label fits that load alone. Groups are tried both with and without each spare result, and it doesn't count towards the mix having enough results. It still counts for its run. Groups are also tried without a result that's only above a failed sample with no result in that way, so that a missing cube can't hide the failure's group.
+A result is *spare* if it could be from a load that another result is certainly from, and that other is lower, or equal and listed earlier. "Certainly" means that its whole label fits that load alone. Groups are tried both with and without each spare result, and it doesn't count towards the mix having enough results. It still counts for its run. A failed sample with no result makes no result spare. But groups are tried without any that its figure would have made spare, so that a missing cube can't keep the failure out of a weak group.
 
 A smudged label never hides a weak group, with one limit. If a truck was sampled twice and the lower result isn't certainly from it, neither is spare. Both then count, and the higher may break up a group that a clear label would have shown to be weak.
 
@@ -166,7 +166,9 @@ The proofs cover any site, with three limits:
 - If a sample is too weak for any run that it could be from, all of those runs are in doubt.
 - If a sample is found to fail, or is too weak for every mix, and the log has any load, some run is in doubt, whatever the label says.
 - If any reading of the labels makes a weak group, every run from its first result to its last is in doubt.
-- A group that a finding names really is weak on some reading. It has the rule's number of different samples, all of which could be of that mix, and it skips no result that has to lie between its ends.
+- A group that a finding names really is weak on some reading. It has the rule's number of different samples, all of which could be of that mix, and it skips no result that has to lie between its ends, other than one that groups are tried without.
+- Just the results that "How it decides" calls spare are treated so: groups are tried both with and without each, and it doesn't count as one of the mix's results.
+- Adding a spare result, or a sample with no result such as a late one, takes no run out of doubt, wherever it's listed. It's only tested that it can't take a part out of doubt by way of a decision.
 - A sample with no result may stand in a mix's groups if it failed that mix's minimum or was crushed too late for a result, with the figure that NOTES.md gives. Groups are tried both with and without it, and it doesn't count as one of the mix's results.
 - Every part in the log gets the finding of its worst load, and has the loads that went into it and no others. A load has its run's finding, except in a part where it's closed. It's only tested that in doubt ranks as worse than undersampled, and that as worse than awaiting results.
 - The site is found all clear just when every load is supported or closed in each of its parts, and every sample has a candidate.
@@ -193,6 +195,7 @@ Other tests check:
 - Smudges on names that aren't ASCII, and that a name is the same in capitals, including Turkish and Greek ones.
 - That the proofs' definition of a weak group is the right one. The search is compared with trying every reading of the labels, one at a time.
 - That no part comes out of doubt when a failed sample's stronger cubes are lost, uncrushed or late, unless that puts it back from its weakest cube to its mean.
+- That no part comes out of doubt when a sample is crushed late and is no stronger, unless it's certainly from a load that another sample could be from.
 - Sites of 50,000 loads, with and without decisions or weekly reports, and exit code 3.
 
 ## What's checked at run time

@@ -249,9 +249,9 @@ pub spec fn is_weak_group(
   rule = mix.consecutive else return false
   members = group.samples
 
-  // It has the rule's number of different samples, each of which has a figure, and
-  // could be from within it. Two of them could be its ends. It leaves out no result that has to lie
-  // between those, unless it's optional. It may leave out a sample that has no result.
+  // It has the rule's number of different samples, each of which has a figure, and could be from
+  // within it. Two of them could be its ends. It may leave out an optional result, or a sample that
+  // has none, but no other that has to lie between those.
   group.first <= group.last
     and group.last.run < runs.size
     and (every run in group.first.run..group.last.run + 1 { runs[run].mix == mix })

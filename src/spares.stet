@@ -1,4 +1,4 @@
-// A truck's second sample says nothing new of the mix if it's no weaker than the first.
+// Finds the results that may only repeat a truck's lower one, and so mustn't hide a weak group.
 part proofs/rivals
 
 import ./consecutive { samples_of }
