@@ -100,6 +100,10 @@ fn Register.add(edit self, row: Row<Cells>, name: Tag, cube: Tag, earlier_sample
 
   entry.update(row, name, cube)
 
+  // The count only changes by this sample's new cube.
+  prove @cube_count() - @entries.value_at(at).cubes.size
+    == (old self).cube_count() - ((old @entries).get(name.key)?.cubes.size else 0)
+
   proof one_entry_changes(old self, self, name, label, cube.key, cube_of(row.cells))
 }
 
