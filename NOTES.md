@@ -1,17 +1,12 @@
 # Notes
 
-## Open questions
-- **Should a failed sample with no result make its truck's stronger result spare?** The ticket says that only another result does. But take trucks of 40, 30 and 40, with a second sample of 60 from the middle one. If one of the 30's cubes went missing, the 60 would keep it out of its weak group, against rule 6. So for now, groups are also tried without a result that would be spare if a failed sample's figure were a result. It still counts towards the mix having enough results.
-- **Should a late sample that didn't fail do the same?** As the ticket has it, it doesn't. Trucks of 34, 43 and 34, with a second sample of 50 from the middle one, are in doubt. If the 43 is crushed late, all three are supported.
-- **Should a failed sample with a cube missing stand in groups by its weakest cube?** As the ticket has it, that takes a crushed cube that's over twice as strong. So cubes of 10, 15 and 29 stand for 10, but for 12.5 if the 29 is lost, and a group that was only just weak then passes. Rule 6 is taken to mean that the sample stays in the groups, and not that its figure can't change.
-
 ## Rules that must always hold
 1. A part is never called supported unless every load in it is covered by a sample that passed.
 2. A sample speaks only for its own mix and its own run of loads, and never for more loads or more concrete than the project allows.
 3. No load, cube or sample is counted twice.
 4. An early test never stands in for the final one.
 5. If a sample fails, every load that it could have come from is in doubt, and so is every part that those loads went into, except where a decision closes the load in that part. So if the log has any load, some load is in doubt or closed, whatever the label says.
-6. A smudged label never hides a weak group of consecutive results, except where it leaves a truck's lower result uncertain, so that its other one isn't spare. A missing cube never keeps a failed sample out of one.
+6. A smudged label never hides a weak group of consecutive results, except where it leaves a truck's lower result uncertain, so that its other one isn't spare. A missing cube never keeps a failed sample out of one, though it stands there by the cubes that it has.
 7. Nothing in the files is silently dropped: it's in the report, or the file is refused.
 8. A sample with no result, or whose label fits no load, never makes a part supported.
 9. An acceptance closes a load only if it covers every failed sample that could be from its run, and every unsound one in any weak group that reaches it.
@@ -45,6 +40,7 @@
 - Results and their means are rounded down to 0.01 MPa.
 - Consecutive results are in the order of their loads, across dates. Groups overlap, and skip a sample that's awaited and hasn't failed. Results from one load may come in either order.
 - A spare result is compared by the rules of the shared load's mix, and "listed earlier" goes by where each sample first appeared. It can still make its run wait while the mix has too few results.
+- Groups are also tried without a result that's above its truck's failed sample with no result. That result still counts towards the mix having enough results. A late sample that didn't fail has no such effect.
 - A sample with no result may stand in a mix's groups if it fails that mix's minimum, or if it has a cube crushed late and no final cube due. Its figure is what its final cubes so far come to if that's under the minimum, and otherwise its lowest late cube. Groups are tried both with and without it, and it doesn't count towards the mix having enough results. A late one that didn't fail changes a finding only through a weak group.
 - That goes a mix at a time, and so does rule 6. A sample that's awaited for this mix and failed only for another doesn't stand in this mix's groups, though its candidates of both mixes are in doubt.
 - Until a mix has enough results for a group, a run is supported only if each result that could be its own reaches the required mean by itself. So a small job may stay at "awaiting results".

@@ -95,7 +95,7 @@ A result is *spare* if it could be from a load that another result is certainly 
 
 A smudged label never hides a weak group, with one limit. If a truck was sampled twice and the lower result isn't certainly from it, neither is spare. Both then count, and the higher may break up a group that a clear label would have shown to be weak.
 
-NOTES.md has the finer points, and the open questions.
+NOTES.md has the finer points.
 
 ## Closing a finding
 `--decisions FILE` gives the engineer's decisions, in another CSV file.
