@@ -1,4 +1,4 @@
-import ./fixtures { decisions_heading, loads_of, samples_of }
+import ./fixtures { decisions_heading, loads_of, mistake_in, samples_of }
 
 // The runs are T1 and T2, then T3, and then the next day's T1.
 const log = """
@@ -13,11 +13,6 @@ fn read_file(text: Str) -> List<Decision> {
 }
 
 fn decisions_of(rows: Str) -> List<Decision> { read_file(decisions_heading + rows) }
-
-fn mistake_in(rows: Str) -> Text {
-  _ = decisions_of(rows) catch e { return "{e.line}: {e.message}" }
-  "no mistake"
-}
 
 test "case and spaces are ignored, and a repeated name counts once" {
   expect decisions_of("NCR  1, SLAB  1,2027-03-01,t3; T2;;T3 ;, Accepted ,s2; S2;,31.5") == [
@@ -41,23 +36,27 @@ test "a ticket means the load of the row's date, and rows may share a reference"
 }
 
 test "refuses a blank" {
-  expect mistake_in(",Wall,2027-03-01,T2,removed,,") == "2: ref is blank"
-  expect mistake_in("N,\u{200b},2027-03-01,T2,removed,,") == "2: part is blank"
-  expect mistake_in("N,Wall,,T2,removed,,").starts_with("2: date: ")
-  expect mistake_in("N,Wall,2027-03-01,{each("", " ; ")},removed,,") == "2: tickets is blank"
-  expect mistake_in("N,Wall,2027-03-01,T2,,,") == "2: action is blank"
+  expect mistake_in(",Wall,2027-03-01,T2,removed,,", decisions_of) == "2: ref is blank"
+  expect mistake_in("N,\u{200b},2027-03-01,T2,removed,,", decisions_of) == "2: part is blank"
+  expect mistake_in("N,Wall,,T2,removed,,", decisions_of).starts_with("2: date: ")
+  expect mistake_in("N,Wall,2027-03-01,{each("", " ; ")},removed,,", decisions_of)
+    == "2: tickets is blank"
+  expect mistake_in("N,Wall,2027-03-01,T2,,,", decisions_of) == "2: action is blank"
 }
 
 test "refuses samples without the lowest strength, or that without samples" {
-  expect mistake_in("N,Wall,2027-03-01,T2,{each(Action.all).name},{each("S1,", ",30", ";,30")}")
-    == "2: give both samples and lowest, or neither"
+  expect mistake_in(
+    "N,Wall,2027-03-01,T2,{each(Action.all).name},{each("S1,", ",30", ";,30")}",
+    decisions_of,
+  ) == "2: give both samples and lowest, or neither"
 }
 
 test "refuses another action, an unknown sample or a bad strength" {
-  expect mistake_in("N,Wall,2027-03-01,T2,accept,,") == "2: action: must be accepted or removed"
-  expect mistake_in("N,Wall,2027-03-01,T2,{each(Action.all).name},S1;S3,30")
+  expect mistake_in("N,Wall,2027-03-01,T2,accept,,", decisions_of)
+    == "2: action: must be accepted or removed"
+  expect mistake_in("N,Wall,2027-03-01,T2,{each(Action.all).name},S1;S3,30", decisions_of)
     == "2: sample S3 isn't in the laboratory's file"
-  expect mistake_in("N,Wall,2027-03-01,T2,accepted,S1,{each("-1", "30.001", "low")}")
+  expect mistake_in("N,Wall,2027-03-01,T2,accepted,S1,{each("-1", "30.001", "low")}", decisions_of)
     .starts_with("2: lowest: ")
 }
 
@@ -69,8 +68,10 @@ test "refuses a ticket that isn't logged in that part on that date" {
     ("Roof", "2027-03-01", "T2"),
     ("Slab 1;Wall", "2027-03-01", "T2"),
   )
-  expect mistake_in("N,Wall,2027-03-01,T2,removed,,\n\nN,{part},{date},{ticket},removed,,")
-    == "4: ticket {ticket} isn't logged in {part} on {date}"
+  expect mistake_in(
+    "N,Wall,2027-03-01,T2,removed,,\n\nN,{part},{date},{ticket},removed,,",
+    decisions_of,
+  ) == "4: ticket {ticket} isn't logged in {part} on {date}"
 }
 
 test "every column has to be there" {

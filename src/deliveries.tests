@@ -1,12 +1,7 @@
-import ./fixtures { loads_of, log_heading, rules_heading, test_mixes }
+import ./fixtures { loads_of, log_heading, mistake_in, rules_heading, test_mixes }
 
 fn timed_loads_of(rows: Str) -> List<Load> {
   read("ticket,date,time,mix,m3,parts\n" + rows, test_mixes())
-}
-
-fn mistake_in(rows: Str) -> Text {
-  _ = loads_of(rows) catch e { return "{e.line}: {e.message}" }
-  "no mistake"
 }
 
 test "a load may go into several parts, and each is named once" {
@@ -42,7 +37,7 @@ test "a pour can't have loads both with and without a time" {
 }
 
 test "a load can't be logged twice, but another day may reuse its ticket" {
-  expect mistake_in("t1,2027-03-01,A,8,P\nT1,2027-03-01,B,8,Q")
+  expect mistake_in("t1,2027-03-01,A,8,P\nT1,2027-03-01,B,8,Q", loads_of)
     == "3: ticket T1 of 2027-03-01 is already on line 2"
   expect loads_of("T1,2027-03-01,A,8,P\nT1,2027-03-02,A,8,P").size == 2
 }
@@ -59,20 +54,21 @@ test "a part's leading zeros don't matter, but a ticket's and a mix's do" {
 }
 
 test "refuses a load that can't be judged" {
-  expect mistake_in("1,2027-03-01,Z,8,P") == "2: mix Z has no rules"
-  expect mistake_in("1,2027-03-01,A,8, ; ") == "2: parts is blank"
-  expect mistake_in(",2027-03-01,A,8,P") == "2: ticket is blank"
-  expect mistake_in("1,2027-02-30,A,8,P").starts_with("2: date: must be a date")
-  expect mistake_in("1,2027-03-01,A,-8,P") == "2: m3: must be more than 0 and at most 100000"
-  expect mistake_in("1?,2027-03-01,A,8,P")
+  expect mistake_in("1,2027-03-01,Z,8,P", loads_of) == "2: mix Z has no rules"
+  expect mistake_in("1,2027-03-01,A,8, ; ", loads_of) == "2: parts is blank"
+  expect mistake_in(",2027-03-01,A,8,P", loads_of) == "2: ticket is blank"
+  expect mistake_in("1,2027-02-30,A,8,P", loads_of).starts_with("2: date: must be a date")
+  expect mistake_in("1,2027-03-01,A,-8,P", loads_of)
+    == "2: m3: must be more than 0 and at most 100000"
+  expect mistake_in("1?,2027-03-01,A,8,P", loads_of)
     == "2: ticket 1? has a ? or a *, which only a sample's label may have"
 }
 
 test "a list that's long enough to look like two rows is refused for both reasons" {
   joined = "2: a quoted cell seems to run into the next row, so take out its quotes or line breaks"
-  expect mistake_in("1,2027-03-01,A,8,\"C1, C2, C3,\nC4, C5\"")
+  expect mistake_in("1,2027-03-01,A,8,\"C1, C2, C3,\nC4, C5\"", loads_of)
     == "{joined}, and put ; between parts"
-  expect mistake_in("\",2027-03-01,A,8,P\n\",2027-03-01,A,8,P") == joined
+  expect mistake_in("\",2027-03-01,A,8,P\n\",2027-03-01,A,8,P", loads_of) == joined
 }
 
 // What a person might type between two parts, and whether it's sure to mean that.
@@ -107,7 +103,8 @@ fn expect_each_part_or_refusal(joints: [Joint], margin: Str) {
   if joints.all(joint => joint.is_clear) {
     expect loads_of(row).flat_map(load => load.parts.map(part => part.text)) == names
   } else {
-    expect mistake_in(row).starts_with("2: ") and mistake_in(row).ends_with("put ; between parts")
+    mistake = mistake_in(row, loads_of)
+    expect mistake.starts_with("2: ") and mistake.ends_with("put ; between parts")
   }
 }
 

@@ -2,6 +2,7 @@
 import ./deliveries { Load }
 import ./lab { Sample }
 import ./mixes { Mix }
+import ./sheet { Mistake }
 
 pub const rules_heading =
   "mix,run_loads,run_m3,final_age,latest_age,cubes,min_result,consecutive,min_mean\n"
@@ -29,3 +30,9 @@ pub fn samples_in(reports: [Text]) -> List<Sample> {
 }
 
 pub fn samples_of(rows: Str) -> List<Sample> { samples_in([lab_heading + rows]) }
+
+// The line and message of the mistake that `read` finds in its input.
+pub fn mistake_in<Input, T: Owned>(input: Input, read: fn(Input) -> T fails Mistake) -> Text {
+  _ = read(input) catch e { return "{e.line}: {e.message}" }
+  "no mistake"
+}
