@@ -1,16 +1,13 @@
-import ./fixtures { decisions_heading, loads_of, samples_of, test_mixes }
+import ./fixtures { Assessed, Files }
 
 // Loads 1 and 2 are one run. Mix A's minimum is 30, at 28 to 30 days.
 const log = "1,2027-03-01,A,8,Slab;Wall\n2,2027-03-01,A,8,Slab"
 
 // Each row is given as "tickets,action,samples,lowest", and is about the slab.
-fn closing_of(cubes: Str, rows: [Str]) -> (Closing, List<Run>, Assessment) {
-  var text = copy decisions_heading
-  for at, row in rows { text.add("N{at},Slab,2027-03-01,{row}\n") }
-  all_runs = runs.split(loads_of(log))
-  samples = samples_of(cubes)
-  assessment = findings.assess(all_runs, samples, test_mixes())
-  (Closing(decisions.read(text, all_runs, samples), all_runs, assessment), all_runs, assessment)
+fn closing_of(cubes: Str, rows: [Str]) -> (Closing, Assessed) {
+  decided = List.filled_by(rows.size, at => "N{at},Slab,2027-03-01,{rows[at]}").join("\n")
+  site = Files(log, cubes, decisions: decided).assess()
+  (Closing(site.decisions else panic("there's a file of them"), site.runs, site.assessment), site)
 }
 
 fn closes_load_1(cubes: Str, rows: [Str]) -> Bool {
@@ -48,10 +45,10 @@ test "any one row is enough, but rows don't add up" {
 }
 
 test "the rulings are in the file's order, with their loads in the run's" {
-  (closing, all_runs, assessment) = closing_of(two_failures, ["2,removed,,", "2;1,accepted,S1,25"])
-  expect closing.rulings("slab", 0, [0, 1], all_runs, assessment) == [
+  (closing, site) = closing_of(two_failures, ["2,removed,,", "2;1,accepted,S1,25"])
+  expect closing.rulings("slab", 0, [0, 1], site.runs, site.assessment) == [
     Ruling { reference: "N0", action: :removed, loads: [1], uncovered: [] },
     Ruling { reference: "N1", action: :accepted, loads: [0, 1], uncovered: [1] },
   ]
-  expect closing.rulings("wall", 0, [0], all_runs, assessment) == []
+  expect closing.rulings("wall", 0, [0], site.runs, site.assessment) == []
 }

@@ -1,4 +1,4 @@
-import ./fixtures { decisions_heading, loads_of, mistake_in, samples_of }
+import ./fixtures { Files, mistake_in }
 
 // The runs are T1 and T2, then T3, and then the next day's T1.
 const log = """
@@ -8,11 +8,10 @@ const log = """
   T1,2027-03-02,A,8,Wall
   """
 
-fn read_file(text: Str) -> List<Decision> {
-  read(text, runs.split(loads_of(log)), samples_of("S1,a,T1,,,28,35\nS2,a,T2,,,28,35"))
+fn decisions_of(rows: Str) -> List<Decision> {
+  site = Files(log, "S1,a,T1,,,28,35\nS2,a,T2,,,28,35", decisions: rows).assess()
+  site.decisions else panic("there's a file of them")
 }
-
-fn decisions_of(rows: Str) -> List<Decision> { read_file(decisions_heading + rows) }
 
 test "case and spaces are ignored, and a repeated name counts once" {
   expect decisions_of("NCR  1, SLAB  1,2027-03-01,t3; T2;;T3 ;, Accepted ,s2; S2;,31.5") == [
@@ -75,7 +74,7 @@ test "refuses a ticket that isn't logged in that part on that date" {
 }
 
 test "every column has to be there" {
-  expect read_file("ref,part,date,tickets,action,samples\n") fails sheet.Mistake {
+  expect read("ref,part,date,tickets,action,samples\n", [], []) fails sheet.Mistake {
     line: 1,
     message: "there's no column called lowest",
   }

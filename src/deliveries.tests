@@ -1,7 +1,7 @@
-import ./fixtures { loads_of, log_heading, mistake_in, rules_heading, test_mixes }
+import ./fixtures { loads_of, log_heading, mistake_in, rules_heading, usual_mixes }
 
 fn timed_loads_of(rows: Str) -> List<Load> {
-  read("ticket,date,time,mix,m3,parts\n" + rows, test_mixes())
+  read("ticket,date,time,mix,m3,parts\n" + rows, usual_mixes())
 }
 
 test "a load may go into several parts, and each is named once" {

@@ -1,5 +1,4 @@
-import ./deliveries
-import ./fixtures { loads_of, log_heading, rules_heading, samples_of, test_mixes }
+import ./fixtures { Files, one_cube_samples }
 
 // The runs are 11 and 12, then 13, and then 14, which is of a stronger mix.
 const log = """
@@ -9,12 +8,13 @@ const log = """
   14,2027-03-01,B,8,P
   """
 
+fn statuses_of(files: Files) -> List<Status> {
+  files.assess().assessment.findings.map(finding => finding.status)
+}
+
 // Each cube is given as "ticket,date,mix,age,strength", and is a sample by itself.
 fn statuses_in(loads: Str, cubes: [Str]) -> List<Status> {
-  var rows = ""
-  for at, cube in cubes { rows.add("S{at},a,{cube}\n") }
-  assessment = assess(runs.split(loads_of(loads)), samples_of(rows), test_mixes())
-  assessment.findings.map(finding => finding.status)
+  statuses_of(Files(loads, one_cube_samples(cubes)))
 }
 
 fn statuses(cubes: [Str]) -> List<Status> { statuses_in(log, cubes) }
@@ -126,10 +126,8 @@ test "an early test has no place among consecutive results" {
 test "a failure with no result never breaks up a weak group" {
   // S2 makes a good pair with either neighbour, but they make a weak one around load 3.
   loads = five_days.replace("G", "H")
-  known_mixes = mixes.read(rules_heading + "H,2,,28,30,1,40,2,35")
-  samples = samples_of("S1,a,1,,H,28,34\nS2,a,2,,H,56,39\nS4,a,4,,H,28,34")
-  all_runs = runs.split(deliveries.read(log_heading + loads, known_mixes))
-  expect assess(all_runs, samples, known_mixes).findings[2].status == :in_doubt
+  cubes = "S1,a,1,,H,28,34\nS2,a,2,,H,56,39\nS4,a,4,,H,28,34"
+  expect statuses_of(Files(loads, cubes, rules: "H,2,,28,30,1,40,2,35"))[2] == :in_doubt
 }
 
 test "another mix's results neither help nor hurt a group" {
@@ -145,10 +143,8 @@ test "until a group is complete, a result under its mean has to wait" {
 }
 
 test "a missing cube doesn't let a truck's stronger sample keep its failed one out of a group" {
-  known_mixes = mixes.read(rules_heading + "G,1,,28,30,2,33,3,38")
-  all_runs = runs.split(deliveries.read(log_heading + five_days, known_mixes))
   second_cube = each("S2,b,2,,G,28,30", "S2,b,2,,G,28,", "S2,b,2,,G,56,30", "")
-  samples = samples_of("""
+  cubes = """
     S1,a,1,,G,28,40
     S1,b,1,,G,28,40
     S2,a,2,,G,28,30
@@ -157,9 +153,9 @@ test "a missing cube doesn't let a truck's stronger sample keep its failed one o
     S3,b,2,,G,28,60
     S4,a,3,,G,28,40
     S4,b,3,,G,28,40
-    """)
-  findings = assess(all_runs, samples, known_mixes).findings
-  expect findings[..3].map(finding => finding.status) == [:in_doubt, :in_doubt, :in_doubt]
+    """
+  expect statuses_of(Files(five_days, cubes, rules: "G,1,,28,30,2,33,3,38"))[..3]
+    == [:in_doubt, :in_doubt, :in_doubt]
 }
 
 test "that stronger sample isn't spare, so it still gives the mix enough results" {

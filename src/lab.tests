@@ -1,4 +1,11 @@
-import ./fixtures { lab_heading, mistake_in, samples_in, samples_of }
+import ./fixtures { lab_heading, mistake_in, samples_in }
+
+fn samples_of(rows: Str) -> List<Sample> { samples_in([lab_heading + rows]) }
+
+// Each report is given as its rows.
+fn samples_after(reports: [Text]) -> List<Sample> {
+  samples_in(reports.map(rows => lab_heading + rows))
+}
 
 test "gathers each sample's cubes, wherever they're listed" {
   samples = samples_of("""
@@ -33,11 +40,6 @@ test "refuses a row that can't be understood" {
     == "2: strength: must be a number with at most 2 decimal places"
   expect mistake_in("S1,a,1,1/3/27,A,28,40", samples_of)
     == "2: date: must be a date such as 2027-03-01, or 2027-03-0? if it's smudged"
-}
-
-// Each report is given as its rows.
-fn samples_after(reports: [Text]) -> List<Sample> {
-  samples_in(reports.map(rows => lab_heading + rows))
 }
 
 test "a later report brings a due cube up to date, in the place and spelling that it first had" {

@@ -1,10 +1,12 @@
 // These tests run the real main on a simulated machine.
 import random
 import server/scenarios { CommandResult, run_command, write_file }
-import ./fixtures { decisions_heading, lab_heading, log_heading, rules, rules_heading }
+import ./fixtures { decisions_heading, lab_heading, log_heading, rules_heading }
 import ./model { Model }
 import ./model_report
 import ./sites { Site }
+
+const rules = rules_heading + fixtures.usual_rules
 
 fn with_site(loads: Str, cubes: Str, scene: fn()) {
   scenarios.run(main, autostart: false, files: [("rules", rules)], () => {

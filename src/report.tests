@@ -1,28 +1,20 @@
 import random { Rng }
-import ./deliveries
-import ./findings
-import ./fixtures
-import ./mixes
+import ./fixtures { Files }
 import ./model { Model }
-import ./runs
 import ./sites { Site }
 
-fn lines_of(rules: Str, log: Str, lab_report: Str, decided: Str? = none) -> List<Text> {
-  known_mixes = mixes.read(rules)
-  all_runs = runs.split(deliveries.read(log, known_mixes))
-  samples = fixtures.samples_in([lab_report])
-  assessment = findings.assess(all_runs, samples, known_mixes)
-  closing =
-    decided.map(text => Closing(decisions.read(text, all_runs, samples), all_runs, assessment))
+fn lines_of(files: Files) -> List<Text> {
+  site = files.assess()
+  closing = site.decisions.map(rows => Closing(rows, site.runs, site.assessment))
   var lines = List<Text>()
-  Report(all_runs, assessment, closing).each_line(line => lines.push(line))
+  Report(site.runs, site.assessment, closing).each_line(line => lines.push(line))
   lines
 }
 
 test "each part's finding matches the model's" (seed: u64) {
   for step in 0..10 {
     site = sites.draw(seed *% 10 +% u64(step))
-    headings = lines_of(site.rules(), site.log(), site.lab_report())[1..]
+    headings = lines_of(Files.of(site))[1..]
       .filter(line => line.contains(": ") and not line.starts_with(" "))
     expect headings
       == Model(site).parts().map(part => "{part.name}: {model.worst_first[part.status]}")
@@ -31,9 +23,7 @@ test "each part's finding matches the model's" (seed: u64) {
 
 // The names of the parts that the report gives this finding.
 fn parts_found(site: Site, finding: Str) -> Set<Text> {
-  decided = site.decisions.map(rows => sites.decisions_file(rows))
-  lines = lines_of(site.rules(), site.log(), site.lab_report(), decided)
-    .filter(line => not line.starts_with(" "))
+  lines = lines_of(Files.of(site)).filter(line => not line.starts_with(" "))
   Set.of(lines.filter_map(line => line.strip_suffix(": {finding}").map(name => copy name)))
 }
 
@@ -169,7 +159,8 @@ test "files that look the same give the same report" (seed: u64) {
   rules = with_invisibles(edit rng, site.rules(), ["mix"])
   log = with_invisibles(edit rng, site.log(), ["ticket", "mix", "parts"])
   cubes = with_invisibles(edit rng, site.lab_report(), ["sample", "cube", "ticket", "date", "mix"])
-  expect lines_of(rules, log, cubes) == lines_of(site.rules(), site.log(), site.lab_report())
+  expect lines_of(Files { rules, log, lab_reports: [cubes], decisions: none })
+    == lines_of(Files.of(site))
 }
 
 test "a damaged file is refused or reported on, and never crashes" (
@@ -183,7 +174,8 @@ test "a damaged file is refused or reported on, and never crashes" (
   var damaged = copy texts[file % 3].bytes
   damaged[Int(position) % damaged.size] = byte
   texts[file % 3] = damaged.utf8_lossy()
-  _ = lines_of(texts[0], texts[1], texts[2]) catch mistake {
+  files = Files { rules: texts[0], log: texts[1], lab_reports: [texts[2]], decisions: none }
+  _ = lines_of(files) catch mistake {
     expect mistake.line >= 1 and not mistake.message.is_empty()
     return
   }
@@ -193,7 +185,7 @@ test "so is a damaged file of decisions" (seed: u64, position: u16, byte: u8) {
   site = sites.draw_decided(seed)
   var damaged = sites.decisions_file(site.decisions else panic("it's decided")).into_bytes()
   damaged[Int(position) % damaged.size] = byte
-  _ = lines_of(site.rules(), site.log(), site.lab_report(), damaged.utf8_lossy()) catch mistake {
+  _ = lines_of(Files { ..Files.of(site), decisions: damaged.utf8_lossy() }) catch mistake {
     expect mistake.line >= 1 and not mistake.message.is_empty()
     return
   }

@@ -1,14 +1,12 @@
-import ./fixtures { loads_of, test_mixes }
+import ./fixtures { Files, one_cube_samples }
 
 const log = "11,2027-03-01,G,8,P\n12,2027-03-01,G,8,P\n23,2027-03-01,G,8,P"
 
 // Each cube is given as "ticket,date,mix,age,strength", and is a sample by itself.
 fn spare_among(cubes: [Str]) -> List<Bool> {
-  var rows = ""
-  for at, cube in cubes { rows.add("S{at},a,{cube}\n") }
-  all_runs = runs.split(loads_of(log))
-  paired = fixtures.samples_of(rows).map(sample => evidence.of(sample, all_runs, test_mixes()))
-  standings(all_runs, paired, proof_only(test_mixes())).map(standing => standing.is_spare)
+  site = Files(log, one_cube_samples(cubes)).assess()
+  standings(site.runs, site.assessment.evidence, proof_only(site.known_mixes))
+    .map(standing => standing.is_spare)
 }
 
 test "all of a load's results are spare but the lowest, or the first of those" {
