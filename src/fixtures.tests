@@ -41,6 +41,11 @@ pub fn Files.new(
   }
 }
 
+// The same site, with these whole files from the laboratory.
+pub fn Files.with_lab_reports(self, take lab_reports: List<Text>) -> Files {
+  Files { ..self, lab_reports }
+}
+
 pub fn Files.of(site: Site) -> Files {
   Files {
     rules: site.rules(),

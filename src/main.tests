@@ -1,34 +1,48 @@
 // These tests run the real main on a simulated machine.
 import random
 import server/scenarios { CommandResult, run_command, write_file }
-import ./fixtures { decisions_heading, lab_heading, log_heading, rules_heading }
+import ./fixtures { Files, decisions_heading, lab_heading, usual_rules }
 import ./model { Model }
-import ./model_report
+import ./model_report { Expected }
 import ./sites { Site }
 
-const rules = rules_heading + fixtures.usual_rules
+fn on_a_machine(scene: fn()) { scenarios.run(main, autostart: false, scene) }
 
-fn with_site(loads: Str, cubes: Str, scene: fn()) {
-  scenarios.run(main, autostart: false, files: [("rules", rules)], () => {
-    write_file("loads", log_heading + loads)
-    write_file("cubes", lab_heading + cubes)
-    scene()
-  })
+// Writes the files as rules.csv, loads.csv, week1.csv and so on, and decisions.csv. Returns the
+// command's arguments.
+fn write_files(files: Files) -> Text {
+  write_file("rules.csv", files.rules)
+  write_file("loads.csv", files.log)
+  var arguments = "rules.csv loads.csv"
+  for at, report in files.lab_reports {
+    write_file("week{at + 1}.csv", report)
+    arguments.add(" week{at + 1}.csv")
+  }
+
+  if files.decisions is some(text) {
+    write_file("decisions.csv", text)
+    arguments.add(" --decisions decisions.csv")
+  }
+
+  arguments
 }
 
-fn expect_report(loads: Str, cubes: Str, exit_code: u8, lines: Str) {
-  expect_report_under(rules, loads, cubes, exit_code, lines)
+fn run_on(files: Files) -> CommandResult { run_command(write_files(files)) }
+
+fn expect_report(files: Files, exit_code: u8, lines: Str) {
+  on_a_machine(() => expect run_on(files) == CommandResult { exit_code, stdout: lines + "\n" })
 }
 
-fn expect_report_under(rules_file: Str, loads: Str, cubes: Str, exit_code: u8, lines: Str) {
-  with_site(loads, cubes, () => {
-    write_file("rules", rules_file)
-    expect run_command("rules loads cubes") == CommandResult { exit_code, stdout: lines + "\n" }
-  })
+fn refusal(message: Str) -> CommandResult {
+  CommandResult { exit_code: 2, stderr: "pours: {message}\n" }
+}
+
+fn expect_refusal(files: Files, message: Str) {
+  on_a_machine(() => expect run_on(files) == refusal(message))
 }
 
 test "a site that's in order exits with 0" with scenarios {
-  expect_report("1,2027-03-01,A,8,Slab\n2,2027-03-01,A,8,Slab", "S1,a,2,,,28,35.5", 0, """
+  expect_report(Files("1,2027-03-01,A,8,Slab\n2,2027-03-01,A,8,Slab", "S1,a,2,,,28,35.5"), 0, """
     1 part: 0 in doubt, 0 undersampled, 0 awaiting results, 1 supported
 
     Slab: supported
@@ -56,7 +70,7 @@ test "lists the worst parts first, with their loads and samples" with scenarios 
     S4,a,41,,,56,40
     S5,a,51,,,28,12
     """
-  expect_report(loads, cubes, 1, """
+  expect_report(Files(loads, cubes), 1, """
     5 parts: 2 in doubt, 1 undersampled, 1 awaiting results, 1 supported
 
     Stair: in doubt
@@ -105,7 +119,7 @@ test "explains each sample that can't be placed, and each run that's left withou
     S2,a,1?,2027-03-01,,28,35
     S3,a,14,2027-03-09,B,28,45
     """
-  expect_report(loads, cubes, 1, """
+  expect_report(Files(loads, cubes), 1, """
     2 parts: 2 in doubt, 0 undersampled, 0 awaiting results, 0 supported
 
     Slab: in doubt
@@ -140,7 +154,7 @@ test "explains each sample that can't be placed, and each run that's left withou
 
 test "a sample that matches no load needs attention, even if every part is supported"
     with scenarios {
-  expect_report("1,2027-03-01,A,8,Slab", "S1,a,1,,,28,35\nS2,a,9,2027-04-01,A,28,30", 1, """
+  expect_report(Files("1,2027-03-01,A,8,Slab", "S1,a,1,,,28,35\nS2,a,9,2027-04-01,A,28,30"), 1, """
     1 part: 0 in doubt, 0 undersampled, 0 awaiting results, 1 supported; 1 sample matches no load
 
     Slab: supported
@@ -153,7 +167,7 @@ test "a sample that matches no load needs attention, even if every part is suppo
 }
 
 test "with an empty log, a failure matches no load" with scenarios {
-  expect_report("", "S1,a,9,2027-04-01,A,28,20", 1, """
+  expect_report(Files("", "S1,a,9,2027-04-01,A,28,20"), 1, """
     0 parts: 0 in doubt, 0 undersampled, 0 awaiting results, 0 supported; 1 sample matches no load
 
     Samples of uncertain identity
@@ -161,7 +175,7 @@ test "with an empty log, a failure matches no load" with scenarios {
     """)
 }
 
-const two_grades = rules_heading + "C30/37,3,,28,30,1,33,,\nC40/50,3,,28,30,1,46,,"
+const two_grades = "C30/37,3,,28,30,1,33,,\nC40/50,3,,28,30,1,46,,"
 
 test "a failure whose label shows only a date puts that day's loads in doubt" with scenarios {
   loads = """
@@ -173,7 +187,7 @@ test "a failure whose label shows only a date puts that day's loads in doubt" wi
     S2,a,1107,2026-11-09,C40/50,28,55
     S3,a,?,2026-11-02,?,28,12
     """
-  expect_report_under(two_grades, loads, cubes, 1, """
+  expect_report(Files(loads, cubes, two_grades), 1, """
     2 parts: 1 in doubt, 0 undersampled, 0 awaiting results, 1 supported
 
     Slab 1: in doubt
@@ -203,7 +217,7 @@ test "a failure whose label is only right about its mix puts that mix in doubt" 
     S3,a,1230,2026-12-21,C30/37,28,41
     S4,a,7041,2026-11-03,C30/37,28,30
     """
-  expect_report_under(two_grades, loads, cubes, 1, """
+  expect_report(Files(loads, cubes, two_grades), 1, """
     3 parts: 2 in doubt, 0 undersampled, 0 awaiting results, 1 supported
 
     Slab 1: in doubt
@@ -237,7 +251,7 @@ test "a failure whose label is right about nothing puts every load in doubt" wit
     S2,a,1107,2026-11-09,C40/50,28,55
     S3,a,,2026-11-03,PUMP4,28,40
     """
-  expect_report_under(two_grades, loads, cubes, 1, """
+  expect_report(Files(loads, cubes, two_grades), 1, """
     2 parts: 2 in doubt, 0 undersampled, 0 awaiting results, 0 supported
 
     Column 1: in doubt
@@ -267,7 +281,7 @@ test "a sample that matches no load is judged by the mix that it names" with sce
     S2,a,1107,2026-11-09,C40/50,28,55
     S3,a,7041,2026-11-09,C30/37,28,42
     """
-  expect_report_under(two_grades, loads, cubes, 1, """
+  expect_report(Files(loads, cubes, two_grades), 1, """
     2 parts: 0 in doubt, 0 undersampled, 0 awaiting results, 2 supported; 1 sample matches no load
 
     Column 1: supported
@@ -286,7 +300,7 @@ test "a sample that matches no load is judged by the mix that it names" with sce
 test "names the results behind a weak group, or says that there are too few" with scenarios {
   loads = "1,2027-03-01,G,8,Slab\n2,2027-03-02,G,8,Slab\n3,2027-03-03,G,8,Slab"
   two_results = "S1,a,1,,,28,36\nS2,a,2,,,28,32\n"
-  expect_report(loads, two_results + "S3,a,3,,,28,", 1, """
+  expect_report(Files(loads, two_results + "S3,a,3,,,28,"), 1, """
     1 part: 0 in doubt, 0 undersampled, 1 awaiting results, 0 supported
 
     Slab: awaiting results
@@ -298,7 +312,7 @@ test "names the results behind a weak group, or says that there are too few" wit
       load 3 in run 3 of G on 2027-03-03: awaiting results
         S3, from 3: awaiting its 28-day result (day 28: due)
     """)
-  expect_report(loads, two_results + "S3,a,3,,,28,36", 1, """
+  expect_report(Files(loads, two_results + "S3,a,3,,,28,36"), 1, """
     1 part: 1 in doubt, 0 undersampled, 0 awaiting results, 0 supported
 
     Slab: in doubt
@@ -314,7 +328,7 @@ test "names the results behind a weak group, or says that there are too few" wit
     """)
 }
 
-const groups_of_three = rules_heading + "C30/37,1,,28,30,2,31,3,35"
+const groups_of_three = "C30/37,1,,28,30,2,31,3,35"
 
 test "a failed sample that lost a cube still stands in a group" with scenarios {
   loads = """
@@ -329,7 +343,7 @@ test "a failed sample that lost a cube still stands in a group" with scenarios {
     S3,a,103,2026-11-04,C30/37,28,36
     S3,b,103,2026-11-04,C30/37,28,36
     """
-  expect_report_under(groups_of_three, loads, cubes, 1, """
+  expect_report(Files(loads, cubes, groups_of_three), 1, """
     3 parts: 3 in doubt, 0 undersampled, 0 awaiting results, 0 supported
 
     Bay 1: in doubt
@@ -367,7 +381,7 @@ test "a late failure stands in a group by its lowest cube, and an awaited sample
     S4,a,104,2026-11-05,C30/37,56,28
     S4,b,104,2026-11-05,C30/37,56,32
     """
-  expect_report_under(groups_of_three, loads, cubes, 1, """
+  expect_report(Files(loads, cubes, groups_of_three), 1, """
     4 parts: 4 in doubt, 0 undersampled, 0 awaiting results, 0 supported
 
     Bay 1: in doubt
@@ -411,7 +425,7 @@ test "a failed sample with no result doesn't give a mix enough results" with sce
     S3,a,103,2026-11-04,C30/37,28,45
     S3,b,103,2026-11-04,C30/37,28,45
     """
-  expect_report_under(groups_of_three, loads, cubes, 1, """
+  expect_report(Files(loads, cubes, groups_of_three), 1, """
     3 parts: 1 in doubt, 0 undersampled, 1 awaiting results, 1 supported
 
     Bay 2: in doubt
@@ -431,7 +445,7 @@ test "a failed sample with no result doesn't give a mix enough results" with sce
 
 test "a sample that was only crushed late counts for no run, even if it failed" with scenarios {
   loads = "11,2027-03-01,A,8,Slab\n12,2027-03-01,A,8,Slab"
-  expect_report(loads, "S1,a,1?,,,56,20", 1, """
+  expect_report(Files(loads, "S1,a,1?,,,56,20"), 1, """
     1 part: 1 in doubt, 0 undersampled, 0 awaiting results, 0 supported
 
     Slab: in doubt
@@ -456,7 +470,7 @@ test "a truck that's over the volume limit needs a sample for each such volume" 
     cubes.add("{sample},a,{ticket},,,28,45\n{sample},b,{ticket},,,28,45\n")
   }
 
-  expect_report(loads, cubes, 1, """
+  expect_report(Files(loads, cubes), 1, """
     2 parts: 0 in doubt, 1 undersampled, 0 awaiting results, 1 supported
 
     Wall: undersampled
@@ -477,64 +491,47 @@ test "a truck that's over the volume limit needs a sample for each such volume" 
 }
 
 test "a name can't send control characters to the terminal" with scenarios {
-  with_site("1,2027-03-01,A,8,Slab\u{1b}[2J", "", () => {
-    expect run_command("rules loads cubes").stdout.contains("Slab\u{fffd}[2J: undersampled")
+  on_a_machine(() => {
+    printed = run_on(Files("1,2027-03-01,A,8,Slab\u{1b}[2J"))
+    expect printed.stdout.contains("Slab\u{fffd}[2J: undersampled")
   })
 }
 
 test "a bad file is named, and nothing is reported" with scenarios {
-  with_site("1,2027-03-01,Z,8,Slab", "", () => {
-    expect run_command("rules loads cubes")
-      == CommandResult { exit_code: 2, stderr: "pours: loads:2: mix Z has no rules\n" }
-    expect run_command("absent loads cubes")
-      == CommandResult { exit_code: 2, stderr: "pours: absent: no such file or folder\n" }
-    expect run_command("rules loads").exit_code == 2
+  on_a_machine(() => {
+    expect run_on(Files("1,2027-03-01,Z,8,Slab")) == refusal("loads.csv:2: mix Z has no rules")
+    expect run_command("absent loads.csv week1.csv") == refusal("absent: no such file or folder")
+    expect run_command("rules.csv loads.csv").exit_code == 2
   })
 }
 
 test "a no-break space doesn't split off a supported copy of a part" with scenarios {
   loads = "1,2027-03-01,A,8,Slab 1\n2,2027-03-02,A,8,Slab\u{a0}1"
-  with_site(loads, "S1,a,1,,,28,45\nS2,a,2,,,28,10", () => {
-    expect run_command("rules loads cubes").stdout.starts_with("1 part: 1 in doubt,")
-  })
+  files = Files(loads, "S1,a,1,,,28,45\nS2,a,2,,,28,10")
+  on_a_machine(() => expect run_on(files).stdout.starts_with("1 part: 1 in doubt,"))
 }
 
 test "an invisible character doesn't split a part, hide a load or count a cube twice"
     with scenarios {
-  loads = "1,2027-03-01,A,8,Slab\n2,2027-03-02,A,8,Slab\u{200b}"
-  with_site(loads, "S1,a,1,,,28,45\nS2,a,2,,,28,10", () => {
-    expect run_command("rules loads cubes").stdout.starts_with("1 part: 1 in doubt,")
-
-    write_file("loads", log_heading + "11\u{200e},2027-03-01,A,8,Slab\n12,2027-03-02,A,8,Wall")
-    write_file("cubes", lab_heading + "S1,a,,2027-03-01,,28,45\nS2,a,1?,,,28,10")
-    expect run_command("rules loads cubes").stdout.starts_with("2 parts: 2 in doubt,")
-
-    write_file("cubes", lab_heading + "S1,a,12,,,28,45\nS1,\u{feff}a,12,,,28,45")
-    expect run_command("rules loads cubes").stderr
-      == "pours: cubes:3: cube a of sample S1 is already on line 2\n"
+  in_a_part = "1,2027-03-01,A,8,Slab\n2,2027-03-02,A,8,Slab\u{200b}"
+  in_a_ticket = "11\u{200e},2027-03-01,A,8,Slab\n12,2027-03-02,A,8,Wall"
+  on_a_machine(() => {
+    expect run_on(Files(in_a_part, "S1,a,1,,,28,45\nS2,a,2,,,28,10")).stdout
+      .starts_with("1 part: 1 in doubt,")
+    expect run_on(Files(in_a_ticket, "S1,a,,2027-03-01,,28,45\nS2,a,1?,,,28,10")).stdout
+      .starts_with("2 parts: 2 in doubt,")
+    expect run_on(Files(in_a_ticket, "S1,a,12,,,28,45\nS1,\u{feff}a,12,,,28,45"))
+      == refusal("week1.csv:3: cube a of sample S1 is already on line 2")
   })
 }
 
 test "two ditto marks don't swallow the row between them" with scenarios {
-  refusal = "a quoted cell seems to run into the next row, so take out its quotes or line breaks"
-  with_site("", "S1,a,1,,,28,45", () => {
-    write_file(
-      "loads",
-      log_heading + "1,2027-03-01,A,8,Slab\n2,2027-03-01,A,8,\"\n3,2027-03-01,A,8,\"",
-    )
-    expect run_command("rules loads cubes") == CommandResult {
-      exit_code: 2,
-      stderr: "pours: loads:3: {refusal}, and put ; between parts\n",
-    }
+  joined = "a quoted cell seems to run into the next row, so take out its quotes or line breaks"
+  loads = "1,2027-03-01,A,8,Slab\n2,2027-03-01,A,8,\"\n3,2027-03-01,A,8,\""
+  expect_refusal(Files(loads, "S1,a,1,,,28,45"), "loads.csv:3: {joined}, and put ; between parts")
 
-    write_file("loads", log_heading + "1,2027-03-01,A,8,Slab")
-    write_file(
-      "cubes",
-      "notes,{lab_heading}dry,S1,a,1,,,28,45\n\",S2,a,1,,,28,10\n\",S3,a,1,,,28,45",
-    )
-    expect run_command("rules loads cubes")
-      == CommandResult { exit_code: 2, stderr: "pours: cubes:3: {refusal}\n" }
-  })
+  report = "notes,{lab_heading}dry,S1,a,1,,,28,45\n\",S2,a,1,,,28,10\n\",S3,a,1,,,28,45"
+  expect_refusal(Files("1,2027-03-01,A,8,Slab").with_lab_reports([report]), "week1.csv:3: {joined}")
 }
 
 test "parts that are listed with a comma or a line break are refused" with scenarios {
@@ -542,41 +539,24 @@ test "parts that are listed with a comma or a line break are refused" with scena
   (parts, shown) =
     each(("Column 1, Column 2", "Column 1, Column 2"), ("Column 1\nColumn 2", "Column 1 Column 2"))
   loads = "1106,2026-11-02,C40/50,6,Column 1\n1107,2026-11-09,C40/50,6,\"{parts}\""
-  with_site(loads, cubes, () => {
-    write_file("rules", two_grades)
-    expect run_command("rules loads cubes") == CommandResult {
-      exit_code: 2,
-      stderr: "pours: loads:3: part {shown} has a comma or a line break in its name, so put ; between parts\n",
-    }
-  })
+  expect_refusal(
+    Files(loads, cubes, two_grades),
+    "loads.csv:3: part {shown} has a comma or a line break in its name, so put ; between parts",
+  )
 }
 
 test "a sample of mix A* can't pass for one of mix A" with scenarios {
-  with_site("1,2027-03-01,A,8,Slab\n2,2027-03-01,A*,8,Wall", "S1,a,1,2027-03-01,A*,28,35", () => {
-    write_file("rules", rules + "\nA*,2,,28,30,1,40,,")
-    expect run_command("rules loads cubes") == CommandResult {
-      exit_code: 2,
-      stderr: "pours: rules:6: mix A* has a ? or a *, which only a sample's label may have\n",
-    }
-  })
+  loads = "1,2027-03-01,A,8,Slab\n2,2027-03-01,A*,8,Wall"
+  expect_refusal(
+    Files(loads, "S1,a,1,2027-03-01,A*,28,35", usual_rules + "\nA*,2,,28,30,1,40,,"),
+    "rules.csv:6: mix A* has a ? or a *, which only a sample's label may have",
+  )
 }
 
-fn run_on(site: Site, reports: [Text]) -> CommandResult {
-  write_file("rules", site.rules())
-  write_file("loads", site.log())
-  var command = "rules loads {write_weeks(reports)}"
-  if site.decisions is some(rows) {
-    write_file("decisions", sites.decisions_file(rows))
-    command.add(" --decisions decisions")
-  }
-
-  run_command(command)
-}
-
-fn expect_the_models_report(site: Site) { expect_as_modelled(site, [site.lab_report()]) }
-
-fn expect_as_modelled(site: Site, reports: [Text]) {
-  printed = run_on(site, reports)
+// Runs the command on the site with these files from the laboratory, and returns what the model
+// expected of it.
+fn expect_as_modelled(site: Site, lab_reports: [Text]) -> Expected {
+  printed = run_on(Files.of(site).with_lab_reports(lab_reports))
 
   // Where a line has several right wordings, expect the one that was printed.
   expected = model_report.expected_of(Model(site))
@@ -587,14 +567,33 @@ fn expect_as_modelled(site: Site, reports: [Text]) {
   }
 
   expect printed == CommandResult { exit_code: expected.exit_code, stdout }
+  expected
+}
+
+// Compares 1,000 fixed sites with the model, and expects each phrase in some report. Returns the
+// first lines of the reports that were all clear.
+fn expect_fixed_sites(draw: fn(u64) -> Site, phrases: [Text]) -> List<Text> {
+  var unseen = copy phrases, all_clear = List<Text>()
+  on_a_machine(
+    () => for seed in 0..1000 {
+      site = draw(u64(seed))
+      expected = expect_as_modelled(site, [site.lab_report()])
+      unseen.retain(phrase => not expected.lines.any(line => line[0].contains(phrase)))
+      if expected.exit_code == 0 { all_clear.push(expected.lines[0][0]) }
+    }
+  )
+
+  expect unseen == []
+  all_clear
 }
 
 test "the whole report and the exit code match the model's" (seed: u64) with scenarios {
-  scenarios.run(main, autostart: false, () => expect_the_models_report(sites.draw(seed)))
+  site = sites.draw(seed)
+  on_a_machine(() => _ = expect_as_modelled(site, [site.lab_report()]))
 }
 
 // These words are from every kind of line and verdict that the report has.
-const phrases: List<Text> = [
+const every_kind_of_line: List<Text> = [
   "0 parts:",
   ": in doubt",
   ": undersampled",
@@ -622,34 +621,13 @@ const phrases: List<Text> = [
 
 test "so do those of 1,000 fixed sites, which have every kind of line between them" with scenarios {
   set_time_limit(120s)
-  var unseen = phrases, all_clear = 0
-  scenarios.run(
-    main,
-    autostart: false,
-    () => for seed in 0..1000 {
-      site = sites.draw(u64(seed))
-      expect_the_models_report(site)
-
-      expected = model_report.expected_of(Model(site))
-      unseen.retain(phrase => not expected.lines.any(line => line[0].contains(phrase)))
-      if expected.exit_code == 0 and not site.loads.is_empty() { all_clear += 1 }
-    },
-  )
-
-  expect unseen == [] and all_clear > 0
-}
-
-fn expect_decided(rules_file: Str, loads: Str, cubes: Str, rows: Str, exit_code: u8, lines: Str) {
-  with_site(loads, cubes, () => {
-    write_file("rules", rules_file)
-    write_file("decisions", decisions_heading + rows)
-    expect run_command("rules loads cubes --decisions decisions")
-      == CommandResult { exit_code, stdout: lines + "\n" }
-  })
+  all_clear = expect_fixed_sites(sites.draw, every_kind_of_line)
+  expect all_clear.any(summary => not summary.starts_with("0 parts:"))
 }
 
 test "a file with no decisions only adds their count to the first line" with scenarios {
-  expect_decided(rules, "1,2027-03-01,A,8,Slab", "S1,a,1,,,28,35", "", 0, """
+  files = Files("1,2027-03-01,A,8,Slab", "S1,a,1,,,28,35", decisions: "")
+  expect_report(files, 0, """
     1 part: 0 in doubt, 0 undersampled, 0 awaiting results, 0 closed, 1 supported
 
     Slab: supported
@@ -661,7 +639,8 @@ test "a file with no decisions only adds their count to the first line" with sce
 test "a removed load is closed even if it was supported, and comes after the run's others"
     with scenarios {
   loads = "1,2027-03-01,A,8,Slab\n2,2027-03-01,A,8,Slab"
-  expect_decided(rules, loads, "S1,a,1,,,28,35", "N\u{1b}1,Slab,2027-03-01,1,removed,,", 0, """
+  files = Files(loads, "S1,a,1,,,28,35", decisions: "N\u{1b}1,Slab,2027-03-01,1,removed,,")
+  expect_report(files, 0, """
     1 part: 0 in doubt, 0 undersampled, 0 awaiting results, 1 closed, 0 supported
 
     Slab: closed
@@ -675,27 +654,21 @@ test "a removed load is closed even if it was supported, and comes after the run
 
 test "no decision excuses a sample that matches no load" with scenarios {
   cubes = "S1,a,1,,,28,25\nS2,a,9,2027-04-01,A,28,30"
-  expect_decided(
-    rules,
-    "1,2027-03-01,A,8,Slab",
-    cubes,
-    "N1,Slab,2027-03-01,1,accepted,S1;S2,25",
-    1,
-    """
-      1 part: 0 in doubt, 0 undersampled, 0 awaiting results, 1 closed, 0 supported; 1 sample matches no load
+  rows = "N1,Slab,2027-03-01,1,accepted,S1;S2,25"
+  expect_report(Files("1,2027-03-01,A,8,Slab", cubes, decisions: rows), 1, """
+    1 part: 0 in doubt, 0 undersampled, 0 awaiting results, 1 closed, 0 supported; 1 sample matches no load
 
-      Slab: closed
-        load 1 in run 1 of A on 2027-03-01: closed
-          S1, from 1: failed, 25 against a minimum of 30 (day 28: 25)
-          N1: accepted 1
+    Slab: closed
+      load 1 in run 1 of A on 2027-03-01: closed
+        S1, from 1: failed, 25 against a minimum of 30 (day 28: 25)
+        N1: accepted 1
 
-      Samples of uncertain identity
-        S2, labelled ticket 9, date 2027-04-01, mix A: matches no load in the log (day 28: 30)
-      """,
-  )
+    Samples of uncertain identity
+      S2, labelled ticket 9, date 2027-04-01, mix A: matches no load in the log (day 28: 30)
+    """)
 }
 
-const tower_rules = rules_heading + """
+const tower_rules = """
   C30/37,3,24,28,30,2,33,3,38
   C40/50,2,,28,30,2,46,,
   """
@@ -723,7 +696,7 @@ test "a decision closes a load in one part, and leaves it in doubt in another" w
     NCR-8,Column 1,2026-11-09,1107;1108,accepted,S2,43
     NCR-3,Stair 1,2026-11-02,1044,accepted,,
     """
-  expect_decided(tower_rules, tower_loads, tower_cubes, rows, 1, """
+  expect_report(Files(tower_loads, tower_cubes, tower_rules, decisions: rows), 1, """
     5 parts: 1 in doubt, 0 undersampled, 0 awaiting results, 3 closed, 1 supported
 
     Column 2: in doubt
@@ -767,7 +740,7 @@ test "a decision closes a load in one part, and leaves it in doubt in another" w
 }
 
 test "a site whose parts are all closed or supported exits with 0" with scenarios {
-  mix_rules = rules_heading + "C40/50,2,,28,30,1,46,,"
+  rules = "C40/50,2,,28,30,1,46,,"
   loads = """
     1107,2026-11-09,C40/50,6,Column 1
     1108,2026-11-09,C40/50,6,Column 2
@@ -784,7 +757,7 @@ test "a site whose parts are all closed or supported exits with 0" with scenario
     NCR-1,Column 2,2026-11-09,1108; 1108,accepted,s1,31
     NCR-2,Beam 4,2026-12-15,1302,accepted,,
     """
-  expect_decided(mix_rules, loads, cubes, rows, 0, """
+  expect_report(Files(loads, cubes, rules, decisions: rows), 0, """
     3 parts: 0 in doubt, 0 undersampled, 0 awaiting results, 2 closed, 1 supported
 
     Column 1: closed
@@ -808,7 +781,7 @@ test "a site whose parts are all closed or supported exits with 0" with scenario
 
 test "an acceptance has to name every failure, and allow for each final or late cube"
     with scenarios {
-  mix_rules = rules_heading + "C30/37,1,,28,30,2,33,,"
+  rules = "C30/37,1,,28,30,2,33,,"
   loads = """
     201,2026-11-02,C30/37,8,Wall 1
     302,2026-11-03,C30/37,8,Wall 2
@@ -834,7 +807,7 @@ test "an acceptance has to name every failure, and allow for each final or late 
     NCR-3,Wall 3,2026-11-04,403,accepted,S3,31
     NCR-4,Wall 4,2026-11-05,504,accepted,S4,31
     """
-  expect_decided(mix_rules, loads, cubes, rows, 1, """
+  expect_report(Files(loads, cubes, rules, decisions: rows), 1, """
     4 parts: 3 in doubt, 0 undersampled, 0 awaiting results, 1 closed, 0 supported
 
     Wall 1: in doubt
@@ -862,7 +835,7 @@ test "an acceptance has to name every failure, and allow for each final or late 
 
 test "an acceptance has to cover the unsound samples along a stretch of weak groups"
     with scenarios {
-  mix_rules = rules_heading + "C30/37,1,,28,30,1,33,2,38"
+  rules = "C30/37,1,,28,30,1,33,2,38"
   loads = """
     101,2026-11-01,C30/37,8,Bay 1
     201,2026-11-02,C30/37,8,Bay 2
@@ -891,7 +864,7 @@ test "an acceptance has to cover the unsound samples along a stretch of weak gro
     NCR-5,Bay 4,2026-11-04,401,accepted,S4;S2,36
     NCR-6,Bay 8,2026-11-08,801,accepted,S7,35
     """
-  expect_decided(mix_rules, loads, cubes, rows, 1, """
+  expect_report(Files(loads, cubes, rules, decisions: rows), 1, """
     8 parts: 4 in doubt, 0 undersampled, 0 awaiting results, 2 closed, 2 supported
 
     Bay 1: in doubt
@@ -946,7 +919,7 @@ test "an acceptance has to cover the unsound samples along a stretch of weak gro
 }
 
 test "closed loads follow their run's others, each with the rows that name them" with scenarios {
-  mix_rules = rules_heading + "C30/37,4,,28,30,1,33,,"
+  rules = "C30/37,4,,28,30,1,33,,"
   loads = """
     11,2026-11-02,C30/37,8,Slab 1
     12,2026-11-02,C30/37,8,Slab 1
@@ -961,7 +934,7 @@ test "closed loads follow their run's others, each with the rows that name them"
     NCR-1,Slab 1,2026-11-02,12,removed,,
     NCR-3,Slab 1,2026-11-02,13;14,accepted,S1,32
     """
-  expect_decided(mix_rules, loads, cubes, rows, 1, """
+  expect_report(Files(loads, cubes, rules, decisions: rows), 1, """
     1 part: 1 in doubt, 0 undersampled, 0 awaiting results, 0 closed, 0 supported
 
     Slab 1: in doubt
@@ -989,7 +962,7 @@ test "closed loads follow their run's others, each with the rows that name them"
 
 test "an acceptance has to name a sample that's awaited, or under the required mean"
     with scenarios {
-  mix_rules = rules_heading + "C30/37,1,,28,30,2,33,3,38"
+  rules = "C30/37,1,,28,30,2,33,3,38"
   loads = """
     21,2026-11-02,C30/37,8,Pad 1
     32,2026-11-03,C30/37,8,Pad 2
@@ -1008,7 +981,7 @@ test "an acceptance has to name a sample that's awaited, or under the required m
     NCR-2,Pad 2,2026-11-03,32,accepted,S2,44
     NCR-3,Pad 3,2026-11-04,43,accepted,,
     """
-  expect_decided(mix_rules, loads, cubes, rows, 1, """
+  expect_report(Files(loads, cubes, rules, decisions: rows), 1, """
     3 parts: 0 in doubt, 0 undersampled, 1 awaiting results, 2 closed, 0 supported
 
     Pad 3: awaiting results
@@ -1040,76 +1013,39 @@ test "a bad decision is refused by its line, and nothing is reported" with scena
       "2: give both samples and lowest, or neither",
     ),
   )
-  with_site(tower_loads, tower_cubes, () => {
-    write_file("rules", tower_rules)
-    write_file("decisions.csv", decisions_heading + rows)
-    expect run_command("rules loads cubes --decisions decisions.csv")
-      == CommandResult { exit_code: 2, stderr: "pours: decisions.csv:{mistake}\n" }
-    expect run_command("rules loads cubes --decisions absent")
-      == CommandResult { exit_code: 2, stderr: "pours: absent: no such file or folder\n" }
+  on_a_machine(() => {
+    expect run_on(Files(tower_loads, tower_cubes, tower_rules, decisions: rows))
+      == refusal("decisions.csv:{mistake}")
+    expect run_command("rules.csv loads.csv week1.csv --decisions absent")
+      == refusal("absent: no such file or folder")
   })
 }
 
 test "a second file of decisions is refused, so that the first isn't dropped" with scenarios {
-  with_site("", "", () => {
-    for name in ["a", "b"] { write_file(name, decisions_heading) }
-    expect run_command("rules loads cubes --decisions a --decisions b")
-      == CommandResult { exit_code: 2, stderr: "pours: --decisions was given twice (see --help)\n" }
+  on_a_machine(() => {
+    write_file("more.csv", decisions_heading)
+    expect run_command("{write_files(Files(decisions: ""))} --decisions more.csv")
+      == refusal("--decisions was given twice (see --help)")
   })
 }
 
 test "with decisions, the whole report and the exit code match the model's" (seed: u64)
     with scenarios {
-  scenarios.run(main, autostart: false, () => expect_the_models_report(sites.draw_decided(seed)))
+  site = sites.draw_decided(seed)
+  on_a_machine(() => _ = expect_as_modelled(site, [site.lab_report()]))
 }
 
 test "so do those of 1,000 fixed sites with decisions, which have every kind of line"
     with scenarios {
   set_time_limit(120s)
-  var unseen: List<Text> = [": closed", ": removed", ": accepted", "cover S0", "cover S2, S1"]
-  var cleared = 0
-  scenarios.run(
-    main,
-    autostart: false,
-    () => for seed in 0..1000 {
-      site = sites.draw_decided(u64(seed))
-      expect_the_models_report(site)
-
-      expected = model_report.expected_of(Model(site))
-      unseen.retain(phrase => not expected.lines.any(line => line[0].contains(phrase)))
-      if expected.exit_code == 0 and not expected.lines[0][0].contains(" 0 closed") { cleared += 1 }
-    },
-  )
-
-  expect unseen == [] and cleared > 0
+  phrases: List<Text> = [": closed", ": removed", ": accepted", "cover S0", "cover S2, S1"]
+  all_clear = expect_fixed_sites(sites.draw_decided, phrases)
+  expect all_clear.any(summary => not summary.contains(" 0 closed"))
 }
 
-// Writes the laboratory's files as week1.csv and so on, and returns their names as arguments.
-fn write_weeks(reports: [Text]) -> Text {
-  names = List.filled_by(reports.size, at => "week{at + 1}.csv")
-  for at, name in names { write_file(name, reports[at]) }
-  names.join(" ")
-}
-
-fn expect_weekly(rules_file: Str, loads: Str, reports: [Text], exit_code: u8, lines: Str) {
-  with_site(loads, "", () => {
-    write_file("rules", rules_file)
-    expect run_command("rules loads {write_weeks(reports)}")
-      == CommandResult { exit_code, stdout: lines + "\n" }
-  })
-}
-
-const column_rules = rules_heading + "C40/50,1,,28,30,2,46,,"
+const column_rules = "C40/50,1,,28,30,2,46,,"
 const one_column = "1107,2026-11-09,C40/50,6,Column 1"
 const two_columns = one_column + "\n1108,2026-11-09,C40/50,6,Column 2"
-
-fn expect_week_refused(loads: Str, reports: [Text], mistake: Str) {
-  with_site(loads, "", () => {
-    write_file("rules", column_rules)
-    expect run_command("rules loads {write_weeks(reports)}")
-      == CommandResult { exit_code: 2, stderr: "pours: {mistake}\n" }
-  })
-}
 
 test "a later report gives the results of due cubes, and adds new ones" with scenarios {
   week1 = lab_heading + """
@@ -1124,7 +1060,8 @@ test "a later report gives the results of due cubes, and adds new ones" with sce
     S2,b,1108,2026-11-09,C40/50,28,50
     S2,c,1108,2026-11-09,C40/50,28,51
     """
-  expect_weekly(column_rules, two_columns, [week1, week2], 0, """
+  files = Files(two_columns, rules: column_rules).with_lab_reports([week1, week2])
+  expect_report(files, 0, """
     2 parts: 0 in doubt, 0 undersampled, 0 awaiting results, 2 supported
 
     Column 1: supported
@@ -1151,7 +1088,8 @@ test "a later report has its own headings, order and spelling" with scenarios {
     44.5,29, s1 ,B,c40/50,2026-11-09,110?,crushed a day late
     43,28,s1,A,c40/50,2026-11-09,110?,
     """
-  expect_weekly(column_rules, two_columns, [week1, week2], 1, """
+  files = Files(two_columns, rules: column_rules).with_lab_reports([week1, week2])
+  expect_report(files, 1, """
     2 parts: 2 in doubt, 0 undersampled, 0 awaiting results, 0 supported
 
     Column 1: in doubt
@@ -1186,7 +1124,8 @@ test "a report may be empty, and a repeated cube doesn't complete a sample" with
     S2,a,1108,2026-11-09,C40/50,28,50
     S2,b,1108,2026-11-09,C40/50,28,53
     """
-  expect_weekly(column_rules, two_columns, [week1, lab_heading, week3], 1, """
+  files = Files(two_columns, rules: column_rules).with_lab_reports([week1, lab_heading, week3])
+  expect_report(files, 1, """
     2 parts: 0 in doubt, 0 undersampled, 1 awaiting results, 1 supported
 
     Column 1: awaiting results
@@ -1208,7 +1147,8 @@ test "cubes that were due on time may turn out to be late" with scenarios {
     S1,a,1107,2026-11-09,C40/50,35,54
     S1,b,1107,2026-11-09,C40/50,35,55
     """
-  expect_weekly(column_rules, one_column, [week1, week2], 1, """
+  files = Files(one_column, rules: column_rules).with_lab_reports([week1, week2])
+  expect_report(files, 1, """
     1 part: 0 in doubt, 1 undersampled, 0 awaiting results, 0 supported
 
     Column 1: undersampled
@@ -1286,14 +1226,9 @@ test "a weak group and a decision can each take samples from several reports" wi
         results S1, S2, S3, taken as consecutive: failed, averaging 37 against a minimum of 38
         NCR-4: accepted 1041
     """
-  with_site(loads, "", () => {
-    write_file("rules", rules_heading + "C30/37,1,,28,30,2,33,3,38")
-    write_file("decisions.csv", decisions_heading + rows)
-    command = "rules loads {write_weeks([week1, week2, week3])}"
-    expect run_command(command) == CommandResult { exit_code: 1, stdout: undecided + "\n" }
-    expect run_command("{command} --decisions decisions.csv")
-      == CommandResult { exit_code: 1, stdout: decided + "\n" }
-  })
+  files = Files(loads, rules: "C30/37,1,,28,30,2,33,3,38").with_lab_reports([week1, week2, week3])
+  expect_report(files, 1, undecided)
+  expect_report(Files { ..files, decisions: decisions_heading + rows }, 1, decided)
 }
 
 test "a changed label is refused by its later file and line" with scenarios {
@@ -1305,9 +1240,8 @@ test "a changed label is refused by its later file and line" with scenarios {
     S1,a,1107,2026-11-09,C40/50,28,52
     S1,b,1108,2026-11-09,C40/50,28,53
     """
-  expect_week_refused(
-    two_columns,
-    [week1, week2],
+  expect_refusal(
+    Files(two_columns, rules: column_rules).with_lab_reports([week1, week2]),
     "week2.csv:3: sample S1 has another ticket, date or mix in an earlier file",
   )
 }
@@ -1322,9 +1256,8 @@ test "a cube that's twice in a later file is refused by that file and line" with
     S1,b,1107,2026-11-09,C40/50,28,53
     S1,A,1107,2026-11-09,C40/50,28,52
     """
-  expect_week_refused(
-    one_column,
-    [week1, week2],
+  expect_refusal(
+    Files(one_column, rules: column_rules).with_lab_reports([week1, week2]),
     "week2.csv:4: cube A of sample S1 is already on line 2",
   )
 }
@@ -1333,20 +1266,18 @@ test "a later report can't wipe out a failure" with scenarios {
   label = "1107,2026-11-09,C40/50"
   week1 = lab_heading + "S1,a,{label},28,50\nS1,b,{label},28,30"
   week2 = lab_heading + "S1,a,{label},28,50\nS1,b,{label}," + each("28,50", "28,", "7,30")
-  expect_week_refused(
-    one_column,
-    [week1, week2],
+  expect_refusal(
+    Files(one_column, rules: column_rules).with_lab_reports([week1, week2]),
     "week2.csv:3: cube b of sample S1 gave 30 on day 28 in an earlier file, which a later one can't change",
   )
 }
 
 test "a later report that's missing or has no headings isn't skipped" with scenarios {
-  with_site("", "", () => {
+  on_a_machine(() => {
+    arguments = write_files(Files())
     write_file("blank", "")
-    expect run_command("rules loads cubes absent cubes")
-      == CommandResult { exit_code: 2, stderr: "pours: absent: no such file or folder\n" }
-    expect run_command("rules loads cubes blank")
-      == CommandResult { exit_code: 2, stderr: "pours: blank:1: there's no column called sample\n" }
+    expect run_command("{arguments} absent week1.csv") == refusal("absent: no such file or folder")
+    expect run_command("{arguments} blank") == refusal("blank:1: there's no column called sample")
   })
 }
 
@@ -1358,10 +1289,10 @@ test "cutting the laboratory's file changes neither the report nor the exit code
     with scenarios {
   var rng = random.new(seed *% 3 +% 1)
   site = draw_either(seed)
-  scenarios.run(main, autostart: false, () => {
-    whole = run_on(site, [site.lab_report()])
+  on_a_machine(() => {
+    whole = run_on(Files.of(site))
     expect whole.exit_code <= 1
-    expect run_on(site, site.cut_reports(edit rng)) == whole
+    expect run_on(Files.of(site).with_lab_reports(site.cut_reports(edit rng))) == whole
   })
 }
 
@@ -1369,15 +1300,11 @@ test "weekly reports give the model's report on the cubes as they end up" (seed:
     with scenarios {
   var rng = random.new(seed *% 3 +% 1)
   site = draw_either(seed)
-  scenarios.run(
-    main,
-    autostart: false,
-    () => expect_as_modelled(site, site.weekly_reports(edit rng)),
-  )
+  on_a_machine(() => _ = expect_as_modelled(site, site.weekly_reports(edit rng)))
 }
 
 test "a sample with one cube over twice another is judged by its weakest" with scenarios {
-  mix_rules = rules_heading + "C30/37,1,,28,30,2,33,,"
+  rules = "C30/37,1,,28,30,2,33,,"
   loads = """
     101,2026-11-02,C30/37,8,Bay 1
     102,2026-11-02,C30/37,8,Bay 2
@@ -1395,7 +1322,7 @@ test "a sample with one cube over twice another is judged by its weakest" with s
     S4,b,104,2026-11-02,C30/37,28,52
     S4,c,104,2026-11-02,C30/37,28,
     """
-  expect_report_under(mix_rules, loads, cubes, 1, """
+  expect_report(Files(loads, cubes, rules), 1, """
     4 parts: 3 in doubt, 0 undersampled, 0 awaiting results, 1 supported
 
     Bay 1: in doubt
@@ -1417,7 +1344,7 @@ test "a sample with one cube over twice another is judged by its weakest" with s
 }
 
 test "such a sample stands in a group by its weakest cube, even if it passed" with scenarios {
-  mix_rules = rules_heading + "C30/37,1,,28,30,2,33,3,38"
+  rules = "C30/37,1,,28,30,2,33,3,38"
   loads = """
     101,2026-11-02,C30/37,8,Bay 1
     102,2026-11-02,C30/37,8,Bay 2
@@ -1432,7 +1359,7 @@ test "such a sample stands in a group by its weakest cube, even if it passed" wi
     S3,b,103,2026-11-02,C30/37,28,37
     S3,c,103,2026-11-02,C30/37,7,17
     """
-  expect_report_under(mix_rules, loads, cubes, 1, """
+  expect_report(Files(loads, cubes, rules), 1, """
     3 parts: 3 in doubt, 0 undersampled, 0 awaiting results, 0 supported
 
     Bay 1: in doubt
@@ -1453,7 +1380,7 @@ test "such a sample stands in a group by its weakest cube, even if it passed" wi
 }
 
 test "a spare result doesn't break up a weak group" with scenarios {
-  mix_rules = rules_heading + "C30/37,1,,28,30,1,33,3,38"
+  rules = "C30/37,1,,28,30,1,33,3,38"
   loads = """
     101,2026-11-02,C30/37,8,Bay 1
     102,2026-11-02,C30/37,8,Bay 2
@@ -1465,7 +1392,7 @@ test "a spare result doesn't break up a weak group" with scenarios {
     S3,a,103,2026-11-02,C30/37,28,34
     S4,a,102,2026-11-02,C30/37,28,43
     """
-  expect_report_under(mix_rules, loads, cubes, 1, """
+  expect_report(Files(loads, cubes, rules), 1, """
     3 parts: 3 in doubt, 0 undersampled, 0 awaiting results, 0 supported
 
     Bay 1: in doubt
@@ -1487,7 +1414,7 @@ test "a spare result doesn't break up a weak group" with scenarios {
 }
 
 test "a spare result doesn't give a mix enough results" with scenarios {
-  mix_rules = rules_heading + "C30/37,2,,28,30,1,33,3,38"
+  rules = "C30/37,2,,28,30,1,33,3,38"
   loads = """
     101,2026-11-02,C30/37,8,Bay 1
     102,2026-11-02,C30/37,8,Bay 1
@@ -1499,7 +1426,7 @@ test "a spare result doesn't give a mix enough results" with scenarios {
     S2,a,21?,2026-11-02,C30/37,28,47
     S3,a,211,2026-11-02,C30/37,28,43
     """
-  expect_report_under(mix_rules, loads, cubes, 1, """
+  expect_report(Files(loads, cubes, rules), 1, """
     2 parts: 0 in doubt, 0 undersampled, 1 awaiting results, 1 supported
 
     Bay 1: awaiting results
@@ -1519,7 +1446,7 @@ test "a spare result doesn't give a mix enough results" with scenarios {
 }
 
 test "a late sample that didn't fail still stands in a group" with scenarios {
-  mix_rules = rules_heading + "C30/37,1,,28,30,1,33,3,38"
+  rules = "C30/37,1,,28,30,1,33,3,38"
   loads = """
     101,2026-11-02,C30/37,8,Bay 1
     102,2026-11-02,C30/37,8,Bay 2
@@ -1532,7 +1459,7 @@ test "a late sample that didn't fail still stands in a group" with scenarios {
     S3,a,103,2026-11-02,C30/37,35,35
     S4,a,104,2026-11-02,C30/37,28,50
     """
-  expect_report_under(mix_rules, loads, cubes, 1, """
+  expect_report(Files(loads, cubes, rules), 1, """
     4 parts: 3 in doubt, 0 undersampled, 0 awaiting results, 1 supported
 
     Bay 1: in doubt
@@ -1562,7 +1489,7 @@ test "a late sample that didn't fail still stands in a group" with scenarios {
 }
 
 test "it stands there by its lowest late cube, and an acceptance has to cover it" with scenarios {
-  mix_rules = rules_heading + "C30/37,1,,28,30,1,33,3,38"
+  rules = "C30/37,1,,28,30,1,33,3,38"
   loads = """
     101,2026-11-02,C30/37,8,Bay 1
     102,2026-11-02,C30/37,8,Bay 2
@@ -1580,7 +1507,7 @@ test "it stands there by its lowest late cube, and an acceptance has to cover it
     NCR-1,Bay 2,2026-11-02,102,accepted,S1;S2,34
     NCR-2,Bay 3,2026-11-02,103,accepted,S1;S2;S3,34
     """
-  expect_decided(mix_rules, loads, cubes, rows, 1, """
+  expect_report(Files(loads, cubes, rules, decisions: rows), 1, """
     4 parts: 2 in doubt, 0 undersampled, 0 awaiting results, 1 closed, 1 supported
 
     Bay 1: in doubt
@@ -1612,7 +1539,7 @@ test "it stands there by its lowest late cube, and an acceptance has to cover it
 }
 
 test "a name in Turkish or Greek capitals is the same name" with scenarios {
-  mix_rules = rules_heading + "C30/37,1,,28,30,1,33,,"
+  rules = "C30/37,1,,28,30,1,33,,"
   loads = """
     101,2026-11-02,C30/37,8,Kiriş 1;Kapı 1;Δοκός 1
     102,2026-11-02,C30/37,8,KİRİŞ 1;KAPI 1;ΔΟΚΟΣ 1
@@ -1624,7 +1551,8 @@ test "a name in Turkish or Greek capitals is the same name" with scenarios {
   week2 = lab_heading + """
     KİRİŞ-2,a,102,2026-11-02,C30/37,28,20
     """
-  expect_weekly(mix_rules, loads, [week1, week2], 1, """
+  files = Files(loads, rules: rules).with_lab_reports([week1, week2])
+  expect_report(files, 1, """
     3 parts: 3 in doubt, 0 undersampled, 0 awaiting results, 0 supported
 
     Kapı 1: in doubt
@@ -1648,7 +1576,7 @@ test "a name in Turkish or Greek capitals is the same name" with scenarios {
 }
 
 test "a dropped zero doesn't make two of a sample, a cube or a part" with scenarios {
-  mix_rules = rules_heading + "C30/37,1,,28,30,2,33,,"
+  rules = "C30/37,1,,28,30,2,33,,"
   loads = """
     101,2026-11-02,C30/37,8,Col 1;Wall +3.5
     102,2026-11-02,C30/37,8,Col 01;Wall +3.05
@@ -1665,7 +1593,8 @@ test "a dropped zero doesn't make two of a sample, a cube or a part" with scenar
     2,2,102,2026-11-02,C30/37,28,21
     10,1,103,2026-11-02,C30/37,28,45
     """
-  expect_weekly(mix_rules, loads, [week1, week2], 1, """
+  files = Files(loads, rules: rules).with_lab_reports([week1, week2])
+  expect_report(files, 1, """
     5 parts: 2 in doubt, 0 undersampled, 2 awaiting results, 1 supported
 
     Col 1: in doubt
