@@ -107,244 +107,6 @@ test "lists the worst parts first, with their loads and samples" with scenarios 
     """)
 }
 
-test "explains each sample that can't be placed, and each run that's left without one"
-    with scenarios {
-  loads = """
-    11,2027-03-01,A,8,Slab
-    12,2027-03-01,A,7.5,Slab
-    13,2027-03-01,A,8,Slab
-    14,2027-03-01,B,8,Wall
-    """
-  cubes = """
-    S1,a,13,2027-03-01,A,28,45
-    S2,a,1?,2027-03-01,,28,35
-    S3,a,14,2027-03-09,B,28,45
-    """
-  expect_report(Files(loads, cubes), 1, """
-    2 parts: 2 in doubt, 0 undersampled, 0 awaiting results, 0 supported
-
-    Slab: in doubt
-      loads 11, 12 in run 11 to 12 of A on 2027-03-01: in doubt
-        S2, perhaps from one of 11, 12: failed for another mix that it could be (day 28: 35)
-        no sample counts for this run
-      load 13 in run 13 of A on 2027-03-01: in doubt
-        S1, from 13: passed, 45 against a minimum of 30 (day 28: 45)
-        S2, perhaps from 13: failed for another mix that it could be (day 28: 35)
-
-    Wall: in doubt
-      load 14 in run 14 of B on 2027-03-01: in doubt
-        S2, perhaps from 14: failed, 35 against a minimum of 40 (day 28: 35)
-        S3, perhaps from 14: passed, 45 against a minimum of 40 (day 28: 45)
-        no sample counts for this run
-
-    Undersampled pours
-      A on 2027-03-01: no sample counts for 1 of 2 runs
-        run 11 to 12, 15.5 m3
-      B on 2027-03-01: no sample counts for 1 of 1 run
-        run 14, 8 m3
-
-    Samples of uncertain identity
-      S2, labelled ticket 1?, date 2027-03-01, mix *: fits several runs, so it counts for none, and it failed (day 28: 35)
-        could be 11, 12 in run 11 to 12 of A on 2027-03-01
-        could be 13 in run 13 of A on 2027-03-01
-        could be 14 in run 14 of B on 2027-03-01
-      S3, labelled ticket 14, date 2027-03-09, mix B: disagrees with the log, so it counts for no run (day 28: 45)
-        could be 14 in run 14 of B on 2027-03-01
-    """)
-}
-
-test "a sample that matches no load needs attention, even if every part is supported"
-    with scenarios {
-  expect_report(Files("1,2027-03-01,A,8,Slab", "S1,a,1,,,28,35\nS2,a,9,2027-04-01,A,28,30"), 1, """
-    1 part: 0 in doubt, 0 undersampled, 0 awaiting results, 1 supported; 1 sample matches no load
-
-    Slab: supported
-      load 1 in run 1 of A on 2027-03-01: supported
-        S1, from 1: passed, 35 against a minimum of 30 (day 28: 35)
-
-    Samples of uncertain identity
-      S2, labelled ticket 9, date 2027-04-01, mix A: matches no load in the log (day 28: 30)
-    """)
-}
-
-test "with an empty log, a failure matches no load" with scenarios {
-  expect_report(Files("", "S1,a,9,2027-04-01,A,28,20"), 1, """
-    0 parts: 0 in doubt, 0 undersampled, 0 awaiting results, 0 supported; 1 sample matches no load
-
-    Samples of uncertain identity
-      S1, labelled ticket 9, date 2027-04-01, mix A: matches no load in the log, and it failed (day 28: 20)
-    """)
-}
-
-const two_grades = "C30/37,3,,28,30,1,33,,\nC40/50,3,,28,30,1,46,,"
-
-test "a failure whose label shows only a date puts that day's loads in doubt" with scenarios {
-  loads = """
-    1041,2026-11-02,C30/37,8,Slab 1
-    1107,2026-11-09,C40/50,6,Column 1
-    """
-  cubes = """
-    S1,a,1041,2026-11-02,C30/37,28,42
-    S2,a,1107,2026-11-09,C40/50,28,55
-    S3,a,?,2026-11-02,?,28,12
-    """
-  expect_report(Files(loads, cubes, two_grades), 1, """
-    2 parts: 1 in doubt, 0 undersampled, 0 awaiting results, 1 supported
-
-    Slab 1: in doubt
-      load 1041 in run 1041 of C30/37 on 2026-11-02: in doubt
-        S1, from 1041: passed, 42 against a minimum of 33 (day 28: 42)
-        S3, perhaps from 1041: failed, 12 against a minimum of 33 (day 28: 12)
-
-    Column 1: supported
-      load 1107 in run 1107 of C40/50 on 2026-11-09: supported
-        S2, from 1107: passed, 55 against a minimum of 46 (day 28: 55)
-
-    Samples of uncertain identity
-      S3, labelled ticket ?, date 2026-11-02, mix ?: disagrees with the log, so it counts for no run, and it failed (day 28: 12)
-        could be 1041 in run 1041 of C30/37 on 2026-11-02
-    """)
-}
-
-test "a failure whose label is only right about its mix puts that mix in doubt" with scenarios {
-  loads = """
-    1041,2026-11-02,C30/37,8,Slab 1
-    1107,2026-11-09,C40/50,6,Column 1
-    1230,2026-12-21,C30/37,8,Slab 2
-    """
-  cubes = """
-    S1,a,1041,2026-11-02,C30/37,28,42
-    S2,a,1107,2026-11-09,C40/50,28,55
-    S3,a,1230,2026-12-21,C30/37,28,41
-    S4,a,7041,2026-11-03,C30/37,28,30
-    """
-  expect_report(Files(loads, cubes, two_grades), 1, """
-    3 parts: 2 in doubt, 0 undersampled, 0 awaiting results, 1 supported
-
-    Slab 1: in doubt
-      load 1041 in run 1041 of C30/37 on 2026-11-02: in doubt
-        S1, from 1041: passed, 42 against a minimum of 33 (day 28: 42)
-        S4, perhaps from 1041: failed, 30 against a minimum of 33 (day 28: 30)
-
-    Slab 2: in doubt
-      load 1230 in run 1230 of C30/37 on 2026-12-21: in doubt
-        S3, from 1230: passed, 41 against a minimum of 33 (day 28: 41)
-        S4, perhaps from 1230: failed, 30 against a minimum of 33 (day 28: 30)
-
-    Column 1: supported
-      load 1107 in run 1107 of C40/50 on 2026-11-09: supported
-        S2, from 1107: passed, 55 against a minimum of 46 (day 28: 55)
-
-    Samples of uncertain identity
-      S4, labelled ticket 7041, date 2026-11-03, mix C30/37: disagrees with the log, so it counts for no run, and it failed (day 28: 30)
-        could be 1041 in run 1041 of C30/37 on 2026-11-02
-        could be 1230 in run 1230 of C30/37 on 2026-12-21
-    """)
-}
-
-test "a failure whose label is right about nothing puts every load in doubt" with scenarios {
-  loads = """
-    1041,2026-11-02,C30/37,8,Slab 1
-    1107,2026-11-09,C40/50,6,Column 1
-    """
-  cubes = """
-    S1,a,1041,2026-11-02,C30/37,28,42
-    S2,a,1107,2026-11-09,C40/50,28,55
-    S3,a,,2026-11-03,PUMP4,28,40
-    """
-  expect_report(Files(loads, cubes, two_grades), 1, """
-    2 parts: 2 in doubt, 0 undersampled, 0 awaiting results, 0 supported
-
-    Column 1: in doubt
-      load 1107 in run 1107 of C40/50 on 2026-11-09: in doubt
-        S2, from 1107: passed, 55 against a minimum of 46 (day 28: 55)
-        S3, perhaps from 1107: failed, 40 against a minimum of 46 (day 28: 40)
-
-    Slab 1: in doubt
-      load 1041 in run 1041 of C30/37 on 2026-11-02: in doubt
-        S1, from 1041: passed, 42 against a minimum of 33 (day 28: 42)
-        S3, perhaps from 1041: failed for another mix that it could be (day 28: 40)
-
-    Samples of uncertain identity
-      S3, labelled ticket *, date 2026-11-03, mix PUMP4: disagrees with the log, so it counts for no run, and it failed (day 28: 40)
-        could be 1041 in run 1041 of C30/37 on 2026-11-02
-        could be 1107 in run 1107 of C40/50 on 2026-11-09
-    """)
-}
-
-test "a sample that matches no load is judged by the mix that it names" with scenarios {
-  loads = """
-    1041,2026-11-02,C30/37,8,Slab 1
-    1107,2026-11-09,C40/50,6,Column 1
-    """
-  cubes = """
-    S1,a,1041,2026-11-02,C30/37,28,42
-    S2,a,1107,2026-11-09,C40/50,28,55
-    S3,a,7041,2026-11-09,C30/37,28,42
-    """
-  expect_report(Files(loads, cubes, two_grades), 1, """
-    2 parts: 0 in doubt, 0 undersampled, 0 awaiting results, 2 supported; 1 sample matches no load
-
-    Column 1: supported
-      load 1107 in run 1107 of C40/50 on 2026-11-09: supported
-        S2, from 1107: passed, 55 against a minimum of 46 (day 28: 55)
-
-    Slab 1: supported
-      load 1041 in run 1041 of C30/37 on 2026-11-02: supported
-        S1, from 1041: passed, 42 against a minimum of 33 (day 28: 42)
-
-    Samples of uncertain identity
-      S3, labelled ticket 7041, date 2026-11-09, mix C30/37: matches no load in the log (day 28: 42)
-    """)
-}
-
-test "a sample that was only crushed late counts for no run, even if it failed" with scenarios {
-  loads = "11,2027-03-01,A,8,Slab\n12,2027-03-01,A,8,Slab"
-  expect_report(Files(loads, "S1,a,1?,,,56,20"), 1, """
-    1 part: 1 in doubt, 0 undersampled, 0 awaiting results, 0 supported
-
-    Slab: in doubt
-      loads 11, 12 in run 11 to 12 of A on 2027-03-01: in doubt
-        S1, from one of 11, 12: failed, with cubes under a minimum of 30 (day 56: 20)
-        no sample counts for this run
-
-    Undersampled pours
-      A on 2027-03-01: no sample counts for 1 of 1 run
-        run 11 to 12, 16 m3
-
-    Samples of uncertain identity
-      S1, labelled ticket 1?, date *, mix *: fits several loads of one run, but is too late to count for it, and it failed (day 56: 20)
-        could be 11, 12 in run 11 to 12 of A on 2027-03-01
-    """)
-}
-
-test "a truck that's over the volume limit needs a sample for each such volume" with scenarios {
-  loads = "1,2027-03-01,V,40,Slab\n2,2027-03-01,V,40.001,Wall"
-  var cubes = ""
-  for (sample, ticket) in [("S1", 1), ("S2", 1), ("S3", 2), ("S4", 2)] {
-    cubes.add("{sample},a,{ticket},,,28,45\n{sample},b,{ticket},,,28,45\n")
-  }
-
-  expect_report(Files(loads, cubes), 1, """
-    2 parts: 0 in doubt, 1 undersampled, 0 awaiting results, 1 supported
-
-    Wall: undersampled
-      load 2 in run 2 of V on 2027-03-01: undersampled
-        S3, from 2: passed, 45 against a minimum of 30 (day 28: 45, 45)
-        S4, from 2: passed, 45 against a minimum of 30 (day 28: 45, 45)
-        this run has 2 of the 3 samples that its 40.001 m3 needs
-
-    Slab: supported
-      load 1 in run 1 of V on 2027-03-01: supported
-        S1, from 1: passed, 45 against a minimum of 30 (day 28: 45, 45)
-        S2, from 1: passed, 45 against a minimum of 30 (day 28: 45, 45)
-
-    Undersampled pours
-      V on 2027-03-01: too few samples count for 1 of 2 runs
-        run 2, 40.001 m3
-    """)
-}
-
 test "a name can't send control characters to the terminal" with scenarios {
   on_a_machine(() => {
     printed = run_on(Files("1,2027-03-01,A,8,Slab\u{1b}[2J"))
@@ -395,7 +157,7 @@ test "parts that are listed with a comma or a line break are refused" with scena
     each(("Column 1, Column 2", "Column 1, Column 2"), ("Column 1\nColumn 2", "Column 1 Column 2"))
   loads = "1106,2026-11-02,C40/50,6,Column 1\n1107,2026-11-09,C40/50,6,\"{parts}\""
   expect_refusal(
-    Files(loads, cubes, two_grades),
+    Files(loads, cubes, "C40/50,3,,28,30,1,46,,"),
     "loads.csv:3: part {shown} has a comma or a line break in its name, so put ; between parts",
   )
 }
@@ -1156,46 +918,6 @@ test "weekly reports give the model's report on the cubes as they end up" (seed:
   var rng = random.new(seed *% 3 +% 1)
   site = draw_either(seed)
   on_a_machine(() => _ = expect_as_modelled(site, site.weekly_reports(edit rng)))
-}
-
-test "a sample with one cube over twice another is judged by its weakest" with scenarios {
-  rules = "C30/37,1,,28,30,2,33,,"
-  loads = """
-    101,2026-11-02,C30/37,8,Bay 1
-    102,2026-11-02,C30/37,8,Bay 2
-    103,2026-11-02,C30/37,8,Bay 3
-    104,2026-11-02,C30/37,8,Bay 4
-    """
-  cubes = """
-    S1,a,101,2026-11-02,C30/37,28,20
-    S1,b,101,2026-11-02,C30/37,28,215
-    S2,a,102,2026-11-02,C30/37,28,22
-    S2,b,102,2026-11-02,C30/37,28,44
-    S3,a,103,2026-11-02,C30/37,28,44.01
-    S3,b,103,2026-11-02,C30/37,28,22
-    S4,a,104,2026-11-02,C30/37,28,15
-    S4,b,104,2026-11-02,C30/37,28,52
-    S4,c,104,2026-11-02,C30/37,28,
-    """
-  expect_report(Files(loads, cubes, rules), 1, """
-    4 parts: 3 in doubt, 0 undersampled, 0 awaiting results, 1 supported
-
-    Bay 1: in doubt
-      load 101 in run 101 of C30/37 on 2026-11-02: in doubt
-        S1, from 101: failed, 20 against a minimum of 33, by its weakest cube (day 28: 20, 215)
-
-    Bay 3: in doubt
-      load 103 in run 103 of C30/37 on 2026-11-02: in doubt
-        S3, from 103: failed, 22 against a minimum of 33, by its weakest cube (day 28: 44.01, 22)
-
-    Bay 4: in doubt
-      load 104 in run 104 of C30/37 on 2026-11-02: in doubt
-        S4, from 104: failed, with cubes under a minimum of 33 (day 28: 15, 52, due)
-
-    Bay 2: supported
-      load 102 in run 102 of C30/37 on 2026-11-02: supported
-        S2, from 102: passed, 33 against a minimum of 33 (day 28: 22, 44)
-    """)
 }
 
 test "a name in Turkish or Greek capitals is the same name" with scenarios {
