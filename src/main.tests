@@ -114,62 +114,6 @@ test "a name can't send control characters to the terminal" with scenarios {
   })
 }
 
-test "a bad file is named, and nothing is reported" with scenarios {
-  on_a_machine(() => {
-    expect run_on(Files("1,2027-03-01,Z,8,Slab")) == refusal("loads.csv:2: mix Z has no rules")
-    expect run_command("absent loads.csv week1.csv") == refusal("absent: no such file or folder")
-    expect run_command("rules.csv loads.csv").exit_code == 2
-  })
-}
-
-test "a no-break space doesn't split off a supported copy of a part" with scenarios {
-  loads = "1,2027-03-01,A,8,Slab 1\n2,2027-03-02,A,8,Slab\u{a0}1"
-  files = Files(loads, "S1,a,1,,,28,45\nS2,a,2,,,28,10")
-  on_a_machine(() => expect run_on(files).stdout.starts_with("1 part: 1 in doubt,"))
-}
-
-test "an invisible character doesn't split a part, hide a load or count a cube twice"
-    with scenarios {
-  in_a_part = "1,2027-03-01,A,8,Slab\n2,2027-03-02,A,8,Slab\u{200b}"
-  in_a_ticket = "11\u{200e},2027-03-01,A,8,Slab\n12,2027-03-02,A,8,Wall"
-  on_a_machine(() => {
-    expect run_on(Files(in_a_part, "S1,a,1,,,28,45\nS2,a,2,,,28,10")).stdout
-      .starts_with("1 part: 1 in doubt,")
-    expect run_on(Files(in_a_ticket, "S1,a,,2027-03-01,,28,45\nS2,a,1?,,,28,10")).stdout
-      .starts_with("2 parts: 2 in doubt,")
-    expect run_on(Files(in_a_ticket, "S1,a,12,,,28,45\nS1,\u{feff}a,12,,,28,45"))
-      == refusal("week1.csv:3: cube a of sample S1 is already on line 2")
-  })
-}
-
-test "two ditto marks don't swallow the row between them" with scenarios {
-  joined = "a quoted cell seems to run into the next row, so take out its quotes or line breaks"
-  loads = "1,2027-03-01,A,8,Slab\n2,2027-03-01,A,8,\"\n3,2027-03-01,A,8,\""
-  expect_refusal(Files(loads, "S1,a,1,,,28,45"), "loads.csv:3: {joined}, and put ; between parts")
-
-  report = "notes,{lab_heading}dry,S1,a,1,,,28,45\n\",S2,a,1,,,28,10\n\",S3,a,1,,,28,45"
-  expect_refusal(Files("1,2027-03-01,A,8,Slab").with_lab_reports([report]), "week1.csv:3: {joined}")
-}
-
-test "parts that are listed with a comma or a line break are refused" with scenarios {
-  cubes = "S1,a,1106,2026-11-02,C40/50,28,55\nS2,a,1107,2026-11-09,C40/50,28,20"
-  (parts, shown) =
-    each(("Column 1, Column 2", "Column 1, Column 2"), ("Column 1\nColumn 2", "Column 1 Column 2"))
-  loads = "1106,2026-11-02,C40/50,6,Column 1\n1107,2026-11-09,C40/50,6,\"{parts}\""
-  expect_refusal(
-    Files(loads, cubes, "C40/50,3,,28,30,1,46,,"),
-    "loads.csv:3: part {shown} has a comma or a line break in its name, so put ; between parts",
-  )
-}
-
-test "a sample of mix A* can't pass for one of mix A" with scenarios {
-  loads = "1,2027-03-01,A,8,Slab\n2,2027-03-01,A*,8,Wall"
-  expect_refusal(
-    Files(loads, "S1,a,1,2027-03-01,A*,28,35", usual_rules + "\nA*,2,,28,30,1,40,,"),
-    "rules.csv:6: mix A* has a ? or a *, which only a sample's label may have",
-  )
-}
-
 // Runs the command on the site with these files from the laboratory, and returns what the model
 // expected of it.
 fn expect_as_modelled(site: Site, lab_reports: [Text]) -> Expected {
@@ -276,87 +220,4 @@ test "weekly reports give the model's report on the cubes as they end up" (seed:
   var rng = random.new(seed *% 3 +% 1)
   site = draw_either(seed)
   on_a_machine(() => _ = expect_as_modelled(site, site.weekly_reports(edit rng)))
-}
-
-test "a name in Turkish or Greek capitals is the same name" with scenarios {
-  rules = "C30/37,1,,28,30,1,33,,"
-  loads = """
-    101,2026-11-02,C30/37,8,Kiriş 1;Kapı 1;Δοκός 1
-    102,2026-11-02,C30/37,8,KİRİŞ 1;KAPI 1;ΔΟΚΟΣ 1
-    """
-  week1 = lab_heading + """
-    Kiriş-1,a,101,2026-11-02,C30/37,28,45
-    Kiriş-2,a,102,2026-11-02,C30/37,28,
-    """
-  week2 = lab_heading + """
-    KİRİŞ-2,a,102,2026-11-02,C30/37,28,20
-    """
-  files = Files(loads, rules: rules).with_lab_reports([week1, week2])
-  expect_report(files, 1, """
-    3 parts: 3 in doubt, 0 undersampled, 0 awaiting results, 0 supported
-
-    Kapı 1: in doubt
-      load 101 in run 101 of C30/37 on 2026-11-02: supported
-        Kiriş-1, from 101: passed, 45 against a minimum of 33 (day 28: 45)
-      load 102 in run 102 of C30/37 on 2026-11-02: in doubt
-        Kiriş-2, from 102: failed, 20 against a minimum of 33 (day 28: 20)
-
-    Kiriş 1: in doubt
-      load 101 in run 101 of C30/37 on 2026-11-02: supported
-        Kiriş-1, from 101: passed, 45 against a minimum of 33 (day 28: 45)
-      load 102 in run 102 of C30/37 on 2026-11-02: in doubt
-        Kiriş-2, from 102: failed, 20 against a minimum of 33 (day 28: 20)
-
-    Δοκός 1: in doubt
-      load 101 in run 101 of C30/37 on 2026-11-02: supported
-        Kiriş-1, from 101: passed, 45 against a minimum of 33 (day 28: 45)
-      load 102 in run 102 of C30/37 on 2026-11-02: in doubt
-        Kiriş-2, from 102: failed, 20 against a minimum of 33 (day 28: 20)
-    """)
-}
-
-test "a dropped zero doesn't make two of a sample, a cube or a part" with scenarios {
-  rules = "C30/37,1,,28,30,2,33,,"
-  loads = """
-    101,2026-11-02,C30/37,8,Col 1;Wall +3.5
-    102,2026-11-02,C30/37,8,Col 01;Wall +3.05
-    103,2026-11-02,C30/37,8,Col 10;Col 02
-    """
-  week1 = lab_heading + """
-    01,01,101,2026-11-02,C30/37,28,45
-    01,02,101,2026-11-02,C30/37,28,46
-    02,01,102,2026-11-02,C30/37,28,20
-    02,02,102,2026-11-02,C30/37,28,
-    10,01,103,2026-11-02,C30/37,28,45
-    """
-  week2 = lab_heading + """
-    2,2,102,2026-11-02,C30/37,28,21
-    10,1,103,2026-11-02,C30/37,28,45
-    """
-  files = Files(loads, rules: rules).with_lab_reports([week1, week2])
-  expect_report(files, 1, """
-    5 parts: 2 in doubt, 0 undersampled, 2 awaiting results, 1 supported
-
-    Col 1: in doubt
-      load 101 in run 101 of C30/37 on 2026-11-02: supported
-        01, from 101: passed, 45.5 against a minimum of 33 (day 28: 45, 46)
-      load 102 in run 102 of C30/37 on 2026-11-02: in doubt
-        02, from 102: failed, 20.5 against a minimum of 33 (day 28: 20, 21)
-
-    Wall +3.05: in doubt
-      load 102 in run 102 of C30/37 on 2026-11-02: in doubt
-        02, from 102: failed, 20.5 against a minimum of 33 (day 28: 20, 21)
-
-    Col 02: awaiting results
-      load 103 in run 103 of C30/37 on 2026-11-02: awaiting results
-        10, from 103: awaiting its 28-day result (day 28: 45)
-
-    Col 10: awaiting results
-      load 103 in run 103 of C30/37 on 2026-11-02: awaiting results
-        10, from 103: awaiting its 28-day result (day 28: 45)
-
-    Wall +3.5: supported
-      load 101 in run 101 of C30/37 on 2026-11-02: supported
-        01, from 101: passed, 45.5 against a minimum of 33 (day 28: 45, 46)
-    """)
 }

@@ -1,0 +1,40 @@
+// Files that are refused, because they can't be read or could be misread.
+import server/scenarios { run_command }
+import ../fixtures { Files, lab_heading, usual_rules }
+import ../main { expect_refusal, on_a_machine, refusal, run_on }
+
+test "a bad file is named, and nothing is reported" with scenarios {
+  on_a_machine(() => {
+    expect run_on(Files("1,2027-03-01,Z,8,Slab")) == refusal("loads.csv:2: mix Z has no rules")
+    expect run_command("absent loads.csv week1.csv") == refusal("absent: no such file or folder")
+    expect run_command("rules.csv loads.csv").exit_code == 2
+  })
+}
+
+test "two ditto marks don't swallow the row between them" with scenarios {
+  joined = "a quoted cell seems to run into the next row, so take out its quotes or line breaks"
+  loads = "1,2027-03-01,A,8,Slab\n2,2027-03-01,A,8,\"\n3,2027-03-01,A,8,\""
+  expect_refusal(Files(loads, "S1,a,1,,,28,45"), "loads.csv:3: {joined}, and put ; between parts")
+
+  report = "notes,{lab_heading}dry,S1,a,1,,,28,45\n\",S2,a,1,,,28,10\n\",S3,a,1,,,28,45"
+  expect_refusal(Files("1,2027-03-01,A,8,Slab").with_lab_reports([report]), "week1.csv:3: {joined}")
+}
+
+test "parts that are listed with a comma or a line break are refused" with scenarios {
+  cubes = "S1,a,1106,2026-11-02,C40/50,28,55\nS2,a,1107,2026-11-09,C40/50,28,20"
+  (parts, shown) =
+    each(("Column 1, Column 2", "Column 1, Column 2"), ("Column 1\nColumn 2", "Column 1 Column 2"))
+  loads = "1106,2026-11-02,C40/50,6,Column 1\n1107,2026-11-09,C40/50,6,\"{parts}\""
+  expect_refusal(
+    Files(loads, cubes, "C40/50,3,,28,30,1,46,,"),
+    "loads.csv:3: part {shown} has a comma or a line break in its name, so put ; between parts",
+  )
+}
+
+test "a sample of mix A* can't pass for one of mix A" with scenarios {
+  loads = "1,2027-03-01,A,8,Slab\n2,2027-03-01,A*,8,Wall"
+  expect_refusal(
+    Files(loads, "S1,a,1,2027-03-01,A*,28,35", usual_rules + "\nA*,2,,28,30,1,40,,"),
+    "rules.csv:6: mix A* has a ? or a *, which only a sample's label may have",
+  )
+}

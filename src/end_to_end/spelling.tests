@@ -1,0 +1,107 @@
+// Which spellings are one name.
+import server/scenarios
+import ../fixtures { Files, lab_heading }
+import ../main { expect_report, on_a_machine, refusal, run_on }
+
+test "a name in Turkish or Greek capitals is the same name" with scenarios {
+  rules = "C30/37,1,,28,30,1,33,,"
+  loads = """
+    101,2026-11-02,C30/37,8,Kiriş 1;Kapı 1;Δοκός 1
+    102,2026-11-02,C30/37,8,KİRİŞ 1;KAPI 1;ΔΟΚΟΣ 1
+    """
+  week1 = lab_heading + """
+    Kiriş-1,a,101,2026-11-02,C30/37,28,45
+    Kiriş-2,a,102,2026-11-02,C30/37,28,
+    """
+  week2 = lab_heading + """
+    KİRİŞ-2,a,102,2026-11-02,C30/37,28,20
+    """
+  files = Files(loads, rules: rules).with_lab_reports([week1, week2])
+  expect_report(files, 1, """
+    3 parts: 3 in doubt, 0 undersampled, 0 awaiting results, 0 supported
+
+    Kapı 1: in doubt
+      load 101 in run 101 of C30/37 on 2026-11-02: supported
+        Kiriş-1, from 101: passed, 45 against a minimum of 33 (day 28: 45)
+      load 102 in run 102 of C30/37 on 2026-11-02: in doubt
+        Kiriş-2, from 102: failed, 20 against a minimum of 33 (day 28: 20)
+
+    Kiriş 1: in doubt
+      load 101 in run 101 of C30/37 on 2026-11-02: supported
+        Kiriş-1, from 101: passed, 45 against a minimum of 33 (day 28: 45)
+      load 102 in run 102 of C30/37 on 2026-11-02: in doubt
+        Kiriş-2, from 102: failed, 20 against a minimum of 33 (day 28: 20)
+
+    Δοκός 1: in doubt
+      load 101 in run 101 of C30/37 on 2026-11-02: supported
+        Kiriş-1, from 101: passed, 45 against a minimum of 33 (day 28: 45)
+      load 102 in run 102 of C30/37 on 2026-11-02: in doubt
+        Kiriş-2, from 102: failed, 20 against a minimum of 33 (day 28: 20)
+    """)
+}
+
+test "a dropped zero doesn't make two of a sample, a cube or a part" with scenarios {
+  rules = "C30/37,1,,28,30,2,33,,"
+  loads = """
+    101,2026-11-02,C30/37,8,Col 1;Wall +3.5
+    102,2026-11-02,C30/37,8,Col 01;Wall +3.05
+    103,2026-11-02,C30/37,8,Col 10;Col 02
+    """
+  week1 = lab_heading + """
+    01,01,101,2026-11-02,C30/37,28,45
+    01,02,101,2026-11-02,C30/37,28,46
+    02,01,102,2026-11-02,C30/37,28,20
+    02,02,102,2026-11-02,C30/37,28,
+    10,01,103,2026-11-02,C30/37,28,45
+    """
+  week2 = lab_heading + """
+    2,2,102,2026-11-02,C30/37,28,21
+    10,1,103,2026-11-02,C30/37,28,45
+    """
+  files = Files(loads, rules: rules).with_lab_reports([week1, week2])
+  expect_report(files, 1, """
+    5 parts: 2 in doubt, 0 undersampled, 2 awaiting results, 1 supported
+
+    Col 1: in doubt
+      load 101 in run 101 of C30/37 on 2026-11-02: supported
+        01, from 101: passed, 45.5 against a minimum of 33 (day 28: 45, 46)
+      load 102 in run 102 of C30/37 on 2026-11-02: in doubt
+        02, from 102: failed, 20.5 against a minimum of 33 (day 28: 20, 21)
+
+    Wall +3.05: in doubt
+      load 102 in run 102 of C30/37 on 2026-11-02: in doubt
+        02, from 102: failed, 20.5 against a minimum of 33 (day 28: 20, 21)
+
+    Col 02: awaiting results
+      load 103 in run 103 of C30/37 on 2026-11-02: awaiting results
+        10, from 103: awaiting its 28-day result (day 28: 45)
+
+    Col 10: awaiting results
+      load 103 in run 103 of C30/37 on 2026-11-02: awaiting results
+        10, from 103: awaiting its 28-day result (day 28: 45)
+
+    Wall +3.5: supported
+      load 101 in run 101 of C30/37 on 2026-11-02: supported
+        01, from 101: passed, 45.5 against a minimum of 33 (day 28: 45, 46)
+    """)
+}
+
+test "a no-break space doesn't split off a supported copy of a part" with scenarios {
+  loads = "1,2027-03-01,A,8,Slab 1\n2,2027-03-02,A,8,Slab\u{a0}1"
+  files = Files(loads, "S1,a,1,,,28,45\nS2,a,2,,,28,10")
+  on_a_machine(() => expect run_on(files).stdout.starts_with("1 part: 1 in doubt,"))
+}
+
+test "an invisible character doesn't split a part, hide a load or count a cube twice"
+    with scenarios {
+  in_a_part = "1,2027-03-01,A,8,Slab\n2,2027-03-02,A,8,Slab\u{200b}"
+  in_a_ticket = "11\u{200e},2027-03-01,A,8,Slab\n12,2027-03-02,A,8,Wall"
+  on_a_machine(() => {
+    expect run_on(Files(in_a_part, "S1,a,1,,,28,45\nS2,a,2,,,28,10")).stdout
+      .starts_with("1 part: 1 in doubt,")
+    expect run_on(Files(in_a_ticket, "S1,a,,2027-03-01,,28,45\nS2,a,1?,,,28,10")).stdout
+      .starts_with("2 parts: 2 in doubt,")
+    expect run_on(Files(in_a_ticket, "S1,a,12,,,28,45\nS1,\u{feff}a,12,,,28,45"))
+      == refusal("week1.csv:3: cube a of sample S1 is already on line 2")
+  })
+}
