@@ -2,6 +2,8 @@
 import server/scenarios { run_command }
 import ../fixtures { Files, lab_heading, usual_rules }
 import ../main { expect_refusal, on_a_machine, refusal, run_on }
+import ../report { lines_of }
+import ../sites
 
 test "a bad file is named, and nothing is reported" with scenarios {
   on_a_machine(() => {
@@ -37,4 +39,32 @@ test "a sample of mix A* can't pass for one of mix A" with scenarios {
     Files(loads, "S1,a,1,2027-03-01,A*,28,35", usual_rules + "\nA*,2,,28,30,1,40,,"),
     "rules.csv:6: mix A* has a ? or a *, which only a sample's label may have",
   )
+}
+
+test "a damaged file is refused or reported on, and never crashes" (
+  seed: u64,
+  file: u8,
+  position: u16,
+  byte: u8,
+) {
+  site = sites.draw(seed)
+  var texts: List<Text> = [site.rules(), site.log(), site.lab_report()]
+  var damaged = copy texts[file % 3].bytes
+  damaged[Int(position) % damaged.size] = byte
+  texts[file % 3] = damaged.utf8_lossy()
+  files = Files { rules: texts[0], log: texts[1], lab_reports: [texts[2]], decisions: none }
+  _ = lines_of(files) catch mistake {
+    expect mistake.line >= 1 and not mistake.message.is_empty()
+    return
+  }
+}
+
+test "so is a damaged file of decisions" (seed: u64, position: u16, byte: u8) {
+  site = sites.draw_decided(seed)
+  var damaged = sites.decisions_file(site.decisions else panic("it's decided")).into_bytes()
+  damaged[Int(position) % damaged.size] = byte
+  _ = lines_of(Files { ..Files.of(site), decisions: damaged.utf8_lossy() }) catch mistake {
+    expect mistake.line >= 1 and not mistake.message.is_empty()
+    return
+  }
 }

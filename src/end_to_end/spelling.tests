@@ -1,7 +1,35 @@
 // Which spellings are one name.
+import random { Rng }
 import server/scenarios
 import ../fixtures { Files, lab_heading }
 import ../main { expect_report, on_a_machine, refusal, run_on }
+import ../report { lines_of }
+import ../sites
+
+// Soft hyphen, joiners, zero-width spaces, direction marks, a variation selector and a tag.
+const invisibles: List<Char> = [
+  '\u{ad}', '\u{34f}', '\u{61c}', '\u{200b}', '\u{200c}', '\u{200d}', '\u{200e}', '\u{200f}',
+  '\u{202a}', '\u{202c}', '\u{2060}', '\u{2066}', '\u{fe0f}', '\u{feff}', '\u{e0041}',
+]
+
+// Scatters them through a file's headings, and through the cells under those in `columns`.
+fn with_invisibles(edit rng: Rng, file: Str, columns: [Str]) -> Text {
+  rows = file.lines().map(line => line.split(',').list())
+  var text = ""
+  for number, row in rows {
+    for at, typed in row {
+      var cell = typed.char_list()
+      while (number == 0 or columns.has(rows[0][at])) and rng.chance(0.4) {
+        cell.insert(rng.between(0, cell.size), invisibles[rng.below(invisibles.size)])
+      }
+
+      for char in cell { text.push_char(char) }
+      text.push(if at + 1 < row.size { ',' } else { '\n' })
+    }
+  }
+
+  text
+}
 
 test "a name in Turkish or Greek capitals is the same name" with scenarios {
   rules = "C30/37,1,,28,30,1,33,,"
@@ -104,4 +132,14 @@ test "an invisible character doesn't split a part, hide a load or count a cube t
     expect run_on(Files(in_a_ticket, "S1,a,12,,,28,45\nS1,\u{feff}a,12,,,28,45"))
       == refusal("week1.csv:3: cube a of sample S1 is already on line 2")
   })
+}
+
+test "files that look the same give the same report" (seed: u64) {
+  site = sites.draw(seed)
+  var rng = random.new(seed)
+  rules = with_invisibles(edit rng, site.rules(), ["mix"])
+  log = with_invisibles(edit rng, site.log(), ["ticket", "mix", "parts"])
+  cubes = with_invisibles(edit rng, site.lab_report(), ["sample", "cube", "ticket", "date", "mix"])
+  expect lines_of(Files { rules, log, lab_reports: [cubes], decisions: none })
+    == lines_of(Files.of(site))
 }
