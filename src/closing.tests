@@ -39,7 +39,7 @@ test "a late cube has to be allowed for, but not an early one or one that's due"
 
 const two_failures = "S1,a,1,,,28,25\nS2,a,2,,,28,26"
 
-test "any one row is enough, but rows don't add up" {
+test "any one decision is enough to close a load, but decisions don't add up" {
   expect closes_load_1(two_failures, ["1,accepted,S1,25", "1,accepted,S1;S2,25", "1,accepted,,"])
   expect not closes_load_1(two_failures, ["1,accepted,S1,25", "1,accepted,S2,25"])
 }

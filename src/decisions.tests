@@ -34,7 +34,7 @@ test "a ticket means the load of the row's date, and rows may share a reference"
   expect rows.all(row => row.action is :removed and row.allowance is none)
 }
 
-test "refuses a blank" {
+test "refuses a decision with a blank cell that has to be filled in" {
   expect mistake_in(",Wall,2027-03-01,T2,removed,,", decisions_of) == "2: ref is blank"
   expect mistake_in("N,\u{200b},2027-03-01,T2,removed,,", decisions_of) == "2: part is blank"
   expect mistake_in("N,Wall,,T2,removed,,", decisions_of).starts_with("2: date: ")

@@ -112,6 +112,6 @@ test "a list of parts gives just those parts, or is refused with a word on how t
   expect_each_part_or_refusal([each(Joint.all), each(Joint.all)], each("", "\n", " \r\n\u{200b}"))
 }
 
-test "so does a list of any length" (joints: List<Joint>) {
+test "a list of parts of any length gives just those parts, or is refused" (joints: List<Joint>) {
   expect_each_part_or_refusal(joints, "")
 }

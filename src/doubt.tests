@@ -98,7 +98,7 @@ test "no part comes out of doubt if a sample is crushed late, and is no stronger
   }
 }
 
-test "nor does any if a late sample is added, however strong" (seed: u64) {
+test "no part comes out of doubt if a late sample is added, however strong" (seed: u64) {
   var rng = random.new(seed)
   drawn = draw_with_weak_group(edit rng)
   doubted = parts_found(drawn, "in doubt")

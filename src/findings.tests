@@ -24,7 +24,7 @@ test "a sample speaks for its own run and no other" {
   expect statuses(["12,,A,28,29", "13,,A,28,30"]) == [:in_doubt, :supported, :undersampled]
 }
 
-test "a spare sample isn't lent to the next run" {
+test "a run's second sample isn't lent to the next run" {
   expect statuses(["11,,A,28,45", "12,,A,28,45"]) == [:supported, :undersampled, :undersampled]
 }
 
@@ -62,7 +62,7 @@ test "a smudge over a letter such as ß doesn't rule its load out" {
   expect statuses_in(loads, ["ß1,,A,28,45", "?1,,A,28,29"]) == [:in_doubt, :in_doubt]
 }
 
-test "nor does one over a letter with a mark that's stored apart from it" {
+test "a smudge over a letter whose mark is stored apart from it doesn't rule its load out" {
   ticket = each("กี1", "की1", "x\u{304}1")
   loads = "{ticket},2027-03-01,A,8,P\nz1,2027-03-02,A,8,P"
   expect statuses_in(loads, ["{ticket},,A,28,45", "?1,,A,28,29"]) == [:in_doubt, :in_doubt]
@@ -158,7 +158,7 @@ test "a missing cube doesn't let a truck's stronger sample keep its failed one o
     == [:in_doubt, :in_doubt, :in_doubt]
 }
 
-test "that stronger sample isn't spare, so it still gives the mix enough results" {
+test "a result above its truck's failure with no result still gives the mix enough results" {
   expect statuses_in(five_days, ["1,,G,28,34", "2,,G,56,29", "2,,G,28,60", "3,,G,28,60"])[..3]
     == [:supported, :in_doubt, :supported]
 }

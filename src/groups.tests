@@ -76,7 +76,7 @@ fn mark_every_order(
   }
 }
 
-test "spans the same runs as trying every reading of the labels" (
+test "the weak groups span the same runs as trying every reading of the labels" (
   drawn: [Drawn; 6],
   size: GroupSize,
 ) {

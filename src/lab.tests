@@ -63,7 +63,7 @@ test "a cube that a later report repeats isn't counted twice" {
     == samples_of("S1,a,1,,A,28,40")
 }
 
-test "a later report can't list a cube twice either" {
+test "a later report can't list a cube twice" {
   expect mistake_in([each("", "S1,a,1,,A,28,"), "S1,a,1,,A,28,40\ns1,A,1,,A,28,40"], samples_after)
     == "3: cube A of sample s1 is already on line 2"
 }

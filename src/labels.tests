@@ -16,7 +16,7 @@ test "a field is legible if it shows a letter or a digit, in any script" {
   expect not Reading(each("", "?", "*", "????-??-??", "???/??")).is_legible()
 }
 
-test "no other character is special" {
+test "only ? and * are special in a label" {
   expect Reading(`A\?`).fits(`a\1`)
   expect not Reading("[12]?").fits("11")
 }
@@ -128,7 +128,7 @@ test "every short label fits just the names that it could have said" {
 }
 
 // A reader may count a letter and its mark as two, so a label with ?? can fit more than this.
-test "so does one with marked letters, and a legible mark rules out another" {
+test "a short label with marked letters fits what it could have said, and no other legible mark" {
   for label in all_texts(["1", "กี", "กุ", "?", "*"], 3) {
     for name in all_texts(["1", "กี", "กุ"], 3) {
       if fits_plainly(label, name) { expect fits(label, name) }

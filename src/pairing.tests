@@ -45,7 +45,7 @@ test "a clear ticket keeps its load a candidate, even if the date and the mix ar
   expect paired("21", "2027-03-01", "B") == ("21 14", none)
 }
 
-test "any other label that's wrong in two fields is a stray, with no candidates of its own" {
+test "a label that's wrong in two fields, and has no load's ticket clearly, has no candidates" {
   expect paired("?3", "2027-04-01", "B") == ("", none)
   expect paired("99", "2027-04-01", "A") == ("", none)
 }

@@ -59,7 +59,11 @@ test "a damaged file is refused or reported on, and never crashes" (
   }
 }
 
-test "so is a damaged file of decisions" (seed: u64, position: u16, byte: u8) {
+test "a damaged file of decisions is refused or reported on, and never crashes" (
+  seed: u64,
+  position: u16,
+  byte: u8,
+) {
   site = sites.draw_decided(seed)
   var damaged = sites.decisions_file(site.decisions else panic("it's decided")).into_bytes()
   damaged[Int(position) % damaged.size] = byte

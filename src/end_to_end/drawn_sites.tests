@@ -77,7 +77,7 @@ test "the whole report and the exit code match the model's" (seed: u64) with sce
   on_a_machine(() => _ = expect_as_modelled(site, [site.lab_report()]))
 }
 
-test "so do those of 1,000 fixed sites, which have every kind of line between them" with scenarios {
+test "1,000 fixed sites match the model, and have every kind of line between them" with scenarios {
   set_time_limit(120s)
   all_clear = expect_fixed_sites(sites.draw, every_kind_of_line)
   expect all_clear.any(summary => not summary.starts_with("0 parts:"))
@@ -89,7 +89,7 @@ test "with decisions, the whole report and the exit code match the model's" (see
   on_a_machine(() => _ = expect_as_modelled(site, [site.lab_report()]))
 }
 
-test "so do those of 1,000 fixed sites with decisions, which have every kind of line"
+test "1,000 fixed sites with decisions match the model, and have every kind of ruling"
     with scenarios {
   set_time_limit(120s)
   phrases: List<Text> = [": closed", ": removed", ": accepted", "cover S0", "cover S2, S1"]

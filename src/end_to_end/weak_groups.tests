@@ -36,7 +36,7 @@ test "names the results behind a weak group, or says that there are too few" wit
     """)
 }
 
-test "such a sample stands in a group by its weakest cube, even if it passed" with scenarios {
+test "a sample with one cube over twice another stands in a group by its weakest" with scenarios {
   rules = "C30/37,1,,28,30,2,33,3,38"
   loads = """
     101,2026-11-02,C30/37,8,Bay 1
@@ -228,7 +228,8 @@ test "a late sample that didn't fail still stands in a group" with scenarios {
     """)
 }
 
-test "it stands there by its lowest late cube, and an acceptance has to cover it" with scenarios {
+test "a late sample stands in a group by its lowest cube, and an acceptance has to cover it"
+    with scenarios {
   rules = "C30/37,1,,28,30,1,33,3,38"
   loads = """
     101,2026-11-02,C30/37,8,Bay 1
