@@ -22,6 +22,14 @@ test "two ditto marks don't swallow the row between them" with scenarios {
   expect_refusal(Files("1,2027-03-01,A,8,Slab").with_lab_reports([report]), "week1.csv:3: {joined}")
 }
 
+test "ditto marks in the log's parts are refused with a word on how to list them" with scenarios {
+  loads = "101,2026-11-02,C30/37,8,Bay 1\n102,2026-11-02,C30/37,8,\"\n103,2026-11-02,C30/37,8,\"\n"
+  expect_refusal(
+    Files(loads, "S1,a,101,2026-11-02,C30/37,28,44", "C30/37,1,,28,30,1,33,,"),
+    "loads.csv:3: a quoted cell seems to run into the next row, so take out its quotes or line breaks, and put ; between parts",
+  )
+}
+
 test "parts that are listed with a comma or a line break are refused" with scenarios {
   cubes = "S1,a,1106,2026-11-02,C40/50,28,55\nS2,a,1107,2026-11-09,C40/50,28,20"
   (parts, shown) =

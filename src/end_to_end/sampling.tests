@@ -89,3 +89,44 @@ test "a truck that's over the volume limit needs a sample for each such volume" 
         run 2, 40.001 m3
     """)
 }
+
+test "runs are cut by volume in order of time, and a truck that's over it stands alone"
+    with scenarios {
+  rules = "C30/37,,10,28,30,1,33,,"
+  log = """
+    ticket,date,time,mix,m3,parts
+    204,2026-11-02,13:00,C30/37,12,Raft
+    202,2026-11-02,10:15,C30/37,6,Pad 2
+    203,2026-11-02,11:00,C30/37,4,Pad 3
+    201,2026-11-02,9:30,C30/37,4,Pad 1
+    """
+  cubes = """
+    S1,a,202,2026-11-02,C30/37,28,41
+    S2,a,204,2026-11-02,C30/37,28,42
+    """
+  expect_report(Files { ..Files(cubes: cubes, rules: rules), log }, 1, """
+    4 parts: 0 in doubt, 2 undersampled, 0 awaiting results, 2 supported
+
+    Pad 3: undersampled
+      load 203 in run 203 of C30/37 on 2026-11-02: undersampled
+        no sample counts for this run
+
+    Raft: undersampled
+      load 204 in run 204 of C30/37 on 2026-11-02: undersampled
+        S2, from 204: passed, 42 against a minimum of 33 (day 28: 42)
+        this run has 1 of the 2 samples that its 12 m3 needs
+
+    Pad 1: supported
+      load 201 in run 201 to 202 of C30/37 on 2026-11-02: supported
+        S1, from 202: passed, 41 against a minimum of 33 (day 28: 41)
+
+    Pad 2: supported
+      load 202 in run 201 to 202 of C30/37 on 2026-11-02: supported
+        S1, from 202: passed, 41 against a minimum of 33 (day 28: 41)
+
+    Undersampled pours
+      C30/37 on 2026-11-02: too few samples count for 2 of 3 runs
+        run 203, 4 m3
+        run 204, 12 m3
+    """)
+}

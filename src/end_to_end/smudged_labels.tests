@@ -51,6 +51,48 @@ test "explains each sample that can't be placed, and each run that's left withou
     """)
 }
 
+test "a smudged late failure, and a pass that the log contradicts, count for no run"
+    with scenarios {
+  rules = """
+    C30/37,2,,28,30,1,33,,
+    C40/50,2,,28,30,1,46,,
+    """
+  loads = """
+    311,2026-11-02,C30/37,8,Slab 1
+    312,2026-11-02,C30/37,8,Slab 1
+    425,2026-11-03,C30/37,8,Slab 2
+    """
+  cubes = """
+    S1,a,31?,2026-11-02,C30/37,56,30
+    S2,a,425,2026-11-09,C40/50,28,50
+    """
+  expect_report(Files(loads, cubes, rules), 1, """
+    2 parts: 1 in doubt, 1 undersampled, 0 awaiting results, 0 supported
+
+    Slab 1: in doubt
+      loads 311, 312 in run 311 to 312 of C30/37 on 2026-11-02: in doubt
+        S1, from one of 311, 312: failed, with cubes under a minimum of 33 (day 56: 30)
+        no sample counts for this run
+
+    Slab 2: undersampled
+      load 425 in run 425 of C30/37 on 2026-11-03: undersampled
+        S2, perhaps from 425: passed, 50 against a minimum of 33 (day 28: 50)
+        no sample counts for this run
+
+    Undersampled pours
+      C30/37 on 2026-11-02: no sample counts for 1 of 1 run
+        run 311 to 312, 16 m3
+      C30/37 on 2026-11-03: no sample counts for 1 of 1 run
+        run 425, 8 m3
+
+    Samples of uncertain identity
+      S1, labelled ticket 31?, date 2026-11-02, mix C30/37: fits several loads of one run, but is too late to count for it, and it failed (day 56: 30)
+        could be 311, 312 in run 311 to 312 of C30/37 on 2026-11-02
+      S2, labelled ticket 425, date 2026-11-09, mix C40/50: disagrees with the log, so it counts for no run (day 28: 50)
+        could be 425 in run 425 of C30/37 on 2026-11-03
+    """)
+}
+
 test "a sample that matches no load needs attention, even if every part is supported"
     with scenarios {
   expect_report(Files("1,2027-03-01,A,8,Slab", "S1,a,1,,,28,35\nS2,a,9,2027-04-01,A,28,30"), 1, """

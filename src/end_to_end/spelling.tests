@@ -114,6 +114,30 @@ test "a dropped zero doesn't make two of a sample, a cube or a part" with scenar
     """)
 }
 
+test "zeros matter in a ticket, but not in the part or the sample that a decision names"
+    with scenarios {
+  rules = "C30/37,1,,28,30,1,33,,"
+  loads = """
+    İ01,2026-11-02,C30/37,8,Kapı 01
+    İ1,2026-11-02,C30/37,8,KAPI 1
+    """
+  cubes = """
+    S-07,a,?01,2026-11-02,C30/37,28,30
+    S-08,a,ı1,2026-11-02,C30/37,28,45
+    """
+  rows = "NCR-01,kapi 001,2026-11-02,i01,accepted,s-7,30"
+  expect_report(Files(loads, cubes, rules, decisions: rows), 0, """
+    1 part: 0 in doubt, 0 undersampled, 0 awaiting results, 1 closed, 0 supported
+
+    Kapı 01: closed
+      load İ01 in run İ01 of C30/37 on 2026-11-02: closed
+        S-07, from İ01: failed, 30 against a minimum of 33 (day 28: 30)
+        NCR-01: accepted İ01
+      load İ1 in run İ1 of C30/37 on 2026-11-02: supported
+        S-08, from İ1: passed, 45 against a minimum of 33 (day 28: 45)
+    """)
+}
+
 test "a no-break space doesn't split off a supported copy of a part" with scenarios {
   loads = "1,2027-03-01,A,8,Slab 1\n2,2027-03-02,A,8,Slab\u{a0}1"
   files = Files(loads, "S1,a,1,,,28,45\nS2,a,2,,,28,10")

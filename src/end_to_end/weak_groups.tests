@@ -105,6 +105,44 @@ test "a failed sample that lost a cube still stands in a group" with scenarios {
     """)
 }
 
+test "a failed sample with a cube missing stands in a group by the cubes that it has"
+    with scenarios {
+  rules = "C30/37,1,,28,30,3,33,3,38"
+  loads = """
+    101,2026-11-02,C30/37,8,Bay 1
+    102,2026-11-02,C30/37,8,Bay 2
+    103,2026-11-02,C30/37,8,Bay 3
+    """
+  cubes = """
+    S1,a,101,2026-11-02,C30/37,28,50
+    S1,b,101,2026-11-02,C30/37,28,50
+    S1,c,101,2026-11-02,C30/37,28,50
+    S2,a,102,2026-11-02,C30/37,28,10
+    S2,b,102,2026-11-02,C30/37,28,15
+    S3,a,103,2026-11-02,C30/37,28,49
+    S3,b,103,2026-11-02,C30/37,28,50
+    S3,c,103,2026-11-02,C30/37,28,51
+    """
+  expect_report(Files(loads, cubes, rules), 1, """
+    3 parts: 3 in doubt, 0 undersampled, 0 awaiting results, 0 supported
+
+    Bay 1: in doubt
+      load 101 in run 101 of C30/37 on 2026-11-02: in doubt
+        S1, from 101: passed, 50 against a minimum of 33 (day 28: 50, 50, 50)
+        results S1, S2, S3, taken as consecutive: failed, averaging 37.5 against a minimum of 38
+
+    Bay 2: in doubt
+      load 102 in run 102 of C30/37 on 2026-11-02: in doubt
+        S2, from 102: failed, with cubes under a minimum of 33 (day 28: 10, 15)
+        results S1, S2, S3, taken as consecutive: failed, averaging 37.5 against a minimum of 38
+
+    Bay 3: in doubt
+      load 103 in run 103 of C30/37 on 2026-11-02: in doubt
+        S3, from 103: passed, 50 against a minimum of 33 (day 28: 49, 50, 51)
+        results S1, S2, S3, taken as consecutive: failed, averaging 37.5 against a minimum of 38
+    """)
+}
+
 test "a failed sample with no result doesn't give a mix enough results" with scenarios {
   loads = """
     101,2026-11-02,C30/37,8,Bay 1
@@ -342,5 +380,76 @@ test "a spare result doesn't give a mix enough results" with scenarios {
     Samples of uncertain identity
       S2, labelled ticket 21?, date 2026-11-02, mix C30/37: fits several loads of one run, so it counts for that run (day 28: 47)
         could be 211, 212 in run 211 to 212 of C30/37 on 2026-11-02
+    """)
+}
+
+test "groups are tried without a result that's above its truck's failure with no result"
+    with scenarios {
+  rules = "C30/37,1,,28,30,2,33,3,38"
+  loads = """
+    101,2026-11-02,C30/37,8,Bay 1
+    102,2026-11-02,C30/37,8,Bay 2
+    103,2026-11-02,C30/37,8,Bay 3
+    """
+  cubes = """
+    S1,a,101,2026-11-02,C30/37,28,40
+    S1,b,101,2026-11-02,C30/37,28,40
+    S2,a,102,2026-11-02,C30/37,28,30
+    S3,a,102,2026-11-02,C30/37,28,60
+    S3,b,102,2026-11-02,C30/37,28,60
+    S4,a,103,2026-11-02,C30/37,28,40
+    S4,b,103,2026-11-02,C30/37,28,40
+    """
+  expect_report(Files(loads, cubes, rules), 1, """
+    3 parts: 3 in doubt, 0 undersampled, 0 awaiting results, 0 supported
+
+    Bay 1: in doubt
+      load 101 in run 101 of C30/37 on 2026-11-02: in doubt
+        S1, from 101: passed, 40 against a minimum of 33 (day 28: 40, 40)
+        results S1, S2, S4, taken as consecutive: failed, averaging 36.66 against a minimum of 38
+
+    Bay 2: in doubt
+      load 102 in run 102 of C30/37 on 2026-11-02: in doubt
+        S2, from 102: failed, with cubes under a minimum of 33 (day 28: 30)
+        S3, from 102: passed, 60 against a minimum of 33 (day 28: 60, 60)
+        results S1, S2, S4, taken as consecutive: failed, averaging 36.66 against a minimum of 38
+
+    Bay 3: in doubt
+      load 103 in run 103 of C30/37 on 2026-11-02: in doubt
+        S4, from 103: passed, 40 against a minimum of 33 (day 28: 40, 40)
+        results S1, S2, S4, taken as consecutive: failed, averaging 36.66 against a minimum of 38
+    """)
+}
+
+// README.md gives this as a limit: had S2 been crushed on time, all three would be in doubt.
+test "groups keep a result that's above its truck's late sample, if that didn't fail"
+    with scenarios {
+  rules = "C30/37,1,,28,30,1,33,3,38"
+  loads = """
+    101,2026-11-02,C30/37,8,Bay 1
+    102,2026-11-02,C30/37,8,Bay 2
+    103,2026-11-02,C30/37,8,Bay 3
+    """
+  cubes = """
+    S1,a,101,2026-11-02,C30/37,28,34
+    S2,a,102,2026-11-02,C30/37,35,43
+    S3,a,102,2026-11-02,C30/37,28,50
+    S4,a,103,2026-11-02,C30/37,28,34
+    """
+  expect_report(Files(loads, cubes, rules), 0, """
+    3 parts: 0 in doubt, 0 undersampled, 0 awaiting results, 3 supported
+
+    Bay 1: supported
+      load 101 in run 101 of C30/37 on 2026-11-02: supported
+        S1, from 101: passed, 34 against a minimum of 33 (day 28: 34)
+
+    Bay 2: supported
+      load 102 in run 102 of C30/37 on 2026-11-02: supported
+        S2, from 102: has no 28-day result, and later cubes don't count (day 35: 43)
+        S3, from 102: passed, 50 against a minimum of 33 (day 28: 50)
+
+    Bay 3: supported
+      load 103 in run 103 of C30/37 on 2026-11-02: supported
+        S4, from 103: passed, 34 against a minimum of 33 (day 28: 34)
     """)
 }

@@ -232,6 +232,20 @@ test "a later report can't wipe out a failure" with scenarios {
   )
 }
 
+test "a changed result is refused at its own line, after a new sample's" with scenarios {
+  loads = """
+    101,2026-11-02,C30/37,8,Bay 1
+    102,2026-11-02,C30/37,8,Bay 2
+    103,2026-11-02,C30/37,8,Bay 3
+    """
+  week1 = lab_heading + "S1,a,101,2026-11-02,C30/37,28,30"
+  week2 = lab_heading + "S2,a,102,2026-11-02,C30/37,28,44\nS1,a,101,2026-11-02,C30/37,28,40"
+  expect_refusal(
+    Files(loads, rules: "C30/37,1,,28,30,1,33,,").with_lab_reports([week1, week2]),
+    "week2.csv:3: cube a of sample S1 gave 30 on day 28 in an earlier file, which a later one can't change",
+  )
+}
+
 test "a later report that's missing or has no headings isn't skipped" with scenarios {
   on_a_machine(() => {
     arguments = write_files(Files())
