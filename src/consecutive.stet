@@ -2,12 +2,12 @@
 part proofs/entries, proofs/verdicts, proofs/no_help
 
 import ./evidence { Evidence, a_run_is_its_loads, could_be_from, could_be_load, is_paired }
-import ./groups { Entry, Group, Place }
+import ./groups { Entry, Group, Place, Standing }
 import ./lab { Sample }
 import ./mixes { Consecutive, Mix }
 import ./pairing { are_listed_once, fits_the_log }
 import ./runs { Run, are_in_order }
-import ./spares { Standing, are_standings, is_optional, is_spare }
+import ./spares { Rival, are_undercuts, is_spare, is_undercut }
 import ./strength
 
 // A run has `too_few` results if its mix can't fill a group yet, and a result that could be the
@@ -28,7 +28,7 @@ pub fn verdicts(
     is_right(result[run], runs, samples_of(evidence), known_mixes, run)
   }
 
-  standings = spares.standings(runs, evidence, known_mixes)
+  undercuts = spares.undercuts(runs, evidence, known_mixes)
   var found = List.filled(runs.size, Verdict.clear), start = 0
   while start < runs.size {
     invariant every run in start..runs.size { found[run] is :clear }
@@ -36,7 +36,7 @@ pub fn verdicts(
     mix = runs[start].mix
     end = end_of_mix(runs, start)
     if mix.consecutive is some(rule) {
-      entries = entries_of(mix, start, end, evidence, standings, proof_only(runs), known_mixes)
+      entries = entries_of(mix, start, end, evidence, undercuts, proof_only(runs), known_mixes)
       apply(rule, entries, edit found)
       proof entries_give_the_verdicts(
         entries,
@@ -76,20 +76,20 @@ fn entries_of(
   start: Int,
   end: Int,
   evidence: [Evidence],
-  standings: [Standing],
+  undercuts: [Rival?],
   runs: ProofOnly<[Run]>,
   known_mixes: ProofOnly<Map<Text, Mix>>,
 ) -> List<Entry> {
   proved require is_whole_mix(runs, mix, start, end)
     and every item in evidence { is_paired(item, runs, known_mixes) }
-  proved require are_standings(standings, samples_of(evidence), runs, known_mixes)
+  proved require are_undercuts(undercuts, samples_of(evidence), runs, known_mixes)
   claim are_entries(result, mix, runs, samples_of(evidence), known_mixes)
 
   var entries = List<Entry>()
   for sample, item in evidence {
     invariant are_entries_among(sample, entries, mix, runs, samples_of(evidence), known_mixes)
 
-    if entry_for(sample, item, standings[sample], mix, start, end, runs, known_mixes)
+    if entry_for(sample, item, undercuts[sample], mix, start, end, runs, known_mixes)
         is some(entry) {
       entries.push(entry)
     }
@@ -101,7 +101,7 @@ fn entries_of(
 fn entry_for(
   sample: Size,
   item: Evidence,
-  standing: Standing,
+  undercut_by: Rival?,
   mix: Mix,
   start: Int,
   end: Int,
@@ -110,30 +110,35 @@ fn entry_for(
 ) -> Entry? {
   proved require is_whole_mix(runs, mix, start, end) and is_paired(item, runs, known_mixes)
   claim if result is some(entry) {
-    entry.sample == sample and stands_for(entry, item.sample, standing, mix, runs, known_mixes)
+    entry.sample == sample and stands_for(entry, item.sample, undercut_by, mix, runs, known_mixes)
   }
 
   claim (result is not none) == could_stand_in_group(item.sample, mix, runs, known_mixes)
 
   candidates = item.origin.candidates.filter(entry => start <= entry.run < end)
   if candidates.is_empty() { return none }
-  is_stand_in = strength.final_result(item.sample.cubes, mix.final) is none
-  is_sure = candidates.size == item.origin.candidates.size
-    and not item.origin.is_contradicted
-    and not is_stand_in
+  has_result = strength.final_result(item.sample.cubes, mix.final) is not none
+  is_surely_of_mix =
+    candidates.size == item.origin.candidates.size and not item.origin.is_contradicted
   found = Entry {
     sample,
-    result: try strength.figure(item.sample.cubes, mix.final),
+    figure: try strength.figure(item.sample.cubes, mix.final),
     places: candidates.flat_map(entry => entry.loads.map(load => Place { run: entry.run, load })),
-    is_surely_here: is_sure and not standing.is_optional,
-    is_counted: is_sure and not standing.is_spare,
-    is_stand_in,
+    standing: standing_for(has_result, is_surely_of_mix, undercut_by),
   }
 
   proof candidates_make_an_entry(
-    found, item, standing, candidates, mix, start, end, runs, known_mixes,
+    found, item, undercut_by, candidates, mix, start, end, runs, known_mixes,
   )
   found
+}
+
+table standing_for(has_result: Bool, is_surely_of_mix: Bool, undercut_by: Rival?) -> Standing {
+  false | _     | _              => :stand_in
+  true  | false | _              => :perhaps_elsewhere
+  true  | true  | some(:result)  => :spare
+  true  | true  | some(:failure) => :above_a_failure
+  true  | true  | none           => :firm
 }
 
 fn apply(rule: Consecutive, entries: [Entry], edit verdicts: [Verdict]) {
@@ -154,16 +159,17 @@ fn apply(rule: Consecutive, entries: [Entry], edit verdicts: [Verdict]) {
 fn mark_too_few(rule: Consecutive, entries: [Entry], edit verdicts: [Verdict]) {
   claim every run in 0..verdicts.size {
     if lacks_entries(entries, rule, run) {
-      verdicts[run] is :too_few(results) and results == entries.count(entry => entry.is_counted)
+      verdicts[run] is :too_few(results)
+        and results == entries.count(entry => entry.standing.is_counted)
     } else {
       verdicts[run] == (old verdicts)[run]
     }
   }
 
-  results = entries.count(entry => entry.is_counted)
+  results = entries.count(entry => entry.standing.is_counted)
   if results >= rule.size { return }
   for at, entry in entries {
-    if entry.is_stand_in or entry.result >= rule.min_mean { continue }
+    if entry.standing is :stand_in or entry.figure >= rule.min_mean { continue }
     for done, place in entry.places {
       invariant every run in 0..verdicts.size {
         verdicts[run]
@@ -250,7 +256,7 @@ pub spec fn is_weak_group(
   members = group.samples
 
   // It has the rule's number of different samples, each of which has a figure, and could be from
-  // within it. Two of them could be its ends. It may leave out an optional result, or a sample that
+  // within it. Two of them could be its ends. It may leave out an undercut result, or a sample that
   // has none, but no other that has to lie between those.
   group.first <= group.last
     and group.last.run < runs.size
@@ -275,7 +281,7 @@ pub spec fn is_weak_group(
         members.has(at)
       }
     })
-    and group.mean.units == members.sum(at => result_of(samples, at, mix)) / rule.size
+    and group.mean.units == members.sum(at => figure_of(samples, at, mix)) / rule.size
     and group.mean < rule.min_mean
 }
 
@@ -290,7 +296,7 @@ spec fn could_be_at(
     and could_be_load(sample, runs, known_mixes, place.run, place.load)
 }
 
-// The result isn't optional. Its label fits the log, and only loads between the group's first and
+// The result isn't undercut. Its label fits the log, and only loads between the group's first and
 // its last.
 spec fn must_be_inside(
   group: Group,
@@ -300,14 +306,14 @@ spec fn must_be_inside(
   known_mixes: Map<Text, Mix>,
 ) -> Bool {
   samples.get(at) is some(sample)
-    and not is_optional(samples, at, runs, known_mixes)
+    and not is_undercut(samples, at, runs, known_mixes)
     and fits_the_log(sample.label, runs)
     and every place: Place {
       if could_be_at(samples, at, runs, known_mixes, place) { group.first < place < group.last }
     }
 }
 
-spec fn result_of(samples: [Sample], at: Int, mix: Mix) -> Int {
+spec fn figure_of(samples: [Sample], at: Int, mix: Mix) -> Int {
   if samples.get(at) is some(sample) { strength.figure_of(sample.cubes, mix.final) } else { 0 }
 }
 

@@ -13,17 +13,25 @@ pub data Place { run: Size, load: Size }
 
 Place is Ordered
 
-// A final result, and the loads of this mix that it could be from. Unless it `is_surely_here`,
-// groups are tried without it too. If it `is_counted`, it counts towards the mix having enough
-// results. If it `is_stand_in`, it's the figure of a failed or late sample with no result.
-pub data Entry {
-  sample: Size,
-  result: Mpa,
-  places: List<Place>,
-  is_surely_here: Bool,
-  is_counted: Bool = true,
-  is_stand_in: Bool = false,
+// How a sample stands among one mix's consecutive results. If it `can_be_skipped`, groups are tried
+// both with and without it. If it `is_counted`, it counts towards the mix having enough results.
+pub table Standing  | can_be_skipped: Bool | is_counted: Bool {
+  // A result of this mix, which nothing from its truck undercuts.
+  firm              | false                | true
+  // A result that's above its truck's failed sample with no result. If it couldn't be skipped, a
+  // missing cube could keep that failure out of a weak group.
+  above_a_failure   | true                 | true
+  // A result that may only repeat its truck's lower one.
+  spare             | true                 | false
+  // A result whose label fits another mix too, or disagrees with the log.
+  perhaps_elsewhere | true                 | false
+  // A failed or late sample that has no result.
+  stand_in          | true                 | false
 }
+
+// A sample that may stand in a group, the strength that it stands for, and the loads of this mix
+// that it could be from.
+pub data Entry { sample: Size, figure: Mpa, places: List<Place>, standing: Standing }
 
 // `mean` is rounded down. The places are those of the group's first and last results.
 pub data Group { samples: List<Size>, mean: Mpa, first: Place, last: Place }
@@ -75,7 +83,7 @@ fn Search.new(unsorted: [Entry], rule: Consecutive) -> Search {
   claim result.rule == rule and is_permutation(result.entries, unsorted)
   claim if unsorted.all_distinct(entry => entry.sample) { result.is_ready() }
 
-  entries = unsorted.sorted_by(entry => entry.result)
+  entries = unsorted.sorted_by(entry => entry.figure)
   stops = stops_of(entries)
   (first_stops, last_stops) = extents(stops, entries.size)
   Search { rule, entries, stops, first_stops, last_stops }
@@ -182,8 +190,8 @@ fn entries_by_place(entries: [Entry]) -> Map<Place, List<Size>> {
 }
 
 // A group has to include the entries that can only lie between its ends, which are `trapped`, and
-// may include any other that could. `seen` has both kinds.
-data Pool { trapped: List<Size> = [], optional: List<Size> = [], seen: Set<Size> = Set() }
+// may include any other that could, which is `free`. `seen` has both kinds.
+data Pool { trapped: List<Size> = [], free: List<Size> = [], seen: Set<Size> = Set() }
 
 // Of the weak groups that begin at stop `first` and end after run `reached`, the one that ends
 // last.
@@ -237,7 +245,7 @@ fn Pool.admit(edit self, entries: [Size]) {
 
   for entry in entries {
     if @seen.add(entry) {
-      @optional.insert(@optional.partition_point(other => other < entry), entry)
+      @free.insert(@free.partition_point(other => other < entry), entry)
     }
   }
 }
@@ -257,8 +265,8 @@ fn Search.trap(self, first: Size, last: Size, edit pool: Pool) {
     }
 
     is_inside = @first_stops[entry] > first and @last_stops[entry] == last
-    if is_inside and @entries[entry].is_surely_here {
-      _ = pool.optional.remove(pool.optional.partition_point(other => other < entry))
+    if is_inside and not @entries[entry].standing.can_be_skipped {
+      _ = pool.free.remove(pool.free.partition_point(other => other < entry))
       pool.trapped.push(entry)
     }
   }
@@ -276,7 +284,7 @@ fn Search.weak_group(self, first: Size, last: Size, pool: Pool) -> Group? {
   claim if result is none { not @has_weak_choice(first, last) }
 
   proof choice_needs_entries(self, pool, first, last)
-  if pool.trapped.size + pool.optional.size < @rule.size { return none }
+  if pool.trapped.size + pool.free.size < @rule.size { return none }
 
   // Each end needs its stop's weakest entry, or the next if the other end has taken that.
   heads = @stops[first].entries.first_items(2)
@@ -292,7 +300,7 @@ fn Search.weak_group(self, first: Size, last: Size, pool: Pool) -> Group? {
       if head == tail { continue }
       members = pool.weakest_with(head, tail, @rule.size)
       prove @could_fill(members, first, last) and @are_ends(head, tail, first, last)
-      mean = Mpa.units(members.sum(entry => @entries[entry].result.units) / @rule.size)
+      mean = Mpa.units(members.sum(entry => @entries[entry].figure.units) / @rule.size)
       if mean < @rule.min_mean {
         group = Group {
           samples: @samples_in_order(members),
@@ -313,16 +321,16 @@ fn Search.weak_group(self, first: Size, last: Size, pool: Pool) -> Group? {
   none
 }
 
-// The two ends and the trapped entries, made up to `size` with the weakest optional ones.
+// The two ends and the trapped entries, made up to `size` with the weakest free ones.
 fn Pool.weakest_with(self, head: Size, tail: Size, size: Int) -> List<Size> {
   proved require @is_tidy() and head != tail and not @trapped.has(head) and not @trapped.has(tail)
-  proved require @trapped.size + 2 <= size <= @trapped.size + @optional.size
+  proved require @trapped.size + 2 <= size <= @trapped.size + @free.size
   claim result.size == size and @is_weakest_with(result, head, tail)
 
   var members: List<Size> = [head, tail]
   members.extend(@trapped)
-  for at, entry in @optional {
-    invariant every other in @optional[at..] {
+  for at, entry in @free {
+    invariant every other in @free[at..] {
       other == head or other == tail or not members.has(other)
     }
 
@@ -330,7 +338,7 @@ fn Pool.weakest_with(self, head: Size, tail: Size, size: Int) -> List<Size> {
     if entry != head and entry != tail { members.push(entry) }
   }
 
-  proof if members.size < size { pigeonhole(@trapped + @optional, entry => entry, members) }
+  proof if members.size < size { pigeonhole(@trapped + @free, entry => entry, members) }
   members
 }
 
@@ -368,7 +376,7 @@ pub spec fn is_weak(group: Group, entries: [Entry], rule: Consecutive) -> Bool {
     and (every entry in entries {
       if must_be_between(entry, group.first, group.last) { group.samples.has(entry.sample) }
     })
-    and group.mean.units == group.samples.sum(sample => result_of(entries, sample)) / rule.size
+    and group.mean.units == group.samples.sum(sample => figure_of(entries, sample)) / rule.size
     and group.mean < rule.min_mean
 }
 
@@ -377,20 +385,20 @@ pub spec fn could_be_at(entries: [Entry], sample: Int, place: Place) -> Bool {
 }
 
 pub spec fn must_be_between(entry: Entry, first: Place, last: Place) -> Bool {
-  entry.is_surely_here
+  not entry.standing.can_be_skipped
     and entry.places.size > 0
     and every place in entry.places { first < place < last }
 }
 
-pub spec fn result_of(entries: [Entry], sample: Int) -> Int {
+pub spec fn figure_of(entries: [Entry], sample: Int) -> Int {
   claim if entries.all_distinct(entry => entry.sample) {
     every entry in entries {
-      if entry.sample == sample { result == entry.result.units }
+      if entry.sample == sample { result == entry.figure.units }
     }
   }
 
   if entries.first_where(entry => entry.sample == sample) is some(entry) {
-    entry.result.units
+    entry.figure.units
   } else {
     0
   }

@@ -6,9 +6,9 @@ fn only_load(run: Size) -> Place { Place { run, load: 0 } }
 fn entries_of(results: [(Mpa, List<Size>)]) -> List<Entry> {
   List.filled_by(results.size, sample => Entry {
     sample,
-    result: results[sample].0,
+    figure: results[sample].0,
     places: results[sample].1.map(only_load),
-    is_surely_here: true,
+    standing: :firm,
   })
 }
 
@@ -36,7 +36,7 @@ test "a strong result only breaks up a weak group if it must lie inside it" {
   expect spans(entries_of(weak + [(60, [3, 5])])) == [(0, 4)]
 
   var entries = entries_of(weak + [(60, [1])])
-  entries[3].is_surely_here = false
+  entries[3].standing = each(Standing.above_a_failure, :spare, :perhaps_elsewhere, :stand_in)
   expect spans(entries) == [(0, 4)]
 }
 
@@ -47,7 +47,7 @@ test "smudged results that are only weak together are found" {
 type Spot = Int where 0 <= it <= 6
 type Tens = Int where 2 <= it <= 5
 type GroupSize = Int where 2 <= it <= 4
-data Drawn { tens: Tens, spot: Spot, second: Spot?, third: Spot?, is_surely_here: Bool }
+data Drawn { tens: Tens, spot: Spot, second: Spot?, third: Spot?, can_be_skipped: Bool }
 
 // Tries every way to carry on the order in `so_far`, and marks the runs that a weak group spans.
 fn mark_every_order(
@@ -57,10 +57,10 @@ fn mark_every_order(
   edit doubted: Set<Int>,
 ) {
   left = entries.filter(entry => not so_far.any(((sample, _)) => sample == entry.sample))
-  if not left.any(entry => entry.is_surely_here) {
+  if not left.any(entry => entry.standing is :firm) {
     for end in rule.size..=so_far.size {
       group = so_far[end - rule.size..end]
-      if group.sum(((sample, _)) => entries[sample].result) < rule.min_mean * rule.size {
+      if group.sum(((sample, _)) => entries[sample].figure) < rule.min_mean * rule.size {
         for run in group[0].1.run..=group[rule.size - 1].1.run { doubted.add(run) }
       }
     }
@@ -86,9 +86,9 @@ test "the weak groups span the same runs as trying every reading of the labels" 
     spots = Set.of([item.spot, item.second else item.spot, item.third else item.spot]).keys()
     Entry {
       sample,
-      result: Mpa.units(item.tens * 1000),
+      figure: Mpa.units(item.tens * 1000),
       places: spots.sorted().map(spot => Place { run: spot * 2 / 3, load: spot }),
-      is_surely_here: item.is_surely_here,
+      standing: if item.can_be_skipped { :spare } else { :firm },
     }
   })
 

@@ -13,29 +13,25 @@ import ./strength { Cube }
 // What may be lower than a result from the same load.
 pub type Rival = result | failure
 
-// Groups are tried without a result that `is_optional`. One that `is_spare` is optional, and also
-// doesn't count towards its mix having enough results.
-pub data Standing { is_spare: Bool, is_optional: Bool }
-
 // Of two equal figures, the one that's listed first ranks as the lower.
 data Rank { figure: Mpa, sample: Size }
 
 Rank is Ordered
 
-// Returns each sample's standing. A failure with no result makes no result spare. But it does make
-// one optional, or its missing cube could keep it out of a weak group.
-pub fn standings(
+// For each sample, the kind of rival that undercuts its result, if any does. If both kinds do, it's
+// `result`, which makes the sample spare.
+pub fn undercuts(
   runs: [Run],
   evidence: [Evidence],
   known_mixes: ProofOnly<Map<Text, Mix>>,
-) -> List<Standing> {
+) -> List<Rival?> {
   proved require are_paired(evidence, runs, known_mixes)
-  claim are_standings(result, samples_of(evidence), runs, known_mixes)
+  claim are_undercuts(result, samples_of(evidence), runs, known_mixes)
 
-  spare = undercut_by(:result, runs, evidence, known_mixes)
-  above_a_failure = undercut_by(:failure, runs, evidence, known_mixes)
+  by_a_result = undercut_by(:result, runs, evidence, known_mixes)
+  by_a_failure = undercut_by(:failure, runs, evidence, known_mixes)
   List.filled_by(evidence.size, at => {
-    Standing { is_spare: spare[at], is_optional: spare[at] or above_a_failure[at] }
+    if by_a_result[at] { Rival.result } else if by_a_failure[at] { Rival.failure } else { none }
   })
 }
 
@@ -49,7 +45,7 @@ fn undercut_by(
   proved require are_paired(evidence, runs, known_mixes)
   claim result.size == evidence.size
   claim every at in 0..evidence.size {
-    result[at] == is_undercut(rival, samples_of(evidence), at, runs, known_mixes)
+    result[at] == is_undercut_by(rival, samples_of(evidence), at, runs, known_mixes)
   }
 
   lowest = lowest_by_load(rival, runs, evidence, known_mixes)
@@ -133,21 +129,22 @@ fn is_above(
 }
 
 pub spec fn is_spare(samples: [Sample], at: Int, runs: [Run], known_mixes: Map<Text, Mix>) -> Bool {
-  is_undercut(:result, samples, at, runs, known_mixes)
+  is_undercut_by(:result, samples, at, runs, known_mixes)
 }
 
-pub spec fn is_optional(
+pub spec fn is_undercut(
   samples: [Sample],
   at: Int,
   runs: [Run],
   known_mixes: Map<Text, Mix>,
 ) -> Bool {
-  is_spare(samples, at, runs, known_mixes) or is_undercut(:failure, samples, at, runs, known_mixes)
+  is_spare(samples, at, runs, known_mixes)
+    or is_undercut_by(:failure, samples, at, runs, known_mixes)
 }
 
 // The result could be from a load that a rival is certainly from, and that rival is lower, or equal
 // and listed earlier.
-spec fn is_undercut(
+spec fn is_undercut_by(
   rival: Rival,
   samples: [Sample],
   at: Int,

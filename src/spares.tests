@@ -5,8 +5,8 @@ const log = "11,2027-03-01,G,8,P\n12,2027-03-01,G,8,P\n23,2027-03-01,G,8,P"
 // Each cube is given as "ticket,date,mix,age,strength", and is a sample by itself.
 fn spare_among(cubes: [Str]) -> List<Bool> {
   site = Files(log, one_cube_samples(cubes)).assess()
-  standings(site.runs, site.assessment.evidence, proof_only(site.known_mixes))
-    .map(standing => standing.is_spare)
+  undercuts(site.runs, site.assessment.evidence, proof_only(site.known_mixes))
+    .map(rival => rival == Rival.result)
 }
 
 test "all of a load's results are spare but the lowest, or the first of those" {

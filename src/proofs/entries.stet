@@ -27,24 +27,20 @@ proof fn mixes_are_together(runs: [Run]) {
 spec fn stands_for(
   entry: Entry,
   sample: Sample,
-  standing: Standing,
+  undercut_by: Rival?,
   mix: Mix,
   runs: [Run],
   known_mixes: Map<Text, Mix>,
 ) -> Bool {
   opaque
 
+  has_result = strength.is_complete(sample.cubes, mix.final)
+  is_sure = has_result and is_surely_of(sample, mix, runs, known_mixes)
   could_stand_in_group(sample, mix, runs, known_mixes)
-    and entry.result.units == strength.figure_of(sample.cubes, mix.final)
-    and entry.is_stand_in == not strength.is_complete(sample.cubes, mix.final)
-    and entry.is_surely_here
-      == (not entry.is_stand_in
-        and is_surely_of(sample, mix, runs, known_mixes)
-        and not standing.is_optional)
-    and entry.is_counted
-      == (not entry.is_stand_in
-        and is_surely_of(sample, mix, runs, known_mixes)
-        and not standing.is_spare)
+    and entry.figure.units == strength.figure_of(sample.cubes, mix.final)
+    and (entry.standing is :stand_in) == not has_result
+    and entry.standing.can_be_skipped == not (is_sure and undercut_by is none)
+    and entry.standing.is_counted == (is_sure and undercut_by != Rival.result)
     and entry.places.size > 0
     and every place: Place {
       entry.places.has(place)
@@ -54,16 +50,14 @@ spec fn stands_for(
     }
 }
 
-spec fn standing_of(
+spec fn rival_under(
   samples: [Sample],
   at: Int,
   runs: [Run],
   known_mixes: Map<Text, Mix>,
-) -> Standing {
-  Standing {
-    is_spare: is_spare(samples, at, runs, known_mixes),
-    is_optional: is_optional(samples, at, runs, known_mixes),
-  }
+) -> Rival? {
+  if is_spare(samples, at, runs, known_mixes) { return Rival.result }
+  if is_undercut(samples, at, runs, known_mixes) { Rival.failure } else { none }
 }
 
 spec fn are_entries(
@@ -92,7 +86,7 @@ spec fn are_entries_among(
         and stands_for(
           entry,
           samples[entry.sample],
-          standing_of(samples, entry.sample, runs, known_mixes),
+          rival_under(samples, entry.sample, runs, known_mixes),
           mix,
           runs,
           known_mixes,
@@ -103,14 +97,14 @@ spec fn are_entries_among(
         any entry in entries { entry.sample == at }
       }
     })
-    and entries.count(entry => entry.is_counted)
+    and entries.count(entry => entry.standing.is_counted)
       == results_among(size, samples, mix, runs, known_mixes)
 }
 
 proof fn candidates_make_an_entry(
   found: Entry,
   item: Evidence,
-  standing: Standing,
+  undercut_by: Rival?,
   candidates: [pairing.Candidates],
   mix: Mix,
   start: Int,
@@ -123,19 +117,16 @@ proof fn candidates_make_an_entry(
     candidates.size > 0
   require candidates == item.origin.candidates.filter(entry => start <= entry.run < end)
   require strength.has_figure(item.sample.cubes, mix.final)
-  require found.is_stand_in == not strength.is_complete(item.sample.cubes, mix.final)
-  require found.result.units == strength.figure_of(item.sample.cubes, mix.final)
+  require found.figure.units == strength.figure_of(item.sample.cubes, mix.final)
   require found.places
     == candidates.flat_map(entry => entry.loads.map(load => Place { run: entry.run, load }))
+  require found.standing == standing_for(
+    strength.is_complete(item.sample.cubes, mix.final),
+    candidates.size == item.origin.candidates.size and not item.origin.is_contradicted,
+    undercut_by,
+  )
 
-  spec is_sure = candidates.size == item.origin.candidates.size
-    and not item.origin.is_contradicted
-    and not found.is_stand_in
-
-  require found.is_surely_here == (is_sure and not standing.is_optional)
-  require found.is_counted == (is_sure and not standing.is_spare)
-
-  claim stands_for(found, item.sample, standing, mix, runs, known_mixes)
+  claim stands_for(found, item.sample, undercut_by, mix, runs, known_mixes)
 
   sample = item.sample
   prove every entry in item.origin.candidates {

@@ -43,7 +43,7 @@ proof fn filling_is_weak(
     between_is_trapped(search, entry, first, last)
   }
 
-  prove samples.sum(sample => result_of(entries, sample)) == search.total(members)
+  prove samples.sum(sample => figure_of(entries, sample)) == search.total(members)
 }
 
 proof fn has_a_place_between(search: Search, entry: Size, first: Int, last: Int) {
@@ -80,5 +80,5 @@ proof fn weak_in_any_order(a: [Entry], b: [Entry], rule: Consecutive, group: Gro
 
   permutation_has_same_items(a, b)
 
-  prove every sample in group.samples { result_of(a, sample) == result_of(b, sample) }
+  prove every sample in group.samples { figure_of(a, sample) == figure_of(b, sample) }
 }

@@ -121,7 +121,7 @@ proof fn group_is_a_choice(
   }
 
   prove every sample in group.samples {
-    result_of(entries, sample) == search.units_of(entry_of(search, sample))
+    figure_of(entries, sample) == search.units_of(entry_of(search, sample))
   }
 
   prove search.is_weak_choice(choice, first, last)
@@ -150,15 +150,15 @@ proof fn choice_needs_room(search: Search, trapped: [Size], first: Int, last: In
 proof fn choice_needs_entries(search: Search, pool: Pool, first: Int, last: Int) {
   require search.is_pool(pool, first, last + 1, last)
   claim if search.has_weak_choice(first, last) {
-    search.rule.size <= pool.trapped.size + pool.optional.size
+    search.rule.size <= pool.trapped.size + pool.free.size
   }
 
   prove every choice: Choice {
     if search.is_weak_choice(choice, first, last) {
-      search.rule.size <= pool.trapped.size + pool.optional.size
+      search.rule.size <= pool.trapped.size + pool.free.size
     }
   } by {
-    pigeonhole(choice.members, entry => entry, pool.trapped + pool.optional)
+    pigeonhole(choice.members, entry => entry, pool.trapped + pool.free)
   }
 }
 
@@ -231,7 +231,7 @@ proof fn weakest_members_suffice(
       not search.is_weak_choice(choice, first, last)
     }
   } by {
-    prove every other in choice.members { members.has(other) or pool.optional.has(other) }
+    prove every other in choice.members { members.has(other) or pool.free.has(other) }
     weaker_in_total(search, members, choice.members)
   }
 }

@@ -87,8 +87,8 @@ proof fn group_stays_weak(
   }
 
   prove moved.samples.all_distinct(at => at)
-  prove moved.samples.sum(at => result_of(all, at, mix))
-    == group.samples.sum(at => result_of(fewer, at, mix))
+  prove moved.samples.sum(at => figure_of(all, at, mix))
+    == group.samples.sum(at => figure_of(fewer, at, mix))
   prove every at in 0..all.size {
     if strength.is_complete(all[at].cubes, mix.final)
         and must_be_inside(moved, all, at, runs, known_mixes) {

@@ -9,7 +9,7 @@ spec fn Search.could_be_in(self, entry: Int, first: Int, end: Int) -> Bool {
 // The entry has to be after stop `first` and before stop `last`.
 spec fn Search.is_trapped(self, entry: Int, first: Int, last: Int) -> Bool {
   @entries.get(entry) is some(item)
-    and item.is_surely_here
+    and not item.standing.can_be_skipped
     and @first_stops.get(entry) is some(from)
     and @last_stops.get(entry) is some(to)
     and first < from <= to < last
@@ -17,11 +17,11 @@ spec fn Search.is_trapped(self, entry: Int, first: Int, last: Int) -> Bool {
 }
 
 spec fn Pool.is_tidy(self) -> Bool {
-  is_rising(@optional)
+  is_rising(@free)
     and @trapped.all_distinct(entry => entry)
-    and (every entry in @trapped { @seen.has(entry) and not @optional.has(entry) })
-    and (every entry in @optional { @seen.has(entry) })
-    and every entry in @seen { @trapped.has(entry) or @optional.has(entry) }
+    and (every entry in @trapped { @seen.has(entry) and not @free.has(entry) })
+    and (every entry in @free { @seen.has(entry) })
+    and every entry in @seen { @trapped.has(entry) or @free.has(entry) }
 }
 
 // The pool has seen the stops `first..end`, and has trapped what lies between `first` and `last`.
@@ -56,7 +56,7 @@ spec fn Search.are_ends(self, head: Size, tail: Size, first: Int, last: Int) -> 
 spec fn Search.total(self, members: [Size]) -> Int { members.sum(entry => @units_of(entry)) }
 
 spec fn Search.units_of(self, entry: Int) -> Int {
-  if @entries.get(entry) is some(item) { item.result.units } else { 0 }
+  if @entries.get(entry) is some(item) { item.figure.units } else { 0 }
 }
 
 // The members are the ends, the trapped entries, and the weakest of the others in the pool.
@@ -69,7 +69,6 @@ spec fn Pool.is_weakest_with(self, members: [Size], head: Size, tail: Size) -> B
       entry == head
         or entry == tail
         or @trapped.has(entry)
-        or (@optional.has(entry)
-          and every other in @optional { other > entry or members.has(other) })
+        or (@free.has(entry) and every other in @free { other > entry or members.has(other) })
     }
 }

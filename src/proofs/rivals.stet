@@ -7,15 +7,15 @@ spec fn are_paired(evidence: [Evidence], runs: [Run], known_mixes: Map<Text, Mix
   }
 }
 
-pub spec fn are_standings(
-  found: [Standing],
+pub spec fn are_undercuts(
+  found: [Rival?],
   samples: [Sample],
   runs: [Run],
   known_mixes: Map<Text, Mix>,
 ) -> Bool {
   found.size == samples.size and every at in 0..samples.size {
-    found[at].is_spare == is_spare(samples, at, runs, known_mixes)
-      and found[at].is_optional == is_optional(samples, at, runs, known_mixes)
+    (found[at] == Rival.result) == is_spare(samples, at, runs, known_mixes)
+      and (found[at] is not none) == is_undercut(samples, at, runs, known_mixes)
   }
 }
 
@@ -75,7 +75,7 @@ proof fn lowest_is_enough(
 ) {
   require are_lowest(lowest, rival, samples, samples.size, runs, known_mixes)
   claim every at in 0..samples.size {
-    is_undercut(rival, samples, at, runs, known_mixes) == any place: Place {
+    is_undercut_by(rival, samples, at, runs, known_mixes) == any place: Place {
       lowest.get(place) is some(other)
         and ranks_above(samples[at], at, other.figure.units, other.sample, place, runs, known_mixes)
     }
@@ -97,5 +97,5 @@ pub proof fn spare_stays_spare(
   spec all = before + [extra] + after
   spec moved = if at < before.size { at } else { at + 1 }
   claim if is_spare(fewer, at, runs, known_mixes) { is_spare(all, moved, runs, known_mixes) }
-  claim if is_optional(fewer, at, runs, known_mixes) { is_optional(all, moved, runs, known_mixes) }
+  claim if is_undercut(fewer, at, runs, known_mixes) { is_undercut(all, moved, runs, known_mixes) }
 }

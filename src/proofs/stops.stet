@@ -48,7 +48,7 @@ spec fn are_extents(firsts: [Size], lasts: [Size], stops: [Stop], count: Int) ->
 
 spec fn is_weakest_first(entries: [Entry]) -> Bool {
   every later in 0..entries.size {
-    every earlier in 0..later { entries[earlier].result <= entries[later].result }
+    every earlier in 0..later { entries[earlier].figure <= entries[later].figure }
   }
 }
 

@@ -18,13 +18,13 @@ spec fn is_among_weak(entries: [Entry], rule: Consecutive, run: Int) -> Bool {
 }
 
 spec fn lacks_entries(entries: [Entry], rule: Consecutive, run: Int) -> Bool {
-  entries.count(entry => entry.is_counted) < rule.size and is_low_at(entries, rule, run)
+  entries.count(entry => entry.standing.is_counted) < rule.size and is_low_at(entries, rule, run)
 }
 
 spec fn is_low_at(entries: [Entry], rule: Consecutive, run: Int) -> Bool {
   any entry in entries {
-    not entry.is_stand_in
-      and entry.result < rule.min_mean
+    entry.standing is not :stand_in
+      and entry.figure < rule.min_mean
       and any place in entry.places { place.run == run }
   }
 }
@@ -108,9 +108,10 @@ proof fn places_are_the_samples(
 ) {
   require is_whole_mix(runs, mix, start, end), are_entries(entries, mix, runs, samples, known_mixes)
   claim every entry in entries {
-    entry.result.units == result_of(samples, entry.sample, mix)
+    entry.figure.units == figure_of(samples, entry.sample, mix)
       and strength.has_figure(samples[entry.sample].cubes, mix.final)
-      and entry.is_stand_in == not strength.is_complete(samples[entry.sample].cubes, mix.final)
+      and (entry.standing is :stand_in)
+        == not strength.is_complete(samples[entry.sample].cubes, mix.final)
       and every place: Place {
         entry.places.has(place)
           == (start <= place.run < end
@@ -144,13 +145,14 @@ proof fn between_is_inside(
     stands_for(
       entry,
       samples[entry.sample],
-      standing_of(samples, entry.sample, runs, known_mixes),
+      rival_under(samples, entry.sample, runs, known_mixes),
       mix,
       runs,
       known_mixes,
     )
   claim groups.must_be_between(entry, group.first, group.last)
-    == (not entry.is_stand_in and must_be_inside(group, samples, entry.sample, runs, known_mixes))
+    == (entry.standing is not :stand_in
+      and must_be_inside(group, samples, entry.sample, runs, known_mixes))
 
   a_run_is_its_loads(samples[entry.sample], runs, known_mixes)
 }
@@ -190,8 +192,8 @@ proof fn weak_entries_are_weak_samples(
     }
   }
 
-  prove group.samples.sum(at => groups.result_of(entries, at))
-    == group.samples.sum(at => result_of(samples, at, mix))
+  prove group.samples.sum(at => groups.figure_of(entries, at))
+    == group.samples.sum(at => figure_of(samples, at, mix))
 }
 
 proof fn weak_samples_are_weak_entries(
@@ -222,7 +224,7 @@ proof fn weak_samples_are_weak_entries(
     between_is_inside(group, entry, mix, start, end, runs, samples, known_mixes)
   }
 
-  prove every at in group.samples { groups.result_of(entries, at) == result_of(samples, at, mix) }
+  prove every at in group.samples { groups.figure_of(entries, at) == figure_of(samples, at, mix) }
 }
 
 proof fn too_few_entries_are_too_few_results(
