@@ -117,14 +117,14 @@ fn entry_for(
 
   candidates = item.origin.candidates.filter(entry => start <= entry.run < end)
   if candidates.is_empty() { return none }
-  has_result = strength.final_result(item.sample.cubes, mix.final) is not none
+  outcome = item.outcome(mix)
   is_surely_of_mix =
     candidates.size == item.origin.candidates.size and not item.origin.is_contradicted
   found = Entry {
     sample,
-    figure: try strength.figure(item.sample.cubes, mix.final),
+    figure: try outcome.figure(),
     places: candidates.flat_map(entry => entry.loads.map(load => Place { run: entry.run, load })),
-    standing: standing_for(has_result, is_surely_of_mix, undercut_by),
+    standing: standing_for(outcome.result() is not none, is_surely_of_mix, undercut_by),
   }
 
   proof candidates_make_an_entry(

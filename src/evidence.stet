@@ -114,17 +114,15 @@ fn fails_as_named(sample: Sample, known_mixes: Map<Text, Mix>) -> Bool {
 }
 
 fn fails_as(sample: Sample, mix: Mix) -> Bool {
-  strength.outcome(sample.cubes, mix.final) is :failed
+  strength.outcome(sample.cubes, mix.final).is_failure()
 }
 
-// What the sample means for a run of this mix.
-pub fn Evidence.outcome(self, mix: Mix) -> Outcome {
-  if @is_failing { :failed } else { strength.outcome(@sample.cubes, mix.final) }
-}
+// What its cubes say by this mix's rules. It may be failing for another mix even if it passed.
+pub fn Evidence.outcome(self, mix: Mix) -> Outcome { strength.outcome(@sample.cubes, mix.final) }
 
 // Whether it counts as a sample of a run that it could be from, which is of this mix.
 pub fn Evidence.counts(self, mix: Mix) -> Bool {
-  @origin.certain_run() is not none and not strength.is_missed(@sample.cubes, mix.final)
+  @origin.certain_run() is not none and not @outcome(mix).is_too_late()
 }
 
 // For each run, the positions of the samples that could be from it.

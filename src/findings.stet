@@ -174,7 +174,7 @@ fn finding_for(run: Run, samples: [Size], paired: [Evidence], sequence: Verdict)
     :in_doubt
   } else if not is_sampled {
     :undersampled
-  } else if samples.any(at => paired[at].outcome(run.mix) is :awaiting) or sequence is :too_few(_) {
+  } else if samples.any(at => paired[at].outcome(run.mix) is :awaited) or sequence is :too_few(_) {
     :awaiting
   } else {
     :supported

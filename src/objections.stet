@@ -71,9 +71,10 @@ fn unsound_behind(stretch: [Finding], evidence: [Evidence], mix: Mix) -> List<Si
 fn is_sound(item: Evidence, mix: Mix) -> Bool {
   claim result == has_passed_well(item, mix)
 
-  if item.outcome(mix) is not :passed { return false }
+  if item.is_failing { return false }
+  :passed(final) = item.outcome(mix) else return false
   rule = mix.consecutive else return true
-  strength.final_result(item.sample.cubes, mix.final) is some(result) and result >= rule.min_mean
+  final.value >= rule.min_mean
 }
 
 // These are all the samples that are against the run, and no others.

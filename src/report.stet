@@ -6,10 +6,10 @@ import ./decisions { Portion }
 import ./evidence { Evidence }
 import ./findings { Assessment, Finding, Status }
 import ./groups { Group }
-import ./mixes { Consecutive, Mix, Mpa }
+import ./mixes { Consecutive, FinalTest, Mix, Mpa }
 import ./parts { Part, Placement }
 import ./runs { Run }
-import ./strength { Cube }
+import ./strength { Cube, FinalStrength }
 
 // There's no `closing` unless a file of decisions was given.
 pub type Report { runs: List<Run>, assessment: Assessment, closing: Closing?, parts: List<Part> }
@@ -204,23 +204,26 @@ fn sample_line(item: Evidence, run: Run, run_at: Size) -> Text {
   loads = item.origin.loads_in(run_at)
   source = if item.origin.certain_run() is none { "perhaps from" } else { "from" }
   candidates = if loads.size == 1 { tickets(run, loads) } else { "one of {tickets(run, loads)}" }
-  "{item.sample.name.text}, {source} {candidates}: {verdict(item, run.mix)} ({cube_list(item)})"
+  outcome = outcome_words(item, run.mix)
+  "{item.sample.name.text}, {source} {candidates}: {outcome} ({cube_list(item)})"
 }
 
-fn verdict(item: Evidence, mix: Mix) -> Text {
+fn outcome_words(item: Evidence, mix: Mix) -> Text {
   final = mix.final
-  result = strength.final_result(item.sample.cubes, final)
-  minimum = "a minimum of {mpa(final.min_result)}"
-  basis = if strength.is_lopsided(item.sample.cubes, final) { ", by its weakest cube" } else { "" }
-  match strength.outcome(item.sample.cubes, final) {
-    :failed if result is some(value) and value < final.min_result =>
-      "failed, {mpa(value)} against {minimum}{basis}"
-    :failed => "failed, with cubes under {minimum}"
+  match item.outcome(mix) {
+    :failed(result) => "failed, {against_minimum(result, final)}"
+    :failed_by_late_cube(_) | :failed_while_awaited(_) | :too_late_and_failed(_) =>
+      "failed, with cubes under a minimum of {mpa(final.min_result)}"
     _ if item.is_failing => "failed for another mix that it could be"
-    :passed => "passed, {mpa(result else panic("a pass has a result"))} against {minimum}{basis}"
-    :awaiting => "awaiting its {final.age}-day result"
-    :missed => "has no {final.age}-day result, and later cubes don't count"
+    :passed(result) => "passed, {against_minimum(result, final)}"
+    :awaited => "awaiting its {final.age}-day result"
+    :too_late(_) => "has no {final.age}-day result, and later cubes don't count"
   }
+}
+
+fn against_minimum(result: FinalStrength, final: FinalTest) -> Text {
+  basis = if result.by_weakest { ", by its weakest cube" } else { "" }
+  "{mpa(result.value)} against a minimum of {mpa(final.min_result)}{basis}"
 }
 
 fn cube_list(item: Evidence) -> Text {

@@ -80,10 +80,10 @@ fn figure_as(rival: Rival, cubes: [Cube], final: FinalTest) -> Mpa? {
   claim (result is not none) == is_rival(rival, cubes, final)
   claim if result is some(figure) { figure.units == strength.figure_of(cubes, final) }
 
+  outcome = strength.outcome(cubes, final)
   match rival {
-    :result => strength.final_result(cubes, final)
-    :failure if strength.outcome(cubes, final) is :failed => strength.figure(cubes, final)
-    :failure => none
+    :result => outcome.result()
+    :failure => if outcome.is_failure() { outcome.figure() } else { none }
   }
 }
 
@@ -123,7 +123,7 @@ fn is_above(
 
   item.origin.candidates.any(entry => entry.loads.any(load => {
     lowest.get(Place { run: entry.run, load }) is some(other)
-      and strength.final_result(item.sample.cubes, runs[entry.run].mix.final) is some(figure)
+      and item.outcome(runs[entry.run].mix).result() is some(figure)
       and other < Rank { figure, sample }
   }))
 }

@@ -4,8 +4,130 @@ import ./mixes { Days, FinalTest, Mpa, Strength }
 // A cube has no strength until it's crushed. Until then, `age` is when that's planned.
 pub data Cube { age: Days, strength: Strength? }
 
-// A sample is `missed` if it's too late for a final result, and its cubes don't fail it.
-pub type Outcome = passed | failed | awaiting | missed
+// What a sample's crushed final cubes come to. That's their mean, unless it's `by_weakest` cube.
+pub data FinalStrength { cubes: Size, value: Mpa, by_weakest: Bool }
+
+// The first three cases have a result, since enough final cubes were crushed and no more are due.
+// The next three have only a figure, which stands in for a result in groups.
+pub type Outcome =
+  | passed(FinalStrength)
+  | failed(FinalStrength)
+  | failed_by_late_cube(FinalStrength)  // The result would have passed.
+  | failed_while_awaited(figure: Mpa)
+  | too_late_and_failed(figure: Mpa)
+  | too_late(figure: Mpa)
+  | awaited
+
+pub fn Outcome.result(self) -> Mpa? {
+  match self {
+    :passed(final) | :failed(final) | :failed_by_late_cube(final) => final.value
+    :failed_while_awaited(_) | :too_late_and_failed(_) | :too_late(_) | :awaited => none
+  }
+}
+
+// What the sample stands for in a group of consecutive results.
+pub fn Outcome.figure(self) -> Mpa? {
+  match self {
+    :passed(final) | :failed(final) | :failed_by_late_cube(final) => final.value
+    :failed_while_awaited(figure) | :too_late_and_failed(figure) | :too_late(figure) => figure
+    :awaited => none
+  }
+}
+
+pub fn Outcome.is_failure(self) -> Bool {
+  match self {
+    :failed(_) | :failed_by_late_cube(_) | :failed_while_awaited(_) | :too_late_and_failed(_) =>
+      true
+    :passed(_) | :too_late(_) | :awaited => false
+  }
+}
+
+// Whether the laboratory went past the final age without a result, whatever it then found.
+pub fn Outcome.is_too_late(self) -> Bool { self is :too_late(_) | :too_late_and_failed(_) }
+
+// Concrete gains strength with age. So a low early cube proves nothing, and nor does a high late
+// one, but a low late one does. For the same reason, a sample that's too late for a result can't
+// have been stronger than its lowest late cube.
+pub fn outcome(cubes: [Cube], final: FinalTest) -> Outcome {
+  claim result.is_failure() == is_weak(cubes, final)
+  claim result.is_too_late() == is_too_late(cubes, final)
+  claim if result is :passed(_) { meets_final_test(cubes, final) }
+  claim (result is :passed(_)) == (is_complete(cubes, final) and not is_weak(cubes, final))
+  claim (result is :too_late(_)) == (is_too_late(cubes, final) and not is_weak(cubes, final))
+  claim (result is :failed(_)) == (is_complete(cubes, final) and falls_short(cubes, final))
+
+  claim (result.result() is not none) == is_complete(cubes, final)
+  claim if result.result() is some(value) { value.units == final_value(cubes, final) }
+  claim if result is :passed(whole) | :failed(whole) {
+    whole.by_weakest == are_far_apart(crushed_on_time(cubes, final))
+  }
+
+  claim (result.figure() is not none) == has_figure(cubes, final)
+  claim if result.figure() is some(value) { value.units == figure_of(cubes, final) }
+  claim if result.figure() is some(value) and is_weak(cubes, final) {
+    is_complete(cubes, final) or value < final.min_result
+  }
+
+  // However strong its early cubes are, a sample that has no others is still awaited.
+  claim if cubes.all(cube => cube.age < final.age) { result is :awaited }
+
+  // However strong one cube is said to be, it can't lift the result to over twice another.
+  claim if result.result() is some(value) {
+    every cube in crushed_on_time(cubes, final) { value.units <= 2 * cube.units }
+  }
+
+  // A final cube that's under the minimum is never made up for by one that's over twice as strong.
+  claim every low in crushed_on_time(cubes, final) {
+    every high in crushed_on_time(cubes, final) {
+      if low < final.min_result and high.units > 2 * low.units { result.is_failure() }
+    }
+  }
+
+  so_far = strength_so_far(cubes, final)
+  lowest_late = late_strengths(cubes, final).min()
+  is_cube_due = has_final_cube_due(cubes, final)
+  if so_far is some(whole) and whole.cubes >= final.cubes and not is_cube_due {
+    if whole.value < final.min_result { return :failed(whole) }
+    if lowest_late is some(late) and late < final.min_result { return :failed_by_late_cube(whole) }
+    return :passed(whole)
+  }
+
+  is_past_waiting = lowest_late is not none and not is_cube_due
+  figure: Mpa = if so_far is some(part) and part.value < final.min_result {
+    part.value
+  } else {
+    lowest_late else return :awaited
+  }
+
+  if figure < final.min_result {
+    if is_past_waiting { :too_late_and_failed(figure) } else { :failed_while_awaited(figure) }
+  } else {
+    if is_past_waiting { :too_late(figure) } else { :awaited }
+  }
+}
+
+// The mean, or the weakest if another is over twice as strong, as it may be if one was mistyped.
+// It's rounded down, so that rounding never turns a failure into a pass.
+fn strength_so_far(cubes: [Cube], final: FinalTest) -> FinalStrength? {
+  spec on_time = crushed_on_time(cubes, final)
+  claim (result is none) == on_time.is_empty()
+  claim if result is some(so_far) {
+    so_far.cubes == on_time.size and so_far.by_weakest == are_far_apart(on_time)
+  }
+
+  claim if result is some(so_far) { so_far.value.units == final_value(cubes, final) }
+  claim (result is some(so_far) and so_far.value < final.min_result) == falls_short(cubes, final)
+
+  strengths = final_strengths(cubes, final)
+  weakest = try strengths.min()
+  by_weakest = strengths.any(strength => strength.units > 2 * weakest.units)
+  mean = Mpa.units(strengths.sum(strength => strength.units) / strengths.size)
+  FinalStrength {
+    cubes: strengths.size,
+    value: if by_weakest { weakest } else { mean },
+    by_weakest,
+  }
+}
 
 fn is_final(cube: Cube, final: FinalTest) -> Bool { final.age <= cube.age <= final.latest_age }
 
@@ -15,107 +137,12 @@ fn final_strengths(cubes: [Cube], final: FinalTest) -> List<Strength> {
 }
 
 // The strengths of the cubes that were crushed after the final age.
-pub fn late_strengths(cubes: [Cube], final: FinalTest) -> List<Strength> {
+fn late_strengths(cubes: [Cube], final: FinalTest) -> List<Strength> {
   cubes.filter(cube => cube.age > final.latest_age).filter_map(cube => cube.strength)
 }
 
 fn has_final_cube_due(cubes: [Cube], final: FinalTest) -> Bool {
   cubes.any(cube => is_final(cube, final) and cube.strength is none)
-}
-
-// Whether the strongest final cube is over twice the weakest, as it may be if one was mistyped.
-pub fn is_lopsided(cubes: [Cube], final: FinalTest) -> Bool {
-  claim result == are_far_apart(crushed_on_time(cubes, final))
-
-  strengths = final_strengths(cubes, final)
-  weakest = strengths.min() else return false
-  strengths.any(strength => strength.units > 2 * weakest.units)
-}
-
-// The mean of the final cubes that have been crushed, or the weakest if they're lopsided. It's
-// rounded down, so that rounding never turns a failure into a pass.
-fn strength_so_far(cubes: [Cube], final: FinalTest) -> Mpa? {
-  claim (result is none) == crushed_on_time(cubes, final).is_empty()
-  claim if result is some(value) { value.units == final_value(cubes, final) }
-  claim (result is some(value) and value < final.min_result) == falls_short(cubes, final)
-
-  strengths = final_strengths(cubes, final)
-  weakest = try strengths.min()
-  if is_lopsided(cubes, final) { return weakest }
-  Mpa.units(strengths.sum(strength => strength.units) / strengths.size)
-}
-
-// The strength of the final cubes, once there are enough of them and no more are due.
-pub fn final_result(cubes: [Cube], final: FinalTest) -> Mpa? {
-  claim (result is not none) == is_complete(cubes, final)
-  claim if result is some(value) { value.units == final_value(cubes, final) }
-
-  // However strong one cube is said to be, it can't lift the result to over twice another.
-  claim if result is some(value) {
-    every cube in crushed_on_time(cubes, final) { value.units <= 2 * cube.units }
-  }
-
-  crushed = final_strengths(cubes, final).size
-  if crushed < final.cubes or has_final_cube_due(cubes, final) { return none }
-  strength_so_far(cubes, final)
-}
-
-// What the sample stands for in a group of consecutive results. That's its result or, if it has
-// failed without one, the strength that failed it. If it's just too late for one, it can't have
-// been stronger than its lowest late cube.
-pub fn figure(cubes: [Cube], final: FinalTest) -> Mpa? {
-  claim (result is not none) == has_figure(cubes, final)
-  claim if result is some(value) { value.units == figure_of(cubes, final) }
-  claim if result is some(value) and is_weak(cubes, final) {
-    is_complete(cubes, final) or value < final.min_result
-  }
-
-  if final_result(cubes, final) is some(whole) { return whole }
-  if strength_so_far(cubes, final) is some(so_far) and so_far < final.min_result { return so_far }
-
-  lowest = try late_strengths(cubes, final).min()
-  if lowest < final.min_result or is_missed(cubes, final) { lowest } else { none }
-}
-
-// Whether the laboratory went past the final age without a final result, whatever it then found.
-pub fn is_missed(cubes: [Cube], final: FinalTest) -> Bool {
-  claim result == is_too_late(cubes, final)
-
-  final_result(cubes, final) is none
-    and not has_final_cube_due(cubes, final)
-    and not late_strengths(cubes, final).is_empty()
-}
-
-// Concrete gains strength with age. So a low early cube proves nothing, and nor does a high late
-// one, but a low late one does.
-pub fn outcome(cubes: [Cube], final: FinalTest) -> Outcome {
-  claim (result is :failed) == is_weak(cubes, final)
-  claim if result is :passed { meets_final_test(cubes, final) }
-  claim (result is :passed) == (is_complete(cubes, final) and not is_weak(cubes, final))
-  claim (result is :missed) == (is_too_late(cubes, final) and not is_weak(cubes, final))
-
-  // However strong its early cubes are, a sample that has no others is still awaited.
-  claim if cubes.all(cube => cube.age < final.age) { result is :awaiting }
-
-  // A final cube that's under the minimum is never made up for by one that's over twice as strong.
-  claim every low in crushed_on_time(cubes, final) {
-    every high in crushed_on_time(cubes, final) {
-      if low < final.min_result and high.units > 2 * low.units { result is :failed }
-    }
-  }
-
-  late = late_strengths(cubes, final)
-  if strength_so_far(cubes, final) is some(so_far) and so_far < final.min_result {
-    :failed
-  } else if late.any(strength => strength < final.min_result) {
-    :failed
-  } else if final_result(cubes, final) is not none {
-    :passed
-  } else if is_missed(cubes, final) {
-    :missed
-  } else {
-    :awaiting
-  }
 }
 
 spec fn crushed_on_time(cubes: [Cube], final: FinalTest) -> [Strength] {
@@ -203,7 +230,6 @@ pub proof fn early_cube_changes_nothing(
   require early.age < final.age, before.size + after.size < 1 << 48
 
   claim outcome(before + [early] + after, final) == outcome(before + after, final)
-  claim final_result(before + [early] + after, final) == final_result(before + after, final)
 
   prove final_strengths(before + [early] + after, final) == final_strengths(before + after, final)
   prove late_strengths(before + [early] + after, final) == late_strengths(before + after, final)
