@@ -3,8 +3,9 @@ import csv
 import time { Date }
 import ./lab { Sample }
 import ./mixes { Strength }
+import ./names { Name, Tag }
 import ./runs { Run }
-import ./sheet { Name, Row, Tag }
+import ./sheet { Row }
 
 pub type Action = accepted | removed
 

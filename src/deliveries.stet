@@ -3,7 +3,8 @@ import csv
 import time { Date, TimeOfDay }
 import ./labels
 import ./mixes { Mix, Volume }
-import ./sheet { Name, Row, Tag }
+import ./names { Name, Tag }
+import ./sheet { Row }
 
 pub data Load {
   ticket: Name,
@@ -99,7 +100,7 @@ fn read_load(row: Row<Cells>, known_mixes: Map<Text, Mix>) -> Load {
   var parts = List<Tag>()
   for typed in cells.parts.split(';') {
     part = Tag(Name(typed))
-    if sheet.may_be_a_list(typed) {
+    if names.may_be_a_list(typed) {
       fail row.mistake(
         "part {part.text} has a comma or a line break in its name, so put ; between parts"
       )

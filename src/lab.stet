@@ -4,7 +4,8 @@ part proofs/cutting
 import csv
 import ./labels { Label, Reading }
 import ./mixes { Days, Strength }
-import ./sheet { Name, Row, Tag }
+import ./names { Name, Tag }
+import ./sheet { Row }
 import ./strength { Cube }
 
 // The cubes that were cast together from one truck.

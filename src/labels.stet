@@ -2,7 +2,8 @@
 import glob
 import time { Date }
 import unicode
-import ./sheet { Name, Row }
+import ./names { Name }
+import ./sheet { Row }
 
 pub data Label { ticket: Reading, date: Reading, mix: Reading }
 
@@ -18,7 +19,7 @@ data Patterns { key: Text, letters: List<Text> }
 pub fn Reading.new(typed: Str) -> Reading {
   name = Name(if Name(typed).key.is_empty() { "*" } else { typed })
   patterns: Patterns? = if has_smudge(name.key) {
-    Patterns { key: name.key.replace(`\`, `\\`), letters: sheet.letters_of(name.text) }
+    Patterns { key: name.key.replace(`\`, `\\`), letters: names.letters_of(name.text) }
   } else {
     none
   }

@@ -1,7 +1,8 @@
 // The project's rules for each mix, and the file that supplies them.
 import csv
 import ./labels { names_only_itself }
-import ./sheet { Mistake, Name, Row }
+import ./names { Name }
+import ./sheet { Mistake, Row }
 
 // The upper limits are far above anything real. They keep totals from overflowing.
 pub type Mpa = Decimal(2)

@@ -1,8 +1,8 @@
 // Carries the findings about runs over to the columns and slabs that their loads went into.
 import ./decisions { Portion }
 import ./findings { Finding, Status }
+import ./names { Tag }
 import ./runs { Run }
-import ./sheet { Tag }
 
 // A load that went into a part: its run's position, and its own position in that run. It has its
 // run's status, unless it's closed in this part.
