@@ -3,7 +3,7 @@ import csv
 import time { Date }
 import ./lab { Sample }
 import ./mixes { Strength }
-import ./names { Name, Tag }
+import ./names { Name, UnpaddedName }
 import ./runs { Run }
 import ./sheet { Row }
 
@@ -90,7 +90,7 @@ fn read_portions(
     every portion in result { is_named(portion, row.cells, runs) }
   }
 
-  part = Tag(row.name("part", row.cells.part))
+  part = UnpaddedName(row.name("part", row.cells.part))
   date = row.cells.date
   var portions = Set<Portion>()
   for ticket in names_in(row.cells.tickets) {
@@ -111,7 +111,7 @@ fn read_action(row: Row<Cells>) -> Action {
 fn read_allowance(row: Row<Cells>, positions: Map<Text, Size>) -> Allowance? {
   var samples = Set<Size>()
   for name in names_in(row.cells.samples) {
-    at = positions.get(Tag(name).key)
+    at = positions.get(UnpaddedName(name).key)
       else fail row.mistake("sample {name.text} isn't in the laboratory's file")
     samples.add(at)
   }
@@ -132,7 +132,7 @@ spec fn is_named(portion: Portion, cells: Cells, runs: [Run]) -> Bool {
   any ticket in names_in(cells.tickets) {
     is_at(
       portion,
-      Address { part: Tag(Name(cells.part)).key, date: cells.date, ticket: ticket.key },
+      Address { part: UnpaddedName(Name(cells.part)).key, date: cells.date, ticket: ticket.key },
       runs,
     )
   }

@@ -3,7 +3,7 @@ import csv
 import time { Date, TimeOfDay }
 import ./labels
 import ./mixes { Mix, Volume }
-import ./names { Name, Tag }
+import ./names { Name, UnpaddedName }
 import ./sheet { Row }
 
 pub data Load {
@@ -12,7 +12,7 @@ pub data Load {
   time: TimeOfDay?,
   mix: Mix,
   volume: Volume,
-  parts: List<Tag>,
+  parts: List<UnpaddedName>,
 }
 
 data Cells { ticket: Text, date: Date, time: Text?, mix: Text, m3: Volume, parts: Text }
@@ -97,9 +97,9 @@ fn read_load(row: Row<Cells>, known_mixes: Map<Text, Mix>) -> Load {
   mix_name = row.name("mix", cells.mix)
   mix = known_mixes.get(mix_name.key) else fail row.mistake("mix {mix_name.text} has no rules")
 
-  var parts = List<Tag>()
+  var parts = List<UnpaddedName>()
   for typed in cells.parts.split(';') {
-    part = Tag(Name(typed))
+    part = UnpaddedName(Name(typed))
     if names.may_be_a_list(typed) {
       fail row.mistake(
         "part {part.text} has a comma or a line break in its name, so put ; between parts"

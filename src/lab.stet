@@ -4,12 +4,12 @@ part proofs/cutting
 import csv
 import ./labels { Label, Reading }
 import ./mixes { Days, Strength }
-import ./names { Name, Tag }
+import ./names { Name, UnpaddedName }
 import ./sheet { Row }
 import ./strength { Cube }
 
 // The cubes that were cast together from one truck.
-pub data Sample { name: Tag, label: Label, cubes: List<Cube> }
+pub data Sample { name: UnpaddedName, label: Label, cubes: List<Cube> }
 
 data Cells {
   sample: Text,
@@ -28,7 +28,7 @@ Cells is csv.Csv
 pub type Register { entries: Map<Text, Entry> }
   claim every key, entry in @entries { entry.name.key == key }
 
-data Entry { name: Tag, label: Label, cubes: Map<Text, Cube> }
+data Entry { name: UnpaddedName, label: Label, cubes: Map<Text, Cube> }
 
 pub fn Register.new() -> Register {
   claim result.entries.is_empty()
@@ -64,8 +64,8 @@ pub fn Register.read(edit self, text: Str) {
       if (old self).cube(id)?.strength is not none { @cube(id) == (old self).cube(id) }
     }
 
-    name = Tag(row.name("sample", row.cells.sample))
-    cube = Tag(row.name("cube", row.cells.cube))
+    name = UnpaddedName(row.name("sample", row.cells.sample))
+    cube = UnpaddedName(row.name("cube", row.cells.cube))
     if cube_lines.put(CubeId { sample: name.key, cube: cube.key }, row.line) is some(first_line) {
       fail row.mistake("cube {cube.text} of sample {name.text} is already on line {first_line}")
     }
@@ -76,8 +76,15 @@ pub fn Register.read(edit self, text: Str) {
 }
 
 // The first `earlier_samples` entries are from earlier reports.
-fn Register.add(edit self, row: Row<Cells>, name: Tag, cube: Tag, earlier_samples: Int) {
-  proved require name == Tag(Name(row.cells.sample)) and cube == Tag(Name(row.cells.cube))
+fn Register.add(
+  edit self,
+  row: Row<Cells>,
+  name: UnpaddedName,
+  cube: UnpaddedName,
+  earlier_samples: Int,
+) {
+  proved require name == UnpaddedName(Name(row.cells.sample))
+    and cube == UnpaddedName(Name(row.cells.cube))
   spec own = CubeId { sample: name.key, cube: cube.key }
   claim if succeeds { @cube(own) == cube_of(row.cells) }
   claim every id: CubeId {
@@ -109,7 +116,7 @@ fn Register.add(edit self, row: Row<Cells>, name: Tag, cube: Tag, earlier_sample
 }
 
 // A cube is only crushed once. To replace its result would drop it unseen, even a failure.
-fn Entry.update(edit self, row: Row<Cells>, name: Tag, cube: Tag) {
+fn Entry.update(edit self, row: Row<Cells>, name: UnpaddedName, cube: UnpaddedName) {
   claim if succeeds {
     @kept() == with_cube((old self).kept(), cube.key, cube_of(row.cells))
   }
@@ -163,7 +170,7 @@ pub fn Register.samples(self) -> List<Sample> {
 data CubeId { sample: Text, cube: Text }
 
 spec fn id_of(cells: Cells) -> CubeId {
-  CubeId { sample: Tag(Name(cells.sample)).key, cube: Tag(Name(cells.cube)).key }
+  CubeId { sample: UnpaddedName(Name(cells.sample)).key, cube: UnpaddedName(Name(cells.cube)).key }
 }
 
 spec fn cube_of(cells: Cells) -> Cube { Cube { age: cells.age, strength: cells.strength } }

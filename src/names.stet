@@ -15,13 +15,14 @@ pub fn Name.new(typed: Str) -> Name {
   Name { text, key, letters: if is_like_key { none } else { Frozen.of(letters) } }
 }
 
-// The name of a sample, a cube or a part. Unlike a ticket's or a mix's, its key leaves out leading
-// zeros, which a spreadsheet may drop. `sort_key` has them, as the text does.
-pub data Tag { text: Text, key: Text, sort_key: Text }
+// A name whose key also leaves out leading zeros, which a spreadsheet may drop, so that Col 01 is
+// Col 1. `sort_key` has them, as the text does. Samples, cubes and parts have such names. A ticket
+// or a mix has a plain Name, in which every zero matters.
+pub data UnpaddedName { text: Text, key: Text, sort_key: Text }
 
-pub fn Tag.new(take name: Name) -> Tag {
+pub fn UnpaddedName.new(take name: Name) -> UnpaddedName {
   key = without_leading_zeros(name.key)
-  Tag { text: name.text, key, sort_key: name.key }
+  UnpaddedName { text: name.text, key, sort_key: name.key }
 }
 
 const points: List<Char> = ['.', '\u{66b}', '\u{ff0e}']  // Also Arabic and East Asian.

@@ -1,4 +1,4 @@
-fn tag_key(typed: Str) -> Text { Tag(Name(typed)).key }
+fn unpadded_key(typed: Str) -> Text { UnpaddedName(Name(typed)).key }
 
 // No script with capitals is beyond the first two planes.
 test "every letter is the same in capitals, and a Greek one also without its accents" {
@@ -16,14 +16,14 @@ test "every letter is the same in capitals, and a Greek one also without its acc
   }
 }
 
-test "a tag's numbers lose their leading zeros, in any script" {
-  expect tag_key("007") == "7" and tag_key("000") == "0" and tag_key("0100") == "100"
-  expect tag_key("C01-002/0 0a") == "c1-2/0 0a" and tag_key("No.01") == "no.1"
-  expect tag_key("٠١٠") == "١٠" and tag_key("柱０１") == "柱１"
+test "an unpadded name's numbers lose their leading zeros, in any script" {
+  expect unpadded_key("007") == "7" and unpadded_key("000") == "0" and unpadded_key("0100") == "100"
+  expect unpadded_key("C01-002/0 0a") == "c1-2/0 0a" and unpadded_key("No.01") == "no.1"
+  expect unpadded_key("٠١٠") == "١٠" and unpadded_key("柱０１") == "柱１"
 }
 
 test "zeros after a digit and a point are kept" {
-  expect tag_key("+03.050") == "+3.050" and tag_key("00.005") == "0.005"
-  expect tag_key("1.02.03") == "1.02.03" and tag_key("1. 02..03") == "1. 2..3"
-  expect tag_key("٣٫٠٥") == "٣٫٠٥" and tag_key("３．０５") == "３．０５"
+  expect unpadded_key("+03.050") == "+3.050" and unpadded_key("00.005") == "0.005"
+  expect unpadded_key("1.02.03") == "1.02.03" and unpadded_key("1. 02..03") == "1. 2..3"
+  expect unpadded_key("٣٫٠٥") == "٣٫٠٥" and unpadded_key("３．０５") == "３．０５"
 }

@@ -1,7 +1,7 @@
 // Carries the findings about runs over to the columns and slabs that their loads went into.
 import ./decisions { Portion }
 import ./findings { Finding, Status }
-import ./names { Tag }
+import ./names { UnpaddedName }
 import ./runs { Run }
 
 // A load that went into a part: its run's position, and its own position in that run. It has its
@@ -9,7 +9,7 @@ import ./runs { Run }
 pub data Placement { run: Size, load: Size, status: Status }
 
 // A part has the status of its worst load.
-pub data Part { name: Tag, status: Status, placements: List<Placement> }
+pub data Part { name: UnpaddedName, status: Status, placements: List<Placement> }
 
 // Returns each part by its name's key. There's a finding for each run.
 pub fn gather(runs: [Run], findings: [Finding], closed: Set<Portion>) -> Map<Text, Part> {
@@ -75,7 +75,7 @@ pub spec fn status_in(
   if closed.has(Portion { part: key, run, load }) { Status.closed } else { finding.status }
 }
 
-spec fn is_no_better(parts: Map<Text, Part>, name: Tag, status: Status?) -> Bool {
+spec fn is_no_better(parts: Map<Text, Part>, name: UnpaddedName, status: Status?) -> Bool {
   parts.get(name.key) is some(part) and status is some(best) and Int(part.status) <= Int(best)
 }
 
@@ -85,7 +85,7 @@ spec fn went_into(runs: [Run], placement: Placement, key: Str) -> Bool {
     and any name in load.parts { name.key == key }
 }
 
-spec fn is_listed(parts: Map<Text, Part>, name: Tag, run: Int, load: Int) -> Bool {
+spec fn is_listed(parts: Map<Text, Part>, name: UnpaddedName, run: Int, load: Int) -> Bool {
   parts.get(name.key) is some(part)
     and any placement in part.placements { placement.run == run and placement.load == load }
 }

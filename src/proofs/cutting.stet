@@ -4,7 +4,7 @@ part of lab
 import ../names
 
 // A sample, with the keys of its cubes' names.
-spec data Kept { name: Tag, label: Label, keys: List<Text>, cubes: List<Cube> }
+spec data Kept { name: UnpaddedName, label: Label, keys: List<Text>, cubes: List<Cube> }
 
 spec fn Entry.kept(self) -> Kept {
   Kept { name: @name, label: @label, keys: @cubes.keys(), cubes: @cubes.values() }
@@ -24,11 +24,23 @@ spec fn with_row(record: [Kept], cells: Cells) -> [Kept] {
   opaque
 
   label = label_of(cells) else return record
-  with_listing(record, Tag(Name(cells.sample)), label, Tag(Name(cells.cube)).key, cube_of(cells))
+  with_listing(
+    record,
+    UnpaddedName(Name(cells.sample)),
+    label,
+    UnpaddedName(Name(cells.cube)).key,
+    cube_of(cells),
+  )
 }
 
 // A new sample or cube goes last. A known one keeps its place, and a sample its spelling and label.
-spec fn with_listing(record: [Kept], name: Tag, label: Label, key: Text, cube: Cube) -> [Kept] {
+spec fn with_listing(
+  record: [Kept],
+  name: UnpaddedName,
+  label: Label,
+  key: Text,
+  cube: Cube,
+) -> [Kept] {
   if record.find_where(kept => kept.name.key == name.key) is some(at) {
     record.with_item_at(at, with_cube(record[at], key, cube))
   } else {
@@ -67,7 +79,7 @@ proof fn one_more_row(record: [Kept], rows: [Row<Cells>], at: Int) {
 proof fn one_entry_changes(
   before: Register,
   after: Register,
-  name: Tag,
+  name: UnpaddedName,
   label: Label,
   key: Text,
   cube: Cube,
