@@ -74,8 +74,6 @@ test "refuses a ticket that isn't logged in that part on that date" {
 }
 
 test "every column has to be there" {
-  expect read("ref,part,date,tickets,action,samples\n", [], []) fails sheet.Mistake {
-    line: 1,
-    message: "there's no column called lowest",
-  }
+  expect mistake_in("ref,part,date,tickets,action,samples\n", text => read(text, [], []))
+    == "1: there's no column called lowest"
 }

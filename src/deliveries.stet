@@ -4,7 +4,7 @@ import time { Date, TimeOfDay }
 import ./labels
 import ./mixes { Mix, Volume }
 import ./names { Name, UnpaddedName }
-import ./sheet { Row }
+import ./sheet { Mistake, Row }
 
 pub data Load {
   ticket: Name,
@@ -83,7 +83,14 @@ pub spec fn may_precede(a: Load, b: Load) -> Bool {
 }
 
 fn read_rows(text: Str) -> List<Row<Cells>> {
-  sheet.read<Cells>(text, optional: ["time"], list: "parts")
+  sheet.read<Cells>(text, optional: ["time"]) catch mistake { fail with_advice_on_parts(mistake) }
+}
+
+// A long list of parts with commas and line breaks looks just like a row that runs into the next.
+fn with_advice_on_parts(take mistake: Mistake) -> Mistake {
+  parts = mistake.joined_cells.get("parts") else return mistake
+  if not parts.split(';').any(names.may_be_a_list) { return mistake }
+  Mistake { ..mistake, message: "{mistake.message}, and put ; between parts" }
 }
 
 fn read_load(row: Row<Cells>, known_mixes: Map<Text, Mix>) -> Load {

@@ -23,17 +23,13 @@ test "loads are ordered by mix, date and time, and then as they were logged" {
 }
 
 test "refuses a time that it can't read" {
-  expect timed_loads_of("1,2027-03-01,2pm,A,8,P") fails sheet.Mistake {
-    line: 2,
-    message: "time: must be a time such as 14:30",
-  }
+  expect mistake_in("1,2027-03-01,2pm,A,8,P", timed_loads_of)
+    == "2: time: must be a time such as 14:30"
 }
 
 test "a pour can't have loads both with and without a time" {
-  expect timed_loads_of("1,2027-03-01,09:30,A,8,P\n2,2027-03-01,,A,8,P") fails sheet.Mistake {
-    line: 3,
-    message: "give a time for all loads of A on 2027-03-01, or none",
-  }
+  expect mistake_in("1,2027-03-01,09:30,A,8,P\n2,2027-03-01,,A,8,P", timed_loads_of)
+    == "3: give a time for all loads of A on 2027-03-01, or none"
 }
 
 test "a load can't be logged twice, but another day may reuse its ticket" {
@@ -47,10 +43,8 @@ test "a part's leading zeros don't matter, but a ticket's and a mix's do" {
   expect loads.map(load => load.parts.map(part => part.text)) == [["Col 01"], ["Col 1"]]
 
   known_mixes = mixes.read(rules_heading + "C08,1,,28,30,1,8,,")
-  expect read(log_heading + "1,2027-03-01,C8,8,P", known_mixes) fails sheet.Mistake {
-    line: 2,
-    message: "mix C8 has no rules",
-  }
+  expect mistake_in(log_heading + "1,2027-03-01,C8,8,P", text => read(text, known_mixes))
+    == "2: mix C8 has no rules"
 }
 
 test "refuses a load that can't be judged" {

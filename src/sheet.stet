@@ -2,8 +2,9 @@
 import csv
 import ./names { Name }
 
-// What's wrong with a file, and the line that it's on.
-pub data Mistake { line: Int, message: Text }
+// What's wrong with a file, and the line that it's on. If a row seems to run into the next,
+// `joined_cells` has its cells by their headings, since the caller may know what was meant.
+pub data Mistake { line: Int, message: Text, joined_cells: Map<Text, Text> = Map() }
 
 // A record, and the line that it was read from.
 pub data Row<T> { line: Int, cells: T }
@@ -18,13 +19,9 @@ pub fn Row.name(self, column: Str, typed: Str) -> Name {
 pub fn Row.mistake(self, take message: Text) -> Mistake { Mistake { line: @line, message } }
 
 // Returns the rows that aren't blank. Every field of T needs a column unless it's in `optional`,
-// so that a misspelled heading can't turn a rule off. The column `list` has names with ; between.
-pub fn read<T: csv.Csv + Owned>(
-  text: Str,
-  optional: [Str] = [],
-  list: Str? = none,
-) -> List<Row<T>> {
-  read_rows<T>(text, optional, list) catch e {
+// so that a misspelled heading can't turn a rule off.
+pub fn read<T: csv.Csv + Owned>(text: Str, optional: [Str] = []) -> List<Row<T>> {
+  read_rows<T>(text, optional) catch e {
     fail match e {
       Mistake(mistake) => mistake
       csv.ParseError(error) => Mistake { line: error.line, message: "{error.kind.message()}" }
@@ -36,9 +33,9 @@ pub fn read<T: csv.Csv + Owned>(
   }
 }
 
-fn read_rows<T: csv.Csv + Owned>(text: Str, optional: [Str], list: Str?) -> List<Row<T>> {
+fn read_rows<T: csv.Csv + Owned>(text: Str, optional: [Str]) -> List<Row<T>> {
   var reader = csv.named_reader(text, ',')
-  refuse_joined_rows(reader.names, reader.line)
+  if seem_joined(reader.names) { fail Mistake { line: reader.line, message: joined_rows } }
   reader.rename_columns(heading => Name(heading).key.replace(" ", "_"))
   for column in csv.column_names<T>() {
     if not reader.names.has(column) and not optional.has(column) {
@@ -50,15 +47,9 @@ fn read_rows<T: csv.Csv + Owned>(text: Str, optional: [Str], list: Str?) -> List
   var rows = List<Row<T>>()
   while reader.next() {
     if reader.row.all(cell => cell.is_blank()) { continue }
-    refuse_joined_rows(reader.row, reader.line) catch mistake {
-      // A long list with commas and line breaks looks just the same.
-      if list is some(column)
-          and reader.get(column) is some(cell)
-          and cell.split(';').any(names.may_be_a_list) {
-        fail Mistake { ..mistake, message: "{mistake.message}, and put ; between {column}" }
-      }
-
-      fail mistake
+    if seem_joined(reader.row) {
+      cells = List.filled_by(reader.row.size, at => (reader.names[at], reader.row[at]))
+      fail Mistake { line: reader.line, message: joined_rows, joined_cells: Map.of_pairs(cells) }
     }
 
     rows.push(Row { line: reader.line, cells: reader.decode<T>(options) })
@@ -69,11 +60,9 @@ fn read_rows<T: csv.Csv + Owned>(text: Str, optional: [Str], list: Str?) -> List
 
 // Two stray quotes, such as ditto marks, make one cell of all that lies between them. If that takes
 // in a row, the cells hold a line break and a row's worth of commas.
-fn refuse_joined_rows(cells: [Text], line: Int) {
-  if cells.any(cell => cell.has('\n')) and cells.sum(cell => cell.count(",")) >= cells.size - 1 {
-    fail Mistake {
-      line,
-      message: "a quoted cell seems to run into the next row, so take out its quotes or line breaks",
-    }
-  }
+fn seem_joined(cells: [Text]) -> Bool {
+  cells.any(cell => cell.has('\n')) and cells.sum(cell => cell.count(",")) >= cells.size - 1
 }
+
+const joined_rows =
+  "a quoted cell seems to run into the next row, so take out its quotes or line breaks"

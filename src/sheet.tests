@@ -1,3 +1,5 @@
+import ./fixtures { mistake_in }
+
 data Pair { a: Text, b: Text }
 
 Pair is csv.Csv
@@ -34,8 +36,5 @@ test "a cell may have commas, quotes or line breaks, as a spreadsheet saves it" 
 }
 
 test "a missing heading is reported on the headings' own line" {
-  expect read<Pair>("\n\na,c\n1,2\n") fails Mistake {
-    line: 3,
-    message: "there's no column called b",
-  }
+  expect mistake_in("\n\na,c\n1,2\n", text => read<Pair>(text)) == "3: there's no column called b"
 }

@@ -1,8 +1,6 @@
 // The samples depend on the rows and their order, and not on where one report ends.
 part of lab
 
-import ../names
-
 // A sample, with the keys of its cubes' names.
 spec data Kept { name: UnpaddedName, label: Label, keys: List<Text>, cubes: List<Cube> }
 
