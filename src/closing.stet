@@ -4,7 +4,7 @@ part proofs/decided
 import ./consecutive
 import ./decisions { Action, Decision, Portion }
 import ./evidence { could_be_from, is_failure }
-import ./findings { Assessment }
+import ./findings { Assessment, Finding }
 import ./groups { Group }
 import ./lab { Sample }
 import ./mixes { Mix }
@@ -77,10 +77,16 @@ fn closes(
   proved require are_against(against, run, runs, assessment)
   claim result == is_enough(decision, run, runs, assessment)
 
+  samples = samples_to_cover(decision, assessment.findings[run], against) else return false
+  samples.all(at => covers(decision, at, runs[run], assessment))
+}
+
+// The samples that a decision has to cover to close a run's loads. It's none if the decision has
+// nothing to close, as when it accepts a load that's already supported.
+fn samples_to_cover(decision: Decision, finding: Finding, against: [Size]) -> [Size]? {
   match decision.action {
-    :removed => true
-    :accepted => assessment.findings[run].status is not :supported
-      and against.all(at => covers(decision, at, runs[run], assessment))
+    :removed => []
+    :accepted => if finding.status is :supported { none } else { against }
   }
 }
 
@@ -113,14 +119,8 @@ pub fn Closing.rulings(
 
   named.entry_list().sorted_by(entry => entry.key).map(entry => {
     decision = @decisions[entry.key]
-    has_to_cover =
-      decision.action is :accepted and assessment.findings[run].status is not :supported
-    uncovered: List<Size> = if has_to_cover {
-      @against[run].filter(at => not covers(decision, at, runs[run], assessment))
-    } else {
-      []
-    }
-
+    to_cover = samples_to_cover(decision, assessment.findings[run], @against[run]) else []
+    uncovered = to_cover.filter(at => not covers(decision, at, runs[run], assessment))
     Ruling { reference: decision.reference, action: decision.action, loads: entry.value, uncovered }
   })
 }
