@@ -2,11 +2,11 @@
 part proofs/entries, proofs/verdicts, proofs/no_help
 
 import ./evidence { Evidence, a_run_is_its_loads, could_be_from, could_be_load, is_paired }
-import ./groups { Entry, Group, Place, Standing }
+import ./groups { Entry, Group, Standing }
 import ./lab { Sample }
 import ./mixes { Consecutive, Mix }
 import ./pairing { are_listed_once, fits_the_log }
-import ./runs { Run, are_in_order }
+import ./runs { Place, Run, are_in_order }
 import ./spares { Rival, are_undercuts, is_spare, is_undercut }
 import ./strength
 

@@ -7,11 +7,7 @@ part proofs/stops, proofs/pools, proofs/found_groups, proofs/no_group_missed
 
 import ./mixes { Consecutive, Mpa }
 import ./pairing { is_rising }
-
-// A load, by its run's position and its own position in that run.
-pub data Place { run: Size, load: Size }
-
-Place is Ordered
+import ./runs { Place }
 
 // How a sample stands among one mix's consecutive results. If it `can_be_skipped`, groups are tried
 // both with and without it. If it `is_counted`, it counts towards the mix having enough results.

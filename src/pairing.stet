@@ -1,6 +1,6 @@
 // Finds the loads that a sample could have been taken from.
 import ./labels { Label }
-import ./runs { Run }
+import ./runs { Place, Run }
 
 // Some of one run's loads. `run` is a position among the runs, and `loads` are positions in it.
 pub data Candidates { run: Size, loads: List<Size> }
@@ -16,6 +16,13 @@ pub fn Origin.is_unknown(self) -> Bool { @candidates.is_empty() }
 // The one run that the sample must be from, if there is one. No other run may rely on the sample.
 pub fn Origin.certain_run(self) -> Size? {
   if @candidates is [only] and not @is_contradicted { only.run } else { none }
+}
+
+// The one load that the sample must be from, if its whole label fits that load alone.
+pub fn Origin.certain_load(self) -> Place? {
+  run = try @certain_run()
+  [load] = @candidates[0].loads else return none
+  Place { run, load }
 }
 
 // The candidates in one run, which has to have some.

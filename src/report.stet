@@ -123,7 +123,7 @@ fn Report.say_uncertain_samples<E>(self, say: fn(Str) fails E) {
   var is_first = true
   for item in @assessment.evidence {
     origin = item.origin
-    if origin.certain_run() is some(at) and origin.loads_in(at).size == 1 { continue }
+    if origin.certain_load() is not none { continue }
     if replace(edit is_first, false) { say_heading("Samples of uncertain identity", say) }
 
     label = item.sample.label

@@ -19,6 +19,11 @@ pub type Run {
   claim if @mix.run_limit.loads is some(most) { @loads.size <= most }
   claim if @mix.run_limit.volume is some(most) { @volume <= most or @loads.size == 1 }
 
+// A load, by its run's position and its own position in that run.
+pub data Place { run: Size, load: Size }
+
+Place is Ordered
+
 fn Run.new(load: Load) -> Run {
   Run {
     mix: load.mix,

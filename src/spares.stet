@@ -3,11 +3,10 @@ part proofs/rivals
 
 import ./consecutive { samples_of }
 import ./evidence { Evidence, could_be_load, is_paired }
-import ./groups { Place }
 import ./lab { Sample }
 import ./mixes { FinalTest, Mix, Mpa }
 import ./pairing { are_listed_once, fits_the_log }
-import ./runs { Run }
+import ./runs { Place, Run }
 import ./strength { Cube }
 
 // What may be lower than a result from the same load.
@@ -67,7 +66,8 @@ fn lowest_by_load(
   for sample, item in evidence {
     invariant are_lowest(lowest, rival, samples_of(evidence), sample, runs, known_mixes)
 
-    place = certain_load(item, proof_only(runs), known_mixes) else continue
+    proof certain_load_is_right(item, runs, known_mixes)
+    place = item.origin.certain_load() else continue
     figure = figure_as(rival, item.sample.cubes, runs[place.run].mix.final) else continue
     if lowest.get(place) is some(other) and other.figure <= figure { continue }
     lowest[place] = Rank { figure, sample }
@@ -85,24 +85,6 @@ fn figure_as(rival: Rival, cubes: [Cube], final: FinalTest) -> Mpa? {
     :result => outcome.result()
     :failure => if outcome.is_failure() { outcome.figure() } else { none }
   }
-}
-
-fn certain_load(
-  item: Evidence,
-  runs: ProofOnly<[Run]>,
-  known_mixes: ProofOnly<Map<Text, Mix>>,
-) -> Place? {
-  proved require is_paired(item, runs, known_mixes) and are_listed_once(item.origin.candidates)
-  claim every place: Place {
-    (result == place) == is_certainly_from(item.sample, place, runs, known_mixes)
-  }
-
-  claim if result is some(place) { place.run < runs.size }
-
-  proof one_candidate_is_certain(item, runs, known_mixes)
-  run = try item.origin.certain_run()
-  [load] = item.origin.candidates[0].loads else return none
-  Place { run, load }
 }
 
 // Whether the sample's result ranks above the lowest of some load that it could be from.
@@ -201,6 +183,19 @@ spec fn is_rival(rival: Rival, cubes: [Cube], final: FinalTest) -> Bool {
     :result => strength.is_complete(cubes, final)
     :failure => strength.is_weak(cubes, final)
   }
+}
+
+// A sample has a certain load just when its whole label fits that load alone.
+pub proof fn certain_load_is_right(item: Evidence, runs: [Run], known_mixes: Map<Text, Mix>) {
+  require is_paired(item, runs, known_mixes), are_listed_once(item.origin.candidates)
+  claim every place: Place {
+    (item.origin.certain_load() == place)
+      == is_certainly_from(item.sample, place, runs, known_mixes)
+  }
+
+  claim if item.origin.certain_load() is some(place) { place.run < runs.size }
+
+  one_candidate_is_certain(item, runs, known_mixes)
 }
 
 // The whole label fits that load alone.
