@@ -99,19 +99,23 @@ fn loads_within(label: Label, run: Run, allowed: u8) -> List<Size> {
     if misfits(label, run, at) <= allowed { result.has(at) }
   }
 
-  var found = List<Size>(), spare = Int(allowed)
-  if not label.date.fits(run.date_text) { spare -= 1 }
-  if spare < 0 { return found }
-  is_excused = spare < allowed and label.ticket.is_clear()
-  if not is_excused and not label.mix.fits_name(run.mix.name) { spare -= 1 }
-  if spare < 0 { return found }
+  var found = List<Size>(), misfits_left = Int(allowed)
+  is_date_wrong = not label.date.fits(run.date_text)
+  if is_date_wrong { misfits_left -= 1 }
+  if misfits_left < 0 { return found }
+
+  // A clear ticket points to its load even if the date and the mix are both wrong. If they counted
+  // as two misfits, that load would be no candidate, and could escape the sample's failure.
+  is_mix_excused = is_date_wrong and label.ticket.is_clear()
+  if not is_mix_excused and not label.mix.fits_name(run.mix.name) { misfits_left -= 1 }
+  if misfits_left < 0 { return found }
   for at, load in run.loads {
     invariant every done in 0..at {
       if misfits(label, run, done) <= allowed { found.has(done) }
     }
 
     proof unfold misfits(label, run, at)
-    if spare > 0 or label.ticket.fits_name(load.ticket) { found.push(at) }
+    if misfits_left > 0 or label.ticket.fits_name(load.ticket) { found.push(at) }
   }
 
   found
