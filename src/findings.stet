@@ -23,13 +23,13 @@ pub table Status | words: Str {
 
 // `samples` has the positions in `Assessment.evidence` of those that could be from the run.
 // `counted` of them count for it. A run that's in doubt may have too few of those as well, which
-// `is_sampled` still tells.
+// `is_sampled` still tells. `verdict` is what the mix's rule for consecutive results says of it.
 pub data Finding {
   status: Status,
   samples: List<Size>,
   counted: Size,
   is_sampled: Bool,
-  sequence: Verdict,
+  verdict: Verdict,
 }
 
 // There's a finding for each run, in the same order, and evidence for each sample.
@@ -92,7 +92,7 @@ pub fn assess(runs: [Run], samples: [Sample], known_mixes: Map<Text, Mix>) -> As
 
   // The group that a finding names is a weak one, and the run is inside it.
   claim every run in 0..runs.size {
-    consecutive.is_right(result.findings[run].sequence, runs, samples, known_mixes, run)
+    consecutive.is_right(result.findings[run].verdict, runs, samples, known_mixes, run)
   }
 
   // No run's finding is better or worse than README.md's table says.
@@ -115,16 +115,16 @@ pub fn assess(runs: [Run], samples: [Sample], known_mixes: Map<Text, Mix>) -> As
 
   paired = samples.map(sample => evidence.of(sample, runs, known_mixes))
   samples_by_run = evidence.by_run(paired, runs.size)
-  sequences = consecutive.verdicts(runs, paired, proof_only(known_mixes))
+  verdicts = consecutive.verdicts(runs, paired, proof_only(known_mixes))
   prove consecutive.samples_of(paired) == samples
   prove every run in 0..runs.size {
-    (sequences[run] is :weak(_)) == is_in_weak_group(runs, samples, known_mixes, run)
-      and (sequences[run] is :weak(_)
-        or (sequences[run] is :too_few(_)) == has_too_few_results(runs, samples, known_mixes, run))
+    (verdicts[run] is :weak(_)) == is_in_weak_group(runs, samples, known_mixes, run)
+      and (verdicts[run] is :weak(_)
+        or (verdicts[run] is :too_few(_)) == has_too_few_results(runs, samples, known_mixes, run))
   }
 
   findings = List.filled_by(runs.size, at => {
-    finding_for(runs[at], samples_by_run[at], paired, sequences[at])
+    finding_for(runs[at], samples_by_run[at], paired, verdicts[at])
   })
 
   prove every run in 0..runs.size {
@@ -153,34 +153,34 @@ pub fn assess(runs: [Run], samples: [Sample], known_mixes: Map<Text, Mix>) -> As
 }
 
 // Any sample that could be from a run can count against it, but only its own can count for it.
-fn finding_for(run: Run, samples: [Size], paired: [Evidence], sequence: Verdict) -> Finding {
+fn finding_for(run: Run, samples: [Size], paired: [Evidence], verdict: Verdict) -> Finding {
   proved require every at in samples { at < paired.size }
-  claim result.samples == samples and result.sequence == sequence
+  claim result.samples == samples and result.verdict == verdict
   claim result.is_sampled == are_enough(samples.count(at => is_own(paired[at], run.mix)), run)
   claim if samples.any(at => paired[at].is_failing) { result.status is :in_doubt }
   claim if every at in samples {
     not paired[at].is_failing and not strength.is_weak(paired[at].sample.cubes, run.mix.final)
   } {
     result.status == first_that_applies(
-      sequence is :weak(_),
+      verdict is :weak(_),
       result.is_sampled,
-      any at in samples { is_due(paired[at].sample, run.mix) } or sequence is :too_few(_),
+      any at in samples { is_due(paired[at].sample, run.mix) } or verdict is :too_few(_),
     )
   }
 
   counted = samples.count(at => paired[at].counts(run.mix))
   is_sampled = counted >= run.samples_needed()
-  status: Status = if samples.any(at => paired[at].is_failing) or sequence is :weak(_) {
+  status: Status = if samples.any(at => paired[at].is_failing) or verdict is :weak(_) {
     :in_doubt
   } else if not is_sampled {
     :undersampled
-  } else if samples.any(at => paired[at].outcome(run.mix) is :awaited) or sequence is :too_few(_) {
+  } else if samples.any(at => paired[at].outcome(run.mix) is :awaited) or verdict is :too_few(_) {
     :awaiting
   } else {
     :supported
   }
 
-  Finding { status, samples, counted, is_sampled, sequence }
+  Finding { status, samples, counted, is_sampled, verdict }
 }
 
 // Wherever it's listed, a sample that has no result, or whose label fits no load, supports no run

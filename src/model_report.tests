@@ -94,10 +94,10 @@ fn Model.sample_line(self, load: Int, paired: Paired) -> Text {
   doubt = if @is_own_sample(load, paired) { "" } else { "perhaps " }
   choice = if here.size == 1 { "" } else { "one of " }
   source = "{doubt}from {choice}{@tickets(here)}"
-  "{paired.sample.name}, {source}: {@verdict(paired, @mix_of(load))} ({cube_list(paired)})"
+  "{paired.sample.name}, {source}: {@outcome_words(paired, @mix_of(load))} ({cube_list(paired)})"
 }
 
-fn Model.verdict(self, paired: Paired, mix: Mix) -> Text {
+fn Model.outcome_words(self, paired: Paired, mix: Mix) -> Text {
   minimum = "a minimum of {mpa(mix.min_result)}"
   how = if paired.goes_by_weakest(mix) { ", by its weakest cube" } else { "" }
   match paired.result(mix) {

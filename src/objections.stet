@@ -45,8 +45,8 @@ fn end_of_stretch(runs: [Run], findings: [Finding], start: Size) -> Size {
 }
 
 fn joins_previous(runs: [Run], findings: [Finding], run: Size) -> Bool {
-  findings[run - 1].sequence is :weak(_)
-    and findings[run].sequence is :weak(_)
+  findings[run - 1].verdict is :weak(_)
+    and findings[run].verdict is :weak(_)
     and runs[run - 1].mix == runs[run].mix
 }
 
@@ -100,7 +100,7 @@ pub spec fn share_a_stretch(runs: [Run], findings: [Finding], run: Int, other: I
 }
 
 spec fn is_in_group(findings: [Finding], run: Int) -> Bool {
-  findings.get(run) is some(finding) and finding.sequence is :weak(_)
+  findings.get(run) is some(finding) and finding.verdict is :weak(_)
 }
 
 spec fn is_unsound(evidence: [Evidence], sample: Int, mix: Mix) -> Bool {

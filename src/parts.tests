@@ -9,7 +9,7 @@ fn parts_with(first: Status, second: Status, closed: [Portion] = []) -> Map<Text
     samples: [],
     counted: 1,
     is_sampled: true,
-    sequence: :clear,
+    verdict: :clear,
   })
 
   gather(runs.split(loads_of(log)), found, Set.of(closed))

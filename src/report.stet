@@ -177,7 +177,7 @@ fn Report.reasons(self, at: Size) -> List<Text> {
     finding.samples.map(sample => sample_line(@assessment.evidence[sample], @runs[at], at))
   if not finding.is_sampled { lines.push(shortfall_line(finding.counted, @runs[at])) }
   if @runs[at].mix.consecutive is some(rule) {
-    match finding.sequence {
+    match finding.verdict {
       :clear => {}
       :weak(group) => lines.push(@weak_group_line(group, rule))
       :too_few(results) => lines.push(

@@ -7,7 +7,7 @@ import ../model { Model }
 import ../model_report { Expected }
 import ../sites { Site }
 
-// These words are from every kind of line and verdict that the report has.
+// These words are from every kind of line and outcome that the report has.
 const every_kind_of_line: List<Text> = [
   "0 parts:",
   ": in doubt",

@@ -96,7 +96,7 @@ spec fn is_faithful(
     })
     and every run in 0..runs.size {
       finding = assessment.findings[run]
-      consecutive.is_right(finding.sequence, runs, samples, known_mixes, run)
+      consecutive.is_right(finding.verdict, runs, samples, known_mixes, run)
         and every at in 0..samples.size {
           finding.samples.has(at) == could_be_from(samples[at], runs, known_mixes, run)
         }
@@ -150,7 +150,7 @@ proof fn group_is_in_one_stretch(
 
   unfold consecutive.is_weak_group(group, runs, samples, known_mixes)
   prove every other in group.first.run..group.last.run + 1 {
-    assessment.findings[other].sequence is :weak(_)
+    assessment.findings[other].verdict is :weak(_)
   }
 
   prove every at in group.samples {
