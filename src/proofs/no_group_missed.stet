@@ -108,6 +108,8 @@ proof fn group_is_a_choice(
   }
 
   prove members.all_distinct(entry => entry)
+
+  // Each member could be between the two stops.
   prove every entry in members {
     entry < entries.size and search.could_be_in(entry, first, last + 1)
   }

@@ -250,10 +250,5 @@ proof fn too_few_entries_are_too_few_results(
       == could_be_from(samples[entry.sample], runs, known_mixes, run)
   } by {
     a_run_is_its_loads(samples[entry.sample], runs, known_mixes)
-    prove every load: Size {
-      if could_be_load(samples[entry.sample], runs, known_mixes, run, load) {
-        entry.places.has(Place { run, load })
-      }
-    }
   }
 }
