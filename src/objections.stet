@@ -72,9 +72,9 @@ fn is_sound(item: Evidence, mix: Mix) -> Bool {
   claim result == has_passed_well(item, mix)
 
   if item.is_failing { return false }
-  :passed(final) = item.outcome(mix) else return false
+  :passed(crushed) = item.outcome(mix) else return false
   rule = mix.consecutive else return true
-  final.value >= rule.min_mean
+  crushed.value >= rule.min_mean
 }
 
 // These are all the samples that are against the run, and no others.

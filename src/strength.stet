@@ -11,7 +11,7 @@ pub data FinalStrength { cubes: Size, value: Mpa, by_weakest: Bool }
 // The next three have only a figure, which stands in for a result in groups.
 pub type Outcome =
   | passed(FinalStrength)
-  | failed(FinalStrength)
+  | failed(FinalStrength)               // The result is under the minimum.
   | failed_by_late_cube(FinalStrength)  // The result would have passed.
   | failed_while_awaited(figure: Mpa)
   | too_late_and_failed(figure: Mpa)
@@ -20,7 +20,7 @@ pub type Outcome =
 
 pub fn Outcome.result(self) -> Mpa? {
   match self {
-    :passed(final) | :failed(final) | :failed_by_late_cube(final) => final.value
+    :passed(crushed) | :failed(crushed) | :failed_by_late_cube(crushed) => crushed.value
     :failed_while_awaited(_) | :too_late_and_failed(_) | :too_late(_) | :awaited => none
   }
 }
@@ -28,7 +28,7 @@ pub fn Outcome.result(self) -> Mpa? {
 // What the sample stands for in a group of consecutive results.
 pub fn Outcome.figure(self) -> Mpa? {
   match self {
-    :passed(final) | :failed(final) | :failed_by_late_cube(final) => final.value
+    :passed(crushed) | :failed(crushed) | :failed_by_late_cube(crushed) => crushed.value
     :failed_while_awaited(figure) | :too_late_and_failed(figure) | :too_late(figure) => figure
     :awaited => none
   }
@@ -58,8 +58,8 @@ pub fn outcome(cubes: [Cube], final: FinalTest) -> Outcome {
 
   claim (result.result() is not none) == is_complete(cubes, final)
   claim if result.result() is some(value) { value.units == final_value(cubes, final) }
-  claim if result is :passed(whole) | :failed(whole) {
-    whole.by_weakest == are_far_apart(crushed_on_time(cubes, final))
+  claim if result is :passed(crushed) | :failed(crushed) {
+    crushed.by_weakest == are_far_apart(crushed_on_time(cubes, final))
   }
 
   claim (result.figure() is not none) == has_figure(cubes, final)
@@ -86,15 +86,19 @@ pub fn outcome(cubes: [Cube], final: FinalTest) -> Outcome {
   so_far = strength_so_far(cubes, final)
   lowest_late = late_strengths(cubes, final).min()
   is_cube_due = has_final_cube_due(cubes, final)
-  if so_far is some(whole) and whole.cubes >= final.cubes and not is_cube_due {
-    if whole.value < final.min_result { return :failed(whole) }
-    if lowest_late is some(late) and late < final.min_result { return :failed_by_late_cube(whole) }
-    return :passed(whole)
+  if so_far is some(crushed) and crushed.cubes >= final.cubes and not is_cube_due {
+    if crushed.value < final.min_result { return :failed(crushed) }
+    if lowest_late is some(late) and late < final.min_result {
+      return :failed_by_late_cube(crushed)
+    }
+
+    return :passed(crushed)
   }
 
+  // With no result, it goes by its final cubes if they fail it, and otherwise by its late ones.
   is_past_waiting = lowest_late is not none and not is_cube_due
-  figure: Mpa = if so_far is some(part) and part.value < final.min_result {
-    part.value
+  figure: Mpa = if so_far is some(crushed) and crushed.value < final.min_result {
+    crushed.value
   } else {
     lowest_late else return :awaited
   }
